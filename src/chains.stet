@@ -1,0 +1,206 @@
+// Follows every dependency chain of a claim, without listing the chains.
+//
+// Sixty claims that each depend on "any preceding claim" have 2^58 chains. But a check remembers
+// very little as it reads along one, so the chains that reach a claim in the same state are merged,
+// and one of them is kept as an example.
+
+// Claims are named here by their position in the file. A chain starts at an independent claim.
+pub type Chain = List<Size>
+
+// The claims that each claim may inherit from. An independent claim has none.
+pub type Dependencies { pub readonly parents: List<List<Size>> }
+  claim every child, alternatives in @parents {
+    every parent in alternatives { parent < child }
+  }
+
+// A state in which some chains end, and one of those chains.
+pub data Outcome<State> { state: State, chain: Chain }
+
+pub fn Dependencies.new() -> Dependencies { Dependencies { parents: [] } }
+
+pub fn Dependencies.add(edit self, take alternatives: List<Size>) {
+  require every parent in alternatives { parent < @parents.size }
+  claim @parents == old @parents + [old alternatives]
+
+  @parents.push(alternatives)
+}
+
+// Whether `chain` leads from an independent claim to `last`, from parent to child at each step.
+pub spec fn Dependencies.is_chain_to(self, chain: [Size], last: Int) -> Bool {
+  if chain.size == 0 or chain[chain.size - 1] != last or last >= @parents.size { return false }
+  if chain.size == 1 { return @parents[last].size == 0 }
+  parent = chain[chain.size - 2]
+  @parents[last].has(parent) and @is_chain_to(chain[..chain.size - 1], parent)
+}
+
+// The state that reading just this one chain would end in.
+pub spec fn state_after<State: Copy>(
+  chain: [Size],
+  start: State,
+  step: fn(State, Size) -> State,
+) -> State {
+  last = chain.last() else return start
+  step(state_after(chain[..chain.size - 1], start, step), last)
+}
+
+pub spec fn has_state<State: Equal + Copy>(outcomes: [Outcome<State>], state: State) -> Bool {
+  any outcome in outcomes { outcome.state == state }
+}
+
+// Each example is a chain of the claim `last`, and so holds no sibling, and it ends in its state.
+pub spec fn Dependencies.are_real<State: Equal + Copy>(
+  self,
+  outcomes: [Outcome<State>],
+  last: Int,
+  start: State,
+  step: fn(State, Size) -> State,
+) -> Bool {
+  every outcome in outcomes {
+    @is_chain_to(outcome.chain, last) and outcome.state == state_after(outcome.chain, start, step)
+  }
+}
+
+// No chain of the claim `last` ends in a state that's left out.
+pub spec fn Dependencies.are_complete<State: Equal + Copy>(
+  self,
+  outcomes: [Outcome<State>],
+  last: Int,
+  start: State,
+  step: fn(State, Size) -> State,
+) -> Bool {
+  every chain: Chain {
+    if @is_chain_to(chain, last) { has_state(outcomes, state_after(chain, start, step)) }
+  }
+}
+
+// Marks `last` and each claim that's on one of its chains.
+fn Dependencies.ancestry(self, last: Size) -> List<Bool> {
+  require last < @parents.size
+  claim result.size == last + 1 and result[last]
+  claim every child in 0..=last {
+    if result[child] {
+      every parent in @parents[child] { result[parent] }
+    }
+  }
+
+  var is_marked = List.filled(last + 1, false)
+  is_marked[last] = true
+  for child in reverse 0..last + 1 {
+    if not is_marked[child] { continue }
+    for parent in @parents[child] { is_marked[parent] = true }
+  }
+
+  is_marked
+}
+
+// Reads each chain of the claim `last`, by calling `step` with the state so far and the next claim.
+pub fn Dependencies.follow<State: Equal + Copy + Owned>(
+  self,
+  last: Size,
+  start: State,
+  step: fn(State, Size) -> State,
+) -> List<Outcome<State>> {
+  require last < @parents.size
+  claim @are_real(result, last, start, step)
+  claim @are_complete(result, last, start, step)
+
+  @follow_ancestry(last, start, step)[last]
+}
+
+// Like `follow`, but returns the outcomes of each claim in the ancestry of `last`, by position.
+pub fn Dependencies.follow_ancestry<State: Equal + Copy + Owned>(
+  self,
+  last: Size,
+  start: State,
+  step: fn(State, Size) -> State,
+) -> List<List<Outcome<State>>> {
+  require last < @parents.size
+  claim result.size == last + 1
+  claim every at, outcomes in result { @are_real(outcomes, at, start, step) }
+  claim @are_complete(result[last], last, start, step)
+  claim every parent in @parents[last] { @are_complete(result[parent], parent, start, step) }
+
+  is_needed = @ancestry(last)
+  var table = List<List<Outcome<State>>>()
+  for child in 0..last + 1 {
+    invariant table.size == child
+    invariant every at, outcomes in table { @are_real(outcomes, at, start, step) }
+    invariant every at, outcomes in table {
+      if is_needed[at] { @are_complete(outcomes, at, start, step) }
+    }
+
+    table.push(if is_needed[child] { @outcomes_of(child, table, start, step) } else { [] })
+  }
+
+  table
+}
+
+// Works out a claim's outcomes from those of its parents, which are in `table`.
+fn Dependencies.outcomes_of<State: Equal + Copy + Owned>(
+  self,
+  child: Size,
+  table: [List<Outcome<State>>],
+  start: State,
+  step: fn(State, Size) -> State,
+) -> List<Outcome<State>> {
+  require child < @parents.size, table.size == child
+  proved require every parent in @parents[child] {
+    @are_real(table[parent], parent, start, step)
+      and @are_complete(table[parent], parent, start, step)
+  }
+
+  claim @are_real(result, child, start, step)
+  claim @are_complete(result, child, start, step)
+
+  if @parents[child].is_empty() {
+    return [Outcome { state: step(start, child), chain: [child] }]
+  }
+
+  inherited = merged(table, @parents[child])
+  inherited.map(outcome => Outcome {
+    state: step(outcome.state, child),
+    chain: outcome.chain + [child],
+  })
+}
+
+// Returns one outcome for each state that any of the parents can end in.
+fn merged<State: Equal + Copy + Owned>(
+  table: [List<Outcome<State>>],
+  parents: [Size],
+) -> List<Outcome<State>> {
+  require every parent in parents { parent < table.size }
+  claim every kept in result {
+    any parent in parents { table[parent].has(kept) }
+  }
+
+  claim every parent in parents {
+    every outcome in table[parent] { has_state(result, outcome.state) }
+  }
+
+  var distinct = List<Outcome<State>>()
+  for done, parent in parents {
+    invariant every kept in distinct {
+      any source in parents { table[source].has(kept) }
+    }
+
+    invariant every source in parents[..done] {
+      every seen in table[source] { has_state(distinct, seen.state) }
+    }
+
+    for at, outcome in table[parent] {
+      invariant every kept in distinct {
+        any source in parents { table[source].has(kept) }
+      }
+
+      invariant every source in parents[..done] {
+        every seen in table[source] { has_state(distinct, seen.state) }
+      }
+
+      invariant every seen in table[parent][..at] { has_state(distinct, seen.state) }
+
+      if not distinct.any(kept => kept.state == outcome.state) { distinct.push(outcome) }
+    }
+  }
+
+  distinct
+}
