@@ -1,0 +1,145 @@
+// The vocabulary of the controlled language, and the rule for where a name ends.
+import ./reader { Reader }
+
+// In each list, a phrase comes before any shorter one that it starts with.
+pub const indefinite_articles = [
+  "a plurality of", "a pair of", "a set of", "a", "an", "at least one", "one or more",
+]
+
+pub const definite_articles = ["the", "said"]
+
+// These may follow a definite article, and aren't part of the name.
+pub const quantifiers = ["plurality of", "pair of", "set of", "at least one", "one or more"]
+
+pub const having = ["comprising", "including", "having", "with"]
+pub const has = ["comprises", "comprise", "includes", "include", "has", "have"]
+pub const to_be = ["is", "are"]
+pub const made_of = ["made of", "made from", "formed of", "formed from", "composed of"]
+pub const wherein = ["wherein", "characterized in that", "characterised in that"]
+
+const prepositions = [
+  "about", "above", "across", "against", "along", "around", "as", "at", "behind", "below",
+  "beneath", "beside", "between", "by", "for", "from", "in", "inside", "into", "near", "on", "onto",
+  "outside", "over", "through", "to", "toward", "towards", "under", "via", "with", "within",
+]
+
+// Besides those that join phrases, these are words whose meaning the checker doesn't model. They're
+// reserved so that they're refused, and not taken for part of a name.
+const reserved = [
+  "according", "and", "being", "but", "consisting", "consists", "each", "either", "further", "its",
+  "made", "neither", "no", "nor", "not", "of", "optionally", "or", "preferably", "that", "their",
+  "whereby", "which", "without",
+]
+
+// These look like verbs or adverbs.
+const nouns = [
+  "assembly", "bearing", "building", "bushing", "casing", "ceiling", "coating", "coupling",
+  "crucible", "fitting", "housing", "lining", "opening", "ply", "ring", "spacing", "spring",
+  "string", "subassembly", "supply", "tubing", "turntable", "winding", "wing", "wiring",
+]
+
+// These are used as participles are, but don't look like them.
+const irregular_participles = [
+  "adjacent", "bent", "built", "coaxial", "concentric", "cut", "driven", "fed", "held", "hung",
+  "integral", "opposite", "parallel", "perpendicular", "tied", "used", "wound",
+]
+
+// Verbs that are followed by a preposition. Those that take an object needn't be listed.
+const intransitive_verbs = [
+  "communicate", "engage", "extend", "mesh", "move", "pass", "pivot", "project", "protrude", "rest",
+  "rotate", "run", "sit", "slide",
+]
+
+pub fn starts_mention(input: Reader, ahead: Int = 0) -> Bool {
+  input.sees_any(indefinite_articles, ahead) or input.sees_any(definite_articles, ahead)
+}
+
+pub fn is_preposition(input: Reader, ahead: Int = 0) -> Bool {
+  input.sees_any(prepositions, ahead) and not starts_mention(input, ahead)
+}
+
+// Whether this is a word that the language leaves to the drafter.
+pub fn is_free(input: Reader, ahead: Int = 0) -> Bool {
+  input.peek(ahead).kind == :word
+    and not starts_mention(input, ahead)
+    and not [
+      having[..],
+      has[..],
+      to_be[..],
+      made_of[..],
+      wherein[..],
+      prepositions[..],
+      reserved[..],
+    ].any(phrases => input.sees_any(phrases, ahead))
+}
+
+// Gives "engage", "engages" and "engaging" the same spelling, which needn't be a word.
+pub fn stem(verb: Str) -> Text {
+  if verb.strip_suffix("ies") is some(start) { return "{start}y" }
+  root = (verb.strip_suffix("ing") else verb.trim_suffix("s")).trim_suffix("e")
+  is_doubled =
+    root.size > 1 and root[root.size - 1].is_letter() and root[root.size - 1] == root[root.size - 2]
+  if is_doubled { root[..root.size - 1] } else { root }
+}
+
+// Whether a word has this ending, and isn't a known noun. In "O-ring", the last piece decides.
+fn has_ending(word: Str, ending: Str) -> Bool {
+  word.ends_with(ending) and not nouns.has(word.cut_last('-').1 else word)
+}
+
+// Whether a word could be a verb such as "engages" or "engaging".
+pub fn is_active(word: Str) -> Bool { has_ending(word, "ing") or word.ends_with("s") }
+
+// The sizes rule out "sled" and "cable".
+fn is_participle(word: Str) -> Bool {
+  irregular_participles.has(word)
+    or (word.size > 4 and word.ends_with("ed") and not word.ends_with("eed"))
+    or (word.size > 5 and (has_ending(word, "able") or has_ending(word, "ible")))
+}
+
+// If a phrase such as "rotatably mounted on" or "engaging the" starts here, returns where its verb
+// is.
+pub fn find_verb(input: Reader, ahead: Int = 0) -> Int? {
+  at = if has_ending(input.peek(ahead).key, "ly") and is_free(input, ahead) {
+    ahead + 1
+  } else {
+    ahead
+  }
+
+  if not is_free(input, at) { return none }
+
+  word = input.peek(at).key
+  is_verb = if starts_mention(input, at + 1) {
+    is_participle(word) or is_active(word)
+  } else {
+    is_intransitive = is_active(word) and intransitive_verbs.any(verb => stem(verb) == stem(word))
+    is_preposition(input, at + 1) and (is_participle(word) or is_intransitive)
+  }
+
+  if is_verb { at } else { none }
+}
+
+// A name runs up to a verb or to anything but a free word. It may start with a preposition, as
+// "through hole" does.
+pub fn name_size(input: Reader, ahead: Int = 0) -> Size {
+  can_start = is_free(input, ahead) or (is_preposition(input, ahead) and is_free(input, ahead + 1))
+  if not can_start { return 0 }
+  var size = 1
+  while is_free(input, ahead + size) and find_verb(input, ahead + size) is none { size += 1 }
+  size
+}
+
+// Reads the name of a part, a property or a material. `what` says which, for an error.
+pub fn read_name(edit input: Reader, what: Str) -> List<Text> {
+  size = name_size(input)
+  if size == 0 { fail input.expected(what) }
+
+  last = input.peek(size - 1).key
+  if size > 1 and has_ending(last, "ing") and is_preposition(input, size) {
+    fail input.error(
+      "\"{last}\" could be a verb or a noun: put \"that is\" before a verb, or join a noun to the word before it with a hyphen"
+    )
+  }
+
+  input.eat_keys(size)
+}
