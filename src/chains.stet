@@ -3,12 +3,14 @@
 // Sixty claims that each depend on "any preceding claim" have 2^58 chains. But a check remembers
 // very little as it reads along one, so the chains that reach a claim in the same state are merged,
 // and one of them is kept as an example.
+import ./claims { Claim }
 
 // Claims are named here by their position in the file. A chain starts at an independent claim.
 pub type Chain = List<Size>
 
-// The claims that each claim may inherit from. An independent claim has none.
-pub type Dependencies { pub readonly parents: List<List<Size>> }
+// The claims, and the parents that each may inherit from. An independent claim has none.
+pub type ClaimSet { pub readonly claims: List<Claim>, pub readonly parents: List<List<Size>> }
+  claim @claims.size == @parents.size
   claim every child, alternatives in @parents {
     every parent in alternatives { parent < child }
   }
@@ -16,17 +18,18 @@ pub type Dependencies { pub readonly parents: List<List<Size>> }
 // A state in which some chains end, and one of those chains.
 pub data Outcome<State> { state: State, chain: Chain }
 
-pub fn Dependencies.new() -> Dependencies { Dependencies { parents: [] } }
+pub fn ClaimSet.new() -> ClaimSet { ClaimSet { claims: [], parents: [] } }
 
-pub fn Dependencies.add(edit self, take alternatives: List<Size>) {
+pub fn ClaimSet.add(edit self, take added: Claim, take alternatives: List<Size>) {
   require every parent in alternatives { parent < @parents.size }
   claim @parents == old @parents + [old alternatives]
 
+  @claims.push(added)
   @parents.push(alternatives)
 }
 
 // Whether `chain` leads from an independent claim to `last`, from parent to child at each step.
-pub spec fn Dependencies.is_chain_to(self, chain: [Size], last: Int) -> Bool {
+pub spec fn ClaimSet.is_chain_to(self, chain: [Size], last: Int) -> Bool {
   if chain.size == 0 or chain[chain.size - 1] != last or last >= @parents.size { return false }
   if chain.size == 1 { return @parents[last].size == 0 }
   parent = chain[chain.size - 2]
@@ -34,13 +37,15 @@ pub spec fn Dependencies.is_chain_to(self, chain: [Size], last: Int) -> Bool {
 }
 
 // The state that reading just this one chain would end in.
-pub spec fn state_after<State: Copy>(
+pub spec fn ClaimSet.state_after<State: Copy>(
+  self,
   chain: [Size],
   start: State,
-  step: fn(State, Size) -> State,
+  step: fn(State, Claim) -> State,
 ) -> State {
   last = chain.last() else return start
-  step(state_after(chain[..chain.size - 1], start, step), last)
+  if last >= @claims.size { return start }
+  step(@state_after(chain[..chain.size - 1], start, step), @claims[last])
 }
 
 pub spec fn has_state<State: Equal + Copy>(outcomes: [Outcome<State>], state: State) -> Bool {
@@ -48,33 +53,33 @@ pub spec fn has_state<State: Equal + Copy>(outcomes: [Outcome<State>], state: St
 }
 
 // Each example is a chain of the claim `last`, and so holds no sibling, and it ends in its state.
-pub spec fn Dependencies.are_real<State: Equal + Copy>(
+pub spec fn ClaimSet.are_real<State: Equal + Copy>(
   self,
   outcomes: [Outcome<State>],
   last: Int,
   start: State,
-  step: fn(State, Size) -> State,
+  step: fn(State, Claim) -> State,
 ) -> Bool {
   every outcome in outcomes {
-    @is_chain_to(outcome.chain, last) and outcome.state == state_after(outcome.chain, start, step)
+    @is_chain_to(outcome.chain, last) and outcome.state == @state_after(outcome.chain, start, step)
   }
 }
 
 // No chain of the claim `last` ends in a state that's left out.
-pub spec fn Dependencies.are_complete<State: Equal + Copy>(
+pub spec fn ClaimSet.are_complete<State: Equal + Copy>(
   self,
   outcomes: [Outcome<State>],
   last: Int,
   start: State,
-  step: fn(State, Size) -> State,
+  step: fn(State, Claim) -> State,
 ) -> Bool {
   every chain: Chain {
-    if @is_chain_to(chain, last) { has_state(outcomes, state_after(chain, start, step)) }
+    if @is_chain_to(chain, last) { has_state(outcomes, @state_after(chain, start, step)) }
   }
 }
 
 // Marks `last` and each claim that's on one of its chains.
-fn Dependencies.ancestry(self, last: Size) -> List<Bool> {
+fn ClaimSet.ancestry(self, last: Size) -> List<Bool> {
   require last < @parents.size
   claim result.size == last + 1 and result[last]
   claim every child in 0..=last {
@@ -94,11 +99,11 @@ fn Dependencies.ancestry(self, last: Size) -> List<Bool> {
 }
 
 // Reads each chain of the claim `last`, by calling `step` with the state so far and the next claim.
-pub fn Dependencies.follow<State: Equal + Copy + Owned>(
+pub fn ClaimSet.follow<State: Equal + Copy + Owned>(
   self,
   last: Size,
   start: State,
-  step: fn(State, Size) -> State,
+  step: fn(State, Claim) -> State,
 ) -> List<Outcome<State>> {
   require last < @parents.size
   claim @are_real(result, last, start, step)
@@ -108,11 +113,11 @@ pub fn Dependencies.follow<State: Equal + Copy + Owned>(
 }
 
 // Like `follow`, but returns the outcomes of each claim in the ancestry of `last`, by position.
-pub fn Dependencies.follow_ancestry<State: Equal + Copy + Owned>(
+pub fn ClaimSet.follow_ancestry<State: Equal + Copy + Owned>(
   self,
   last: Size,
   start: State,
-  step: fn(State, Size) -> State,
+  step: fn(State, Claim) -> State,
 ) -> List<List<Outcome<State>>> {
   require last < @parents.size
   claim result.size == last + 1
@@ -136,12 +141,12 @@ pub fn Dependencies.follow_ancestry<State: Equal + Copy + Owned>(
 }
 
 // Works out a claim's outcomes from those of its parents, which are in `table`.
-fn Dependencies.outcomes_of<State: Equal + Copy + Owned>(
+fn ClaimSet.outcomes_of<State: Equal + Copy + Owned>(
   self,
   child: Size,
   table: [List<Outcome<State>>],
   start: State,
-  step: fn(State, Size) -> State,
+  step: fn(State, Claim) -> State,
 ) -> List<Outcome<State>> {
   require child < @parents.size, table.size == child
   proved require every parent in @parents[child] {
@@ -153,12 +158,12 @@ fn Dependencies.outcomes_of<State: Equal + Copy + Owned>(
   claim @are_complete(result, child, start, step)
 
   if @parents[child].is_empty() {
-    return [Outcome { state: step(start, child), chain: [child] }]
+    return [Outcome { state: step(start, @claims[child]), chain: [child] }]
   }
 
   inherited = merged(table, @parents[child])
   inherited.map(outcome => Outcome {
-    state: step(outcome.state, child),
+    state: step(outcome.state, @claims[child]),
     chain: outcome.chain + [child],
   })
 }
@@ -168,7 +173,7 @@ fn merged<State: Equal + Copy + Owned>(
   table: [List<Outcome<State>>],
   parents: [Size],
 ) -> List<Outcome<State>> {
-  require every parent in parents { parent < table.size }
+  proved require every parent in parents { parent < table.size }
   claim every kept in result {
     any parent in parents { table[parent].has(kept) }
   }

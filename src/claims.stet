@@ -1,5 +1,4 @@
 // What a set of claims says, once it's been parsed.
-import ./chains { Dependencies }
 import ./tokens { Place }
 
 // The words of a name, in lower case and with no article.
@@ -15,15 +14,24 @@ pub table Role | introduces: Bool {
 // One place where a claim names a part.
 pub data Mention { role: Role, name: Name, place: Place }
 
-pub data Claim { number: Int, place: Place, mentions: List<Mention> }
-
-pub type ClaimSet { pub readonly claims: List<Claim>, pub readonly dependencies: Dependencies }
-  claim @claims.size == @dependencies.parents.size
-
-pub fn ClaimSet.new() -> ClaimSet { ClaimSet { claims: [], dependencies: Dependencies() } }
-
-// `parents` holds positions in `claims`, and not claim numbers.
-pub fn ClaimSet.add(edit self, take added: Claim, take parents: List<Size>) {
-  @dependencies.add(parents)
-  @claims.push(added)
+// Whether `name` could be shortened to `ending`, as "front wheel" can to "wheel".
+pub fn ends_with(name: [Text], ending: [Text]) -> Bool {
+  ending.size <= name.size and name[name.size - ending.size..] == ending
 }
+
+// Whether `other` introduces a part that this mention could mean. An introduction fits itself, so
+// every sound mention fits exactly one.
+pub fn Mention.fits(self, other: Mention) -> Bool {
+  claim if result {
+    other.role.introduces and other.place <= @place and ends_with(other.name, @name)
+  }
+
+  if not other.role.introduces or other.place > @place { return false }
+  match @role {
+    :invention | :introduction => other.name == @name
+    :preamble => other.role == :invention and ends_with(other.name, @name)
+    :reference => ends_with(other.name, @name)
+  }
+}
+
+pub data Claim { number: Int, place: Place, mentions: List<Mention> }

@@ -1,3 +1,4 @@
+import ./checker
 import ./parser
 
 // Each syntax error, as "line:column: message".
@@ -7,4 +8,12 @@ pub fn errors(text: Str) -> List<Text> {
   }
 
   []
+}
+
+// Numbers the claims from 1, and returns each finding's line without its place.
+pub fn report(sentences: [Str]) -> List<Text> {
+  var text = ""
+  for index, sentence in sentences { text.add("{index + 1}. {sentence}\n") }
+  set = parser.parse(text)
+  checker.check(set).map(finding => copy (finding.line(set).cut(' ').1 else ""))
 }

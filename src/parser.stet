@@ -1,6 +1,7 @@
 // Parses a file of claims: their numbers, their opening words and what they depend on.
 import ./body { read_body, read_mention }
-import ./claims { Claim, ClaimSet, Mention }
+import ./chains { ClaimSet }
+import ./claims { Claim, Mention }
 import ./reader { Reader, SyntaxError }
 
 // Holds the first error in each claim that has one.
@@ -70,6 +71,7 @@ fn Parser.read_claim(edit self) {
 
   // After an error, positions in `numbers` no longer match those in the set.
   if @errors.is_empty() {
+    // allow(slow-guard): it's one pass over this claim's parents.
     @set.add(Claim { number, place, mentions: contents.mentions }, parents)
   }
 }

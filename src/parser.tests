@@ -4,7 +4,7 @@ const four_pins = "1. A pin.\n2. A pin.\n3. A pin.\n5. A pin.\n"
 
 fn parent_numbers(dependency: Str) -> List<Int> {
   set = parse("{four_pins}6. The pin {dependency}, further comprising a head.")
-  set.dependencies.parents[4].map(parent => set.claims[parent].number)
+  set.parents[4].map(parent => set.claims[parent].number)
 }
 
 test "each way to name parents" {

@@ -1,0 +1,138 @@
+// Checks that each mention means exactly one part, on every chain of its claim.
+import ./chains { Chain, ClaimSet }
+import ./claims { Claim, Mention }
+import ./findings { Finding }
+
+// A chain on which a mention fits no part, and one on which it fits more than one.
+data Faults { missing: Chain?, ambiguous: Chain? }
+
+// How many parts the mention fits on this chain. No other claim is looked at.
+spec fn fitting(set: ClaimSet, chain: [Size], mention: Mention) -> Int {
+  claim result >= 0
+
+  last = chain.last() else return 0
+  own = if last < set.claims.size {
+    set.claims[last].mentions.count(other => mention.fits(other))
+  } else {
+    0
+  }
+
+  fitting(set, chain[..chain.size - 1], mention) + own
+}
+
+// Counting stops at two, so that the chains merge into three states at most.
+type Tally = Int where 0 <= it <= 2
+
+fn tally(mention: Mention, count: Tally, next: Claim) -> Tally {
+  min(count + next.mentions.count(other => mention.fits(other)), 2)
+}
+
+proof fn tally_counts(set: ClaimSet, mention: Mention, chain: [Size], last: Int) {
+  require set.is_chain_to(chain, last)
+  claim set.state_after(chain, Tally(0), (count, next) => tally(mention, count, next))
+    == min(fitting(set, chain, mention), 2)
+
+  if chain.size > 1 {
+    tally_counts(set, mention, chain[..chain.size - 1], chain[chain.size - 2])
+  }
+}
+
+fn find_faults(set: ClaimSet, last: Size, mention: Mention) -> Faults {
+  require last < set.claims.size
+
+  // A mention that passes fits exactly one part, on every chain.
+  claim every chain: Chain {
+    if set.is_chain_to(chain, last) {
+      (result.missing is not none or fitting(set, chain, mention) >= 1)
+        and (result.ambiguous is not none or fitting(set, chain, mention) <= 1)
+    }
+  }
+
+  // Nobody is sent to look for a fault that isn't there.
+  claim if result.missing is some(chain) {
+    set.is_chain_to(chain, last) and fitting(set, chain, mention) == 0
+  }
+
+  claim if result.ambiguous is some(chain) {
+    set.is_chain_to(chain, last) and fitting(set, chain, mention) >= 2
+  }
+
+  outcomes = set.follow(last, Tally(0), (count, next) => tally(mention, count, next))
+  prove every chain: Chain {
+    if set.is_chain_to(chain, last) {
+      set.state_after(chain, Tally(0), (count, next) => tally(mention, count, next))
+        == min(fitting(set, chain, mention), 2)
+    }
+  } by {
+    tally_counts(set, mention, chain, last)
+  }
+
+  Faults {
+    missing: outcomes.first_where(outcome => outcome.state == 0)?.chain,
+    ambiguous: outcomes.first_where(outcome => outcome.state == 2)?.chain,
+  }
+}
+
+pub fn check(set: ClaimSet, last: Size) -> List<Finding> {
+  var found = List<Finding>()
+  for mention in set.claims[last].mentions {
+    place = mention.place
+    faults = find_faults(set, last, mention)
+    if faults.missing is some(chain) {
+      found.push(Finding {
+        kind: :missing,
+        place,
+        chain,
+        message: why_missing(set, chain, mention),
+      })
+    }
+
+    if faults.ambiguous is some(chain) {
+      kind: findings.Kind = if mention.role.introduces { :duplicate } else { :ambiguous }
+      found.push(Finding { kind, place, chain, message: why_ambiguous(set, chain, mention) })
+    }
+  }
+
+  found
+}
+
+fn why_missing(set: ClaimSet, chain: [Size], mention: Mention) -> Text {
+  name = mention.name.join(" ")
+  if mention.role == :preamble {
+    root = set.claims[chain[0]]
+    return "claim {root.number} is for the {root.mentions[0].name.join(" ")}, not \"the {name}\""
+  }
+
+  last = chain[chain.size - 1]
+  hint = if introduces(set.claims[last], mention.name) {
+    " until later in this claim"
+  } else if set.claims.first_where(other => introduces(other, mention.name)) is some(other) {
+    "; claim {other.number} has one, but isn't inherited"
+  } else {
+    ""
+  }
+
+  "\"the {name}\" has no introduction{hint}"
+}
+
+fn introduces(candidate: Claim, name: [Text]) -> Bool {
+  candidate.mentions.any(other => other.role.introduces and claims.ends_with(other.name, name))
+}
+
+fn why_ambiguous(set: ClaimSet, chain: [Size], mention: Mention) -> Text {
+  var candidates = List<Text>()
+  for at in chain {
+    for other in set.claims[at].mentions {
+      if mention.fits(other) {
+        candidates.push("the {other.name.join(" ")} of claim {set.claims[at].number}")
+      }
+    }
+  }
+
+  name = mention.name.join(" ")
+  if mention.role.introduces {
+    return "\"{name}\" is introduced again, after {candidates[0]}"
+  }
+
+  "\"the {name}\" could be {candidates.join(" or ")}"
+}
