@@ -1,9 +1,25 @@
-// Parses what a claim says after its opening words.
-import ./claims { Mention, Role }
+// Parses what a claim says after its opening words, as a flat series of phrases.
+import ./claims { Fact, Mention, Name, Role, Statement }
 import ./reader { Reader }
 import ./words
 
-pub data Body { mentions: List<Mention> }
+// The mentions are in the order of the text. The private fields say which part a phrase is about,
+// which depends on how it's joined on.
+pub type Body {
+  pub mentions: List<Mention>,
+  pub facts: List<Fact> = [],
+  nearest: Mention,            // for "made of"
+  described: Mention,          // for "and made of"
+  clause: Mention? = none,     // for "and is made of"
+  outer: Mention,              // for whatever follows a semicolon
+  list: Relation? = none,      // for "and a hub"
+  relation: Relation? = none,  // for "and the hub"
+}
+
+// The start of a fact that relates parts, such as "the wheel is coupled to".
+data Relation { subject: Mention, words: Name }
+
+type Joint = direct | comma | conjunction
 
 // Reads "a wheel" or "the wheel".
 pub fn read_mention(edit input: Reader) -> Mention {
@@ -21,13 +37,172 @@ pub fn read_mention(edit input: Reader) -> Mention {
 }
 
 // Reads up to the claim's period. `subject` is the mention that opened the claim.
-pub fn read_body(edit input: Reader, take subject: Mention) -> Body {
-  var body = Body { mentions: [subject] }
+pub fn read_body(edit input: Reader, subject: Mention) -> Body {
+  var body = Body { mentions: [subject], nearest: subject, described: subject, outer: subject }
   while not input.sees(".") {
-    if not input.eat_any([",", ";", ":", "and", "further", "comprising"]) {
-      body.mentions.push(read_mention(edit input))
-    }
+    joint = body.read_joint(edit input)
+    body.read_phrase(edit input, joint)
   }
 
   body
+}
+
+fn Body.read_joint(edit self, edit input: Reader) -> Joint {
+  if input.eat_any(["; and", ";"]) {
+    @described = @outer
+    @list = possession(@outer)
+    @relation = @list
+    return :conjunction
+  }
+
+  if input.eat_any([", and", "and"]) {
+    :conjunction
+  } else if input.eat(",") {
+    :comma
+  } else {
+    :direct
+  }
+}
+
+fn possession(owner: Mention) -> Relation { Relation { subject: owner, words: ["has"] } }
+
+fn Body.read_phrase(edit self, edit input: Reader, joint: Joint) {
+  if input.eat_any(words.wherein) {
+    input.eat(":")
+    @read_clause(edit input)
+  } else if input.eat_any(["that", "which"]) {
+    @read_predicate(edit input, if joint == :conjunction { @described } else { @nearest })
+  } else if @resumes_invention(input, joint) {
+    @read_possession(edit input, @mentions[0])
+  } else if joint == :direct {
+    @read_description(edit input, @nearest)
+  } else if starts_clause(input) {
+    @read_clause(edit input)
+  } else if words.starts_mention(input) {
+    @read_further_item(edit input)
+  } else if starts_finite_verb(input) and @clause is some(subject) {
+    @read_predicate(edit input, subject)
+  } else if joint == :comma and @described != @nearest {
+    fail input.error(`it's unclear which part this describes: drop the comma, or write "and"`)
+  } else {
+    @read_description(edit input, @described)
+  }
+}
+
+// In "A clamp for holding a pipe, comprising a jaw", the jaw is the clamp's.
+fn Body.resumes_invention(self, input: Reader, joint: Joint) -> Bool {
+  if input.sees("further") { return input.sees_any(words.having, 1) }
+  joint == :comma and @list is none and @clause is none and input.sees_any(words.having)
+}
+
+fn starts_finite_verb(input: Reader, ahead: Int = 0) -> Bool {
+  at = if input.sees("further", ahead) { ahead + 1 } else { ahead }
+  input.sees_any(words.has, at)
+    or input.sees_any(words.to_be, at)
+    or (words.find_verb(input, at) is some(verb) and input.peek(verb).key.ends_with("s"))
+}
+
+// Whether the next mention is a new subject, and not one more item in a list.
+fn starts_clause(input: Reader, ahead: Int = 0) -> Bool {
+  end = words.mention_end(input, ahead) else return false
+  starts_finite_verb(input, end)
+    or input.sees("being", end)
+    or (input.sees_any(words.definite_articles, ahead) and input.sees_any(words.having, end))
+}
+
+fn Body.read_clause(edit self, edit input: Reader) {
+  @list = none
+  @relation = none
+  subject = @read_part(edit input)
+  @read_predicate(edit input, subject)
+}
+
+fn Body.read_predicate(edit self, edit input: Reader, subject: Mention) {
+  @clause = subject
+  if input.eat_any(words.to_be) or input.eat("being") {
+    @read_feature(edit input, subject)
+  } else if input.sees("further") or input.sees_any(words.has) or input.sees_any(words.having) {
+    @read_possession(edit input, subject)
+  } else if words.find_verb(input) is not none {
+    @read_feature(edit input, subject)
+  } else {
+    fail input.expected(`a verb, such as "is" or "has"`)
+  }
+}
+
+fn Body.read_description(edit self, edit input: Reader, subject: Mention) {
+  if input.sees("further") or input.sees_any(words.having) {
+    @read_possession(edit input, subject)
+  } else if input.eat("being")
+      or words.find_verb(input) is not none
+      or words.is_preposition(input) {
+    @read_feature(edit input, subject)
+  } else {
+    fail input.expected(`a period, or a phrase such as "having", "made of" or "coupled to"`)
+  }
+}
+
+// Reads "comprising" or the like, and the first item of its list.
+fn Body.read_possession(edit self, edit input: Reader, owner: Mention) {
+  input.eat("further")
+  if not input.eat_any(words.having) and not input.eat_any(words.has) {
+    fail input.expected(`"comprising" or "comprises"`)
+  }
+
+  if input.eat(":") { @outer = owner }
+  @list = possession(owner)
+  @read_object(edit input, possession(owner))
+}
+
+fn Body.read_further_item(edit self, edit input: Reader) {
+  is_new = input.sees_any(words.indefinite_articles)
+  relation = (if is_new { @list else @relation } else { @relation })
+    else fail input.error(`this part needs a verb, or "further comprising" before it`)
+  @read_object(edit input, relation)
+}
+
+// Reads "coupled to the frame", "between the seat and the fork" or "hollow".
+fn Body.read_feature(edit self, edit input: Reader, subject: Mention) {
+  start = input.position
+  needs_object = words.is_preposition(input) and not input.sees("for")
+  phrase = words.read_feature_words(edit input)
+  if needs_object or words.starts_mention(input) {
+    @read_object(edit input, Relation { subject, words: phrase })
+  } else {
+    @state(input, start, [subject], :feature(phrase))
+  }
+}
+
+fn Body.read_object(edit self, edit input: Reader, relation: Relation) {
+  start = input.position
+  var parts: List<Mention> = [relation.subject, @read_part(edit input)]
+  if relation.words.last() == "between"
+      and input.sees_any(["and the", "and said"])
+      and not starts_clause(input, 1) {
+    input.advance()
+    parts.push(@read_part(edit input))
+  }
+
+  @relation = relation
+  @state(input, start, parts, :feature(relation.words))
+}
+
+fn Body.read_part(edit self, edit input: Reader) -> Mention {
+  mention = read_mention(edit input)
+  @mentions.push(mention)
+  mention
+}
+
+// Records a fact whose words run from `start` to here.
+fn Body.state(
+  edit self,
+  input: Reader,
+  start: Size,
+  take parts: List<Mention>,
+  take statement: Statement,
+) {
+  @described = parts[0]
+  @nearest = parts[parts.size - 1]
+  place = input.peek(start - input.position).place
+  @facts.push(Fact { parts, statement, place, wording: input.wording_since(start) })
 }

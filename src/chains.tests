@@ -4,7 +4,7 @@ fn set_of(parents: [List<Size>]) -> ClaimSet {
   var set = ClaimSet()
   for at, alternatives in parents {
     set.add(
-      Claim { number: at + 1, place: Place { line: at + 1, column: 1 }, mentions: [] },
+      Claim { number: at + 1, place: Place { line: at + 1, column: 1 }, mentions: [], facts: [] },
       alternatives,
     )
   }

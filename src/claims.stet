@@ -34,4 +34,10 @@ pub fn Mention.fits(self, other: Mention) -> Bool {
   }
 }
 
-pub data Claim { number: Int, place: Place, mentions: List<Mention> }
+// A feature is any other wording, such as "hollow" or "coupled to". Only its words are compared.
+pub type Statement = | feature(Name)
+
+// Something that a claim says about the first of `parts`. Any others are a feature's objects.
+pub data Fact { parts: List<Mention>, statement: Statement, place: Place, wording: Text }
+
+pub data Claim { number: Int, place: Place, mentions: List<Mention>, facts: List<Fact> }

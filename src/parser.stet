@@ -72,7 +72,7 @@ fn Parser.read_claim(edit self) {
   // After an error, positions in `numbers` no longer match those in the set.
   if @errors.is_empty() {
     // allow(slow-guard): it's one pass over this claim's parents.
-    @set.add(Claim { number, place, mentions: contents.mentions }, parents)
+    @set.add(Claim { number, place, mentions: contents.mentions, facts: contents.facts }, parents)
   }
 }
 

@@ -143,3 +143,25 @@ pub fn read_name(edit input: Reader, what: Str) -> List<Text> {
 
   input.eat_keys(size)
 }
+
+// Returns where a mention such as "the front wheel" ends, if one starts here.
+pub fn mention_end(input: Reader, ahead: Int) -> Int? {
+  article =
+    try (input.size_of(indefinite_articles, ahead) else input.size_of(definite_articles, ahead))
+  start = ahead + article + (input.size_of(quantifiers, ahead + article) else 0)
+  start + name_size(input, start)
+}
+
+// Reads a feature up to its object, if it has one. An active verb is replaced by its stem.
+pub fn read_feature_words(edit input: Reader) -> List<Text> {
+  var size = 0
+  while is_free(input, size) or is_preposition(input, size) or input.sees("of", size) { size += 1 }
+  if size == 0 {
+    fail input.expected(`a description, such as "hollow" or "coupled to"`)
+  }
+
+  verb = find_verb(input)
+  var phrase = input.eat_keys(size)
+  if verb is some(at) and is_active(phrase[at]) { phrase[at] = stem(phrase[at]) }
+  phrase
+}

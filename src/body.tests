@@ -1,0 +1,69 @@
+import ./helpers { errors }
+import ./parser
+
+fn summary(fact: Fact) -> Text {
+  said = match fact.statement {
+    :feature(phrase) => phrase.join(" ")
+  }
+
+  "{said}({fact.parts.map(part => part.name.join(" ")).join(", ")})"
+}
+
+fn facts(rest: Str) -> Text {
+  parser.parse("1. A bike {rest}.").claims[0].facts.map(summary).join(" ")
+}
+
+test "a description is about the part just before it, or after `and`, the one last described" {
+  expect facts("comprising a wheel coupled to a fork having a crown and held by the nut")
+    == "has(bike, wheel) coupled to(wheel, fork) has(fork, crown) held by(fork, nut)"
+}
+
+test "a new part continues the list, and a reference continues the relation" {
+  expect facts("comprising a chain engaging the cog and the ring, and a bell")
+    == "has(bike, chain) engag(chain, cog) engag(chain, ring) has(bike, bell)"
+}
+
+test "a semicolon goes back to the list that had a colon, or to the invention" {
+  expect facts("comprising a wheel with a hub; and a bell")
+    == "has(bike, wheel) has(wheel, hub) has(bike, bell)"
+  expect facts("wherein the wheel comprises: a hub having an axle; a rim")
+    == "has(wheel, hub) has(hub, axle) has(wheel, rim)"
+}
+
+test "the first list, and any further one, is the invention's" {
+  expect facts("for carrying a load, comprising a rack")
+    == "for carrying(bike, load) has(bike, rack)"
+  expect facts("wherein the fork is hollow, further comprising a bell")
+    == "hollow(fork) has(bike, bell)"
+}
+
+test "a clause's verbs share its subject" {
+  expect facts(
+    "wherein the fork has a crown on a tube and is hollow and engages the hub, the hub being round"
+  ) == "has(fork, crown) on(crown, tube) hollow(fork) engag(fork, hub) round(hub)"
+  expect facts("for racing, comprising a fork that is configured to flex")
+    == "for racing(bike) has(bike, fork) configured to flex(fork)"
+}
+
+test "`between` takes two parts, unless the second starts a clause" {
+  expect facts("wherein the seat is between the fork and the rack") == "between(seat, fork, rack)"
+  expect facts("wherein the seat is between the wheels and the rack is flat")
+    == "between(seat, wheels) flat(rack)"
+}
+
+test "wording outside the language is refused" {
+  rest = each(
+    "comprising wheels",
+    "comprising a bell or a horn",
+    "comprising a bell a horn",
+    "without a bell",
+    "wherein the fork is not hollow",
+    "wherein the fork",
+    "wherein the fork is hollow and a bell",
+    "comprising a wheel, coupled to the fork",
+    "comprising a first through hole",
+    "comprising a bell (optional)",
+    "comprising a bell,",
+  )
+  expect errors("1. A bike {rest}.").size == 1
+}
