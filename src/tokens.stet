@@ -68,7 +68,11 @@ fn word_size(chars: [Char]) -> Int {
 // Reads as much as "1,250.5". A comma or a period with anything else after it is punctuation.
 fn number_size(chars: [Char]) -> Int {
   var size = digits_size(chars)
-  while chars[size..] is [',', ..] and digits_size(chars[size + 1..]) == 3 { size += 4 }
+  has_thousands = size <= 3 and chars[0] != '0'  // In "0,500", it's a decimal comma.
+  while has_thousands and chars[size..] is [',', ..] and digits_size(chars[size + 1..]) == 3 {
+    size += 4
+  }
+
   if chars[size..] is ['.', '0'..='9', ..] { size += 1 + digits_size(chars[size + 1..]) }
   size
 }
