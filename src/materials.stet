@@ -1,0 +1,80 @@
+// Materials, and which are kinds of which.
+import ./reader { Reader }
+import ./words
+
+// `kinds` has the name of everything that this material is, including its own.
+pub data Material { name: Text, kinds: List<Text> }
+
+// What the file's definitions say that each material is a kind of.
+pub type Glossary { broader: Map<Text, List<Text>> }
+
+pub fn Glossary.new() -> Glossary { Glossary { broader: Map() } }
+
+// Whether each of the choices is a kind of one that's allowed.
+pub fn are_within(choices: [Material], allowed: [Material]) -> Bool {
+  choices.all(choice => choice.is_one_of(allowed))
+}
+
+pub fn overlap(left: [Material], right: [Material]) -> Bool {
+  left.any(choice => choice.is_one_of(right)) or right.any(choice => choice.is_one_of(left))
+}
+
+fn Material.is_one_of(self, others: [Material]) -> Bool {
+  others.any(other => @kinds.has(other.name))
+}
+
+// A material is also a kind of what its name ends with, as stainless steel is of steel.
+fn Glossary.material(self, name: Str) -> Material {
+  var kinds: List<Text> = [name], done = 0
+  while done < kinds.size {
+    kind = copy kinds[done]
+    if kind.cut(' ') is (_, some(ending)) { kinds.push_unique(ending) }
+    if @broader.get(kind) is some(families) {
+      for family in families { kinds.push_unique(family) }
+    }
+
+    done += 1
+  }
+
+  Material { name, kinds }
+}
+
+// Reads "Nylon is a kind of plastic." or "Steel, brass and tin are kinds of metal."
+pub fn Glossary.read_definition(edit self, edit input: Reader) {
+  var members: List<Text> = [read_name(edit input)]
+  while input.eat_any([", and", ",", "and"]) { members.push(read_name(edit input)) }
+  if not input.eat_any(["is a kind of", "are kinds of"]) {
+    fail input.expected(`a numbered claim, or a definition with "is a kind of"`)
+  }
+
+  family = read_name(edit input)
+  if not input.eat(".") { fail input.expected("a period") }
+  for member in members { @broader.get_or_insert(member, []).push(family) }
+}
+
+// Reads "steel", "a metal or a plastic" or "steel, brass or tin".
+pub fn Glossary.read_choices(self, edit input: Reader) -> List<Material> {
+  has_articles = input.sees_any(articles)
+  var choices = List<Material>()
+  loop {
+    input.eat_any(articles)
+    choices.push(@material(read_name(edit input)))
+    if not leads_to_or(input, has_articles) { return choices }
+    input.eat_any([", or", ",", "or"])
+  }
+}
+
+const articles = ["a", "an"]
+
+// A comma only continues a list of materials that goes on to an "or".
+fn leads_to_or(input: Reader, has_articles: Bool) -> Bool {
+  var ahead = 0
+  while input.sees(",", ahead) {
+    ahead += if has_articles and input.sees_any(articles, ahead + 1) { 2 } else { 1 }
+    ahead += words.name_size(input, ahead)
+  }
+
+  input.sees("or", ahead)
+}
+
+fn read_name(edit input: Reader) -> Text { words.read_name(edit input, "a material").join(" ") }
