@@ -1,23 +1,29 @@
 // Parses what a claim says after its opening words, as a flat series of phrases.
-import ./claims { Fact, Mention, Name, Role, Statement }
+import ./claims { Fact, Measurement, Mention, Name, Role, Statement }
+import ./materials { Glossary }
+import ./quantities
 import ./reader { Reader }
 import ./words
 
-// The mentions are in the order of the text. The private fields say which part a phrase is about,
-// which depends on how it's joined on.
+// The mentions are in the order of the text. The fields from `nearest` on say which part a phrase
+// is about, which depends on how it's joined on.
 pub type Body {
   pub mentions: List<Mention>,
   pub facts: List<Fact> = [],
+  glossary: read Glossary,
   nearest: Mention,            // for "made of"
   described: Mention,          // for "and made of"
   clause: Mention? = none,     // for "and is made of"
   outer: Mention,              // for whatever follows a semicolon
   list: Relation? = none,      // for "and a hub"
+  measured: Mention? = none,   // for "and a length of"
   relation: Relation? = none,  // for "and the hub"
 }
 
 // The start of a fact that relates parts, such as "the wheel is coupled to".
 data Relation { subject: Mention, words: Name }
+
+const of_the = ["of the", "of said"]
 
 type Joint = direct | comma | conjunction
 
@@ -37,8 +43,15 @@ pub fn read_mention(edit input: Reader) -> Mention {
 }
 
 // Reads up to the claim's period. `subject` is the mention that opened the claim.
-pub fn read_body(edit input: Reader, subject: Mention) -> Body {
-  var body = Body { mentions: [subject], nearest: subject, described: subject, outer: subject }
+pub fn read_body(edit input: Reader, subject: Mention, glossary: Glossary) -> Body {
+  var body = Body {
+    mentions: [subject],
+    glossary,
+    nearest: subject,
+    described: subject,
+    outer: subject,
+  }
+
   while not input.sees(".") {
     joint = body.read_joint(edit input)
     body.read_phrase(edit input, joint)
@@ -50,6 +63,7 @@ pub fn read_body(edit input: Reader, subject: Mention) -> Body {
 fn Body.read_joint(edit self, edit input: Reader) -> Joint {
   if input.eat_any(["; and", ";"]) {
     @described = @outer
+    @measured = @outer
     @list = possession(@outer)
     @relation = @list
     return :conjunction
@@ -106,6 +120,7 @@ fn starts_finite_verb(input: Reader, ahead: Int = 0) -> Bool {
 fn starts_clause(input: Reader, ahead: Int = 0) -> Bool {
   end = words.mention_end(input, ahead) else return false
   starts_finite_verb(input, end)
+    or input.sees_any(of_the, end)
     or input.sees("being", end)
     or (input.sees_any(words.definite_articles, ahead) and input.sees_any(words.having, end))
 }
@@ -113,8 +128,53 @@ fn starts_clause(input: Reader, ahead: Int = 0) -> Bool {
 fn Body.read_clause(edit self, edit input: Reader) {
   @list = none
   @relation = none
+  @measured = none
+  if starts_measurement(input) { return @read_measurement_clause(edit input) }
   subject = @read_part(edit input)
   @read_predicate(edit input, subject)
+}
+
+fn starts_measurement(input: Reader) -> Bool {
+  end = words.mention_end(input, 0) else return false
+  input.sees_any(["of", "in the range", "in a range"], end)
+    or (input.sees_any(["between", "from"], end) and input.peek(end + 1).kind != :word)
+}
+
+// Reads "the length of the rod is 5 mm".
+fn Body.read_measurement_clause(edit self, edit input: Reader) {
+  property = read_mention(edit input)
+  if not input.sees_any(of_the) { fail input.expected(`"of the" and a part`) }
+  input.advance()
+  subject = @read_part(edit input)
+  if not input.eat_any(words.to_be) and not input.eat("being") {
+    fail input.expected(`"is" and a range`)
+  }
+
+  @clause = none
+  @read_range(edit input, subject, property)
+}
+
+// Reads "a length of 5 mm".
+fn Body.read_measurement(edit self, edit input: Reader, subject: Mention) {
+  property = read_mention(edit input)
+  if input.sees_any(of_the) {
+    fail input.error(`a part can't be named with "of the": give it a name of its own`)
+  }
+
+  input.eat("of")
+  @read_range(edit input, subject, property)
+}
+
+fn Body.read_range(edit self, edit input: Reader, subject: Mention, property: Mention) {
+  start = input.position
+  range = quantities.read_range(edit input)
+  measurement = Measurement {
+    property: property.name,
+    is_definite: property.role == :reference,
+    range,
+  }
+
+  @state(input, start, [subject], :measures(measurement))
 }
 
 fn Body.read_predicate(edit self, edit input: Reader, subject: Mention) {
@@ -134,6 +194,7 @@ fn Body.read_description(edit self, edit input: Reader, subject: Mention) {
   if input.sees("further") or input.sees_any(words.having) {
     @read_possession(edit input, subject)
   } else if input.eat("being")
+      or input.sees_any(words.made_of)
       or words.find_verb(input) is not none
       or words.is_preposition(input) {
     @read_feature(edit input, subject)
@@ -150,19 +211,32 @@ fn Body.read_possession(edit self, edit input: Reader, owner: Mention) {
   }
 
   if input.eat(":") { @outer = owner }
+  @measured = owner
+  if starts_measurement(input) {
+    // In "a rod having a length of 5 mm, and a nut", the nut belongs to the enclosing list.
+    @list = @list else possession(owner)
+    return @read_measurement(edit input, owner)
+  }
+
   @list = possession(owner)
   @read_object(edit input, possession(owner))
 }
 
 fn Body.read_further_item(edit self, edit input: Reader) {
+  if starts_measurement(input) and @measured is some(subject) {
+    return @read_measurement(edit input, subject)
+  }
+
   is_new = input.sees_any(words.indefinite_articles)
   relation = (if is_new { @list else @relation } else { @relation })
     else fail input.error(`this part needs a verb, or "further comprising" before it`)
   @read_object(edit input, relation)
 }
 
-// Reads "coupled to the frame", "between the seat and the fork" or "hollow".
+// Reads "made of steel", "coupled to the frame", "between the seat and the fork" or "hollow".
 fn Body.read_feature(edit self, edit input: Reader, subject: Mention) {
+  if input.eat_any(words.made_of) { return @read_materials(edit input, subject) }
+
   start = input.position
   needs_object = words.is_preposition(input) and not input.sees("for")
   phrase = words.read_feature_words(edit input)
@@ -171,6 +245,12 @@ fn Body.read_feature(edit self, edit input: Reader, subject: Mention) {
   } else {
     @state(input, start, [subject], :feature(phrase))
   }
+}
+
+fn Body.read_materials(edit self, edit input: Reader, subject: Mention) {
+  start = input.position
+  choices = @glossary.read_choices(edit input)
+  @state(input, start, [subject], :made_of(choices))
 }
 
 fn Body.read_object(edit self, edit input: Reader, relation: Relation) {

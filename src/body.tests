@@ -3,6 +3,8 @@ import ./parser
 
 fn summary(fact: Fact) -> Text {
   said = match fact.statement {
+    :measures(measurement) => "{measurement.property.join(" ")}={fact.wording}"
+    :made_of(choices) => choices.map(choice => choice.name).join("/")
     :feature(phrase) => phrase.join(" ")
   }
 
@@ -49,6 +51,32 @@ test "`between` takes two parts, unless the second starts a clause" {
   expect facts("wherein the seat is between the fork and the rack") == "between(seat, fork, rack)"
   expect facts("wherein the seat is between the wheels and the rack is flat")
     == "between(seat, wheels) flat(rack)"
+}
+
+test "a bare measurement belongs to whatever last had something" {
+  expect facts("comprising a wheel having a hub made of steel or brass and a mass of 2 kg")
+    == "has(bike, wheel) has(wheel, hub) steel/brass(hub) mass=2 kg(wheel)"
+  expect facts("comprising a rod with a length between 5 and 9mm, and a nut; and a mass of 9 kg")
+    == "has(bike, rod) length=between 5 and 9mm(rod) has(bike, nut) mass=9 kg(bike)"
+}
+
+test "a clause may be about a property or a material" {
+  expect facts("wherein the hub is formed of tin and an outer diameter of the hub is at most 5 cm")
+    == "tin(hub) outer diameter=at most 5 cm(hub)"
+}
+
+test "a limit that's worded some other way isn't taken for a feature" {
+  rest = each(
+    "wherein the rod is 5 mm long",
+    "wherein the rod is at least 5 mm long",
+    "wherein the length is 5 mm",
+    "wherein the length of the rod is large",
+    "having a length greater than 5 mm long",
+    "having a length of 5 mm or more",
+    "made of steel and tin",
+    "comprising the hub of the wheel",
+  )
+  expect errors("1. A bike {rest}.").size == 1
 }
 
 test "wording outside the language is refused" {

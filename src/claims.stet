@@ -1,4 +1,6 @@
 // What a set of claims says, once it's been parsed.
+import ./materials { Material }
+import ./quantities { Range }
 import ./tokens { Place }
 
 // The words of a name, in lower case and with no article.
@@ -34,8 +36,13 @@ pub fn Mention.fits(self, other: Mention) -> Bool {
   }
 }
 
-// A feature is any other wording, such as "hollow" or "coupled to". Only its words are compared.
-pub type Statement = | feature(Name)
+// "A length of 5 mm", or if it's definite, "the length of the rod is 5 mm".
+pub data Measurement { property: Name, is_definite: Bool, range: Range }
+
+pub type Statement =
+  | measures(Measurement)
+  | made_of(List<Material>)  // any one of them
+  | feature(Name)            // any other wording, such as "hollow" or "coupled to"
 
 // Something that a claim says about the first of `parts`. Any others are a feature's objects.
 pub data Fact { parts: List<Mention>, statement: Statement, place: Place, wording: Text }

@@ -2,7 +2,9 @@
 import ./body { read_body, read_mention }
 import ./chains { ClaimSet }
 import ./claims { Claim, Mention }
+import ./materials { Glossary }
 import ./reader { Reader, SyntaxError }
+import ./words
 
 // Holds the first error in each claim that has one.
 pub data Unreadable { errors: List<SyntaxError> }
@@ -19,6 +21,7 @@ const preceding_phrases = [
 
 type Parser {
   input: Reader,
+  glossary: Glossary = Glossary(),
   set: ClaimSet = ClaimSet(),
   // The claim numbers so far, in rising order. Unreadable claims are here too, so that depending on
   // one isn't a second error.
@@ -30,12 +33,16 @@ pub fn parse(text: Str) -> ClaimSet {
   var parser = Parser { input: Reader(text) }
   loop {
     start = parser.input.position
-    parser.read_claim() catch error {
+    parser.read_sentence() catch error {
       parser.errors.push(error)
       parser.skip_claim(start)
     }
 
     if parser.input.is_at_end() { break }
+  }
+
+  if parser.errors.is_empty() and parser.numbers.is_empty() {
+    parser.errors.push(parser.input.expected("a claim number"))
   }
 
   if not parser.errors.is_empty() { fail Unreadable { errors: parser.errors } }
@@ -48,6 +55,15 @@ fn Parser.skip_claim(edit self, start: Size) {
   while not @input.is_at_end() {
     if @input.starts_line() and @input.peek().kind == :number and @input.sees(".", 1) { return }
     @input.advance()
+  }
+}
+
+// Definitions come before the first claim.
+fn Parser.read_sentence(edit self) {
+  if @numbers.is_empty() and words.is_free(@input) {
+    @glossary.read_definition(edit @input)
+  } else {
+    @read_claim()
   }
 }
 
@@ -66,7 +82,7 @@ fn Parser.read_claim(edit self) {
   is_independent = opening.role.introduces
   parents = if is_independent { List<Size>() } else { @read_parents() }
   subject = Mention { ..opening, role: if is_independent { :invention } else { :preamble } }
-  contents = read_body(edit @input, subject)
+  contents = read_body(edit @input, subject, @glossary)
   @input.advance()
 
   // After an error, positions in `numbers` no longer match those in the set.

@@ -49,5 +49,7 @@ test "each unreadable claim is reported once" {
 }
 
 test "a text with no claims is refused" {
+  expect errors("Tin is a kind of metal.")
+    == ["1:24: expected a claim number, but found the end of the text"]
   expect errors(" \n") == ["1:1: expected a claim number, but found the end of the text"]
 }
