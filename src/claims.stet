@@ -39,6 +39,13 @@ pub fn Mention.fits(self, other: Mention) -> Bool {
 // "A length of 5 mm", or if it's definite, "the length of the rod is 5 mm".
 pub data Measurement { property: Name, is_definite: Bool, range: Range }
 
+// "The diameter" may be short for "an outer diameter", but "a diameter" is a property of its own.
+pub fn Measurement.has_property_of(self, other: Measurement) -> Bool {
+  @property == other.property
+    or (@is_definite and ends_with(other.property, @property))
+    or (other.is_definite and ends_with(@property, other.property))
+}
+
 pub type Statement =
   | measures(Measurement)
   | made_of(List<Material>)  // any one of them

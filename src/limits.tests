@@ -1,0 +1,82 @@
+import ./helpers { report }
+
+const tool =
+  "A tool comprising a long rod made of steel or brass and having a length of 10 to 20 mm."
+
+fn narrowed(clause: Str) -> List<Text> {
+  report([tool, "The tool of claim 1, further comprising a nut, wherein {clause}."])
+}
+
+test "a limit inside the inherited one passes" {
+  expect narrowed(
+    each(
+      "the length of the rod is 1 to 2 cm",
+      "the rod has a width of 50 mm",
+      "the nut has a length of 50 mm",
+      "the rod is made of stainless steel",
+    )
+  ) == []
+}
+
+test "a range that reaches outside is reported, however slightly" {
+  range = each("15 to 20.000000001 mm", "9 to 15 mm", "at least 15 mm", "0.5 to 0.8 in")
+  expect narrowed("the length of the rod is {range}") == [
+    "claim 2: broader: the length of the rod, {range}, reaches outside \"10 to 20 mm\" in claim 1 [chain 1 > 2]",
+  ]
+}
+
+test "a range that shares no value, or no unit, is reported" {
+  expect narrowed("the rod has a length of more than 2 cm") == [
+    `claim 2: contradictory: the length of the rod, more than 2 cm, contradicts "10 to 20 mm" in claim 1 [chain 1 > 2]`,
+  ]
+  expect narrowed("the rod has a length of 15") == [
+    `claim 2: incomparable: the length of the rod, 15, can't be compared with "10 to 20 mm" in claim 1 [chain 1 > 2]`,
+  ]
+}
+
+test "materials may be contradicted or broadened" {
+  expect narrowed("the rod is made of wood") == [
+    `claim 2: contradictory: the material of the rod, wood, contradicts "steel or brass" in claim 1 [chain 1 > 2]`,
+  ]
+  expect narrowed("the rod is made of wood or brass") == [
+    `claim 2: broader: the material of the rod, wood or brass, reaches outside "steel or brass" in claim 1 [chain 1 > 2]`,
+  ]
+}
+
+test "one claim can contradict itself" {
+  expect report(["A rod having a length between 9 and 5 mm."])
+    == ["claim 1: contradictory: the length of the rod, between 9 and 5 mm, allows no value"]
+  expect report(["A rod having a length of at least 9 mm and a length of at most 5 mm."]) == [
+    `claim 1: contradictory: the length of the rod, at most 5 mm, contradicts "at least 9 mm" in claim 1`,
+  ]
+  expect report(["A rod having a length of at least 5 mm and a length of at most 9 mm."]) == []
+}
+
+test "a sibling's limit counts only on a chain that goes through it" {
+  expect report([
+    tool,
+    "The tool of claim 1, wherein the length of the rod is 10 to 12 mm.",
+    "The tool of claim 1, wherein the length of the rod is 18 to 20 mm.",
+    "The tool of claim 2 or 3, further comprising a short rod.",
+    "The tool of claim 4, wherein the length of the long rod is 19 mm.",
+  ])
+    == [
+      `claim 5: contradictory: the length of the long rod, 19 mm, contradicts "10 to 12 mm" in claim 2 [chain 1 > 2 > 4 > 5]`,
+    ]
+}
+
+test "a limit on an ambiguous reference binds neither part" {
+  expect report([
+    "A tool comprising a long rod and a short rod, wherein the rod is made of tin.",
+    "The tool of claim 1, wherein the long rod is made of wood.",
+  ])
+    == [
+      `claim 1: ambiguous: "the rod" could be the long rod of claim 1 or the short rod of claim 1`,
+    ]
+}
+
+test "only a definite property is short for a longer one" {
+  pipe = "A pipe having a wall thickness of 1 mm."
+  expect report([pipe, "The pipe of claim 1, having a thickness of 9 mm."]) == []
+  expect report([pipe, "The pipe of claim 1, wherein the thickness of the pipe is 9 mm."]).size == 1
+}

@@ -1,0 +1,142 @@
+// Looks along a chain for an earlier fact about the same parts as a given one.
+//
+// "The wheel" in one claim and "the front wheel" in another may be one part on some chains and two
+// on others. A Trail keeps just enough to tell which, so that most chains merge.
+import ./chains { Chain, ClaimSet }
+import ./claims { Claim, Fact, Mention, Name, ends_with }
+
+// The parts on the chain so far that a mention could mean.
+type Candidates = zero | one(name: Name, is_invention: Bool) | several
+
+// Follows the part that `target` means. `shared_words` is the longest ending that its name shares
+// with any other part's, so a reference has to be longer than that to mean it alone.
+data Track { target: Mention, candidates: Candidates = :zero, shared_words: Size = 0 }
+
+pub type Trail { tracks: List<Track>, is_found: Bool }
+
+fn Track.is_candidate(self, mention: Mention) -> Bool {
+  if @target.role.introduces { mention.place == @target.place } else { @target.fits(mention) }
+}
+
+fn Track.note(edit self, mention: Mention) {
+  if @is_candidate(mention) {
+    @candidates = if @candidates is :zero {
+      :one(mention.name, mention.role == :invention)
+    } else {
+      :several
+    }
+  } else if mention.role.introduces {
+    // Until the part turns up, the target stands in for it. The part's name ends with the target's,
+    // and a rival that shared all of that would be a candidate.
+    shared = if @candidates is :one(name, _) {
+      shared_ending(name, mention.name)
+    } else {
+      shared_ending(@target.name, mention.name)
+    }
+
+    @shared_words = max(@shared_words, shared)
+  }
+}
+
+fn shared_ending(left: [Text], right: [Text]) -> Size {
+  shortest = min(left.size, right.size)
+  for count in 0..shortest {
+    if left[left.size - 1 - count] != right[right.size - 1 - count] { return count }
+  }
+
+  shortest
+}
+
+fn Track.after(self, mentions: [Mention]) -> Track {
+  var track = self
+  for mention in mentions { track.note(mention) }
+  track
+}
+
+// Whether a mention in the next claim means this part, and no other.
+fn Track.is_meant(self, next: Claim, mention: Mention) -> Bool {
+  if mention.role.introduces { return @is_candidate(mention) }
+  if not ends_with(mention.name, @target.name) and not ends_with(@target.name, mention.name) {
+    return false
+  }
+
+  here = @after(next.mentions[..next.mentions.count(other => other.place < mention.place)])
+  :one(name, is_invention) = here.candidates else return false
+  is_alone = if mention.role == :preamble {
+    is_invention
+  } else {
+    mention.name.size > here.shared_words
+  }
+
+  is_alone and ends_with(name, mention.name)
+}
+
+pub fn Trail.new(fact: Fact) -> Trail {
+  Trail { tracks: fact.parts.map(target => Track { target }), is_found: false }
+}
+
+fn Trail.is_about(self, next: Claim, fact: Fact) -> Bool {
+  if fact.parts.size != @tracks.size { return false }
+  for at, track in @tracks {
+    if not track.is_meant(next, fact.parts[at]) { return false }
+  }
+
+  true
+}
+
+fn Trail.find_in(self, next: Claim, is_wanted: fn(Fact) -> Bool) -> Size? {
+  next.facts.find_where(fact => is_wanted(fact) and @is_about(next, fact))
+}
+
+pub fn Trail.after(self, next: Claim, is_wanted: fn(Fact) -> Bool) -> Trail {
+  Trail {
+    tracks: @tracks.map(track => track.after(next.mentions)),
+    is_found: @is_found or @find_in(next, is_wanted) is not none,
+  }
+}
+
+// At the end of a chain, whether the parts resolved and a wanted fact was about them.
+pub fn Trail.has_match(self) -> Bool {
+  @is_found and @tracks.all(track => track.candidates is :one(_, _))
+}
+
+// Returns a chain of the claim `last` on which a wanted fact is about the same parts as `fact`.
+pub fn find_chain(set: ClaimSet, last: Size, fact: Fact, is_wanted: fn(Fact) -> Bool) -> Chain? {
+  require last < set.claims.size
+
+  // The answer is what reading each chain by itself would give.
+  claim if result is some(chain) {
+    set.is_chain_to(chain, last)
+      and set
+        .state_after(chain, Trail(fact), (trail, next) => trail.after(next, is_wanted))
+        .has_match()
+  }
+
+  claim every chain: Chain {
+    if result is none and set.is_chain_to(chain, last) {
+      not set
+        .state_after(chain, Trail(fact), (trail, next) => trail.after(next, is_wanted))
+        .has_match()
+    }
+  }
+
+  outcomes = set.follow(last, Trail(fact), (trail, next) => trail.after(next, is_wanted))
+  outcomes.first_where(outcome => outcome.state.has_match())?.chain
+}
+
+// Returns the latest match on a chain from `find_chain`, and the number of its claim.
+pub fn match_on(
+  set: ClaimSet,
+  chain: [Size],
+  fact: Fact,
+  is_wanted: fn(Fact) -> Bool,
+) -> (Fact, Int) {
+  var trail = Trail(fact), latest: (Fact, Int)? = none
+  for at in chain {
+    next = set.claims[at]
+    if trail.find_in(next, is_wanted) is some(index) { latest = (next.facts[index], next.number) }
+    trail = trail.after(next, is_wanted)
+  }
+
+  latest else panic("the chain was chosen for having a match")
+}
