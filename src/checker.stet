@@ -3,6 +3,7 @@ import ./chains { ClaimSet }
 import ./findings { Finding }
 import ./limits
 import ./references
+import ./repeats
 
 // Returns the findings in the order of the text.
 pub fn check(set: ClaimSet) -> List<Finding> {
@@ -10,6 +11,7 @@ pub fn check(set: ClaimSet) -> List<Finding> {
   for at in 0..set.claims.size {
     found.append(references.check(set, at))
     found.append(limits.check(set, at))
+    found.append(repeats.check(set, at))
   }
 
   found.sort_by(finding => finding.place)

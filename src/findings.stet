@@ -2,10 +2,10 @@
 import ./chains { Chain, ClaimSet }
 import ./tokens { Place }
 
-pub type Kind = missing | ambiguous | duplicate | contradictory | broader | incomparable
+pub type Kind = missing | ambiguous | duplicate | contradictory | broader | incomparable | redundant
 
 // `chain` is one chain that has the fault, and ends at the claim that's at fault. If the fault
-// owes nothing to any parent, it's just that claim.
+// needs no example, it's just that claim.
 pub data Finding { kind: Kind, place: Place, chain: Chain, message: Text }
 
 pub fn Finding.line(self, set: ClaimSet) -> Text {

@@ -3,7 +3,7 @@ import ./helpers { report }
 test "a reference may leave out a name's first words" {
   expect report([
     "A bike comprising a front wheel.",
-    "The bike of claim 1, comprising the wheel and said front wheel.",
+    "The bike of claim 1, wherein the wheel is round and said front wheel is hollow.",
   ]) == []
   expect report(["A bike comprising a flywheel, a wheel hub and the wheel."])
     == [`claim 1: missing: "the wheel" has no introduction`]
@@ -30,7 +30,7 @@ test "each alternative may bring its own part" {
     "A bike.",
     "The bike of claim 1, further comprising a disc brake.",
     "The bike of claim 1, further comprising a drum brake.",
-    "The bike of claim 2 or 3, comprising the brake.",
+    "The bike of claim 2 or 3, wherein the brake is hydraulic.",
   ]) == []
 }
 
