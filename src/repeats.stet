@@ -9,6 +9,7 @@ import ./trails { Trail }
 // A range's two ends may have been set by different claims, so each is looked for separately.
 fn demands(statement: Statement) -> List<Statement> {
   :measures(measurement) = statement else return [statement]
+  if measurement.range.interval.is_empty() { return [statement] }
   (lower, upper) = measurement.range.interval.ends()
   [lower, upper].map(interval => Statement.measures(Measurement {
     ..measurement,
