@@ -209,3 +209,12 @@ fn merged<State: Equal + Copy + Owned>(
 
   distinct
 }
+
+// Passes each chain of the claim `last` to `visit`, one at a time, since there may be very many.
+pub fn ClaimSet.each_chain<E>(self, last: Size, visit: fn([Size]) fails E) {
+  var unfinished: List<Chain> = [[last]]
+  while unfinished.pop() is some(tail) {
+    if @parents[tail[0]].is_empty() { visit(tail) }
+    for parent in reverse @parents[tail[0]] { unfinished.push([parent] + tail) }
+  }
+}

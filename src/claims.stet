@@ -36,6 +36,11 @@ pub fn Mention.fits(self, other: Mention) -> Bool {
   }
 }
 
+// Like `fits`, but an introduction only ever means its own part, even if it repeats a name.
+pub fn Mention.could_mean(self, other: Mention) -> Bool {
+  if @role.introduces { other.place == @place } else { @fits(other) }
+}
+
 // "A length of 5 mm", or if it's definite, "the length of the rod is 5 mm".
 pub data Measurement { property: Name, is_definite: Bool, range: Range }
 
@@ -50,6 +55,15 @@ pub type Statement =
   | measures(Measurement)
   | made_of(List<Material>)  // any one of them
   | feature(Name)            // any other wording, such as "hollow" or "coupled to"
+
+// What a statement limits. A feature isn't a limit.
+pub fn Statement.aspect(self) -> Text? {
+  match self {
+    :measures(measurement) => measurement.property.join(" ")
+    :made_of(_) => "material"
+    :feature(_) => none
+  }
+}
 
 // Something that a claim says about the first of `parts`. Any others are a feature's objects.
 pub data Fact { parts: List<Mention>, statement: Statement, place: Place, wording: Text }

@@ -88,11 +88,6 @@ fn conflicts_as(kind: Kind, fact: Fact, other: Fact, start: Place) -> Bool {
 }
 
 fn topic(fact: Fact) -> Text {
-  property = if fact.statement is :measures(measurement) {
-    measurement.property.join(" ")
-  } else {
-    "material"
-  }
-
-  "the {property} of the {fact.parts[0].name.join(" ")}"
+  aspect = fact.statement.aspect() else panic("only limits are reported")
+  "the {aspect} of the {fact.parts[0].name.join(" ")}"
 }

@@ -1,9 +1,10 @@
-// claimcheck [FILE]
+// claimcheck [--show CLAIM] [FILE]
 import cli
 import io
 import system
 import ./chains { ClaimSet }
 import ./checker
+import ./inventory
 import ./parser
 
 const exit_clean: u8 = 0
@@ -14,9 +15,10 @@ const exit_output_lost: u8 = 3
 // Checks patent claims along every chain of parent claims.
 data Options {
   file: cli.FileOrDash?,  // the claims, or else standard input
+  show: Int?,             // list what each chain of this claim gathers, and check nothing
 }
 
-Options is cli.Cli { file as "FILE" }
+Options is cli.Cli { file as "FILE", show as "--show CLAIM" }
 
 fn main() -> u8 {
   options = cli.read<Options>("claimcheck") catch e { return cli.report(e) }
@@ -32,7 +34,11 @@ fn main() -> u8 {
     return report_error(exit_bad_input, "the claims can't be read, so nothing was checked")
   }
 
-  print_findings(set, label) catch e {
+  (if options.show is some(number) {
+    print_chains(set, number)
+  } else {
+    print_findings(set, label)
+  }) catch e {
     report_error(exit_output_lost, "the output is incomplete: {e}")
   }
 }
@@ -47,6 +53,13 @@ fn print_findings(set: ClaimSet, label: Str) -> u8 {
   })
 
   if found.is_empty() { exit_clean } else { exit_findings }
+}
+
+fn print_chains(set: ClaimSet, number: Int) -> u8 {
+  last = set.claims.find_where(candidate => candidate.number == number)
+    else return report_error(exit_bad_input, "there is no claim {number}")
+  io.with_stdout(print => set.each_chain(last, chain => print(inventory.describe(set, chain))))
+  exit_clean
 }
 
 fn report_error(exit_code: u8, message: Str) -> u8 {

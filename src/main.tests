@@ -47,3 +47,30 @@ test "input that can't be read exits with 2" with scenarios {
       == CommandResult { exit_code: 2, stderr: "claimcheck: latin isn't UTF-8 text\n" }
   })
 }
+
+test "--show lists what each chain gathers" with scenarios {
+  input = """
+    1. A bike having a mass of less than 9 kg.
+    2. The bike of claim 1, further comprising a bell made of tin or brass.
+    3. The bike of claim 1 or 2, wherein the bell is made of brass.
+    """
+  stdout = """
+    chain 1 > 3
+      bike (claim 1)
+        mass: less than 9 kg (claim 1)
+      "the bell", which doesn't resolve
+        material: brass (claim 3)
+    chain 1 > 2 > 3
+      bike (claim 1)
+        mass: less than 9 kg (claim 1)
+      bell (claim 2)
+        material: tin or brass (claim 2)
+        material: brass (claim 3)
+
+    """
+  with_tool(() => {
+    expect run_command("--show 3", input: input) == CommandResult { stdout }
+    expect run_command("--show 4", input: input)
+      == CommandResult { exit_code: 2, stderr: "claimcheck: there is no claim 4\n" }
+  })
+}

@@ -14,12 +14,8 @@ data Track { target: Mention, candidates: Candidates = :zero, shared_words: Size
 
 pub type Trail { tracks: List<Track>, is_found: Bool }
 
-fn Track.is_candidate(self, mention: Mention) -> Bool {
-  if @target.role.introduces { mention.place == @target.place } else { @target.fits(mention) }
-}
-
 fn Track.note(edit self, mention: Mention) {
-  if @is_candidate(mention) {
+  if @target.could_mean(mention) {
     @candidates = if @candidates is :zero {
       :one(mention.name, mention.role == :invention)
     } else {
@@ -55,7 +51,7 @@ fn Track.after(self, mentions: [Mention]) -> Track {
 
 // Whether a mention in the next claim means this part, and no other.
 fn Track.is_meant(self, next: Claim, mention: Mention) -> Bool {
-  if mention.role.introduces { return @is_candidate(mention) }
+  if mention.role.introduces { return @target.could_mean(mention) }
   if not ends_with(mention.name, @target.name) and not ends_with(@target.name, mention.name) {
     return false
   }
