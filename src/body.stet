@@ -136,8 +136,7 @@ fn Body.read_clause(edit self, edit input: Reader) {
 
 fn starts_measurement(input: Reader) -> Bool {
   end = words.mention_end(input, 0) else return false
-  input.sees_any(["of", "in the range", "in a range"], end)
-    or (input.sees_any(["between", "from"], end) and input.peek(end + 1).kind != :word)
+  input.sees("of", end) or quantities.starts_range(input, end)
 }
 
 // Reads "the length of the rod is 5 mm".

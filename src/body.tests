@@ -60,6 +60,11 @@ test "a bare measurement belongs to whatever last had something" {
     == "has(bike, rod) length=between 5 and 9mm(rod) has(bike, nut) mass=9 kg(bike)"
 }
 
+test "a range needs no `of` before its words" {
+  expect facts("having a mass above 5 kg and two lamps above the fork")
+    == "mass=above 5 kg(bike) has(bike, lamps) above(lamps, fork)"
+}
+
 test "a clause may be about a property or a material" {
   expect facts("wherein the hub is formed of tin and an outer diameter of the hub is at most 5 cm")
     == "tin(hub) outer diameter=at most 5 cm(hub)"
@@ -72,7 +77,7 @@ test "a limit that's worded some other way isn't taken for a feature" {
     "wherein the length is 5 mm",
     "wherein the length of the rod is large",
     "having a length greater than 5 mm long",
-    "having a length of 5 mm or more",
+    "having a length of 5 mm or 6 mm",
     "made of steel and tin",
     "comprising the hub of the wheel",
   )

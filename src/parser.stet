@@ -79,7 +79,7 @@ fn Parser.read_claim(edit self) {
   if not @input.eat(".") { fail @input.expected("a period after the claim's number") }
 
   opening = read_mention(edit @input)
-  is_independent = opening.role.introduces
+  is_independent = opening.role.introduces and not @input.sees_any(dependency_phrases)
   parents = if is_independent { List<Size>() } else { @read_parents() }
   subject = Mention { ..opening, role: if is_independent { :invention } else { :preamble } }
   contents = read_body(edit @input, subject, @glossary)

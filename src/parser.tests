@@ -17,6 +17,10 @@ test "each way to name parents" {
   expect parent_numbers("of any one of the preceding claims") == [1, 2, 3, 5]
 }
 
+test "a dependent claim may open with `a`" {
+  expect parse("1. A pin. 2. A pin according to claim 1.").parents[1] == [0]
+}
+
 test "a parent has to be one earlier claim" {
   (parents, error) = each(
     ("claim 6", "5:21: there is no claim 6 before this one"),

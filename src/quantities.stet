@@ -9,12 +9,25 @@ pub data Range { dimension: Text, interval: Interval }
 // One comparison, as it was written.
 data Bound { comparison: Comparison, number: Number, unit: Unit? }
 
+const span_openings = [
+  "from", "in the range of", "in a range of", "in the range from", "in a range from",
+]
+
 table phrases(comparison: Comparison) -> List<Text> {
   :at_least  => ["at least", "no less than", "not less than", "greater than or equal to"]
   :more_than => ["more than", "greater than", "above"]
   :at_most   => ["at most", "no more than", "not more than", "up to", "less than or equal to"]
   :less_than => ["less than", "below"]
   :exactly   => ["exactly", "equal to"]
+}
+
+// Whether a range starts here, and not a feature such as "between the wheels" or "above the seat".
+pub fn starts_range(input: Reader, ahead: Int) -> Bool {
+  size = input.size_of(["between"], ahead)
+    else input.size_of(span_openings, ahead)
+    else find_comparison(input, ahead).map(found => found.1)
+    else return false
+  input.peek(ahead + size).kind != :word
 }
 
 pub fn read_range(edit input: Reader) -> Range {
@@ -36,16 +49,16 @@ fn Bound.interval(self, unit: Unit) -> Interval { Interval(@comparison, unit.amo
 // A range that has only one bound gives it twice.
 fn read_bounds(edit input: Reader) -> (Bound, Bound) {
   if input.eat("between") { return read_span(edit input, ["and"]) }
-  if input.eat_any([
-    "from", "in the range of", "in a range of", "in the range from", "in a range from",
-  ]) {
-    return read_span(edit input, ["to", "-"])
-  }
+  if input.eat_any(span_openings) { return read_span(edit input, ["to", "-"]) }
 
   if find_comparison(input, 0) is none {
     first = read_value(edit input, :exactly)
-    if not input.eat_any(["to", "-"]) { return (first, first) }
-    return (Bound { ..first, comparison: :at_least }, read_value(edit input, :at_most))
+    low = Bound { ..first, comparison: :at_least }
+    high = Bound { ..first, comparison: :at_most }
+    if input.eat_any(["to", "-"]) { return (low, read_value(edit input, :at_most)) }
+    if input.eat("or more") { return (low, low) }
+    if input.eat("or less") { return (high, high) }
+    return (low, high)
   }
 
   first = read_comparison(edit input)

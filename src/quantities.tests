@@ -46,6 +46,11 @@ test "each comparison allows the values that it says" {
     == allowed
 }
 
+test "a comparison may follow the number" {
+  expect range("5 mm or more") == range("at least 5 mm")
+  expect range("5 mm or less") == range("at most 5 mm")
+}
+
 test "a dash is a sign before a number, and `to` after one" {
   expect range("-10--5 °C") == range("between 14 and 23 °F")
 }

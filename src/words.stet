@@ -4,12 +4,16 @@ import ./reader { Reader }
 // In each list, a phrase comes before any shorter one that it starts with.
 pub const indefinite_articles = [
   "a plurality of", "a pair of", "a set of", "a", "an", "at least one", "one or more",
+  "at least two", "two or more", "two", "three", "four",
 ]
 
 pub const definite_articles = ["the", "said"]
 
 // These may follow a definite article, and aren't part of the name.
-pub const quantifiers = ["plurality of", "pair of", "set of", "at least one", "one or more"]
+pub const quantifiers = [
+  "plurality of", "pair of", "set of", "at least one", "one or more", "at least two", "two or more",
+  "two", "three", "four",
+]
 
 pub const having = ["comprising", "including", "having", "with"]
 pub const has = ["comprises", "comprise", "includes", "include", "has", "have"]
