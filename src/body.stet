@@ -7,9 +7,9 @@ import ./words
 
 // The mentions are in the order of the text. The fields from `nearest` on say which part a phrase
 // is about, which depends on how it's joined on.
-pub type Body {
-  pub mentions: List<Mention>,
-  pub facts: List<Fact> = [],
+type Body {
+  mentions: List<Mention>,
+  facts: List<Fact> = [],
   glossary: read Glossary,
   nearest: Mention,            // for "made of"
   described: Mention,          // for "and made of"
@@ -43,7 +43,11 @@ pub fn read_mention(edit input: Reader) -> Mention {
 }
 
 // Reads up to the claim's period. `subject` is the mention that opened the claim.
-pub fn read_body(edit input: Reader, subject: Mention, glossary: Glossary) -> Body {
+pub fn read_body(
+  edit input: Reader,
+  subject: Mention,
+  glossary: Glossary,
+) -> (List<Mention>, List<Fact>) {
   var body = Body {
     mentions: [subject],
     glossary,
@@ -57,7 +61,7 @@ pub fn read_body(edit input: Reader, subject: Mention, glossary: Glossary) -> Bo
     body.read_phrase(edit input, joint)
   }
 
-  body
+  (body.mentions, body.facts)
 }
 
 fn Body.read_joint(edit self, edit input: Reader) -> Joint {
@@ -234,13 +238,17 @@ fn Body.read_further_item(edit self, edit input: Reader) {
 
 // Reads "made of steel", "coupled to the frame", "between the seat and the fork" or "hollow".
 fn Body.read_feature(edit self, edit input: Reader, subject: Mention) {
-  if input.eat_any(words.made_of) { return @read_materials(edit input, subject) }
+  if input.eat_any(words.made_of) or @glossary.recognizes(input) {
+    return @read_materials(edit input, subject)
+  }
 
   start = input.position
   needs_object = words.is_preposition(input) and not input.sees("for")
   phrase = words.read_feature_words(edit input)
   if needs_object or words.starts_mention(input) {
     @read_object(edit input, Relation { subject, words: phrase })
+  } else if words.could_give_material(phrase) {
+    fail input.error(`if the words before this give a material, write "made of"`)
   } else {
     @state(input, start, [subject], :feature(phrase))
   }

@@ -79,6 +79,9 @@ test "a limit that's worded some other way isn't taken for a feature" {
     "having a length greater than 5 mm long",
     "having a length of 5 mm or 6 mm",
     "made of steel and tin",
+    "wherein the rod is constructed of tin",
+    "wherein the rod is cast from tin",
+    "wherein the rod is of tin",
     "comprising the hub of the wheel",
   )
   expect errors("1. A bike {rest}.").size == 1

@@ -43,6 +43,12 @@ test "materials may be contradicted or broadened" {
   ]
 }
 
+test "a material that an earlier claim named needs no `made of`" {
+  expect narrowed("the nut is brass and is capable of turning and is cast steel") == [
+    `claim 2: contradictory: the material of the nut, cast steel, contradicts "brass" in claim 2 [chain 1 > 2]`,
+  ]
+}
+
 test "one claim can contradict itself" {
   expect report(["A rod having a length between 9 and 5 mm."])
     == ["claim 1: contradictory: the length of the rod, between 9 and 5 mm, allows no value"]

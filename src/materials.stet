@@ -5,10 +5,21 @@ import ./words
 // `kinds` has the name of everything that this material is, including its own.
 pub data Material { name: Text, kinds: List<Text> }
 
-// What the file's definitions say that each material is a kind of.
+// The materials that the file has named so far, and what its definitions say that each is a kind
+// of.
 pub type Glossary { broader: Map<Text, List<Text>> }
 
 pub fn Glossary.new() -> Glossary { Glossary { broader: Map() } }
+
+pub fn Glossary.note(edit self, name: Str) {
+  if not @broader.has(name) { @broader[name] = [] }
+}
+
+// Whether a material that's been named before, or a kind of one, comes next.
+pub fn Glossary.recognizes(self, input: Reader) -> Bool {
+  name = List.filled_by(words.name_size(input), ahead => copy input.peek(ahead).key).join(" ")
+  @material(name).kinds.any(kind => @broader.has(kind))
+}
 
 // Whether each of the choices is a kind of one that's allowed.
 pub fn are_within(choices: [Material], allowed: [Material]) -> Bool {
@@ -49,6 +60,7 @@ pub fn Glossary.read_definition(edit self, edit input: Reader) {
 
   family = read_name(edit input)
   if not input.eat(".") { fail input.expected("a period") }
+  @note(family)
   for member in members { @broader.get_or_insert(member, []).push(family) }
 }
 

@@ -82,13 +82,17 @@ fn Parser.read_claim(edit self) {
   is_independent = opening.role.introduces and not @input.sees_any(dependency_phrases)
   parents = if is_independent { List<Size>() } else { @read_parents() }
   subject = Mention { ..opening, role: if is_independent { :invention } else { :preamble } }
-  contents = read_body(edit @input, subject, @glossary)
+  (mentions, facts) = read_body(edit @input, subject, @glossary)
   @input.advance()
+  for fact in facts {
+    :made_of(choices) = fact.statement else continue
+    for choice in choices { @glossary.note(choice.name) }
+  }
 
   // After an error, positions in `numbers` no longer match those in the set.
   if @errors.is_empty() {
     // allow(slow-guard): it's one pass over this claim's parents.
-    @set.add(Claim { number, place, mentions: contents.mentions, facts: contents.facts }, parents)
+    @set.add(Claim { number, place, mentions, facts }, parents)
   }
 }
 

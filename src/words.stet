@@ -169,3 +169,11 @@ pub fn read_feature_words(edit input: Reader) -> List<Text> {
   if verb is some(at) and is_active(phrase[at]) { phrase[at] = stem(phrase[at]) }
   phrase
 }
+
+// Whether a feature with no object is like "of steel" or "machined from brass".
+pub fn could_give_material(phrase: [Text]) -> Bool {
+  at = phrase.find_where(word => word == "of" or word == "from") else return false
+  at == 0
+    or phrase[at] == "from"
+    or (is_participle(phrase[at - 1]) and not phrase[at - 1].ends_with("ble"))
+}
