@@ -61,6 +61,8 @@ test "a bare measurement belongs to whatever last had something" {
 }
 
 test "a range needs no `of` before its words" {
+  range = each("greater than 5 kg", "up to 5 kg", "exactly 5 kg", "no less than 5 kg")
+  expect facts("having a mass {range}") == "mass={range}(bike)"
   expect facts("having a mass above 5 kg and two lamps above the fork")
     == "mass=above 5 kg(bike) has(bike, lamps) above(lamps, fork)"
 }

@@ -14,6 +14,7 @@ test "a limit inside the inherited one passes" {
       "the rod has a width of 50 mm",
       "the nut has a length of 50 mm",
       "the rod is made of stainless steel",
+      "the nut is made of tin and is softer than steel",
     )
   ) == []
 }

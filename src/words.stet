@@ -24,7 +24,7 @@ pub const wherein = ["wherein", "characterized in that", "characterised in that"
 const prepositions = [
   "about", "above", "across", "against", "along", "around", "as", "at", "behind", "below",
   "beneath", "beside", "between", "by", "for", "from", "in", "inside", "into", "near", "on", "onto",
-  "outside", "over", "through", "to", "toward", "towards", "under", "via", "with", "within",
+  "outside", "over", "than", "through", "to", "toward", "towards", "under", "via", "with", "within",
 ]
 
 // Besides those that join phrases, these are words whose meaning the checker doesn't model. They're
@@ -34,6 +34,9 @@ const reserved = [
   "made", "neither", "no", "nor", "not", "of", "optionally", "or", "preferably", "that", "their",
   "whereby", "which", "without",
 ]
+
+// These start a range with what would otherwise be a free word.
+const range_openings = ["equal to", "exactly", "up to"]
 
 // These look like verbs or adverbs.
 const nouns = [
@@ -115,6 +118,8 @@ pub fn find_verb(input: Reader, ahead: Int = 0) -> Int? {
   word = input.peek(at).key
   is_verb = if starts_mention(input, at + 1) {
     is_participle(word) or is_active(word)
+  } else if input.sees("than", at + 1) {
+    true
   } else {
     is_intransitive = is_active(word) and intransitive_verbs.any(verb => stem(verb) == stem(word))
     is_preposition(input, at + 1) and (is_participle(word) or is_intransitive)
@@ -129,7 +134,12 @@ pub fn name_size(input: Reader, ahead: Int = 0) -> Size {
   can_start = is_free(input, ahead) or (is_preposition(input, ahead) and is_free(input, ahead + 1))
   if not can_start { return 0 }
   var size = 1
-  while is_free(input, ahead + size) and find_verb(input, ahead + size) is none { size += 1 }
+  while is_free(input, ahead + size)
+      and find_verb(input, ahead + size) is none
+      and not input.sees_any(range_openings, ahead + size) {
+    size += 1
+  }
+
   size
 }
 
