@@ -16,3 +16,24 @@
 5. A claim that only repeats a parent is reported, and one that narrows it never is.
 6. A chain that a finding names is a real chain of that claim, and has the fault.
 7. Text outside the language is refused with its place. It's never skipped or passed as clean.
+
+## Other rules
+- If any claim can't be read, the first error in each such claim is printed, and nothing is checked.
+  A parent that's absent, later or joined by "and" is such an error.
+- Claim numbers have to rise, and may have gaps.
+- A dependent claim's opening words have to name the invention, and not one of its parts.
+- Singular and plural are different names, and how many there are of a part isn't compared.
+- A property needs no introduction. "The diameter" is compared with an "outer diameter" of the same
+  part, but "a diameter" is a property of its own.
+- "Between" and "to" include both ends. A number has at most 9 decimal places, and is refused above
+  about 9.2 billion.
+- Two ranges for one property in one claim both apply, and only have to overlap. A second list of
+  materials has to be within the first, even in one claim.
+- Two materials are different unless one is a kind of the other, by a definition or because its
+  name ends with the other's, as "stainless steel" does.
+- "Is steel" gives a material only if a definition or an earlier claim has named that material.
+- A limit on a reference that doesn't resolve binds no part on that chain. The reference is reported.
+- A claim that introduces a part is never redundant. One that only broadens a limit is both
+  `broader` and `redundant`.
+- A limit is a repeat if one inherited list of materials is within it, or if each end of its range
+  follows from an inherited range. Inheriting a contradiction doesn't make everything a repeat.
