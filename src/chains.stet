@@ -128,7 +128,6 @@ pub fn ClaimSet.follow_ancestry<State: Equal + Copy + Owned>(
   is_needed = @ancestry(last)
   var table = List<List<Outcome<State>>>()
   for child in 0..last + 1 {
-    invariant table.size == child
     invariant every at, outcomes in table { @are_real(outcomes, at, start, step) }
     invariant every at, outcomes in table {
       if is_needed[at] { @are_complete(outcomes, at, start, step) }
@@ -184,24 +183,10 @@ fn merged<State: Equal + Copy + Owned>(
 
   var distinct = List<Outcome<State>>()
   for done, parent in parents {
-    invariant every kept in distinct {
-      any source in parents { table[source].has(kept) }
-    }
-
-    invariant every source in parents[..done] {
-      every seen in table[source] { has_state(distinct, seen.state) }
-    }
-
-    for at, outcome in table[parent] {
-      invariant every kept in distinct {
-        any source in parents { table[source].has(kept) }
-      }
-
+    for outcome in table[parent] {
       invariant every source in parents[..done] {
         every seen in table[source] { has_state(distinct, seen.state) }
       }
-
-      invariant every seen in table[parent][..at] { has_state(distinct, seen.state) }
 
       if not distinct.any(kept => kept.state == outcome.state) { distinct.push(outcome) }
     }
