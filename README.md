@@ -76,7 +76,7 @@ compared with itself.
 
 Only ranges and materials can conflict. Other wording is just compared for repeats, and the words
 of a name are only a label: `a steel frame` gives no material. Negation, `about`, a choice of parts,
-method steps and `the hub of the wheel` are refused.
+and `the hub of the wheel` are refused. The language has no steps, so it does not suit method claims.
 
 ## What's proved, and what's tested
 
