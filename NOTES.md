@@ -7,6 +7,10 @@
   range is judged as it's written, and an end that it leaves out is unbounded, even below zero.
 - **Does a claim add nothing if it narrows only some of its parent's chains?** We say that it adds
   something, since it does narrow that parent. Each of a claim's own parents is judged separately.
+- **Is the last word of "held by friction" or "mounted in frame" a part?** We say no, and check
+  nothing, since "as", "at", "by", "for", "in", "than" and "with" often take a word that isn't one.
+  After any other preposition a missing article is refused, apart from such phrases as "configured
+  to flex" and "on top of the frame".
 
 ## Rules that must always hold
 1. A reference passes only if it fits exactly one earlier part on every chain of parent claims.

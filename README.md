@@ -76,7 +76,8 @@ compared with itself.
 
 Only ranges and materials can conflict. Other wording is just compared for repeats, and the words
 of a name are only a label: `a steel frame` gives no material. Negation, `about`, a choice of parts,
-and `the hub of the wheel` are refused. The language has no steps, so it does not suit method claims.
+`the hub of the wheel`, and other ways to point to a part, such as `this frame`, `it`, `thereto` and
+`coupled to frame`, are refused. The language has no steps, so it does not suit method claims.
 
 ## What's proved, and what's tested
 

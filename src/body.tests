@@ -96,6 +96,8 @@ test "wording outside the language is refused" {
     "comprising a bell a horn",
     "without a bell",
     "wherein the fork is not hollow",
+    "wherein the fork is never hollow",
+    "made of steel if needed",
     "wherein the fork",
     "wherein the fork is hollow and a bell",
     "comprising a wheel, coupled to the fork",
@@ -104,4 +106,35 @@ test "wording outside the language is refused" {
     "comprising a bell,",
   )
   expect errors("1. A bike {rest}.").size == 1
+}
+
+test "a part that has no `a` or `the` is refused at its place" {
+  (before, word, after) = each(
+    ("wherein the rod is coupled to", "this", "frame"),
+    ("wherein the rod is held by", "another", "frame"),
+    ("wherein the rod is coupled to", "it", ""),
+    ("comprising a nut engaging", "such", "frame"),
+    ("comprising a nut coupled", "thereto", ""),
+    ("defined in", "any", "preceding claim"),
+    ("wherein the rod is coupled to", "frame", ""),
+    ("wherein the rod is mounted directly on", "frame", "by a bolt"),
+    ("comprising a rod extending through", "main", "frame"),
+    ("wherein the rod is integral with", ";", "and a nut"),
+  )
+  [error] = errors("1. A bike {before}\n{word} {after}.") else panic("it wasn't refused")
+  expect error.starts_with("2:1: expected") and error.ends_with("but found \"{word}\"")
+}
+
+test "a word after a preposition needn't be a part" {
+  (feature, expected) = each(
+    ("filled with water", "filled with water(rod)"),
+    ("resistant to corrosion", "resistant to corrosion(rod)"),
+    ("mounted on top of the fork", "mounted on top of(rod, fork)"),
+    ("mounted inside of the fork", "mounted inside of(rod, fork)"),
+    ("mounted to rotate about the hub", "mounted to rotate about(rod, hub)"),
+    ("movable to strike the bell", "movable to strike(rod, bell)"),
+    ("coupled at one end to the fork", "coupled at one end to(rod, fork)"),
+    ("in contact with the fork", "in contact with(rod, fork)"),
+  )
+  expect facts("wherein the rod is {feature}") == expected
 }

@@ -30,9 +30,28 @@ const prepositions = [
 // Besides those that join phrases, these are words whose meaning the checker doesn't model. They're
 // reserved so that they're refused, and not taken for part of a name.
 const reserved = [
-  "according", "and", "being", "but", "consisting", "consists", "each", "either", "further", "its",
-  "made", "neither", "no", "nor", "not", "of", "optionally", "or", "preferably", "that", "their",
-  "whereby", "which", "without",
+  "according", "and", "being", "but", "cannot", "consisting", "consists", "each", "either",
+  "except", "further", "if", "made", "neither", "never", "no", "none", "nor", "not", "of",
+  "optionally", "or", "preferably", "that", "unless", "when", "where", "whereas", "whereby",
+  "which", "while", "without",
+]
+
+// These point to a part without "a" or "the", so nothing would check that it's there.
+const pointers = [
+  "aforementioned", "aforesaid", "all", "another", "any", "both", "every", "it", "its", "itself",
+  "several", "some", "such", "their", "them", "themselves", "therebetween", "thereby", "therefrom",
+  "therein", "thereof", "thereon", "therethrough", "thereto", "therewith", "these", "they", "this",
+  "those", "whose",
+]
+
+// A word after one of these needn't be a part, as in "filled with water" or "softer than steel".
+const loose_prepositions = ["as", "at", "by", "for", "from", "in", "than", "with"]
+
+// Nor is it after one of these and "to", as in "configured to flex".
+const before_loose_to = [
+  "able", "adapted", "arranged", "biased", "configured", "designed", "dimensioned", "free",
+  "impermeable", "operable", "permeable", "programmed", "resistant", "sensitive", "shaped", "sized",
+  "transparent", "used",
 ]
 
 // These start a range with what would otherwise be a free word.
@@ -77,6 +96,7 @@ pub fn is_free(input: Reader, ahead: Int = 0) -> Bool {
       wherein[..],
       prepositions[..],
       reserved[..],
+      pointers[..],
     ].any(phrases => input.sees_any(phrases, ahead))
 }
 
@@ -174,10 +194,33 @@ pub fn read_feature_words(edit input: Reader) -> List<Text> {
     fail input.expected(`a description, such as "hollow" or "coupled to"`)
   }
 
+  for at in 0..size {
+    if lacks_article(input, at) {
+      input.advance(at + 1)
+      fail input.expected(`"a" or "the"`)
+    }
+  }
+
   verb = find_verb(input)
   var phrase = input.eat_keys(size)
   if verb is some(at) and is_active(phrase[at]) { phrase[at] = stem(phrase[at]) }
   phrase
+}
+
+// Whether this is a preposition that calls for a part and has none, as in "coupled to frame".
+fn lacks_article(input: Reader, at: Int) -> Bool {
+  if not is_preposition(input, at) or starts_mention(input, at + 1) { return false }
+  if not is_free(input, at + 1) {
+    return not is_preposition(input, at + 1) and not input.sees("of", at + 1)
+  }
+
+  is_loose_to = input.sees("to", at)
+    and (input.sees_any(before_loose_to, at - 1)
+      or input.sees_any(intransitive_verbs, at + 1)
+      or starts_mention(input, at + 2))
+
+  // In "on top of the frame", the part comes later.
+  not (is_loose_to or input.sees_any(loose_prepositions, at) or input.sees("of", at + 2))
 }
 
 // Whether a feature with no object is like "of steel" or "machined from brass".
