@@ -71,8 +71,8 @@ and made of steel` is a steel wheel. A semicolon goes back to the list that a co
 the invention.
 
 These units convert exactly: m, g, s, L, Hz, N, Pa, J, W, V, A and Ω with the prefixes n, µ, m, c,
-k, M and G, and in, ft, oz, lb, min, h, bar, °C, °F and K. Any other word is a unit that's only
-compared with itself.
+k, M and G, and in, ft, oz, lb, min, h, bar, °C, °F and K. Any other word, unless it looks like
+a verb or an adverb, is a unit that's only compared with itself.
 
 Only ranges and materials can conflict. Other wording is just compared for repeats, and the words
 of a name are only a label: `a steel frame` gives no material. Negation, `about`, a choice of parts,

@@ -60,6 +60,16 @@ test "a bare measurement belongs to whatever last had something" {
     == "has(bike, rod) length=between 5 and 9mm(rod) has(bike, nut) mass=9 kg(bike)"
 }
 
+test "a verb after a bare number isn't its unit" {
+  verb = each("coupled to", "rotatably mounted on", "adjacent")
+  expect facts("comprising a gear having a ratio of 5 to 10 {verb} a frame")
+    == "has(bike, gear) ratio=5 to 10(gear) {verb}(gear, frame)"
+  expect facts("comprising a gear having a speed of 5 rpm {verb} a frame")
+    == "has(bike, gear) speed=5 rpm(gear) {verb}(gear, frame)"
+  expect facts("comprising a gear having a ratio of 5 engaging a cog")
+    == "has(bike, gear) ratio=5(gear) engag(gear, cog)"
+}
+
 test "a range needs no `of` before its words" {
   range = each("greater than 5 kg", "up to 5 kg", "exactly 5 kg", "no less than 5 kg")
   expect facts("having a mass {range}") == "mass={range}(bike)"
@@ -85,6 +95,18 @@ test "a limit that's worded some other way isn't taken for a feature" {
     "wherein the rod is cast from tin",
     "wherein the rod is of tin",
     "comprising the hub of the wheel",
+    "wherein the rod is formed entirely of tin",
+    "wherein the rod is entirely of tin",
+    "made of tin only",
+    "having a length approximately equal to 5 mm",
+    "having a length substantially between 5 and 6 mm",
+    "having a length just above 5 mm",
+    "having a length of 5 mm greater than the rod",
+    "having a length of 5 mm or more than the rod",
+    "wherein the rod is twenty-five mm long",
+    "wherein the rod is longer than two cm",
+    "having a ratio of 5 approximately",
+    "having a ratio of 5 dangling from a frame",
   )
   expect errors("1. A bike {rest}.").size == 1
 }

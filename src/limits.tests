@@ -50,6 +50,10 @@ test "a material that an earlier claim named needs no `made of`" {
   ]
 }
 
+test "what a part is for isn't its material" {
+  expect narrowed("the nut is for steel and is made of tin") == []
+}
+
 test "one claim can contradict itself" {
   expect report(["A rod having a length between 9 and 5 mm."])
     == ["claim 1: contradictory: the length of the rod, between 9 and 5 mm, allows no value"]

@@ -32,6 +32,9 @@ pub fn starts_range(input: Reader, ahead: Int) -> Bool {
 
 pub fn read_range(edit input: Reader) -> Range {
   (first, second) = read_bounds(edit input)
+  if input.sees("than") or (input.peek().kind == :word and input.sees("than", 1)) {
+    fail input.error("a range can't be relative to something else")
+  }
 
   // In "5 to 10 mm", the last unit is for both numbers.
   last_unit = second.unit else units.named("")
@@ -111,7 +114,7 @@ fn read_unit(edit input: Reader) -> Unit? {
   }
 
   // "A" and "in" are units, though they aren't free words.
-  if not words.is_free(input) and units.known(spelling) is none { return none }
+  if not words.could_be_unit(input) and units.known(spelling) is none { return none }
   input.advance()
   units.named(spelling)
 }

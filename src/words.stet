@@ -1,5 +1,6 @@
 // The vocabulary of the controlled language, and the rule for where a name ends.
 import ./reader { Reader }
+import ./units
 
 // In each list, a phrase comes before any shorter one that it starts with.
 pub const indefinite_articles = [
@@ -59,9 +60,19 @@ const range_openings = ["equal to", "exactly", "up to"]
 
 // These look like verbs or adverbs.
 const nouns = [
-  "assembly", "bearing", "building", "bushing", "casing", "ceiling", "coating", "coupling",
-  "crucible", "fitting", "housing", "lining", "opening", "ply", "ring", "spacing", "spring",
-  "string", "subassembly", "supply", "tubing", "turntable", "winding", "wing", "wiring",
+  "anomaly", "assembly", "bearing", "belly", "building", "bushing", "butterfly", "casing",
+  "ceiling", "coating", "coupling", "crucible", "dolly", "family", "fitting", "fly", "gully",
+  "housing", "jelly", "lining", "opening", "ply", "reply", "ring", "spacing", "spring", "string",
+  "subassembly", "supply", "tubing", "turntable", "winding", "wing", "wiring",
+]
+
+// These are adverbs, but don't end in "ly".
+const irregular_adverbs = ["almost", "also", "always", "just", "somewhere", "throughout"]
+
+const number_words = [
+  "one", "two", "three", "four", "five", "six", "seven", "eight", "nine", "ten", "eleven", "twelve",
+  "thirteen", "fourteen", "fifteen", "sixteen", "seventeen", "eighteen", "nineteen", "twenty",
+  "thirty", "forty", "fifty", "sixty", "seventy", "eighty", "ninety", "hundred", "thousand",
 ]
 
 // These are used as participles are, but don't look like them.
@@ -124,6 +135,18 @@ fn is_participle(word: Str) -> Bool {
     or (word.size > 5 and (has_ending(word, "able") or has_ending(word, "ible")))
 }
 
+fn is_adverb(word: Str) -> Bool {
+  irregular_adverbs.has(word) or (has_ending(word, "ly") and not word.has('-'))
+}
+
+// Whether the next word could be a unit that isn't a known one, such as "rpm" and not "coupled".
+pub fn could_be_unit(input: Reader) -> Bool {
+  word = input.peek().key
+  is_free(input)
+    and find_verb(input) is none
+    and not (is_participle(word) or is_adverb(word) or has_ending(word, "ing"))
+}
+
 // If a phrase such as "rotatably mounted on" or "engaging the" starts here, returns where its verb
 // is.
 pub fn find_verb(input: Reader, ahead: Int = 0) -> Int? {
@@ -175,6 +198,14 @@ pub fn read_name(edit input: Reader, what: Str) -> List<Text> {
     )
   }
 
+  // "A length approximately" would be a property of its own, and never be compared with "a length".
+  if size > 1 and is_adverb(last) {
+    input.advance(size - 1)
+    fail input.error(
+      "a name can't end with \"{last}\": drop it, or if it's a noun, join it on with a hyphen"
+    )
+  }
+
   input.eat_keys(size)
 }
 
@@ -198,6 +229,10 @@ pub fn read_feature_words(edit input: Reader) -> List<Text> {
     if lacks_article(input, at) {
       input.advance(at + 1)
       fail input.expected(`"a" or "the"`)
+    }
+
+    if spells_amount(input, at) or (input.sees("than", at) and spells_amount(input, at + 1)) {
+      fail input.error(`write a measurement in digits, as in "having a length of 5 mm"`)
     }
   }
 
@@ -223,8 +258,15 @@ fn lacks_article(input: Reader, at: Int) -> Bool {
   not (is_loose_to or input.sees_any(loose_prepositions, at) or input.sees("of", at + 2))
 }
 
+// Whether words such as "twenty-five mm" start here.
+fn spells_amount(input: Reader, at: Int) -> Bool {
+  input.peek(at).key.split('-').all(piece => number_words.has(piece))
+    and units.known(input.peek(at + 1).spelling) is not none
+}
+
 // Whether a feature with no object is like "of steel" or "machined from brass".
-pub fn could_give_material(phrase: [Text]) -> Bool {
+pub fn could_give_material(feature: [Text]) -> Bool {
+  phrase = feature.filter(word => not is_adverb(word))
   at = phrase.find_where(word => word == "of" or word == "from") else return false
   at == 0
     or phrase[at] == "from"

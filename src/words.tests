@@ -38,6 +38,8 @@ test "a noun that looks like a verb stays in the name" {
     "electrical contacts",
     "through hole",
     "threaded rod",
+    "wheel dolly",
+    "sea-lily",
   )
   expect first_name("{name} on the frame") == name
   expect first_name("{name} mounted on the frame") == name
