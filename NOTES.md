@@ -31,6 +31,8 @@
   part, but "a diameter" is a property of its own.
 - "Between" and "to" include both ends. A number has at most 9 decimal places, and is refused above
   about 9.2 billion.
+- A verb in "-ing" with no article after it is part of a name, so "a brake engaging rear wheel" is
+  one part, as "a first locking pin" is.
 - A name can't end with an adverb, as "a length approximately" would. An amount in words ("ten mm")
   and a relative range ("5 mm greater than the rod") are refused too.
 - Two ranges for one property in one claim both apply, and only have to overlap. A second list of

@@ -222,27 +222,3 @@ test "the findings are those of a model that reads every chain" {
   // Every kind but `incomparable` came up often.
   expect seen.count((_, count) => count >= 100) == 6
 }
-
-const example: [u8] = embed "../examples/bicycle.txt"
-
-test "with its words shuffled, dropped or cut off, the example is checked or refused" (
-  edits: List<(u8, u8?)>,
-  cut: u8?,
-) {
-  var words = example.utf8_lossy().words().map(word => copy word)
-  for (at, source) in edits {
-    if source is some(from) {
-      words.insert(at % words.size, words[from % words.size])
-    } else {
-      words[at % words.size] = ""
-    }
-  }
-
-  if cut is some(size) { words.truncate(size) }
-  set = parser.parse(words.join("\n")) catch unreadable {
-    expect not unreadable.errors.is_empty()
-    return
-  }
-
-  for finding in check(set) { _ = finding.line(set) }
-}

@@ -1,4 +1,6 @@
+import ./checker
 import ./helpers { errors }
+import ./tokens
 
 const four_pins = "1. A pin.\n2. A pin.\n3. A pin.\n5. A pin.\n"
 
@@ -56,4 +58,152 @@ test "a text with no claims is refused" {
   expect errors("Tin is a kind of metal.")
     == ["1:24: expected a claim number, but found the end of the text"]
   expect errors(" \n") == ["1:1: expected a claim number, but found the end of the text"]
+}
+
+const example: [u8] = embed "../examples/bicycle.txt"
+
+// The example's words, numbers and marks. The tests below put each on a line of its own, so that a
+// place's line says which one is meant.
+fn example_pieces() -> List<Text> {
+  all = tokens.split(example.utf8_lossy())
+  all[..all.size - 1].map(token => copy token.spelling)
+}
+
+// The example's words that only join others. Any other has to show up in what's parsed.
+const joining = [
+  ".", ",", ":", ";", "a", "an", "and", "any", "are", "between", "comprising", "further", "has",
+  "having", "is", "made", "of", "one", "or", "said", "the", "to", "wherein",
+]
+
+// The words of a claim's names, limits and features.
+fn words_kept(parsed: Claim) -> List<Text> {
+  names = parsed.mentions.map(mention => mention.name.join(" "))
+  statements = parsed.facts.map(fact => match fact.statement {
+    :measures(measurement) => "{measurement.property.join(" ")} {fact.wording.lower_ascii()}"
+    :made_of(choices) => choices.map(choice => choice.name).join(" ")
+    :feature(phrase) => phrase.join(" ")
+  })
+
+  (names + statements).join(" ").words().map(word => copy word)
+}
+
+// Returns the first piece that the parser let through without acting on it.
+fn first_skipped(pieces: [Text], set: ClaimSet) -> Text? {
+  for at, parsed in set.claims {
+    end = set.claims.get(at + 1).map(next => next.place.line - 1) else pieces.size
+    said = pieces[parsed.place.line..end].map(piece => piece.lower_ascii())
+    kept = words_kept(parsed)
+    parents = set.parents[at].map(parent => "{set.claims[parent].number}")
+    for piece in said {
+      is_kept = joining.has(piece)
+        or parents.has(piece)
+        or (not parents.is_empty() and piece is "claim" | "claims")
+        or kept.has(piece)
+        or kept.has(words.stem(piece))
+      if not is_kept { return "\"{piece}\" in claim {parsed.number}" }
+    }
+
+    // Each "the" starts a reference that will be resolved, or else names a property.
+    definite = parsed.mentions.count(mention => pieces[mention.place.line - 1] is "the" | "The")
+      + parsed.facts.count(fact => fact.statement is :measures(measured) and measured.is_definite)
+    if said.count(piece => piece == "the") != definite
+        or parsed.mentions.any(
+          mention => mention.role.introduces and pieces[mention.place.line - 1] is "the" | "The"
+        ) {
+      return "a \"the\" in claim {parsed.number}"
+    }
+  }
+
+  none
+}
+
+// Expects that the text is refused at one of its pieces or is read in full, and says if it's read.
+fn expect_refused_or_read(pieces: [Text]) -> ignorable Bool {
+  text = pieces.join("\n")
+  set = parse(text) catch unreadable {
+    expect not unreadable.errors.is_empty()
+    for error in unreadable.errors {
+      piece = pieces.get(error.place.line - 1) else ""
+      is_at_end = error.place.line == pieces.size and error.place.column == piece.size + 1
+      expect (text, error.place.column == 1 or is_at_end) == (text, true)
+      expect 1 <= error.place.line <= max(pieces.size, 1)
+    }
+
+    return false
+  }
+
+  expect (text, first_skipped(pieces, set)) == (text, none)
+  for finding in checker.check(set) {
+    expect finding.line(set).starts_with("{finding.place.line}:1: claim ")
+  }
+
+  true
+}
+
+test "with its words shuffled, dropped or cut off, the example is refused or read in full" (
+  edits: List<(u8, u8?)>,
+  cut: u8?,
+) {
+  var pieces = example_pieces()
+  for (at, source) in edits {
+    if source is some(from) {
+      pieces.insert(at % pieces.size, pieces[from % pieces.size])
+    } else if pieces.size > 1 {
+      pieces.remove(at % pieces.size)
+    }
+  }
+
+  if cut is some(size) { pieces.truncate(size) }
+  expect_refused_or_read(pieces)
+}
+
+// Random damage is nearly always refused, but one small slip often isn't.
+test "with any one word dropped or added, the example is refused or read in full" {
+  set_time_limit(120s)
+  whole = example_pieces()
+  var read_count = 0
+  for at in 0..whole.size {
+    if expect_refused_or_read(whole[..at] + whole[at + 1..]) { read_count += 1 }
+    for added in ["zork", "77", "the", "a", "and", "or", "to", ",", "."] {
+      if expect_refused_or_read(whole[..at] + [added] + whole[at..]) { read_count += 1 }
+    }
+  }
+
+  expect read_count >= 50
+}
+
+test "a word outside the language is refused wherever it's put" {
+  set_time_limit(120s)
+  foreign: Text = each("this", "it", "not", "without", "if", "?", "(")
+  whole = example_pieces()
+  for at in 0..=whole.size {
+    pieces = whole[..at] + [foreign] + whole[at..]
+
+    // The error is at the word, or shortly before, in the phrase that it interrupts.
+    lines = errors(pieces.join("\n")).filter_map(error => error.cut(':').0.to_int())
+    expect (at, lines.any(line => at - 3 <= line <= at + 1)) == (at, true)
+  }
+}
+
+test "a reference of the example is refused without its `the`, and reported with another name" {
+  whole = example_pieces()
+  mentions = parse(whole.join("\n")).claims.flat_map(parsed => copy parsed.mentions)
+  references = mentions.filter(mention => not mention.role.introduces)
+  expect references.size == 16
+  for reference in references {
+    line = reference.place.line
+    without_article = (whole[..line - 1] + whole[line..]).join("\n")
+    if whole[line - 2] == "engaging" {
+      // What's left is one name, as "a first locking pin" is.
+      name = parse(without_article).claims[1].mentions[1].name
+      expect name.join(" ") == "brake engaging rear wheel"
+    } else {
+      expect errors(without_article).size == 1
+    }
+
+    var renamed = copy whole
+    renamed[line] = "zork"
+    found = checker.check(parse(renamed.join("\n")))
+    expect found.any(finding => finding.kind == :missing and finding.place.line == line)
+  }
 }
