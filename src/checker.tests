@@ -5,60 +5,163 @@ import ./parser
 
 type Subject = invention | new(Text) | known(Text)
 
-// `aspect` is "length", "material" or "relation". Only a relation has an object.
-data Said { aspect: Text, text: Text, allowed: Set<Int> = Set(), object: Text? = none }
+type Aspect = range | material | feature
+
+// `label` is a range's property or a feature's words. Only a feature has objects. `clause` is
+// another way to say it, with "PART" for the subject.
+data Said {
+  aspect: Aspect,
+  text: Text,
+  clause: Text? = none,
+  label: Text = "",
+  is_definite: Bool = false,
+  dimension: Int = 0,
+  allowed: Set<Int> = Set(),
+  objects: List<Text> = [],
+}
+
 data Phrase { line: Int, subject: Subject, said: Said? }
-data Draft { line: Int, name: Text, parents: List<Size>, phrases: List<Phrase> }
+data Draft { line: Int, number: Int, name: Text, parents: List<Size>, phrases: List<Phrase> }
 
 const names = ["rod", "red rod", "blue rod", "long red rod", "short red rod", "nut"]
 
+const properties = ["diameter", "diameter", "diameter", "outer diameter", "inner diameter", "width"]
+
+// For each dimension, several ways to write the same five amounts.
+const amounts: List<List<Text>> = [
+  [
+    "0 in;1 in;2 inches;3 in;4 in",
+    "0 mm;25.4 mm;50.8 mm;76.2 mm;101.6 mm",
+    "0 cm;2.54 cm;5.08 centimetres;0.0762 m;101,600 µm",
+  ],
+  ["0 kg;1 lb;2 pounds;48 oz;4 lb", "0 g;453.59237 g;32 oz;1.36077711 kg;64 ounces"],
+  ["-5 °C;0 °C;5 °C;10 °C;15 °C", "23 °F;32 °F;278.15 K;50 degrees Fahrenheit;59 °F"],
+  ["0 rpm;1 rpm;2 rpm;3 rpm;4 rpm"],
+  ["0;1;2;3;4"],
+]
+
+const definitions = "Steel and brass are kinds of metal. Nylon is a kind of plastic."
+
+// Each material, and the substances that it could be. 3 and 5 are those that have no name.
+const substances: List<(Text, List<Int>)> = [
+  ("metal", [0, 1, 2, 3]),
+  ("steel", [0, 1]),
+  ("stainless steel", [0]),
+  ("brass", [2]),
+  ("plastic", [4, 5]),
+  ("nylon", [4]),
+  ("wood", [6]),
+]
+
 fn any_name(edit rng: random.Rng) -> Text { names[rng.below(names.size)] }
 
-// Lengths are counted in halves, so that there's a value between any two ends.
-fn any_said(edit rng: random.Rng) -> Said {
+fn any_amount(edit rng: random.Rng, dimension: Int, step: Int) -> Text {
+  ways = amounts[dimension]
+  ways[rng.below(ways.size)].split(';').list()[step]
+}
+
+// Values are counted in half steps, so that there's one between any two ends.
+fn any_range(edit rng: random.Rng) -> Said {
+  dimension = if rng.below(4) > 0 { 0 } else { rng.below(amounts.size) }
   low = rng.below(3)
   high = low + rng.below(3)
-  (text, first, last) = match rng.below(8) {
-    0 => ("more than {low} cm", 2 * low + 1, 9)
-    1 => ("at most {high * 10} mm", -1, 2 * high)
-    2 => ("at least {low} cm but less than {high} cm", 2 * low, 2 * high - 1)
-    3 | 4 => ("{low} to {high} cm", 2 * low, 2 * high)
-    5 => {
-      object = any_name(edit rng)
-      return Said { aspect: "relation", text: "being coupled to the {object}", object }
-    }
-    else => {
-      metals = ["tin", "brass", "steel", "zinc", "lead"]
-      return Said {
-        aspect: "material",
-        text: "being made of {metals[low]} or {metals[high]}",
-        allowed: Set.of([low, high]),
-      }
+  (from, to) = (any_amount(edit rng, dimension, low), any_amount(edit rng, dimension, high))
+  (range, first, last) = match rng.below(8) {
+    0 => ("more than {from}", 2 * low + 1, 9)
+    1 => ("at most {to}", -1, 2 * high)
+    2 => ("at least {from} but less than {to}", 2 * low, 2 * high - 1)
+    3 => ("{from} or more", 2 * low, 9)
+    4 => ("{to}", 2 * high, 2 * high)
+    5 => ("between {from} and {to}", 2 * low, 2 * high)
+    else => ("{from} to {to}", 2 * low, 2 * high)
+  }
+
+  label = properties[rng.below(properties.size)]
+  is_definite = rng.below(2) == 0
+  property = if is_definite { "the {label}" } else { "a {label}" }
+  Said {
+    aspect: :range,
+    text: "having {property} of {range}",
+    clause: "{property} of the PART is {range}",
+    label,
+    is_definite,
+    dimension,
+    allowed: Set.of(List.filled_by(last - first + 1, offset => first + offset)),
+  }
+}
+
+fn any_material(edit rng: random.Rng) -> Said {
+  var choices = List<Text>(), allowed = Set<Int>()
+  for _ in 0..1 + rng.below(2) {
+    (name, could_be) = substances[rng.below(substances.size)]
+    choices.push(name)
+    allowed.extend(could_be)
+  }
+
+  // Only a material that the definitions name can do without "made of".
+  list = choices.join(" or ")
+  clause: Text? = if choices[0] == "wood" { none } else { "the PART is {list}" }
+  Said { aspect: :material, text: "being made of {list}", clause, allowed }
+}
+
+fn any_feature(edit rng: random.Rng) -> Said {
+  (label, object_count) =
+    [("hollow", 0), ("coupled to", 1), ("coupled to", 1), ("between", 2)][rng.below(4)]
+  var objects = List<Text>()
+  for _ in 0..object_count { objects.push(any_name(edit rng)) }
+  words = "{label} {objects.map(name => "the {name}").join(" and ")}"
+  Said { aspect: :feature, text: "being {words}", clause: "the PART is {words}", label, objects }
+}
+
+fn any_said(edit rng: random.Rng) -> Said {
+  match rng.below(8) {
+    0..=4 => any_range(edit rng)
+    5 => any_feature(edit rng)
+    else => any_material(edit rng)
+  }
+}
+
+// Names the parents in one of the ways that fit them.
+fn dependency(edit rng: random.Rng, drafts: [Draft], parents: [Size]) -> Text {
+  if rng.below(3) == 0 {
+    return "of claim {parents.map(parent => "{drafts[parent].number}").join(" or ")}"
+  }
+
+  if parents.size == drafts.size and rng.below(2) == 0 { return "according to any preceding claim" }
+  var spans = List<(Int, Int)>()
+  for parent in parents {
+    number = drafts[parent].number
+    if spans.last()?.1 == number - 1 {
+      spans[spans.size - 1].1 = number
+    } else {
+      spans.push((number, number))
     }
   }
 
-  allowed = Set.of(List.filled_by(last - first + 1, offset => first + offset))
-  Said { aspect: "length", text: "having a length of {text}", allowed }
+  written =
+    spans.map(((first, last)) => if first == last { "{first}" } else { "{first} to {last}" })
+  "of any one of claims {written.join(", ")}"
 }
 
 // Returns some claims and their text, which has a line for each phrase.
 fn any_drafts(edit rng: random.Rng) -> (List<Draft>, Text) {
-  var drafts = List<Draft>(), lines = List<Text>(), used = List<Text>()
+  var drafts = List<Draft>(), lines: List<Text> = [definitions], used = List<Text>(), number = 0
   for at in 0..2 + rng.below(7) {
+    number += if rng.below(8) == 0 { 2 } else { 1 }
     var parents = List.filled_by(at, parent => Size(parent))
     parents.retain(parent => parent + 1 == at and rng.below(4) > 0 or rng.below(3) == 0)
     name = if parents.is_empty() { any_name(edit rng) } else { copy drafts[parents[0]].name }
     used.push(name)
-    numbers = parents.map(parent => "{parent + 1}").join(" or ")
+    opening = if parents.is_empty() or rng.below(4) > 0 { name } else { any_ending(edit rng, name) }
     lines.push(
       if parents.is_empty() {
-        "{at + 1}. A {name}"
+        "{number}. A {opening}"
       } else {
-        "{at + 1}. The {name} of claim {numbers}"
+        "{number}. The {opening} {dependency(edit rng, drafts, parents)}"
       }
     )
-    var draft = Draft { line: lines.size, name, parents, phrases: [] }
-    for _ in 0..rng.below(3) {
+    var draft = Draft { line: lines.size, number, name: opening, parents, phrases: [] }
+    for _ in 0..rng.below(4) {
       (phrase, text) = any_phrase(edit rng, edit used, lines.size + 1)
       draft.phrases.push(phrase)
       lines.push(text)
@@ -69,6 +172,11 @@ fn any_drafts(edit rng: random.Rng) -> (List<Draft>, Text) {
   }
 
   (drafts, lines.join("\n"))
+}
+
+fn any_ending(edit rng: random.Rng, name: Str) -> Text {
+  words = name.words().list()
+  words[rng.below(words.size)..].join(" ")
 }
 
 fn any_phrase(edit rng: random.Rng, edit used: List<Text>, line: Int) -> (Phrase, Text) {
@@ -88,9 +196,14 @@ fn any_phrase(edit rng: random.Rng, edit used: List<Text>, line: Int) -> (Phrase
     return (Phrase { line, subject: :new(name), said }, "; further comprising a {name} {said.text}")
   }
 
-  words = used[rng.below(used.size)].words().list()
-  name = words[rng.below(words.size)..].join(" ")
-  (Phrase { line, subject: :known(name), said }, "; the {name} {said.text}")
+  whole = used[rng.below(used.size)]
+  name = any_ending(edit rng, whole)
+  phrase = Phrase { line, subject: :known(name), said }
+  if choice <= 4 and said.clause is some(clause) {
+    return (phrase, "; wherein {clause.replace("PART", name)}")
+  }
+
+  (phrase, "; the {name} {said.text}")
 }
 
 fn all_chains(drafts: [Draft], last: Size) -> List<List<Size>> {
@@ -136,8 +249,8 @@ fn Reading.read_draft(edit self, draft: Draft) {
 
     said = phrase.said else continue
     var parts: List<Int?> = [subject]
-    if said.object is some(name) { parts.push(@resolve(name, @parts.size, phrase.line)) }
-    if said.aspect == "length" and said.allowed.is_empty() {
+    for name in said.objects { parts.push(@resolve(name, @parts.size, phrase.line)) }
+    if said.aspect == :range and said.allowed.is_empty() {
       @faults.add((phrase.line, "contradictory"))
     }
 
@@ -149,36 +262,53 @@ fn Reading.read_draft(edit self, draft: Draft) {
   }
 }
 
+// "The diameter" stands for any diameter. Every other label stands only for itself.
+fn Said.stands_for(self, other: Said) -> Bool {
+  @label == other.label or (@is_definite and other.label.ends_with(" {@label}"))
+}
+
+fn Said.is_compared_with(self, other: Said) -> Bool {
+  @aspect == other.aspect and (@stands_for(other) or other.stands_for(self))
+}
+
 fn Reading.state(edit self, take new: Stated, claim_line: Int) {
   allowed = new.said.allowed
-  var inherited = List<Set<Int>>()
+  var inherited = List<Said>()
   for earlier in @stated.filter(
-    other => other.parts == new.parts and other.said.aspect == new.said.aspect
+    other => other.parts == new.parts and other.said.is_compared_with(new.said)
   ) {
-    before = earlier.said.allowed
+    before = earlier.said
     is_inherited = earlier.line < claim_line
-    if is_inherited { inherited.push(before) }
-    if new.said.aspect == "relation" { continue }
-    if not allowed.has_any(before) {
+    is_same_property = new.said.is_definite or new.said.label == before.label
+    if is_inherited and is_same_property and before.dimension == new.said.dimension {
+      inherited.push(before)
+    }
+
+    // A feature conflicts with nothing, and an empty range has been reported already.
+    if allowed.is_empty() { continue }
+    if before.dimension != new.said.dimension {
+      @faults.add((new.line, "incomparable"))
+    } else if not allowed.has_any(before.allowed) {
       @faults.add((new.line, "contradictory"))
-    } else if not before.has_all(allowed) and (is_inherited or new.said.aspect == "material") {
+    } else if not before.allowed.has_all(allowed) and (is_inherited or before.aspect == :material) {
       @faults.add((new.line, "broader"))
     }
   }
 
-  is_repeat = if new.said.aspect == "length" {
-    inherited.any(values => values.all(value => allowed.any(low => low <= value)))
-      and inherited.any(values => values.all(value => allowed.any(high => value <= high)))
+  limits = inherited.map(said => copy said.allowed)
+  is_repeat = if new.said.aspect == :range {
+    limits.any(values => values.all(value => allowed.any(low => low <= value)))
+      and limits.any(values => values.all(value => allowed.any(high => value <= high)))
   } else {
-    inherited.any(values => allowed.has_all(values))
+    limits.any(values => allowed.has_all(values))
   }
 
-  // Unless the inherited limits already conflict, a repeat is just a limit that rules nothing out.
-  rules_nothing_out = inherited.first() is some(first)
-    and first.all(value => allowed.has(value) or inherited.any(values => not values.has(value)))
-  if not @inherits_fault and is_repeat != rules_nothing_out {
-    panic("two views of a repeat differ")
-  }
+  // If the inherited limits are known to agree, a repeat is just a limit that rules nothing out.
+  do_agree = not @inherits_fault
+    and inherited.all(said => inherited.all(other => said.is_compared_with(other)))
+  rules_nothing_out = limits.first() is some(first)
+    and first.all(value => allowed.has(value) or limits.any(values => not values.has(value)))
+  if do_agree and is_repeat != rules_nothing_out { panic("two views of a repeat differ") }
 
   if not is_repeat { @adds = true }
   @stated.push(new)
@@ -190,35 +320,47 @@ fn read_chain(drafts: [Draft], chain: [Size]) -> Reading {
   reading
 }
 
+// Compares one generated set of claims with the model, and returns the findings.
+fn expect_agreement(edit rng: random.Rng) -> ignorable List<Finding> {
+  (drafts, text) = any_drafts(edit rng)
+  var faults = Set<(Int, Text)>(), reported = Set<(Int, Text)>()
+  for at, draft in drafts {
+    for chain in all_chains(drafts, at) { faults.add_all(read_chain(drafts, chain).faults) }
+    for parent in draft.parents {
+      if all_chains(drafts, parent).all(chain => not read_chain(drafts, chain + [at]).adds) {
+        faults.add((draft.line, "it adds nothing to claim {drafts[parent].number}"))
+      }
+    }
+  }
+
+  found = check(parser.parse(text))
+  for finding in found {
+    if finding.kind == :redundant {
+      reported.add((finding.place.line, finding.message))
+    } else {
+      fault: (Int, Text) = (finding.place.line, finding.kind.name)
+      reported.add(fault)
+      expect (text, read_chain(drafts, finding.chain).faults.has(fault)) == (text, true)
+    }
+  }
+
+  expect (text, reported) == (text, faults)
+  found
+}
+
 test "the findings are those of a model that reads every chain" {
   set_time_limit(120s)
   var rng = random.new(1), seen = Map<Text, Int>()
   for _ in 0..3000 {
-    (drafts, text) = any_drafts(edit rng)
-    var faults = Set<(Int, Text)>(), reported = Set<(Int, Text)>()
-    for at, draft in drafts {
-      for chain in all_chains(drafts, at) { faults.add_all(read_chain(drafts, chain).faults) }
-      for parent in draft.parents {
-        if all_chains(drafts, parent).all(chain => not read_chain(drafts, chain + [at]).adds) {
-          faults.add((draft.line, "it adds nothing to claim {parent + 1}"))
-        }
-      }
-    }
-
-    for finding in check(parser.parse(text)) {
-      seen.increment(finding.kind.name)
-      if finding.kind == :redundant {
-        reported.add((finding.place.line, finding.message))
-      } else {
-        fault: (Int, Text) = (finding.place.line, finding.kind.name)
-        reported.add(fault)
-        expect (text, read_chain(drafts, finding.chain).faults.has(fault)) == (text, true)
-      }
-    }
-
-    expect (text, reported) == (text, faults)
+    for finding in expect_agreement(edit rng) { seen.increment(finding.kind.name) }
   }
 
-  // Every kind but `incomparable` came up often.
-  expect seen.count((_, count) => count >= 100) == 6
+  // Every kind came up often.
+  expect seen.count((_, count) => count >= 100) == 7
+}
+
+// `stet test --for 5m` keeps giving this one new seeds.
+test "the model agrees from any seed" (seed: u64) {
+  var rng = random.new(seed)
+  for _ in 0..5 { expect_agreement(edit rng) }
 }
