@@ -17,16 +17,31 @@ pub table Role | introduces: Bool {
 pub data Mention { role: Role, name: Name, place: Place }
 
 // Whether `name` could be shortened to `ending`, as "front wheel" can to "wheel".
+pub spec fn has_ending(name: [Text], ending: [Text]) -> Bool {
+  ending.size <= name.size
+    and every at, word in ending { name[name.size - ending.size + at] == word }
+}
+
 pub fn ends_with(name: [Text], ending: [Text]) -> Bool {
+  claim result == has_ending(name, ending)
+
   ending.size <= name.size and name[name.size - ending.size..] == ending
+}
+
+// The rule for which parts a mention's words name. The claims use this, and the code uses `fits`.
+pub spec fn Mention.names(self, part: Mention) -> Bool {
+  is_part = part.role == :invention or (part.role == :introduction and @role != :preamble)
+  is_whole_name = @role == :invention or @role == :introduction
+  is_part
+    and part.place <= @place
+    and has_ending(part.name, @name)
+    and (not is_whole_name or part.name == @name)
 }
 
 // Whether `other` introduces a part that this mention could mean. An introduction fits itself, so
 // every sound mention fits exactly one.
 pub fn Mention.fits(self, other: Mention) -> Bool {
-  claim if result {
-    other.role.introduces and other.place <= @place and ends_with(other.name, @name)
-  }
+  claim result == @names(other)
 
   if not other.role.introduces or other.place > @place { return false }
   match @role {

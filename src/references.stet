@@ -12,7 +12,7 @@ spec fn fitting(set: ClaimSet, chain: [Size], mention: Mention) -> Int {
 
   last = chain.last() else return 0
   own = if last < set.claims.size {
-    set.claims[last].mentions.count(other => mention.fits(other))
+    set.claims[last].mentions.count(other => mention.names(other))
   } else {
     0
   }
