@@ -8,6 +8,10 @@ pub type Kind = missing | ambiguous | duplicate | contradictory | broader | inco
 // needs no example, it's just that claim.
 pub data Finding { kind: Kind, place: Place, chain: Chain, message: Text }
 
+pub spec fn has_finding(found: [Finding], kind: Kind, place: Place) -> Bool {
+  any finding in found { finding.kind == kind and finding.place == place }
+}
+
 pub fn Finding.line(self, set: ClaimSet) -> Text {
   number = set.claims[@chain[@chain.size - 1]].number
   example = if @chain.size > 1 { " [chain {chain_text(set, @chain)}]" } else { "" }

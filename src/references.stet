@@ -1,13 +1,13 @@
 // Checks that each mention means exactly one part, on every chain of its claim.
 import ./chains { Chain, ClaimSet }
 import ./claims { Claim, Mention }
-import ./findings { Finding }
+import ./findings { Finding, Kind, has_finding }
 
 // A chain on which a mention fits no part, and one on which it fits more than one.
 data Faults { missing: Chain?, ambiguous: Chain? }
 
 // How many parts the mention fits on this chain. No other claim is looked at.
-spec fn fitting(set: ClaimSet, chain: [Size], mention: Mention) -> Int {
+pub spec fn fitting(set: ClaimSet, chain: [Size], mention: Mention) -> Int {
   claim result >= 0
 
   last = chain.last() else return 0
@@ -18,6 +18,36 @@ spec fn fitting(set: ClaimSet, chain: [Size], mention: Mention) -> Int {
   }
 
   fitting(set, chain[..chain.size - 1], mention) + own
+}
+
+// Whether the mention has this kind of fault on this chain.
+pub spec fn has_fault(set: ClaimSet, chain: [Size], mention: Mention, kind: Kind) -> Bool {
+  match kind {
+    :missing => fitting(set, chain, mention) == 0
+    :ambiguous => fitting(set, chain, mention) >= 2 and not mention.role.introduces
+    :duplicate => fitting(set, chain, mention) >= 2 and mention.role.introduces
+    else => false
+  }
+}
+
+// Whether each fault that the mention has, on any chain of the claim `last`, is in `found`.
+pub spec fn is_covered(set: ClaimSet, last: Int, mention: Mention, found: [Finding]) -> Bool {
+  every chain: Chain {
+    every kind: Kind {
+      if set.is_chain_to(chain, last) and has_fault(set, chain, mention, kind) {
+        has_finding(found, kind, mention.place)
+      }
+    }
+  }
+}
+
+// Whether the finding names a chain of the claim `last`, on which a mention there has the fault.
+pub spec fn is_real(set: ClaimSet, last: Int, finding: Finding) -> Bool {
+  0 <= last < set.claims.size
+    and set.is_chain_to(finding.chain, last)
+    and any mention in set.claims[last].mentions {
+      mention.place == finding.place and has_fault(set, finding.chain, mention, finding.kind)
+    }
 }
 
 // Counting stops at two, so that the chains merge into three states at most.
@@ -74,8 +104,18 @@ fn find_faults(set: ClaimSet, last: Size, mention: Mention) -> Faults {
 }
 
 pub fn check(set: ClaimSet, last: Size) -> List<Finding> {
+  require last < set.claims.size
+  claim every mention in set.claims[last].mentions { is_covered(set, last, mention, result) }
+  claim every finding in result { is_real(set, last, finding) }
+
   var found = List<Finding>()
-  for mention in set.claims[last].mentions {
+  for done, mention in set.claims[last].mentions {
+    invariant every earlier in set.claims[last].mentions[..done] {
+      is_covered(set, last, earlier, found)
+    }
+
+    invariant every finding in found { is_real(set, last, finding) }
+
     place = mention.place
     faults = find_faults(set, last, mention)
     if faults.missing is some(chain) {
@@ -88,7 +128,7 @@ pub fn check(set: ClaimSet, last: Size) -> List<Finding> {
     }
 
     if faults.ambiguous is some(chain) {
-      kind: findings.Kind = if mention.role.introduces { :duplicate } else { :ambiguous }
+      kind: Kind = if mention.role.introduces { :duplicate } else { :ambiguous }
       found.push(Finding { kind, place, chain, message: why_ambiguous(set, chain, mention) })
     }
   }
