@@ -14,6 +14,13 @@ pub type ClaimSet { pub readonly claims: List<Claim>, pub readonly parents: List
   claim every child, alternatives in @parents {
     every parent in alternatives { parent < child }
   }
+  claim every at, later in @claims {
+    later.is_well_formed() and every before in 0..at { @claims[before].end < later.place }
+  }
+  // So a chain has just one invention.
+  claim every at, dependent in @claims {
+    @parents[at].size == 0 or every mention in dependent.mentions { mention.role != :invention }
+  }
 
 // A state in which some chains end, and one of those chains.
 pub data Outcome<State> { state: State, chain: Chain }
@@ -22,6 +29,9 @@ pub fn ClaimSet.new() -> ClaimSet { ClaimSet { claims: [], parents: [] } }
 
 pub fn ClaimSet.add(edit self, take added: Claim, take alternatives: List<Size>) {
   require every parent in alternatives { parent < @parents.size }
+  require added.is_well_formed(), every earlier in @claims { earlier.end < added.place }
+  require alternatives.is_empty() or every mention in added.mentions { mention.role != :invention }
+  claim @claims == old @claims + [old added]
   claim @parents == old @parents + [old alternatives]
 
   @claims.push(added)

@@ -3,10 +3,8 @@ import ./tokens { Place }
 fn set_of(parents: [List<Size>]) -> ClaimSet {
   var set = ClaimSet()
   for at, alternatives in parents {
-    set.add(
-      Claim { number: at + 1, place: Place { line: at + 1, column: 1 }, mentions: [], facts: [] },
-      alternatives,
-    )
+    place = Place { line: at + 1, column: 1 }
+    set.add(Claim { number: at + 1, place, end: place, mentions: [], facts: [] }, alternatives)
   }
 
   set

@@ -83,4 +83,21 @@ pub fn Statement.aspect(self) -> Text? {
 // Something that a claim says about the first of `parts`. Any others are a feature's objects.
 pub data Fact { parts: List<Mention>, statement: Statement, place: Place, wording: Text }
 
-pub data Claim { number: Int, place: Place, mentions: List<Mention>, facts: List<Fact> }
+// `place` is where its number is, and `end` is where its period is.
+pub data Claim { number: Int, place: Place, end: Place, mentions: List<Mention>, facts: List<Fact> }
+
+// The checks tell what comes earlier by its place, and their proofs rely on all of this.
+pub fn Claim.is_well_formed(self) -> Bool {
+  are_mentions_in_order = every at, mention in @mentions {
+    mention.name.size > 0
+      and @place <= mention.place <= @end
+      and (at == 0 or mention.role != :invention)
+      and every before in 0..at { @mentions[before].place < mention.place }
+  }
+
+  are_facts_its_own = @facts.all(fact => {
+    @place <= fact.place <= @end and fact.parts.all(part => @mentions.has(part))
+  })
+
+  @place <= @end and are_mentions_in_order and are_facts_its_own
+}

@@ -83,6 +83,7 @@ fn Parser.read_claim(edit self) {
   parents = if is_independent { List<Size>() } else { @read_parents() }
   subject = Mention { ..opening, role: if is_independent { :invention } else { :preamble } }
   (mentions, facts) = read_body(edit @input, subject, @glossary)
+  end = @input.peek().place
   @input.advance()
   for fact in facts {
     :made_of(choices) = fact.statement else continue
@@ -91,8 +92,8 @@ fn Parser.read_claim(edit self) {
 
   // After an error, positions in `numbers` no longer match those in the set.
   if @errors.is_empty() {
-    // allow(slow-guard): it's one pass over this claim's parents.
-    @set.add(Claim { number, place, mentions, facts }, parents)
+    // allow(slow-guard): it costs less than checking this claim does.
+    @set.add(Claim { number, place, end, mentions, facts }, parents)
   }
 }
 
