@@ -3,7 +3,7 @@
 // Sixty claims that each depend on "any preceding claim" have 2^58 chains. But a check remembers
 // very little as it reads along one, so the chains that reach a claim in the same state are merged,
 // and one of them is kept as an example.
-import ./claims { Claim }
+import ./claims { Claim, Mention }
 
 // Claims are named here by their position in the file. A chain starts at an independent claim.
 pub type Chain = List<Size>
@@ -44,6 +44,13 @@ pub spec fn ClaimSet.is_chain_to(self, chain: [Size], last: Int) -> Bool {
   if chain.size == 1 { return @parents[last].size == 0 }
   parent = chain[chain.size - 2]
   @parents[last].has(parent) and @is_chain_to(chain[..chain.size - 1], parent)
+}
+
+// Every mention in the claims of this chain, and none from any other claim.
+pub spec fn ClaimSet.mentions_on(self, chain: [Size]) -> [Mention] {
+  last = chain.last() else return []
+  @mentions_on(chain[..chain.size - 1])
+    + if last < @claims.size { @claims[last].mentions } else { [] }
 }
 
 // The state that reading just this one chain would end in.

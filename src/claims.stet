@@ -51,9 +51,26 @@ pub fn Mention.fits(self, other: Mention) -> Bool {
   }
 }
 
-// Like `fits`, but an introduction only ever means its own part, even if it repeats a name.
+// Like `names`, but an introduction only ever means its own part, even if it repeats a name.
+pub spec fn Mention.points_to(self, part: Mention) -> Bool {
+  if @role == :invention or @role == :introduction { part.place == @place } else { @names(part) }
+}
+
 pub fn Mention.could_mean(self, other: Mention) -> Bool {
+  claim result == @points_to(other)
+
   if @role.introduces { other.place == @place } else { @fits(other) }
+}
+
+// Whether, of all the mentions on a chain, this points to the one at `index` and to no other.
+pub spec fn Mention.resolves_to(self, all: [Mention], index: Int) -> Bool {
+  0 <= index < all.size and every at, other in all { @points_to(other) == (at == index) }
+}
+
+pub spec fn are_same_part(all: [Mention], left: Mention, right: Mention) -> Bool {
+  any index in 0..all.size {
+    left.resolves_to(all, index) and right.resolves_to(all, index)
+  }
 }
 
 // "A length of 5 mm", or if it's definite, "the length of the rod is 5 mm".
@@ -82,6 +99,12 @@ pub fn Statement.aspect(self) -> Text? {
 
 // Something that a claim says about the first of `parts`. Any others are a feature's objects.
 pub data Fact { parts: List<Mention>, statement: Statement, place: Place, wording: Text }
+
+// Whether two facts are about the same parts, given all the mentions on a chain.
+pub spec fn have_same_parts(all: [Mention], left: Fact, right: Fact) -> Bool {
+  left.parts.size == right.parts.size
+    and every at, part in left.parts { are_same_part(all, part, right.parts[at]) }
+}
 
 // `place` is where its number is, and `end` is where its period is.
 pub data Claim { number: Int, place: Place, end: Place, mentions: List<Mention>, facts: List<Fact> }

@@ -53,6 +53,8 @@ fn conflict(statement: Statement, earlier: Statement, is_inherited: Bool) -> Kin
 }
 
 pub fn check(set: ClaimSet, last: Size) -> List<Finding> {
+  claim every finding in result { finding.kind is :contradictory | :broader | :incomparable }
+
   var found = List<Finding>()
   for fact in set.claims[last].facts {
     if fact.statement is :measures(measurement) and measurement.range.interval.is_empty() {
@@ -67,6 +69,8 @@ pub fn check(set: ClaimSet, last: Size) -> List<Finding> {
 }
 
 fn find_conflict(set: ClaimSet, last: Size, fact: Fact, kind: Kind) -> Finding? {
+  proved require last < set.claims.size and set.claims[last].facts.has(fact)
+
   start = set.claims[last].place
   chain = try trails.find_chain(set, last, fact, other => conflicts_as(kind, fact, other, start))
   (earlier, number) =

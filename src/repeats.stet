@@ -46,6 +46,8 @@ fn retain_implying(
 }
 
 pub fn check(set: ClaimSet, last: Size) -> List<Finding> {
+  claim every finding in result { finding.kind == :redundant }
+
   child = set.claims[last]
   if child.mentions.any(mention => mention.role.introduces) { return [] }
 

@@ -2,8 +2,12 @@
 //
 // "The wheel" in one claim and "the front wheel" in another may be one part on some chains and two
 // on others. A Trail keeps just enough to tell which, so that most chains merge.
+part proofs/trails
+
 import ./chains { Chain, ClaimSet }
-import ./claims { Claim, Fact, Mention, Name, ends_with }
+import ./claims {
+  Claim, Fact, Mention, Name, are_same_part, ends_with, has_ending, have_same_parts,
+}
 
 // The parts on the chain so far that a mention could mean.
 type Candidates = zero | one(name: Name, is_invention: Bool) | several
@@ -15,6 +19,8 @@ data Track { target: Mention, candidates: Candidates = :zero, shared_words: Size
 pub type Trail { tracks: List<Track>, is_found: Bool }
 
 fn Track.note(edit self, mention: Mention) {
+  claim self == (old self).noting(mention)
+
   if @target.could_mean(mention) {
     @candidates = if @candidates is :zero {
       :one(mention.name, mention.role == :invention)
@@ -35,6 +41,11 @@ fn Track.note(edit self, mention: Mention) {
 }
 
 fn shared_ending(left: [Text], right: [Text]) -> Size {
+  claim result <= left.size and result <= right.size
+  claim every back in 0..result { left[left.size - 1 - back] == right[right.size - 1 - back] }
+  claim result == min(left.size, right.size)
+    or left[left.size - 1 - result] != right[right.size - 1 - result]
+
   shortest = min(left.size, right.size)
   for count in 0..shortest {
     if left[left.size - 1 - count] != right[right.size - 1 - count] { return count }
@@ -44,13 +55,22 @@ fn shared_ending(left: [Text], right: [Text]) -> Size {
 }
 
 fn Track.after(self, mentions: [Mention]) -> Track {
+  claim result == @noting_all(mentions)
+
   var track = self
-  for mention in mentions { track.note(mention) }
+  for done, mention in mentions {
+    invariant track == @noting_all(mentions[..done])
+
+    track.note(mention)
+  }
+
   track
 }
 
 // Whether a mention in the next claim means this part, and no other.
 fn Track.is_meant(self, next: Claim, mention: Mention) -> Bool {
+  claim result == @means(next, mention)
+
   if mention.role.introduces { return @target.could_mean(mention) }
   if not ends_with(mention.name, @target.name) and not ends_with(@target.name, mention.name) {
     return false
@@ -72,6 +92,8 @@ pub fn Trail.new(fact: Fact) -> Trail {
 }
 
 fn Trail.is_about(self, next: Claim, fact: Fact) -> Bool {
+  claim result == @concerns(next, fact)
+
   if fact.parts.size != @tracks.size { return false }
   for at, track in @tracks {
     if not track.is_meant(next, fact.parts[at]) { return false }
@@ -85,6 +107,11 @@ fn Trail.find_in(self, next: Claim, is_wanted: fn(Fact) -> Bool) -> Size? {
 }
 
 pub fn Trail.after(self, next: Claim, is_wanted: fn(Fact) -> Bool) -> Trail {
+  claim result.tracks.size == @tracks.size
+  claim every at, track in @tracks { result.tracks[at] == track.noting_all(next.mentions) }
+  claim result.is_found
+    == (@is_found or any other in next.facts { is_wanted(other) and @concerns(next, other) })
+
   Trail {
     tracks: @tracks.map(track => track.after(next.mentions)),
     is_found: @is_found or @find_in(next, is_wanted) is not none,
@@ -96,27 +123,44 @@ pub fn Trail.has_match(self) -> Bool {
   @is_found and @tracks.all(track => track.candidates is :one(_, _))
 }
 
+// Whether a claim on this chain has a wanted fact about the same parts as `fact`.
+pub spec fn is_matched(
+  set: ClaimSet,
+  chain: [Size],
+  fact: Fact,
+  is_wanted: fn(Fact) -> Bool,
+) -> Bool {
+  any at in chain {
+    at < set.claims.size and any other in set.claims[at].facts {
+      is_wanted(other) and have_same_parts(set.mentions_on(chain), fact, other)
+    }
+  }
+}
+
 // Returns a chain of the claim `last` on which a wanted fact is about the same parts as `fact`.
 pub fn find_chain(set: ClaimSet, last: Size, fact: Fact, is_wanted: fn(Fact) -> Bool) -> Chain? {
   require last < set.claims.size
-
-  // The answer is what reading each chain by itself would give.
+  proved require set.claims[last].facts.has(fact)
   claim if result is some(chain) {
-    set.is_chain_to(chain, last)
-      and set
-        .state_after(chain, Trail(fact), (trail, next) => trail.after(next, is_wanted))
-        .has_match()
+    set.is_chain_to(chain, last) and is_matched(set, chain, fact, is_wanted)
   }
 
   claim every chain: Chain {
     if result is none and set.is_chain_to(chain, last) {
-      not set
-        .state_after(chain, Trail(fact), (trail, next) => trail.after(next, is_wanted))
-        .has_match()
+      not is_matched(set, chain, fact, is_wanted)
     }
   }
 
   outcomes = set.follow(last, Trail(fact), (trail, next) => trail.after(next, is_wanted))
+  prove every chain: Chain {
+    if set.is_chain_to(chain, last) {
+      trail_on(set, chain, fact, is_wanted).has_match() == is_matched(set, chain, fact, is_wanted)
+    }
+  } by {
+    own_fact_can_be_followed(set, chain, last, fact)
+    trail_is_right(set, chain, last, fact, is_wanted)
+  }
+
   outcomes.first_where(outcome => outcome.state.has_match())?.chain
 }
 

@@ -1,0 +1,325 @@
+// Proves that a Trail matches just the facts that are about the same parts.
+part of trails
+
+// How many words two names end with in common.
+spec fn common_words(left: [Text], right: [Text]) -> Int {
+  claim 0 <= result <= min(left.size, right.size)
+  claim every back in 0..result { left[left.size - 1 - back] == right[right.size - 1 - back] }
+  claim result == min(left.size, right.size)
+    or left[left.size - 1 - result] != right[right.size - 1 - result]
+
+  if left.size == 0 or right.size == 0 or left[left.size - 1] != right[right.size - 1] { return 0 }
+  1 + common_words(left[..left.size - 1], right[..right.size - 1])
+}
+
+spec fn Track.noting(self, mention: Mention) -> Track {
+  if @target.points_to(mention) {
+    if @candidates is not :zero { return Track { ..self, candidates: :several } }
+    return Track { ..self, candidates: :one(mention.name, mention.role == :invention) }
+  }
+
+  if not mention.role.introduces { return self }
+  name = if @candidates is :one(found, _) { found } else { @target.name }
+  Track { ..self, shared_words: max(@shared_words, common_words(name, mention.name)) }
+}
+
+spec fn Track.noting_all(self, mentions: [Mention]) -> Track {
+  claim result.target == @target
+
+  last = mentions.last() else return self
+  @noting_all(mentions[..mentions.size - 1]).noting(last)
+}
+
+proof fn noting_in_turn(track: Track, first: [Mention], second: [Mention]) {
+  claim track.noting_all(first).noting_all(second) == track.noting_all(first + second)
+
+  if second.size > 0 { noting_in_turn(track, first, second[..second.size - 1]) }
+}
+
+// What's true of the mentions on any chain.
+spec fn are_in_order(all: [Mention]) -> Bool {
+  every at, mention in all {
+    mention.name.size > 0
+      and (at == 0 or mention.role != :invention)
+      and every before in 0..at { all[before].place < mention.place }
+  }
+}
+
+proof fn chain_is_in_order(set: ClaimSet, chain: [Size], last: Int) {
+  require set.is_chain_to(chain, last)
+  claim are_in_order(set.mentions_on(chain))
+  claim every mention in set.mentions_on(chain) { mention.place <= set.claims[last].end }
+
+  if chain.size > 1 {
+    chain_is_in_order(set, chain[..chain.size - 1], chain[chain.size - 2])
+  }
+}
+
+// A name's ending is another's too, unless they differ within that many words.
+proof fn ending_is_common(name: [Text], other: [Text], ending: [Text]) {
+  require has_ending(name, ending)
+  claim has_ending(other, ending) == (common_words(name, other) >= ending.size)
+}
+
+proof fn target_stands_in(name: [Text], other: [Text], target: [Text]) {
+  require has_ending(name, target), not has_ending(other, target)
+  claim common_words(target, other) == common_words(name, other)
+}
+
+proof fn endings_nest(name: [Text], left: [Text], right: [Text]) {
+  require has_ending(name, left), has_ending(name, right)
+  claim has_ending(left, right) or has_ending(right, left)
+}
+
+// A track has one candidate just when its target resolves.
+proof fn candidates_are_counted(target: Mention, seen: [Mention]) {
+  spec candidates = Track { target }.noting_all(seen).candidates
+  claim (candidates is :zero) == every other in seen { not target.points_to(other) }
+  claim (candidates is :one(_, _)) == any index in 0..seen.size { target.resolves_to(seen, index) }
+
+  if seen.size > 0 { candidates_are_counted(target, seen[..seen.size - 1]) }
+}
+
+// After `count` mentions, a track knows whether its part has turned up.
+proof fn part_is_found(target: Mention, all: [Mention], index: Int, count: Int) {
+  require target.resolves_to(all, index), 0 <= count <= all.size
+
+  spec candidates = Track { target }.noting_all(all[..count]).candidates
+  claim if index < count {
+    candidates is :one(name, is_invention)
+      and name == all[index].name
+      and is_invention == (all[index].role == :invention)
+  } else {
+    candidates is :zero
+  }
+
+  if count > 0 { part_is_found(target, all, index, count - 1) }
+}
+
+// It also knows which endings of its part's name another part has.
+proof fn rivals_are_known(target: Mention, all: [Mention], index: Int, count: Int, ending: [Text]) {
+  require are_in_order(all), target.resolves_to(all, index), 0 <= count <= all.size
+  require not target.role.introduces or all.has(target)
+  require ending.size > 0, has_ending(all[index].name, ending)
+  claim (Track { target }.noting_all(all[..count]).shared_words >= ending.size)
+    == any at in 0..count {
+      at != index and all[at].role.introduces and has_ending(all[at].name, ending)
+    }
+
+  if count > 0 {
+    rivals_are_known(target, all, index, count - 1, ending)
+    part_is_found(target, all, index, count - 1)
+    rival = all[count - 1]
+    ending_is_common(all[index].name, rival.name, ending)
+    if count - 1 < index and rival.role.introduces and target.role == :reference {
+      target_stands_in(all[index].name, rival.name, target.name)
+    }
+  }
+}
+
+proof fn count_before(mentions: [Mention], position: Int) {
+  require are_in_order(mentions), 0 <= position < mentions.size
+  claim mentions.count(other => other.place < mentions[position].place) == position
+
+  prove mentions[..position].count(other => other.place < mentions[position].place) == position
+  prove mentions[position..].count(other => other.place < mentions[position].place) == 0
+}
+
+// The test in `is_meant`, for a reference, once the track has been brought up to it.
+spec fn Track.accepts(self, mention: Mention) -> Bool {
+  @candidates is :one(name, is_invention)
+    and has_ending(name, mention.name)
+    and if mention.role == :preamble { is_invention } else { mention.name.size > @shared_words }
+}
+
+proof fn reference_is_judged(target: Mention, all: [Mention], index: Int, at: Int) {
+  require are_in_order(all), target.resolves_to(all, index), 0 <= at < all.size
+  require not target.role.introduces or all.has(target)
+  require not all[at].role.introduces
+  claim Track { target }.noting_all(all[..at]).accepts(all[at]) == all[at].resolves_to(all, index)
+  claim if all[at].resolves_to(all, index) {
+    has_ending(all[at].name, target.name) or has_ending(target.name, all[at].name)
+  }
+
+  part_is_found(target, all, index, at)
+  prove all[index].role.introduces and has_ending(all[index].name, target.name)
+  if has_ending(all[index].name, all[at].name) {
+    rivals_are_known(target, all, index, at, all[at].name)
+    endings_nest(all[index].name, all[at].name, target.name)
+  }
+}
+
+// What `is_meant` works out.
+spec fn Track.means(self, next: Claim, mention: Mention) -> Bool {
+  if mention.role.introduces { return @target.points_to(mention) }
+  earlier = next.mentions[..next.mentions.count(other => other.place < mention.place)]
+  (has_ending(mention.name, @target.name) or has_ending(@target.name, mention.name))
+    and @noting_all(earlier).accepts(mention)
+}
+
+// `seen` has the mentions before the claim `next`, and `all` has those of the whole chain.
+proof fn mention_is_judged(
+  target: Mention,
+  all: [Mention],
+  index: Int,
+  seen: [Mention],
+  next: Claim,
+  mention: Mention,
+) {
+  require are_in_order(all), (seen + next.mentions).is_prefix_of(all)
+  require not target.role.introduces or all.has(target)
+  require target.resolves_to(all, index), next.mentions.has(mention)
+  claim Track { target }.noting_all(seen).means(next, mention)
+    == are_same_part(all, target, mention)
+
+  position = next.mentions.find(mention) else return
+  at = seen.size + position
+  prove every offset, own in next.mentions { all[seen.size + offset] == own }
+  prove all[at] == mention
+  prove are_same_part(all, target, mention) == mention.resolves_to(all, index)
+  if not mention.role.introduces {
+    count_before(next.mentions, position)
+    prove seen + next.mentions[..position] == all[..at]
+    noting_in_turn(Track { target }, seen, next.mentions[..position])
+    reference_is_judged(target, all, index, at)
+  }
+}
+
+spec fn Trail.has_read(self, fact: Fact, seen: [Mention]) -> Bool {
+  @tracks.size == fact.parts.size
+    and every at, target in fact.parts { @tracks[at] == Track { target }.noting_all(seen) }
+}
+
+// What `is_about` works out.
+spec fn Trail.concerns(self, next: Claim, other: Fact) -> Bool {
+  other.parts.size == @tracks.size
+    and every at, track in @tracks { track.means(next, other.parts[at]) }
+}
+
+spec fn does_resolve(target: Mention, all: [Mention]) -> Bool {
+  any index in 0..all.size { target.resolves_to(all, index) }
+}
+
+// A part that the fact itself introduces has to be on the chain.
+spec fn can_follow(fact: Fact, all: [Mention]) -> Bool {
+  every target in fact.parts { not target.role.introduces or all.has(target) }
+}
+
+proof fn fact_is_judged(
+  trail: Trail,
+  fact: Fact,
+  all: [Mention],
+  seen: [Mention],
+  next: Claim,
+  other: Fact,
+) {
+  require are_in_order(all), (seen + next.mentions).is_prefix_of(all), can_follow(fact, all)
+  require trail.has_read(fact, seen), every target in fact.parts { does_resolve(target, all) }
+  require every part in other.parts { next.mentions.has(part) }
+  claim trail.concerns(next, other) == have_same_parts(all, fact, other)
+
+  if other.parts.size != fact.parts.size { return }
+  prove every at, target in fact.parts {
+    trail.tracks[at].means(next, other.parts[at]) == are_same_part(all, target, other.parts[at])
+  } by {
+    prove every index in 0..all.size {
+      if target.resolves_to(all, index) {
+        trail.tracks[at].means(next, other.parts[at]) == are_same_part(all, target, other.parts[at])
+      }
+    } by {
+      mention_is_judged(target, all, index, seen, next, other.parts[at])
+    }
+  }
+}
+
+spec fn trail_on(set: ClaimSet, chain: [Size], fact: Fact, is_wanted: fn(Fact) -> Bool) -> Trail {
+  set.state_after(chain, Trail(fact), (trail, next) => trail.after(next, is_wanted))
+}
+
+proof fn trail_reads_chain(set: ClaimSet, chain: [Size], fact: Fact, is_wanted: fn(Fact) -> Bool) {
+  require every at in chain { at < set.claims.size }
+  claim trail_on(set, chain, fact, is_wanted).has_read(fact, set.mentions_on(chain))
+
+  last = chain.last() else return
+  start = chain[..chain.size - 1]
+  trail_reads_chain(set, start, fact, is_wanted)
+  prove every target in fact.parts {
+    Track { target }.noting_all(set.mentions_on(start)).noting_all(set.claims[last].mentions)
+      == Track { target }.noting_all(set.mentions_on(chain))
+  } by {
+    noting_in_turn(Track { target }, set.mentions_on(start), set.claims[last].mentions)
+  }
+}
+
+// `chain` is the start of a chain whose mentions are `all`.
+proof fn trail_finds_facts(
+  set: ClaimSet,
+  chain: [Size],
+  all: [Mention],
+  fact: Fact,
+  is_wanted: fn(Fact) -> Bool,
+) {
+  require every at in chain { at < set.claims.size }
+  require are_in_order(all), set.mentions_on(chain).is_prefix_of(all), can_follow(fact, all)
+  require every target in fact.parts { does_resolve(target, all) }
+  claim trail_on(set, chain, fact, is_wanted).is_found == any at in chain {
+    any other in set.claims[at].facts { is_wanted(other) and have_same_parts(all, fact, other) }
+  }
+
+  last = chain.last() else return
+  start = chain[..chain.size - 1]
+  trail_finds_facts(set, start, all, fact, is_wanted)
+  trail_reads_chain(set, start, fact, is_wanted)
+  trail = trail_on(set, start, fact, is_wanted)
+  next = set.claims[last]
+  prove every other in next.facts {
+    trail.concerns(next, other) == have_same_parts(all, fact, other)
+  } by {
+    fact_is_judged(trail, fact, all, set.mentions_on(start), next, other)
+  }
+}
+
+proof fn chain_is_in_set(set: ClaimSet, chain: [Size], last: Int) {
+  require set.is_chain_to(chain, last)
+  claim every at in chain { at <= last < set.claims.size }
+
+  if chain.size > 1 {
+    chain_is_in_set(set, chain[..chain.size - 1], chain[chain.size - 2])
+  }
+}
+
+proof fn trail_is_right(
+  set: ClaimSet,
+  chain: [Size],
+  last: Int,
+  fact: Fact,
+  is_wanted: fn(Fact) -> Bool,
+) {
+  require set.is_chain_to(chain, last), can_follow(fact, set.mentions_on(chain))
+  claim trail_on(set, chain, fact, is_wanted).has_match() == is_matched(set, chain, fact, is_wanted)
+
+  all = set.mentions_on(chain)
+  trail = trail_on(set, chain, fact, is_wanted)
+  chain_is_in_set(set, chain, last)
+  chain_is_in_order(set, chain, last)
+  trail_reads_chain(set, chain, fact, is_wanted)
+  prove every at, target in fact.parts {
+    (trail.tracks[at].candidates is :one(_, _)) == does_resolve(target, all)
+  } by {
+    candidates_are_counted(target, all)
+  }
+
+  if every target in fact.parts { does_resolve(target, all) } {
+    trail_finds_facts(set, chain, all, fact, is_wanted)
+  }
+}
+
+proof fn own_fact_can_be_followed(set: ClaimSet, chain: [Size], last: Int, fact: Fact) {
+  require set.is_chain_to(chain, last), set.claims[last].facts.has(fact)
+  claim can_follow(fact, set.mentions_on(chain))
+
+  prove set.claims[last].is_well_formed()
+  prove every part in fact.parts { set.claims[last].mentions.has(part) }
+  prove set.mentions_on(chain)
+    == set.mentions_on(chain[..chain.size - 1]) + set.claims[last].mentions
+}
