@@ -46,6 +46,16 @@ pub spec fn ClaimSet.is_chain_to(self, chain: [Size], last: Int) -> Bool {
   @parents[last].has(parent) and @is_chain_to(chain[..chain.size - 1], parent)
 }
 
+// A chain has no claim that comes after its last.
+pub proof fn chain_is_in_set(set: ClaimSet, chain: [Size], last: Int) {
+  require set.is_chain_to(chain, last)
+  claim every at in chain { at <= last < set.claims.size }
+
+  if chain.size > 1 {
+    chain_is_in_set(set, chain[..chain.size - 1], chain[chain.size - 2])
+  }
+}
+
 // Every mention in the claims of this chain, and none from any other claim.
 pub spec fn ClaimSet.mentions_on(self, chain: [Size]) -> [Mention] {
   last = chain.last() else return []

@@ -5,33 +5,36 @@ import ./limits
 import ./references
 import ./repeats
 
+// Whether each fault in the claim `at` is in `found`.
+spec fn is_covered(set: ClaimSet, at: Int, found: [Finding]) -> Bool {
+  0 <= at < set.claims.size
+    and (every mention in set.claims[at].mentions {
+      references.is_covered(set, at, mention, found)
+    })
+    and every fact in set.claims[at].facts { limits.is_covered(set, at, fact, found) }
+}
+
+spec fn is_real(set: ClaimSet, finding: Finding) -> Bool {
+  any at in 0..set.claims.size {
+    references.is_real(set, at, finding)
+      or limits.is_real(set, at, finding)
+      or finding.kind == :redundant
+  }
+}
+
 // Returns the findings in the order of the text.
 pub fn check(set: ClaimSet) -> List<Finding> {
-  // Each mention that doesn't fit exactly one part, on any chain, is reported.
-  claim every at, checked in set.claims {
-    every mention in checked.mentions { references.is_covered(set, at, mention, result) }
-  }
+  // Each mention that doesn't fit exactly one part is reported, and so is each limit that clashes
+  // with an earlier one, whichever chain it's on.
+  claim every at in 0..set.claims.size { is_covered(set, at, result) }
 
   // Nobody is sent to look for a fault that isn't there.
-  claim every finding in result {
-    if finding.kind is :missing | :ambiguous | :duplicate {
-      any at in 0..set.claims.size { references.is_real(set, at, finding) }
-    }
-  }
+  claim every finding in result { is_real(set, finding) }
 
   var found = List<Finding>()
   for at in 0..set.claims.size {
-    invariant every done in 0..at {
-      every mention in set.claims[done].mentions {
-        references.is_covered(set, done, mention, found)
-      }
-    }
-
-    invariant every finding in found {
-      if finding.kind is :missing | :ambiguous | :duplicate {
-        any done in 0..set.claims.size { references.is_real(set, done, finding) }
-      }
-    }
+    invariant every done in 0..at { is_covered(set, done, found) }
+    invariant every finding in found { is_real(set, finding) }
 
     found.append(references.check(set, at))
     found.append(limits.check(set, at))

@@ -77,7 +77,13 @@ pub spec fn are_same_part(all: [Mention], left: Mention, right: Mention) -> Bool
 pub data Measurement { property: Name, is_definite: Bool, range: Range }
 
 // "The diameter" may be short for "an outer diameter", but "a diameter" is a property of its own.
+pub spec fn Measurement.stands_for(self, other: Measurement) -> Bool {
+  if @is_definite { has_ending(other.property, @property) } else { other.property == @property }
+}
+
 pub fn Measurement.has_property_of(self, other: Measurement) -> Bool {
+  claim result == (@stands_for(other) or other.stands_for(self))
+
   @property == other.property
     or (@is_definite and ends_with(other.property, @property))
     or (other.is_definite and ends_with(@property, other.property))

@@ -13,6 +13,14 @@ pub type Comparison = at_least | more_than | at_most | less_than | exactly
 
 pub spec fn Interval.has(self, point: Point) -> Bool { @low <= point <= @high }
 
+pub spec fn Interval.meets(self, other: Interval) -> Bool {
+  any point: Point { @has(point) and other.has(point) }
+}
+
+pub spec fn Interval.reaches_outside(self, other: Interval) -> Bool {
+  any point: Point { @has(point) and not other.has(point) }
+}
+
 pub fn Interval.new(comparison: Comparison, amount: Amount) -> Interval {
   claim every point: Point {
     result.has(point) == match comparison {

@@ -22,12 +22,25 @@ pub fn Glossary.recognizes(self, input: Reader) -> Bool {
   @material(name).kinds.any(kind => @broader.has(kind))
 }
 
-// Whether each of the choices is a kind of one that's allowed.
+// Whether the choice is one of the allowed materials, or a kind of one.
+pub spec fn allows(allowed: [Material], choice: Material) -> Bool {
+  any material in allowed { choice.kinds.has(material.name) }
+}
+
+// Whether some material would meet both lists.
+pub spec fn can_both_be_met(left: [Material], right: [Material]) -> Bool {
+  (any choice in left { allows(right, choice) }) or any choice in right { allows(left, choice) }
+}
+
 pub fn are_within(choices: [Material], allowed: [Material]) -> Bool {
+  claim result == every choice in choices { allows(allowed, choice) }
+
   choices.all(choice => choice.is_one_of(allowed))
 }
 
 pub fn overlap(left: [Material], right: [Material]) -> Bool {
+  claim result == can_both_be_met(left, right)
+
   left.any(choice => choice.is_one_of(right)) or right.any(choice => choice.is_one_of(left))
 }
 

@@ -279,15 +279,6 @@ proof fn trail_finds_facts(
   }
 }
 
-proof fn chain_is_in_set(set: ClaimSet, chain: [Size], last: Int) {
-  require set.is_chain_to(chain, last)
-  claim every at in chain { at <= last < set.claims.size }
-
-  if chain.size > 1 {
-    chain_is_in_set(set, chain[..chain.size - 1], chain[chain.size - 2])
-  }
-}
-
 proof fn trail_is_right(
   set: ClaimSet,
   chain: [Size],
@@ -300,7 +291,7 @@ proof fn trail_is_right(
 
   all = set.mentions_on(chain)
   trail = trail_on(set, chain, fact, is_wanted)
-  chain_is_in_set(set, chain, last)
+  chains.chain_is_in_set(set, chain, last)
   chain_is_in_order(set, chain, last)
   trail_reads_chain(set, chain, fact, is_wanted)
   prove every at, target in fact.parts {
