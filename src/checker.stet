@@ -11,21 +11,22 @@ spec fn is_covered(set: ClaimSet, at: Int, found: [Finding]) -> Bool {
     and (every mention in set.claims[at].mentions {
       references.is_covered(set, at, mention, found)
     })
-    and every fact in set.claims[at].facts { limits.is_covered(set, at, fact, found) }
+    and (every fact in set.claims[at].facts { limits.is_covered(set, at, fact, found) })
+    and every parent in set.parents[at] { repeats.is_covered(set, at, parent, found) }
 }
 
 spec fn is_real(set: ClaimSet, finding: Finding) -> Bool {
   any at in 0..set.claims.size {
     references.is_real(set, at, finding)
       or limits.is_real(set, at, finding)
-      or finding.kind == :redundant
+      or repeats.is_real(set, at, finding)
   }
 }
 
 // Returns the findings in the order of the text.
 pub fn check(set: ClaimSet) -> List<Finding> {
   // Each mention that doesn't fit exactly one part is reported, and so is each limit that clashes
-  // with an earlier one, whichever chain it's on.
+  // with an earlier one, whichever chain it's on, and each claim that adds nothing to a parent.
   claim every at in 0..set.claims.size { is_covered(set, at, result) }
 
   // Nobody is sent to look for a fault that isn't there.

@@ -16,7 +16,7 @@ type Candidates = zero | one(name: Name, is_invention: Bool) | several
 // with any other part's, so a reference has to be longer than that to mean it alone.
 data Track { target: Mention, candidates: Candidates = :zero, shared_words: Size = 0 }
 
-pub type Trail { tracks: List<Track>, is_found: Bool }
+type Trail { tracks: List<Track>, is_found: Bool }
 
 fn Track.note(edit self, mention: Mention) {
   claim self == (old self).noting(mention)
@@ -87,7 +87,7 @@ fn Track.is_meant(self, next: Claim, mention: Mention) -> Bool {
   is_alone and ends_with(name, mention.name)
 }
 
-pub fn Trail.new(fact: Fact) -> Trail {
+fn Trail.new(fact: Fact) -> Trail {
   Trail { tracks: fact.parts.map(target => Track { target }), is_found: false }
 }
 
@@ -106,7 +106,7 @@ fn Trail.find_in(self, next: Claim, is_wanted: fn(Fact) -> Bool) -> Size? {
   next.facts.find_where(fact => is_wanted(fact) and @is_about(next, fact))
 }
 
-pub fn Trail.after(self, next: Claim, is_wanted: fn(Fact) -> Bool) -> Trail {
+fn Trail.after(self, next: Claim, is_wanted: fn(Fact) -> Bool) -> Trail {
   claim result.tracks.size == @tracks.size
   claim every at, track in @tracks { result.tracks[at] == track.noting_all(next.mentions) }
   claim result.is_found
@@ -119,7 +119,7 @@ pub fn Trail.after(self, next: Claim, is_wanted: fn(Fact) -> Bool) -> Trail {
 }
 
 // At the end of a chain, whether the parts resolved and a wanted fact was about them.
-pub fn Trail.has_match(self) -> Bool {
+fn Trail.has_match(self) -> Bool {
   @is_found and @tracks.all(track => track.candidates is :one(_, _))
 }
 
@@ -162,6 +162,38 @@ pub fn find_chain(set: ClaimSet, last: Size, fact: Fact, is_wanted: fn(Fact) -> 
   }
 
   outcomes.first_where(outcome => outcome.state.has_match())?.chain
+}
+
+// Returns those of the parents of the claim `last` that have a match on each of their chains.
+pub fn always_matched(
+  set: ClaimSet,
+  last: Size,
+  parents: [Size],
+  fact: Fact,
+  is_wanted: fn(Fact) -> Bool,
+) -> List<Size> {
+  require last < set.claims.size
+  proved require every parent in parents { set.parents[last].has(parent) }
+  proved require every part in fact.parts { not part.role.introduces }
+  claim every parent: Size {
+    result.has(parent)
+      == (parents.has(parent) and every chain: Chain {
+        not set.is_chain_to(chain, parent) or is_matched(set, chain, fact, is_wanted)
+      })
+  }
+
+  table = set.follow_ancestry(last, Trail(fact), (trail, next) => trail.after(next, is_wanted))
+  prove every parent in parents {
+    every chain: Chain {
+      if set.is_chain_to(chain, parent) {
+        trail_on(set, chain, fact, is_wanted).has_match() == is_matched(set, chain, fact, is_wanted)
+      }
+    }
+  } by {
+    trail_is_right(set, chain, parent, fact, is_wanted)
+  }
+
+  parents.filter(parent => table[parent].all(outcome => outcome.state.has_match()))
 }
 
 // Returns the latest match on a chain from `find_chain`, and the number of its claim.
