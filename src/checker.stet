@@ -1,5 +1,8 @@
 // Runs every check on every claim.
+part proofs/checker
+
 import ./chains { ClaimSet }
+import ./claims { Fact, Mention, have_same_parts }
 import ./findings { Finding }
 import ./limits
 import ./references

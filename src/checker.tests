@@ -312,6 +312,14 @@ fn Reading.state(edit self, take new: Stated, claim_line: Int) {
 
   if not is_repeat { @adds = true }
   @stated.push(new)
+
+  // Limits are compared two at a time, which has to be enough to show that all can be met at once.
+  if new.said.aspect != :feature and not @inherits_fault and @faults.is_empty() {
+    all = @stated.filter(other => other.parts == new.parts and other.said.label == new.said.label)
+    if not allowed.any(value => all.all(other => other.said.allowed.has(value))) {
+      panic("limits that can't all be met have no fault")
+    }
+  }
 }
 
 fn read_chain(drafts: [Draft], chain: [Size]) -> Reading {

@@ -21,6 +21,11 @@ data Options {
 Options is cli.Cli { file as "FILE", show as "--show CLAIM" }
 
 fn main() -> u8 {
+  // Text that the parser refuses is never passed as clean, and nor is a report that was cut short.
+  claim if parser.parse failed _ { result == exit_bad_input }
+  claim if print_findings failed _ { result == exit_output_lost }
+  claim every print_findings(_, _) returned code { result == code }
+
   options = cli.read<Options>("claimcheck") catch e { return cli.report(e) }
   path = options.file?.path()
   label = if options.file is some(file) and path is not none { file.text() } else { "<stdin>" }
@@ -44,6 +49,10 @@ fn main() -> u8 {
 }
 
 fn print_findings(set: ClaimSet, label: Str) -> u8 {
+  claim if succeeds {
+    result == if checker.check(set).is_empty() { exit_clean } else { exit_findings }
+  }
+
   found = checker.check(set)
   io.with_stdout(print => {
     for finding in found { print("{label}:{finding.line(set)}\n") }

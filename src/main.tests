@@ -32,6 +32,39 @@ test "findings exit with 1" with scenarios {
   })
 }
 
+const example: [u8] = embed "../examples/bicycle.txt"
+
+test "the example prints each finding that the README shows, in order" with scenarios {
+  stdout = """
+    <stdin>:12:41: claim 4: missing: "the brake" has no introduction; claim 2 has one, but isn't inherited [chain 1 > 3 > 4]
+    <stdin>:14:36: claim 5: ambiguous: "the wheel" could be the front wheel of claim 1 or the rear wheel of claim 1 [chain 1 > 5]
+    <stdin>:16:71: claim 6: broader: the diameter of the front wheel, 26 to 28 inches, reaches outside "between 600 and 700 mm" in claim 1 [chain 1 > 2 > 6]
+    <stdin>:18:74: claim 7: contradictory: the material of the frame, aluminum, contradicts "steel" in claim 3 [chain 1 > 3 > 7]
+    <stdin>:20:1: claim 8: redundant: it adds nothing to claim 3
+    <stdin>:20:62: claim 8: broader: the material of the frame, steel or aluminum, reaches outside "steel" in claim 3 [chain 1 > 3 > 8]
+    8 claims, 6 findings
+
+    """
+  with_tool(() => {
+    expect run_command("", input: example.utf8_lossy()) == CommandResult { exit_code: 1, stdout }
+  })
+}
+
+test "a claim that can't be read keeps the others from passing" with scenarios {
+  input =
+    "1. A tool comprising a rod. 2. The tool of claim 1, wherein the rod is coupled to this frame."
+  stderr = """
+    <stdin>:1:83: expected "a" or "the", but found "this"
+    claimcheck: the claims can't be read, so nothing was checked
+
+    """
+  with_tool(() => {
+    for arguments in ["", "--show 1"] {
+      expect run_command(arguments, input: input) == CommandResult { exit_code: 2, stderr }
+    }
+  })
+}
+
 test "input that can't be read exits with 2" with scenarios {
   stderr = """
     <stdin>:1:6: expected the name of a part, but found "?"
