@@ -211,13 +211,15 @@ fn all_chains(drafts: [Draft], last: Size) -> List<List<Size>> {
   drafts[last].parents.flat_map(parent => all_chains(drafts, parent).map(chain => chain + [last]))
 }
 
-data Stated { parts: List<Int>, said: Said, line: Int }
+data Stated { parts: List<Int>, said: Said, line: Int, number: Int }
 
-// One chain, as far as it's been read. `faults` and `adds` are about the latest claim.
+// One chain, as far as it's been read. `faults` and `adds` are about the latest claim. `clashes`
+// has the line and kind of each conflict, and the number of the claim that it's with.
 data Reading {
   parts: List<Text> = [],
   stated: List<Stated> = [],
   faults: Set<(Int, Text)> = Set(),
+  clashes: Set<(Int, Text, Int)> = Set(),
   adds: Bool = false,
   inherits_fault: Bool = false,
 }
@@ -257,7 +259,8 @@ fn Reading.read_draft(edit self, draft: Draft) {
     if parts.any(part => part is none) {
       @adds = true
     } else {
-      @state(Stated { parts: parts.filter_map(part => part), said, line: phrase.line }, draft.line)
+      resolved = parts.filter_map(part => part)
+      @state(Stated { parts: resolved, said, line: phrase.line, number: draft.number }, draft.line)
     }
   }
 }
@@ -286,13 +289,18 @@ fn Reading.state(edit self, take new: Stated, claim_line: Int) {
 
     // A feature conflicts with nothing, and an empty range has been reported already.
     if allowed.is_empty() { continue }
-    if before.dimension != new.said.dimension {
-      @faults.add((new.line, "incomparable"))
+    kind: Text = if before.dimension != new.said.dimension {
+      "incomparable"
     } else if not allowed.has_any(before.allowed) {
-      @faults.add((new.line, "contradictory"))
+      "contradictory"
     } else if not before.allowed.has_all(allowed) and (is_inherited or before.aspect == :material) {
-      @faults.add((new.line, "broader"))
+      "broader"
+    } else {
+      continue
     }
+
+    @faults.add((new.line, kind))
+    @clashes.add((new.line, kind, earlier.number))
   }
 
   limits = inherited.map(said => copy said.allowed)
@@ -341,14 +349,24 @@ fn expect_agreement(edit rng: random.Rng) -> ignorable List<Finding> {
     }
   }
 
-  found = check(parser.parse(text))
+  set = parser.parse(text)
+  var listed = List<List<Size>>()
+  set.each_chain(drafts.size - 1, chain => listed.push(copy chain))
+  expect (text, listed.sorted()) == (text, all_chains(drafts, drafts.size - 1).sorted())
+
+  found = check(set)
   for finding in found {
     if finding.kind == :redundant {
       reported.add((finding.place.line, finding.message))
     } else {
       fault: (Int, Text) = (finding.place.line, finding.kind.name)
       reported.add(fault)
-      expect (text, read_chain(drafts, finding.chain).faults.has(fault)) == (text, true)
+      reading = read_chain(drafts, finding.chain)
+      expect (text, reading.faults.has(fault)) == (text, true)
+      if finding.message.cut_text(`" in claim `) is (_, some(number)) {
+        clash: (Int, Text, Int) = (fault.0, fault.1, number.to_int() else panic("not a number"))
+        expect (text, reading.clashes.has(clash)) == (text, true)
+      }
     }
   }
 
