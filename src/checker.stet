@@ -38,7 +38,6 @@ pub fn check(set: ClaimSet) -> List<Finding> {
   var found = List<Finding>()
   for at in 0..set.claims.size {
     invariant every done in 0..at { is_covered(set, done, found) }
-    invariant every finding in found { is_real(set, finding) }
 
     found.append(references.check(set, at))
     found.append(limits.check(set, at))

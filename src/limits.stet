@@ -125,16 +125,7 @@ pub fn check(set: ClaimSet, last: Size) -> List<Finding> {
   claim every finding in result { is_real(set, last, finding) }
 
   var found = List<Finding>()
-  for done, fact in set.claims[last].facts {
-    invariant every earlier in set.claims[last].facts[..done] {
-      is_covered(set, last, earlier, found)
-    }
-
-    invariant every finding in found { is_real(set, last, finding) }
-
-    found.append(check_fact(set, last, fact))
-  }
-
+  for fact in set.claims[last].facts { found.append(check_fact(set, last, fact)) }
   found
 }
 

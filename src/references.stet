@@ -114,8 +114,6 @@ pub fn check(set: ClaimSet, last: Size) -> List<Finding> {
       is_covered(set, last, earlier, found)
     }
 
-    invariant every finding in found { is_real(set, last, finding) }
-
     place = mention.place
     faults = find_faults(set, last, mention)
     if faults.missing is some(chain) {

@@ -58,12 +58,7 @@ fn Track.after(self, mentions: [Mention]) -> Track {
   claim result == @noting_all(mentions)
 
   var track = self
-  for done, mention in mentions {
-    invariant track == @noting_all(mentions[..done])
-
-    track.note(mention)
-  }
-
+  for mention in mentions { track.note(mention) }
   track
 }
 

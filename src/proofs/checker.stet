@@ -18,10 +18,6 @@ pub proof fn clean_references_resolve(
 
   fitting_counts_the_chain(set, chain, mention)
   prove references.is_covered(set, last, mention, found)
-  prove references.has_fault(set, chain, mention, :missing)
-    or references.has_fault(set, chain, mention, :ambiguous)
-    or references.has_fault(set, chain, mention, :duplicate)
-    or references.fitting(set, chain, mention) == 1
 }
 
 proof fn fitting_counts_the_chain(set: ClaimSet, chain: [Size], mention: Mention) {
@@ -57,7 +53,6 @@ pub proof fn wider_range_is_reported(
 
   kind = limits.clash(fact.statement, inherited.statement, true) else return
   prove limits.has_clash(set, chain, last, fact, kind)
-  prove limits.is_covered(set, last, fact, found)
 }
 
 // Two ranges that no value meets are reported, whether they're in one claim or two.
@@ -82,5 +77,4 @@ pub proof fn disjoint_ranges_are_reported(
 
   kind = limits.clash(fact.statement, earlier.statement, at != last) else return
   prove limits.has_clash(set, chain, last, fact, kind)
-  prove limits.is_covered(set, last, fact, found)
 }

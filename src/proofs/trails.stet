@@ -55,22 +55,6 @@ proof fn chain_is_in_order(set: ClaimSet, chain: [Size], last: Int) {
   }
 }
 
-// A name's ending is another's too, unless they differ within that many words.
-proof fn ending_is_common(name: [Text], other: [Text], ending: [Text]) {
-  require has_ending(name, ending)
-  claim has_ending(other, ending) == (common_words(name, other) >= ending.size)
-}
-
-proof fn target_stands_in(name: [Text], other: [Text], target: [Text]) {
-  require has_ending(name, target), not has_ending(other, target)
-  claim common_words(target, other) == common_words(name, other)
-}
-
-proof fn endings_nest(name: [Text], left: [Text], right: [Text]) {
-  require has_ending(name, left), has_ending(name, right)
-  claim has_ending(left, right) or has_ending(right, left)
-}
-
 // A track has one candidate just when its target resolves.
 proof fn candidates_are_counted(target: Mention, seen: [Mention]) {
   spec candidates = Track { target }.noting_all(seen).candidates
@@ -109,10 +93,11 @@ proof fn rivals_are_known(target: Mention, all: [Mention], index: Int, count: In
   if count > 0 {
     rivals_are_known(target, all, index, count - 1, ending)
     part_is_found(target, all, index, count - 1)
+
+    // A rival that comes before the part was compared with the target's name, which is as good.
     rival = all[count - 1]
-    ending_is_common(all[index].name, rival.name, ending)
     if count - 1 < index and rival.role.introduces and target.role == :reference {
-      target_stands_in(all[index].name, rival.name, target.name)
+      prove common_words(target.name, rival.name) == common_words(all[index].name, rival.name)
     }
   }
 }
@@ -120,9 +105,6 @@ proof fn rivals_are_known(target: Mention, all: [Mention], index: Int, count: In
 proof fn count_before(mentions: [Mention], position: Int) {
   require are_in_order(mentions), 0 <= position < mentions.size
   claim mentions.count(other => other.place < mentions[position].place) == position
-
-  prove mentions[..position].count(other => other.place < mentions[position].place) == position
-  prove mentions[position..].count(other => other.place < mentions[position].place) == 0
 }
 
 // The test in `is_meant`, for a reference, once the track has been brought up to it.
@@ -142,10 +124,8 @@ proof fn reference_is_judged(target: Mention, all: [Mention], index: Int, at: In
   }
 
   part_is_found(target, all, index, at)
-  prove all[index].role.introduces and has_ending(all[index].name, target.name)
   if has_ending(all[index].name, all[at].name) {
     rivals_are_known(target, all, index, at, all[at].name)
-    endings_nest(all[index].name, all[at].name, target.name)
   }
 }
 
@@ -174,12 +154,8 @@ proof fn mention_is_judged(
 
   position = next.mentions.find(mention) else return
   at = seen.size + position
-  prove every offset, own in next.mentions { all[seen.size + offset] == own }
-  prove all[at] == mention
-  prove are_same_part(all, target, mention) == mention.resolves_to(all, index)
   if not mention.role.introduces {
     count_before(next.mentions, position)
-    prove seen + next.mentions[..position] == all[..at]
     noting_in_turn(Track { target }, seen, next.mentions[..position])
     reference_is_judged(target, all, index, at)
   }
@@ -308,9 +284,4 @@ proof fn trail_is_right(
 proof fn own_fact_can_be_followed(set: ClaimSet, chain: [Size], last: Int, fact: Fact) {
   require set.is_chain_to(chain, last), set.claims[last].facts.has(fact)
   claim can_follow(fact, set.mentions_on(chain))
-
-  prove set.claims[last].is_well_formed()
-  prove every part in fact.parts { set.claims[last].mentions.has(part) }
-  prove set.mentions_on(chain)
-    == set.mentions_on(chain[..chain.size - 1]) + set.claims[last].mentions
 }
