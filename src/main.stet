@@ -26,6 +26,15 @@ fn main() -> u8 {
   claim if print_findings failed _ { result == exit_output_lost }
   claim every print_findings(_, _) returned code { result == code }
 
+  // Apart from --help and --show, it only passes claims that were parsed and then checked.
+  claim if result == exit_clean {
+    cli.report called or print_chains returned _ or print_findings returned _
+  }
+
+  claim before print_findings(checked, _) {
+    last parser.parse returned parsed and parsed == checked
+  }
+
   options = cli.read<Options>("claimcheck") catch e { return cli.report(e) }
   path = options.file?.path()
   label = if options.file is some(file) and path is not none { file.text() } else { "<stdin>" }
