@@ -8,9 +8,11 @@
 - **Does a claim add nothing if it narrows only some of its parent's chains?** We say that it adds
   something, since it does narrow that parent. Each of a claim's own parents is judged separately.
 - **Is the last word of "held by friction" or "mounted in frame" a part?** We say no, and check
-  nothing, since "as", "at", "by", "for", "in", "than" and "with" often take a word that isn't one.
-  After any other preposition a missing article is refused, apart from such phrases as "configured
-  to flex" and "on top of the frame".
+  nothing, since "as", "at", "by", "for", "from", "in", "than" and "with" often take a word that
+  isn't one. After any other preposition a missing article is refused, apart from such phrases as
+  "configured to flex" and "on top of the frame".
+- **Which does "the diameter" mean, if a part has an inner and an outer one?** We compare it with
+  both, and don't call it ambiguous. So it counts as a repeat if either of them implies it.
 
 ## Rules that must always hold
 1. A reference passes only if it fits exactly one earlier part on every chain of parent claims.
@@ -40,6 +42,7 @@
 - Two materials are different unless one is a kind of the other, by a definition or because its
   name ends with the other's, as "stainless steel" does.
 - "Is steel" gives a material only if a definition or an earlier claim has named that material.
+- "Comprises a plastic" and "constructed of a plastic" introduce a part, and give no material.
 - A limit on a reference that doesn't resolve binds no part on that chain. The reference is reported.
 - A claim that introduces a part is never redundant. One that only broadens a limit is both
   `broader` and `redundant`.

@@ -81,16 +81,37 @@ of a name are only a label: `a steel frame` gives no material. Negation, `about`
 
 ## What's proved, and what's tested
 
-Proved, for any claims once they're parsed:
-- The search for a mention's faults finds none only if it fits exactly one part on every chain. A
-  chain that it gives is a real one, on which the mention fits no part, or several. Only the
-  claims on a chain are counted, so a sibling's parts never are.
-- A mention fits only introductions, with a name that ends in its words, and none that come later.
-- When a range is compared with an inherited one, it passes only if it allows no new value. Two
-  ranges in comparable units are called contradictory exactly when they share no value.
-- Merging chains loses nothing. The search for a conflicting limit gives the same answer as it
-  would by reading each chain separately.
+**Proved** of the list of findings, for any claims once they're parsed, and on every chain:
+- A reference is reported just when it fits no earlier part, or more than one, and a name just when
+  it's introduced again. Only the claims on the chain count, so a sibling's parts and limits never do.
+- A range or a list of materials is reported just when it contradicts, reaches outside or can't be
+  compared with an earlier one, for the same part and property. Two mentions are the same part if
+  they resolve to one introduction. An empty range is reported as contradictory, and as nothing else.
+- So a range that allows a value which an inherited one kept out is always reported, and so are two
+  ranges that share no value.
+- A claim is called redundant just when it introduces no part, and each of that parent's chains
+  already says all that it does.
+- The chain of a finding is a real chain of that claim, and has the fault. A redundant claim and an
+  empty range name no chain.
 
-Only tested: parsing, unit conversion, telling that two limits are on the same part and property,
-comparing materials, finding repeats, and turning the searches' answers into the report. Findings
-are compared with a separate model that lists every chain, on 3,000 generated sets of claims.
+Apart from `--help` and `--show`, the command is proved to exit with 0 only if the text was parsed
+and that list is empty. If the parser refuses the text, it exits with 2.
+
+The proofs are about runs that finish without a panic. They take the parser's word for the names,
+the parents, the values of each range, and what each material is a kind of. The rules that they use
+are the spec functions `Mention.names`, `limits.clash` and `repeats.settles`.
+
+**Checked on every run:** the parser gives each claim's mentions in order, within that claim, and
+each chain at most one invention. The proofs rely on that, so the command panics if it's ever false.
+
+**Only tested:**
+- Parsing, converting units, and working out the kinds of a material. Text that's damaged, by any
+  one of some small slips or at random, has to be refused at its place or have every word read. The
+  words that are refused come from lists, so other unusual wording can still pass as a name or as a
+  feature. NOTES.md has the known cases.
+- That limits which agree two at a time can all be met at once.
+- The wording and order of the findings, printing them, that sound claims do exit with 0, and
+  `--show`.
+
+The whole checker, from the text on, is compared with a separate model that lists every chain. The
+3,000 generated sets of claims mix properties, units, kinds of materials and ways to name parents.
