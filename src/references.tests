@@ -60,3 +60,13 @@ test "a dependent claim's opening words can only mean the invention" {
     "The seat of claim 1, further comprising a seal.",
   ]) == [`claim 3: missing: claim 1 is for the water valve, not "the seat" [chain 1 > 3]`]
 }
+
+test "a second rod makes `the rod` ambiguous, however it's described" {
+  description = each("spaced apart from", "disposed adjacent", "separate from")
+  expect report([
+    "A tool comprising a first rod and a second rod {description} the first rod, wherein the rod is hollow.",
+  ])
+    == [
+      `claim 1: ambiguous: "the rod" could be the first rod of claim 1 or the second rod of claim 1`,
+    ]
+}
