@@ -183,6 +183,7 @@ test "a part is refused if its name could end in either of two places" {
     "a rod offset from the fork",
     "a rod away from the fork",
     "a first and a second rod",
+    "a first cut out in the fork",
     "a front, a middle, and a rear wheel",
     "the upper and the lower jaw",
   )

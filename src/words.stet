@@ -60,14 +60,30 @@ const range_openings = ["equal to", "exactly", "up to"]
 
 // These look like verbs or adverbs.
 const nouns = [
-  "anomaly", "assembly", "bearing", "belly", "building", "bushing", "butterfly", "casing",
-  "ceiling", "coating", "coupling", "crucible", "dolly", "family", "fitting", "fly", "gully",
-  "housing", "jelly", "lining", "opening", "ply", "reply", "ring", "spacing", "spring", "string",
-  "subassembly", "supply", "tubing", "turntable", "winding", "wing", "wiring",
+  "anomaly", "assembly", "award", "bearing", "belly", "building", "bushing", "butterfly", "casing",
+  "ceiling", "coating", "coupling", "crucible", "dolly", "family", "fitting", "flatbed", "fly",
+  "gully", "housing", "jelly", "lining", "opening", "ply", "reply", "reward", "ring", "spacing",
+  "spring", "string", "subassembly", "supply", "tubing", "turntable", "ward", "winding", "wing",
+  "wiring",
 ]
 
-// These are adverbs, but don't end in "ly".
-const irregular_adverbs = ["almost", "also", "always", "just", "somewhere", "throughout"]
+// The first word of each is often a noun, but not as often before this preposition.
+const unclear_phrases = ["bearing against", "bound to", "fit into", "offset from", "set into"]
+
+// These tell like parts apart. A contrast can also be a whole name, but an ordinal can't.
+const ordinals = ["first", "second", "third", "fourth"]
+
+const contrasts = [
+  "front", "middle", "rear", "back", "top", "bottom", "upper",
+  "lower", "left", "right", "inner", "outer", "proximal", "distal",
+]
+
+const adverb_endings = ["ly", "ward", "wards", "wise"]
+
+const irregular_adverbs = [
+  "almost", "also", "always", "anywhere", "apart", "away", "down", "far", "just", "less", "more",
+  "much", "off", "out", "so", "somewhat", "somewhere", "throughout", "together", "up", "very",
+]
 
 const number_words = [
   "one", "two", "three", "four", "five", "six", "seven", "eight", "nine", "ten", "eleven", "twelve",
@@ -75,10 +91,19 @@ const number_words = [
   "thirty", "forty", "fifty", "sixty", "seventy", "eighty", "ninety", "hundred", "thousand",
 ]
 
-// These are used as participles are, but don't look like them.
 const irregular_participles = [
-  "adjacent", "bent", "built", "coaxial", "concentric", "cut", "driven", "fed", "held", "hung",
-  "integral", "opposite", "parallel", "perpendicular", "tied", "used", "wound",
+  "bent", "borne", "built", "chosen", "cut", "drawn", "driven", "fed", "held", "hidden", "hung",
+  "kept", "laid", "sewn", "shown", "slid", "spun", "stuck", "sunk", "taken", "tied", "used", "worn",
+  "wound", "woven",
+]
+
+// These are used as participles are, and may also follow one, as in "mounted parallel to".
+const relating_adjectives = [
+  "able", "adjacent", "close", "coaxial", "complementary", "concentric", "coplanar", "different",
+  "distal", "distant", "distinct", "downstream", "external", "flush", "free", "identical",
+  "integral", "internal", "next", "normal", "opposite", "orthogonal", "parallel", "perpendicular",
+  "proximal", "proximate", "relative", "remote", "resistant", "responsive", "sensitive", "separate",
+  "similar", "transparent", "transverse", "upstream",
 ]
 
 // Verbs that are followed by a preposition. Those that take an object needn't be listed.
@@ -86,6 +111,9 @@ const intransitive_verbs = [
   "communicate", "engage", "extend", "mesh", "move", "pass", "pivot", "project", "protrude", "rest",
   "rotate", "run", "sit", "slide",
 ]
+
+// These forms of them are nouns too, as in "two foot rests adjacent the seat".
+const verbs_or_nouns = ["meshes", "pivots", "rests", "slides"]
 
 pub fn starts_mention(input: Reader, ahead: Int = 0) -> Bool {
   input.sees_any(indefinite_articles, ahead) or input.sees_any(definite_articles, ahead)
@@ -131,13 +159,18 @@ pub fn is_active(word: Str) -> Bool { has_ending(word, "ing") or word.ends_with(
 // The sizes rule out "sled" and "cable".
 fn is_participle(word: Str) -> Bool {
   irregular_participles.has(word)
-    or (word.size > 4 and word.ends_with("ed") and not word.ends_with("eed"))
+    or relating_adjectives.has(word)
+    or (word.size > 4 and has_ending(word, "ed") and not word.ends_with("eed"))
     or (word.size > 5 and (has_ending(word, "able") or has_ending(word, "ible")))
 }
 
 fn is_adverb(word: Str) -> Bool {
-  irregular_adverbs.has(word) or (has_ending(word, "ly") and not word.has('-'))
+  irregular_adverbs.has(word)
+    or (adverb_endings.any(ending => has_ending(word, ending)) and not word.has('-'))
 }
+
+// Before a verb, an adverb may have a hyphen, as in "non-rotatably mounted on".
+fn can_precede_verb(word: Str) -> Bool { is_adverb(word) or has_ending(word, "ly") }
 
 // Whether the next word could be a unit that isn't a known one, such as "rpm" and not "coupled".
 pub fn could_be_unit(input: Reader) -> Bool {
@@ -150,25 +183,30 @@ pub fn could_be_unit(input: Reader) -> Bool {
 // If a phrase such as "rotatably mounted on" or "engaging the" starts here, returns where its verb
 // is.
 pub fn find_verb(input: Reader, ahead: Int = 0) -> Int? {
-  at = if has_ending(input.peek(ahead).key, "ly") and is_free(input, ahead) {
-    ahead + 1
-  } else {
-    ahead
-  }
-
-  if not is_free(input, at) { return none }
+  if not is_free(input, ahead) { return none }
+  var at = ahead
+  while can_precede_verb(input.peek(at).key) and is_free(input, at + 1) { at += 1 }
 
   word = input.peek(at).key
-  is_verb = if starts_mention(input, at + 1) {
+  is_verb = if starts_mention(input, at + 1) or input.sees_any(pointers, at + 1) {
     is_participle(word) or is_active(word)
   } else if input.sees("than", at + 1) {
     true
   } else {
     is_intransitive = is_active(word) and intransitive_verbs.any(verb => stem(verb) == stem(word))
-    is_preposition(input, at + 1) and (is_participle(word) or is_intransitive)
+    next = if verbs_or_nouns.has(word) { at + 1 } else { modifiers_end(input, at + 1) }
+    (is_participle(word) or is_intransitive)
+      and (is_preposition(input, next) or starts_mention(input, next))
   }
 
   if is_verb { at } else { none }
+}
+
+// Skips such words as "apart" and "substantially parallel", which may follow a verb.
+fn modifiers_end(input: Reader, ahead: Int) -> Int {
+  var at = ahead
+  while is_adverb(input.peek(at).key) or relating_adjectives.has(input.peek(at).key) { at += 1 }
+  at
 }
 
 // A name runs up to a verb or to anything but a free word. It may start with a preposition, as
@@ -192,7 +230,7 @@ pub fn read_name(edit input: Reader, what: Str) -> List<Text> {
   if size == 0 { fail input.expected(what) }
 
   last = input.peek(size - 1).key
-  if size > 1 and has_ending(last, "ing") and is_preposition(input, size) {
+  if size > 1 and could_be_verb(input, size - 1) {
     fail input.error(
       "\"{last}\" could be a verb or a noun: put \"that is\" before a verb, or join a noun to the word before it with a hyphen"
     )
@@ -206,15 +244,42 @@ pub fn read_name(edit input: Reader, what: Str) -> List<Text> {
     )
   }
 
+  if size == 1 and (ordinals.has(last) or shares_noun(input)) {
+    fail input.error("give \"{last}\" a noun of its own, as in \"a first rod and a second rod\"")
+  }
+
   input.eat_keys(size)
+}
+
+// Whether what seems to be a name's last word could be the first of a description.
+fn could_be_verb(input: Reader, at: Int) -> Bool {
+  word = input.peek(at).key
+  if has_ending(word, "ing") {
+    return is_preposition(input, at + 1) or input.sees_any(relating_adjectives, at + 1)
+  }
+
+  (word.ends_with("ed") and is_participle(word) and not word.has('-'))
+    or input.sees_any(unclear_phrases, at)
+}
+
+// Whether words such as "front and a rear wheel" come next.
+fn shares_noun(input: Reader) -> Bool {
+  joint = input.size_of([", and", "and"], 1) else return false
+  start = name_start(input, 1 + joint) else return false
+  input.sees_any(contrasts) and input.sees_any(contrasts, start) and name_size(input, start) > 1
 }
 
 // Returns where a mention such as "the front wheel" ends, if one starts here.
 pub fn mention_end(input: Reader, ahead: Int) -> Int? {
+  start = try name_start(input, ahead)
+  start + name_size(input, start)
+}
+
+// Returns where a mention's name starts, after its article.
+fn name_start(input: Reader, ahead: Int) -> Int? {
   article =
     try (input.size_of(indefinite_articles, ahead) else input.size_of(definite_articles, ahead))
-  start = ahead + article + (input.size_of(quantifiers, ahead + article) else 0)
-  start + name_size(input, start)
+  ahead + article + (input.size_of(quantifiers, ahead + article) else 0)
 }
 
 // Reads a feature up to its object, if it has one. An active verb is replaced by its stem.
