@@ -91,3 +91,19 @@ test "only a definite property is short for a longer one" {
   expect report([pipe, "The pipe of claim 1, having a thickness of 9 mm."]) == []
   expect report([pipe, "The pipe of claim 1, wherein the thickness of the pipe is 9 mm."]).size == 1
 }
+
+test "a range is compared with its own part's, whatever is said in between" {
+  opening = each(
+    "comprising a rod between a seat and a fork and having",
+    "comprising a rod and a nut, the rod further having",
+    "comprising a rod, wherein the rod has a tip that is hollow and a grip, and has",
+    "comprising a rod, wherein the rod comprises: a tip that is hollow; and has",
+  )
+  expect report([
+    "A tool {opening} a length of 10 mm.",
+    "The tool of claim 1, wherein the rod has a length of 50 mm.",
+  ])
+    == [
+      `claim 2: contradictory: the length of the rod, 50 mm, contradicts "10 mm" in claim 1 [chain 1 > 2]`,
+    ]
+}
