@@ -196,3 +196,48 @@ test "a part may be named with words that could also describe one" {
   expect facts("comprising a {name} adjacent the fork")
     == "has(bike, {name}) adjacent({name}, fork)"
 }
+
+test "a limit is its subject's, whatever is said of other parts before it" {
+  (opening, joint) = each(
+    ("wherein the rod has", "and has"),
+    ("wherein the rod further comprises:", "; and has"),
+    ("comprising a nut, the rod having", ", and having"),
+    ("comprising a nut, the rod further having", "and having"),
+    ("comprising a nut, the rod further including", "and"),
+  )
+  aside = each(
+    "",
+    "made of tin",
+    "that is hollow",
+    ", which engages the nut,",
+    "between the seat and the fork",
+    "between a seat and a fork",
+  )
+  said = facts("{opening} a tip {aside} and a grip {joint} a mass of 2 kg")
+  expect (said, said.ends_with("has(rod, grip) mass=2 kg(rod)")) == (said, true)
+}
+
+test "`between` relates the same parts whether they're new or known" {
+  (first, second) = (each("a", "the", "said"), each("a", "the", "at least one"))
+  name = each("seat", "chassis", "lens")
+  expect facts("comprising a rod between {first} {name} and {second} fork and made of tin")
+    == "has(bike, rod) between(rod, {name}, fork) tin(rod)"
+}
+
+test "after `between` and a plural, a new part is the next in the list" {
+  name = each("plates", "teeth")
+  expect facts("comprising a rod between two {name} and a bell")
+    == "has(bike, rod) between(rod, {name}) has(bike, bell)"
+}
+
+test "a limit is refused if it could be a part's or the invention's" {
+  opening = each(
+    "a rod further having",
+    "a rod having a tip and further having",
+    "a rod having a tip, further including",
+    "a rod having a length of 5 mm, a nut, and",
+  )
+  expect errors("1. A bike comprising {opening} a mass of 2 kg.").size == 1
+  expect facts("comprising a rod, further having a mass of 2 kg")
+    == "has(bike, rod) mass=2 kg(bike)"
+}
