@@ -11,19 +11,22 @@ type Body {
   mentions: List<Mention>,
   facts: List<Fact> = [],
   glossary: read Glossary,
-  nearest: Mention,            // for "made of"
-  described: Mention,          // for "and made of"
-  clause: Mention? = none,     // for "and is made of"
-  outer: Mention,              // for whatever follows a semicolon
-  list: Relation? = none,      // for "and a hub"
-  measured: Mention? = none,   // for "and a length of"
-  relation: Relation? = none,  // for "and the hub"
+  nearest: Mention,              // for "made of"
+  described: Mention,            // for "and made of"
+  clause: Mention? = none,       // for "and is made of"
+  main_clause: Mention? = none,  // for the same, once a clause with "that" or "which" has ended
+  outer: Mention,                // for whatever follows a semicolon
+  list: Relation? = none,        // for "and a hub"
+  measured: Mention? = none,     // for "and a length of"
+  relation: Relation? = none,    // for "and the hub"
 }
 
 // The start of a fact that relates parts, such as "the wheel is coupled to".
 data Relation { subject: Mention, words: Name }
 
 const of_the = ["of the", "of said"]
+
+const unclear_measurement = `it's unclear which part this measures: name it, as in "the rod having"`
 
 type Joint = direct | comma | conjunction
 
@@ -66,6 +69,7 @@ pub fn read_body(
 
 fn Body.read_joint(edit self, edit input: Reader) -> Joint {
   if input.eat_any(["; and", ";"]) {
+    @return_to(@outer)
     @described = @outer
     @measured = @outer
     @list = possession(@outer)
@@ -82,6 +86,11 @@ fn Body.read_joint(edit self, edit input: Reader) -> Joint {
   }
 }
 
+// Going back to this part's list ends any clause about an item in it.
+fn Body.return_to(edit self, owner: Mention) {
+  if @clause != owner { @clause = @main_clause }
+}
+
 fn possession(owner: Mention) -> Relation { Relation { subject: owner, words: ["has"] } }
 
 fn Body.read_phrase(edit self, edit input: Reader, joint: Joint) {
@@ -91,6 +100,11 @@ fn Body.read_phrase(edit self, edit input: Reader, joint: Joint) {
   } else if input.eat_any(["that", "which"]) {
     @read_predicate(edit input, if joint == :conjunction { @described } else { @nearest })
   } else if @resumes_invention(input, joint) {
+    latest = if joint == :direct { @nearest } else { @described }
+    if input.sees("further") and starts_measurement(input, 2) and latest.name != @mentions[0].name {
+      fail input.error(unclear_measurement)
+    }
+
     @read_possession(edit input, @mentions[0])
   } else if joint == :direct {
     @read_description(edit input, @nearest)
@@ -123,23 +137,26 @@ fn starts_finite_verb(input: Reader, ahead: Int = 0) -> Bool {
 // Whether the next mention is a new subject, and not one more item in a list.
 fn starts_clause(input: Reader, ahead: Int = 0) -> Bool {
   end = words.mention_end(input, ahead) else return false
+  verb = if input.sees("further", end) { end + 1 } else { end }
   starts_finite_verb(input, end)
     or input.sees_any(of_the, end)
     or input.sees("being", end)
-    or (input.sees_any(words.definite_articles, ahead) and input.sees_any(words.having, end))
+    or (input.sees_any(words.definite_articles, ahead) and input.sees_any(words.having, verb))
 }
 
 fn Body.read_clause(edit self, edit input: Reader) {
   @list = none
   @relation = none
   @measured = none
+  @main_clause = none
   if starts_measurement(input) { return @read_measurement_clause(edit input) }
   subject = @read_part(edit input)
+  @main_clause = subject
   @read_predicate(edit input, subject)
 }
 
-fn starts_measurement(input: Reader) -> Bool {
-  end = words.mention_end(input, 0) else return false
+fn starts_measurement(input: Reader, ahead: Int = 0) -> Bool {
+  end = words.mention_end(input, ahead) else return false
   input.sees("of", end) or quantities.starts_range(input, end)
 }
 
@@ -226,13 +243,19 @@ fn Body.read_possession(edit self, edit input: Reader, owner: Mention) {
 }
 
 fn Body.read_further_item(edit self, edit input: Reader) {
-  if starts_measurement(input) and @measured is some(subject) {
+  if starts_measurement(input) {
+    subject = @measured else fail input.error(unclear_measurement)
     return @read_measurement(edit input, subject)
   }
 
   is_new = input.sees_any(words.indefinite_articles)
   relation = (if is_new { @list else @relation } else { @relation })
     else fail input.error(`this part needs a verb, or "further comprising" before it`)
+  if is_new {
+    @return_to(relation.subject)
+    if @measured != relation.subject { @measured = none }
+  }
+
   @read_object(edit input, relation)
 }
 
@@ -263,15 +286,22 @@ fn Body.read_materials(edit self, edit input: Reader, subject: Mention) {
 fn Body.read_object(edit self, edit input: Reader, relation: Relation) {
   start = input.position
   var parts: List<Mention> = [relation.subject, @read_part(edit input)]
-  if relation.words.last() == "between"
-      and input.sees_any(["and the", "and said"])
-      and not starts_clause(input, 1) {
+  if relation.words.last() == "between" and starts_other_side(input, parts[1]) {
     input.advance()
     parts.push(@read_part(edit input))
   }
 
   @relation = relation
   @state(input, start, parts, :feature(relation.words))
+}
+
+// Whether "and" leads to the second part of a "between". Two plates need none, so a new part after
+// them is the next in the list.
+fn starts_other_side(input: Reader, first: Mention) -> Bool {
+  input.sees("and")
+    and words.starts_mention(input, 1)
+    and not (starts_clause(input, 1) or starts_measurement(input, 1))
+    and (input.sees_any(words.definite_articles, 1) or not words.is_plural(first.name))
 }
 
 fn Body.read_part(edit self, edit input: Reader) -> Mention {

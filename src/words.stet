@@ -67,6 +67,9 @@ const nouns = [
   "wiring",
 ]
 
+const irregular_plurals = ["feet", "radii", "teeth"]
+const singulars_in_s = ["bias", "canvas", "gas", "lens", "series"]
+
 // The first word of each is often a noun, but not as often before this preposition.
 const unclear_phrases = ["bearing against", "bound to", "fit into", "offset from", "set into"]
 
@@ -151,6 +154,12 @@ pub fn stem(verb: Str) -> Text {
 // Whether a word has this ending, and isn't a known noun. In "O-ring", the last piece decides.
 fn has_ending(word: Str, ending: Str) -> Bool {
   word.ends_with(ending) and not nouns.has(word.cut_last('-').1 else word)
+}
+
+pub fn is_plural(name: [Text]) -> Bool {
+  noun = name[name.size - 1]
+  is_singular = singulars_in_s.has(noun) or ["ss", "us", "is"].any(ending => noun.ends_with(ending))
+  irregular_plurals.has(noun) or (noun.ends_with("s") and not is_singular)
 }
 
 // Whether a word could be a verb such as "engages" or "engaging".
