@@ -241,3 +241,14 @@ test "a limit is refused if it could be a part's or the invention's" {
   expect facts("comprising a rod, further having a mass of 2 kg")
     == "has(bike, rod) mass=2 kg(bike)"
 }
+
+test "a length doesn't escape comparison by its wording" {
+  rest = each(
+    "wherein the lengths of the spokes are 50 mm",
+    "having a length L of 50 mm",
+    "having a length well above 50 mm",
+    "having a length exceeding fifty mm",
+    "having a length of 15 mm plus a margin",
+  )
+  expect errors("1. A bike {rest}.").size == 1
+}
