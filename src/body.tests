@@ -252,3 +252,36 @@ test "a length doesn't escape comparison by its wording" {
   )
   expect errors("1. A bike {rest}.").size == 1
 }
+
+test "a measurement is refused, or else read under its property's plain name" {
+  (property, plural) =
+    each(("length", "lengths"), ("mass", "masses"), ("radius", "radii"), ("bias", "biases"))
+  frame = each(
+    "having a NAME above 5 mm",
+    "having a NAME of above 5 mm",
+    "wherein the NAME of the bike is above 5 mm",
+  )
+  expect facts(frame.replace("NAME", property)) == "{property}=above 5 mm(bike)"
+  expect errors("1. A bike {frame.replace("NAME", plural)}.").size == 1
+  for extra in ["L", "d2", "α", "well", "far", "much", "set", "chosen", "selected", "anywhere"] {
+    expect (extra, errors("1. A bike {frame.replace("NAME", "{property} {extra}")}.").size)
+      == (extra, 1)
+  }
+}
+
+test "a measurement in words is refused wherever it is" {
+  amount =
+    "{each("two", "four", "fifty", "two hundred", "twenty-five")} {each("mm", "inches", "kg")}"
+  rest = each(
+    "having a length above {amount}",
+    "having a length exceeding {amount}",
+    "wherein the rod is at most {amount} long",
+    "wherein the rod extends {amount} from the fork",
+  )
+  expect errors("1. A bike {rest}.").size == 1
+}
+
+test "a name may have a unit's word in it" {
+  part = each("four feet", "at least one bar", "two second wheels", "a twelve volt battery")
+  expect errors("1. A bike comprising {part} in a box.") == []
+}
