@@ -2,7 +2,7 @@
 import ./claims { Fact, Measurement, Mention, Name, Role, Statement }
 import ./materials { Glossary }
 import ./quantities
-import ./reader { Reader }
+import ./reader { Reader, SyntaxError }
 import ./words
 
 // The mentions are in the order of the text. The fields from `nearest` on say which part a phrase
@@ -186,6 +186,13 @@ fn Body.read_measurement(edit self, edit input: Reader, subject: Mention) {
 }
 
 fn Body.read_range(edit self, edit input: Reader, subject: Mention, property: Mention) {
+  if not words.is_plain_property(property.name) {
+    fail SyntaxError {
+      place: property.place,
+      message: `end a property's name with a singular noun, as in "a length", so that it can be compared`,
+    }
+  }
+
   start = input.position
   range = quantities.read_range(edit input)
   measurement = Measurement {

@@ -32,7 +32,8 @@ pub fn starts_range(input: Reader, ahead: Int) -> Bool {
 
 pub fn read_range(edit input: Reader) -> Range {
   (first, second) = read_bounds(edit input)
-  if input.sees("than") or (input.peek().kind == :word and input.sees("than", 1)) {
+  if input.sees_any(["than", "plus", "minus", "times"])
+      or (input.peek().kind == :word and input.sees("than", 1)) {
     fail input.error("a range can't be relative to something else")
   }
 

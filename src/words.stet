@@ -94,6 +94,13 @@ const number_words = [
   "thirty", "forty", "fifty", "sixty", "seventy", "eighty", "ninety", "hundred", "thousand",
 ]
 
+const extents = ["deep", "high", "long", "tall", "thick", "wide"]
+
+// These units can also be parts, as in "four feet".
+const units_or_parts = ["bar", "feet", "foot", "meter", "meters"]
+
+const amount_in_words = `write a measurement in digits, as in "having a length of 5 mm"`
+
 const irregular_participles = [
   "bent", "borne", "built", "chosen", "cut", "drawn", "driven", "fed", "held", "hidden", "hung",
   "kept", "laid", "sewn", "shown", "slid", "spun", "stuck", "sunk", "taken", "tied", "used", "worn",
@@ -160,6 +167,14 @@ pub fn is_plural(name: [Text]) -> Bool {
   noun = name[name.size - 1]
   is_singular = singulars_in_s.has(noun) or ["ss", "us", "is"].any(ending => noun.ends_with(ending))
   irregular_plurals.has(noun) or (noun.ends_with("s") and not is_singular)
+}
+
+// "Lengths", "length L" and "length well" would never be compared with "length".
+pub fn is_plain_property(name: [Text]) -> Bool {
+  last = name[name.size - 1]
+  is_symbol = last.char_list().count(c => not c.is_digit()) == 1
+  is_qualifier = irregular_participles.has(last) or last is "set" | "well"
+  not is_plural(name) and (name.size == 1 or not (is_symbol or is_qualifier))
 }
 
 // Whether a word could be a verb such as "engages" or "engaging".
@@ -253,6 +268,8 @@ pub fn read_name(edit input: Reader, what: Str) -> List<Text> {
     )
   }
 
+  if ends_with_amount(input, size) { fail input.error(amount_in_words) }
+
   if size == 1 and (ordinals.has(last) or shares_noun(input)) {
     fail input.error("give \"{last}\" a noun of its own, as in \"a first rod and a second rod\"")
   }
@@ -306,7 +323,7 @@ pub fn read_feature_words(edit input: Reader) -> List<Text> {
     }
 
     if spells_amount(input, at) or (input.sees("than", at) and spells_amount(input, at + 1)) {
-      fail input.error(`write a measurement in digits, as in "having a length of 5 mm"`)
+      fail input.error(amount_in_words)
     }
   }
 
@@ -336,6 +353,15 @@ fn lacks_article(input: Reader, at: Int) -> Bool {
 fn spells_amount(input: Reader, at: Int) -> Bool {
   input.peek(at).key.split('-').all(piece => number_words.has(piece))
     and units.known(input.peek(at + 1).spelling) is not none
+}
+
+// Whether the next `size` words end as "fifty mm" or "two mm long" do. The number may have been
+// read already, as an article.
+fn ends_with_amount(input: Reader, size: Int) -> Bool {
+  unit = if size > 1 and input.sees_any(extents, size - 1) { size - 2 } else { size - 1 }
+  input.position + unit > 0
+    and spells_amount(input, unit - 1)
+    and not (size == 1 and input.sees_any(units_or_parts))
 }
 
 // Whether a feature with no object is like "of steel" or "machined from brass".
