@@ -285,3 +285,13 @@ test "a name may have a unit's word in it" {
   part = each("four feet", "at least one bar", "two second wheels", "a twelve volt battery")
   expect errors("1. A bike comprising {part} in a box.") == []
 }
+
+test "a part that's said to be absent is refused, and not named" {
+  expect errors(
+    "1. A bike lacking a bell.\n2. The bike of claim 1, wherein the bell is hollow."
+  ).size == 1
+}
+
+test "a material with `and/or` is refused, and not named" {
+  expect errors("1. A rod made of wood and/or steel.").size == 1
+}
