@@ -207,3 +207,18 @@ test "a reference of the example is refused without its `the`, and reported with
     expect found.any(finding => finding.kind == :missing and finding.place.line == line)
   }
 }
+
+const negations_and_choices: List<Text> = [
+  "lacking", "lacks", "excluding", "omitting", "absent", "devoid of", "free of", "free from", "non",
+  "other than", "rather than", "instead of", "unlike", "and/or", "alternatively",
+]
+
+test "a negation or a choice is refused wherever it's put" {
+  set_time_limit(120s)
+  foreign = each(negations_and_choices)
+  whole = example_pieces()
+  for at in 0..=whole.size {
+    text = (whole[..at] + [foreign] + whole[at..]).join("\n")
+    expect (at, errors(text).is_empty()) == (at, false)
+  }
+}
