@@ -31,10 +31,12 @@ const prepositions = [
 // Besides those that join phrases, these are words whose meaning the checker doesn't model. They're
 // reserved so that they're refused, and not taken for part of a name.
 const reserved = [
-  "according", "and", "being", "but", "cannot", "consisting", "consists", "each", "either",
-  "except", "further", "if", "made", "neither", "never", "no", "none", "nor", "not", "of",
-  "optionally", "or", "preferably", "that", "unless", "when", "where", "whereas", "whereby",
-  "which", "while", "without",
+  "absent", "according", "alternatively", "and", "and/or", "being", "but", "cannot", "consisting",
+  "consists", "devoid", "each", "either", "except", "exclude", "excludes", "excluding", "free from",
+  "free of", "further", "if", "instead", "lack", "lacking", "lacks", "made", "neither", "never",
+  "no", "non", "none", "nor", "not", "of", "omit", "omits", "omitting", "optionally", "or",
+  "other than", "preferably", "rather than", "that", "unless", "unlike", "when", "where", "whereas",
+  "whereby", "which", "while", "without",
 ]
 
 // These point to a part without "a" or "the", so nothing would check that it's there.
