@@ -295,3 +295,8 @@ test "a part that's said to be absent is refused, and not named" {
 test "a material with `and/or` is refused, and not named" {
   expect errors("1. A rod made of wood and/or steel.").size == 1
 }
+
+test "a material doesn't pass as a part or a feature" {
+  rest = each("constructed of a plastic", "machined from brass by a lathe", "entirely tin")
+  expect errors("Tin is a kind of metal. 1. A rod that is {rest}.").size == 1
+}
