@@ -300,3 +300,36 @@ test "a material doesn't pass as a part or a feature" {
   rest = each("constructed of a plastic", "machined from brass by a lathe", "entirely tin")
   expect errors("Tin is a kind of metal. 1. A rod that is {rest}.").size == 1
 }
+
+test "other ways to give a material are refused, whatever follows them" {
+  verb = each(
+    "of",
+    "constructed of",
+    "formed entirely of",
+    "formed out of",
+    "molded from",
+    "integrally cast from",
+  )
+  material = each("wood", "a plastic", "an aluminum alloy")
+  rest = each("", "with a tip", "by the lathe")
+  expect errors("1. A rod that is {verb} {material} {rest}.").size == 1
+}
+
+test "how much of a part is of a material isn't a kind of that material" {
+  extent = each("entirely", "only", "mostly", "partly")
+  expect errors("1. A rod made of {each("", "tin or")} {extent} {each("steel", "cast iron")}.").size
+    == 1
+  expect facts("made of thermally conductive plastic") == "thermally conductive plastic(bike)"
+}
+
+test "`of` and `from` needn't lead to a material" {
+  feature = each(
+    "suspended from",
+    "spaced from one end of",
+    "formed on top of",
+    "radially outward of",
+    "out of contact with",
+  )
+  expect facts("that is {feature} a frame") == "{feature}(bike, frame)"
+  expect facts("that is out of balance") == "out of balance(bike)"
+}
