@@ -275,10 +275,16 @@ fn Body.read_feature(edit self, edit input: Reader, subject: Mention) {
   start = input.position
   needs_object = words.is_preposition(input) and not input.sees("for")
   phrase = words.read_feature_words(edit input)
-  if needs_object or words.starts_mention(input) {
-    @read_object(edit input, Relation { subject, words: phrase })
-  } else if words.could_give_material(phrase) {
+  has_object = needs_object or words.starts_mention(input)
+
+  // "Formed from the sheet" refers to a part, and is checked as any other reference is.
+  is_of_known_part = input.sees_any(words.definite_articles) and input.sees_any(["of", "from"], -1)
+  if words.could_give_material(phrase, has_object) and not is_of_known_part {
     fail input.error(`if the words before this give a material, write "made of"`)
+  }
+
+  if has_object {
+    @read_object(edit input, Relation { subject, words: phrase })
   } else {
     @state(input, start, [subject], :feature(phrase))
   }

@@ -103,4 +103,8 @@ fn leads_to_or(input: Reader, has_articles: Bool) -> Bool {
   input.sees("or", ahead)
 }
 
-fn read_name(edit input: Reader) -> Text { words.read_name(edit input, "a material").join(" ") }
+fn read_name(edit input: Reader) -> Text {
+  // "Entirely steel" would be taken for a kind of steel.
+  if input.sees_any(words.proportions) { fail input.expected("a material") }
+  words.read_name(edit input, "a material").join(" ")
+}

@@ -96,6 +96,17 @@ const number_words = [
   "thirty", "forty", "fifty", "sixty", "seventy", "eighty", "ninety", "hundred", "thousand",
 ]
 
+// With "of" or "from", these give a material as "made of" does.
+const making_verbs = [
+  "built", "cast", "composed", "comprised", "constructed", "extruded", "fabricated", "forged",
+  "formed", "machined", "manufactured", "molded", "moulded", "stamped",
+]
+
+// These say how much of a part is of some material.
+pub const proportions = [
+  "entirely", "largely", "mainly", "mostly", "only", "partly", "solely", "wholly",
+]
+
 const extents = ["deep", "high", "long", "tall", "thick", "wide"]
 
 // These units can also be parts, as in "four feet".
@@ -366,11 +377,17 @@ fn ends_with_amount(input: Reader, size: Int) -> Bool {
     and not (size == 1 and input.sees_any(units_or_parts))
 }
 
-// Whether a feature with no object is like "of steel" or "machined from brass".
-pub fn could_give_material(feature: [Text]) -> Bool {
+// Whether a feature is like "of steel" or "machined from brass". If it has an object, it takes a
+// verb of making to tell it from "suspended from a frame".
+pub fn could_give_material(feature: [Text], has_object: Bool) -> Bool {
   phrase = feature.filter(word => not is_adverb(word))
   at = phrase.find_where(word => word == "of" or word == "from") else return false
-  at == 0
-    or phrase[at] == "from"
-    or (is_participle(phrase[at - 1]) and not phrase[at - 1].ends_with("ble"))
+
+  // Only adverbs come first. "Entirely of" gives a material, and "outwardly of" a direction.
+  if phrase[0] == "of" {
+    return not feature.any(word => word == "out" or word.contains("ward"))
+  }
+
+  if has_object { return at > 0 and making_verbs.has(phrase[at - 1]) }
+  phrase[at] == "from" or (is_participle(phrase[at - 1]) and not phrase[at - 1].ends_with("ble"))
 }
