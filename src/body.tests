@@ -141,6 +141,11 @@ test "a part that has no `a` or `the` is refused at its place" {
     ("wherein the rod is coupled to", "frame", ""),
     ("wherein the rod is mounted directly on", "frame", "by a bolt"),
     ("comprising a rod extending through", "main", "frame"),
+    ("wherein the rod is coupled to", "hub", "of the wheel"),
+    ("wherein the rod is mounted upon", "frame", ""),
+    ("wherein the rod is adjacent", "frame", ""),
+    ("wherein the cord is wound", "therearound", ""),
+    ("as defined in a preceding", "claim", ""),
     ("wherein the rod is integral with", ";", "and a nut"),
   )
   [error] = errors("1. A bike {before}\n{word} {after}.") else panic("it wasn't refused")
