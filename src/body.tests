@@ -161,6 +161,8 @@ test "a word after a preposition needn't be a part" {
     ("mounted to rotate about the hub", "mounted to rotate about(rod, hub)"),
     ("movable to strike the bell", "movable to strike(rod, bell)"),
     ("coupled at one end to the fork", "coupled at one end to(rod, fork)"),
+    ("coupled to one of the forks", "coupled to one of(rod, forks)"),
+    ("held at opposite ends by the fork", "held at opposite ends by(rod, fork)"),
     ("in contact with the fork", "in contact with(rod, fork)"),
   )
   expect facts("wherein the rod is {feature}") == expected
@@ -337,4 +339,18 @@ test "`of` and `from` needn't lead to a material" {
   )
   expect facts("that is {feature} a frame") == "{feature}(bike, frame)"
   expect facts("that is out of balance") == "out of balance(bike)"
+}
+
+const words_of_place = [
+  "above", "across", "adjacent", "against", "along", "alongside", "amid", "among", "around", "atop",
+  "behind", "below", "beneath", "beside", "beyond", "inside", "into", "near", "on", "onto",
+  "opposite", "outside", "over", "through", "to", "toward", "under", "underneath", "upon", "within",
+]
+
+test "each word of place leads to a part, and is refused without one" {
+  place = each(words_of_place)
+  expect facts("comprising a rod held {place} the hub") == "has(bike, rod) held {place}(rod, hub)"
+  for rest in ["{place} hub", "{place} hub of the wheel", "there{place}"] {
+    expect errors("1. A rod that is held {rest}.").size == 1
+  }
 }
