@@ -23,27 +23,27 @@ pub const made_of = ["made of", "made from", "formed of", "formed from", "compos
 pub const wherein = ["wherein", "characterized in that", "characterised in that"]
 
 const prepositions = [
-  "about", "above", "across", "against", "along", "around", "as", "at", "behind", "below",
-  "beneath", "beside", "between", "by", "for", "from", "in", "inside", "into", "near", "on", "onto",
-  "outside", "over", "than", "through", "to", "toward", "towards", "under", "via", "with", "within",
+  "about", "above", "across", "against", "along", "alongside", "amid", "among", "around", "as",
+  "at", "atop", "behind", "below", "beneath", "beside", "between", "beyond", "by", "for", "from",
+  "in", "inside", "into", "near", "on", "onto", "outside", "over", "than", "through", "to",
+  "toward", "towards", "under", "underneath", "upon", "via", "with", "within",
 ]
 
 // Besides those that join phrases, these are words whose meaning the checker doesn't model. They're
 // reserved so that they're refused, and not taken for part of a name.
 const reserved = [
-  "absent", "according", "alternatively", "and", "and/or", "being", "but", "cannot", "consisting",
-  "consists", "devoid", "each", "either", "except", "exclude", "excludes", "excluding", "free from",
-  "free of", "further", "if", "instead", "lack", "lacking", "lacks", "made", "neither", "never",
-  "no", "non", "none", "nor", "not", "of", "omit", "omits", "omitting", "optionally", "or",
-  "other than", "preferably", "rather than", "that", "unless", "unlike", "when", "where", "whereas",
-  "whereby", "which", "while", "without",
+  "absent", "according", "alternatively", "and", "and/or", "being", "but", "cannot", "claim",
+  "claims", "consisting", "consists", "devoid", "each", "either", "except", "exclude", "excludes",
+  "excluding", "free from", "free of", "further", "if", "instead", "lack", "lacking", "lacks",
+  "made", "neither", "never", "no", "non", "none", "nor", "not", "of", "omit", "omits", "omitting",
+  "optionally", "or", "other than", "preferably", "rather than", "that", "unless", "unlike", "when",
+  "where", "whereas", "whereby", "which", "while", "without",
 ]
 
 // These point to a part without "a" or "the", so nothing would check that it's there.
 const pointers = [
   "aforementioned", "aforesaid", "all", "another", "any", "both", "every", "it", "its", "itself",
-  "several", "some", "such", "their", "them", "themselves", "therebetween", "thereby", "therefrom",
-  "therein", "thereof", "thereon", "therethrough", "thereto", "therewith", "these", "they", "this",
+  "several", "some", "such", "their", "them", "themselves", "these", "they", "this",
   "those", "whose",
 ]
 
@@ -56,6 +56,9 @@ const before_loose_to = [
   "impermeable", "operable", "permeable", "programmed", "resistant", "sensitive", "shaped", "sized",
   "transparent", "used",
 ]
+
+// In "on top of the frame", the part comes later.
+const before_later_part = ["most of", "one of", "part of", "range of", "reach of", "top of"]
 
 // These start a range with what would otherwise be a free word.
 const range_openings = ["equal to", "exactly", "up to"]
@@ -146,10 +149,15 @@ pub fn is_preposition(input: Reader, ahead: Int = 0) -> Bool {
   input.sees_any(prepositions, ahead) and not starts_mention(input, ahead)
 }
 
+fn is_pointer(input: Reader, ahead: Int) -> Bool {
+  input.sees_any(pointers, ahead) or input.peek(ahead).key.starts_with("there")
+}
+
 // Whether this is a word that the language leaves to the drafter.
 pub fn is_free(input: Reader, ahead: Int = 0) -> Bool {
   input.peek(ahead).kind == :word
     and not starts_mention(input, ahead)
+    and not is_pointer(input, ahead)
     and not [
       having[..],
       has[..],
@@ -158,7 +166,6 @@ pub fn is_free(input: Reader, ahead: Int = 0) -> Bool {
       wherein[..],
       prepositions[..],
       reserved[..],
-      pointers[..],
     ].any(phrases => input.sees_any(phrases, ahead))
 }
 
@@ -225,7 +232,7 @@ pub fn find_verb(input: Reader, ahead: Int = 0) -> Int? {
   while can_precede_verb(input.peek(at).key) and is_free(input, at + 1) { at += 1 }
 
   word = input.peek(at).key
-  is_verb = if starts_mention(input, at + 1) or input.sees_any(pointers, at + 1) {
+  is_verb = if starts_mention(input, at + 1) or is_pointer(input, at + 1) {
     is_participle(word) or is_active(word)
   } else if input.sees("than", at + 1) {
     true
@@ -348,6 +355,11 @@ pub fn read_feature_words(edit input: Reader) -> List<Text> {
 
 // Whether this is a preposition that calls for a part and has none, as in "coupled to frame".
 fn lacks_article(input: Reader, at: Int) -> Bool {
+  // These are prepositions in "held opposite frame", but not in "at opposite ends".
+  if input.sees_any(["adjacent", "opposite"], at) {
+    return is_free(input, at + 1) and (at == 0 or is_participle(input.peek(at - 1).key))
+  }
+
   if not is_preposition(input, at) or starts_mention(input, at + 1) { return false }
   if not is_free(input, at + 1) {
     return not is_preposition(input, at + 1) and not input.sees("of", at + 1)
@@ -358,8 +370,9 @@ fn lacks_article(input: Reader, at: Int) -> Bool {
       or input.sees_any(intransitive_verbs, at + 1)
       or starts_mention(input, at + 2))
 
-  // In "on top of the frame", the part comes later.
-  not (is_loose_to or input.sees_any(loose_prepositions, at) or input.sees("of", at + 2))
+  not (is_loose_to
+    or input.sees_any(loose_prepositions, at)
+    or input.sees_any(before_later_part, at + 1))
 }
 
 // Whether words such as "twenty-five mm" start here.
