@@ -26,3 +26,7 @@ test "a place counts lines and characters" {
 test "any text is split, in order" (text: Text) {
   expect split(text).map(token => token.place).is_sorted()
 }
+
+test "reference signs may be wrapped or in capitals" {
+  expect keys(each("pins (12,\n14)", "pins (12A)")) == "pins"
+}
