@@ -30,3 +30,22 @@ test "any text is split, in order" (text: Text) {
 test "reference signs may be wrapped or in capitals" {
   expect keys(each("pins (12,\n14)", "pins (12A)")) == "pins"
 }
+
+const pieces = ["hub", "o-ring", "1,250.5", ",", ".", "(12)", "(12a,", "13b,", "14')", "("]
+
+test "neither line breaks nor case change the tokens" (choices: List<(u8, Bool)>) {
+  var plain = "", changed = ""
+  for (choice, ends_line) in choices {
+    piece = pieces[choice % pieces.size]
+    plain.add("{piece} ")
+    changed.add(if ends_line { "{piece}\r\n" } else { "{piece.upper_ascii()} " })
+  }
+
+  expect keys(changed) == keys(plain)
+
+  // Each place still points at its token.
+  lines = changed.lines()
+  for token in split(changed).filter(token => token.kind != :end) {
+    expect lines[token.place.line - 1][token.place.column - 1..].starts_with(token.spelling)
+  }
+}
