@@ -6,6 +6,12 @@ pub data Place { line: Int, column: Int }
 
 pub Place is Ordered
 
+fn Place.advance(edit self, passed: [Char]) {
+  for c in passed {
+    if c == '\n' { self = Place { line: @line + 1, column: 1 } } else { @column += 1 }
+  }
+}
+
 pub type Kind = word | number | mark | end
 
 // `key` is the token in lower case, and `spelling` keeps its case, which matters in a unit.
@@ -14,24 +20,22 @@ pub data Token { kind: Kind, key: Text, spelling: Text, place: Place }
 // Returns the tokens, followed by one of the kind `end`. Any character that has no other use is a
 // mark, so that the parser can refuse it.
 pub fn split(text: Str) -> List<Token> {
-  var tokens = List<Token>(), end = Place { line: 1, column: 1 }
-  for index, line in text.trim_prefix("\u{feff}").lines() {
-    chars = line.char_list().map(plain_hyphen)
-    var at = 0
-    while at < chars.size {
-      ignored = if chars[at].is_space() { 1 } else { reference_signs_size(chars[at..]) }
-      if ignored > 0 {
-        at += ignored
-        continue
-      }
-
-      (kind, size) = first_token(chars[at..])
-      spelling = unicode.nfc(chars[at..at + size].map(c => "{c}").join(""))
-      place = Place { line: index + 1, column: at + 1 }
-      tokens.push(Token { kind, key: unicode.lower(spelling), spelling, place })
-      at += size
-      end = Place { ..place, column: at + 1 }
+  chars = text.trim_prefix("\u{feff}").char_list().map(plain_hyphen)
+  var tokens = List<Token>(), at = 0, place = Place { line: 1, column: 1 }, end = place
+  while at < chars.size {
+    ignored = if chars[at].is_space() { 1 } else { reference_signs_size(chars[at..]) }
+    if ignored > 0 {
+      place.advance(chars[at..at + ignored])
+      at += ignored
+      continue
     }
+
+    (kind, size) = first_token(chars[at..])
+    spelling = unicode.nfc(chars[at..at + size].map(c => "{c}").join(""))
+    tokens.push(Token { kind, key: unicode.lower(spelling), spelling, place })
+    place.advance(chars[at..at + size])
+    at += size
+    end = place
   }
 
   tokens.push(Token { kind: :end, key: "", spelling: "", place: end })
@@ -84,7 +88,7 @@ fn reference_signs_size(chars: [Char]) -> Int {
   var size = 1
   while chars[size..] is ['0'..='9', ..] {
     size += digits_size(chars[size..])
-    if chars[size..] is ['a'..='z' | '\'', ..] { size += 1 }
+    if chars[size..] is ['a'..='z' | 'A'..='Z' | '\'', ..] { size += 1 }
     if chars[size..] is [')', ..] { return size + 1 }
     if chars[size..] is not [',', ..] { break }
     size += 1 + run_size(chars[size + 1..], c => c.is_space())
