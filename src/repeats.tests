@@ -53,3 +53,10 @@ test "a range may repeat two limits at once" {
     "The rod of claim 1, having a length of 5 to 9 mm.",
   ]) == ["claim 2: redundant: it adds nothing to claim 1"]
 }
+
+test "a verb that only looks like an inherited one adds something" {
+  expect report([
+    "A tool comprising a hole and a bit filling the hole.",
+    "The tool of claim 1, wherein the bit files the hole.",
+  ]) == []
+}
