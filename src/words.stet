@@ -173,9 +173,19 @@ pub fn is_free(input: Reader, ahead: Int = 0) -> Bool {
 pub fn stem(verb: Str) -> Text {
   if verb.strip_suffix("ies") is some(start) { return "{start}y" }
   root = (verb.strip_suffix("ing") else verb.trim_suffix("s")).trim_suffix("e")
+
+  // "Taping" and "tapes" keep their "e", which tells them from "tapping" and "taps".
+  if is_short_syllable(root) and verb.trim_suffix("s") != root { return "{root}e" }
   is_doubled =
     root.size > 1 and root[root.size - 1].is_letter() and root[root.size - 1] == root[root.size - 2]
   if is_doubled { root[..root.size - 1] } else { root }
+}
+
+const vowels = ascii_set("aeiou")
+
+// Whether "-ing" would double the last letter, as it does in "tap" and not in "seal" or "fix".
+fn is_short_syllable(root: Str) -> Bool {
+  root.find_in(vowels) == root.size - 2 and not "aeiouwxy".has(root[root.size - 1])
 }
 
 // Whether a word has this ending, and isn't a known noun. In "O-ring", the last piece decides.
