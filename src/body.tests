@@ -354,3 +354,10 @@ test "each word of place leads to a part, and is refused without one" {
     expect errors("1. A rod that is held {rest}.").size == 1
   }
 }
+
+test "after any range, `and above` may lead to a part" {
+  range = each("5 mm", "5 to 9 mm", "at least 5 mm", "below 9 mm", "above 5 mm and below 9 mm")
+  place = each("above", "below")
+  expect facts("comprising a rod having a length of {range} and {place} the fork")
+    == "has(bike, rod) length={range}(rod) {place}(rod, fork)"
+}
