@@ -66,7 +66,9 @@ fn read_bounds(edit input: Reader) -> (Bound, Bound) {
   }
 
   first = read_comparison(edit input)
-  if not input.sees_any(["and", "but"]) or find_comparison(input, 1) is none {
+  if not input.sees_any(["and", "but"])
+      or find_comparison(input, 1) is none
+      or not starts_range(input, 1) {
     return (first, first)
   }
 
