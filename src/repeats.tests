@@ -60,3 +60,16 @@ test "a verb that only looks like an inherited one adds something" {
     "The tool of claim 1, wherein the bit files the hole.",
   ]) == []
 }
+
+test "60 claims are checked in time, though the last has three ambiguous references" {
+  var sentences: List<Text> = ["A tool."]
+  for number in 2..60 {
+    sentences.push(
+      "The tool of any preceding claim, comprising a p{number} {["pin", "nut", "cap"][number % 3]}."
+    )
+  }
+
+  sentences.push("The tool of any preceding claim, wherein the pin is between the nut and the cap.")
+  expect report(sentences).map(line => copy line.split(':').list()[1].trim()).join(" ")
+    == "missing ambiguous missing ambiguous missing ambiguous"
+}
