@@ -1,0 +1,45 @@
+#!/bin/sh
+# Checks sets of about 200 claims in which "the pin", "the nut" and "the cap" each mean a different
+# part on different chains. The time mustn't grow with the number of ways to combine those parts.
+set -eu
+
+# Prints 66 claims for each kind of part, and then two that say $2. With "sound" for $1, each chain
+# has one part of each kind, and with "tangled", any number.
+claims() {
+  echo '1. A tool.'
+  n=1
+  parents='claim 1'
+  [ "$1" = sound ] || parents='any preceding claim'
+  for kind in pin nut cap; do
+    for _ in $(seq 66); do
+      n=$((n + 1))
+      echo "$n. The tool of $parents, further comprising a p$n $kind having a mass of 1 to 9 g."
+    done
+    [ "$1" = tangled ] || parents="any one of claims $((n - 65)) to $n"
+  done
+  echo "200. The tool of $parents, wherein $2."
+  echo "201. The tool of claim 200, wherein $2."
+}
+
+expect_findings() {
+  claims "$1" "$2" > in
+  code=0
+  timeout 20 "$PROGRAM" in > out || code=$?
+  if [ "$code" != 1 ] || [ "$(tail -n 1 out)" != "201 claims, $3" ]; then
+    echo "$1, $2: expected $3, but got exit code $code and '$(tail -n 1 out)'"
+    exit 1
+  fi
+}
+
+# On sound chains, the last claim is a repeat. On tangled ones, each reference in the last two is
+# both missing and ambiguous.
+try() {
+  expect_findings sound "$1" '1 finding'
+  grep -q 'claim 201: redundant' out
+  expect_findings tangled "$1" "$2 findings"
+}
+
+try 'the mass of the pin is 2 g' 4
+try 'the pin is made of tin' 4
+try 'the pin is coupled to the nut' 8
+try 'the pin is between the nut and the cap' 12
