@@ -14,7 +14,13 @@ type Candidates = zero | one(name: Name, is_invention: Bool) | several
 
 // Follows the part that `target` means. `shared_words` is the longest ending that its name shares
 // with any other part's, so a reference has to be longer than that to mean it alone.
-data Track { target: Mention, candidates: Candidates = :zero, shared_words: Size = 0 }
+// `longer_names` has each name by which a wanted fact could tell it from another candidate.
+data Track {
+  target: Mention,
+  candidates: Candidates = :zero,
+  shared_words: Size = 0,
+  longer_names: List<Name>,
+}
 
 type Trail { tracks: List<Track>, is_found: Bool }
 
@@ -23,7 +29,9 @@ fn Track.note(edit self, mention: Mention) {
 
   if @target.could_mean(mention) {
     @candidates = if @candidates is :zero {
-      :one(mention.name, mention.role == :invention)
+      // Chains with a "red pin" and with a "blue pin" merge, unless a wanted fact names the color.
+      is_told_apart = @longer_names.any(name => ends_with(mention.name, name))
+      :one(if is_told_apart { mention.name } else { @target.name }, mention.role == :invention)
     } else {
       :several
     }
@@ -82,8 +90,38 @@ fn Track.is_meant(self, next: Claim, mention: Mention) -> Bool {
   is_alone and ends_with(name, mention.name)
 }
 
-fn Trail.new(fact: Fact) -> Trail {
-  Trail { tracks: fact.parts.map(target => Track { target }), is_found: false }
+// Whether this refers to a part with more words than the target does, as "the red pin" to "the
+// pin".
+fn is_longer_name(mention: Mention, target: Mention) -> Bool {
+  not mention.role.introduces
+    and mention.name.size > target.name.size
+    and ends_with(mention.name, target.name)
+}
+
+fn find_longer_names(set: ClaimSet, fact: Fact, is_wanted: fn(Fact) -> Bool) -> List<Name> {
+  claim every next in set.claims { covers_claim(result, fact, next, is_wanted) }
+
+  var names = List<Name>()
+  for next in set.claims {
+    for other in next.facts {
+      if is_wanted(other) { add_longer_names(edit names, fact, other) }
+    }
+  }
+
+  names
+}
+
+fn add_longer_names(edit names: List<Name>, fact: Fact, other: Fact) {
+  claim covers_fact(names, fact, other)
+  claim every name in old names { names.has(name) }
+
+  for part in other.parts {
+    if fact.parts.any(target => is_longer_name(part, target)) { names.push_unique(part.name) }
+  }
+}
+
+fn Trail.new(fact: Fact, longer_names: List<Name>) -> Trail {
+  Trail { tracks: fact.parts.map(target => Track { target, longer_names }), is_found: false }
 }
 
 fn Trail.is_about(self, next: Claim, fact: Fact) -> Bool {
@@ -146,14 +184,16 @@ pub fn find_chain(set: ClaimSet, last: Size, fact: Fact, is_wanted: fn(Fact) -> 
     }
   }
 
-  outcomes = set.follow(last, Trail(fact), (trail, next) => trail.after(next, is_wanted))
+  names = find_longer_names(set, fact, is_wanted)
+  outcomes = set.follow(last, Trail(fact, names), (trail, next) => trail.after(next, is_wanted))
   prove every chain: Chain {
     if set.is_chain_to(chain, last) {
-      trail_on(set, chain, fact, is_wanted).has_match() == is_matched(set, chain, fact, is_wanted)
+      trail_on(set, chain, fact, names, is_wanted).has_match()
+        == is_matched(set, chain, fact, is_wanted)
     }
   } by {
     own_fact_can_be_followed(set, chain, last, fact)
-    trail_is_right(set, chain, last, fact, is_wanted)
+    trail_is_right(set, chain, last, fact, names, is_wanted)
   }
 
   outcomes.first_where(outcome => outcome.state.has_match())?.chain
@@ -177,15 +217,18 @@ pub fn always_matched(
       })
   }
 
-  table = set.follow_ancestry(last, Trail(fact), (trail, next) => trail.after(next, is_wanted))
+  names = find_longer_names(set, fact, is_wanted)
+  table =
+    set.follow_ancestry(last, Trail(fact, names), (trail, next) => trail.after(next, is_wanted))
   prove every parent in parents {
     every chain: Chain {
       if set.is_chain_to(chain, parent) {
-        trail_on(set, chain, fact, is_wanted).has_match() == is_matched(set, chain, fact, is_wanted)
+        trail_on(set, chain, fact, names, is_wanted).has_match()
+          == is_matched(set, chain, fact, is_wanted)
       }
     }
   } by {
-    trail_is_right(set, chain, parent, fact, is_wanted)
+    trail_is_right(set, chain, parent, fact, names, is_wanted)
   }
 
   parents.filter(parent => table[parent].all(outcome => outcome.state.has_match()))
@@ -198,7 +241,8 @@ pub fn match_on(
   fact: Fact,
   is_wanted: fn(Fact) -> Bool,
 ) -> (Fact, Int) {
-  var trail = Trail(fact), latest: (Fact, Int)? = none
+  names = find_longer_names(set, fact, is_wanted)
+  var trail = Trail(fact, names), latest: (Fact, Int)? = none
   for at in chain {
     next = set.claims[at]
     if trail.find_in(next, is_wanted) is some(index) { latest = (next.facts[index], next.number) }

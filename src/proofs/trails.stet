@@ -12,10 +12,27 @@ spec fn common_words(left: [Text], right: [Text]) -> Int {
   1 + common_words(left[..left.size - 1], right[..right.size - 1])
 }
 
+// As much of a candidate's name as a track remembers.
+spec fn kept_name(target: Mention, names: [Name], part: Mention) -> [Text] {
+  if any name in names { has_ending(part.name, name) } { part.name } else { target.name }
+}
+
+// Whether `names` has each longer name that `other` uses for one of the fact's parts.
+spec fn covers_fact(names: [Name], fact: Fact, other: Fact) -> Bool {
+  every part in other.parts {
+    names.has(part.name) or every target in fact.parts { not is_longer_name(part, target) }
+  }
+}
+
+spec fn covers_claim(names: [Name], fact: Fact, next: Claim, is_wanted: fn(Fact) -> Bool) -> Bool {
+  every other in next.facts { not is_wanted(other) or covers_fact(names, fact, other) }
+}
+
 spec fn Track.noting(self, mention: Mention) -> Track {
   if @target.points_to(mention) {
     if @candidates is not :zero { return Track { ..self, candidates: :several } }
-    return Track { ..self, candidates: :one(mention.name, mention.role == :invention) }
+    kept = kept_name(@target, @longer_names, mention)
+    return Track { ..self, candidates: :one(kept, mention.role == :invention) }
   }
 
   if not mention.role.introduces { return self }
@@ -24,10 +41,14 @@ spec fn Track.noting(self, mention: Mention) -> Track {
 }
 
 spec fn Track.noting_all(self, mentions: [Mention]) -> Track {
-  claim result.target == @target
+  claim result.target == @target and result.longer_names == @longer_names
 
   last = mentions.last() else return self
   @noting_all(mentions[..mentions.size - 1]).noting(last)
+}
+
+spec fn new_track(target: Mention, names: List<Name>) -> Track {
+  Track { target, longer_names: names }
 }
 
 proof fn noting_in_turn(track: Track, first: [Mention], second: [Mention]) {
@@ -56,43 +77,50 @@ proof fn chain_is_in_order(set: ClaimSet, chain: [Size], last: Int) {
 }
 
 // A track has one candidate just when its target resolves.
-proof fn candidates_are_counted(target: Mention, seen: [Mention]) {
-  spec candidates = Track { target }.noting_all(seen).candidates
+proof fn candidates_are_counted(target: Mention, names: List<Name>, seen: [Mention]) {
+  spec candidates = new_track(target, names).noting_all(seen).candidates
   claim (candidates is :zero) == every other in seen { not target.points_to(other) }
   claim (candidates is :one(_, _)) == any index in 0..seen.size { target.resolves_to(seen, index) }
 
-  if seen.size > 0 { candidates_are_counted(target, seen[..seen.size - 1]) }
+  if seen.size > 0 { candidates_are_counted(target, names, seen[..seen.size - 1]) }
 }
 
 // After `count` mentions, a track knows whether its part has turned up.
-proof fn part_is_found(target: Mention, all: [Mention], index: Int, count: Int) {
+proof fn part_is_found(target: Mention, names: List<Name>, all: [Mention], index: Int, count: Int) {
   require target.resolves_to(all, index), 0 <= count <= all.size
 
-  spec candidates = Track { target }.noting_all(all[..count]).candidates
+  spec candidates = new_track(target, names).noting_all(all[..count]).candidates
   claim if index < count {
     candidates is :one(name, is_invention)
-      and name == all[index].name
+      and name == kept_name(target, names, all[index])
       and is_invention == (all[index].role == :invention)
   } else {
     candidates is :zero
   }
 
-  if count > 0 { part_is_found(target, all, index, count - 1) }
+  if count > 0 { part_is_found(target, names, all, index, count - 1) }
 }
 
 // It also knows which endings of its part's name another part has.
-proof fn rivals_are_known(target: Mention, all: [Mention], index: Int, count: Int, ending: [Text]) {
+proof fn rivals_are_known(
+  target: Mention,
+  names: List<Name>,
+  all: [Mention],
+  index: Int,
+  count: Int,
+  ending: [Text],
+) {
   require are_in_order(all), target.resolves_to(all, index), 0 <= count <= all.size
   require not target.role.introduces or all.has(target)
-  require ending.size > 0, has_ending(all[index].name, ending)
-  claim (Track { target }.noting_all(all[..count]).shared_words >= ending.size)
+  require ending.size > 0, has_ending(kept_name(target, names, all[index]), ending)
+  claim (new_track(target, names).noting_all(all[..count]).shared_words >= ending.size)
     == any at in 0..count {
       at != index and all[at].role.introduces and has_ending(all[at].name, ending)
     }
 
   if count > 0 {
-    rivals_are_known(target, all, index, count - 1, ending)
-    part_is_found(target, all, index, count - 1)
+    rivals_are_known(target, names, all, index, count - 1, ending)
+    part_is_found(target, names, all, index, count - 1)
 
     // A rival that comes before the part was compared with the target's name, which is as good.
     rival = all[count - 1]
@@ -114,18 +142,26 @@ spec fn Track.accepts(self, mention: Mention) -> Bool {
     and if mention.role == :preamble { is_invention } else { mention.name.size > @shared_words }
 }
 
-proof fn reference_is_judged(target: Mention, all: [Mention], index: Int, at: Int) {
+proof fn reference_is_judged(
+  target: Mention,
+  names: List<Name>,
+  all: [Mention],
+  index: Int,
+  at: Int,
+) {
   require are_in_order(all), target.resolves_to(all, index), 0 <= at < all.size
   require not target.role.introduces or all.has(target)
   require not all[at].role.introduces
-  claim Track { target }.noting_all(all[..at]).accepts(all[at]) == all[at].resolves_to(all, index)
+  require names.has(all[at].name) or not is_longer_name(all[at], target)
+  claim new_track(target, names).noting_all(all[..at]).accepts(all[at])
+    == all[at].resolves_to(all, index)
   claim if all[at].resolves_to(all, index) {
     has_ending(all[at].name, target.name) or has_ending(target.name, all[at].name)
   }
 
-  part_is_found(target, all, index, at)
+  part_is_found(target, names, all, index, at)
   if has_ending(all[index].name, all[at].name) {
-    rivals_are_known(target, all, index, at, all[at].name)
+    rivals_are_known(target, names, all, index, at, all[at].name)
   }
 }
 
@@ -140,6 +176,7 @@ spec fn Track.means(self, next: Claim, mention: Mention) -> Bool {
 // `seen` has the mentions before the claim `next`, and `all` has those of the whole chain.
 proof fn mention_is_judged(
   target: Mention,
+  names: List<Name>,
   all: [Mention],
   index: Int,
   seen: [Mention],
@@ -149,21 +186,22 @@ proof fn mention_is_judged(
   require are_in_order(all), (seen + next.mentions).is_prefix_of(all)
   require not target.role.introduces or all.has(target)
   require target.resolves_to(all, index), next.mentions.has(mention)
-  claim Track { target }.noting_all(seen).means(next, mention)
+  require names.has(mention.name) or not is_longer_name(mention, target)
+  claim new_track(target, names).noting_all(seen).means(next, mention)
     == are_same_part(all, target, mention)
 
   position = next.mentions.find(mention) else return
   at = seen.size + position
   if not mention.role.introduces {
     count_before(next.mentions, position)
-    noting_in_turn(Track { target }, seen, next.mentions[..position])
-    reference_is_judged(target, all, index, at)
+    noting_in_turn(new_track(target, names), seen, next.mentions[..position])
+    reference_is_judged(target, names, all, index, at)
   }
 }
 
-spec fn Trail.has_read(self, fact: Fact, seen: [Mention]) -> Bool {
+spec fn Trail.has_read(self, fact: Fact, names: List<Name>, seen: [Mention]) -> Bool {
   @tracks.size == fact.parts.size
-    and every at, target in fact.parts { @tracks[at] == Track { target }.noting_all(seen) }
+    and every at, target in fact.parts { @tracks[at] == new_track(target, names).noting_all(seen) }
 }
 
 // What `is_about` works out.
@@ -184,14 +222,16 @@ spec fn can_follow(fact: Fact, all: [Mention]) -> Bool {
 proof fn fact_is_judged(
   trail: Trail,
   fact: Fact,
+  names: List<Name>,
   all: [Mention],
   seen: [Mention],
   next: Claim,
   other: Fact,
 ) {
   require are_in_order(all), (seen + next.mentions).is_prefix_of(all), can_follow(fact, all)
-  require trail.has_read(fact, seen), every target in fact.parts { does_resolve(target, all) }
-  require every part in other.parts { next.mentions.has(part) }
+  require trail.has_read(fact, names, seen),
+    every target in fact.parts { does_resolve(target, all) }
+  require every part in other.parts { next.mentions.has(part) }, covers_fact(names, fact, other)
   claim trail.concerns(next, other) == have_same_parts(all, fact, other)
 
   if other.parts.size != fact.parts.size { return }
@@ -203,27 +243,70 @@ proof fn fact_is_judged(
         trail.tracks[at].means(next, other.parts[at]) == are_same_part(all, target, other.parts[at])
       }
     } by {
-      mention_is_judged(target, all, index, seen, next, other.parts[at])
+      mention_is_judged(target, names, all, index, seen, next, other.parts[at])
     }
   }
 }
 
-spec fn trail_on(set: ClaimSet, chain: [Size], fact: Fact, is_wanted: fn(Fact) -> Bool) -> Trail {
-  set.state_after(chain, Trail(fact), (trail, next) => trail.after(next, is_wanted))
+proof fn claim_is_judged(
+  trail: Trail,
+  fact: Fact,
+  names: List<Name>,
+  all: [Mention],
+  seen: [Mention],
+  next: Claim,
+  is_wanted: fn(Fact) -> Bool,
+) {
+  require are_in_order(all), (seen + next.mentions).is_prefix_of(all), can_follow(fact, all)
+  require trail.has_read(fact, names, seen),
+    every target in fact.parts { does_resolve(target, all) }
+  require next.is_well_formed(), covers_claim(names, fact, next, is_wanted)
+  claim every other in next.facts {
+    if is_wanted(other) {
+      trail.concerns(next, other) == have_same_parts(all, fact, other)
+    }
+  }
+
+  prove every other in next.facts {
+    if is_wanted(other) {
+      trail.concerns(next, other) == have_same_parts(all, fact, other)
+    }
+  } by {
+    prove covers_fact(names, fact, other)
+    fact_is_judged(trail, fact, names, all, seen, next, other)
+  }
 }
 
-proof fn trail_reads_chain(set: ClaimSet, chain: [Size], fact: Fact, is_wanted: fn(Fact) -> Bool) {
+spec fn trail_on(
+  set: ClaimSet,
+  chain: [Size],
+  fact: Fact,
+  names: List<Name>,
+  is_wanted: fn(Fact) -> Bool,
+) -> Trail {
+  set.state_after(chain, Trail(fact, names), (trail, next) => trail.after(next, is_wanted))
+}
+
+proof fn trail_reads_chain(
+  set: ClaimSet,
+  chain: [Size],
+  fact: Fact,
+  names: List<Name>,
+  is_wanted: fn(Fact) -> Bool,
+) {
   require every at in chain { at < set.claims.size }
-  claim trail_on(set, chain, fact, is_wanted).has_read(fact, set.mentions_on(chain))
+  claim trail_on(set, chain, fact, names, is_wanted).has_read(fact, names, set.mentions_on(chain))
 
   last = chain.last() else return
   start = chain[..chain.size - 1]
-  trail_reads_chain(set, start, fact, is_wanted)
+  trail_reads_chain(set, start, fact, names, is_wanted)
   prove every target in fact.parts {
-    Track { target }.noting_all(set.mentions_on(start)).noting_all(set.claims[last].mentions)
-      == Track { target }.noting_all(set.mentions_on(chain))
+    new_track(target, names)
+        .noting_all(set.mentions_on(start))
+        .noting_all(set.claims[last].mentions)
+      == new_track(target, names).noting_all(set.mentions_on(chain))
   } by {
-    noting_in_turn(Track { target }, set.mentions_on(start), set.claims[last].mentions)
+    noting_in_turn(new_track(target, names), set.mentions_on(start), set.claims[last].mentions)
   }
 }
 
@@ -233,26 +316,23 @@ proof fn trail_finds_facts(
   chain: [Size],
   all: [Mention],
   fact: Fact,
+  names: List<Name>,
   is_wanted: fn(Fact) -> Bool,
 ) {
   require every at in chain { at < set.claims.size }
   require are_in_order(all), set.mentions_on(chain).is_prefix_of(all), can_follow(fact, all)
   require every target in fact.parts { does_resolve(target, all) }
-  claim trail_on(set, chain, fact, is_wanted).is_found == any at in chain {
+  require every next in set.claims { covers_claim(names, fact, next, is_wanted) }
+  claim trail_on(set, chain, fact, names, is_wanted).is_found == any at in chain {
     any other in set.claims[at].facts { is_wanted(other) and have_same_parts(all, fact, other) }
   }
 
   last = chain.last() else return
   start = chain[..chain.size - 1]
-  trail_finds_facts(set, start, all, fact, is_wanted)
-  trail_reads_chain(set, start, fact, is_wanted)
-  trail = trail_on(set, start, fact, is_wanted)
-  next = set.claims[last]
-  prove every other in next.facts {
-    trail.concerns(next, other) == have_same_parts(all, fact, other)
-  } by {
-    fact_is_judged(trail, fact, all, set.mentions_on(start), next, other)
-  }
+  trail_finds_facts(set, start, all, fact, names, is_wanted)
+  trail_reads_chain(set, start, fact, names, is_wanted)
+  trail = trail_on(set, start, fact, names, is_wanted)
+  claim_is_judged(trail, fact, names, all, set.mentions_on(start), set.claims[last], is_wanted)
 }
 
 proof fn trail_is_right(
@@ -260,24 +340,27 @@ proof fn trail_is_right(
   chain: [Size],
   last: Int,
   fact: Fact,
+  names: List<Name>,
   is_wanted: fn(Fact) -> Bool,
 ) {
   require set.is_chain_to(chain, last), can_follow(fact, set.mentions_on(chain))
-  claim trail_on(set, chain, fact, is_wanted).has_match() == is_matched(set, chain, fact, is_wanted)
+  require every next in set.claims { covers_claim(names, fact, next, is_wanted) }
+  claim trail_on(set, chain, fact, names, is_wanted).has_match()
+    == is_matched(set, chain, fact, is_wanted)
 
   all = set.mentions_on(chain)
-  trail = trail_on(set, chain, fact, is_wanted)
+  trail = trail_on(set, chain, fact, names, is_wanted)
   chains.chain_is_in_set(set, chain, last)
   chain_is_in_order(set, chain, last)
-  trail_reads_chain(set, chain, fact, is_wanted)
+  trail_reads_chain(set, chain, fact, names, is_wanted)
   prove every at, target in fact.parts {
     (trail.tracks[at].candidates is :one(_, _)) == does_resolve(target, all)
   } by {
-    candidates_are_counted(target, all)
+    candidates_are_counted(target, names, all)
   }
 
   if every target in fact.parts { does_resolve(target, all) } {
-    trail_finds_facts(set, chain, all, fact, is_wanted)
+    trail_finds_facts(set, chain, all, fact, names, is_wanted)
   }
 }
 
