@@ -305,8 +305,6 @@ proof fn trail_reads_chain(
         .noting_all(set.mentions_on(start))
         .noting_all(set.claims[last].mentions)
       == new_track(target, names).noting_all(set.mentions_on(chain))
-  } by {
-    noting_in_turn(new_track(target, names), set.mentions_on(start), set.claims[last].mentions)
   }
 }
 
