@@ -43,3 +43,21 @@ try 'the mass of the pin is 2 g' 4
 try 'the pin is made of tin' 4
 try 'the pin is coupled to the nut' 8
 try 'the pin is between the nut and the cap' 12
+
+# Here each of the parts is also named in full, so the chains that have them can't be merged.
+{
+  echo '1. A tool.'
+  for n in $(seq 2 3 197); do
+    echo "$n. The tool of any preceding claim, comprising a p$n pin."
+    echo "$((n + 1)). The tool of any preceding claim, comprising a p$n nut."
+    echo "$((n + 2)). The tool of any preceding claim, comprising a p$n cap,"
+    echo "    wherein the p$n pin is between the p$n nut and the p$n cap."
+  done
+  echo '200. A tool comprising a pin between a nut and a cap.'
+  echo '201. The tool of any preceding claim, wherein the pin is between the nut and the cap.'
+} > in
+code=0
+timeout 20 "$PROGRAM" in > out || code=$?
+[ "$code" = 1 ] || { echo "named in full: got exit code $code"; exit 1; }
+[ "$(grep redundant out | cut -d ' ' -f 2-)" = 'claim 201: redundant: it adds nothing to claim 200' ]
+[ "$(tail -n 1 out)" = '201 claims, 139 findings' ]
