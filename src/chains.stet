@@ -105,10 +105,11 @@ pub spec fn ClaimSet.are_complete<State: Equal + Copy>(
   }
 }
 
-// Marks `last` and each claim that's on one of its chains.
-fn ClaimSet.ancestry(self, last: Size) -> List<Bool> {
+// Of the claims up to `last`, marks `ends` and each that's on one of their chains.
+fn ClaimSet.ancestry(self, last: Size, ends: [Size]) -> List<Bool> {
   require last < @parents.size
-  claim result.size == last + 1 and result[last]
+  proved require every end in ends { end <= last }
+  claim result.size == last + 1 and every end in ends { result[end] }
   claim every child in 0..=last {
     if result[child] {
       every parent in @parents[child] { result[parent] }
@@ -116,7 +117,7 @@ fn ClaimSet.ancestry(self, last: Size) -> List<Bool> {
   }
 
   var is_marked = List.filled(last + 1, false)
-  is_marked[last] = true
+  for end in ends { is_marked[end] = true }
   for child in reverse 0..last + 1 {
     if not is_marked[child] { continue }
     for parent in @parents[child] { is_marked[parent] = true }
@@ -136,23 +137,24 @@ pub fn ClaimSet.follow<State: Equal + Copy + Owned>(
   claim @are_real(result, last, start, step)
   claim @are_complete(result, last, start, step)
 
-  @follow_ancestry(last, start, step)[last]
+  @follow_ancestry(last, [last], start, step)[last]
 }
 
-// Like `follow`, but returns the outcomes of each claim in the ancestry of `last`, by position.
+// Like `follow`, but returns the outcomes of each claim in the ancestry of `ends`, by position.
 pub fn ClaimSet.follow_ancestry<State: Equal + Copy + Owned>(
   self,
   last: Size,
+  ends: [Size],
   start: State,
   step: fn(State, Claim) -> State,
 ) -> List<List<Outcome<State>>> {
   require last < @parents.size
+  proved require every end in ends { end <= last }
   claim result.size == last + 1
   claim every at, outcomes in result { @are_real(outcomes, at, start, step) }
-  claim @are_complete(result[last], last, start, step)
-  claim every parent in @parents[last] { @are_complete(result[parent], parent, start, step) }
+  claim every end in ends { @are_complete(result[end], end, start, step) }
 
-  is_needed = @ancestry(last)
+  is_needed = @ancestry(last, ends)
   var table = List<List<Outcome<State>>>()
   for child in 0..last + 1 {
     invariant every at, outcomes in table { @are_real(outcomes, at, start, step) }

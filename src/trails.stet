@@ -151,10 +151,10 @@ fn Trail.after(self, next: Claim, is_wanted: fn(Fact) -> Bool) -> Trail {
   }
 }
 
+fn Trail.is_resolved(self) -> Bool { @tracks.all(track => track.candidates is :one(_, _)) }
+
 // At the end of a chain, whether the parts resolved and a wanted fact was about them.
-fn Trail.has_match(self) -> Bool {
-  @is_found and @tracks.all(track => track.candidates is :one(_, _))
-}
+fn Trail.has_match(self) -> Bool { @is_found and @is_resolved() }
 
 // Whether a claim on this chain has a wanted fact about the same parts as `fact`.
 pub spec fn is_matched(
@@ -218,9 +218,21 @@ pub fn always_matched(
   }
 
   names = find_longer_names(set, fact, is_wanted)
-  table =
-    set.follow_ancestry(last, Trail(fact, names), (trail, next) => trail.after(next, is_wanted))
-  prove every parent in parents {
+
+  // Each combination of the names is a state, so first drop the parents that can't match anyway.
+  ends: List<Size> = if names.is_empty() {
+    copy parents
+  } else {
+    always_resolved(set, last, parents, fact, is_wanted)
+  }
+
+  table = set.follow_ancestry(
+    last,
+    ends,
+    Trail(fact, names),
+    (trail, next) => trail.after(next, is_wanted),
+  )
+  prove every parent in ends {
     every chain: Chain {
       if set.is_chain_to(chain, parent) {
         trail_on(set, chain, fact, names, is_wanted).has_match()
@@ -231,7 +243,41 @@ pub fn always_matched(
     trail_is_right(set, chain, parent, fact, names, is_wanted)
   }
 
-  parents.filter(parent => table[parent].all(outcome => outcome.state.has_match()))
+  ends.filter(parent => table[parent].all(outcome => outcome.state.has_match()))
+}
+
+// Drops each parent that has a chain on which one of the fact's parts doesn't resolve.
+fn always_resolved(
+  set: ClaimSet,
+  last: Size,
+  parents: [Size],
+  fact: Fact,
+  is_wanted: fn(Fact) -> Bool,
+) -> List<Size> {
+  proved require last < set.claims.size and every parent in parents { parent <= last }
+  claim every parent in result { parents.has(parent) }
+  claim every parent in parents {
+    result.has(parent) or any chain: Chain {
+      set.is_chain_to(chain, parent) and not is_matched(set, chain, fact, is_wanted)
+    }
+  }
+
+  names = List<Name>()
+  table = set.follow_ancestry(
+    last,
+    parents,
+    Trail(fact, names),
+    (trail, next) => trail.after(next, is_wanted),
+  )
+  prove every parent in parents {
+    every outcome in table[parent] {
+      outcome.state.is_resolved() or not is_matched(set, outcome.chain, fact, is_wanted)
+    }
+  } by {
+    trail_resolves(set, outcome.chain, parent, fact, names, is_wanted)
+  }
+
+  parents.filter(parent => table[parent].all(outcome => outcome.state.is_resolved()))
 }
 
 // Returns the latest match on a chain from `find_chain`, and the number of its claim.

@@ -333,6 +333,30 @@ proof fn trail_finds_facts(
   claim_is_judged(trail, fact, names, all, set.mentions_on(start), set.claims[last], is_wanted)
 }
 
+// This holds whatever names the trail knows.
+proof fn trail_resolves(
+  set: ClaimSet,
+  chain: [Size],
+  last: Int,
+  fact: Fact,
+  names: List<Name>,
+  is_wanted: fn(Fact) -> Bool,
+) {
+  require set.is_chain_to(chain, last)
+  claim trail_on(set, chain, fact, names, is_wanted).is_resolved()
+    == every target in fact.parts { does_resolve(target, set.mentions_on(chain)) }
+
+  all = set.mentions_on(chain)
+  trail = trail_on(set, chain, fact, names, is_wanted)
+  chains.chain_is_in_set(set, chain, last)
+  trail_reads_chain(set, chain, fact, names, is_wanted)
+  prove every at, target in fact.parts {
+    (trail.tracks[at].candidates is :one(_, _)) == does_resolve(target, all)
+  } by {
+    candidates_are_counted(target, names, all)
+  }
+}
+
 proof fn trail_is_right(
   set: ClaimSet,
   chain: [Size],
@@ -347,16 +371,9 @@ proof fn trail_is_right(
     == is_matched(set, chain, fact, is_wanted)
 
   all = set.mentions_on(chain)
-  trail = trail_on(set, chain, fact, names, is_wanted)
   chains.chain_is_in_set(set, chain, last)
   chain_is_in_order(set, chain, last)
-  trail_reads_chain(set, chain, fact, names, is_wanted)
-  prove every at, target in fact.parts {
-    (trail.tracks[at].candidates is :one(_, _)) == does_resolve(target, all)
-  } by {
-    candidates_are_counted(target, names, all)
-  }
-
+  trail_resolves(set, chain, last, fact, names, is_wanted)
   if every target in fact.parts { does_resolve(target, all) } {
     trail_finds_facts(set, chain, all, fact, names, is_wanted)
   }
