@@ -361,3 +361,9 @@ test "after any range, `and above` may lead to a part" {
   expect facts("comprising a rod having a length of {range} and {place} the fork")
     == "has(bike, rod) length={range}(rod) {place}(rod, fork)"
 }
+
+test "`and has` is refused if it's unclear whether a clause with `that` has ended" {
+  expect errors(
+    "1. A bike wherein the bike has a chain that engages a cog and a ring and has a mass of 2 kg."
+  ).size == 1
+}
