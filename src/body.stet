@@ -259,6 +259,9 @@ fn Body.read_further_item(edit self, edit input: Reader) {
   relation = (if is_new { @list else @relation } else { @relation })
     else fail input.error(`this part needs a verb, or "further comprising" before it`)
   if is_new {
+    // After "that engages a cog", "and a ring" may still be part of that clause.
+    is_unclear = @clause != relation.subject and @clause != @nearest and @nearest.role.introduces
+    if is_unclear and @clause != @main_clause { @main_clause = none }
     @return_to(relation.subject)
     if @measured != relation.subject { @measured = none }
   }
