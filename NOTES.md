@@ -10,9 +10,23 @@
 - **Is the last word of "held by friction" or "mounted in frame" a part?** We say no, and check
   nothing, since "as", "at", "by", "for", "from", "in", "than" and "with" often take a word that
   isn't one. After any other preposition a missing article is refused, apart from such phrases as
-  "configured to flex" and "on top of the frame".
+  "configured to flex" and "on top of the frame". "Coupled to pivot pin" passes, as "pivot" is a verb.
 - **Which does "the diameter" mean, if a part has an inner and an outer one?** We compare it with
-  both, and don't call it ambiguous. So it counts as a repeat if either of them implies it.
+  both, and don't call it ambiguous. So it counts as a repeat if either of them implies it. This
+  works backward too: a later "the wall thickness" can contradict or repeat "the thickness". The
+  alternative is to resolve properties as parts are, so that each needs an introduction.
+- **Should a name be marked off, by hyphens or a reference sign?** We don't ask for that, and find
+  its end from word lists. So "a second rod press fitted into the frame" names a "second rod press",
+  and "a second rod adjacent frame" is all one name. "The rod" then isn't reported as ambiguous.
+- **Is "a total length" the same property as "a length"?** We say no, so the two aren't compared.
+- **Whose length is it in "a tool comprising a chain engaging a cog and a ring and having a length
+  of 5 mm"?** We say the tool's, since "a ring" continues its list. We could refuse it instead.
+- **Does "made of a metal" introduce "the metal"?** We say no, so "wherein the metal is steel" is
+  reported as missing, though drafters often write it.
+- **Should "is wood" give a material if nothing has named wood?** We say no, since it looks like "is
+  hollow". It then passes after "made of steel". A built-in list of materials would catch it.
+- **Does a count narrow a claim?** We compare none, so "comprising the three jaws" adds nothing to
+  "a plurality of jaws".
 
 ## Rules that must always hold
 1. A reference passes only if it fits exactly one earlier part on every chain of parent claims.
@@ -28,21 +42,29 @@
   A parent that's absent, later or joined by "and" is such an error.
 - Claim numbers have to rise, and may have gaps.
 - A dependent claim's opening words have to name the invention, and not one of its parts.
-- Singular and plural are different names, and how many there are of a part isn't compared.
+- Singular and plural are different names. The only plural verbs are "are", "have", "comprise" and
+  "include", so "wherein the jaws grip the nut" is refused.
+- "Between the seat and the fork" isn't a repeat of "between the fork and the seat". After "between"
+  and a plural, "and a bell" is the next part in the list.
+- A measurement is refused if it could be a part's or its owner's, as after "a rod having a length
+  of 5 mm, a nut, and" or "a rod having a tip and further having".
 - A property needs no introduction. "The diameter" is compared with an "outer diameter" of the same
   part, but "a diameter" is a property of its own.
 - "Between" and "to" include both ends. A number has at most 9 decimal places, and is refused above
   about 9.2 billion.
 - A verb in "-ing" with no article after it is part of a name, so "a brake engaging rear wheel" is
   one part, as "a first locking pin" is.
-- A name can't end with an adverb, as "a length approximately" would. An amount in words ("ten mm")
-  and a relative range ("5 mm greater than the rod") are refused too.
+- A name of several words can't end with an adverb or a verb in "-ed", so "a power take-off" needs
+  its hyphen. No name can have the word "claim", or one that starts with "there".
+- An amount in words ("ten mm") and a relative range ("5 mm greater than the rod") are refused. But
+  "two feet" and "two meters" are parts.
 - Two ranges for one property in one claim both apply, and only have to overlap. A second list of
   materials has to be within the first, even in one claim.
 - Two materials are different unless one is a kind of the other, by a definition or because its
   name ends with the other's, as "stainless steel" does.
 - "Is steel" gives a material only if a definition or an earlier claim has named that material.
-- "Comprises a plastic" and "constructed of a plastic" introduce a part, and give no material.
+- "Comprises a plastic" introduces a part, and gives no material. "Constructed of a plastic", "is
+  of a plastic" and "entirely steel" are refused.
 - A limit on a reference that doesn't resolve binds no part on that chain. The reference is reported.
 - A claim that introduces a part is never redundant. One that only broadens a limit is both
   `broader` and `redundant`.

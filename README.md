@@ -44,7 +44,7 @@ A claim is `redundant` if it adds nothing to one of its parents, whichever chain
 
 It exits with 0 if there are no findings, 1 if there are, 2 if the input can't be read or isn't in
 the language, and 3 if output was lost. Chains are merged and not listed, so 200 claims that each
-depend on any preceding one take about 0.1 seconds, and 1,000 about 8.
+depend on any preceding one take about 0.2 seconds, and 1,000 about 15 to 20.
 
 ## The language
 
@@ -68,7 +68,7 @@ sentence. Line breaks, reference signs such as `(12)`, and case outside units do
 A description is about the part just before it. After `and`, it's about the same part as the
 previous one. So `a wheel having a hub made of steel` has a steel hub, and `a wheel having a hub
 and made of steel` is a steel wheel. A semicolon goes back to the list that a colon opened, or to
-the invention.
+the invention. A new part after `and` is the next in the list, unless it completes a `between`.
 
 These units convert exactly: m, g, s, L, Hz, N, Pa, J, W, V, A and Ω with the prefixes n, µ, m, c,
 k, M and G, and in, ft, oz, lb, min, h, bar, °C, °F and K. Any other word, unless it looks like
@@ -77,7 +77,9 @@ a verb or an adverb, is a unit that's only compared with itself.
 Only ranges and materials can conflict. Other wording is just compared for repeats, and the words
 of a name are only a label: `a steel frame` gives no material. Negation, `about`, a choice of parts,
 `the hub of the wheel`, and other ways to point to a part, such as `this frame`, `it`, `thereto` and
-`coupled to frame`, are refused. The language has no steps, so it does not suit method claims.
+`coupled to frame`, are refused. So are `a first and a second rod`, and a property that doesn't end
+with a singular noun, such as `the lengths` or `a length L`. The language has no steps, so it does
+not suit method claims.
 
 ## What's proved, and what's tested
 
@@ -98,8 +100,10 @@ Apart from `--help` and `--show`, the command is proved to exit with 0 only if t
 and that list is empty. If the parser refuses the text, it exits with 2.
 
 The proofs are about runs that finish without a panic. They take the parser's word for the names,
-the parents, the values of each range, and what each material is a kind of. The rules that they use
-are the spec functions `Mention.names`, `limits.clash` and `repeats.settles`.
+the parents, which part and property each limit is for, the values of each range, and what each
+material is a kind of. So misread text can still hide a fault, and `--show` is the way to see it.
+The rules that they use are the spec functions `Mention.names`, `limits.clash` and
+`repeats.settles`.
 
 **Checked on every run:** the parser gives each claim's mentions in order, within that claim, and
 each chain at most one invention. The proofs rely on that, so the command panics if it's ever false.

@@ -27,7 +27,7 @@ pub spec fn allows(allowed: [Material], choice: Material) -> Bool {
   any material in allowed { choice.kinds.has(material.name) }
 }
 
-// Whether some material would meet both lists.
+// Whether one of the listed materials would meet both lists.
 pub spec fn can_both_be_met(left: [Material], right: [Material]) -> Bool {
   (any choice in left { allows(right, choice) }) or any choice in right { allows(left, choice) }
 }
