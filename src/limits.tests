@@ -107,3 +107,10 @@ test "a range is compared with its own part's, whatever is said in between" {
       `claim 2: contradictory: the length of the rod, 50 mm, contradicts "10 mm" in claim 1 [chain 1 > 2]`,
     ]
 }
+
+test "common materials need no definition" {
+  expect report(["A rod made of steel.", "The rod of claim 1, wherein the rod is wood."]) == [
+    `claim 2: contradictory: the material of the rod, wood, contradicts "steel" in claim 1 [chain 1 > 2]`,
+  ]
+  expect report(["A rod made of a metal.", "The rod of claim 1, made of steel."]) == []
+}
