@@ -40,17 +40,22 @@ const amounts: List<List<Text>> = [
   ["0;1;2;3;4"],
 ]
 
-const definitions = "Steel and brass are kinds of metal. Nylon is a kind of plastic."
+// These add to the common materials, and say one thing that's known already.
+const definitions = "Tin and brass are kinds of metal. Oak is a kind of wood."
 
-// Each material, and the substances that it could be. 3 and 5 are those that have no name.
+// Each material, and the substances that it could be. 3, 5, 6 and 9 are those that have no name.
 const substances: List<(Text, List<Int>)> = [
-  ("metal", [0, 1, 2, 3]),
+  ("metal", [0, 1, 2, 3, 7]),
   ("steel", [0, 1]),
   ("stainless steel", [0]),
   ("brass", [2]),
   ("plastic", [4, 5]),
   ("nylon", [4]),
-  ("wood", [6]),
+  ("wood", [6, 8]),
+  ("tin", [7]),
+  ("oak", [8]),
+  ("polymer", [4, 5, 9]),
+  ("cork", [10]),
 ]
 
 fn any_name(edit rng: random.Rng) -> Text { names[rng.below(names.size)] }
@@ -98,9 +103,9 @@ fn any_material(edit rng: random.Rng) -> Said {
     allowed.extend(could_be)
   }
 
-  // Only a material that the definitions name can do without "made of".
+  // Only a material that's common or defined can do without "made of".
   list = choices.join(" or ")
-  clause: Text? = if choices[0] == "wood" { none } else { "the PART is {list}" }
+  clause: Text? = if choices[0] == "cork" { none } else { "the PART is {list}" }
   Said { aspect: :material, text: "being made of {list}", clause, allowed }
 }
 

@@ -1,3 +1,5 @@
+import ./helpers { report }
+
 fn choices(text: Str) -> List<Material> {
   var glossary = Glossary()
   var input = Reader(
@@ -31,4 +33,50 @@ test "a broader material overlaps, and an unrelated one doesn't" {
 test "two materials that are kinds of each other are the same" {
   expect are_within(choices("aluminum"), choices("aluminium"))
   expect are_within(choices("aluminium"), choices("aluminum"))
+}
+
+// Each common material, and everything else that it is.
+const common: List<(Text, Text)> = [
+  ("steel iron aluminum aluminium copper brass bronze titanium", "metal"),
+  ("nylon polyethylene polypropylene polycarbonate", "plastic polymer"),
+  ("rubber silicone", "elastomer polymer"),
+  ("plastic elastomer", "polymer"),
+  ("metal polymer wood glass ceramic", ""),
+]
+
+fn is_kind_of(name: Str, family: Str) -> Bool {
+  common.any(((names, families)) => names.words().has(name) and families.words().has(family))
+}
+
+// The kinds of finding for a rod of one material, when a later claim says that it's another.
+fn verdict(first: Str, second: Str) -> Text {
+  report(["A rod made of {first}.", "The rod of claim 1, wherein the rod is {second}."])
+    .map(line => copy line.split(':').list()[1].trim())
+    .join(" ")
+}
+
+test "any two common materials are judged by their kinds, with or without `made of`" {
+  names = common.flat_map(row => row.0.words().map(name => copy name))
+  verb = each("", "made of")
+  for first in names {
+    for second in names {
+      expected: Text = if first == second {
+        "redundant"
+      } else if is_kind_of(second, first) {
+        ""
+      } else if is_kind_of(first, second) {
+        "redundant broader"
+      } else {
+        "contradictory"
+      }
+
+      expect (first, second, verdict(first, "{verb} {second}")) == (first, second, expected)
+    }
+  }
+}
+
+test "any other material is known only once it's named, and is a kind of nothing" {
+  expect verdict("steel", "zinc") == ""
+  expect verdict("zinc", "zinc") == "redundant"
+  expect verdict("metal", "made of zinc") == "contradictory"
 }
