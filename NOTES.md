@@ -23,8 +23,6 @@
   of 5 mm"?** We say the tool's, since "a ring" continues its list. We could refuse it instead.
 - **Does "made of a metal" introduce "the metal"?** We say no, so "wherein the metal is steel" is
   reported as missing, though drafters often write it.
-- **Should "is wood" give a material if nothing has named wood?** We say no, since it looks like "is
-  hollow". It then passes after "made of steel". A built-in list of materials would catch it.
 - **Does a count narrow a claim?** We compare none, so "comprising the three jaws" adds nothing to
   "a plurality of jaws".
 
@@ -61,8 +59,7 @@
 - Two ranges for one property in one claim both apply, and only have to overlap. A second list of
   materials has to be within the first, even in one claim.
 - Two materials are different unless one is a kind of the other, by a definition or because its
-  name ends with the other's, as "stainless steel" does.
-- "Is steel" gives a material only if a definition or an earlier claim has named that material.
+  name ends with the other's, as "stainless steel" does. Even "aluminum" and "aluminium" differ.
 - "Comprises a plastic" introduces a part, and gives no material. "Constructed of a plastic", "is
   of a plastic" and "entirely steel" are refused.
 - A limit on a reference that doesn't resolve binds no part on that chain. The reference is reported.

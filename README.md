@@ -63,7 +63,7 @@ sentence. Line breaks, reference signs such as `(12)`, and case outside units do
 | give a range | `having a length of RANGE`, `wherein the length of the rod is RANGE` |
 | write a RANGE | `5 mm`, `5 to 10 mm`, `between 5 mm and 1 cm`, `at least`, `more than`, `at most` or `less than 5 mm`, `at least 5 mm but less than 9 mm` |
 | say anything else | `coupled to the frame`, `engaging the rim`, `between the seat and the fork`, `that is hollow` |
-| relate materials, before the first claim | `Nylon is a kind of plastic.`, `Steel and brass are kinds of metal.` |
+| relate materials, before the first claim | `Acetal is a kind of plastic.`, `Tin and zinc are kinds of metal.` |
 
 A description is about the part just before it. After `and`, it's about the same part as the
 previous one. So `a wheel having a hub made of steel` has a steel hub, and `a wheel having a hub
@@ -73,6 +73,17 @@ the invention. A new part after `and` is the next in the list, unless it complet
 These units convert exactly: m, g, s, L, Hz, N, Pa, J, W, V, A and Ω with the prefixes n, µ, m, c,
 k, M and G, and in, ft, oz, lb, min, h, bar, °C, °F and K. Any other word, unless it looks like
 a verb or an adverb, is a unit that's only compared with itself.
+
+Every file knows these materials, and its own definitions add to them:
+- Steel, iron, aluminum, aluminium, copper, brass, bronze and titanium are kinds of metal.
+- Nylon, polyethylene, polypropylene and polycarbonate are kinds of plastic.
+- Rubber and silicone are kinds of elastomer.
+- Plastic and elastomer are kinds of polymer.
+- Wood, glass and ceramic are materials, and kinds of nothing.
+
+A material is also a kind of what its name ends with, as `stainless steel` is. Any other needs a
+definition, or else `zinc` contradicts `a metal`. And `the rod is zinc`, with no `made of`, gives a
+material only if a definition or an earlier claim has named zinc.
 
 Only ranges and materials can conflict. Other wording is just compared for repeats, and the words
 of a name are only a label: `a steel frame` gives no material. Negation, `about`, a choice of parts,

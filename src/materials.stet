@@ -5,11 +5,28 @@ import ./words
 // `kinds` has the name of everything that this material is, including its own.
 pub data Material { name: Text, kinds: List<Text> }
 
-// The materials that the file has named so far, and what its definitions say that each is a kind
-// of.
+// The common materials and those that the file has named so far, and what each is a kind of.
 pub type Glossary { broader: Map<Text, List<Text>> }
 
-pub fn Glossary.new() -> Glossary { Glossary { broader: Map() } }
+// Every file is read as if it began with these. README.md lists them too.
+const common_definitions = """
+  Steel, iron, aluminum, aluminium, copper, brass, bronze and titanium are kinds of metal.
+  Nylon, polyethylene, polypropylene and polycarbonate are kinds of plastic.
+  Rubber and silicone are kinds of elastomer.
+  Plastic and elastomer are kinds of polymer.
+  """
+
+const common_without_family = ["wood", "glass", "ceramic"]
+
+pub fn Glossary.new() -> Glossary {
+  var glossary = Glossary { broader: Map() }, input = Reader(common_definitions)
+  while not input.is_at_end() {
+    glossary.read_definition(edit input) catch _ { panic("the common definitions are readable") }
+  }
+
+  for name in common_without_family { glossary.note(name) }
+  glossary
+}
 
 pub fn Glossary.note(edit self, name: Str) {
   if not @broader.has(name) { @broader[name] = [] }
