@@ -367,3 +367,12 @@ test "`and has` is refused if it's unclear whether a clause with `that` has ende
     "1. A bike wherein the bike has a chain that engages a cog and a ring and has a mass of 2 kg."
   ).size == 1
 }
+
+test "a sibling's part doesn't pass by dropping its article after `in`" {
+  text = """
+    1. A tool comprising a rod.
+    2. The tool of claim 1, further comprising a main frame.
+    3. The tool of claim 1, wherein the rod is mounted in frame.
+    """
+  expect errors(text) == [`3:55: expected "a" or "the", but found "frame"`]
+}
