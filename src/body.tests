@@ -376,3 +376,58 @@ test "a sibling's part doesn't pass by dropping its article after `in`" {
     """
   expect errors(text) == [`3:55: expected "a" or "the", but found "frame"`]
 }
+
+// Each way that a preposition may be followed by a word with no article.
+const loose_phrases = [
+  "used as", "held at", "held by", "for", "remote from", "mounted in", "longer than", "filled with",
+  "held at one end by", "resistant to", "coupled to", "mounted on top of", "mounted inside of",
+]
+
+test "words that end a phrase are refused just if `the` would make them fit an earlier part" {
+  phrase = each(loose_phrases)
+  ending = each("", "and is hollow", "; and a nut", "having a tip", ", the rod being hollow")
+  rod = "a rod that is {phrase}\npivot pin {ending}"
+  for (name, does_fit) in [
+    ("pivot pin", true),
+    ("long pivot pin", true),
+    ("pin", false),
+    ("pivot pins", false),
+    ("pivot pin cap", false),
+  ] {
+    expected: List<Text> = if does_fit {
+      [`2:1: expected "a" or "the", but found "pivot"`]
+    } else {
+      []
+    }
+
+    for text in [
+      "1. A tool comprising a {name} and {rod}.",
+      "1. A tool comprising a {name}. 2. The tool of claim 1, comprising {rod}.",
+      "1. A tool. 2. The tool of claim 1, having a {name}. 3. The tool of claim 1, having {rod}.",
+      "1. A {name}. 2. A tool comprising {rod}.",
+    ] {
+      expect (text, errors(text)) == (text, expected)
+    }
+
+    expect errors("1. A tool comprising {rod}; and a {name}. 2. A {name}.") == []
+  }
+}
+
+test "a count doesn't hide a dropped article" {
+  count = each("pair of", "plurality of", "set of")
+  expect errors("1. A tool comprising a {count} jaws and a rod held by {count} jaws.").size == 1
+}
+
+test "words pass if their phrase goes on, or if nothing introduced them as a part" {
+  feature = each(
+    "in contact with the frame",
+    "held in contact by friction",
+    "mounted in frame by a bolt",
+    "configured to pivot",
+    "uniform in length",
+    "held by nut",
+  )
+  expect errors(
+    "1. A tool having a length of 5 mm, a contact, a frame, a pivot, the nut and a rod that is {feature}."
+  ) == []
+}
