@@ -7,10 +7,10 @@
   range is judged as it's written, and an end that it leaves out is unbounded, even below zero.
 - **Does a claim add nothing if it narrows only some of its parent's chains?** We say that it adds
   something, since it does narrow that parent. Each of a claim's own parents is judged separately.
-- **Is the last word of "held by friction" or "mounted in frame" a part?** We say no, and check
-  nothing, since "as", "at", "by", "for", "from", "in", "than" and "with" often take a word that
-  isn't one. After any other preposition a missing article is refused, apart from such phrases as
-  "configured to flex" and "on top of the frame". "Coupled to pivot pin" passes, as "pivot" is a verb.
+- **Does the rule for dropped articles cover "to" and "of"?** We say yes, besides "as", "at", "by",
+  "for", "from", "in", "than" and "with". So "coupled to pivot pin" and "on top of frame" are refused
+  after such a part. But "to" after a word like "configured" leads to a verb, so "configured to
+  pivot" passes even after "a pivot".
 - **Which does "the diameter" mean, if a part has an inner and an outer one?** We compare it with
   both, and don't call it ambiguous. So it counts as a repeat if either of them implies it. This
   works backward too: a later "the wall thickness" can contradict or repeat "the thickness". The
@@ -37,7 +37,8 @@
 
 ## Other rules
 - If any claim can't be read, the first error in each such claim is printed, and nothing is checked.
-  A parent that's absent, later or joined by "and" is such an error.
+  A parent that's absent, later or joined by "and" is such an error. The parts of an unreadable
+  claim don't count when a later claim drops an article.
 - Claim numbers have to rise, and may have gaps.
 - A dependent claim's opening words have to name the invention, and not one of its parts.
 - Singular and plural are different names. The only plural verbs are "are", "have", "comprise" and

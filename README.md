@@ -92,6 +92,11 @@ of a name are only a label: `a steel frame` gives no material. Negation, `about`
 with a singular noun, such as `the lengths` or `a length L`. The language has no steps, so it does
 not suit method claims.
 
+Some prepositions may take words with no article, as in `held by friction`. Those words are refused
+if they end their phrase, and with `the` would fit a part that's introduced earlier anywhere in the
+text, as `mounted in frame` is after `a main frame`. A phrase that goes on isn't checked, so `in
+contact with the frame` always passes, and so does `mounted in frame by a bolt`.
+
 ## What's proved, and what's tested
 
 **Proved** of the list of findings, for any claims once they're parsed, and on every chain:

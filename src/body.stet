@@ -1,5 +1,5 @@
 // Parses what a claim says after its opening words, as a flat series of phrases.
-import ./claims { Fact, Measurement, Mention, Name, Role, Statement }
+import ./claims { Fact, Measurement, Mention, Name, Role, Statement, introduces }
 import ./materials { Glossary }
 import ./quantities
 import ./reader { Reader, SyntaxError }
@@ -11,6 +11,7 @@ type Body {
   mentions: List<Mention>,
   facts: List<Fact> = [],
   glossary: read Glossary,
+  earlier: [Mention],
   nearest: Mention,              // for "made of"
   described: Mention,            // for "and made of"
   clause: Mention? = none,       // for "and is made of"
@@ -45,15 +46,18 @@ pub fn read_mention(edit input: Reader) -> Mention {
   Mention { role, name: words.read_name(edit input, "the name of a part"), place }
 }
 
-// Reads up to the claim's period. `subject` is the mention that opened the claim.
+// Reads up to the claim's period. `subject` is the mention that opened the claim, and `earlier` has
+// those of all the claims before it.
 pub fn read_body(
   edit input: Reader,
   subject: Mention,
   glossary: Glossary,
+  earlier: [Mention],
 ) -> (List<Mention>, List<Fact>) {
   var body = Body {
     mentions: [subject],
     glossary,
+    earlier,
     nearest: subject,
     described: subject,
     outer: subject,
@@ -277,7 +281,7 @@ fn Body.read_feature(edit self, edit input: Reader, subject: Mention) {
 
   start = input.position
   needs_object = words.is_preposition(input) and not input.sees("for")
-  phrase = words.read_feature_words(edit input)
+  phrase = words.read_feature_words(edit input, name => @is_introduced(name))
   has_object = needs_object or words.starts_mention(input)
 
   // "Formed from the sheet" refers to a part, and is checked as any other reference is.
@@ -291,6 +295,11 @@ fn Body.read_feature(edit self, edit input: Reader, subject: Mention) {
   } else {
     @state(input, start, [subject], :feature(phrase))
   }
+}
+
+// Whether "the" and this name would fit a part anywhere in the text so far.
+fn Body.is_introduced(self, name: [Text]) -> Bool {
+  introduces(@earlier, name) or introduces(@mentions, name)
 }
 
 fn Body.read_materials(edit self, edit input: Reader, subject: Mention) {

@@ -379,8 +379,19 @@ test "a sibling's part doesn't pass by dropping its article after `in`" {
 
 // Each way that a preposition may be followed by a word with no article.
 const loose_phrases = [
-  "used as", "held at", "held by", "for", "remote from", "mounted in", "longer than", "filled with",
-  "held at one end by", "resistant to", "coupled to", "mounted on top of", "mounted inside of",
+  "used as",
+  "held at",
+  "held by",
+  "for",
+  "capable of hanging from",
+  "mounted in",
+  "longer than",
+  "filled with",
+  "held at one end by",
+  "resistant to",
+  "coupled to",
+  "mounted on top of",
+  "mounted inside of",
 ]
 
 test "words that end a phrase are refused just if `the` would make them fit an earlier part" {

@@ -28,6 +28,11 @@ pub fn ends_with(name: [Text], ending: [Text]) -> Bool {
   ending.size <= name.size and name[name.size - ending.size..] == ending
 }
 
+// Whether any of the mentions introduces a part whose name could be shortened to `ending`.
+pub fn introduces(mentions: [Mention], ending: [Text]) -> Bool {
+  mentions.any(mention => mention.role.introduces and ends_with(mention.name, ending))
+}
+
 // The rule for which parts a mention's words name. The claims use this, and the code uses `fits`.
 pub spec fn Mention.names(self, part: Mention) -> Bool {
   is_part = part.role == :invention or (part.role == :introduction and @role != :preamble)

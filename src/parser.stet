@@ -22,6 +22,7 @@ const preceding_phrases = [
 type Parser {
   input: Reader,
   glossary: Glossary = Glossary(),
+  mentions: List<Mention> = [],
   set: ClaimSet = ClaimSet(),
   // The claim numbers so far, in rising order. Unreadable claims are here too, so that depending on
   // one isn't a second error.
@@ -82,9 +83,10 @@ fn Parser.read_claim(edit self) {
   is_independent = opening.role.introduces and not @input.sees_any(dependency_phrases)
   parents = if is_independent { List<Size>() } else { @read_parents() }
   subject = Mention { ..opening, role: if is_independent { :invention } else { :preamble } }
-  (mentions, facts) = read_body(edit @input, subject, @glossary)
+  (mentions, facts) = read_body(edit @input, subject, @glossary, @mentions)
   end = @input.peek().place
   @input.advance()
+  @mentions.extend(mentions)
   for fact in facts {
     :made_of(choices) = fact.statement else continue
     for choice in choices { @glossary.note(choice.name) }

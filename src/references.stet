@@ -1,6 +1,6 @@
 // Checks that each mention means exactly one part, on every chain of its claim.
 import ./chains { Chain, ClaimSet }
-import ./claims { Claim, Mention }
+import ./claims { Claim, Mention, introduces }
 import ./findings { Finding, Kind, has_finding }
 
 // A chain on which a mention fits no part, and one on which it fits more than one.
@@ -142,19 +142,16 @@ fn why_missing(set: ClaimSet, chain: [Size], mention: Mention) -> Text {
   }
 
   last = chain[chain.size - 1]
-  hint = if introduces(set.claims[last], mention.name) {
+  hint = if introduces(set.claims[last].mentions, mention.name) {
     " until later in this claim"
-  } else if set.claims.first_where(other => introduces(other, mention.name)) is some(other) {
+  } else if set.claims.first_where(other => introduces(other.mentions, mention.name))
+      is some(other) {
     "; claim {other.number} has one, but isn't inherited"
   } else {
     ""
   }
 
   "\"the {name}\" has no introduction{hint}"
-}
-
-fn introduces(candidate: Claim, name: [Text]) -> Bool {
-  candidate.mentions.any(other => other.role.introduces and claims.ends_with(other.name, name))
 }
 
 fn why_ambiguous(set: ClaimSet, chain: [Size], mention: Mention) -> Text {

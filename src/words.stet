@@ -50,11 +50,13 @@ const pointers = [
 // A word after one of these needn't be a part, as in "filled with water" or "softer than steel".
 const loose_prepositions = ["as", "at", "by", "for", "from", "in", "than", "with"]
 
-// Nor is it after one of these and "to", as in "configured to flex".
-const before_loose_to = [
+// Nor is it after one of these and "to", as in "resistant to corrosion".
+const before_loose_to = ["impermeable", "permeable", "resistant", "sensitive", "transparent"]
+
+// After one of these, "to" leads to a verb, as in "configured to flex".
+const before_infinitive = [
   "able", "adapted", "arranged", "biased", "configured", "designed", "dimensioned", "free",
-  "impermeable", "operable", "permeable", "programmed", "resistant", "sensitive", "shaped", "sized",
-  "transparent", "used",
+  "operable", "programmed", "shaped", "sized", "used",
 ]
 
 // In "on top of the frame", the part comes later.
@@ -339,7 +341,8 @@ fn name_start(input: Reader, ahead: Int) -> Int? {
 }
 
 // Reads a feature up to its object, if it has one. An active verb is replaced by its stem.
-pub fn read_feature_words(edit input: Reader) -> List<Text> {
+// `fits_part` says whether "the" and some words would fit a part that the text has introduced.
+pub fn read_feature_words(edit input: Reader, fits_part: fn([Text]) -> Bool) -> List<Text> {
   var size = 0
   while is_free(input, size) or is_preposition(input, size) or input.sees("of", size) { size += 1 }
   if size == 0 {
@@ -347,7 +350,8 @@ pub fn read_feature_words(edit input: Reader) -> List<Text> {
   }
 
   for at in 0..size {
-    if lacks_article(input, at) {
+    if lacks_article(input, at)
+        or (closing_name(input, at, size) is some(name) and fits_part(name)) {
       input.advance(at + 1)
       fail input.expected(`"a" or "the"`)
     }
@@ -377,12 +381,23 @@ fn lacks_article(input: Reader, at: Int) -> Bool {
 
   is_loose_to = input.sees("to", at)
     and (input.sees_any(before_loose_to, at - 1)
+      or input.sees_any(before_infinitive, at - 1)
       or input.sees_any(intransitive_verbs, at + 1)
       or starts_mention(input, at + 2))
 
   not (is_loose_to
     or input.sees_any(loose_prepositions, at)
     or input.sees_any(before_later_part, at + 1))
+}
+
+// If this is a preposition in a phrase that stops at `end`, returns the name that the words after
+// it would give after "the". "In contact with the frame" has none, since it goes on to a part.
+fn closing_name(input: Reader, at: Int, end: Int) -> List<Text>? {
+  if not is_preposition(input, at) and not input.sees("of", at) { return none }
+  if input.sees("to", at) and input.sees_any(before_infinitive, at - 1) { return none }
+  start = at + 1 + (input.size_of(quantifiers, at + 1) else 0)
+  if start >= end or starts_mention(input, end) { return none }
+  List.filled_by(end - start, offset => copy input.peek(start + offset).key)
 }
 
 // Whether words such as "twenty-five mm" start here.
