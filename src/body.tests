@@ -442,3 +442,9 @@ test "words pass if their phrase goes on, or if nothing introduced them as a par
     "1. A tool having a length of 5 mm, a contact, a frame, a pivot, the nut and a rod that is {feature}."
   ) == []
 }
+
+test "a length doesn't go to the tool if it could be the chain's" {
+  expect errors(
+    "1. A tool comprising a chain engaging a cog and a ring and having a length of 5 mm."
+  ) == ["1:67: {unclear_measurement}"]
+}
