@@ -19,8 +19,6 @@
   its end from word lists. So "a second rod press fitted into the frame" names a "second rod press",
   and "a second rod adjacent frame" is all one name. "The rod" then isn't reported as ambiguous.
 - **Is "a total length" the same property as "a length"?** We say no, so the two aren't compared.
-- **Whose length is it in "a tool comprising a chain engaging a cog and a ring and having a length
-  of 5 mm"?** We say the tool's, since "a ring" continues its list. We could refuse it instead.
 - **Does "made of a metal" introduce "the metal"?** We say no, so "wherein the metal is steel" is
   reported as missing, though drafters often write it.
 - **Does a count narrow a claim?** We compare none, so "comprising the three jaws" adds nothing to
@@ -47,6 +45,9 @@
   and a plural, "and a bell" is the next part in the list.
 - A measurement is refused if it could be a part's or its owner's, as after "a rod having a length
   of 5 mm, a nut, and" or "a rod having a tip and further having".
+- In "a tool comprising a chain engaging the cog and a ring", the chain may engage the ring, so a
+  limit for the tool is refused until a semicolon, a new clause, "further comprising" or the main
+  clause's next verb. A comma after "the cog" removes the doubt, but one after "a cog" doesn't.
 - A property needs no introduction. "The diameter" is compared with an "outer diameter" of the same
   part, but "a diameter" is a property of its own.
 - "Between" and "to" include both ends. A number has at most 9 decimal places, and is refused above

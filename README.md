@@ -69,6 +69,8 @@ A description is about the part just before it. After `and`, it's about the same
 previous one. So `a wheel having a hub made of steel` has a steel hub, and `a wheel having a hub
 and made of steel` is a steel wheel. A semicolon goes back to the list that a colon opened, or to
 the invention. A new part after `and` is the next in the list, unless it completes a `between`.
+But in `a tool comprising a chain engaging a cog and a ring and having a length of 5 mm`, the length
+could be the chain's, so a range or a material there is refused as unclear.
 
 These units convert exactly: m, g, s, L, Hz, N, Pa, J, W, V, A and Ω with the prefixes n, µ, m, c,
 k, M and G, and in, ft, oz, lb, min, h, bar, °C, °F and K. Any other word, unless it looks like

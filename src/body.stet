@@ -20,6 +20,14 @@ type Body {
   list: Relation? = none,        // for "and a hub"
   measured: Mention? = none,     // for "and a length of"
   relation: Relation? = none,    // for "and the hub"
+  doubt: Doubt = Doubt {},
+}
+
+// In "a tool comprising a chain engaging a cog and a ring", the ring is taken as the next in the
+// tool's list, but the chain may engage it. A description after that may be the chain's too.
+data Doubt {
+  is_relation_open: Bool = false,  // whether an item's relation could take another part
+  guessed_owner: Mention? = none,
 }
 
 // The start of a fact that relates parts, such as "the wheel is coupled to".
@@ -28,6 +36,9 @@ data Relation { subject: Mention, words: Name }
 const of_the = ["of the", "of said"]
 
 const unclear_measurement = `it's unclear which part this measures: name it, as in "the rod having"`
+
+const unclear_material =
+  `it's unclear which part is made of this: name it, as in "the rod being made of"`
 
 type Joint = direct | comma | conjunction
 
@@ -78,8 +89,12 @@ fn Body.read_joint(edit self, edit input: Reader) -> Joint {
     @measured = @outer
     @list = possession(@outer)
     @relation = @list
+    @doubt = Doubt {}
     return :conjunction
   }
+
+  // The comma in "engaging the cog, and a ring" ends the relation. After "a cog", it may not.
+  if input.sees(",") and not @nearest.role.introduces { @doubt.is_relation_open = false }
 
   if input.eat_any([", and", "and"]) {
     :conjunction
@@ -105,10 +120,12 @@ fn Body.read_phrase(edit self, edit input: Reader, joint: Joint) {
     @read_predicate(edit input, if joint == :conjunction { @described } else { @nearest })
   } else if @resumes_invention(input, joint) {
     latest = if joint == :direct { @nearest } else { @described }
-    if input.sees("further") and starts_measurement(input, 2) and latest.name != @mentions[0].name {
+    is_unclear = latest.name != @mentions[0].name or @doubt.guessed_owner == latest
+    if input.sees("further") and starts_measurement(input, 2) and is_unclear {
       fail input.error(unclear_measurement)
     }
 
+    @doubt = Doubt {}
     @read_possession(edit input, @mentions[0])
   } else if joint == :direct {
     @read_description(edit input, @nearest)
@@ -117,6 +134,7 @@ fn Body.read_phrase(edit self, edit input: Reader, joint: Joint) {
   } else if words.starts_mention(input) {
     @read_further_item(edit input)
   } else if starts_finite_verb(input) and @clause is some(subject) {
+    if @clause == @main_clause { @doubt = Doubt {} }
     @read_predicate(edit input, subject)
   } else if joint == :comma and @described != @nearest {
     fail input.error(`it's unclear which part this describes: drop the comma, or write "and"`)
@@ -153,6 +171,7 @@ fn Body.read_clause(edit self, edit input: Reader) {
   @relation = none
   @measured = none
   @main_clause = none
+  @doubt = Doubt {}
   if starts_measurement(input) { return @read_measurement_clause(edit input) }
   subject = @read_part(edit input)
   @main_clause = subject
@@ -180,6 +199,7 @@ fn Body.read_measurement_clause(edit self, edit input: Reader) {
 
 // Reads "a length of 5 mm".
 fn Body.read_measurement(edit self, edit input: Reader, subject: Mention) {
+  if @doubt.guessed_owner == subject { fail input.error(unclear_measurement) }
   property = read_mention(edit input)
   if input.sees_any(of_the) {
     fail input.error(`a part can't be named with "of the": give it a name of its own`)
@@ -250,6 +270,7 @@ fn Body.read_possession(edit self, edit input: Reader, owner: Mention) {
   }
 
   @list = possession(owner)
+  @doubt.is_relation_open = false
   @read_object(edit input, possession(owner))
 }
 
@@ -268,6 +289,7 @@ fn Body.read_further_item(edit self, edit input: Reader) {
     if is_unclear and @clause != @main_clause { @main_clause = none }
     @return_to(relation.subject)
     if @measured != relation.subject { @measured = none }
+    if @doubt.is_relation_open { @doubt.guessed_owner = relation.subject }
   }
 
   @read_object(edit input, relation)
@@ -291,6 +313,11 @@ fn Body.read_feature(edit self, edit input: Reader, subject: Mention) {
   }
 
   if has_object {
+    // "Between" has all its parts once its object is read.
+    if @list is some(list) and list.subject != subject and phrase.last() != "between" {
+      @doubt.is_relation_open = true
+    }
+
     @read_object(edit input, Relation { subject, words: phrase })
   } else {
     @state(input, start, [subject], :feature(phrase))
@@ -303,6 +330,7 @@ fn Body.is_introduced(self, name: [Text]) -> Bool {
 }
 
 fn Body.read_materials(edit self, edit input: Reader, subject: Mention) {
+  if @doubt.guessed_owner == subject { fail input.error(unclear_material) }
   start = input.position
   choices = @glossary.read_choices(edit input)
   @state(input, start, [subject], :made_of(choices))

@@ -491,6 +491,7 @@ test "a limit after a list is read if its owner is clear" {
     ("a chain engaging a cog and", "chain"),
     ("a chain engaging a cog and the ring and", "chain"),
     ("a chain engaging a cog and a ring, the chain", "chain"),
+    ("a chain engaging a cog, the chain having a width of 2 mm and a link and", "chain"),
     ("a chain engaging a cog and a ring", "ring"),
     ("a chain engaging a cog and a ring having a tip and a hole and", "ring"),
   )
