@@ -114,3 +114,13 @@ test "common materials need no definition" {
   ]
   expect report(["A rod made of a metal.", "The rod of claim 1, made of steel."]) == []
 }
+
+test "a property that could be either of two is ambiguous, and isn't a repeat" {
+  expect report([
+    "A tool comprising a rod having an inner diameter of 10 to 12 mm and an outer diameter of 10 to 20 mm.",
+    "The tool of claim 1, wherein the diameter of the rod is 10 to 12 mm.",
+  ])
+    == [
+      `claim 2: ambiguous: "the diameter" could be the inner diameter of claim 1 or the outer diameter of claim 1 [chain 1 > 2]`,
+    ]
+}
