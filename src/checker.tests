@@ -25,7 +25,16 @@ data Draft { line: Int, number: Int, name: Text, parents: List<Size>, phrases: L
 
 const names = ["rod", "red rod", "blue rod", "long red rod", "short red rod", "nut"]
 
-const properties = ["diameter", "diameter", "diameter", "outer diameter", "inner diameter", "width"]
+const property_names = [
+  "diameter",
+  "diameter",
+  "diameter",
+  "outer diameter",
+  "outer diameter",
+  "mean outer diameter",
+  "inner diameter",
+  "width",
+]
 
 // For each dimension, several ways to write the same five amounts.
 const amounts: List<List<Text>> = [
@@ -81,7 +90,7 @@ fn any_range(edit rng: random.Rng) -> Said {
     else => ("{from} to {to}", 2 * low, 2 * high)
   }
 
-  label = properties[rng.below(properties.size)]
+  label = property_names[rng.below(property_names.size)]
   is_definite = rng.below(2) == 0
   property = if is_definite { "the {label}" } else { "a {label}" }
   Said {
@@ -148,8 +157,9 @@ fn dependency(edit rng: random.Rng, drafts: [Draft], parents: [Size]) -> Text {
   "of any one of claims {written.join(", ")}"
 }
 
-// Returns some claims and their text, which has a line for each phrase.
-fn any_drafts(edit rng: random.Rng) -> (List<Draft>, Text) {
+// Returns some claims and their text, which has a line for each phrase. With `is_measured`, most
+// phrases give the invention a range, so that its properties pile up.
+fn any_drafts(edit rng: random.Rng, is_measured: Bool) -> (List<Draft>, Text) {
   var drafts = List<Draft>(), lines: List<Text> = [definitions], used = List<Text>(), number = 0
   for at in 0..2 + rng.below(7) {
     number += if rng.below(8) == 0 { 2 } else { 1 }
@@ -167,7 +177,7 @@ fn any_drafts(edit rng: random.Rng) -> (List<Draft>, Text) {
     )
     var draft = Draft { line: lines.size, number, name: opening, parents, phrases: [] }
     for _ in 0..rng.below(4) {
-      (phrase, text) = any_phrase(edit rng, edit used, lines.size + 1)
+      (phrase, text) = any_phrase(edit rng, edit used, lines.size + 1, is_measured)
       draft.phrases.push(phrase)
       lines.push(text)
     }
@@ -184,9 +194,14 @@ fn any_ending(edit rng: random.Rng, name: Str) -> Text {
   words[rng.below(words.size)..].join(" ")
 }
 
-fn any_phrase(edit rng: random.Rng, edit used: List<Text>, line: Int) -> (Phrase, Text) {
-  said = any_said(edit rng)
-  choice = rng.below(8)
+fn any_phrase(
+  edit rng: random.Rng,
+  edit used: List<Text>,
+  line: Int,
+  is_measured: Bool,
+) -> (Phrase, Text) {
+  said = if is_measured { any_range(edit rng) } else { any_said(edit rng) }
+  choice = if is_measured and rng.below(3) > 0 { 0 } else { rng.below(8) }
   if choice == 0 {
     return (Phrase { line, subject: :invention, said }, "; {said.text}")
   }
@@ -216,15 +231,18 @@ fn all_chains(drafts: [Draft], last: Size) -> List<List<Size>> {
   drafts[last].parents.flat_map(parent => all_chains(drafts, parent).map(chain => chain + [last]))
 }
 
+// A range is stated under its property's full name.
 data Stated { parts: List<Int>, said: Said, line: Int, number: Int }
 
 // One chain, as far as it's been read. `faults` and `adds` are about the latest claim. `clashes`
-// has the line and kind of each conflict, and the number of the claim that it's with.
+// has the line and kind of each conflict, and the number of the claim that it's with. `unclear`
+// has the message for each line whose property is ambiguous.
 data Reading {
   parts: List<Text> = [],
   stated: List<Stated> = [],
   faults: Set<(Int, Text)> = Set(),
   clashes: Set<(Int, Text, Int)> = Set(),
+  unclear: Map<Int, Text> = Map(),
   adds: Bool = false,
   inherits_fault: Bool = false,
 }
@@ -261,22 +279,39 @@ fn Reading.read_draft(edit self, draft: Draft) {
       @faults.add((phrase.line, "contradictory"))
     }
 
-    if parts.any(part => part is none) {
-      @adds = true
+    resolved = parts.filter_map(part => part)
+    if resolved.size == parts.size and @full_label(resolved, said, phrase.line) is some(label) {
+      in_full = Said { ..said, label }
+      @state(
+        Stated { parts: resolved, said: in_full, line: phrase.line, number: draft.number },
+        draft.line,
+      )
     } else {
-      resolved = parts.filter_map(part => part)
-      @state(Stated { parts: resolved, said, line: phrase.line, number: draft.number }, draft.line)
+      @adds = true
     }
   }
 }
 
-// "The diameter" stands for any diameter. Every other label stands only for itself.
-fn Said.stands_for(self, other: Said) -> Bool {
-  @label == other.label or (@is_definite and other.label.ends_with(" {@label}"))
+// "The diameter" is the one earlier property of its part that ends so, or a new one if none does.
+fn Reading.full_label(edit self, parts: [Int], said: Said, line: Int) -> Text? {
+  if not said.is_definite { return said.label }
+  var first_named = Map<Text, Int>()
+  for earlier in @stated {
+    if earlier.parts == parts and " {earlier.said.label}".ends_with(" {said.label}") {
+      _ = first_named.get_or_insert(earlier.said.label, earlier.number)
+    }
+  }
+
+  if first_named.is_empty() { return said.label }
+  if first_named.size == 1 { return first_named.keys()[0] }
+  choices = first_named.map((label, number) => "the {label} of claim {number}")
+  @unclear[line] = "\"the {said.label}\" could be {choices.join(" or ")}"
+  @faults.add((line, "ambiguous"))
+  none
 }
 
 fn Said.is_compared_with(self, other: Said) -> Bool {
-  @aspect == other.aspect and (@stands_for(other) or other.stands_for(self))
+  @aspect == other.aspect and @label == other.label
 }
 
 fn Reading.state(edit self, take new: Stated, claim_line: Int) {
@@ -287,10 +322,7 @@ fn Reading.state(edit self, take new: Stated, claim_line: Int) {
   ) {
     before = earlier.said
     is_inherited = earlier.line < claim_line
-    is_same_property = new.said.is_definite or new.said.label == before.label
-    if is_inherited and is_same_property and before.dimension == new.said.dimension {
-      inherited.push(before)
-    }
+    if is_inherited and before.dimension == new.said.dimension { inherited.push(before) }
 
     // A feature conflicts with nothing, and an empty range has been reported already.
     if allowed.is_empty() { continue }
@@ -318,7 +350,6 @@ fn Reading.state(edit self, take new: Stated, claim_line: Int) {
 
   // If the inherited limits are known to agree, a repeat is just a limit that rules nothing out.
   do_agree = not @inherits_fault
-    and inherited.all(said => inherited.all(other => said.is_compared_with(other)))
   rules_nothing_out = limits.first() is some(first)
     and first.all(value => allowed.has(value) or limits.any(values => not values.has(value)))
   if do_agree and is_repeat != rules_nothing_out { panic("two views of a repeat differ") }
@@ -342,8 +373,8 @@ fn read_chain(drafts: [Draft], chain: [Size]) -> Reading {
 }
 
 // Compares one generated set of claims with the model, and returns the findings.
-fn expect_agreement(edit rng: random.Rng) -> ignorable List<Finding> {
-  (drafts, text) = any_drafts(edit rng)
+fn expect_agreement(edit rng: random.Rng, is_measured: Bool = false) -> ignorable List<Finding> {
+  (drafts, text) = any_drafts(edit rng, is_measured)
   var faults = Set<(Int, Text)>(), reported = Set<(Int, Text)>()
   for at, draft in drafts {
     for chain in all_chains(drafts, at) { faults.add_all(read_chain(drafts, chain).faults) }
@@ -368,6 +399,10 @@ fn expect_agreement(edit rng: random.Rng) -> ignorable List<Finding> {
       reported.add(fault)
       reading = read_chain(drafts, finding.chain)
       expect (text, reading.faults.has(fault)) == (text, true)
+      if finding.kind == :ambiguous and reading.unclear.get(fault.0) is some(message) {
+        expect (text, finding.message) == (text, message)
+      }
+
       if finding.message.cut_text(`" in claim `) is (_, some(number)) {
         clash: (Int, Text, Int) = (fault.0, fault.1, number.to_int() else panic("not a number"))
         expect (text, reading.clashes.has(clash)) == (text, true)
@@ -390,8 +425,20 @@ test "the findings are those of a model that reads every chain" {
   expect seen.count((_, count) => count >= 100) == 7
 }
 
+test "the model agrees where a part has many properties" {
+  set_time_limit(120s)
+  var rng = random.new(2), unclear = 0
+  for _ in 0..3000 {
+    found = expect_agreement(edit rng, is_measured: true)
+    unclear += found.count(finding => finding.message.contains(`diameter" could be`))
+  }
+
+  expect unclear >= 100
+}
+
 // `stet test --for 5m` keeps giving this one new seeds.
 test "the model agrees from any seed" (seed: u64) {
   var rng = random.new(seed)
   for _ in 0..5 { expect_agreement(edit rng) }
+  for _ in 0..5 { expect_agreement(edit rng, is_measured: true) }
 }
