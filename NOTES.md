@@ -11,10 +11,6 @@
   "for", "from", "in", "than" and "with". So "coupled to pivot pin" and "on top of frame" are refused
   after such a part. But "to" after a word like "configured" leads to a verb, so "configured to
   pivot" passes even after "a pivot".
-- **Which does "the diameter" mean, if a part has an inner and an outer one?** We compare it with
-  both, and don't call it ambiguous. So it counts as a repeat if either of them implies it. This
-  works backward too: a later "the wall thickness" can contradict or repeat "the thickness". The
-  alternative is to resolve properties as parts are, so that each needs an introduction.
 - **Should a name be marked off, by hyphens or a reference sign?** We don't ask for that, and find
   its end from word lists. So "a second rod press fitted into the frame" names a "second rod press",
   and "a second rod adjacent frame" is all one name. "The rod" then isn't reported as ambiguous.
@@ -26,12 +22,15 @@
 
 ## Rules that must always hold
 1. A reference passes only if it fits exactly one earlier part on every chain of parent claims.
-2. A part or a limit that's only in a sibling claim never counts.
-3. A range that reaches outside a range that it inherits, on any chain, is always reported.
+2. A part, a property or a limit that's only in a sibling claim never counts.
+3. A range that reaches outside a range that it inherits, on any chain, is always reported, whether
+   either has the property's short name or its full one.
 4. Limits on one part that can't all be met are always reported.
 5. A claim that only repeats a parent is reported, and one that narrows it never is.
 6. A chain that a finding names is a real chain of that claim, and has the fault.
 7. Text outside the language is refused with its place. It's never skipped or passed as clean.
+8. "The" before a property is ambiguous just when it fits several of that part's on some chain.
+9. 200 claims that each depend on any preceding claim are checked in about a second or less.
 
 ## Other rules
 - If any claim can't be read, the first error in each such claim is printed, and nothing is checked.
@@ -48,8 +47,8 @@
 - In "a tool comprising a chain engaging the cog and a ring", the chain may engage the ring, so a
   limit for the tool is refused until a semicolon, a new clause, "further comprising" or the main
   clause's next verb. A comma after "the cog" removes the doubt, but one after "a cog" doesn't.
-- A property needs no introduction. "The diameter" is compared with an "outer diameter" of the same
-  part, but "a diameter" is a property of its own.
+- "Has the diameter of" is resolved as "the diameter of the rod" is. An empty range still names its
+  property. `--show` lists a range whose property is ambiguous with those that don't resolve.
 - "Between" and "to" include both ends. A number has at most 9 decimal places, and is refused above
   about 9.2 billion.
 - A verb in "-ing" with no article after it is part of a name, so "a brake engaging rear wheel" is

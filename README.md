@@ -34,7 +34,7 @@ chain 1 > 3
 | Finding | On at least one chain, of which one is shown |
 |-|-|
 | missing | A reference fits no earlier part. |
-| ambiguous | A reference fits more than one. |
+| ambiguous | A reference fits more than one, or `the` and a property fit several of that part's. |
 | duplicate | A name is introduced a second time. |
 | contradictory | A range or a material has nothing in common with an earlier one, or a range is empty. |
 | broader | A range or a material reaches outside the one that it inherits. |
@@ -71,6 +71,12 @@ and made of steel` is a steel wheel. A semicolon goes back to the list that a co
 the invention. A new part after `and` is the next in the list, unless it completes a `between`.
 But in `a tool comprising a chain engaging a cog and a ring and having a length of 5 mm`, the length
 could be the chain's, so a range or a material there is refused as unclear.
+
+On each chain, `the diameter of the rod` fits each earlier property of the rod whose name ends with
+`diameter`, and an exact match gets no preference. If one fits, the range is that property's, and
+`--show` lists it under the full name. If several fit, it's ambiguous and binds nothing. If none
+fits, it starts a property, so `the wall thickness` is new after `the thickness`. `Has a diameter
+of` always means the property of exactly that name.
 
 These units convert exactly: m, g, s, L, Hz, N, Pa, J, W, V, A and Ω with the prefixes n, µ, m, c,
 k, M and G, and in, ft, oz, lb, min, h, bar, °C, °F and K. Any other word, unless it looks like

@@ -222,6 +222,7 @@ fn Body.read_range(edit self, edit input: Reader, subject: Mention, property: Me
   measurement = Measurement {
     property: property.name,
     is_definite: property.role == :reference,
+    place: property.place,
     range,
   }
 

@@ -3,7 +3,7 @@
 // Sixty claims that each depend on "any preceding claim" have 2^58 chains. But a check remembers
 // very little as it reads along one, so the chains that reach a claim in the same state are merged,
 // and one of them is kept as an example.
-import ./claims { Claim, Mention }
+import ./claims { Claim, Fact, Mention }
 
 // Claims are named here by their position in the file. A chain starts at an independent claim.
 pub type Chain = List<Size>
@@ -61,6 +61,12 @@ pub spec fn ClaimSet.mentions_on(self, chain: [Size]) -> [Mention] {
   last = chain.last() else return []
   @mentions_on(chain[..chain.size - 1])
     + if last < @claims.size { @claims[last].mentions } else { [] }
+}
+
+// Likewise, every fact.
+pub spec fn ClaimSet.facts_on(self, chain: [Size]) -> [Fact] {
+  last = chain.last() else return []
+  @facts_on(chain[..chain.size - 1]) + if last < @claims.size { @claims[last].facts } else { [] }
 }
 
 // The state that reading just this one chain would end in.

@@ -28,6 +28,21 @@ pub fn ends_with(name: [Text], ending: [Text]) -> Bool {
   ending.size <= name.size and name[name.size - ending.size..] == ending
 }
 
+// How many words two names end with in common.
+pub fn shared_ending(left: [Text], right: [Text]) -> Size {
+  claim result <= left.size and result <= right.size
+  claim every back in 0..result { left[left.size - 1 - back] == right[right.size - 1 - back] }
+  claim result == min(left.size, right.size)
+    or left[left.size - 1 - result] != right[right.size - 1 - result]
+
+  shortest = min(left.size, right.size)
+  for count in 0..shortest {
+    if left[left.size - 1 - count] != right[right.size - 1 - count] { return count }
+  }
+
+  shortest
+}
+
 // Whether any of the mentions introduces a part whose name could be shortened to `ending`.
 pub fn introduces(mentions: [Mention], ending: [Text]) -> Bool {
   mentions.any(mention => mention.role.introduces and ends_with(mention.name, ending))
@@ -78,20 +93,21 @@ pub spec fn are_same_part(all: [Mention], left: Mention, right: Mention) -> Bool
   }
 }
 
-// "A length of 5 mm", or if it's definite, "the length of the rod is 5 mm".
-pub data Measurement { property: Name, is_definite: Bool, range: Range }
+// "A length of 5 mm", or if it's definite, "the length of the rod is 5 mm". `place` is where the
+// property's article is.
+pub data Measurement { property: Name, is_definite: Bool, place: Place, range: Range }
+  where property.size > 0
 
 // "The diameter" may be short for "an outer diameter", but "a diameter" is a property of its own.
-pub spec fn Measurement.stands_for(self, other: Measurement) -> Bool {
-  if @is_definite { has_ending(other.property, @property) } else { other.property == @property }
+// The claims use this, and the code uses `fits`.
+pub spec fn Measurement.names(self, property: Name) -> Bool {
+  if @is_definite { has_ending(property, @property) } else { property == @property }
 }
 
-pub fn Measurement.has_property_of(self, other: Measurement) -> Bool {
-  claim result == (@stands_for(other) or other.stands_for(self))
+pub fn Measurement.fits(self, property: Name) -> Bool {
+  claim result == @names(property)
 
-  @property == other.property
-    or (@is_definite and ends_with(other.property, @property))
-    or (other.is_definite and ends_with(@property, other.property))
+  (@is_definite or property.size == @property.size) and ends_with(property, @property)
 }
 
 pub type Statement =

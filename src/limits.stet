@@ -1,6 +1,6 @@
 // Checks each range and material against the earlier ones for the same part, on every chain.
 import ./chains { Chain, ClaimSet }
-import ./claims { Fact, Statement, have_same_parts }
+import ./claims { Fact, Statement }
 import ./findings { Finding, Kind, has_finding }
 import ./materials
 import ./quantities { Range }
@@ -9,17 +9,15 @@ import ./trails
 
 const conflicts = [Kind.contradictory, Kind.broader, Kind.incomparable]
 
-// The rule for what's wrong with a limit, given an earlier one on the same part. The claims use
-// this, and the code uses `conflict`.
+// The rule for what's wrong with a limit, given an earlier one on the same part and property. The
+// claims use this, and the code uses `conflict`.
 pub spec fn clash(statement: Statement, earlier: Statement, is_inherited: Bool) -> Kind? {
   if statement is :made_of(choices) and earlier is :made_of(allowed) {
     if not materials.can_both_be_met(choices, allowed) { return :contradictory }
     if any choice in choices { not materials.allows(allowed, choice) } { return :broader }
   }
 
-  if statement is :measures(now)
-      and earlier is :measures(before)
-      and (now.stands_for(before) or before.stands_for(now)) {
+  if statement is :measures(now) and earlier is :measures(before) {
     if now.range.dimension != before.range.dimension { return :incomparable }
     if not now.range.interval.meets(before.range.interval) { return :contradictory }
     if is_inherited and now.range.interval.reaches_outside(before.range.interval) {
@@ -41,7 +39,7 @@ pub spec fn has_clash(set: ClaimSet, chain: [Size], last: Int, fact: Fact, kind:
     at < set.claims.size and any other in set.claims[at].facts {
       (at != last or other.place < fact.place)
         and clash(fact.statement, other.statement, at != last) == kind
-        and have_same_parts(set.mentions_on(chain), fact, other)
+        and trails.have_same_topic(set, chain, fact, other)
     }
   }
 }
@@ -107,7 +105,6 @@ fn conflict(statement: Statement, earlier: Statement, is_inherited: Bool) -> Kin
   match statement {
     :measures(measurement) => {
       :measures(before) = earlier else return none
-      if not measurement.has_property_of(before) { return none }
       range_conflict(measurement.range, before.range, is_inherited)
     }
     :made_of(choices) => {

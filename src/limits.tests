@@ -124,3 +124,30 @@ test "a property that could be either of two is ambiguous, and isn't a repeat" {
       `claim 2: ambiguous: "the diameter" could be the inner diameter of claim 1 or the outer diameter of claim 1 [chain 1 > 2]`,
     ]
 }
+
+test "a short name can be ambiguous on one chain, and reach outside on another" {
+  expect report([
+    "A tool comprising a rod having an outer diameter of 10 to 20 mm.",
+    "The tool of claim 1, wherein the rod has an inner diameter of 5 to 8 mm.",
+    "The tool of claim 1 or 2, wherein the diameter of the rod is 15 to 25 mm.",
+    "The tool of claim 1, wherein the diameter of the rod is 12 mm.",
+  ])
+    == [
+      `claim 3: ambiguous: "the diameter" could be the outer diameter of claim 1 or the inner diameter of claim 2 [chain 1 > 2 > 3]`,
+      `claim 3: broader: the diameter of the rod, 15 to 25 mm, reaches outside "10 to 20 mm" in claim 1 [chain 1 > 3]`,
+    ]
+}
+
+test "a range stays with the property that it was for, and a longer name starts a new one" {
+  expect report([
+    "A tool comprising a rod having an outer diameter of 5 to 10 mm, wherein the thickness of the rod is 1 to 2 mm.",
+    "The tool of claim 1, wherein the diameter of the rod is 6 to 8 mm.",
+    "The tool of claim 2, wherein the inner diameter of the rod is 2 mm.",
+    "The tool of claim 2, wherein the rod has an outer diameter of 9 mm.",
+    "The tool of claim 1, wherein the wall thickness of the rod is 1 to 2 mm.",
+    "The tool of claim 2, wherein the diameter of the rod is 7 mm.",
+  ])
+    == [
+      `claim 4: contradictory: the outer diameter of the rod, 9 mm, contradicts "6 to 8 mm" in claim 2 [chain 1 > 2 > 4]`,
+    ]
+}

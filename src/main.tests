@@ -107,3 +107,31 @@ test "--show lists what each chain gathers" with scenarios {
       == CommandResult { exit_code: 2, stderr: "claimcheck: there is no claim 4\n" }
   })
 }
+
+test "--show lists a range under its property's full name, if it has just one" with scenarios {
+  input = """
+    1. A tool comprising a rod having an outer diameter of 5 to 10 mm, wherein the thickness of the
+       rod is 1 to 2 mm.
+    2. The tool of claim 1, wherein the diameter of the rod is 6 to 8 mm.
+    3. The tool of claim 2, wherein the inner diameter of the rod is 2 mm.
+    4. The tool of claim 3, wherein the diameter of the rod is 7 mm.
+    """
+  gathered = """
+      tool (claim 1)
+      rod (claim 1)
+        outer diameter: 5 to 10 mm (claim 1)
+        thickness: 1 to 2 mm (claim 1)
+        outer diameter: 6 to 8 mm (claim 2)
+        inner diameter: 2 mm (claim 3)
+    """
+  unresolved = """
+      "the diameter of the rod", which doesn't resolve
+        diameter: 7 mm (claim 4)
+    """
+  with_tool(() => {
+    expect run_command("--show 3", input: input)
+      == CommandResult { stdout: "chain 1 > 2 > 3\n{gathered}\n" }
+    expect run_command("--show 4", input: input)
+      == CommandResult { stdout: "chain 1 > 2 > 3 > 4\n{gathered}\n{unresolved}\n" }
+  })
+}

@@ -19,12 +19,11 @@ pub spec fn keeps_end(given: Interval, wanted: Interval, end: End) -> Bool {
   }
 }
 
-// The rule for when an earlier statement about the same parts already says this. The claims use
-// this, and the code uses `implies`.
+// The rule for when an earlier statement about the same parts and property already says this. The
+// claims use this, and the code uses `implies`.
 pub spec fn settles(earlier: Statement, statement: Statement, end: End) -> Bool {
   match statement {
     :measures(wanted) => earlier is :measures(given)
-      and (wanted.stands_for(given) or (wanted.is_definite and given.stands_for(wanted)))
       and given.range.dimension == wanted.range.dimension
       and keeps_end(given.range.interval, wanted.range.interval, end)
     :made_of(allowed) => earlier is :made_of(choices)
@@ -92,8 +91,6 @@ fn implies(earlier: Statement, statement: Statement, end: End) -> Bool {
 
   match statement {
     :measures(wanted) => earlier is :measures(given)
-      and (wanted.property == given.property
-        or (wanted.is_definite and wanted.has_property_of(given)))
       and given.range.dimension == wanted.range.dimension
       and is_within_end(given.range.interval, wanted.range.interval, end)
     :made_of(allowed) => earlier is :made_of(choices) and materials.are_within(choices, allowed)

@@ -1,4 +1,4 @@
-// Looks along a chain for an earlier fact about the same parts as a given one.
+// Looks along a chain for an earlier fact about the same parts and property as a given one.
 //
 // "The wheel" in one claim and "the front wheel" in another may be one part on some chains and two
 // on others. A Trail keeps just enough to tell which, so that most chains merge.
@@ -6,15 +6,16 @@ part proofs/trails
 
 import ./chains { Chain, ClaimSet }
 import ./claims {
-  Claim, Fact, Mention, Name, are_same_part, ends_with, has_ending, have_same_parts,
+  Claim, Fact, Mention, Name, are_same_part, ends_with, has_ending, have_same_parts, shared_ending,
 }
+import ./properties { Focus }
 
 // The parts on the chain so far that a mention could mean.
 type Candidates = zero | one(name: Name, is_invention: Bool) | several
 
 // Follows the part that `target` means. `shared_words` is the longest ending that its name shares
 // with any other part's, so a reference has to be longer than that to mean it alone.
-// `longer_names` has each name by which a wanted fact could tell it from another candidate.
+// `longer_names` has each name by which a fact that matters could tell it from another candidate.
 data Track {
   target: Mention,
   candidates: Candidates = :zero,
@@ -22,14 +23,17 @@ data Track {
   longer_names: List<Name>,
 }
 
-type Trail { tracks: List<Track>, is_found: Bool }
+// What the facts so far about the parts say. `is_found` is whether a wanted one had the property.
+data Search { focus: Focus = Focus(), is_found: Bool = false }
+
+type Trail { search: Search, tracks: List<Track> }
 
 fn Track.note(edit self, mention: Mention) {
   claim self == (old self).noting(mention)
 
   if @target.could_mean(mention) {
     @candidates = if @candidates is :zero {
-      // Chains with a "red pin" and with a "blue pin" merge, unless a wanted fact names the color.
+      // Chains with a "red pin" and with a "blue pin" merge, unless such a fact names the color.
       is_told_apart = @longer_names.any(name => ends_with(mention.name, name))
       :one(if is_told_apart { mention.name } else { @target.name }, mention.role == :invention)
     } else {
@@ -46,20 +50,6 @@ fn Track.note(edit self, mention: Mention) {
 
     @shared_words = max(@shared_words, shared)
   }
-}
-
-fn shared_ending(left: [Text], right: [Text]) -> Size {
-  claim result <= left.size and result <= right.size
-  claim every back in 0..result { left[left.size - 1 - back] == right[right.size - 1 - back] }
-  claim result == min(left.size, right.size)
-    or left[left.size - 1 - result] != right[right.size - 1 - result]
-
-  shortest = min(left.size, right.size)
-  for count in 0..shortest {
-    if left[left.size - 1 - count] != right[right.size - 1 - count] { return count }
-  }
-
-  shortest
 }
 
 fn Track.after(self, mentions: [Mention]) -> Track {
@@ -98,13 +88,21 @@ fn is_longer_name(mention: Mention, target: Mention) -> Bool {
     and ends_with(mention.name, target.name)
 }
 
+// Whether `other` could change the outcome, if it's about the fact's parts. A range that isn't
+// wanted can still decide which property another is for, if their names end alike.
+fn matters(fact: Fact, other: Fact, is_wanted: fn(Fact) -> Bool) -> Bool {
+  if other.place >= fact.place { return false }
+  :measures(target) = fact.statement else return is_wanted(other)
+  other.statement is :measures(next) and shared_ending(target.property, next.property) > 0
+}
+
 fn find_longer_names(set: ClaimSet, fact: Fact, is_wanted: fn(Fact) -> Bool) -> List<Name> {
   claim every next in set.claims { covers_claim(result, fact, next, is_wanted) }
 
   var names = List<Name>()
   for next in set.claims {
     for other in next.facts {
-      if is_wanted(other) { add_longer_names(edit names, fact, other) }
+      if matters(fact, other, is_wanted) { add_longer_names(edit names, fact, other) }
     }
   }
 
@@ -121,7 +119,7 @@ fn add_longer_names(edit names: List<Name>, fact: Fact, other: Fact) {
 }
 
 fn Trail.new(fact: Fact, longer_names: List<Name>) -> Trail {
-  Trail { tracks: fact.parts.map(target => Track { target, longer_names }), is_found: false }
+  Trail { tracks: fact.parts.map(target => Track { target, longer_names }), search: Search {} }
 }
 
 fn Trail.is_about(self, next: Claim, fact: Fact) -> Bool {
@@ -135,28 +133,56 @@ fn Trail.is_about(self, next: Claim, fact: Fact) -> Bool {
   true
 }
 
-fn Trail.find_in(self, next: Claim, is_wanted: fn(Fact) -> Bool) -> Size? {
-  next.facts.find_where(fact => is_wanted(fact) and @is_about(next, fact))
+fn Search.note(edit self, fact: Fact, other: Fact, is_wanted: fn(Fact) -> Bool) {
+  if fact.statement is :measures(target) {
+    :measures(next) = other.statement else return
+    if @focus.is_meant(target, next) and is_wanted(other) { @is_found = true }
+    @focus.note(target, next)
+  } else if is_wanted(other) {
+    @is_found = true
+  }
 }
 
-fn Trail.after(self, next: Claim, is_wanted: fn(Fact) -> Bool) -> Trail {
+fn Trail.after(self, next: Claim, fact: Fact, is_wanted: fn(Fact) -> Bool) -> Trail {
   claim result.tracks.size == @tracks.size
   claim every at, track in @tracks { result.tracks[at] == track.noting_all(next.mentions) }
-  claim result.is_found
-    == (@is_found or any other in next.facts { is_wanted(other) and @concerns(next, other) })
 
-  Trail {
-    tracks: @tracks.map(track => track.after(next.mentions)),
-    is_found: @is_found or @find_in(next, is_wanted) is not none,
+  var search = copy @search
+  for other in next.facts {
+    if matters(fact, other, is_wanted) and @is_about(next, other) {
+      search.note(fact, other, is_wanted)
+    }
   }
+
+  Trail { search, tracks: @tracks.map(track => track.after(next.mentions)) }
 }
 
 fn Trail.is_resolved(self) -> Bool { @tracks.all(track => track.candidates is :one(_, _)) }
 
-// At the end of a chain, whether the parts resolved and a wanted fact was about them.
-fn Trail.has_match(self) -> Bool { @is_found and @is_resolved() }
+// At the end of a chain, whether the parts and property resolved and a wanted fact was about them.
+fn Trail.has_match(self) -> Bool {
+  @search.is_found and not @search.focus.is_ambiguous() and @is_resolved()
+}
 
-// Whether a claim on this chain has a wanted fact about the same parts as `fact`.
+// At the end of a chain, whether the part resolved and the property didn't.
+fn Trail.is_ambiguous(self) -> Bool { @search.focus.is_ambiguous() and @is_resolved() }
+
+// The facts on this chain that come before `fact`, and are about the same parts.
+pub spec fn history(set: ClaimSet, chain: [Size], fact: Fact) -> [Fact] {
+  set.facts_on(chain).filter(other => leads_to(set.mentions_on(chain), other, fact))
+}
+
+pub spec fn leads_to(all: [Mention], other: Fact, fact: Fact) -> Bool {
+  other.place < fact.place and have_same_parts(all, fact, other)
+}
+
+// Whether `other` is an earlier fact on this chain, about the same parts and the same property.
+pub spec fn have_same_topic(set: ClaimSet, chain: [Size], fact: Fact, other: Fact) -> Bool {
+  earlier = history(set, chain, fact)
+  any at, seen in earlier { seen == other and properties.is_compared(earlier, at, fact) }
+}
+
+// Whether a claim on this chain has a wanted fact on the same topic as `fact`.
 pub spec fn is_matched(
   set: ClaimSet,
   chain: [Size],
@@ -165,12 +191,12 @@ pub spec fn is_matched(
 ) -> Bool {
   any at in chain {
     at < set.claims.size and any other in set.claims[at].facts {
-      is_wanted(other) and have_same_parts(set.mentions_on(chain), fact, other)
+      is_wanted(other) and have_same_topic(set, chain, fact, other)
     }
   }
 }
 
-// Returns a chain of the claim `last` on which a wanted fact is about the same parts as `fact`.
+// Returns a chain of the claim `last` on which a wanted fact has the same topic as `fact`.
 pub fn find_chain(set: ClaimSet, last: Size, fact: Fact, is_wanted: fn(Fact) -> Bool) -> Chain? {
   require last < set.claims.size
   proved require set.claims[last].facts.has(fact)
@@ -185,7 +211,8 @@ pub fn find_chain(set: ClaimSet, last: Size, fact: Fact, is_wanted: fn(Fact) -> 
   }
 
   names = find_longer_names(set, fact, is_wanted)
-  outcomes = set.follow(last, Trail(fact, names), (trail, next) => trail.after(next, is_wanted))
+  outcomes =
+    set.follow(last, Trail(fact, names), (trail, next) => trail.after(next, fact, is_wanted))
   prove every chain: Chain {
     if set.is_chain_to(chain, last) {
       trail_on(set, chain, fact, names, is_wanted).has_match()
@@ -197,6 +224,26 @@ pub fn find_chain(set: ClaimSet, last: Size, fact: Fact, is_wanted: fn(Fact) -> 
   }
 
   outcomes.first_where(outcome => outcome.state.has_match())?.chain
+}
+
+// Returns a chain of the claim `last` on which the fact's property could be several of its part's.
+pub fn find_ambiguous_chain(set: ClaimSet, last: Size, fact: Fact) -> Chain? {
+  require last < set.claims.size
+  proved require set.claims[last].facts.has(fact)
+  claim if result is some(chain) {
+    set.is_chain_to(chain, last) and properties.is_ambiguous(history(set, chain, fact), fact)
+  }
+
+  claim every chain: Chain {
+    if result is none and set.is_chain_to(chain, last) {
+      not properties.is_ambiguous(history(set, chain, fact), fact)
+    }
+  }
+
+  names = find_longer_names(set, fact, _ => false)
+  outcomes =
+    set.follow(last, Trail(fact, names), (trail, next) => trail.after(next, fact, _ => false))
+  outcomes.first_where(outcome => outcome.state.is_ambiguous())?.chain
 }
 
 // Returns those of the parents of the claim `last` that have a match on each of their chains.
@@ -230,7 +277,7 @@ pub fn always_matched(
     last,
     ends,
     Trail(fact, names),
-    (trail, next) => trail.after(next, is_wanted),
+    (trail, next) => trail.after(next, fact, is_wanted),
   )
   prove every parent in ends {
     every chain: Chain {
@@ -267,7 +314,7 @@ fn always_resolved(
     last,
     parents,
     Trail(fact, names),
-    (trail, next) => trail.after(next, is_wanted),
+    (trail, next) => trail.after(next, fact, is_wanted),
   )
   prove every parent in parents {
     every outcome in table[parent] {
@@ -287,13 +334,30 @@ pub fn match_on(
   fact: Fact,
   is_wanted: fn(Fact) -> Bool,
 ) -> (Fact, Int) {
-  names = find_longer_names(set, fact, is_wanted)
-  var trail = Trail(fact, names), latest: (Fact, Int)? = none
-  for at in chain {
-    next = set.claims[at]
-    if trail.find_in(next, is_wanted) is some(index) { latest = (next.facts[index], next.number) }
-    trail = trail.after(next, is_wanted)
+  var search = Search {}, latest: (Fact, Int)? = none
+  for (other, number) in facts_before(set, chain, fact) {
+    search.is_found = false
+    search.note(fact, other, is_wanted)
+    if search.is_found and latest?.1 != number { latest = (other, number) }
   }
 
   latest else panic("the chain was chosen for having a match")
+}
+
+// Returns the facts on a chain that are about the same parts as `fact` and could matter to it, each
+// with the number of its claim.
+pub fn facts_before(set: ClaimSet, chain: [Size], fact: Fact) -> List<(Fact, Int)> {
+  var trail = Trail(fact, find_longer_names(set, fact, _ => true)), found = List<(Fact, Int)>()
+  for at in chain {
+    next = set.claims[at]
+    for other in next.facts {
+      if matters(fact, other, _ => true) and trail.is_about(next, other) {
+        found.push((other, next.number))
+      }
+    }
+
+    trail = trail.after(next, fact, _ => true)
+  }
+
+  found
 }

@@ -284,7 +284,7 @@ spec fn trail_on(
   names: List<Name>,
   is_wanted: fn(Fact) -> Bool,
 ) -> Trail {
-  set.state_after(chain, Trail(fact, names), (trail, next) => trail.after(next, is_wanted))
+  set.state_after(chain, Trail(fact, names), (trail, next) => trail.after(next, fact, is_wanted))
 }
 
 proof fn trail_reads_chain(
@@ -321,7 +321,7 @@ proof fn trail_finds_facts(
   require are_in_order(all), set.mentions_on(chain).is_prefix_of(all), can_follow(fact, all)
   require every target in fact.parts { does_resolve(target, all) }
   require every next in set.claims { covers_claim(names, fact, next, is_wanted) }
-  claim trail_on(set, chain, fact, names, is_wanted).is_found == any at in chain {
+  claim trail_on(set, chain, fact, names, is_wanted).search.is_found == any at in chain {
     any other in set.claims[at].facts { is_wanted(other) and have_same_parts(all, fact, other) }
   }
 

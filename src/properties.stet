@@ -1,0 +1,75 @@
+// Works out which property each range is for, from the earlier facts about its part on one chain.
+import ./claims { Fact, Measurement, Name, shared_ending }
+
+// The properties that a part has, after these facts about it. A range that names none of the
+// earlier ones starts its own.
+pub spec fn known_after(facts: [Fact]) -> [Name] {
+  last = facts.last() else return []
+  known = known_after(facts[..facts.size - 1])
+  :measures(measurement) = last.statement else return known
+  if any name in known { measurement.names(name) } { known } else { known + [measurement.property] }
+}
+
+// Whether a range that follows the facts in `earlier` names more than one property.
+pub spec fn is_ambiguous(earlier: [Fact], fact: Fact) -> Bool {
+  fact.statement is :measures(measurement) and any first in known_after(earlier) {
+    any second in known_after(earlier) {
+      first != second and measurement.names(first) and measurement.names(second)
+    }
+  }
+}
+
+// Whether a range that follows the facts in `earlier` is for the property with this full name.
+pub spec fn is_for(earlier: [Fact], fact: Fact, name: Name) -> Bool {
+  :measures(measurement) = fact.statement else return false
+  known = known_after(earlier)
+  (name == measurement.property or (known.has(name) and measurement.names(name)))
+    and every other in known { other == name or not measurement.names(other) }
+}
+
+// Whether the fact is compared with the one at `at`. Only a range has a property that must agree.
+pub spec fn is_compared(earlier: [Fact], at: Int, fact: Fact) -> Bool {
+  0 <= at < earlier.size
+    and (fact.statement is not :measures(_) or any name in known_after(earlier) {
+      is_for(earlier, fact, name) and is_for(earlier[..at], earlier[at], name)
+    })
+}
+
+// The properties so far that a range could be for.
+type Candidates = zero | one(Name) | several
+
+// Follows the property that one range, the target, is for. It keeps no other property's name, so
+// that chains merge. `shared_words` is the longest ending that any of those shares with the target.
+pub type Focus { candidates: Candidates = :zero, shared_words: Size = 0 }
+
+pub fn Focus.new() -> Focus { Focus {} }
+
+pub fn Focus.is_ambiguous(self) -> Bool { @candidates is :several }
+
+// Whether the part's next range is for the target's property, if the target turns out to have one.
+pub fn Focus.is_meant(self, target: Measurement, next: Measurement) -> Bool {
+  if next.is_definite and next.property.size <= @shared_words { return false }
+  target.fits(next.property) or (@candidates is :one(name) and next.fits(name))
+}
+
+pub fn Focus.note(edit self, target: Measurement, next: Measurement) {
+  if @candidates is :several or (@candidates is :one(name) and next.fits(name)) { return }
+  if @is_meant(target, next) {
+    @candidates = if @candidates is :zero { :one(next.property) } else { :several }
+  } else {
+    @shared_words = max(@shared_words, shared_ending(target.property, next.property))
+  }
+}
+
+// A property, and the number of the claim that first named it.
+pub data Property { name: Name, number: Int }
+
+// Returns those of a part's properties that its next range could be for, after adding a new one to
+// `known` if there are none.
+pub fn resolve(edit known: List<Property>, next: Measurement, number: Int) -> List<Property> {
+  if not known.any(property => next.fits(property.name)) {
+    known.push(Property { name: next.property, number })
+  }
+
+  known.filter(property => next.fits(property.name))
+}
