@@ -161,32 +161,47 @@ pub fn ClaimSet.follow_ancestry<State: Equal + Copy + Owned>(
   claim every end in ends { @are_complete(result[end], end, start, step) }
 
   is_needed = @ancestry(last, ends)
-  var table = List<List<Outcome<State>>>()
+  var table = List<List<Outcome<State>>>(), widest = Merger<State> {}
   for child in 0..last + 1 {
     invariant every at, outcomes in table { @are_real(outcomes, at, start, step) }
     invariant every at, outcomes in table {
       if is_needed[at] { @are_complete(outcomes, at, start, step) }
     }
 
-    table.push(if is_needed[child] { @outcomes_of(child, table, start, step) } else { [] })
+    invariant widest.is_right(table)
+
+    // With "any preceding claim", each list of parents carries on from the longest one so far.
+    parents = @parents[child]
+    if not is_needed[child] {
+      table.push([])
+    } else if parents.size >= widest.parents.size {
+      widest.merge(table, parents)
+      table.push(@outcomes_of(child, widest.distinct, start, step))
+    } else {
+      var own = Merger<State> {}
+      own.merge(table, parents)
+      table.push(@outcomes_of(child, own.distinct, start, step))
+    }
   }
 
   table
 }
 
-// Works out a claim's outcomes from those of its parents, which are in `table`.
+// Works out a claim's outcomes from those of its parents.
 fn ClaimSet.outcomes_of<State: Equal + Copy + Owned>(
   self,
   child: Size,
-  table: [List<Outcome<State>>],
+  inherited: [Outcome<State>],
   start: State,
   step: fn(State, Claim) -> State,
 ) -> List<Outcome<State>> {
-  require child < @parents.size, table.size == child
-  proved require every parent in @parents[child] {
-    @are_real(table[parent], parent, start, step)
-      and @are_complete(table[parent], parent, start, step)
+  require child < @parents.size
+  proved require every kept in inherited {
+    any parent in @parents[child] { @is_chain_to(kept.chain, parent) }
   }
+
+  proved require every kept in inherited { kept.state == @state_after(kept.chain, start, step) }
+  proved require every parent in @parents[child] { @are_complete(inherited, parent, start, step) }
 
   claim @are_real(result, child, start, step)
   claim @are_complete(result, child, start, step)
@@ -195,39 +210,49 @@ fn ClaimSet.outcomes_of<State: Equal + Copy + Owned>(
     return [Outcome { state: step(start, @claims[child]), chain: [child] }]
   }
 
-  inherited = merged(table, @parents[child])
   inherited.map(outcome => Outcome {
     state: step(outcome.state, @claims[child]),
     chain: outcome.chain + [child],
   })
 }
 
-// Returns one outcome for each state that any of the parents can end in.
-fn merged<State: Equal + Copy + Owned>(
-  table: [List<Outcome<State>>],
-  parents: [Size],
-) -> List<Outcome<State>> {
-  proved require every parent in parents { parent < table.size }
-  claim every kept in result {
-    any parent in parents { table[parent].has(kept) }
-  }
+// One outcome for each state that any of these parents can end in.
+data Merger<State: Equal + Copy + Owned> {
+  parents: List<Size> = [],
+  distinct: List<Outcome<State>> = [],
+}
 
-  claim every parent in parents {
-    every outcome in table[parent] { has_state(result, outcome.state) }
-  }
-
-  var distinct = List<Outcome<State>>()
-  for done, parent in parents {
-    for outcome in table[parent] {
-      invariant every source in parents[..done] {
-        every seen in table[source] { has_state(distinct, seen.state) }
-      }
-
-      if not distinct.any(kept => kept.state == outcome.state) { distinct.push(outcome) }
+spec fn Merger.is_right(self, table: [List<Outcome<State>>]) -> Bool {
+  (every parent in @parents {
+    parent < table.size and every outcome in table[parent] { has_state(@distinct, outcome.state) }
+  })
+    and every kept in @distinct {
+      any parent in @parents { parent < table.size and table[parent].has(kept) }
     }
+}
+
+// Switches to these parents, and only starts again if they don't begin with those that it has.
+fn Merger.merge(edit self, table: [List<Outcome<State>>], parents: [Size]) {
+  proved require @is_right(table) and every parent in parents { parent < table.size }
+  claim @parents == parents and @is_right(table)
+
+  if parents.first_items(@parents.size) != @parents { self = Merger {} }
+  for done in @parents.size..parents.size {
+    invariant @parents == parents[..done] and @is_right(table)
+
+    @add(table, parents[done])
+  }
+}
+
+fn Merger.add(edit self, table: [List<Outcome<State>>], parent: Size) {
+  proved require @is_right(table) and parent < table.size
+  claim @parents == old @parents + [parent] and @is_right(table)
+
+  for outcome in table[parent] {
+    if not @distinct.any(kept => kept.state == outcome.state) { @distinct.push(outcome) }
   }
 
-  distinct
+  @parents.push(parent)
 }
 
 // Passes each chain of the claim `last` to `visit`, one at a time, since there may be very many.

@@ -36,7 +36,7 @@ pub spec fn is_compared(earlier: [Fact], at: Int, fact: Fact) -> Bool {
 }
 
 // The properties so far that a range could be for.
-type Candidates = zero | one(Name) | several
+type Candidates = zero | one(Frozen<Name>) | several
 
 // Follows the property that one range, the target, is for. It keeps no other property's name, so
 // that chains merge. `shared_words` is the longest ending that any of those shares with the target.
@@ -55,7 +55,7 @@ pub fn Focus.is_meant(self, target: Measurement, next: Measurement) -> Bool {
 pub fn Focus.note(edit self, target: Measurement, next: Measurement) {
   if @candidates is :several or (@candidates is :one(name) and next.fits(name)) { return }
   if @is_meant(target, next) {
-    @candidates = if @candidates is :zero { :one(next.property) } else { :several }
+    @candidates = if @candidates is :zero { :one(Frozen.of(next.property)) } else { :several }
   } else {
     @shared_words = max(@shared_words, shared_ending(target.property, next.property))
   }

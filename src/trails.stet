@@ -11,16 +11,17 @@ import ./claims {
 import ./properties { Focus }
 
 // The parts on the chain so far that a mention could mean.
-type Candidates = zero | one(name: Name, is_invention: Bool) | several
+type Candidates = zero | one(name: Frozen<Name>, is_invention: Bool) | several
 
 // Follows the part that `target` means. `shared_words` is the longest ending that its name shares
 // with any other part's, so a reference has to be longer than that to mean it alone.
 // `longer_names` has each name by which a fact that matters could tell it from another candidate.
+// A track is copied for each claim that it reads, so what stays the same is frozen.
 data Track {
-  target: Mention,
+  target: Frozen<Mention>,
   candidates: Candidates = :zero,
   shared_words: Size = 0,
-  longer_names: List<Name>,
+  longer_names: Frozen<List<Name>>,
 }
 
 // What the facts so far about the parts say. `is_found` is whether a wanted one had the property.
@@ -35,7 +36,10 @@ fn Track.note(edit self, mention: Mention) {
     @candidates = if @candidates is :zero {
       // Chains with a "red pin" and with a "blue pin" merge, unless such a fact names the color.
       is_told_apart = @longer_names.any(name => ends_with(mention.name, name))
-      :one(if is_told_apart { mention.name } else { @target.name }, mention.role == :invention)
+      :one(
+        Frozen.of(if is_told_apart { mention.name } else { @target.name }),
+        mention.role == :invention,
+      )
     } else {
       :several
     }
@@ -96,6 +100,10 @@ fn matters(fact: Fact, other: Fact, is_wanted: fn(Fact) -> Bool) -> Bool {
   other.statement is :measures(next) and shared_ending(target.property, next.property) > 0
 }
 
+fn is_any_wanted(set: ClaimSet, is_wanted: fn(Fact) -> Bool) -> Bool {
+  set.claims.any(next => next.facts.any(other => is_wanted(other)))
+}
+
 fn find_longer_names(set: ClaimSet, fact: Fact, is_wanted: fn(Fact) -> Bool) -> List<Name> {
   claim every next in set.claims { covers_claim(result, fact, next, is_wanted) }
 
@@ -119,7 +127,13 @@ fn add_longer_names(edit names: List<Name>, fact: Fact, other: Fact) {
 }
 
 fn Trail.new(fact: Fact, longer_names: List<Name>) -> Trail {
-  Trail { tracks: fact.parts.map(target => Track { target, longer_names }), search: Search {} }
+  Trail {
+    tracks: fact.parts.map(target => Track {
+      target: Frozen.of(target),
+      longer_names: Frozen.of(longer_names),
+    }),
+    search: Search {},
+  }
 }
 
 fn Trail.is_about(self, next: Claim, fact: Fact) -> Bool {
@@ -210,6 +224,7 @@ pub fn find_chain(set: ClaimSet, last: Size, fact: Fact, is_wanted: fn(Fact) -> 
     }
   }
 
+  if not is_any_wanted(set, is_wanted) { return none }
   names = find_longer_names(set, fact, is_wanted)
   outcomes =
     set.follow(last, Trail(fact, names), (trail, next) => trail.after(next, fact, is_wanted))

@@ -32,11 +32,11 @@ spec fn Track.noting(self, mention: Mention) -> Track {
   if @target.points_to(mention) {
     if @candidates is not :zero { return Track { ..self, candidates: :several } }
     kept = kept_name(@target, @longer_names, mention)
-    return Track { ..self, candidates: :one(kept, mention.role == :invention) }
+    return Track { ..self, candidates: :one(Frozen.of(copy kept), mention.role == :invention) }
   }
 
   if not mention.role.introduces { return self }
-  name = if @candidates is :one(found, _) { found } else { @target.name }
+  name = if @candidates is :one(found, _) { found.value } else { @target.name }
   Track { ..self, shared_words: max(@shared_words, common_words(name, mention.name)) }
 }
 
@@ -48,7 +48,7 @@ spec fn Track.noting_all(self, mentions: [Mention]) -> Track {
 }
 
 spec fn new_track(target: Mention, names: List<Name>) -> Track {
-  Track { target, longer_names: names }
+  Track { target: Frozen.of(target), longer_names: Frozen.of(names) }
 }
 
 proof fn noting_in_turn(track: Track, first: [Mention], second: [Mention]) {
@@ -92,7 +92,7 @@ proof fn part_is_found(target: Mention, names: List<Name>, all: [Mention], index
   spec candidates = new_track(target, names).noting_all(all[..count]).candidates
   claim if index < count {
     candidates is :one(name, is_invention)
-      and name == kept_name(target, names, all[index])
+      and name.value == kept_name(target, names, all[index])
       and is_invention == (all[index].role == :invention)
   } else {
     candidates is :zero
