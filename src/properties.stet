@@ -35,8 +35,9 @@ pub spec fn is_compared(earlier: [Fact], at: Int, fact: Fact) -> Bool {
     })
 }
 
-// The properties so far that a range could be for.
-type Candidates = zero | one(Frozen<Name>) | several
+// The properties so far that a range could be for. `nameless` is one whose name is no longer
+// needed.
+type Candidates = zero | one(Frozen<Name>) | nameless | several
 
 // Follows the property that one range, the target, is for. It keeps no other property's name, so
 // that chains merge. `shared_words` is the longest ending that any of those shares with the target.
@@ -46,18 +47,48 @@ pub fn Focus.new() -> Focus { Focus {} }
 
 pub fn Focus.is_ambiguous(self) -> Bool { @candidates is :several }
 
+// Whether `next` fits all that the target does, as "the diameter" does for "the outer diameter".
+pub fn is_short_for(next: Measurement, target: Measurement) -> Bool {
+  next.is_definite and next.fits(target.property)
+}
+
+fn Focus.fits_candidate(self, target: Measurement, next: Measurement) -> Bool {
+  match @candidates {
+    :one(name) => next.fits(name)
+    :nameless => is_short_for(next, target)
+    :zero | :several => false
+  }
+}
+
 // Whether the part's next range is for the target's property, if the target turns out to have one.
 pub fn Focus.is_meant(self, target: Measurement, next: Measurement) -> Bool {
   if next.is_definite and next.property.size <= @shared_words { return false }
-  target.fits(next.property) or (@candidates is :one(name) and next.fits(name))
+  target.fits(next.property) or @fits_candidate(target, next)
 }
 
-pub fn Focus.note(edit self, target: Measurement, next: Measurement) {
-  if @candidates is :several or (@candidates is :one(name) and next.fits(name)) { return }
-  if @is_meant(target, next) {
-    @candidates = if @candidates is :zero { :one(Frozen.of(next.property)) } else { :several }
-  } else {
-    @shared_words = max(@shared_words, shared_ending(target.property, next.property))
+// Reads the part's next range. `is_needed` says whether a later range fits a name, and isn't short
+// for the target. If none does, chains with an inner and with an outer diameter can merge.
+pub fn Focus.after(
+  take self,
+  target: Measurement,
+  next: Measurement,
+  is_needed: fn(Name) -> Bool,
+) -> Focus {
+  if @candidates is :several { return self }
+  if @fits_candidate(target, next) {
+    is_done = @candidates is :one(name) and not is_short_for(next, target) and not is_needed(name)
+    return if is_done { Focus { ..self, candidates: :nameless } } else { self }
+  }
+
+  if not @is_meant(target, next) {
+    shared_words = max(@shared_words, shared_ending(target.property, next.property))
+    return Focus { ..self, shared_words }
+  }
+
+  if @candidates is not :zero { return Focus { candidates: :several } }
+  Focus {
+    ..self,
+    candidates: if is_needed(next.property) { :one(Frozen.of(next.property)) } else { :nameless },
   }
 }
 

@@ -6,7 +6,8 @@ part proofs/trails
 
 import ./chains { Chain, ClaimSet }
 import ./claims {
-  Claim, Fact, Mention, Name, are_same_part, ends_with, has_ending, have_same_parts, shared_ending,
+  Claim, Fact, Measurement, Mention, Name, are_same_part, ends_with, has_ending, have_same_parts,
+  shared_ending,
 }
 import ./properties { Focus }
 
@@ -147,24 +148,44 @@ fn Trail.is_about(self, next: Claim, fact: Fact) -> Bool {
   true
 }
 
-fn Search.note(edit self, fact: Fact, other: Fact, is_wanted: fn(Fact) -> Bool) {
-  if fact.statement is :measures(target) {
-    :measures(next) = other.statement else return
-    if @focus.is_meant(target, next) and is_wanted(other) { @is_found = true }
-    @focus.note(target, next)
-  } else if is_wanted(other) {
-    @is_found = true
-  }
+// Whether a range between these two facts fits the name, other than as short for the target's.
+fn is_named_between(
+  set: ClaimSet,
+  first: Fact,
+  last: Fact,
+  target: Measurement,
+  name: Name,
+) -> Bool {
+  set.claims.any(next => next.facts.any(other => {
+    first.place < other.place < last.place
+      and other.statement is :measures(measurement)
+      and measurement.fits(name)
+      and not properties.is_short_for(measurement, target)
+  }))
 }
 
-fn Trail.after(self, next: Claim, fact: Fact, is_wanted: fn(Fact) -> Bool) -> Trail {
+fn Search.after(
+  take self,
+  set: ClaimSet,
+  fact: Fact,
+  other: Fact,
+  is_wanted: fn(Fact) -> Bool,
+) -> Search {
+  :measures(target) = fact.statement else return Search { is_found: @is_found or is_wanted(other) }
+  :measures(next) = other.statement else return self
+  is_found = @is_found or (@focus.is_meant(target, next) and is_wanted(other))
+  focus = @focus.after(target, next, name => is_named_between(set, other, fact, target, name))
+  Search { focus, is_found }
+}
+
+fn Trail.after(self, set: ClaimSet, next: Claim, fact: Fact, is_wanted: fn(Fact) -> Bool) -> Trail {
   claim result.tracks.size == @tracks.size
   claim every at, track in @tracks { result.tracks[at] == track.noting_all(next.mentions) }
 
   var search = copy @search
   for other in next.facts {
     if matters(fact, other, is_wanted) and @is_about(next, other) {
-      search.note(fact, other, is_wanted)
+      search = search.after(set, fact, other, is_wanted)
     }
   }
 
@@ -227,7 +248,7 @@ pub fn find_chain(set: ClaimSet, last: Size, fact: Fact, is_wanted: fn(Fact) -> 
   if not is_any_wanted(set, is_wanted) { return none }
   names = find_longer_names(set, fact, is_wanted)
   outcomes =
-    set.follow(last, Trail(fact, names), (trail, next) => trail.after(next, fact, is_wanted))
+    set.follow(last, Trail(fact, names), (trail, next) => trail.after(set, next, fact, is_wanted))
   prove every chain: Chain {
     if set.is_chain_to(chain, last) {
       trail_on(set, chain, fact, names, is_wanted).has_match()
@@ -257,7 +278,7 @@ pub fn find_ambiguous_chain(set: ClaimSet, last: Size, fact: Fact) -> Chain? {
 
   names = find_longer_names(set, fact, _ => false)
   outcomes =
-    set.follow(last, Trail(fact, names), (trail, next) => trail.after(next, fact, _ => false))
+    set.follow(last, Trail(fact, names), (trail, next) => trail.after(set, next, fact, _ => false))
   outcomes.first_where(outcome => outcome.state.is_ambiguous())?.chain
 }
 
@@ -292,7 +313,7 @@ pub fn always_matched(
     last,
     ends,
     Trail(fact, names),
-    (trail, next) => trail.after(next, fact, is_wanted),
+    (trail, next) => trail.after(set, next, fact, is_wanted),
   )
   prove every parent in ends {
     every chain: Chain {
@@ -329,7 +350,7 @@ fn always_resolved(
     last,
     parents,
     Trail(fact, names),
-    (trail, next) => trail.after(next, fact, is_wanted),
+    (trail, next) => trail.after(set, next, fact, is_wanted),
   )
   prove every parent in parents {
     every outcome in table[parent] {
@@ -351,8 +372,7 @@ pub fn match_on(
 ) -> (Fact, Int) {
   var search = Search {}, latest: (Fact, Int)? = none
   for (other, number) in facts_before(set, chain, fact) {
-    search.is_found = false
-    search.note(fact, other, is_wanted)
+    search = Search { ..search, is_found: false }.after(set, fact, other, is_wanted)
     if search.is_found and latest?.1 != number { latest = (other, number) }
   }
 
@@ -371,7 +391,7 @@ pub fn facts_before(set: ClaimSet, chain: [Size], fact: Fact) -> List<(Fact, Int
       }
     }
 
-    trail = trail.after(next, fact, _ => true)
+    trail = trail.after(set, next, fact, _ => true)
   }
 
   found

@@ -28,6 +28,10 @@ check 200 "$both" '198 ambiguous'
 check 100 "$both" '198 ambiguous 198 broader 1 redundant'
 check 10 "$both" '198 ambiguous 378 broader 19 redundant'
 
+# A name that's used twice still needn't be remembered after that.
+check 200 'wherein the rod has a pM diameter of 0 to N mm and the pM diameter of the rod is 1 to N mm
+  and the diameter of the rod is 2 to N mm' '198 ambiguous'
+
 # Here it's the part that differs.
 check 200 'comprising a pM pin, wherein the outer diameter of the pM pin is 0 to N mm
   and the diameter of the pin is 1 to N mm' '198 ambiguous'

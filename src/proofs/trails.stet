@@ -284,7 +284,11 @@ spec fn trail_on(
   names: List<Name>,
   is_wanted: fn(Fact) -> Bool,
 ) -> Trail {
-  set.state_after(chain, Trail(fact, names), (trail, next) => trail.after(next, fact, is_wanted))
+  set.state_after(
+    chain,
+    Trail(fact, names),
+    (trail, next) => trail.after(set, next, fact, is_wanted),
+  )
 }
 
 proof fn trail_reads_chain(
