@@ -65,6 +65,14 @@ pub spec fn ClaimSet.mentions_on(self, chain: [Size]) -> [Mention] {
 
 // Likewise, every fact.
 pub spec fn ClaimSet.facts_on(self, chain: [Size]) -> [Fact] {
+  claim every fact in result {
+    any at in chain { at < @claims.size and @claims[at].facts.has(fact) }
+  }
+
+  claim every at in chain {
+    at >= @claims.size or every fact in @claims[at].facts { result.has(fact) }
+  }
+
   last = chain.last() else return []
   @facts_on(chain[..chain.size - 1]) + if last < @claims.size { @claims[last].facts } else { [] }
 }

@@ -3,11 +3,13 @@ part proofs/checker
 
 import ./ambiguities
 import ./chains { ClaimSet }
-import ./claims { Fact, Mention, have_same_parts }
+import ./claims { Fact, Measurement, Mention, has_ending, have_same_parts }
 import ./findings { Finding }
 import ./limits
+import ./properties
 import ./references
 import ./repeats
+import ./trails
 
 // Whether each fault in the claim `at` is in `found`.
 spec fn is_covered(set: ClaimSet, at: Int, found: [Finding]) -> Bool {

@@ -29,11 +29,18 @@ pub fn ends_with(name: [Text], ending: [Text]) -> Bool {
 }
 
 // How many words two names end with in common.
-pub fn shared_ending(left: [Text], right: [Text]) -> Size {
-  claim result <= left.size and result <= right.size
+pub spec fn common_words(left: [Text], right: [Text]) -> Int {
+  claim 0 <= result <= min(left.size, right.size)
   claim every back in 0..result { left[left.size - 1 - back] == right[right.size - 1 - back] }
   claim result == min(left.size, right.size)
     or left[left.size - 1 - result] != right[right.size - 1 - result]
+
+  if left.size == 0 or right.size == 0 or left[left.size - 1] != right[right.size - 1] { return 0 }
+  1 + common_words(left[..left.size - 1], right[..right.size - 1])
+}
+
+pub fn shared_ending(left: [Text], right: [Text]) -> Size {
+  claim result == common_words(left, right)
 
   shortest = min(left.size, right.size)
   for count in 0..shortest {
@@ -149,5 +156,9 @@ pub fn Claim.is_well_formed(self) -> Bool {
     @place <= fact.place <= @end and fact.parts.all(part => @mentions.has(part))
   })
 
-  @place <= @end and are_mentions_in_order and are_facts_its_own
+  are_facts_in_order = every at, fact in @facts {
+    every before in 0..at { @facts[before].place < fact.place }
+  }
+
+  @place <= @end and are_mentions_in_order and are_facts_in_order and are_facts_its_own
 }

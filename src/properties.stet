@@ -1,38 +1,45 @@
 // Works out which property each range is for, from the earlier facts about its part on one chain.
-import ./claims { Fact, Measurement, Name, shared_ending }
+part proofs/properties
 
-// The properties that a part has, after these facts about it. A range that names none of the
-// earlier ones starts its own.
+import ./claims { Fact, Measurement, Name, common_words, has_ending, shared_ending }
+
+// A range that names none of its part's properties starts one of its own.
+pub spec fn known_with(known: [Name], next: Measurement) -> [Name] {
+  if any name in known { next.names(name) } { known } else { known + [next.property] }
+}
+
+// The properties that a part has, after these facts about it.
 pub spec fn known_after(facts: [Fact]) -> [Name] {
   last = facts.last() else return []
   known = known_after(facts[..facts.size - 1])
-  :measures(measurement) = last.statement else return known
-  if any name in known { measurement.names(name) } { known } else { known + [measurement.property] }
+  if last.statement is :measures(next) { known_with(known, next) } else { known }
 }
 
-// Whether a range that follows the facts in `earlier` names more than one property.
-pub spec fn is_ambiguous(earlier: [Fact], fact: Fact) -> Bool {
-  fact.statement is :measures(measurement) and any first in known_after(earlier) {
-    any second in known_after(earlier) {
-      first != second and measurement.names(first) and measurement.names(second)
-    }
+pub spec fn names_several(next: Measurement, known: [Name]) -> Bool {
+  any first in known {
+    any second in known { first != second and next.names(first) and next.names(second) }
   }
 }
 
-// Whether a range that follows the facts in `earlier` is for the property with this full name.
-pub spec fn is_for(earlier: [Fact], fact: Fact, name: Name) -> Bool {
-  :measures(measurement) = fact.statement else return false
-  known = known_after(earlier)
-  (name == measurement.property or (known.has(name) and measurement.names(name)))
-    and every other in known { other == name or not measurement.names(other) }
+// Whether a part's next range is for the property with this full name, which may be a new one.
+pub spec fn is_for(next: Measurement, known: [Name], name: Name) -> Bool {
+  (name == next.property or (known.has(name) and next.names(name)))
+    and every other in known { other == name or not next.names(other) }
 }
 
-// Whether the fact is compared with the one at `at`. Only a range has a property that must agree.
+// Whether a fact that follows those in `earlier` could be about more than one property.
+pub spec fn is_ambiguous(earlier: [Fact], fact: Fact) -> Bool {
+  fact.statement is :measures(now) and names_several(now, known_after(earlier))
+}
+
+// Whether it's compared with the one at `at`. Only a range has a property that must agree.
 pub spec fn is_compared(earlier: [Fact], at: Int, fact: Fact) -> Bool {
+  :measures(now) = fact.statement else return true
   0 <= at < earlier.size
-    and (fact.statement is not :measures(_) or any name in known_after(earlier) {
-      is_for(earlier, fact, name) and is_for(earlier[..at], earlier[at], name)
-    })
+    and earlier[at].statement is :measures(before)
+    and any name in known_after(earlier) {
+      is_for(now, known_after(earlier), name) and is_for(before, known_after(earlier[..at]), name)
+    }
 }
 
 // The properties so far that a range could be for. `nameless` is one whose name is no longer

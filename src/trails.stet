@@ -2,12 +2,12 @@
 //
 // "The wheel" in one claim and "the front wheel" in another may be one part on some chains and two
 // on others. A Trail keeps just enough to tell which, so that most chains merge.
-part proofs/trails
+part proofs/searches, proofs/trails
 
-import ./chains { Chain, ClaimSet }
+import ./chains { Chain, ClaimSet, Outcome }
 import ./claims {
-  Claim, Fact, Measurement, Mention, Name, are_same_part, ends_with, has_ending, have_same_parts,
-  shared_ending,
+  Claim, Fact, Measurement, Mention, Name, are_same_part, common_words, ends_with, has_ending,
+  have_same_parts, shared_ending,
 }
 import ./properties { Focus }
 
@@ -35,7 +35,7 @@ fn Track.note(edit self, mention: Mention) {
 
   if @target.could_mean(mention) {
     @candidates = if @candidates is :zero {
-      // Chains with a "red pin" and with a "blue pin" merge, unless such a fact names the color.
+      // Chains with a "red pin" and with a "blue pin" merge, unless a longer name has the color.
       is_told_apart = @longer_names.any(name => ends_with(mention.name, name))
       :one(
         Frozen.of(if is_told_apart { mention.name } else { @target.name }),
@@ -181,9 +181,12 @@ fn Search.after(
 fn Trail.after(self, set: ClaimSet, next: Claim, fact: Fact, is_wanted: fn(Fact) -> Bool) -> Trail {
   claim result.tracks.size == @tracks.size
   claim every at, track in @tracks { result.tracks[at] == track.noting_all(next.mentions) }
+  claim result.search == @search_after(set, next, next.facts.size, fact, is_wanted)
 
   var search = copy @search
-  for other in next.facts {
+  for done, other in next.facts {
+    invariant search == @search_after(set, next, done, fact, is_wanted)
+
     if matters(fact, other, is_wanted) and @is_about(next, other) {
       search = search.after(set, fact, other, is_wanted)
     }
@@ -202,13 +205,14 @@ fn Trail.has_match(self) -> Bool {
 // At the end of a chain, whether the part resolved and the property didn't.
 fn Trail.is_ambiguous(self) -> Bool { @search.focus.is_ambiguous() and @is_resolved() }
 
-// The facts on this chain that come before `fact`, and are about the same parts.
-pub spec fn history(set: ClaimSet, chain: [Size], fact: Fact) -> [Fact] {
-  set.facts_on(chain).filter(other => leads_to(set.mentions_on(chain), other, fact))
+// Those of the facts that come before `fact` and are about the same parts, given all the mentions.
+pub spec fn leading_to(facts: [Fact], all: [Mention], fact: Fact) -> [Fact] {
+  facts.filter(other => other.place < fact.place and have_same_parts(all, fact, other))
 }
 
-pub spec fn leads_to(all: [Mention], other: Fact, fact: Fact) -> Bool {
-  other.place < fact.place and have_same_parts(all, fact, other)
+// What this chain says of the fact's parts before it. No other claim is looked at.
+pub spec fn history(set: ClaimSet, chain: [Size], fact: Fact) -> [Fact] {
+  leading_to(set.facts_on(chain), set.mentions_on(chain), fact)
 }
 
 // Whether `other` is an earlier fact on this chain, about the same parts and the same property.
@@ -231,6 +235,49 @@ pub spec fn is_matched(
   }
 }
 
+spec fn Trail.sums_up(
+  self,
+  set: ClaimSet,
+  chain: [Size],
+  fact: Fact,
+  is_wanted: fn(Fact) -> Bool,
+) -> Bool {
+  @has_match() == is_matched(set, chain, fact, is_wanted)
+    and @is_ambiguous() == properties.is_ambiguous(history(set, chain, fact), fact)
+}
+
+// Follows one of the facts of the claim `last` along each of its chains.
+fn follow_fact(
+  set: ClaimSet,
+  last: Size,
+  fact: Fact,
+  is_wanted: fn(Fact) -> Bool,
+) -> List<Outcome<Trail>> {
+  proved require last < set.claims.size and set.claims[last].facts.has(fact)
+  claim every outcome in result {
+    set.is_chain_to(outcome.chain, last)
+      and outcome.state.sums_up(set, outcome.chain, fact, is_wanted)
+  }
+
+  claim every chain: Chain {
+    if set.is_chain_to(chain, last) {
+      any outcome in result { outcome.state.sums_up(set, chain, fact, is_wanted) }
+    }
+  }
+
+  names = find_longer_names(set, fact, is_wanted)
+  prove every chain: Chain {
+    if set.is_chain_to(chain, last) {
+      trail_on(set, chain, fact, names, is_wanted).sums_up(set, chain, fact, is_wanted)
+    }
+  } by {
+    own_fact_can_be_followed(set, chain, last, fact)
+    trail_is_right(set, chain, last, fact, names, is_wanted)
+  }
+
+  set.follow(last, Trail(fact, names), (trail, next) => trail.after(set, next, fact, is_wanted))
+}
+
 // Returns a chain of the claim `last` on which a wanted fact has the same topic as `fact`.
 pub fn find_chain(set: ClaimSet, last: Size, fact: Fact, is_wanted: fn(Fact) -> Bool) -> Chain? {
   require last < set.claims.size
@@ -246,19 +293,7 @@ pub fn find_chain(set: ClaimSet, last: Size, fact: Fact, is_wanted: fn(Fact) -> 
   }
 
   if not is_any_wanted(set, is_wanted) { return none }
-  names = find_longer_names(set, fact, is_wanted)
-  outcomes =
-    set.follow(last, Trail(fact, names), (trail, next) => trail.after(set, next, fact, is_wanted))
-  prove every chain: Chain {
-    if set.is_chain_to(chain, last) {
-      trail_on(set, chain, fact, names, is_wanted).has_match()
-        == is_matched(set, chain, fact, is_wanted)
-    }
-  } by {
-    own_fact_can_be_followed(set, chain, last, fact)
-    trail_is_right(set, chain, last, fact, names, is_wanted)
-  }
-
+  outcomes = follow_fact(set, last, fact, is_wanted)
   outcomes.first_where(outcome => outcome.state.has_match())?.chain
 }
 
@@ -276,9 +311,7 @@ pub fn find_ambiguous_chain(set: ClaimSet, last: Size, fact: Fact) -> Chain? {
     }
   }
 
-  names = find_longer_names(set, fact, _ => false)
-  outcomes =
-    set.follow(last, Trail(fact, names), (trail, next) => trail.after(set, next, fact, _ => false))
+  outcomes = follow_fact(set, last, fact, _ => false)
   outcomes.first_where(outcome => outcome.state.is_ambiguous())?.chain
 }
 

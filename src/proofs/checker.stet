@@ -29,6 +29,46 @@ proof fn fitting_counts_the_chain(set: ClaimSet, chain: [Size], mention: Mention
   }
 }
 
+// Whether the words alone show that a range is meant for an earlier one's property. It's "the" with
+// that name or its end, or else both have "a" and the same name.
+spec fn restates(now: Measurement, before: Measurement) -> Bool {
+  if now.is_definite { return has_ending(before.property, now.property) }
+  not before.is_definite and now.property == before.property
+}
+
+// Whether there's a finding at the range, or if its property is ambiguous on this chain, at that.
+spec fn is_reported(set: ClaimSet, chain: [Size], fact: Fact, found: [Finding]) -> Bool {
+  :measures(now) = fact.statement else return false
+  place = if ambiguities.has_fault(set, chain, fact) { now.place } else { fact.place }
+  any finding in found { finding.place == place }
+}
+
+proof fn restated_range_is_compared(set: ClaimSet, chain: [Size], fact: Fact, other: Fact) {
+  require set.facts_on(chain).has(other), other.place < fact.place
+  require have_same_parts(set.mentions_on(chain), fact, other)
+  require not ambiguities.has_fault(set, chain, fact)
+  claim if fact.statement is :measures(now)
+      and other.statement is :measures(before)
+      and restates(now, before) {
+    trails.have_same_topic(set, chain, fact, other)
+  }
+
+  :measures(now) = fact.statement else return
+  :measures(before) = other.statement else return
+  if not restates(now, before) { return }
+  history = trails.history(set, chain, fact)
+  prove history.has(other)
+  at = history.find(other) else return
+  known = properties.known_after(history[..at])
+  properties.properties_are_kept(history, at + 1)
+  prove properties.known_after(history[..at + 1]) == properties.known_with(known, before)
+  prove every name in known { not before.names(name) or now.names(name) }
+  meant = known.first_where(name => before.names(name)) else before.property
+  prove properties.known_after(history).has(meant) and now.names(meant)
+  prove properties.is_for(before, known, meant)
+  prove properties.is_compared(history, at, fact)
+}
+
 // A range never silently allows a value that an inherited range of that property kept out.
 pub proof fn wider_range_is_reported(
   set: ClaimSet,
@@ -46,11 +86,18 @@ pub proof fn wider_range_is_reported(
   require have_same_parts(set.mentions_on(chain), fact, inherited)
   require fact.statement is :measures(now)
     and inherited.statement is :measures(before)
-    and now.property == before.property
+    and (restates(now, before) or trails.have_same_topic(set, chain, fact, inherited))
     and now.range.interval.has(value)
     and not before.range.interval.has(value)
-  claim any finding in found { finding.place == fact.place }
+  claim is_reported(set, chain, fact, found)
 
+  if ambiguities.has_fault(set, chain, fact) {
+    prove ambiguities.is_covered(set, last, fact, found)
+    return
+  }
+
+  restated_range_is_compared(set, chain, fact, inherited)
+  prove limits.is_covered(set, last, fact, found)
   kind = limits.clash(fact.statement, inherited.statement, true) else return
   prove limits.has_clash(set, chain, last, fact, kind)
 }
@@ -71,10 +118,17 @@ pub proof fn disjoint_ranges_are_reported(
   require have_same_parts(set.mentions_on(chain), fact, earlier)
   require fact.statement is :measures(now)
     and earlier.statement is :measures(before)
-    and now.property == before.property
+    and (restates(now, before) or trails.have_same_topic(set, chain, fact, earlier))
     and not now.range.interval.meets(before.range.interval)
-  claim any finding in found { finding.place == fact.place }
+  claim is_reported(set, chain, fact, found)
 
+  if ambiguities.has_fault(set, chain, fact) {
+    prove ambiguities.is_covered(set, last, fact, found)
+    return
+  }
+
+  restated_range_is_compared(set, chain, fact, earlier)
+  prove limits.is_covered(set, last, fact, found)
   kind = limits.clash(fact.statement, earlier.statement, at != last) else return
   prove limits.has_clash(set, chain, last, fact, kind)
 }

@@ -1,16 +1,5 @@
-// Proves that a Trail matches just the facts that are about the same parts.
+// Proves that a Trail matches just the facts that are about the same parts and property.
 part of trails
-
-// How many words two names end with in common.
-spec fn common_words(left: [Text], right: [Text]) -> Int {
-  claim 0 <= result <= min(left.size, right.size)
-  claim every back in 0..result { left[left.size - 1 - back] == right[right.size - 1 - back] }
-  claim result == min(left.size, right.size)
-    or left[left.size - 1 - result] != right[right.size - 1 - result]
-
-  if left.size == 0 or right.size == 0 or left[left.size - 1] != right[right.size - 1] { return 0 }
-  1 + common_words(left[..left.size - 1], right[..right.size - 1])
-}
 
 // As much of a candidate's name as a track remembers.
 spec fn kept_name(target: Mention, names: [Name], part: Mention) -> [Text] {
@@ -25,7 +14,9 @@ spec fn covers_fact(names: [Name], fact: Fact, other: Fact) -> Bool {
 }
 
 spec fn covers_claim(names: [Name], fact: Fact, next: Claim, is_wanted: fn(Fact) -> Bool) -> Bool {
-  every other in next.facts { not is_wanted(other) or covers_fact(names, fact, other) }
+  every other in next.facts {
+    not matters(fact, other, is_wanted) or covers_fact(names, fact, other)
+  }
 }
 
 spec fn Track.noting(self, mention: Mention) -> Track {
@@ -262,13 +253,13 @@ proof fn claim_is_judged(
     every target in fact.parts { does_resolve(target, all) }
   require next.is_well_formed(), covers_claim(names, fact, next, is_wanted)
   claim every other in next.facts {
-    if is_wanted(other) {
+    if matters(fact, other, is_wanted) {
       trail.concerns(next, other) == have_same_parts(all, fact, other)
     }
   }
 
   prove every other in next.facts {
-    if is_wanted(other) {
+    if matters(fact, other, is_wanted) {
       trail.concerns(next, other) == have_same_parts(all, fact, other)
     }
   } by {
@@ -325,9 +316,9 @@ proof fn trail_finds_facts(
   require are_in_order(all), set.mentions_on(chain).is_prefix_of(all), can_follow(fact, all)
   require every target in fact.parts { does_resolve(target, all) }
   require every next in set.claims { covers_claim(names, fact, next, is_wanted) }
-  claim trail_on(set, chain, fact, names, is_wanted).search.is_found == any at in chain {
-    any other in set.claims[at].facts { is_wanted(other) and have_same_parts(all, fact, other) }
-  }
+  require are_facts_in_order(set.facts_on(chain))
+  claim trail_on(set, chain, fact, names, is_wanted).search
+    .describes(set, fact, leading_to(set.facts_on(chain), all, fact), is_wanted)
 
   last = chain.last() else return
   start = chain[..chain.size - 1]
@@ -335,6 +326,16 @@ proof fn trail_finds_facts(
   trail_reads_chain(set, start, fact, names, is_wanted)
   trail = trail_on(set, start, fact, names, is_wanted)
   claim_is_judged(trail, fact, names, all, set.mentions_on(start), set.claims[last], is_wanted)
+  search_reads_facts(
+    trail,
+    set,
+    set.claims[last],
+    set.claims[last].facts.size,
+    all,
+    fact,
+    set.facts_on(start),
+    is_wanted,
+  )
 }
 
 // This holds whatever names the trail knows.
@@ -373,13 +374,22 @@ proof fn trail_is_right(
   require every next in set.claims { covers_claim(names, fact, next, is_wanted) }
   claim trail_on(set, chain, fact, names, is_wanted).has_match()
     == is_matched(set, chain, fact, is_wanted)
+  claim trail_on(set, chain, fact, names, is_wanted).is_ambiguous()
+    == properties.is_ambiguous(history(set, chain, fact), fact)
 
   all = set.mentions_on(chain)
   chains.chain_is_in_set(set, chain, last)
   chain_is_in_order(set, chain, last)
+  facts_are_in_order(set, chain, last)
+  match_is_in_history(set, chain, fact, is_wanted)
   trail_resolves(set, chain, last, fact, names, is_wanted)
   if every target in fact.parts { does_resolve(target, all) } {
     trail_finds_facts(set, chain, all, fact, names, is_wanted)
+    search = trail_on(set, chain, fact, names, is_wanted).search
+    search_is_right(search, set, fact, history(set, chain, fact), is_wanted)
+  } else {
+    prove every other in set.facts_on(chain) { not have_same_parts(all, fact, other) }
+    prove history(set, chain, fact).size == 0
   }
 }
 
