@@ -141,7 +141,7 @@ fn ClaimSet.ancestry(self, last: Size, ends: [Size]) -> List<Bool> {
 }
 
 // Reads each chain of the claim `last`, by calling `step` with the state so far and the next claim.
-pub fn ClaimSet.follow<State: Equal + Copy + Owned>(
+pub fn ClaimSet.follow<State: Key + Copy + Owned>(
   self,
   last: Size,
   start: State,
@@ -155,7 +155,7 @@ pub fn ClaimSet.follow<State: Equal + Copy + Owned>(
 }
 
 // Like `follow`, but returns the outcomes of each claim in the ancestry of `ends`, by position.
-pub fn ClaimSet.follow_ancestry<State: Equal + Copy + Owned>(
+pub fn ClaimSet.follow_ancestry<State: Key + Copy + Owned>(
   self,
   last: Size,
   ends: [Size],
@@ -196,7 +196,7 @@ pub fn ClaimSet.follow_ancestry<State: Equal + Copy + Owned>(
 }
 
 // Works out a claim's outcomes from those of its parents.
-fn ClaimSet.outcomes_of<State: Equal + Copy + Owned>(
+fn ClaimSet.outcomes_of<State: Key + Copy + Owned>(
   self,
   child: Size,
   inherited: [Outcome<State>],
@@ -225,15 +225,17 @@ fn ClaimSet.outcomes_of<State: Equal + Copy + Owned>(
 }
 
 // One outcome for each state that any of these parents can end in.
-data Merger<State: Equal + Copy + Owned> {
+data Merger<State: Key + Copy + Owned> {
   parents: List<Size> = [],
   distinct: List<Outcome<State>> = [],
+  states: Set<State> = Set(),
 }
 
 spec fn Merger.is_right(self, table: [List<Outcome<State>>]) -> Bool {
   (every parent in @parents {
     parent < table.size and every outcome in table[parent] { has_state(@distinct, outcome.state) }
   })
+    and (every state in @states { has_state(@distinct, state) })
     and every kept in @distinct {
       any parent in @parents { parent < table.size and table[parent].has(kept) }
     }
@@ -257,7 +259,9 @@ fn Merger.add(edit self, table: [List<Outcome<State>>], parent: Size) {
   claim @parents == old @parents + [parent] and @is_right(table)
 
   for outcome in table[parent] {
-    if not @distinct.any(kept => kept.state == outcome.state) { @distinct.push(outcome) }
+    if @states.has(outcome.state) { continue }
+    @states.add(outcome.state)
+    @distinct.push(outcome)
   }
 
   @parents.push(parent)

@@ -16,27 +16,22 @@ type Candidates = zero | one(name: Frozen<Name>, is_invention: Bool) | several
 
 // Follows the part that `target` means. `shared_words` is the longest ending that its name shares
 // with any other part's, so a reference has to be longer than that to mean it alone.
-// `longer_names` has each name by which a fact that matters could tell it from another candidate.
+// Below, `names` has each name by which a fact that matters could tell it from another candidate.
 // A track is copied for each claim that it reads, so what stays the same is frozen.
-data Track {
-  target: Frozen<Mention>,
-  candidates: Candidates = :zero,
-  shared_words: Size = 0,
-  longer_names: Frozen<List<Name>>,
-}
+data Track { target: Frozen<Mention>, candidates: Candidates = :zero, shared_words: Size = 0 }
 
 // What the facts so far about the parts say. `is_found` is whether a wanted one had the property.
 data Search { focus: Focus = Focus(), is_found: Bool = false }
 
 type Trail { search: Search, tracks: List<Track> }
 
-fn Track.note(edit self, mention: Mention) {
-  claim self == (old self).noting(mention)
+fn Track.note(edit self, names: [Name], mention: Mention) {
+  claim self == (old self).noting(names, mention)
 
   if @target.could_mean(mention) {
     @candidates = if @candidates is :zero {
       // Chains with a "red pin" and with a "blue pin" merge, unless a longer name has the color.
-      is_told_apart = @longer_names.any(name => ends_with(mention.name, name))
+      is_told_apart = names.any(name => ends_with(mention.name, name))
       :one(
         Frozen.of(if is_told_apart { mention.name } else { @target.name }),
         mention.role == :invention,
@@ -57,24 +52,24 @@ fn Track.note(edit self, mention: Mention) {
   }
 }
 
-fn Track.after(self, mentions: [Mention]) -> Track {
-  claim result == @noting_all(mentions)
+fn Track.after(self, names: [Name], mentions: [Mention]) -> Track {
+  claim result == @noting_all(names, mentions)
 
   var track = self
-  for mention in mentions { track.note(mention) }
+  for mention in mentions { track.note(names, mention) }
   track
 }
 
 // Whether a mention in the next claim means this part, and no other.
-fn Track.is_meant(self, next: Claim, mention: Mention) -> Bool {
-  claim result == @means(next, mention)
+fn Track.is_meant(self, names: [Name], next: Claim, mention: Mention) -> Bool {
+  claim result == @means(names, next, mention)
 
   if mention.role.introduces { return @target.could_mean(mention) }
   if not ends_with(mention.name, @target.name) and not ends_with(@target.name, mention.name) {
     return false
   }
 
-  here = @after(next.mentions[..next.mentions.count(other => other.place < mention.place)])
+  here = @after(names, next.mentions[..next.mentions.count(other => other.place < mention.place)])
   :one(name, is_invention) = here.candidates else return false
   is_alone = if mention.role == :preamble {
     is_invention
@@ -127,22 +122,16 @@ fn add_longer_names(edit names: List<Name>, fact: Fact, other: Fact) {
   }
 }
 
-fn Trail.new(fact: Fact, longer_names: List<Name>) -> Trail {
-  Trail {
-    tracks: fact.parts.map(target => Track {
-      target: Frozen.of(target),
-      longer_names: Frozen.of(longer_names),
-    }),
-    search: Search {},
-  }
+fn Trail.new(fact: Fact) -> Trail {
+  Trail { search: Search {}, tracks: fact.parts.map(target => Track { target: Frozen.of(target) }) }
 }
 
-fn Trail.is_about(self, next: Claim, fact: Fact) -> Bool {
-  claim result == @concerns(next, fact)
+fn Trail.is_about(self, names: [Name], next: Claim, fact: Fact) -> Bool {
+  claim result == @concerns(names, next, fact)
 
   if fact.parts.size != @tracks.size { return false }
   for at, track in @tracks {
-    if not track.is_meant(next, fact.parts[at]) { return false }
+    if not track.is_meant(names, next, fact.parts[at]) { return false }
   }
 
   true
@@ -178,21 +167,28 @@ fn Search.after(
   Search { focus, is_found }
 }
 
-fn Trail.after(self, set: ClaimSet, next: Claim, fact: Fact, is_wanted: fn(Fact) -> Bool) -> Trail {
+fn Trail.after(
+  self,
+  set: ClaimSet,
+  next: Claim,
+  fact: Fact,
+  names: [Name],
+  is_wanted: fn(Fact) -> Bool,
+) -> Trail {
   claim result.tracks.size == @tracks.size
-  claim every at, track in @tracks { result.tracks[at] == track.noting_all(next.mentions) }
-  claim result.search == @search_after(set, next, next.facts.size, fact, is_wanted)
+  claim every at, track in @tracks { result.tracks[at] == track.noting_all(names, next.mentions) }
+  claim result.search == @search_after(set, next, next.facts.size, fact, names, is_wanted)
 
   var search = copy @search
   for done, other in next.facts {
-    invariant search == @search_after(set, next, done, fact, is_wanted)
+    invariant search == @search_after(set, next, done, fact, names, is_wanted)
 
-    if matters(fact, other, is_wanted) and @is_about(next, other) {
+    if matters(fact, other, is_wanted) and @is_about(names, next, other) {
       search = search.after(set, fact, other, is_wanted)
     }
   }
 
-  Trail { search, tracks: @tracks.map(track => track.after(next.mentions)) }
+  Trail { search, tracks: @tracks.map(track => track.after(names, next.mentions)) }
 }
 
 fn Trail.is_resolved(self) -> Bool { @tracks.all(track => track.candidates is :one(_, _)) }
@@ -275,7 +271,7 @@ fn follow_fact(
     trail_is_right(set, chain, last, fact, names, is_wanted)
   }
 
-  set.follow(last, Trail(fact, names), (trail, next) => trail.after(set, next, fact, is_wanted))
+  set.follow(last, Trail(fact), (trail, next) => trail.after(set, next, fact, names, is_wanted))
 }
 
 // Returns a chain of the claim `last` on which a wanted fact has the same topic as `fact`.
@@ -345,8 +341,8 @@ pub fn always_matched(
   table = set.follow_ancestry(
     last,
     ends,
-    Trail(fact, names),
-    (trail, next) => trail.after(set, next, fact, is_wanted),
+    Trail(fact),
+    (trail, next) => trail.after(set, next, fact, names, is_wanted),
   )
   prove every parent in ends {
     every chain: Chain {
@@ -382,8 +378,8 @@ fn always_resolved(
   table = set.follow_ancestry(
     last,
     parents,
-    Trail(fact, names),
-    (trail, next) => trail.after(set, next, fact, is_wanted),
+    Trail(fact),
+    (trail, next) => trail.after(set, next, fact, names, is_wanted),
   )
   prove every parent in parents {
     every outcome in table[parent] {
@@ -415,16 +411,17 @@ pub fn match_on(
 // Returns the facts on a chain that are about the same parts as `fact` and could matter to it, each
 // with the number of its claim.
 pub fn facts_before(set: ClaimSet, chain: [Size], fact: Fact) -> List<(Fact, Int)> {
-  var trail = Trail(fact, find_longer_names(set, fact, _ => true)), found = List<(Fact, Int)>()
+  names = find_longer_names(set, fact, _ => true)
+  var trail = Trail(fact), found = List<(Fact, Int)>()
   for at in chain {
     next = set.claims[at]
     for other in next.facts {
-      if matters(fact, other, _ => true) and trail.is_about(next, other) {
+      if matters(fact, other, _ => true) and trail.is_about(names, next, other) {
         found.push((other, next.number))
       }
     }
 
-    trail = trail.after(set, next, fact, _ => true)
+    trail = trail.after(set, next, fact, names, _ => true)
   }
 
   found

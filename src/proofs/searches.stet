@@ -25,12 +25,13 @@ spec fn Trail.search_after(
   next: Claim,
   count: Int,
   fact: Fact,
+  names: [Name],
   is_wanted: fn(Fact) -> Bool,
 ) -> Search {
   if count <= 0 or count > next.facts.size { return @search }
-  search = @search_after(set, next, count - 1, fact, is_wanted)
+  search = @search_after(set, next, count - 1, fact, names, is_wanted)
   other = next.facts[count - 1]
-  if matters(fact, other, is_wanted) and @concerns(next, other) {
+  if matters(fact, other, is_wanted) and @concerns(names, next, other) {
     search.after(set, fact, other, is_wanted)
   } else {
     search
@@ -173,6 +174,7 @@ proof fn search_reads_facts(
   count: Int,
   all: [Mention],
   fact: Fact,
+  names: [Name],
   seen: [Fact],
   is_wanted: fn(Fact) -> Bool,
 ) {
@@ -180,15 +182,15 @@ proof fn search_reads_facts(
   require trail.search.describes(set, fact, leading_to(seen, all, fact), is_wanted)
   require every other in next.facts {
     if matters(fact, other, is_wanted) {
-      trail.concerns(next, other) == have_same_parts(all, fact, other)
+      trail.concerns(names, next, other) == have_same_parts(all, fact, other)
     }
   }
 
-  claim trail.search_after(set, next, count, fact, is_wanted)
+  claim trail.search_after(set, next, count, fact, names, is_wanted)
     .describes(set, fact, leading_to(seen + next.facts[..count], all, fact), is_wanted)
 
   if count == 0 { return }
-  search_reads_facts(trail, set, next, count - 1, all, fact, seen, is_wanted)
+  search_reads_facts(trail, set, next, count - 1, all, fact, names, seen, is_wanted)
   other = next.facts[count - 1]
   before = seen + next.facts[..count - 1]
   earlier = leading_to(before, all, fact)
@@ -197,7 +199,7 @@ proof fn search_reads_facts(
     prove leading_to(before + [other], all, fact) == earlier + [other]
     prove every previous in before { previous.place < other.place }
     search_reads_fact(
-      trail.search_after(set, next, count - 1, fact, is_wanted),
+      trail.search_after(set, next, count - 1, fact, names, is_wanted),
       set,
       fact,
       earlier,

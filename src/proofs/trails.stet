@@ -19,10 +19,10 @@ spec fn covers_claim(names: [Name], fact: Fact, next: Claim, is_wanted: fn(Fact)
   }
 }
 
-spec fn Track.noting(self, mention: Mention) -> Track {
+spec fn Track.noting(self, names: [Name], mention: Mention) -> Track {
   if @target.points_to(mention) {
     if @candidates is not :zero { return Track { ..self, candidates: :several } }
-    kept = kept_name(@target, @longer_names, mention)
+    kept = kept_name(@target, names, mention)
     return Track { ..self, candidates: :one(Frozen.of(copy kept), mention.role == :invention) }
   }
 
@@ -31,21 +31,22 @@ spec fn Track.noting(self, mention: Mention) -> Track {
   Track { ..self, shared_words: max(@shared_words, common_words(name, mention.name)) }
 }
 
-spec fn Track.noting_all(self, mentions: [Mention]) -> Track {
-  claim result.target == @target and result.longer_names == @longer_names
+spec fn Track.noting_all(self, names: [Name], mentions: [Mention]) -> Track {
+  claim result.target == @target
 
   last = mentions.last() else return self
-  @noting_all(mentions[..mentions.size - 1]).noting(last)
+  @noting_all(names, mentions[..mentions.size - 1]).noting(names, last)
 }
 
-spec fn new_track(target: Mention, names: List<Name>) -> Track {
-  Track { target: Frozen.of(target), longer_names: Frozen.of(names) }
-}
+spec fn new_track(target: Mention) -> Track { Track { target: Frozen.of(target) } }
 
-proof fn noting_in_turn(track: Track, first: [Mention], second: [Mention]) {
-  claim track.noting_all(first).noting_all(second) == track.noting_all(first + second)
+proof fn noting_in_turn(track: Track, names: [Name], first: [Mention], second: [Mention]) {
+  claim track.noting_all(names, first).noting_all(names, second)
+    == track.noting_all(names, first + second)
 
-  if second.size > 0 { noting_in_turn(track, first, second[..second.size - 1]) }
+  if second.size > 0 {
+    noting_in_turn(track, names, first, second[..second.size - 1])
+  }
 }
 
 // What's true of the mentions on any chain.
@@ -69,7 +70,7 @@ proof fn chain_is_in_order(set: ClaimSet, chain: [Size], last: Int) {
 
 // A track has one candidate just when its target resolves.
 proof fn candidates_are_counted(target: Mention, names: List<Name>, seen: [Mention]) {
-  spec candidates = new_track(target, names).noting_all(seen).candidates
+  spec candidates = new_track(target).noting_all(names, seen).candidates
   claim (candidates is :zero) == every other in seen { not target.points_to(other) }
   claim (candidates is :one(_, _)) == any index in 0..seen.size { target.resolves_to(seen, index) }
 
@@ -80,7 +81,7 @@ proof fn candidates_are_counted(target: Mention, names: List<Name>, seen: [Menti
 proof fn part_is_found(target: Mention, names: List<Name>, all: [Mention], index: Int, count: Int) {
   require target.resolves_to(all, index), 0 <= count <= all.size
 
-  spec candidates = new_track(target, names).noting_all(all[..count]).candidates
+  spec candidates = new_track(target).noting_all(names, all[..count]).candidates
   claim if index < count {
     candidates is :one(name, is_invention)
       and name.value == kept_name(target, names, all[index])
@@ -104,7 +105,7 @@ proof fn rivals_are_known(
   require are_in_order(all), target.resolves_to(all, index), 0 <= count <= all.size
   require not target.role.introduces or all.has(target)
   require ending.size > 0, has_ending(kept_name(target, names, all[index]), ending)
-  claim (new_track(target, names).noting_all(all[..count]).shared_words >= ending.size)
+  claim (new_track(target).noting_all(names, all[..count]).shared_words >= ending.size)
     == any at in 0..count {
       at != index and all[at].role.introduces and has_ending(all[at].name, ending)
     }
@@ -144,7 +145,7 @@ proof fn reference_is_judged(
   require not target.role.introduces or all.has(target)
   require not all[at].role.introduces
   require names.has(all[at].name) or not is_longer_name(all[at], target)
-  claim new_track(target, names).noting_all(all[..at]).accepts(all[at])
+  claim new_track(target).noting_all(names, all[..at]).accepts(all[at])
     == all[at].resolves_to(all, index)
   claim if all[at].resolves_to(all, index) {
     has_ending(all[at].name, target.name) or has_ending(target.name, all[at].name)
@@ -157,11 +158,11 @@ proof fn reference_is_judged(
 }
 
 // What `is_meant` works out.
-spec fn Track.means(self, next: Claim, mention: Mention) -> Bool {
+spec fn Track.means(self, names: [Name], next: Claim, mention: Mention) -> Bool {
   if mention.role.introduces { return @target.points_to(mention) }
   earlier = next.mentions[..next.mentions.count(other => other.place < mention.place)]
   (has_ending(mention.name, @target.name) or has_ending(@target.name, mention.name))
-    and @noting_all(earlier).accepts(mention)
+    and @noting_all(names, earlier).accepts(mention)
 }
 
 // `seen` has the mentions before the claim `next`, and `all` has those of the whole chain.
@@ -178,27 +179,27 @@ proof fn mention_is_judged(
   require not target.role.introduces or all.has(target)
   require target.resolves_to(all, index), next.mentions.has(mention)
   require names.has(mention.name) or not is_longer_name(mention, target)
-  claim new_track(target, names).noting_all(seen).means(next, mention)
+  claim new_track(target).noting_all(names, seen).means(names, next, mention)
     == are_same_part(all, target, mention)
 
   position = next.mentions.find(mention) else return
   at = seen.size + position
   if not mention.role.introduces {
     count_before(next.mentions, position)
-    noting_in_turn(new_track(target, names), seen, next.mentions[..position])
+    noting_in_turn(new_track(target), names, seen, next.mentions[..position])
     reference_is_judged(target, names, all, index, at)
   }
 }
 
 spec fn Trail.has_read(self, fact: Fact, names: List<Name>, seen: [Mention]) -> Bool {
   @tracks.size == fact.parts.size
-    and every at, target in fact.parts { @tracks[at] == new_track(target, names).noting_all(seen) }
+    and every at, target in fact.parts { @tracks[at] == new_track(target).noting_all(names, seen) }
 }
 
 // What `is_about` works out.
-spec fn Trail.concerns(self, next: Claim, other: Fact) -> Bool {
+spec fn Trail.concerns(self, names: [Name], next: Claim, other: Fact) -> Bool {
   other.parts.size == @tracks.size
-    and every at, track in @tracks { track.means(next, other.parts[at]) }
+    and every at, track in @tracks { track.means(names, next, other.parts[at]) }
 }
 
 spec fn does_resolve(target: Mention, all: [Mention]) -> Bool {
@@ -223,15 +224,17 @@ proof fn fact_is_judged(
   require trail.has_read(fact, names, seen),
     every target in fact.parts { does_resolve(target, all) }
   require every part in other.parts { next.mentions.has(part) }, covers_fact(names, fact, other)
-  claim trail.concerns(next, other) == have_same_parts(all, fact, other)
+  claim trail.concerns(names, next, other) == have_same_parts(all, fact, other)
 
   if other.parts.size != fact.parts.size { return }
   prove every at, target in fact.parts {
-    trail.tracks[at].means(next, other.parts[at]) == are_same_part(all, target, other.parts[at])
+    trail.tracks[at].means(names, next, other.parts[at])
+      == are_same_part(all, target, other.parts[at])
   } by {
     prove every index in 0..all.size {
       if target.resolves_to(all, index) {
-        trail.tracks[at].means(next, other.parts[at]) == are_same_part(all, target, other.parts[at])
+        trail.tracks[at].means(names, next, other.parts[at])
+          == are_same_part(all, target, other.parts[at])
       }
     } by {
       mention_is_judged(target, names, all, index, seen, next, other.parts[at])
@@ -254,13 +257,13 @@ proof fn claim_is_judged(
   require next.is_well_formed(), covers_claim(names, fact, next, is_wanted)
   claim every other in next.facts {
     if matters(fact, other, is_wanted) {
-      trail.concerns(next, other) == have_same_parts(all, fact, other)
+      trail.concerns(names, next, other) == have_same_parts(all, fact, other)
     }
   }
 
   prove every other in next.facts {
     if matters(fact, other, is_wanted) {
-      trail.concerns(next, other) == have_same_parts(all, fact, other)
+      trail.concerns(names, next, other) == have_same_parts(all, fact, other)
     }
   } by {
     prove covers_fact(names, fact, other)
@@ -277,8 +280,8 @@ spec fn trail_on(
 ) -> Trail {
   set.state_after(
     chain,
-    Trail(fact, names),
-    (trail, next) => trail.after(set, next, fact, is_wanted),
+    Trail(fact),
+    (trail, next) => trail.after(set, next, fact, names, is_wanted),
   )
 }
 
@@ -296,10 +299,10 @@ proof fn trail_reads_chain(
   start = chain[..chain.size - 1]
   trail_reads_chain(set, start, fact, names, is_wanted)
   prove every target in fact.parts {
-    new_track(target, names)
-        .noting_all(set.mentions_on(start))
-        .noting_all(set.claims[last].mentions)
-      == new_track(target, names).noting_all(set.mentions_on(chain))
+    new_track(target)
+        .noting_all(names, set.mentions_on(start))
+        .noting_all(names, set.claims[last].mentions)
+      == new_track(target).noting_all(names, set.mentions_on(chain))
   }
 }
 
@@ -333,6 +336,7 @@ proof fn trail_finds_facts(
     set.claims[last].facts.size,
     all,
     fact,
+    names,
     set.facts_on(start),
     is_wanted,
   )
