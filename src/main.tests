@@ -135,3 +135,33 @@ test "--show lists a range under its property's full name, if it has just one" w
       == CommandResult { stdout: "chain 1 > 2 > 3 > 4\n{gathered}\n{unresolved}\n" }
   })
 }
+
+test "a file's definitions add to the common materials" with scenarios {
+  input = """
+    Inconel is a kind of metal.
+    1. A tool comprising a rod made of a metal and a seal made of a polymer.
+    2. The tool of claim 1, wherein the rod is made of stainless steel.
+    3. The tool of claim 1, wherein the rod is wood.
+    4. The tool of claim 1, wherein the seal is made of silicone or nylon.
+    5. The tool of claim 1, wherein the rod is made of inconel or brass.
+    """
+  stdout = """
+    <stdin>:4:44: claim 3: contradictory: the material of the rod, wood, contradicts "a metal" in claim 1 [chain 1 > 3]
+    5 claims, 1 finding
+
+    """
+  with_tool(() => {
+    expect run_command("", input: input) == CommandResult { exit_code: 1, stdout }
+  })
+}
+
+test "wording that only looks like a dropped article or an unclear owner passes" with scenarios {
+  input = """
+    1. A tool comprising a contact, a frame and a rod held by friction.
+    2. The tool of claim 1, wherein the rod is in contact with the frame.
+    3. A tool comprising a chain and a ring and having a length of 5 mm.
+    """
+  with_tool(() => {
+    expect run_command("", input: input) == CommandResult { stdout: "3 claims, 0 findings\n" }
+  })
+}
