@@ -1,24 +1,14 @@
 # Notes
 
 ## Open questions
-- **Is "the wheel" ambiguous after "a wheel" and "a spare wheel"?** We say yes. A reference fits
-  every part whose name ends with its words, and an exact match gets no preference.
-- **Does "at least 15 mm" reach outside an inherited "between 10 and 20 mm"?** We say yes. Each
-  range is judged as it's written, and an end that it leaves out is unbounded, even below zero.
-- **Does a claim add nothing if it narrows only some of its parent's chains?** We say that it adds
-  something, since it does narrow that parent. Each of a claim's own parents is judged separately.
 - **Does the rule for dropped articles cover "to" and "of"?** We say yes, besides "as", "at", "by",
   "for", "from", "in", "than" and "with". So "coupled to pivot pin" and "on top of frame" are refused
   after such a part. But "to" after a word like "configured" leads to a verb, so "configured to
   pivot" passes even after "a pivot".
-- **Should a name be marked off, by hyphens or a reference sign?** We don't ask for that, and find
-  its end from word lists. So "a second rod press fitted into the frame" names a "second rod press",
-  and "a second rod adjacent frame" is all one name. "The rod" then isn't reported as ambiguous.
-- **Is "a total length" the same property as "a length"?** We say no, so the two aren't compared.
-- **Does "made of a metal" introduce "the metal"?** We say no, so "wherein the metal is steel" is
-  reported as missing, though drafters often write it.
-- **Does a count narrow a claim?** We compare none, so "comprising the three jaws" adds nothing to
-  "a plurality of jaws".
+- **Are "aluminum" and "aluminium" one material?** We say no, since the list only makes each a kind
+  of metal. One contradicts the other, unless the file defines each as a kind of the other.
+- **Must rule 9 hold for any set at all?** Sets that are built to defeat the merging of chains miss
+  it. README.md says which, and by how much.
 
 ## Rules that must always hold
 1. A reference passes only if it fits exactly one earlier part on every chain of parent claims.
@@ -38,6 +28,11 @@
   claim don't count when a later claim drops an article.
 - Claim numbers have to rise, and may have gaps.
 - A dependent claim's opening words have to name the invention, and not one of its parts.
+- "The wheel" is ambiguous after "a wheel" and "a spare wheel". An exact match gets no preference.
+- A name's end is found from word lists. So "a second rod press fitted into the frame" names a
+  "second rod press", and "a second rod adjacent frame" is all one name.
+- A word with no article may follow only "as", "at", "by", "for", "from", "in", "of", "than" and
+  "with", or be in such a phrase as "configured to flex" or "on top of the frame".
 - Singular and plural are different names. The only plural verbs are "are", "have", "comprise" and
   "include", so "wherein the jaws grip the nut" is refused.
 - "Between the seat and the fork" isn't a repeat of "between the fork and the seat". After "between"
@@ -49,6 +44,8 @@
   clause's next verb. A comma after "the cog" removes the doubt, but one after "a cog" doesn't.
 - "Has the diameter of" is resolved as "the diameter of the rod" is. An empty range still names its
   property. `--show` lists a range whose property is ambiguous with those that don't resolve.
+- Each range is judged as it's written, and an end that it leaves out is unbounded, even below zero.
+  So "at least 15 mm" reaches outside an inherited "between 10 and 20 mm".
 - "Between" and "to" include both ends. A number has at most 9 decimal places, and is refused above
   about 9.2 billion.
 - A verb in "-ing" with no article after it is part of a name, so "a brake engaging rear wheel" is
@@ -60,11 +57,13 @@
 - Two ranges for one property in one claim both apply, and only have to overlap. A second list of
   materials has to be within the first, even in one claim.
 - Two materials are different unless one is a kind of the other, by a definition or because its
-  name ends with the other's, as "stainless steel" does. Even "aluminum" and "aluminium" differ.
+  name ends with the other's, as "stainless steel" does.
 - "Comprises a plastic" introduces a part, and gives no material. "Constructed of a plastic", "is
   of a plastic" and "entirely steel" are refused.
 - A limit on a reference that doesn't resolve binds no part on that chain. The reference is reported.
 - A claim that introduces a part is never redundant. One that only broadens a limit is both
   `broader` and `redundant`.
+- A claim that narrows only some of a parent's chains adds something. Each of a claim's own parents
+  is judged separately.
 - A limit is a repeat if one inherited list of materials is within it, or if each end of its range
   follows from an inherited range. Inheriting a contradiction doesn't make everything a repeat.

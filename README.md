@@ -44,7 +44,10 @@ A claim is `redundant` if it adds nothing to one of its parents, whichever chain
 
 It exits with 0 if there are no findings, 1 if there are, 2 if the input can't be read or isn't in
 the language, and 3 if output was lost. Chains are merged and not listed, so 200 claims that each
-depend on any preceding one take about 0.2 seconds, and 1,000 about 15 to 20.
+depend on any preceding one take from 0.05 seconds to about 1, and 1,000 simple ones a little over
+1. It's slower if dozens of like names are each used twice in full, and then shortened in dozens of
+claims. With 100 diameters, 200 claims took 2 seconds, and with 30 pins that could each have any of
+30 diameters, 5.
 
 ## The language
 
@@ -105,16 +108,25 @@ if they end their phrase, and with `the` would fit a part that's introduced earl
 text, as `mounted in frame` is after `a main frame`. A phrase that goes on isn't checked, so `in
 contact with the frame` always passes, and so does `mounted in frame by a bolt`.
 
+Drafters should also know these limits:
+- Counts aren't compared, so `comprising the three jaws` adds nothing to `a plurality of jaws`.
+- `A total length` isn't `a length`, so the two aren't compared.
+- `Press-fitted` needs its hyphen. Without it, `a rod press fitted into the frame` is a `rod press`.
+- `Made of a metal` doesn't introduce `the metal`, so `wherein the metal is steel` is `missing`.
+
 ## What's proved, and what's tested
 
 **Proved** of the list of findings, for any claims once they're parsed, and on every chain:
 - A reference is reported just when it fits no earlier part, or more than one, and a name just when
   it's introduced again. Only the claims on the chain count, so a sibling's parts and limits never do.
+- `The` before a property is reported just when its part resolves, and it fits several of that
+  part's earlier properties. A sibling's properties never count.
 - A range or a list of materials is reported just when it contradicts, reaches outside or can't be
   compared with an earlier one, for the same part and property. Two mentions are the same part if
   they resolve to one introduction. An empty range is reported as contradictory, and as nothing else.
 - So a range that allows a value which an inherited one kept out is always reported, and so are two
-  ranges that share no value.
+  ranges that share no value, whether they have the property's short name or its full one. Where the
+  later one's name is ambiguous, that's reported instead.
 - A claim is called redundant just when it introduces no part, and each of that parent's chains
   already says all that it does.
 - The chain of a finding is a real chain of that claim, and has the fault. A redundant claim and an
@@ -124,13 +136,14 @@ Apart from `--help` and `--show`, the command is proved to exit with 0 only if t
 and that list is empty. If the parser refuses the text, it exits with 2.
 
 The proofs are about runs that finish without a panic. They take the parser's word for the names,
-the parents, which part and property each limit is for, the values of each range, and what each
-material is a kind of. So misread text can still hide a fault, and `--show` is the way to see it.
-The rules that they use are the spec functions `Mention.names`, `limits.clash` and
-`repeats.settles`.
+the parents, which part each limit is for and how its property is written, the values of each range,
+and what each material is a kind of. So misread text can still hide a fault, and `--show` is the way
+to see it. The rules that they use are the spec functions `Mention.names`, `Measurement.names`,
+those at the top of src/properties.stet, `limits.clash` and `repeats.settles`.
 
-**Checked on every run:** the parser gives each claim's mentions in order, within that claim, and
-each chain at most one invention. The proofs rely on that, so the command panics if it's ever false.
+**Checked on every run:** the parser gives each claim's mentions and facts in order, within that
+claim, and each chain at most one invention. The proofs rely on that, so the command panics if it's
+ever false.
 
 **Only tested:**
 - Parsing, converting units, and working out the kinds of a material. Text that's damaged, by any
@@ -142,4 +155,4 @@ each chain at most one invention. The proofs rely on that, so the command panics
   `--show`.
 
 The whole checker, from the text on, is compared with a separate model that lists every chain. The
-3,000 generated sets of claims mix properties, units, kinds of materials and ways to name parents.
+6,000 generated sets of claims mix properties, units, kinds of materials and ways to name parents.
