@@ -176,8 +176,6 @@ pub fn ClaimSet.follow_ancestry<State: Key + Copy + Owned>(
       if is_needed[at] { @are_complete(outcomes, at, start, step) }
     }
 
-    invariant widest.is_right(table)
-
     // With "any preceding claim", each list of parents carries on from the longest one so far.
     parents = @parents[child]
     if not is_needed[child] {

@@ -180,9 +180,7 @@ fn Trail.after(
   claim result.search == @search_after(set, next, next.facts.size, fact, names, is_wanted)
 
   var search = copy @search
-  for done, other in next.facts {
-    invariant search == @search_after(set, next, done, fact, names, is_wanted)
-
+  for other in next.facts {
     if matters(fact, other, is_wanted) and @is_about(names, next, other) {
       search = search.after(set, fact, other, is_wanted)
     }

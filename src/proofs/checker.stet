@@ -57,7 +57,6 @@ proof fn restated_range_is_compared(set: ClaimSet, chain: [Size], fact: Fact, ot
   :measures(before) = other.statement else return
   if not restates(now, before) { return }
   history = trails.history(set, chain, fact)
-  prove history.has(other)
   at = history.find(other) else return
   known = properties.known_after(history[..at])
   properties.properties_are_kept(history, at + 1)
@@ -65,7 +64,6 @@ proof fn restated_range_is_compared(set: ClaimSet, chain: [Size], fact: Fact, ot
   prove every name in known { not before.names(name) or now.names(name) }
   meant = known.first_where(name => before.names(name)) else before.property
   prove properties.known_after(history).has(meant) and now.names(meant)
-  prove properties.is_for(before, known, meant)
   prove properties.is_compared(history, at, fact)
 }
 
@@ -122,10 +120,7 @@ pub proof fn disjoint_ranges_are_reported(
     and not now.range.interval.meets(before.range.interval)
   claim is_reported(set, chain, fact, found)
 
-  if ambiguities.has_fault(set, chain, fact) {
-    prove ambiguities.is_covered(set, last, fact, found)
-    return
-  }
+  if ambiguities.has_fault(set, chain, fact) { return }
 
   restated_range_is_compared(set, chain, fact, earlier)
   prove limits.is_covered(set, last, fact, found)

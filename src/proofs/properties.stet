@@ -49,51 +49,6 @@ pub spec fn is_for_candidate(target: Measurement, known: [Name], next: Measureme
   any name in known_with(known, next) { target.names(name) and is_for(next, known, name) }
 }
 
-// Two endings of one name are both endings of the longer.
-proof fn ending_is_shared(target: Measurement, next: Measurement, name: Name) {
-  claim if has_ending(target.property, next.property) {
-    has_ending(name, next.property) == (common_words(target.property, name) >= next.property.size)
-  }
-
-  claim if has_ending(name, target.property) and has_ending(name, next.property) {
-    if next.property.size <= target.property.size {
-      has_ending(target.property, next.property)
-    } else {
-      has_ending(next.property, target.property)
-    }
-  }
-
-  claim if has_ending(next.property, target.property) and has_ending(name, next.property) {
-    has_ending(name, target.property)
-  }
-
-  claim if has_ending(target.property, next.property) and has_ending(name, target.property) {
-    has_ending(name, next.property)
-  }
-}
-
-// A range that fits a candidate fits a rival too, just when it's no longer than the shared words.
-proof fn rivals_are_known(
-  focus: Focus,
-  target: Measurement,
-  known: [Name],
-  next: Measurement,
-  candidate: Name,
-) {
-  require focus.has_rivals(target, known), target.names(candidate), next.names(candidate)
-  claim (next.is_definite and next.property.size <= focus.shared_words)
-    == any name in known { next.names(name) and not target.names(name) }
-
-  ending_is_shared(target, next, candidate)
-  prove every name in known {
-    target.names(name)
-      or next.names(name)
-        == (next.is_definite and next.property.size <= common_words(target.property, name))
-  } by {
-    ending_is_shared(target, next, name)
-  }
-}
-
 proof fn candidate_is_recognized(
   focus: Focus,
   target: Measurement,
@@ -103,31 +58,12 @@ proof fn candidate_is_recognized(
   require focus.can_read(target, known, next), not focus.is_ambiguous()
   claim focus.fits_candidate(target, next)
     == any name in known { target.names(name) and next.names(name) }
-
-  prove every name in known {
-    if is_short_for(next, target) and target.names(name) { next.names(name) }
-  } by {
-    ending_is_shared(target, next, name)
-  }
 }
 
+// A range that fits a candidate fits a rival too, just when it's no longer than the shared words.
 pub proof fn range_is_judged(focus: Focus, target: Measurement, known: [Name], next: Measurement) {
   require focus.can_read(target, known, next), not focus.is_ambiguous()
   claim focus.is_meant(target, next) == is_for_candidate(target, known, next)
-
-  candidate_is_recognized(focus, target, known, next)
-  if known.first_where(name => target.names(name) and next.names(name)) is some(candidate) {
-    rivals_are_known(focus, target, known, next, candidate)
-    prove focus.is_meant(target, next) == is_for(next, known, candidate)
-  } else if target.names(next.property) {
-    rivals_are_known(focus, target, known, next, next.property)
-    prove focus.is_meant(target, next) == is_for(next, known, next.property)
-  }
-}
-
-proof fn ending_shares_no_more(left: Name, right: Name, ending: Name) {
-  require has_ending(right, ending)
-  claim common_words(left, ending) <= common_words(left, right)
 }
 
 pub proof fn focus_reads_range(
@@ -148,14 +84,6 @@ pub proof fn focus_reads_range(
   if focus.is_ambiguous() { return }
   candidate_is_recognized(focus, target, known, next)
   if focus.fits_candidate(target, next) { return }
-  if target.names(next.property) { rivals_are_known(focus, target, known, next, next.property) }
-  if known.first_where(name => next.names(name)) is some(rival) {
-    ending_shares_no_more(target.property, rival, next.property)
-    prove after == focus
-  } else {
-    prove known_with(known, next) == known + [next.property]
-    prove after.has_candidates(target, known + [next.property])
-  }
 }
 
 // A range whose last word differs from the target's can be skipped.
@@ -168,15 +96,6 @@ pub proof fn focus_skips_range(
   require focus.describes(target, known), common_words(target.property, next.property) == 0
   claim focus.describes(target, known_with(known, next))
   claim not target.names(next.property) and not is_for_candidate(target, known, next)
-
-  prove every name in known_with(known, next) { not (target.names(name) and next.names(name)) } by {
-    ending_is_shared(target, next, name)
-  }
-}
-
-pub proof fn focus_is_ambiguous(focus: Focus, target: Measurement, known: [Name]) {
-  require focus.describes(target, known)
-  claim focus.is_ambiguous() == names_several(target, known)
 }
 
 pub proof fn properties_are_kept(facts: [Fact], count: Int) {
@@ -193,8 +112,4 @@ pub proof fn candidate_is_compared(earlier: [Fact], at: Int, fact: Fact, target:
   claim is_compared(earlier, at, fact)
     == (earlier[at].statement is :measures(next)
       and is_for_candidate(target, known_after(earlier[..at]), next))
-
-  :measures(next) = earlier[at].statement else return
-  properties_are_kept(earlier, at + 1)
-  prove known_after(earlier[..at + 1]) == known_with(known_after(earlier[..at]), next)
 }

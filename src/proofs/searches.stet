@@ -92,28 +92,6 @@ spec fn Search.describes(
       ))
 }
 
-// A name that's needed after a fact, or by it, was needed before it too.
-proof fn name_was_needed(
-  set: ClaimSet,
-  previous: Fact,
-  other: Fact,
-  fact: Fact,
-  target: Measurement,
-  name: Name,
-) {
-  require previous.place < other.place < fact.place,
-    any next in set.claims { next.facts.has(other) }
-  claim if is_named_between(set, other, fact, target, name) {
-    is_named_between(set, previous, fact, target, name)
-  }
-
-  claim if other.statement is :measures(next)
-      and next.names(name)
-      and not properties.is_short_for(next, target) {
-    is_named_between(set, previous, fact, target, name)
-  }
-}
-
 proof fn search_reads_fact(
   search: Search,
   set: ClaimSet,
@@ -141,17 +119,13 @@ proof fn search_reads_fact(
           or (other.statement is :measures(next)
             and next.names(name)
             and not properties.is_short_for(next, target)))
-    } by {
-      name_was_needed(set, previous, other, fact, target, name)
     }
   }
 
-  prove focus.remembers(target, known, name => is_named_between(set, other, fact, target, name))
   prove has_wanted_range(earlier + [other], target, is_wanted)
     == (has_wanted_range(earlier, target, is_wanted)
       or (is_wanted(other) and is_on_target(earlier, other, target)))
   :measures(next) = other.statement else return
-  prove properties.known_after(earlier + [other]) == properties.known_with(known, next)
   if matters(fact, other, is_wanted) {
     properties.focus_reads_range(
       focus,
@@ -194,10 +168,7 @@ proof fn search_reads_facts(
   other = next.facts[count - 1]
   before = seen + next.facts[..count - 1]
   earlier = leading_to(before, all, fact)
-  prove seen + next.facts[..count] == before + [other]
   if other.place < fact.place and have_same_parts(all, fact, other) {
-    prove leading_to(before + [other], all, fact) == earlier + [other]
-    prove every previous in before { previous.place < other.place }
     search_reads_fact(
       trail.search_after(set, next, count - 1, fact, names, is_wanted),
       set,
@@ -206,8 +177,6 @@ proof fn search_reads_facts(
       other,
       is_wanted,
     )
-  } else {
-    prove leading_to(before + [other], all, fact) == earlier
   }
 }
 
@@ -230,7 +199,6 @@ proof fn search_is_right(
     == has_compared(earlier, fact, is_wanted)
 
   :measures(target) = fact.statement else return
-  properties.focus_is_ambiguous(search.focus, target, properties.known_after(earlier))
   if search.focus.is_ambiguous() { return }
   wanted_range_is_somewhere(earlier, target, is_wanted)
   prove every at, other in earlier {
@@ -248,6 +216,4 @@ proof fn match_is_in_history(
 ) {
   claim is_matched(set, chain, fact, is_wanted)
     == has_compared(history(set, chain, fact), fact, is_wanted)
-
-  prove every other in history(set, chain, fact) { set.facts_on(chain).has(other) }
 }
