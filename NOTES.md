@@ -1,26 +1,31 @@
 # Notes
 
 ## Open questions
-- **Does the rule for dropped articles cover "to" and "of"?** We say yes, besides "as", "at", "by",
-  "for", "from", "in", "than" and "with". So "coupled to pivot pin" and "on top of frame" are refused
-  after such a part. But "to" after a word like "configured" leads to a verb, so "configured to
-  pivot" passes even after "a pivot".
-- **Are "aluminum" and "aluminium" one material?** We say no, since the list only makes each a kind
-  of metal. One contradicts the other, unless the file defines each as a kind of the other.
-- **Must rule 9 hold for any set at all?** Sets that are built to defeat the merging of chains miss
-  it. README.md says which, and by how much.
+- **Whose is the tip in "a tool comprising a rod having a length of 5 mm and a tip"?** We say the
+  tool's, as before: a "having" that starts with a measurement opens no list inside another, unless
+  it has a colon. "A rod having a tip and a length of 5 mm" gives the rod both.
+- **Does one ", and" end several lists?** We say yes, if each has only one item. So in "a tool
+  comprising a rod having a tip having a hole, and a nut", the nut is the tool's.
+- **Should "define" list parts, as "defines" does?** We say no, since the ticket doesn't name it. So
+  "wherein the jaws define a gap" is still refused.
 
 ## Rules that must always hold
 1. A reference passes only if it fits exactly one earlier part on every chain of parent claims.
 2. A part, a property or a limit that's only in a sibling claim never counts.
 3. A range that reaches outside a range that it inherits, on any chain, is always reported, whether
-   either has the property's short name or its full one.
+   either has the property's short name or its full one, and names the part with its owner or
+   without.
 4. Limits on one part that can't all be met are always reported.
 5. A claim that only repeats a parent is reported, and one that narrows it never is.
 6. A chain that a finding names is a real chain of that claim, and has the fault.
 7. Text outside the language is refused with its place. It's never skipped or passed as clean.
 8. "The" before a property is ambiguous just when it fits several of that part's on some chain.
-9. 200 claims that each depend on any preceding claim are checked in about a second or less.
+9. 200 ordinary claims that each depend on any preceding claim are checked in about a second or
+   less, whether or not they use owners.
+10. "The tip of the shaft" passes only if, on every chain, the shaft resolves and owns exactly one
+    earlier part that fits. Another owner's tip, or a sibling claim's, never counts.
+11. Two parts of one name never share limits, and a part's limits bind neither its owner nor its own
+    parts.
 
 ## Other rules
 - If any claim can't be read, the first error in each such claim is printed, and nothing is checked.
@@ -33,6 +38,23 @@
   "second rod press", and "a second rod adjacent frame" is all one name.
 - A word with no article may follow only "as", "at", "by", "for", "from", "in", "of", "than" and
   "with", or be in such a phrase as "configured to flex" or "on top of the frame".
+- The rule for dropped articles covers "to" and "of" too, so "coupled to pivot pin" and "on top of
+  frame" are refused after such a part. "Configured to pivot" passes even after "a pivot".
+- "Aluminium" is "aluminum" in any material's name, as in "aluminium alloy".
+- "Defining" and "defines" list parts only just before an article or a colon, and with no word such
+  as "for" or "partially" before them. "A cavity defining wall" is still one name.
+- An owner is resolved before the part that it introduces, so "an inner tube of the tube" is sound.
+  A list's owner is resolved where it's written, and not again for each item.
+- A description after "the tip of the rod" is about the tip. "Of a rod" names no owner, and is
+  refused.
+- "A tip of the rod" doesn't say "the rod has the tip", so a later claim that does isn't a repeat.
+- "The material of the rod is" takes any word for a material, as "made of" does, unless a verb or a
+  preposition comes next.
+- A phrase with an owner and no range is refused if its name is the end of an earlier property's,
+  whether it has "a" or "the". The ranges of an unreadable claim don't count.
+- "A first one of the ports" is a count, and is refused. So is "a group of the ports", but "a gear
+  set of the drive" is a part, since its owner is singular.
+- A `duplicate` names the first part on the chain that it's a duplicate of.
 - Singular and plural are different names. The only plural verbs are "are", "have", "comprise" and
   "include", so "wherein the jaws grip the nut" is refused.
 - "Between the seat and the fork" isn't a repeat of "between the fork and the seat". After "between"
