@@ -86,7 +86,8 @@ k, M and G, and in, ft, oz, lb, min, h, bar, °C, °F and K. Any other word, unl
 a verb or an adverb, is a unit that's only compared with itself.
 
 Every file knows these materials, and its own definitions add to them:
-- Steel, iron, aluminum, aluminium, copper, brass, bronze and titanium are kinds of metal.
+- Steel, iron, aluminum, copper, brass, bronze and titanium are kinds of metal.
+- Aluminium is the same material as aluminum.
 - Nylon, polyethylene, polypropylene and polycarbonate are kinds of plastic.
 - Rubber and silicone are kinds of elastomer.
 - Plastic and elastomer are kinds of polymer.

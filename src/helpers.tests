@@ -14,6 +14,10 @@ pub fn errors(text: Str) -> List<Text> {
 pub fn report(sentences: [Str]) -> List<Text> {
   var text = ""
   for index, sentence in sentences { text.add("{index + 1}. {sentence}\n") }
+  report_text(text)
+}
+
+pub fn report_text(text: Str) -> List<Text> {
   set = parser.parse(text)
   checker.check(set).map(finding => copy (finding.line(set).cut(' ').1 else ""))
 }

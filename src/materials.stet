@@ -10,7 +10,7 @@ pub type Glossary { broader: Map<Text, List<Text>> }
 
 // Every file is read as if it began with these. README.md lists them too.
 const common_definitions = """
-  Steel, iron, aluminum, aluminium, copper, brass, bronze and titanium are kinds of metal.
+  Steel, iron, aluminum, copper, brass, bronze and titanium are kinds of metal.
   Nylon, polyethylene, polypropylene and polycarbonate are kinds of plastic.
   Rubber and silicone are kinds of elastomer.
   Plastic and elastomer are kinds of polymer.
@@ -36,8 +36,10 @@ pub fn Glossary.note(edit self, name: Str) {
 pub fn Glossary.recognizes(self, input: Reader) -> Bool {
   if words.is_preposition(input) { return false }  // A drill "for steel" isn't made of it.
   name = List.filled_by(words.name_size(input), ahead => copy input.peek(ahead).key).join(" ")
-  @material(name).kinds.any(kind => @broader.has(kind))
+  @material(respelled(name)).kinds.any(kind => @broader.has(kind))
 }
+
+fn respelled(name: Str) -> Text { name.replace("aluminium", "aluminum") }
 
 // Whether the choice is one of the allowed materials, or a kind of one.
 pub spec fn allows(allowed: [Material], choice: Material) -> Bool {
@@ -123,5 +125,5 @@ fn leads_to_or(input: Reader, has_articles: Bool) -> Bool {
 fn read_name(edit input: Reader) -> Text {
   // "Entirely steel" would be taken for a kind of steel.
   if input.sees_any(words.proportions) { fail input.expected("a material") }
-  words.read_name(edit input, "a material").join(" ")
+  respelled(words.read_name(edit input, "a material").join(" "))
 }

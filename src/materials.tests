@@ -1,9 +1,9 @@
-import ./helpers { report }
+import ./helpers { report, report_text }
 
 fn choices(text: Str) -> List<Material> {
   var glossary = Glossary()
   var input = Reader(
-    "Steel, brass and bronze are kinds of alloy. Alloy is a kind of metal. Aluminum is a kind of aluminium. Aluminium is a kind of aluminum. {text}"
+    "Steel, brass and bronze are kinds of alloy. Alloy is a kind of metal. Plexiglas is a kind of perspex. Perspex is a kind of plexiglas. {text}"
   )
   for _ in 0..4 { glossary.read_definition(edit input) }
   glossary.read_choices(edit input)
@@ -31,8 +31,8 @@ test "a broader material overlaps, and an unrelated one doesn't" {
 }
 
 test "two materials that are kinds of each other are the same" {
-  expect are_within(choices("aluminum"), choices("aluminium"))
-  expect are_within(choices("aluminium"), choices("aluminum"))
+  expect are_within(choices("plexiglas"), choices("perspex"))
+  expect are_within(choices("perspex"), choices("plexiglas"))
 }
 
 // Each common material, and everything else that it is.
@@ -60,7 +60,8 @@ test "any two common materials are judged by their kinds, with or without `made 
   verb = each("", "made of")
   for first in names {
     for second in names {
-      expected: Text = if first == second {
+      is_aluminum = [first, second].all(name => name is "aluminum" | "aluminium")
+      expected: Text = if first == second or is_aluminum {
         "redundant"
       } else if is_kind_of(second, first) {
         ""
@@ -79,4 +80,13 @@ test "any other material is known only once it's named, and is a kind of nothing
   expect verdict("steel", "zinc") == ""
   expect verdict("zinc", "zinc") == "redundant"
   expect verdict("metal", "made of zinc") == "contradictory"
+}
+
+test "aluminium is aluminum in a longer name, and in a definition" {
+  expect verdict("aluminium alloy", "made of aluminum alloy") == "redundant"
+  expect verdict("aluminum", "cast aluminium") == ""
+  expect verdict("cast aluminum", "aluminium") == "redundant broader"
+  expect report_text(
+    "Dural is a kind of aluminium. 1. A rod made of aluminum. 2. The rod of claim 1, made of dural."
+  ) == []
 }
