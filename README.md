@@ -75,6 +75,19 @@ the invention. A new part after `and` is the next in the list, unless it complet
 But in `a tool comprising a chain engaging a cog and a ring and having a length of 5 mm`, the length
 could be the chain's, so a range or a material there is refused as unclear.
 
+A list inside another also ends after the item that its `and` brings, or at `, and` after its only
+item. The next new part goes to the outer list. So the nut is the tool's in `a tool comprising a rod
+having a tip, and a nut`, and in `a tool comprising a rod having a tip and a groove and a nut`. The
+rule has limits, and `--show` says how a list was read:
+- Without the comma, `a rod having a tip and a nut` gives the rod the nut. So does `a rod having a
+  tip, a nut, and a cap`, and the cap too. Semicolons avoid that.
+- One `, and` ends every list that has only one item so far, short of the outermost.
+- A clause's list isn't inside another, so `, the rod having a tip, and a nut` gives the rod both.
+- A measurement counts as an item, but opens no inner list unless it follows a colon. So in `a tool
+  comprising a rod having a length of 5 mm and a tip`, the tip is the tool's. Put the tip first.
+- `Further comprising` and `further having` go back to the invention's list, unless they're the verb
+  of a clause, as in `the rod further having`.
+
 On each chain, `the diameter of the rod` fits each earlier property of the rod whose name ends with
 `diameter`, and an exact match gets no preference. If one fits, the range is that property's, and
 `--show` lists it under the full name. If several fit, it's ambiguous and binds nothing. If none

@@ -1,5 +1,6 @@
 // Parses what a claim says after its opening words, as a flat series of phrases.
 import ./claims { Fact, Measurement, Mention, Name, Role, Statement, introduces }
+import ./lists { Lists }
 import ./materials { Glossary }
 import ./quantities
 import ./reader { Reader, SyntaxError }
@@ -16,8 +17,7 @@ type Body {
   described: Mention,            // for "and made of"
   clause: Mention? = none,       // for "and is made of"
   main_clause: Mention? = none,  // for the same, once a clause with "that" or "which" has ended
-  outer: Mention,                // for whatever follows a semicolon
-  list: Relation? = none,        // for "and a hub"
+  lists: Lists,                  // for "and a hub", and whatever follows a semicolon
   measured: Mention? = none,     // for "and a length of"
   relation: Relation? = none,    // for "and the hub"
   doubt: Doubt = Doubt {},
@@ -26,12 +26,12 @@ type Body {
 // In "a tool comprising a chain engaging a cog and a ring", the ring is taken as the next in the
 // tool's list, but the chain may engage it. A description after that may be the chain's too.
 data Doubt {
-  is_relation_open: Bool = false,  // whether an item's relation could take another part
+  relating: List<Mention> = [],  // the parts whose relations could take another object
   guessed_owner: Mention? = none,
 }
 
 // The start of a fact that relates parts, such as "the wheel is coupled to".
-data Relation { subject: Mention, words: Name }
+data Relation { subject: Mention, words: Name, is_list: Bool = false }
 
 const of_the = ["of the", "of said"]
 
@@ -40,7 +40,7 @@ const unclear_measurement = `it's unclear which part this measures: name it, as 
 const unclear_material =
   `it's unclear which part is made of this: name it, as in "the rod being made of"`
 
-type Joint = direct | comma | conjunction
+type Joint = direct | comma | semicolon | conjunction
 
 // Reads "a wheel" or "the wheel".
 pub fn read_mention(edit input: Reader) -> Mention {
@@ -71,7 +71,7 @@ pub fn read_body(
     earlier,
     nearest: subject,
     described: subject,
-    outer: subject,
+    lists: Lists(subject),
   }
 
   while not input.sees(".") {
@@ -83,18 +83,19 @@ pub fn read_body(
 }
 
 fn Body.read_joint(edit self, edit input: Reader) -> Joint {
-  if input.eat_any(["; and", ";"]) {
-    @return_to(@outer)
-    @described = @outer
-    @measured = @outer
-    @list = possession(@outer)
-    @relation = @list
+  if input.eat(";") {
+    outer = @lists.pass_semicolon()
+    @return_to(outer)
+    @described = outer
+    @measured = outer
+    @relation = possession(outer)
     @doubt = Doubt {}
-    return :conjunction
+    return if input.eat("and") { :conjunction } else { :semicolon }
   }
 
   // The comma in "engaging the cog, and a ring" ends the relation. After "a cog", it may not.
-  if input.sees(",") and not @nearest.role.introduces { @doubt.is_relation_open = false }
+  if input.sees(",") and not @nearest.role.introduces { @doubt.relating.clear() }
+  if input.sees(", and") { @lists.pass_comma_and() }
 
   if input.eat_any([", and", "and"]) {
     :conjunction
@@ -110,14 +111,16 @@ fn Body.return_to(edit self, owner: Mention) {
   if @clause != owner { @clause = @main_clause }
 }
 
-fn possession(owner: Mention) -> Relation { Relation { subject: owner, words: ["has"] } }
+fn possession(owner: Mention) -> Relation {
+  Relation { subject: owner, words: ["has"], is_list: true }
+}
 
 fn Body.read_phrase(edit self, edit input: Reader, joint: Joint) {
   if input.eat_any(words.wherein) {
     input.eat(":")
     @read_clause(edit input)
   } else if input.eat_any(["that", "which"]) {
-    @read_predicate(edit input, if joint == :conjunction { @described } else { @nearest })
+    @read_predicate(edit input, if joint is :direct | :comma { @nearest } else { @described })
   } else if @resumes_invention(input, joint) {
     latest = if joint == :direct { @nearest } else { @described }
     is_unclear = latest.name != @mentions[0].name or @doubt.guessed_owner == latest
@@ -132,7 +135,7 @@ fn Body.read_phrase(edit self, edit input: Reader, joint: Joint) {
   } else if starts_clause(input) {
     @read_clause(edit input)
   } else if words.starts_mention(input) {
-    @read_further_item(edit input)
+    @read_further_item(edit input, joint == :conjunction)
   } else if starts_finite_verb(input) and @clause is some(subject) {
     if @clause == @main_clause { @doubt = Doubt {} }
     @read_predicate(edit input, subject)
@@ -146,7 +149,7 @@ fn Body.read_phrase(edit self, edit input: Reader, joint: Joint) {
 // In "A clamp for holding a pipe, comprising a jaw", the jaw is the clamp's.
 fn Body.resumes_invention(self, input: Reader, joint: Joint) -> Bool {
   if input.sees("further") { return input.sees_any(words.having, 1) }
-  joint == :comma and @list is none and @clause is none and input.sees_any(words.having)
+  joint == :comma and not @lists.is_open and @clause is none and input.sees_any(words.having)
 }
 
 fn starts_finite_verb(input: Reader, ahead: Int = 0) -> Bool {
@@ -167,7 +170,7 @@ fn starts_clause(input: Reader, ahead: Int = 0) -> Bool {
 }
 
 fn Body.read_clause(edit self, edit input: Reader) {
-  @list = none
+  @lists.start_clause()
   @relation = none
   @measured = none
   @main_clause = none
@@ -262,35 +265,46 @@ fn Body.read_possession(edit self, edit input: Reader, owner: Mention) {
     fail input.expected(`"comprising" or "comprises"`)
   }
 
-  if input.eat(":") { @outer = owner }
+  has_colon = input.eat(":")
   @measured = owner
   if starts_measurement(input) {
     // In "a rod having a length of 5 mm, and a nut", the nut belongs to the enclosing list.
-    @list = @list else possession(owner)
+    if has_colon or not @lists.is_open {
+      @lists.open(owner, has_colon)
+      @lists.add_measurement(owner, follows_and: false)
+    }
+
     return @read_measurement(edit input, owner)
   }
 
-  @list = possession(owner)
-  @doubt.is_relation_open = false
-  @read_object(edit input, possession(owner))
+  @lists.open(owner, has_colon)
+  @doubt.relating.clear()
+  @read_object(edit input, possession(@lists.add_part(follows_and: false)))
 }
 
-fn Body.read_further_item(edit self, edit input: Reader) {
+fn Body.read_further_item(edit self, edit input: Reader, follows_and: Bool) {
   if starts_measurement(input) {
     subject = @measured else fail input.error(unclear_measurement)
+    @lists.add_measurement(subject, follows_and)
     return @read_measurement(edit input, subject)
   }
 
   is_new = input.sees_any(words.indefinite_articles)
-  relation = (if is_new { @list else @relation } else { @relation })
-    else fail input.error(`this part needs a verb, or "further comprising" before it`)
+  relation = if @lists.is_open and (is_new or @relation?.is_list == true) {
+    possession(@lists.add_part(follows_and))
+  } else {
+    @relation else fail input.error(`this part needs a verb, or "further comprising" before it`)
+  }
+
   if is_new {
     // After "that engages a cog", "and a ring" may still be part of that clause.
     is_unclear = @clause != relation.subject and @clause != @nearest and @nearest.role.introduces
     if is_unclear and @clause != @main_clause { @main_clause = none }
     @return_to(relation.subject)
     if @measured != relation.subject { @measured = none }
-    if @doubt.is_relation_open { @doubt.guessed_owner = relation.subject }
+    if @doubt.relating.any(part => part != relation.subject) {
+      @doubt.guessed_owner = relation.subject
+    }
   }
 
   @read_object(edit input, relation)
@@ -315,10 +329,7 @@ fn Body.read_feature(edit self, edit input: Reader, subject: Mention) {
 
   if has_object {
     // "Between" has all its parts once its object is read.
-    if @list is some(list) and list.subject != subject and phrase.last() != "between" {
-      @doubt.is_relation_open = true
-    }
-
+    if @lists.is_open and phrase.last() != "between" { @doubt.relating.push(subject) }
     @read_object(edit input, Relation { subject, words: phrase })
   } else {
     @state(input, start, [subject], :feature(phrase))
