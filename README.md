@@ -60,7 +60,7 @@ sentence. Line breaks, reference signs such as `(12)`, and case outside units do
 | open a dependent one | `2. The bicycle of claim 1`, `of claim 1 or 2`, `of any one of claims 1 to 3`, `according to any preceding claim` |
 | introduce a part | `a front wheel`, `an axle`, `a plurality of spokes`, `at least one lamp`, `two pedals` |
 | refer to it | `the front wheel`, `said front wheel`, or the end of its name, `the wheel` |
-| list parts | `comprising`, `further comprising`, `including`, `having`, `with` |
+| list parts | `comprising`, `further comprising`, `including`, `having`, `with`, `defining` |
 | start a clause | `wherein the frame is …`, `and the fork has …`, `, the seat being …` |
 | give a material | `made of steel`, `made of steel, brass or tin` |
 | give a range | `having a length of RANGE`, `wherein the length of the rod is RANGE` |

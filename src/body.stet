@@ -148,13 +148,13 @@ fn Body.read_phrase(edit self, edit input: Reader, joint: Joint) {
 
 // In "A clamp for holding a pipe, comprising a jaw", the jaw is the clamp's.
 fn Body.resumes_invention(self, input: Reader, joint: Joint) -> Bool {
-  if input.sees("further") { return input.sees_any(words.having, 1) }
-  joint == :comma and not @lists.is_open and @clause is none and input.sees_any(words.having)
+  if input.sees("further") { return words.starts_having(input, 1) }
+  joint == :comma and not @lists.is_open and @clause is none and words.starts_having(input)
 }
 
 fn starts_finite_verb(input: Reader, ahead: Int = 0) -> Bool {
   at = if input.sees("further", ahead) { ahead + 1 } else { ahead }
-  input.sees_any(words.has, at)
+  words.starts_has(input, at)
     or input.sees_any(words.to_be, at)
     or (words.find_verb(input, at) is some(verb) and input.peek(verb).key.ends_with("s"))
 }
@@ -166,7 +166,7 @@ fn starts_clause(input: Reader, ahead: Int = 0) -> Bool {
   starts_finite_verb(input, end)
     or input.sees_any(of_the, end)
     or input.sees("being", end)
-    or (input.sees_any(words.definite_articles, ahead) and input.sees_any(words.having, verb))
+    or (input.sees_any(words.definite_articles, ahead) and words.starts_having(input, verb))
 }
 
 fn Body.read_clause(edit self, edit input: Reader) {
@@ -236,7 +236,7 @@ fn Body.read_predicate(edit self, edit input: Reader, subject: Mention) {
   @clause = subject
   if input.eat_any(words.to_be) or input.eat("being") {
     @read_feature(edit input, subject)
-  } else if input.sees("further") or input.sees_any(words.has) or input.sees_any(words.having) {
+  } else if input.sees("further") or words.starts_has(input) or words.starts_having(input) {
     @read_possession(edit input, subject)
   } else if words.find_verb(input) is not none {
     @read_feature(edit input, subject)
@@ -246,7 +246,7 @@ fn Body.read_predicate(edit self, edit input: Reader, subject: Mention) {
 }
 
 fn Body.read_description(edit self, edit input: Reader, subject: Mention) {
-  if input.sees("further") or input.sees_any(words.having) {
+  if input.sees("further") or words.starts_having(input) {
     @read_possession(edit input, subject)
   } else if input.eat("being")
       or input.sees_any(words.made_of)
@@ -261,10 +261,11 @@ fn Body.read_description(edit self, edit input: Reader, subject: Mention) {
 // Reads "comprising" or the like, and the first item of its list.
 fn Body.read_possession(edit self, edit input: Reader, owner: Mention) {
   input.eat("further")
-  if not input.eat_any(words.having) and not input.eat_any(words.has) {
+  if not words.starts_having(input) and not words.starts_has(input) {
     fail input.expected(`"comprising" or "comprises"`)
   }
 
+  input.advance()
   has_colon = input.eat(":")
   @measured = owner
   if starts_measurement(input) {

@@ -571,3 +571,22 @@ test "a limit after an inner list is its owner's, until a part goes to the outer
   rest = each(", a nut, and", "and engaging a cog and a ring and having")
   expect errors("1. A bike {list} {rest} a mass of 2 kg.").any(error => error.contains("unclear"))
 }
+
+test "`defining` and `defines` list parts as `having` and `has` do" {
+  rest = each(
+    "comprising a body HAVING a bore, and a nut",
+    "comprising a body HAVING: a bore; and two ports; and a nut",
+    "comprising a body that HAS a bore and a port and a nut",
+    "comprising a body made of tin and HAVING a bore and a width of 5 mm",
+    "comprising a body, the body further HAVING a bore",
+    "wherein the body HAS: a bore; and a port",
+    "wherein the body is flat and further HAS the bore",
+  )
+  expect facts(rest.replace("HAVING", "defining").replace("HAS", "defines"))
+    == facts(rest.replace("HAVING", "having").replace("HAS", "has"))
+}
+
+test "`defining` lists nothing in a name, or in a longer phrase" {
+  expect listed("comprising a cavity defining wall") == "tool>cavity defining wall"
+  expect listed("comprising a wall {each("for", "partially")} defining a cavity") == "tool>wall"
+}

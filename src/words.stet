@@ -16,8 +16,8 @@ pub const quantifiers = [
   "two", "three", "four",
 ]
 
-pub const having = ["comprising", "including", "having", "with"]
-pub const has = ["comprises", "comprise", "includes", "include", "has", "have"]
+const having = ["comprising", "including", "having", "with"]
+const has = ["comprises", "comprise", "includes", "include", "has", "have"]
 pub const to_be = ["is", "are"]
 pub const made_of = ["made of", "made from", "formed of", "formed from", "composed of"]
 pub const wherein = ["wherein", "characterized in that", "characterised in that"]
@@ -147,6 +147,21 @@ pub fn starts_mention(input: Reader, ahead: Int = 0) -> Bool {
   input.sees_any(indefinite_articles, ahead) or input.sees_any(definite_articles, ahead)
 }
 
+// Whether a word such as "comprising" starts a list here.
+pub fn starts_having(input: Reader, ahead: Int = 0) -> Bool {
+  input.sees_any(having, ahead) or opens_list(input, "defining", ahead)
+}
+
+// Likewise, a word such as "comprises".
+pub fn starts_has(input: Reader, ahead: Int = 0) -> Bool {
+  input.sees_any(has, ahead) or opens_list(input, "defines", ahead)
+}
+
+// These verbs aren't reserved, so that "a cavity defining wall" is a name.
+fn opens_list(input: Reader, verb: Str, ahead: Int) -> Bool {
+  input.sees(verb, ahead) and (starts_mention(input, ahead + 1) or input.sees(":", ahead + 1))
+}
+
 pub fn is_preposition(input: Reader, ahead: Int = 0) -> Bool {
   input.sees_any(prepositions, ahead) and not starts_mention(input, ahead)
 }
@@ -273,6 +288,7 @@ pub fn name_size(input: Reader, ahead: Int = 0) -> Size {
   var size = 1
   while is_free(input, ahead + size)
       and find_verb(input, ahead + size) is none
+      and not (starts_having(input, ahead + size) or starts_has(input, ahead + size))
       and not input.sees_any(range_openings, ahead + size) {
     size += 1
   }
