@@ -351,7 +351,8 @@ fn Body.read_materials(edit self, edit input: Reader, subject: Mention) {
 
 fn Body.read_object(edit self, edit input: Reader, relation: Relation) {
   start = input.position
-  var parts: List<Mention> = [relation.subject, @read_part(edit input)]
+  list_owner: Mention? = if relation.is_list { relation.subject } else { none }
+  var parts: List<Mention> = [relation.subject, @read_part(edit input, list_owner)]
   if relation.words.last() == "between" and starts_other_side(input, parts[1]) {
     input.advance()
     parts.push(@read_part(edit input))
@@ -370,8 +371,9 @@ fn starts_other_side(input: Reader, first: Mention) -> Bool {
     and (input.sees_any(words.definite_articles, 1) or not words.is_plural(first.name))
 }
 
-fn Body.read_part(edit self, edit input: Reader) -> Mention {
-  mention = read_mention(edit input)
+fn Body.read_part(edit self, edit input: Reader, list_owner: Mention? = none) -> Mention {
+  var mention = read_mention(edit input)
+  if mention.role.introduces and list_owner is some(owner) { mention.owner = Frozen.of(owner) }
   @mentions.push(mention)
   mention
 }

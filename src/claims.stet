@@ -13,8 +13,8 @@ pub table Role | introduces: Bool {
   reference    | false  // "the wheel"
 }
 
-// One place where a claim names a part.
-pub data Mention { role: Role, name: Name, place: Place }
+// One place where a claim names a part. An introduction's `owner` is whose list it's in.
+pub data Mention { role: Role, name: Name, place: Place, owner: Frozen<Mention>? = none }
 
 // Whether `name` could be shortened to `ending`, as "front wheel" can to "wheel".
 pub spec fn has_ending(name: [Text], ending: [Text]) -> Bool {

@@ -165,3 +165,26 @@ test "wording that only looks like a dropped article or an unclear owner passes"
     expect run_command("", input: input) == CommandResult { stdout: "3 claims, 0 findings\n" }
   })
 }
+
+test "--show gives a part the owner that it has on each chain" with scenarios {
+  input = """
+    1. A bike.
+    2. The bike of claim 1, further comprising a disc brake.
+    3. The bike of claim 1 or 2, wherein the brake has a parking brake and a pad.
+    """
+  stdout = """
+    chain 1 > 3
+      bike (claim 1)
+      parking brake (claim 3)
+      pad (claim 3)
+    chain 1 > 2 > 3
+      bike (claim 1)
+      disc brake (claim 2)
+      parking brake of the disc brake (claim 3)
+      pad of the disc brake (claim 3)
+
+    """
+  with_tool(() => {
+    expect run_command("--show 3", input: input) == CommandResult { stdout }
+  })
+}

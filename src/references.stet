@@ -2,6 +2,7 @@
 import ./chains { Chain, ClaimSet }
 import ./claims { Claim, Mention, introduces }
 import ./findings { Finding, Kind, has_finding }
+import ./parts
 
 // A chain on which a mention fits no part, and one on which it fits more than one.
 data Faults { missing: Chain?, ambiguous: Chain? }
@@ -155,15 +156,9 @@ fn why_missing(set: ClaimSet, chain: [Size], mention: Mention) -> Text {
 }
 
 fn why_ambiguous(set: ClaimSet, chain: [Size], mention: Mention) -> Text {
-  var candidates = List<Text>()
-  for at in chain {
-    for other in set.claims[at].mentions {
-      if mention.fits(other) {
-        candidates.push("the {other.name.join(" ")} of claim {set.claims[at].number}")
-      }
-    }
-  }
-
+  candidates = parts.gather(set, chain)
+    .filter(part => mention.fits(part.mention))
+    .map(part => part.citation(set))
   name = mention.name.join(" ")
   if mention.role.introduces {
     return "\"{name}\" is introduced again, after {candidates[0]}"

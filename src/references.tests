@@ -70,3 +70,13 @@ test "a second rod makes `the rod` ambiguous, however it's described" {
       `claim 1: ambiguous: "the rod" could be the first rod of claim 1 or the second rod of claim 1`,
     ]
 }
+
+test "an earlier part is named with all its owners, short of the invention" {
+  expect report([
+    "A tool comprising a red pin and a drive rod having a tip with a blue pin.",
+    "The tool of claim 1, wherein the rod is coupled to a green pin and the pin is flat.",
+  ])
+    == [
+      `claim 2: ambiguous: "the pin" could be the red pin of claim 1 or the blue pin of the tip of the drive rod of claim 1 or the green pin of claim 2 [chain 1 > 2]`,
+    ]
+}
