@@ -1,10 +1,13 @@
 // Parses what a claim says after its opening words, as a flat series of phrases.
-import ./claims { Fact, Measurement, Mention, Name, Role, Statement, introduces }
+import ./claims { Fact, Measurement, Mention, Name, Role, Statement, ends_with, introduces }
 import ./lists { Lists }
 import ./materials { Glossary }
 import ./quantities
 import ./reader { Reader, SyntaxError }
 import ./words
+
+// The mentions of all the claims so far, and the names of the properties that they give a range.
+pub data Earlier { mentions: List<Mention> = [], properties: List<Name> = [] }
 
 // The mentions are in the order of the text. The fields from `nearest` on say which part a phrase
 // is about, which depends on how it's joined on.
@@ -12,7 +15,7 @@ type Body {
   mentions: List<Mention>,
   facts: List<Fact> = [],
   glossary: read Glossary,
-  earlier: [Mention],
+  earlier: read Earlier,
   nearest: Mention,              // for "made of"
   described: Mention,            // for "and made of"
   clause: Mention? = none,       // for "and is made of"
@@ -33,8 +36,6 @@ data Doubt {
 // The start of a fact that relates parts, such as "the wheel is coupled to".
 data Relation { subject: Mention, words: Name, is_list: Bool = false }
 
-const of_the = ["of the", "of said"]
-
 const unclear_measurement = `it's unclear which part this measures: name it, as in "the rod having"`
 
 const unclear_material =
@@ -54,16 +55,15 @@ pub fn read_mention(edit input: Reader) -> Mention {
     fail input.expected(`"a" or "the"`)
   }
 
-  Mention { role, name: words.read_name(edit input, "the name of a part"), place }
+  Mention { role, name: words.read_name(edit input, "the name of a part"), place, start: place }
 }
 
-// Reads up to the claim's period. `subject` is the mention that opened the claim, and `earlier` has
-// those of all the claims before it.
+// Reads up to the claim's period. `subject` is the mention that opened the claim.
 pub fn read_body(
   edit input: Reader,
   subject: Mention,
   glossary: Glossary,
-  earlier: [Mention],
+  earlier: Earlier,
 ) -> (List<Mention>, List<Fact>) {
   var body = Body {
     mentions: [subject],
@@ -161,10 +161,9 @@ fn starts_finite_verb(input: Reader, ahead: Int = 0) -> Bool {
 
 // Whether the next mention is a new subject, and not one more item in a list.
 fn starts_clause(input: Reader, ahead: Int = 0) -> Bool {
-  end = words.mention_end(input, ahead) else return false
+  end = words.owners_end(input, ahead) else return false
   verb = if input.sees("further", end) { end + 1 } else { end }
   starts_finite_verb(input, end)
-    or input.sees_any(of_the, end)
     or input.sees("being", end)
     or (input.sees_any(words.definite_articles, ahead) and words.starts_having(input, verb))
 }
@@ -175,7 +174,7 @@ fn Body.read_clause(edit self, edit input: Reader) {
   @measured = none
   @main_clause = none
   @doubt = Doubt {}
-  if starts_measurement(input) { return @read_measurement_clause(edit input) }
+  if @starts_measurement_clause(input) { return @read_measurement_clause(edit input) }
   subject = @read_part(edit input)
   @main_clause = subject
   @read_predicate(edit input, subject)
@@ -183,13 +182,30 @@ fn Body.read_clause(edit self, edit input: Reader) {
 
 fn starts_measurement(input: Reader, ahead: Int = 0) -> Bool {
   end = words.mention_end(input, ahead) else return false
-  input.sees("of", end) or quantities.starts_range(input, end)
+  (input.sees("of", end) and not input.sees_any(words.of_the, end))
+    or quantities.starts_range(input, end)
+}
+
+// If words such as "the length of the rod is" come next, returns where they end.
+fn topic_end(input: Reader) -> Int? {
+  if words.owned_name(input) is none { return none }
+  end = try words.owners_end(input, 0)
+  if input.sees_any(words.to_be, end) or input.sees("being", end) { end + 1 } else { none }
+}
+
+// A range tells "the length of the rod is 5 mm" from "the tip of the rod is flat". A known property
+// has to go on to one, so that an error is where the range should be.
+fn Body.starts_measurement_clause(self, input: Reader) -> Bool {
+  if starts_measurement(input) { return true }
+  if words.owned_name(input) is some(name) and @is_property(name) { return true }
+  end = topic_end(input) else return false
+  input.peek(end).kind == :number or input.sees("-", end) or quantities.starts_range(input, end)
 }
 
 // Reads "the length of the rod is 5 mm".
 fn Body.read_measurement_clause(edit self, edit input: Reader) {
   property = read_mention(edit input)
-  if not input.sees_any(of_the) { fail input.expected(`"of the" and a part`) }
+  if not input.sees_any(words.of_the) { fail input.expected(`"of the" and a part`) }
   input.advance()
   subject = @read_part(edit input)
   if not input.eat_any(words.to_be) and not input.eat("being") {
@@ -204,10 +220,6 @@ fn Body.read_measurement_clause(edit self, edit input: Reader) {
 fn Body.read_measurement(edit self, edit input: Reader, subject: Mention) {
   if @doubt.guessed_owner == subject { fail input.error(unclear_measurement) }
   property = read_mention(edit input)
-  if input.sees_any(of_the) {
-    fail input.error(`a part can't be named with "of the": give it a name of its own`)
-  }
-
   input.eat("of")
   @read_range(edit input, subject, property)
 }
@@ -339,7 +351,13 @@ fn Body.read_feature(edit self, edit input: Reader, subject: Mention) {
 
 // Whether "the" and this name would fit a part anywhere in the text so far.
 fn Body.is_introduced(self, name: [Text]) -> Bool {
-  introduces(@earlier, name) or introduces(@mentions, name)
+  introduces(@earlier.mentions, name) or introduces(@mentions, name)
+}
+
+// Likewise, whether they would fit a property that has been given a range.
+fn Body.is_property(self, name: [Text]) -> Bool {
+  @earlier.properties.any(property => ends_with(property, name))
+    or @facts.any(fact => fact.statement is :measures(given) and ends_with(given.property, name))
 }
 
 fn Body.read_materials(edit self, edit input: Reader, subject: Mention) {
@@ -371,11 +389,37 @@ fn starts_other_side(input: Reader, first: Mention) -> Bool {
     and (input.sees_any(words.definite_articles, 1) or not words.is_plural(first.name))
 }
 
+// Reads "a groove", or "a groove of the tip of the rod".
 fn Body.read_part(edit self, edit input: Reader, list_owner: Mention? = none) -> Mention {
-  var mention = read_mention(edit input)
-  if mention.role.introduces and list_owner is some(owner) { mention.owner = Frozen.of(owner) }
-  @mentions.push(mention)
-  mention
+  var written: List<Mention> = [read_mention(edit input)]
+  while input.sees_any(words.of_the) {
+    input.advance()
+    owner = read_mention(edit input)
+    @check_owned_name(written[written.size - 1], owner)
+    written.push(Mention { ..owner, start: written[0].place })
+  }
+
+  for at in reverse 1..written.size { written[at - 1].owner = Frozen.of(written[at]) }
+  if written.size == 1 and written[0].role.introduces and list_owner is some(owner) {
+    written[0].owner = Frozen.of(owner)
+  }
+
+  @mentions.extend(written)
+  written[0]
+}
+
+// Refuses a name before "of the" that isn't a part's.
+fn Body.check_owned_name(self, owned: Mention, owner: Mention) {
+  name = owned.name.join(" ")
+  if words.is_count(owned.name, owner.name) {
+    message = "\"{name} of the\" counts parts: give those that it means a name of their own"
+    fail SyntaxError { place: owned.place, message }
+  }
+
+  if @is_property(owned.name) {
+    message = "\"{name}\" names a property, so it needs \"is\" and a range"
+    fail SyntaxError { place: owned.place, message }
+  }
 }
 
 // Records a fact whose words run from `start` to here.

@@ -8,7 +8,7 @@ fn summary(fact: Fact) -> Text {
     :feature(phrase) => phrase.join(" ")
   }
 
-  "{said}({fact.parts.map(part => part.name.join(" ")).join(", ")})"
+  "{said}({fact.parts.map(part => part.wording()).join(", ")})"
 }
 
 fn facts(rest: Str) -> Text {
@@ -87,14 +87,14 @@ test "a limit that's worded some other way isn't taken for a feature" {
     "wherein the rod is 5 mm long",
     "wherein the rod is at least 5 mm long",
     "wherein the length is 5 mm",
-    "wherein the length of the rod is large",
+    "having a length of 5 mm, wherein the length of the rod is large",
     "having a length greater than 5 mm long",
     "having a length of 5 mm or 6 mm",
     "made of steel and tin",
     "wherein the rod is constructed of tin",
     "wherein the rod is cast from tin",
     "wherein the rod is of tin",
-    "comprising the hub of the wheel",
+    "comprising the hub of a wheel",
     "wherein the rod is formed entirely of tin",
     "wherein the rod is entirely of tin",
     "made of tin only",
@@ -589,4 +589,75 @@ test "`defining` and `defines` list parts as `having` and `has` do" {
 test "`defining` lists nothing in a name, or in a longer phrase" {
   expect listed("comprising a cavity defining wall") == "tool>cavity defining wall"
   expect listed("comprising a wall {each("for", "partially")} defining a cavity") == "tool>wall"
+}
+
+test "a part may be named by its owner wherever it's referred to" {
+  part = each("end", "first end of the shaft", "groove of the tip of the rod")
+  (rest, expected) = each(
+    ("wherein the PART is flat", "flat(PART)"),
+    ("wherein the PART is above the fork", "above(PART, fork)"),
+    ("wherein the fork is flat and said PART defines a slot", "flat(fork) has(PART, slot)"),
+    ("comprising a nut, the PART having a mass of 2 g", "has(bike, nut) mass=2 g(PART)"),
+    ("comprising a nut and the PART", "has(bike, nut) has(bike, PART)"),
+    ("having the PART made of tin", "has(bike, PART) tin(PART)"),
+    ("engaging the PART and the PART", "engag(bike, PART) engag(bike, PART)"),
+    ("that is between the PART and the PART", "between(bike, PART, PART)"),
+    ("wherein the mass of the PART is -2 to 2 g", "mass=-2 to 2 g(PART)"),
+    (
+      "having a nut, a mass of the PART being at least 2 g",
+      "has(bike, nut) mass=at least 2 g(PART)",
+    ),
+  )
+  expect facts(rest.replace("PART", part)) == expected.replace("PART", part)
+}
+
+test "a phrase with no range is refused just if it would fit an earlier property" {
+  rest = each(
+    "the slot extends along\nthe length of the rod",
+    "the slot extends along\na length of said rod",
+    "the rod has\nthe length of the tip of the rod",
+    "the mass of\nthe length of the rod is 2 g",
+  )
+  for (property, does_fit) in [("length", true), ("total length", true), ("length ratio", false)] {
+    expected: List<Text> = if does_fit {
+      [`2:1: "length" names a property, so it needs "is" and a range`]
+    } else {
+      []
+    }
+
+    range = "having a {property} of 5"
+    for text in [
+      "1. A tool {range}, wherein {rest}.",
+      "1. A tool {range}. 2. The tool of claim 1, wherein {rest}.",
+      "1. A pin {range}. 2. A tool, wherein {rest}.",
+    ] {
+      expect (text, errors(text)) == (text, expected)
+    }
+
+    expect errors("1. A tool, wherein {rest}; {range}. 2. A pin {range}.") == []
+  }
+}
+
+test "a count of parts isn't a part of them" {
+  count = each(
+    "a plurality of",
+    "the plurality of",
+    "a pair of",
+    "one of",
+    "at least one of",
+    "two of",
+    "each of",
+    "a first one of",
+    "the other of",
+    "a second pair of",
+    "a first plurality of",
+    "a majority of",
+  )
+  rest = each("wherein COUNT the ports is flat", "comprising COUNT said plurality of ports")
+  expect errors("1. A valve {rest.replace("COUNT", count)}.").size == 1
+  expect errors("1. A valve comprising a gear set of the drive and two ends of the rods.") == []
+}
+
+test "a claim's opening words name no owner" {
+  expect errors("1. A tip of the rod.\n2. The tip of the rod of claim 1.").size == 2
 }

@@ -13,8 +13,26 @@ pub table Role | introduces: Bool {
   reference    | false  // "the wheel"
 }
 
-// One place where a claim names a part. An introduction's `owner` is whose list it's in.
-pub data Mention { role: Role, name: Name, place: Place, owner: Frozen<Mention>? = none }
+// One place where a claim names a part. In "a groove of the tip of the rod", each of the three is a
+// mention whose `owner` is the next, and `start` is where the first one is. If no owner is written,
+// an introduction's is the part whose list it's in.
+pub data Mention {
+  role: Role,
+  name: Name,
+  place: Place,
+  start: Place,
+  owner: Frozen<Mention>? = none,
+}
+
+// The words as they're written, with no first article, as in "tip of the rod".
+pub fn Mention.wording(self) -> Text {
+  name = @name.join(" ")
+  if @owner is some(owner) and owner.start == @start {
+    "{name} of the {owner.wording()}"
+  } else {
+    name
+  }
+}
 
 // Whether `name` could be shortened to `ending`, as "front wheel" can to "wheel".
 pub spec fn has_ending(name: [Text], ending: [Text]) -> Bool {
@@ -60,7 +78,7 @@ pub spec fn Mention.names(self, part: Mention) -> Bool {
   is_part = part.role == :invention or (part.role == :introduction and @role != :preamble)
   is_whole_name = @role == :invention or @role == :introduction
   is_part
-    and part.place <= @place
+    and (if is_whole_name { part.place <= @place } else { part.place < @start })
     and has_ending(part.name, @name)
     and (not is_whole_name or part.name == @name)
 }
@@ -70,12 +88,11 @@ pub spec fn Mention.names(self, part: Mention) -> Bool {
 pub fn Mention.fits(self, other: Mention) -> Bool {
   claim result == @names(other)
 
-  if not other.role.introduces or other.place > @place { return false }
-  match @role {
-    :invention | :introduction => other.name == @name
-    :preamble => other.role == :invention and ends_with(other.name, @name)
-    :reference => ends_with(other.name, @name)
-  }
+  if not other.role.introduces { return false }
+  if @role.introduces { return other.place <= @place and other.name == @name }
+  other.place < @start
+    and (@role == :reference or other.role == :invention)
+    and ends_with(other.name, @name)
 }
 
 // Like `names`, but an introduction only ever means its own part, even if it repeats a name.

@@ -20,7 +20,7 @@ pub fn describe(set: ClaimSet, chain: [Size]) -> Text {
 
     for fact in next.facts {
       aspect = fact.statement.aspect() else continue
-      part = "the {fact.parts[0].name.join(" ")}"
+      part = "the {fact.parts[0].wording()}"
       limit = "{fact.wording} {source}\n"
       meant = parts.resolve(gathered, fact.parts[0]) else {
         unresolved.add("  \"{part}\", which doesn't resolve\n    {aspect}: {limit}")

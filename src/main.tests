@@ -188,3 +188,48 @@ test "--show gives a part the owner that it has on each chain" with scenarios {
     expect run_command("--show 3", input: input) == CommandResult { stdout }
   })
 }
+
+test "--show follows a part through the names of its owners" with scenarios {
+  input = """
+    1. A tool comprising a shaft having a first end and a second end, a drive rod having a tip, and a nut.
+    2. The tool of claim 1, wherein the tip of the rod defines a groove, and the depth of the groove of the tip is 1 mm.
+    3. The tool of claim 2, further comprising an inner nut of the nut, the groove of the rod being steel.
+    """
+  gathered = """
+      tool (claim 1)
+      shaft (claim 1)
+      first end of the shaft (claim 1)
+      second end of the shaft (claim 1)
+      drive rod (claim 1)
+      tip of the drive rod (claim 1)
+      nut (claim 1)
+      groove of the tip of the drive rod (claim 2)
+        depth: 1 mm (claim 2)
+    """
+  added = """
+      inner nut of the nut (claim 3)
+      "the groove of the rod", which doesn't resolve
+        material: steel (claim 3)
+    """
+  with_tool(() => {
+    expect run_command("--show 2", input: input)
+      == CommandResult { stdout: "chain 1 > 2\n{gathered}\n" }
+    expect run_command("--show 3", input: input)
+      == CommandResult { stdout: "chain 1 > 2 > 3\n{gathered}\n{added}\n" }
+  })
+}
+
+test "a property with no range is refused, and not taken for a part" with scenarios {
+  input = """
+    1. A tool comprising a slot and a rod having a length of 5 mm.
+    2. The tool of claim 1, wherein the slot extends along the length of the rod.
+    """
+  stderr = """
+    <stdin>:2:56: "length" names a property, so it needs "is" and a range
+    claimcheck: the claims can't be read, so nothing was checked
+
+    """
+  with_tool(() => {
+    expect run_command("", input: input) == CommandResult { exit_code: 2, stderr }
+  })
+}

@@ -1,5 +1,5 @@
 // Parses a file of claims: their numbers, their opening words and what they depend on.
-import ./body { read_body, read_mention }
+import ./body { Earlier, read_body, read_mention }
 import ./chains { ClaimSet }
 import ./claims { Claim, Mention }
 import ./materials { Glossary }
@@ -22,7 +22,7 @@ const preceding_phrases = [
 type Parser {
   input: Reader,
   glossary: Glossary = Glossary(),
-  mentions: List<Mention> = [],
+  earlier: Earlier = Earlier {},
   set: ClaimSet = ClaimSet(),
   // The claim numbers so far, in rising order. Unreadable claims are here too, so that depending on
   // one isn't a second error.
@@ -83,13 +83,16 @@ fn Parser.read_claim(edit self) {
   is_independent = opening.role.introduces and not @input.sees_any(dependency_phrases)
   parents = if is_independent { List<Size>() } else { @read_parents() }
   subject = Mention { ..opening, role: if is_independent { :invention } else { :preamble } }
-  (mentions, facts) = read_body(edit @input, subject, @glossary, @mentions)
+  (mentions, facts) = read_body(edit @input, subject, @glossary, @earlier)
   end = @input.peek().place
   @input.advance()
-  @mentions.extend(mentions)
+  @earlier.mentions.extend(mentions)
   for fact in facts {
-    :made_of(choices) = fact.statement else continue
-    for choice in choices { @glossary.note(choice.name) }
+    match fact.statement {
+      :measures(measurement) => @earlier.properties.push_unique(measurement.property)
+      :made_of(choices) => for choice in choices { @glossary.note(choice.name) }
+      :feature(_) => {}
+    }
   }
 
   // After an error, positions in `numbers` no longer match those in the set.

@@ -19,9 +19,14 @@ pub fn gather(set: ClaimSet, chain: [Size]) -> List<Part> {
   parts
 }
 
-// Returns those of the parts that the mention could mean.
+// Returns those of the parts that the mention could mean. It means none if its owner doesn't
+// resolve.
 pub fn find(parts: [Part], mention: Mention) -> List<Part> {
-  parts.filter(part => mention.could_mean(part.mention))
+  named = parts.filter(part => mention.could_mean(part.mention))
+  if mention.role.introduces { return named }
+  written = mention.owner else return named
+  owner = resolve(parts, written) else return []
+  named.filter(part => part.owner?.mention.place == owner.mention.place)
 }
 
 pub fn resolve(parts: [Part], mention: Mention) -> Part? {

@@ -18,6 +18,7 @@ pub const quantifiers = [
 
 const having = ["comprising", "including", "having", "with"]
 const has = ["comprises", "comprise", "includes", "include", "has", "have"]
+pub const of_the = ["of the", "of said"]
 pub const to_be = ["is", "are"]
 pub const made_of = ["made of", "made from", "formed of", "formed from", "composed of"]
 pub const wherein = ["wherein", "characterized in that", "characterised in that"]
@@ -99,6 +100,15 @@ const number_words = [
   "one", "two", "three", "four", "five", "six", "seven", "eight", "nine", "ten", "eleven", "twelve",
   "thirteen", "fourteen", "fifteen", "sixteen", "seventeen", "eighteen", "nineteen", "twenty",
   "thirty", "forty", "fifty", "sixty", "seventy", "eighty", "ninety", "hundred", "thousand",
+]
+
+// Before "of the", these count parts and don't name one. So does a number, as in "a first one of".
+const counts = ["ones", "other", "others", "plurality"]
+
+// These only do before a plural. "A gear set of the drive" is a part.
+const collectives = [
+  "couple", "dozen", "group", "half", "majority", "minority", "multiplicity", "multitude", "number",
+  "pair", "remainder", "rest", "series", "set", "subset",
 ]
 
 // With "of" or "from", these give a material as "made of" does.
@@ -224,6 +234,12 @@ pub fn is_plain_property(name: [Text]) -> Bool {
   not is_plural(name) and (name.size == 1 or not (is_symbol or is_qualifier))
 }
 
+// Whether these names, with "of the" between them, are like "a second pair of the ports".
+pub fn is_count(name: [Text], owner: [Text]) -> Bool {
+  last = name[name.size - 1]
+  counts.has(last) or number_words.has(last) or (collectives.has(last) and is_plural(owner))
+}
+
 // Whether a word could be a verb such as "engages" or "engaging".
 pub fn is_active(word: Str) -> Bool { has_ending(word, "ing") or word.ends_with("s") }
 
@@ -347,6 +363,21 @@ fn shares_noun(input: Reader) -> Bool {
 pub fn mention_end(input: Reader, ahead: Int) -> Int? {
   start = try name_start(input, ahead)
   start + name_size(input, start)
+}
+
+// Like `mention_end`, but goes on past any owners, as in "the hub of the wheel".
+pub fn owners_end(input: Reader, ahead: Int) -> Int? {
+  var end = try mention_end(input, ahead)
+  while input.sees_any(of_the, end) { end = try mention_end(input, end + 1) }
+  end
+}
+
+// If words such as "the hub of the" come next, returns the name in them.
+pub fn owned_name(input: Reader) -> List<Text>? {
+  start = try name_start(input, 0)
+  size = name_size(input, start)
+  if size == 0 or not input.sees_any(of_the, start + size) { return none }
+  List.filled_by(size, offset => copy input.peek(start + offset).key)
 }
 
 // Returns where a mention's name starts, after its article.
