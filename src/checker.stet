@@ -4,8 +4,10 @@ part proofs/checker
 import ./ambiguities
 import ./chains { ClaimSet }
 import ./claims { Fact, Measurement, Mention, has_ending, have_same_parts }
+import ./duplicates
 import ./findings { Finding }
 import ./limits
+import ./parts
 import ./properties
 import ./references
 import ./repeats
@@ -46,6 +48,7 @@ pub fn check(set: ClaimSet) -> List<Finding> {
     invariant every done in 0..at { is_covered(set, done, found) }
 
     found.append(references.check(set, at))
+    found.append(duplicates.check(set, at))
     found.append(ambiguities.check(set, at))
     found.append(limits.check(set, at))
     found.append(repeats.check(set, at))

@@ -5,6 +5,48 @@ import ./claims { Mention }
 // `mention` is its introduction. It has no owner if none is given, or if that doesn't resolve.
 pub data Part { mention: Mention, owner: Frozen<Part>? }
 
+// The rule for which parts a mention fits. The claims use this, and the code uses `find`.
+pub spec fn fitting(parts: [Part], mention: Mention) -> [Part] {
+  if mention.role.introduces or mention.owner is not some(written) {
+    return parts.filter(part => mention.points_to(part.mention))
+  }
+
+  owners = fitting(parts, written)
+  if owners.size != 1 { return [] }
+  parts.filter(part => mention.points_to(part.mention) and part.is_owned_by(owners[0]))
+}
+
+pub spec fn Part.is_owned_by(self, other: Part) -> Bool {
+  @owner is some(owner) and owner.value == other
+}
+
+pub spec fn meaning(parts: [Part], mention: Mention) -> Part? {
+  found = fitting(parts, mention)
+  if found.size == 1 { found[0] } else { none }
+}
+
+// The part that an introduction brings, after these.
+pub spec fn new_part(known: [Part], mention: Mention) -> Part {
+  if mention.owner is some(given) and meaning(known, given) is some(owner) {
+    Part { mention, owner: Frozen.of(owner) }
+  } else {
+    Part { mention, owner: none }
+  }
+}
+
+pub spec fn parts_after(known: [Part], mentions: [Mention]) -> [Part] {
+  last = mentions.last() else return known
+  before = parts_after(known, mentions[..mentions.size - 1])
+  if last.role.introduces { before + [new_part(before, last)] } else { before }
+}
+
+// Every part that the claims of this chain introduce, and none from any other claim.
+pub spec fn parts_on(set: ClaimSet, chain: [Size]) -> [Part] {
+  last = chain.last() else return []
+  known = parts_on(set, chain[..chain.size - 1])
+  if last < set.claims.size { parts_after(known, set.claims[last].mentions) } else { known }
+}
+
 // Lists the parts that this chain introduces, in order.
 pub fn gather(set: ClaimSet, chain: [Size]) -> List<Part> {
   var parts = List<Part>()

@@ -1,32 +1,23 @@
-// Checks that each mention means exactly one part, on every chain of its claim.
+// Checks that each reference means exactly one part, on every chain of its claim.
 import ./chains { Chain, ClaimSet }
-import ./claims { Claim, Mention, introduces }
+import ./claims { Mention, introduces }
 import ./findings { Finding, Kind, has_finding }
-import ./parts
+import ./parts { fitting, meaning, parts_on }
+import ./scopes { Scope }
+import ./watches { Watch }
 
 // A chain on which a mention fits no part, and one on which it fits more than one.
 data Faults { missing: Chain?, ambiguous: Chain? }
 
-// How many parts the mention fits on this chain. No other claim is looked at.
-pub spec fn fitting(set: ClaimSet, chain: [Size], mention: Mention) -> Int {
-  claim result >= 0
-
-  last = chain.last() else return 0
-  own = if last < set.claims.size {
-    set.claims[last].mentions.count(other => mention.names(other))
-  } else {
-    0
-  }
-
-  fitting(set, chain[..chain.size - 1], mention) + own
-}
-
-// Whether the mention has this kind of fault on this chain.
+// Whether the mention has this kind of fault on this chain. If its owner doesn't resolve, only the
+// owner has one.
 pub spec fn has_fault(set: ClaimSet, chain: [Size], mention: Mention, kind: Kind) -> Bool {
+  all = parts_on(set, chain)
+  if mention.role.introduces { return false }
+  if mention.owner is some(owner) and meaning(all, owner) is none { return false }
   match kind {
-    :missing => fitting(set, chain, mention) == 0
-    :ambiguous => fitting(set, chain, mention) >= 2 and not mention.role.introduces
-    :duplicate => fitting(set, chain, mention) >= 2 and mention.role.introduces
+    :missing => fitting(all, mention).size == 0
+    :ambiguous => fitting(all, mention).size >= 2
     else => false
   }
 }
@@ -51,56 +42,48 @@ pub spec fn is_real(set: ClaimSet, last: Int, finding: Finding) -> Bool {
     }
 }
 
-// Counting stops at two, so that the chains merge into three states at most.
-type Tally = Int where 0 <= it <= 2
-
-fn tally(mention: Mention, count: Tally, next: Claim) -> Tally {
-  min(count + next.mentions.count(other => mention.fits(other)), 2)
-}
-
-proof fn tally_counts(set: ClaimSet, mention: Mention, chain: [Size], last: Int) {
-  require set.is_chain_to(chain, last)
-  claim set.state_after(chain, Tally(0), (count, next) => tally(mention, count, next))
-    == min(fitting(set, chain, mention), 2)
-
-  if chain.size > 1 {
-    tally_counts(set, mention, chain[..chain.size - 1], chain[chain.size - 2])
-  }
-}
-
 fn find_faults(set: ClaimSet, last: Size, mention: Mention) -> Faults {
-  require last < set.claims.size
+  proved require last < set.claims.size and set.claims[last].mentions.has(mention)
+  proved require not mention.role.introduces
 
-  // A mention that passes fits exactly one part, on every chain.
+  // A reference that passes has no fault, on any chain.
   claim every chain: Chain {
     if set.is_chain_to(chain, last) {
-      (result.missing is not none or fitting(set, chain, mention) >= 1)
-        and (result.ambiguous is not none or fitting(set, chain, mention) <= 1)
+      (result.missing is not none or not has_fault(set, chain, mention, :missing))
+        and (result.ambiguous is not none or not has_fault(set, chain, mention, :ambiguous))
     }
   }
 
   // Nobody is sent to look for a fault that isn't there.
   claim if result.missing is some(chain) {
-    set.is_chain_to(chain, last) and fitting(set, chain, mention) == 0
+    set.is_chain_to(chain, last) and has_fault(set, chain, mention, :missing)
   }
 
   claim if result.ambiguous is some(chain) {
-    set.is_chain_to(chain, last) and fitting(set, chain, mention) >= 2
+    set.is_chain_to(chain, last) and has_fault(set, chain, mention, :ambiguous)
   }
 
-  outcomes = set.follow(last, Tally(0), (count, next) => tally(mention, count, next))
-  prove every chain: Chain {
-    if set.is_chain_to(chain, last) {
-      set.state_after(chain, Tally(0), (count, next) => tally(mention, count, next))
-        == min(fitting(set, chain, mention), 2)
-    }
-  } by {
-    tally_counts(set, mention, chain, last)
-  }
-
+  var watch = Watch()
+  watch.add(set, mention)
+  start: Scope? = Scope()
+  outcomes = set.follow(
+    last,
+    start,
+    (scope, next) => scopes.advance(scope, watch, next, mention, mention.owner),
+  )
   Faults {
-    missing: outcomes.first_where(outcome => outcome.state == 0)?.chain,
-    ambiguous: outcomes.first_where(outcome => outcome.state == 2)?.chain,
+    missing: outcomes.first_where(outcome => fault(outcome.state, mention) == :missing)?.chain,
+    ambiguous: outcomes.first_where(outcome => fault(outcome.state, mention) == :ambiguous)?.chain,
+  }
+}
+
+fn fault(state: Scope?, mention: Mention) -> Kind? {
+  scope = try state
+  if not scope.does_owner_resolve(mention) { return none }
+  match scope.count(mention) {
+    0 => :missing
+    1 => none
+    else => :ambiguous
   }
 }
 
@@ -115,6 +98,7 @@ pub fn check(set: ClaimSet, last: Size) -> List<Finding> {
       is_covered(set, last, earlier, found)
     }
 
+    if mention.role.introduces { continue }
     place = mention.place
     faults = find_faults(set, last, mention)
     if faults.missing is some(chain) {
@@ -127,8 +111,8 @@ pub fn check(set: ClaimSet, last: Size) -> List<Finding> {
     }
 
     if faults.ambiguous is some(chain) {
-      kind: Kind = if mention.role.introduces { :duplicate } else { :ambiguous }
-      found.push(Finding { kind, place, chain, message: why_ambiguous(set, chain, mention) })
+      message = why_ambiguous(set, chain, mention)
+      found.push(Finding { kind: :ambiguous, place, chain, message })
     }
   }
 
@@ -136,14 +120,16 @@ pub fn check(set: ClaimSet, last: Size) -> List<Finding> {
 }
 
 fn why_missing(set: ClaimSet, chain: [Size], mention: Mention) -> Text {
-  name = mention.name.join(" ")
+  name = mention.wording()
   if mention.role == :preamble {
     root = set.claims[chain[0]]
     return "claim {root.number} is for the {root.mentions[0].name.join(" ")}, not \"the {name}\""
   }
 
   last = chain[chain.size - 1]
-  hint = if introduces(set.claims[last].mentions, mention.name) {
+  hint = if mention.owner is not none {
+    ""
+  } else if introduces(set.claims[last].mentions, mention.name) {
     " until later in this claim"
   } else if set.claims.first_where(other => introduces(other.mentions, mention.name))
       is some(other) {
@@ -156,13 +142,6 @@ fn why_missing(set: ClaimSet, chain: [Size], mention: Mention) -> Text {
 }
 
 fn why_ambiguous(set: ClaimSet, chain: [Size], mention: Mention) -> Text {
-  candidates = parts.gather(set, chain)
-    .filter(part => mention.fits(part.mention))
-    .map(part => part.citation(set))
-  name = mention.name.join(" ")
-  if mention.role.introduces {
-    return "\"{name}\" is introduced again, after {candidates[0]}"
-  }
-
-  "\"the {name}\" could be {candidates.join(" or ")}"
+  candidates = parts.find(parts.gather(set, chain), mention).map(part => part.citation(set))
+  "\"the {mention.wording()}\" could be {candidates.join(" or ")}"
 }

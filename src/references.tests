@@ -80,3 +80,48 @@ test "an earlier part is named with all its owners, short of the invention" {
       `claim 2: ambiguous: "the pin" could be the red pin of claim 1 or the blue pin of the tip of the drive rod of claim 1 or the green pin of claim 2 [chain 1 > 2]`,
     ]
 }
+
+const tool =
+  "A tool comprising: a shaft having a red end and a blue end; and a rod having a flat end."
+
+test "an owner's part has to be its own" {
+  (phrase, finding) = each(
+    ("the red end of the rod", `missing: "the red end of the rod" has no introduction`),
+    ("the flat end of the tool", `missing: "the flat end of the tool" has no introduction`),
+    (
+      "the end of said shaft",
+      `ambiguous: "the end of the shaft" could be the red end of the shaft of claim 1 or the blue end of the shaft of claim 1`,
+    ),
+  )
+  expect report([tool, "The tool of claim 1, wherein {phrase} is hollow."])
+    == ["claim 2: {finding} [chain 1 > 2]"]
+}
+
+test "an owner tells like parts apart" {
+  phrase = each("the end of the rod", "the red end of the shaft of the tool", "an end of the tool")
+  expect report([tool, "The tool of claim 1, wherein {phrase} is hollow."]) == []
+}
+
+test "if an owner doesn't resolve, only it is reported" {
+  expect report([tool, "The tool of claim 1, wherein the slot of the tip of the lever is flat."])
+    == [`claim 2: missing: "the lever" has no introduction [chain 1 > 2]`]
+  expect report([tool, "The tool of claim 1, wherein the slot of the tip of the rod is flat."])
+    == [`claim 2: missing: "the tip of the rod" has no introduction [chain 1 > 2]`]
+}
+
+test "a part's owner is the one that it had when it was introduced, on that chain" {
+  expect report([
+    "A bike comprising a disc brake.",
+    "The bike of claim 1, further comprising a drum brake.",
+    "The bike of claim 1 or 2, wherein a pad of the brake is flat.",
+    "The bike of claim 3, comprising a rim brake, wherein the pad of the disc brake is hollow.",
+  ])
+    == [
+      `claim 3: ambiguous: "the brake" could be the disc brake of claim 1 or the drum brake of claim 2 [chain 1 > 2 > 3]`,
+      `claim 4: missing: "the pad of the disc brake" has no introduction [chain 1 > 2 > 3 > 4]`,
+    ]
+}
+
+test "an owner is resolved before the part that it introduces" {
+  expect report(["A tube, wherein an inner tube of the tube is flat."]) == []
+}

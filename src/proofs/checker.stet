@@ -12,21 +12,12 @@ pub proof fn clean_references_resolve(
 ) {
   require is_covered(set, last, found)
   require set.is_chain_to(chain, last), set.claims[last].mentions.has(mention)
+  require not mention.role.introduces
   claim if found.is_empty() {
-    set.mentions_on(chain).count(part => mention.names(part)) == 1
+    parts.meaning(parts.parts_on(set, chain), mention) is not none
   }
 
-  fitting_counts_the_chain(set, chain, mention)
   prove references.is_covered(set, last, mention, found)
-}
-
-proof fn fitting_counts_the_chain(set: ClaimSet, chain: [Size], mention: Mention) {
-  claim references.fitting(set, chain, mention)
-    == set.mentions_on(chain).count(part => mention.names(part))
-
-  if chain.size > 0 {
-    fitting_counts_the_chain(set, chain[..chain.size - 1], mention)
-  }
 }
 
 // Whether the words alone show that a range is meant for an earlier one's property. It's "the" with
