@@ -3,7 +3,7 @@
 // Sixty claims that each depend on "any preceding claim" have 2^58 chains. But a check remembers
 // very little as it reads along one, so the chains that reach a claim in the same state are merged,
 // and one of them is kept as an example.
-import ./claims { Claim, Fact, Mention }
+import ./claims { Claim, Fact }
 
 // Claims are named here by their position in the file. A chain starts at an independent claim.
 pub type Chain = List<Size>
@@ -56,14 +56,7 @@ pub proof fn chain_is_in_set(set: ClaimSet, chain: [Size], last: Int) {
   }
 }
 
-// Every mention in the claims of this chain, and none from any other claim.
-pub spec fn ClaimSet.mentions_on(self, chain: [Size]) -> [Mention] {
-  last = chain.last() else return []
-  @mentions_on(chain[..chain.size - 1])
-    + if last < @claims.size { @claims[last].mentions } else { [] }
-}
-
-// Likewise, every fact.
+// Every fact in the claims of this chain, and none from any other claim.
 pub spec fn ClaimSet.facts_on(self, chain: [Size]) -> [Fact] {
   claim every fact in result {
     any at in chain { at < @claims.size and @claims[at].facts.has(fact) }

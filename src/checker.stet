@@ -3,11 +3,11 @@ part proofs/checker
 
 import ./ambiguities
 import ./chains { ClaimSet }
-import ./claims { Fact, Measurement, Mention, has_ending, have_same_parts }
+import ./claims { Fact, Measurement, Mention, has_ending }
 import ./duplicates
 import ./findings { Finding }
 import ./limits
-import ./parts
+import ./parts { have_same_parts, meaning, parts_on }
 import ./properties
 import ./references
 import ./repeats

@@ -106,17 +106,6 @@ pub fn Mention.could_mean(self, other: Mention) -> Bool {
   if @role.introduces { other.place == @place } else { @fits(other) }
 }
 
-// Whether, of all the mentions on a chain, this points to the one at `index` and to no other.
-pub spec fn Mention.resolves_to(self, all: [Mention], index: Int) -> Bool {
-  0 <= index < all.size and every at, other in all { @points_to(other) == (at == index) }
-}
-
-pub spec fn are_same_part(all: [Mention], left: Mention, right: Mention) -> Bool {
-  any index in 0..all.size {
-    left.resolves_to(all, index) and right.resolves_to(all, index)
-  }
-}
-
 // "A length of 5 mm", or if it's definite, "the length of the rod is 5 mm". `place` is where the
 // property's article is.
 pub data Measurement { property: Name, is_definite: Bool, place: Place, range: Range }
@@ -150,12 +139,6 @@ pub fn Statement.aspect(self) -> Text? {
 
 // Something that a claim says about the first of `parts`. Any others are a feature's objects.
 pub data Fact { parts: List<Mention>, statement: Statement, place: Place, wording: Text }
-
-// Whether two facts are about the same parts, given all the mentions on a chain.
-pub spec fn have_same_parts(all: [Mention], left: Fact, right: Fact) -> Bool {
-  left.parts.size == right.parts.size
-    and every at, part in left.parts { are_same_part(all, part, right.parts[at]) }
-}
 
 // `place` is where its number is, and `end` is where its period is.
 pub data Claim { number: Int, place: Place, end: Place, mentions: List<Mention>, facts: List<Fact> }

@@ -205,5 +205,5 @@ proof fn places_tell_what_is_inherited(
 
 fn topic(fact: Fact) -> Text {
   aspect = fact.statement.aspect() else panic("only limits are reported")
-  "the {aspect} of the {fact.parts[0].name.join(" ")}"
+  "the {aspect} of the {fact.parts[0].wording()}"
 }

@@ -151,3 +151,34 @@ test "a range stays with the property that it was for, and a longer name starts 
       `claim 4: contradictory: the outer diameter of the rod, 9 mm, contradicts "6 to 8 mm" in claim 2 [chain 1 > 2 > 4]`,
     ]
 }
+
+test "a range follows its part, whether either names the owner or not" {
+  first = each("the red tip", "the tip of the shaft", "the red tip of the drive shaft of the tool")
+  second = each("the tip", "the red tip of the shaft", "the tip of the drive shaft")
+  expect report([
+    "A tool comprising a drive shaft having a red tip, wherein the length of {first} is 5 mm.",
+    "The tool of claim 1, comprising a nut, wherein the length of {second} is 4 to 6 mm.",
+  ])
+    == [
+      "claim 2: broader: the length of {second}, 4 to 6 mm, reaches outside \"5 mm\" in claim 1 [chain 1 > 2]",
+    ]
+}
+
+test "a part's limits bind neither its owner nor its own parts" {
+  expect report([
+    "A tool comprising a shaft made of steel and having a tip having a length of 2 mm.",
+    "The tool of claim 1, wherein the tip of the shaft is made of rubber.",
+    "The tool of claim 2, wherein the length of the shaft is 90 mm.",
+    "The tool of claim 3, wherein a core of the tip is wood and has a length of 1 mm.",
+  ]) == []
+}
+
+test "a finding names a part's owners only if they're written there" {
+  expect report([
+    "A rod having a tip having a mass of 2 to 1 g, wherein a core of the tip has a mass of 2 to 1 g.",
+  ])
+    == [
+      "claim 1: contradictory: the mass of the tip, 2 to 1 g, allows no value",
+      "claim 1: contradictory: the mass of the core of the tip, 2 to 1 g, allows no value",
+    ]
+}

@@ -1,6 +1,6 @@
 // The parts on one chain, and which owns which.
 import ./chains { ClaimSet }
-import ./claims { Mention }
+import ./claims { Fact, Mention }
 
 // `mention` is its introduction. It has no owner if none is given, or if that doesn't resolve.
 pub data Part { mention: Mention, owner: Frozen<Part>? }
@@ -23,6 +23,16 @@ pub spec fn Part.is_owned_by(self, other: Part) -> Bool {
 pub spec fn meaning(parts: [Part], mention: Mention) -> Part? {
   found = fitting(parts, mention)
   if found.size == 1 { found[0] } else { none }
+}
+
+pub spec fn are_same_part(all: [Part], left: Mention, right: Mention) -> Bool {
+  meaning(all, left) is not none and meaning(all, left) == meaning(all, right)
+}
+
+// Whether two facts are about the same parts, given all those on a chain.
+pub spec fn have_same_parts(all: [Part], left: Fact, right: Fact) -> Bool {
+  left.parts.size == right.parts.size
+    and every at, part in left.parts { are_same_part(all, part, right.parts[at]) }
 }
 
 // The part that an introduction brings, after these.

@@ -73,3 +73,10 @@ test "60 claims are checked in time, though the last has three ambiguous referen
   expect report(sentences).map(line => copy line.split(':').list()[1].trim()).join(" ")
     == "missing ambiguous missing ambiguous missing ambiguous"
 }
+
+test "a repeat follows its part, however it's named" {
+  rod = "A tool comprising a rod having a red tip made of tin, and a nut having a blue tip."
+  expect report([rod, "The tool of claim 1, wherein the tip of the rod is made of tin."])
+    == ["claim 2: redundant: it adds nothing to claim 1"]
+  expect report([rod, "The tool of claim 1, wherein the tip of the nut is made of tin."]) == []
+}

@@ -2,91 +2,20 @@
 //
 // "The wheel" in one claim and "the front wheel" in another may be one part on some chains and two
 // on others. A Trail keeps just enough to tell which, so that most chains merge.
-part proofs/searches, proofs/trails
+part proofs/searches
 
 import ./chains { Chain, ClaimSet, Outcome }
-import ./claims {
-  Claim, Fact, Measurement, Mention, Name, are_same_part, common_words, ends_with, has_ending,
-  have_same_parts, shared_ending,
-}
+import ./claims { Claim, Fact, Measurement, Name, shared_ending }
+import ./parts { Part, have_same_parts, parts_on }
 import ./properties { Focus }
-
-// The parts on the chain so far that a mention could mean.
-type Candidates = zero | one(name: Frozen<Name>, is_invention: Bool) | several
-
-// Follows the part that `target` means. `shared_words` is the longest ending that its name shares
-// with any other part's, so a reference has to be longer than that to mean it alone.
-// Below, `names` has each name by which a fact that matters could tell it from another candidate.
-// A track is copied for each claim that it reads, so what stays the same is frozen.
-data Track { target: Frozen<Mention>, candidates: Candidates = :zero, shared_words: Size = 0 }
+import ./scopes { Scope }
+import ./watches { Target, Watch }
 
 // What the facts so far about the parts say. `is_found` is whether a wanted one had the property.
 data Search { focus: Focus = Focus(), is_found: Bool = false }
 
-type Trail { search: Search, tracks: List<Track> }
-
-fn Track.note(edit self, names: [Name], mention: Mention) {
-  claim self == (old self).noting(names, mention)
-
-  if @target.could_mean(mention) {
-    @candidates = if @candidates is :zero {
-      // Chains with a "red pin" and with a "blue pin" merge, unless a longer name has the color.
-      is_told_apart = names.any(name => ends_with(mention.name, name))
-      :one(
-        Frozen.of(if is_told_apart { mention.name } else { @target.name }),
-        mention.role == :invention,
-      )
-    } else {
-      :several
-    }
-  } else if mention.role.introduces {
-    // Until the part turns up, the target stands in for it. The part's name ends with the target's,
-    // and a rival that shared all of that would be a candidate.
-    shared = if @candidates is :one(name, _) {
-      shared_ending(name, mention.name)
-    } else {
-      shared_ending(@target.name, mention.name)
-    }
-
-    @shared_words = max(@shared_words, shared)
-  }
-}
-
-fn Track.after(self, names: [Name], mentions: [Mention]) -> Track {
-  claim result == @noting_all(names, mentions)
-
-  var track = self
-  for mention in mentions { track.note(names, mention) }
-  track
-}
-
-// Whether a mention in the next claim means this part, and no other.
-fn Track.is_meant(self, names: [Name], next: Claim, mention: Mention) -> Bool {
-  claim result == @means(names, next, mention)
-
-  if mention.role.introduces { return @target.could_mean(mention) }
-  if not ends_with(mention.name, @target.name) and not ends_with(@target.name, mention.name) {
-    return false
-  }
-
-  here = @after(names, next.mentions[..next.mentions.count(other => other.place < mention.place)])
-  :one(name, is_invention) = here.candidates else return false
-  is_alone = if mention.role == :preamble {
-    is_invention
-  } else {
-    mention.name.size > here.shared_words
-  }
-
-  is_alone and ends_with(name, mention.name)
-}
-
-// Whether this refers to a part with more words than the target does, as "the red pin" to "the
-// pin".
-fn is_longer_name(mention: Mention, target: Mention) -> Bool {
-  not mention.role.introduces
-    and mention.name.size > target.name.size
-    and ends_with(mention.name, target.name)
-}
+// The scope is none once one of the fact's parts is sure not to resolve.
+type Trail { search: Search = Search {}, scope: Scope? = Scope() }
 
 // Whether `other` could change the outcome, if it's about the fact's parts. A range that isn't
 // wanted can still decide which property another is for, if their names end alike.
@@ -96,45 +25,40 @@ fn matters(fact: Fact, other: Fact, is_wanted: fn(Fact) -> Bool) -> Bool {
   other.statement is :measures(next) and shared_ending(target.property, next.property) > 0
 }
 
-fn is_any_wanted(set: ClaimSet, is_wanted: fn(Fact) -> Bool) -> Bool {
-  set.claims.any(next => next.facts.any(other => is_wanted(other)))
+fn could_be_about(fact: Fact, other: Fact) -> Bool {
+  other.parts.size == fact.parts.size
+    and every at, part in other.parts { watches.could_coincide(part, fact.parts[at]) }
 }
 
-fn find_longer_names(set: ClaimSet, fact: Fact, is_wanted: fn(Fact) -> Bool) -> List<Name> {
-  claim every next in set.claims { covers_claim(result, fact, next, is_wanted) }
+fn is_any_wanted(set: ClaimSet, fact: Fact, is_wanted: fn(Fact) -> Bool) -> Bool {
+  set.claims.any(next => next.facts.any(other => is_wanted(other) and could_be_about(fact, other)))
+}
 
-  var names = List<Name>()
-  for next in set.claims {
+fn watch_parts(set: ClaimSet, fact: Fact) -> Watch {
+  var watch = Watch()
+  for part in fact.parts { watch.add(set, part) }
+  watch
+}
+
+// Also watches each reference by which a fact that matters could be about those parts.
+fn watch_topic(set: ClaimSet, fact: Fact, is_wanted: fn(Fact) -> Bool) -> Watch {
+  var watch = watch_parts(set, fact)
+  targets = fact.parts.map(part => Target(set, part))
+  for next in reverse set.claims {
     for other in next.facts {
-      if matters(fact, other, is_wanted) { add_longer_names(edit names, fact, other) }
+      if other.parts.size != targets.size or not matters(fact, other, is_wanted) { continue }
+      for at, part in other.parts {
+        if not part.role.introduces and targets[at].could_be(part) { watch.add(set, part) }
+      }
     }
   }
 
-  names
+  watch
 }
 
-fn add_longer_names(edit names: List<Name>, fact: Fact, other: Fact) {
-  claim covers_fact(names, fact, other)
-  claim every name in old names { names.has(name) }
-
-  for part in other.parts {
-    if fact.parts.any(target => is_longer_name(part, target)) { names.push_unique(part.name) }
-  }
-}
-
-fn Trail.new(fact: Fact) -> Trail {
-  Trail { search: Search {}, tracks: fact.parts.map(target => Track { target: Frozen.of(target) }) }
-}
-
-fn Trail.is_about(self, names: [Name], next: Claim, fact: Fact) -> Bool {
-  claim result == @concerns(names, next, fact)
-
-  if fact.parts.size != @tracks.size { return false }
-  for at, track in @tracks {
-    if not track.is_meant(names, next, fact.parts[at]) { return false }
-  }
-
-  true
+fn is_about(scope: Scope, fact: Fact, other: Fact) -> Bool {
+  other.parts.size == fact.parts.size
+    and every at, part in other.parts { scope.means(part, fact.parts[at]) }
 }
 
 // Whether a range between these two facts fits the name, other than as short for the target's.
@@ -172,41 +96,45 @@ fn Trail.after(
   set: ClaimSet,
   next: Claim,
   fact: Fact,
-  names: [Name],
+  watch: Watch,
   is_wanted: fn(Fact) -> Bool,
 ) -> Trail {
-  claim result.tracks.size == @tracks.size
-  claim every at, track in @tracks { result.tracks[at] == track.noting_all(names, next.mentions) }
-  claim result.search == @search_after(set, next, next.facts.size, fact, names, is_wanted)
+  var scope = @scope else return self
+  scope.read(watch, next)
+  if fact.parts.any(part => scope.is_crowded(part)) { return Trail { scope: none } }
 
   var search = copy @search
   for other in next.facts {
-    if matters(fact, other, is_wanted) and @is_about(names, next, other) {
+    if matters(fact, other, is_wanted) and is_about(scope, fact, other) {
       search = search.after(set, fact, other, is_wanted)
     }
   }
 
-  Trail { search, tracks: @tracks.map(track => track.after(names, next.mentions)) }
+  Trail { search, scope: if next.end < fact.place { scope.after(next.end) } else { scope } }
 }
 
-fn Trail.is_resolved(self) -> Bool { @tracks.all(track => track.candidates is :one(_, _)) }
+fn Trail.is_resolved(self, fact: Fact) -> Bool {
+  @scope is some(scope) and fact.parts.all(part => scope.resolves(part))
+}
 
 // At the end of a chain, whether the parts and property resolved and a wanted fact was about them.
-fn Trail.has_match(self) -> Bool {
-  @search.is_found and not @search.focus.is_ambiguous() and @is_resolved()
+fn Trail.has_match(self, fact: Fact) -> Bool {
+  @search.is_found and not @search.focus.is_ambiguous() and @is_resolved(fact)
 }
 
 // At the end of a chain, whether the part resolved and the property didn't.
-fn Trail.is_ambiguous(self) -> Bool { @search.focus.is_ambiguous() and @is_resolved() }
+fn Trail.is_ambiguous(self, fact: Fact) -> Bool {
+  @search.focus.is_ambiguous() and @is_resolved(fact)
+}
 
-// Those of the facts that come before `fact` and are about the same parts, given all the mentions.
-pub spec fn leading_to(facts: [Fact], all: [Mention], fact: Fact) -> [Fact] {
+// Those of the facts that come before `fact` and are about the same parts, given all the parts.
+pub spec fn leading_to(facts: [Fact], all: [Part], fact: Fact) -> [Fact] {
   facts.filter(other => other.place < fact.place and have_same_parts(all, fact, other))
 }
 
 // What this chain says of the fact's parts before it. No other claim is looked at.
 pub spec fn history(set: ClaimSet, chain: [Size], fact: Fact) -> [Fact] {
-  leading_to(set.facts_on(chain), set.mentions_on(chain), fact)
+  leading_to(set.facts_on(chain), parts_on(set, chain), fact)
 }
 
 // Whether `other` is an earlier fact on this chain, about the same parts and the same property.
@@ -236,8 +164,8 @@ spec fn Trail.sums_up(
   fact: Fact,
   is_wanted: fn(Fact) -> Bool,
 ) -> Bool {
-  @has_match() == is_matched(set, chain, fact, is_wanted)
-    and @is_ambiguous() == properties.is_ambiguous(history(set, chain, fact), fact)
+  @has_match(fact) == is_matched(set, chain, fact, is_wanted)
+    and @is_ambiguous(fact) == properties.is_ambiguous(history(set, chain, fact), fact)
 }
 
 // Follows one of the facts of the claim `last` along each of its chains.
@@ -259,17 +187,8 @@ fn follow_fact(
     }
   }
 
-  names = find_longer_names(set, fact, is_wanted)
-  prove every chain: Chain {
-    if set.is_chain_to(chain, last) {
-      trail_on(set, chain, fact, names, is_wanted).sums_up(set, chain, fact, is_wanted)
-    }
-  } by {
-    own_fact_can_be_followed(set, chain, last, fact)
-    trail_is_right(set, chain, last, fact, names, is_wanted)
-  }
-
-  set.follow(last, Trail(fact), (trail, next) => trail.after(set, next, fact, names, is_wanted))
+  watch = watch_topic(set, fact, is_wanted)
+  set.follow(last, Trail {}, (trail, next) => trail.after(set, next, fact, watch, is_wanted))
 }
 
 // Returns a chain of the claim `last` on which a wanted fact has the same topic as `fact`.
@@ -286,9 +205,9 @@ pub fn find_chain(set: ClaimSet, last: Size, fact: Fact, is_wanted: fn(Fact) -> 
     }
   }
 
-  if not is_any_wanted(set, is_wanted) { return none }
+  if not is_any_wanted(set, fact, is_wanted) { return none }
   outcomes = follow_fact(set, last, fact, is_wanted)
-  outcomes.first_where(outcome => outcome.state.has_match())?.chain
+  outcomes.first_where(outcome => outcome.state.has_match(fact))?.chain
 }
 
 // Returns a chain of the claim `last` on which the fact's property could be several of its part's.
@@ -306,7 +225,7 @@ pub fn find_ambiguous_chain(set: ClaimSet, last: Size, fact: Fact) -> Chain? {
   }
 
   outcomes = follow_fact(set, last, fact, _ => false)
-  outcomes.first_where(outcome => outcome.state.is_ambiguous())?.chain
+  outcomes.first_where(outcome => outcome.state.is_ambiguous(fact))?.chain
 }
 
 // Returns those of the parents of the claim `last` that have a match on each of their chains.
@@ -327,10 +246,10 @@ pub fn always_matched(
       })
   }
 
-  names = find_longer_names(set, fact, is_wanted)
+  watch = watch_topic(set, fact, is_wanted)
 
-  // Each combination of the names is a state, so first drop the parents that can't match anyway.
-  ends: List<Size> = if names.is_empty() {
+  // Each combination of the mentions is a state, so first drop the parents that can't match anyway.
+  ends: List<Size> = if watch.mentions.size <= fact.parts.size {
     copy parents
   } else {
     always_resolved(set, last, parents, fact, is_wanted)
@@ -339,21 +258,10 @@ pub fn always_matched(
   table = set.follow_ancestry(
     last,
     ends,
-    Trail(fact),
-    (trail, next) => trail.after(set, next, fact, names, is_wanted),
+    Trail {},
+    (trail, next) => trail.after(set, next, fact, watch, is_wanted),
   )
-  prove every parent in ends {
-    every chain: Chain {
-      if set.is_chain_to(chain, parent) {
-        trail_on(set, chain, fact, names, is_wanted).has_match()
-          == is_matched(set, chain, fact, is_wanted)
-      }
-    }
-  } by {
-    trail_is_right(set, chain, parent, fact, names, is_wanted)
-  }
-
-  ends.filter(parent => table[parent].all(outcome => outcome.state.has_match()))
+  ends.filter(parent => table[parent].all(outcome => outcome.state.has_match(fact)))
 }
 
 // Drops each parent that has a chain on which one of the fact's parts doesn't resolve.
@@ -372,22 +280,14 @@ fn always_resolved(
     }
   }
 
-  names = List<Name>()
+  watch = watch_parts(set, fact)
   table = set.follow_ancestry(
     last,
     parents,
-    Trail(fact),
-    (trail, next) => trail.after(set, next, fact, names, is_wanted),
+    Trail {},
+    (trail, next) => trail.after(set, next, fact, watch, is_wanted),
   )
-  prove every parent in parents {
-    every outcome in table[parent] {
-      outcome.state.is_resolved() or not is_matched(set, outcome.chain, fact, is_wanted)
-    }
-  } by {
-    trail_resolves(set, outcome.chain, parent, fact, names, is_wanted)
-  }
-
-  parents.filter(parent => table[parent].all(outcome => outcome.state.is_resolved()))
+  parents.filter(parent => table[parent].all(outcome => outcome.state.is_resolved(fact)))
 }
 
 // Returns the latest match on a chain from `find_chain`, and the number of its claim.
@@ -409,17 +309,18 @@ pub fn match_on(
 // Returns the facts on a chain that are about the same parts as `fact` and could matter to it, each
 // with the number of its claim.
 pub fn facts_before(set: ClaimSet, chain: [Size], fact: Fact) -> List<(Fact, Int)> {
-  names = find_longer_names(set, fact, _ => true)
-  var trail = Trail(fact), found = List<(Fact, Int)>()
+  all = parts.gather(set, chain)
+  meant = fact.parts.map(part => parts.resolve(all, part)?.mention.place)
+  var found = List<(Fact, Int)>()
   for at in chain {
     next = set.claims[at]
     for other in next.facts {
-      if matters(fact, other, _ => true) and trail.is_about(names, next, other) {
+      if matters(fact, other, _ => true)
+          and could_be_about(fact, other)
+          and other.parts.map(part => parts.resolve(all, part)?.mention.place) == meant {
         found.push((other, next.number))
       }
     }
-
-    trail = trail.after(set, next, fact, names, _ => true)
   }
 
   found

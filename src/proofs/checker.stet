@@ -13,9 +13,7 @@ pub proof fn clean_references_resolve(
   require is_covered(set, last, found)
   require set.is_chain_to(chain, last), set.claims[last].mentions.has(mention)
   require not mention.role.introduces
-  claim if found.is_empty() {
-    parts.meaning(parts.parts_on(set, chain), mention) is not none
-  }
+  claim if found.is_empty() { meaning(parts_on(set, chain), mention) is not none }
 
   prove references.is_covered(set, last, mention, found)
 }
@@ -36,7 +34,7 @@ spec fn is_reported(set: ClaimSet, chain: [Size], fact: Fact, found: [Finding]) 
 
 proof fn restated_range_is_compared(set: ClaimSet, chain: [Size], fact: Fact, other: Fact) {
   require set.facts_on(chain).has(other), other.place < fact.place
-  require have_same_parts(set.mentions_on(chain), fact, other)
+  require have_same_parts(parts_on(set, chain), fact, other)
   require not ambiguities.has_fault(set, chain, fact)
   claim if fact.statement is :measures(now)
       and other.statement is :measures(before)
@@ -72,7 +70,7 @@ pub proof fn wider_range_is_reported(
   require is_covered(set, last, found)
   require set.is_chain_to(chain, last), set.claims[last].facts.has(fact)
   require chain.has(ancestor), ancestor < last, set.claims[ancestor].facts.has(inherited)
-  require have_same_parts(set.mentions_on(chain), fact, inherited)
+  require have_same_parts(parts_on(set, chain), fact, inherited)
   require fact.statement is :measures(now)
     and inherited.statement is :measures(before)
     and (restates(now, before) or trails.have_same_topic(set, chain, fact, inherited))
@@ -104,7 +102,7 @@ pub proof fn disjoint_ranges_are_reported(
   require is_covered(set, last, found)
   require set.is_chain_to(chain, last), set.claims[last].facts.has(fact)
   require chain.has(at), at <= last, set.claims[at].facts.has(earlier), earlier.place < fact.place
-  require have_same_parts(set.mentions_on(chain), fact, earlier)
+  require have_same_parts(parts_on(set, chain), fact, earlier)
   require fact.statement is :measures(now)
     and earlier.statement is :measures(before)
     and (restates(now, before) or trails.have_same_topic(set, chain, fact, earlier))
