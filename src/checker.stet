@@ -19,6 +19,9 @@ spec fn is_covered(set: ClaimSet, at: Int, found: [Finding]) -> Bool {
     and (every mention in set.claims[at].mentions {
       references.is_covered(set, at, mention, found)
     })
+    and (every mention in set.claims[at].mentions {
+      duplicates.is_covered(set, at, mention, found)
+    })
     and (every fact in set.claims[at].facts { limits.is_covered(set, at, fact, found) })
     and (every fact in set.claims[at].facts { ambiguities.is_covered(set, at, fact, found) })
     and every parent in set.parents[at] { repeats.is_covered(set, at, parent, found) }
@@ -27,6 +30,7 @@ spec fn is_covered(set: ClaimSet, at: Int, found: [Finding]) -> Bool {
 spec fn is_real(set: ClaimSet, finding: Finding) -> Bool {
   any at in 0..set.claims.size {
     references.is_real(set, at, finding)
+      or duplicates.is_real(set, at, finding)
       or ambiguities.is_real(set, at, finding)
       or limits.is_real(set, at, finding)
       or repeats.is_real(set, at, finding)
@@ -35,20 +39,19 @@ spec fn is_real(set: ClaimSet, finding: Finding) -> Bool {
 
 // Returns the findings in the order of the text.
 pub fn check(set: ClaimSet) -> List<Finding> {
-  // Each mention that doesn't fit exactly one part is reported, and so is each property that fits
-  // several and each limit that clashes with an earlier one, whichever chain it's on, and each
-  // claim that adds nothing to a parent.
+  // Each reference that doesn't fit exactly one part is reported, and so is each duplicate, each
+  // property that fits several and each limit that clashes with an earlier one, whichever chain
+  // it's on, and each claim that adds nothing to a parent.
   claim every at in 0..set.claims.size { is_covered(set, at, result) }
 
   // Nobody is sent to look for a fault that isn't there.
   claim every finding in result { is_real(set, finding) }
 
-  var found = List<Finding>()
+  var found = duplicates.check(set)
   for at in 0..set.claims.size {
     invariant every done in 0..at { is_covered(set, done, found) }
 
     found.append(references.check(set, at))
-    found.append(duplicates.check(set, at))
     found.append(ambiguities.check(set, at))
     found.append(limits.check(set, at))
     found.append(repeats.check(set, at))

@@ -73,29 +73,23 @@ pub fn introduces(mentions: [Mention], ending: [Text]) -> Bool {
   mentions.any(mention => mention.role.introduces and ends_with(mention.name, ending))
 }
 
-// The rule for which parts a mention's words name. The claims use this, and the code uses `fits`.
+// The rule for which parts a reference's own words name, whatever its owner. The claims use this,
+// and the code uses `fits`.
 pub spec fn Mention.names(self, part: Mention) -> Bool {
   is_part = part.role == :invention or (part.role == :introduction and @role != :preamble)
-  is_whole_name = @role == :invention or @role == :introduction
-  is_part
-    and (if is_whole_name { part.place <= @place } else { part.place < @start })
-    and has_ending(part.name, @name)
-    and (not is_whole_name or part.name == @name)
+  is_part and part.place < @start and has_ending(part.name, @name)
 }
 
-// Whether `other` introduces a part that this mention could mean. An introduction fits itself, so
-// every sound mention fits exactly one.
 pub fn Mention.fits(self, other: Mention) -> Bool {
   claim result == @names(other)
 
-  if not other.role.introduces { return false }
-  if @role.introduces { return other.place <= @place and other.name == @name }
-  other.place < @start
-    and (@role == :reference or other.role == :invention)
+  other.role.introduces
+    and other.place < @start
+    and (@role != :preamble or other.role == :invention)
     and ends_with(other.name, @name)
 }
 
-// Like `names`, but an introduction only ever means its own part, even if it repeats a name.
+// An introduction only ever means its own part, even if it repeats a name.
 pub spec fn Mention.points_to(self, part: Mention) -> Bool {
   if @role == :invention or @role == :introduction { part.place == @place } else { @names(part) }
 }
