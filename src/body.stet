@@ -175,6 +175,7 @@ fn Body.read_clause(edit self, edit input: Reader) {
   @main_clause = none
   @doubt = Doubt {}
   if @starts_measurement_clause(input) { return @read_measurement_clause(edit input) }
+  if starts_material_clause(input) { return @read_material_clause(edit input) }
   subject = @read_part(edit input)
   @main_clause = subject
   @read_predicate(edit input, subject)
@@ -214,6 +215,24 @@ fn Body.read_measurement_clause(edit self, edit input: Reader) {
 
   @clause = none
   @read_range(edit input, subject, property)
+}
+
+// In "the material of the layer is bonded to the frame", the material is a part.
+fn starts_material_clause(input: Reader) -> Bool {
+  end = topic_end(input) else return false
+  is_description = words.find_verb(input, end) is not none or words.is_preposition(input, end)
+  words.owned_name(input) == ["material"] and not is_description
+}
+
+// Reads "the material of the rod is steel".
+fn Body.read_material_clause(edit self, edit input: Reader) {
+  _ = read_mention(edit input)
+  input.advance()
+  subject = @read_part(edit input)
+  input.advance()
+  input.eat_any(words.made_of)
+  @clause = none
+  @read_materials(edit input, subject)
 }
 
 // Reads "a length of 5 mm".

@@ -661,3 +661,19 @@ test "a count of parts isn't a part of them" {
 test "a claim's opening words name no owner" {
   expect errors("1. A tip of the rod.\n2. The tip of the rod of claim 1.").size == 2
 }
+
+test "the material of a part is what it's made of" {
+  opening = "wherein the fork is flat and {each("the", "a")} material of the tip of the rod"
+  verb = each("is", "being", "is made of")
+  expect facts("{opening} {verb} zinc") == "flat(fork) zinc(tip of the rod)"
+  expect facts("{opening} {verb} a metal or a plastic and the nut is flat")
+    == "flat(fork) metal/plastic(tip of the rod) flat(nut)"
+  expect errors("1. A bike {opening} {verb} {each("not tin", "mostly tin", "tin and zinc")}.").size
+    == 1
+}
+
+test "a material that's placed somewhere is a part" {
+  feature = each("bonded to", "on")
+  expect facts("wherein the material of the layer is {feature} the fork")
+    == "{feature}(material of the layer, fork)"
+}

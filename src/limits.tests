@@ -182,3 +182,15 @@ test "a finding names a part's owners only if they're written there" {
       "claim 1: contradictory: the mass of the core of the tip, 2 to 1 g, allows no value",
     ]
 }
+
+test "the material of a part is judged as `made of` is" {
+  expect report([
+    "A tool comprising a rod made of aluminum.",
+    "The tool of claim 1, wherein a material of the rod is wood.",
+    "The tool of claim 1, wherein the material of the rod is aluminium.",
+  ])
+    == [
+      `claim 2: contradictory: the material of the rod, wood, contradicts "aluminum" in claim 1 [chain 1 > 2]`,
+      "claim 3: redundant: it adds nothing to claim 1",
+    ]
+}
