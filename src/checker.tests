@@ -3,7 +3,12 @@
 import random
 import ./parser
 
-type Subject = invention | new(Text) | known(Text)
+// A known part's words, and a new one's owner, may have "of the" in them.
+type Subject = invention | new(Text) | owned(name: Text, owner: Text) | known(Text)
+
+// With `measured`, most phrases give the invention a range, so that its properties pile up. With
+// `owned`, parts have parts, and are named by their owners.
+type Mode = plain | measured | owned
 
 type Aspect = range | material | feature
 
@@ -157,9 +162,8 @@ fn dependency(edit rng: random.Rng, drafts: [Draft], parents: [Size]) -> Text {
   "of any one of claims {written.join(", ")}"
 }
 
-// Returns some claims and their text, which has a line for each phrase. With `is_measured`, most
-// phrases give the invention a range, so that its properties pile up.
-fn any_drafts(edit rng: random.Rng, is_measured: Bool) -> (List<Draft>, Text) {
+// Returns some claims and their text, which has a line for each phrase.
+fn any_drafts(edit rng: random.Rng, mode: Mode) -> (List<Draft>, Text) {
   var drafts = List<Draft>(), lines: List<Text> = [definitions], used = List<Text>(), number = 0
   for at in 0..2 + rng.below(7) {
     number += if rng.below(8) == 0 { 2 } else { 1 }
@@ -176,8 +180,13 @@ fn any_drafts(edit rng: random.Rng, is_measured: Bool) -> (List<Draft>, Text) {
       }
     )
     var draft = Draft { line: lines.size, number, name: opening, parents, phrases: [] }
-    for _ in 0..rng.below(4) {
-      (phrase, text) = any_phrase(edit rng, edit used, lines.size + 1, is_measured)
+    for _ in 0..rng.below(4) + (if mode == :owned and at == 0 { 2 } else { 0 }) {
+      (phrase, text) = if mode == :owned and rng.below(8) > 0 {
+        any_owned_phrase(edit rng, edit used, lines.size + 1)
+      } else {
+        any_phrase(edit rng, edit used, lines.size + 1, mode == :measured)
+      }
+
       draft.phrases.push(phrase)
       lines.push(text)
     }
@@ -217,13 +226,64 @@ fn any_phrase(
   }
 
   whole = used[rng.below(used.size)]
-  name = any_ending(edit rng, whole)
+  name = any_ending(edit rng, whole.cut_text(" of the ").0)
   phrase = Phrase { line, subject: :known(name), said }
   if choice <= 4 and said.clause is some(clause) {
     return (phrase, "; wherein {clause.replace("PART", name)}")
   }
 
   (phrase, "; the {name} {said.text}")
+}
+
+const owned_names = ["tip", "tip", "red tip", "blue tip", "slot", "red rod"]
+
+// Shortens the names in such words as "red tip of the blue rod", and may leave out the last owners.
+fn any_shortening(edit rng: random.Rng, whole: Str) -> Text {
+  var kept = List<Text>()
+  for name in whole.split_text(" of the ") {
+    kept.push(if rng.below(2) == 0 { copy name } else { any_ending(edit rng, name) })
+    if rng.below(4) == 0 { break }
+  }
+
+  kept.join(" of the ")
+}
+
+fn any_owned_phrase(edit rng: random.Rng, edit used: List<Text>, line: Int) -> (Phrase, Text) {
+  var said = any_said(edit rng)
+  if said.aspect == :range and rng.below(4) > 0 {
+    // Only ranges for one property can clash.
+    while said.label != "diameter" { said = any_range(edit rng) }
+  } else if not said.objects.is_empty() {
+    said.objects = said.objects.map(_ => any_shortening(edit rng, used[rng.below(used.size)]))
+    words = "{said.label} {said.objects.map(name => "the {name}").join(" and ")}"
+    said = Said { ..said, text: "being {words}", clause: "the PART is {words}" }
+  }
+
+  whole = copy used[rng.below(used.size)]
+  known = any_shortening(edit rng, whole)
+  choice = rng.below(6)
+  if choice <= 2 {
+    name = owned_names[rng.below(owned_names.size)]
+    used.push("{name} of the {whole}")
+    text = match choice {
+      0 => "; wherein the {known} {["has", "defines"][rng.below(2)]} a {name} {said.text}"
+      1 => "; wherein a {name} of the {known} {said.text}"
+      else => "; further comprising a {name} of the {known} {said.text}"
+    }
+
+    return (Phrase { line, subject: :owned(name, known), said }, text)
+  }
+
+  phrase = Phrase { line, subject: :known(known), said }
+  if choice == 3 and said.text.strip_prefix("being made of ") is some(list) {
+    return (phrase, "; wherein the material of the {known} is {list}")
+  }
+
+  if choice == 4 and said.clause is some(clause) {
+    return (phrase, "; wherein {clause.replace("PART", known)}")
+  }
+
+  (phrase, "; the {known} {said.text}")
 }
 
 fn all_chains(drafts: [Draft], last: Size) -> List<List<Size>> {
@@ -234,41 +294,77 @@ fn all_chains(drafts: [Draft], last: Size) -> List<List<Size>> {
 // A range is stated under its property's full name.
 data Stated { parts: List<Int>, said: Said, line: Int, number: Int }
 
+// `owner` is a position among the chain's parts, where the invention is first.
+data Piece { name: Text, owner: Int?, number: Int }
+
 // One chain, as far as it's been read. `faults` and `adds` are about the latest claim. `clashes`
 // has the line and kind of each conflict, and the number of the claim that it's with. `unclear`
-// has the message for each line whose property is ambiguous.
+// has the line and message of each duplicate, and of each part or property that's ambiguous.
 data Reading {
-  parts: List<Text> = [],
+  parts: List<Piece> = [],
   stated: List<Stated> = [],
   faults: Set<(Int, Text)> = Set(),
   clashes: Set<(Int, Text, Int)> = Set(),
-  unclear: Map<Int, Text> = Map(),
+  unclear: Set<(Int, Text)> = Set(),
   adds: Bool = false,
   inherits_fault: Bool = false,
 }
 
-fn Reading.resolve(edit self, name: Str, among: Int, line: Int) -> Int? {
-  found = List.filled_by(among, at => at).filter(at => " {@parts[at]}".ends_with(" {name}"))
+fn Reading.resolve(edit self, words: Str, among: Int, line: Int) -> Int? {
+  (name, rest) = words.cut_text(" of the ")
+  var found =
+    List.filled_by(among, at => at).filter(at => " {@parts[at].name}".ends_with(" {name}"))
+  if rest is some(owner_words) {
+    owner = try @resolve(owner_words, among, line)
+    found.retain(at => @parts[at].owner == owner)
+  }
+
   if found.size == 1 { return found[0] }
   @faults.add((line, if found.is_empty() { "missing" } else { "ambiguous" }))
+  @unclear.add((line, "\"the {words}\" could be {found.map(at => @cite(at)).join(" or ")}"))
   none
+}
+
+fn Reading.cite(self, part: Int) -> Text {
+  var text = "the {@parts[part].name}", at = part
+  while @parts[at].owner is some(owner) and owner > 0 {
+    text.add(" of the {@parts[owner].name}")
+    at = owner
+  }
+
+  "{text} of claim {@parts[part].number}"
+}
+
+fn Reading.introduce(edit self, new: Piece, line: Int) -> Int {
+  repeated = @parts.find_where(other => {
+    other.name == new.name and (other.owner is none or [other.owner, none, 0].has(new.owner))
+  })
+
+  if repeated is some(at) {
+    @faults.add((line, "duplicate"))
+    @unclear.add((line, "\"{new.name}\" is introduced again, after {@cite(at)}"))
+  }
+
+  @parts.push(new)
+  @adds = true
+  @parts.size - 1
 }
 
 fn Reading.read_draft(edit self, draft: Draft) {
   @inherits_fault = @inherits_fault or not @faults.is_empty()
   @faults = Set()
   @adds = draft.parents.is_empty()
-  if @adds { @parts.push(draft.name) }
+  number = draft.number
+  if @adds { @parts.push(Piece { name: draft.name, owner: none, number }) }
   invention = @resolve(draft.name, min(@parts.size, 1), draft.line)
   for phrase in draft.phrases {
     subject: Int? = match phrase.subject {
       :invention => invention
       :known(name) => @resolve(name, @parts.size, phrase.line)
-      :new(name) => {
-        if @parts.has(name) { @faults.add((phrase.line, "duplicate")) }
-        @parts.push(name)
-        @adds = true
-        @parts.size - 1
+      :new(name) => @introduce(Piece { name, owner: invention, number }, phrase.line)
+      :owned(name, words) => {
+        owner = @resolve(words, @parts.size, phrase.line)
+        @introduce(Piece { name, owner, number }, phrase.line)
       }
     }
 
@@ -305,7 +401,7 @@ fn Reading.full_label(edit self, parts: [Int], said: Said, line: Int) -> Text? {
   if first_named.is_empty() { return said.label }
   if first_named.size == 1 { return first_named.keys()[0] }
   choices = first_named.map((label, number) => "the {label} of claim {number}")
-  @unclear[line] = "\"the {said.label}\" could be {choices.join(" or ")}"
+  @unclear.add((line, "\"the {said.label}\" could be {choices.join(" or ")}"))
   @faults.add((line, "ambiguous"))
   none
 }
@@ -373,8 +469,8 @@ fn read_chain(drafts: [Draft], chain: [Size]) -> Reading {
 }
 
 // Compares one generated set of claims with the model, and returns the findings.
-fn expect_agreement(edit rng: random.Rng, is_measured: Bool = false) -> ignorable List<Finding> {
-  (drafts, text) = any_drafts(edit rng, is_measured)
+fn expect_agreement(edit rng: random.Rng, mode: Mode = :plain) -> ignorable List<Finding> {
+  (drafts, text) = any_drafts(edit rng, mode)
   var faults = Set<(Int, Text)>(), reported = Set<(Int, Text)>()
   for at, draft in drafts {
     for chain in all_chains(drafts, at) { faults.add_all(read_chain(drafts, chain).faults) }
@@ -399,8 +495,15 @@ fn expect_agreement(edit rng: random.Rng, is_measured: Bool = false) -> ignorabl
       reported.add(fault)
       reading = read_chain(drafts, finding.chain)
       expect (text, reading.faults.has(fault)) == (text, true)
-      if finding.kind == :ambiguous and reading.unclear.get(fault.0) is some(message) {
-        expect (text, finding.message) == (text, message)
+      if finding.kind is :ambiguous | :duplicate {
+        expect (text, reading.unclear.has((fault.0, finding.message))) == (text, true)
+      }
+
+      if finding.kind == :duplicate {
+        first = all_chains(drafts, finding.chain[finding.chain.size - 1])
+          .find_where(chain => read_chain(drafts, chain).faults.has(fault))
+        position = all_chains(drafts, finding.chain[finding.chain.size - 1]).find(finding.chain)
+        expect (text, position) == (text, first)
       }
 
       if finding.message.cut_text(`" in claim `) is (_, some(number)) {
@@ -429,16 +532,30 @@ test "the model agrees where a part has many properties" {
   set_time_limit(120s)
   var rng = random.new(2), unclear = 0
   for _ in 0..3000 {
-    found = expect_agreement(edit rng, is_measured: true)
+    found = expect_agreement(edit rng, mode: :measured)
     unclear += found.count(finding => finding.message.contains(`diameter" could be`))
   }
 
   expect unclear >= 100
 }
 
+test "the model agrees where parts have owners" {
+  set_time_limit(120s)
+  var rng = random.new(3), seen = Map<Text, Int>()
+  for _ in 0..3000 {
+    for finding in expect_agreement(edit rng, mode: :owned) {
+      if finding.message.count(" of the ") >= 2 { seen.increment(finding.kind.name) }
+    }
+  }
+
+  // Each kind whose message names a part came up often with owners.
+  expect seen.count((_, count) => count >= 50) == 6
+}
+
 // `stet test --for 5m` keeps giving this one new seeds.
 test "the model agrees from any seed" (seed: u64) {
   var rng = random.new(seed)
   for _ in 0..5 { expect_agreement(edit rng) }
-  for _ in 0..5 { expect_agreement(edit rng, is_measured: true) }
+  for _ in 0..5 { expect_agreement(edit rng, mode: :measured) }
+  for _ in 0..5 { expect_agreement(edit rng, mode: :owned) }
 }
