@@ -210,6 +210,14 @@ pub fn find_chain(set: ClaimSet, last: Size, fact: Fact, is_wanted: fn(Fact) -> 
   outcomes.first_where(outcome => outcome.state.has_match(fact))?.chain
 }
 
+// Of two properties that a range fits, one has a longer name than it gives.
+fn has_longer_property(other: Fact, fact: Fact) -> Bool {
+  fact.statement is :measures(now)
+    and other.statement is :measures(before)
+    and before.property.size > now.property.size
+    and now.fits(before.property)
+}
+
 // Returns a chain of the claim `last` on which the fact's property could be several of its part's.
 pub fn find_ambiguous_chain(set: ClaimSet, last: Size, fact: Fact) -> Chain? {
   require last < set.claims.size
@@ -224,6 +232,7 @@ pub fn find_ambiguous_chain(set: ClaimSet, last: Size, fact: Fact) -> Chain? {
     }
   }
 
+  if not is_any_wanted(set, fact, other => has_longer_property(other, fact)) { return none }
   outcomes = follow_fact(set, last, fact, _ => false)
   outcomes.first_where(outcome => outcome.state.is_ambiguous(fact))?.chain
 }

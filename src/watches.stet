@@ -22,14 +22,27 @@ pub fn could_coincide(left: Mention, right: Mention) -> Bool {
 pub type Target { mention: Mention, introductions: List<Mention> }
 
 pub fn Target.new(set: ClaimSet, mention: Mention) -> Target {
+  owner: Target? = if not mention.role.introduces and mention.owner is some(written) {
+    Target(set, written)
+  } else {
+    none
+  }
+
   var introductions = List<Mention>()
   for source in set.claims {
-    for other in source.mentions {
-      if other.role.introduces and could_coincide(mention, other) { introductions.push(other) }
+    for part in source.mentions {
+      if part.role.introduces and mention.could_mean(part) and could_own(owner, part) {
+        introductions.push(part)
+      }
     }
   }
 
   Target { mention, introductions }
+}
+
+fn could_own(written: Target?, part: Mention) -> Bool {
+  owner = written else return true
+  part.owner is some(given) and owner.could_be(given)
 }
 
 // This is true if `other` means the target's part on any chain. It's false of "the red tip" and
@@ -80,11 +93,7 @@ fn Watch.note_owners(edit self, set: ClaimSet, mention: Mention) {
   if mention.role.introduces { return }
   written = mention.owner else return
   @note(written)
-  owner = Target(set, written)
-  for source in reverse set.claims {
-    for part in source.mentions {
-      given = part.owner else continue
-      if not given.role.introduces and mention.fits(part) and owner.could_be(given) { @note(given) }
-    }
+  for part in reverse Target(set, mention).introductions {
+    if part.owner is some(given) and not given.role.introduces { @note(given) }
   }
 }
