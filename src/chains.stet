@@ -22,6 +22,9 @@ pub type ClaimSet { pub readonly claims: List<Claim>, pub readonly parents: List
     @parents[at].size == 0 or every mention in dependent.mentions { mention.role != :invention }
   }
 
+// A step's result is optional only for proofs, which take none to mean that it ran out of memory.
+const always_some = "a step returns a state"
+
 // A state in which some chains end, and one of those chains.
 pub data Outcome<State> { state: State, chain: Chain }
 
@@ -70,16 +73,17 @@ pub spec fn ClaimSet.facts_on(self, chain: [Size]) -> [Fact] {
   @facts_on(chain[..chain.size - 1]) + if last < @claims.size { @claims[last].facts } else { [] }
 }
 
-// The state that reading just this one chain would end in.
+// The state that reading just this one chain would end in, unless it runs out of memory.
 pub spec fn ClaimSet.state_after<State: Copy>(
   self,
   chain: [Size],
   start: State,
-  step: fn(State, Claim) -> State,
-) -> State {
+  step: fn(State, Claim) -> State?,
+) -> State? {
   last = chain.last() else return start
   if last >= @claims.size { return start }
-  step(@state_after(chain[..chain.size - 1], start, step), @claims[last])
+  before = @state_after(chain[..chain.size - 1], start, step) else return none
+  step(before, @claims[last])
 }
 
 pub spec fn has_state<State: Equal + Copy>(outcomes: [Outcome<State>], state: State) -> Bool {
@@ -92,10 +96,11 @@ pub spec fn ClaimSet.are_real<State: Equal + Copy>(
   outcomes: [Outcome<State>],
   last: Int,
   start: State,
-  step: fn(State, Claim) -> State,
+  step: fn(State, Claim) -> State?,
 ) -> Bool {
   every outcome in outcomes {
-    @is_chain_to(outcome.chain, last) and outcome.state == @state_after(outcome.chain, start, step)
+    @is_chain_to(outcome.chain, last)
+      and some(outcome.state) == @state_after(outcome.chain, start, step)
   }
 }
 
@@ -105,10 +110,12 @@ pub spec fn ClaimSet.are_complete<State: Equal + Copy>(
   outcomes: [Outcome<State>],
   last: Int,
   start: State,
-  step: fn(State, Claim) -> State,
+  step: fn(State, Claim) -> State?,
 ) -> Bool {
   every chain: Chain {
-    if @is_chain_to(chain, last) { has_state(outcomes, @state_after(chain, start, step)) }
+    if @is_chain_to(chain, last) {
+      @state_after(chain, start, step) is some(state) and has_state(outcomes, state)
+    }
   }
 }
 
@@ -138,7 +145,7 @@ pub fn ClaimSet.follow<State: Key + Copy + Owned>(
   self,
   last: Size,
   start: State,
-  step: fn(State, Claim) -> State,
+  step: fn(State, Claim) -> State?,
 ) -> List<Outcome<State>> {
   require last < @parents.size
   claim @are_real(result, last, start, step)
@@ -153,7 +160,7 @@ pub fn ClaimSet.follow_ancestry<State: Key + Copy + Owned>(
   last: Size,
   ends: [Size],
   start: State,
-  step: fn(State, Claim) -> State,
+  step: fn(State, Claim) -> State?,
 ) -> List<List<Outcome<State>>> {
   require last < @parents.size
   proved require every end in ends { end <= last }
@@ -192,25 +199,28 @@ fn ClaimSet.outcomes_of<State: Key + Copy + Owned>(
   child: Size,
   inherited: [Outcome<State>],
   start: State,
-  step: fn(State, Claim) -> State,
+  step: fn(State, Claim) -> State?,
 ) -> List<Outcome<State>> {
   require child < @parents.size
   proved require every kept in inherited {
     any parent in @parents[child] { @is_chain_to(kept.chain, parent) }
   }
 
-  proved require every kept in inherited { kept.state == @state_after(kept.chain, start, step) }
+  proved require every kept in inherited {
+    some(kept.state) == @state_after(kept.chain, start, step)
+  }
+
   proved require every parent in @parents[child] { @are_complete(inherited, parent, start, step) }
 
   claim @are_real(result, child, start, step)
   claim @are_complete(result, child, start, step)
 
   if @parents[child].is_empty() {
-    return [Outcome { state: step(start, @claims[child]), chain: [child] }]
+    return [Outcome { state: step(start, @claims[child]) else panic(always_some), chain: [child] }]
   }
 
   inherited.map(outcome => Outcome {
-    state: step(outcome.state, @claims[child]),
+    state: step(outcome.state, @claims[child]) else panic(always_some),
     chain: outcome.chain + [child],
   })
 }

@@ -7,7 +7,7 @@ import ./claims { Fact, Measurement, Mention, has_ending }
 import ./duplicates
 import ./findings { Finding }
 import ./limits
-import ./parts { have_same_parts, meaning, parts_on }
+import ./parts { Part, have_same_parts, meaning, parts_on }
 import ./properties
 import ./references
 import ./repeats

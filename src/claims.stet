@@ -23,6 +23,16 @@ pub data Mention {
   start: Place,
   owner: Frozen<Mention>? = none,
 }
+  where if role.introduces {
+    start == place
+  } else {
+    owner is not some(written) or (written.role == :reference and written.start == start)
+  }
+
+// Whether it's resolved before the other is, as an owner has to be.
+pub fn Mention.precedes(self, other: Mention) -> Bool {
+  if @role.introduces { @place < other.place } else { @start <= other.place }
+}
 
 // The words as they're written, with no first article, as in "tip of the rod".
 pub fn Mention.wording(self) -> Text {
@@ -91,13 +101,13 @@ pub fn Mention.fits(self, other: Mention) -> Bool {
 
 // An introduction only ever means its own part, even if it repeats a name.
 pub spec fn Mention.points_to(self, part: Mention) -> Bool {
-  if @role == :invention or @role == :introduction { part.place == @place } else { @names(part) }
+  if @role == :invention or @role == :introduction { part == self } else { @names(part) }
 }
 
 pub fn Mention.could_mean(self, other: Mention) -> Bool {
   claim result == @points_to(other)
 
-  if @role.introduces { other.place == @place } else { @fits(other) }
+  if @role.introduces { other == self } else { @fits(other) }
 }
 
 // "A length of 5 mm", or if it's definite, "the length of the rod is 5 mm". `place` is where the
@@ -141,8 +151,9 @@ pub data Claim { number: Int, place: Place, end: Place, mentions: List<Mention>,
 pub fn Claim.is_well_formed(self) -> Bool {
   are_mentions_in_order = every at, mention in @mentions {
     mention.name.size > 0
-      and @place <= mention.place <= @end
-      and (at == 0 or mention.role != :invention)
+      and @place <= mention.start <= mention.place <= @end
+      and (mention.role != :invention or (at == 0 and mention.owner is none))
+      and (mention.owner is not some(owner) or (@mentions.has(owner) and owner.precedes(mention)))
       and every before in 0..at { @mentions[before].place < mention.place }
   }
 

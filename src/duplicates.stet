@@ -1,10 +1,12 @@
 // Finds each name that's introduced again, on any chain, unless owners tell the two parts apart.
+part proofs/duplicates
+
 import ./chains { Chain, ClaimSet }
 import ./claims { Claim, Mention }
 import ./findings { Finding, has_finding }
-import ./parts { Part, parts_on }
-import ./scopes { Scope }
-import ./watches { Target, Watch }
+import ./parts { Part, meaning, parts_on, suits }
+import ./scopes { Scope, Sketch }
+import ./watches { Target, Watch, is_watched }
 
 // The rule for when a part is a duplicate of another. The claims use this, and no code does.
 pub spec fn duplicates(later: Part, earlier: Part) -> Bool {
@@ -48,20 +50,29 @@ fn is_namesake(earlier: Mention, later: Mention) -> Bool {
     and earlier.name == later.name
 }
 
-// A part whose owner may not resolve. For each claim, `chains` has one on which it doesn't, if any.
+fn has_namesake_in(next: Claim, part: Mention) -> Bool {
+  next.mentions.any(other => is_namesake(other, part))
+}
+
+// For each claim, `chains` has one on which the part's owner doesn't resolve, if there is one.
 data Orphan { part: Mention, chains: List<Chain?> }
 
 // The scope is none once the owner is known to resolve or not.
 data Custody { scope: Scope? = Scope(), is_orphan: Bool = false }
 
-fn Custody.after(self, watch: Watch, next: Claim, owner: Mention) -> Custody {
+fn Custody.after(self, watch: Watch, next: Claim, owner: Mention) -> Custody? {
+  claim if result is some(custody) { custody.comes_after(self, watch, next, owner) }
+
   if next.place > owner.start { return Custody { scope: none, is_orphan: @is_orphan } }
   scope = scopes.advance(@scope, watch, next, owner, Frozen.of(owner))
   if next.end < owner.start { return Custody { scope } }
   Custody { scope: none, is_orphan: not (scope is some(here) and here.resolves(owner)) }
 }
 
-fn find_orphan(set: ClaimSet, part: Mention, owner: Mention) -> Orphan {
+fn find_orphan(set: ClaimSet, home: Size, part: Mention, owner: Mention) -> Orphan {
+  proved require is_given(set, home, part, owner)
+  claim result.part == part and result.is_right(set)
+
   var watch = Watch()
   watch.add(set, owner)
   table = set.follow_ancestry(
@@ -70,19 +81,30 @@ fn find_orphan(set: ClaimSet, part: Mention, owner: Mention) -> Orphan {
     Custody {},
     (custody, next) => custody.after(watch, next, owner),
   )
+  prove every last in 0..set.claims.size {
+    every chain: Chain {
+      if set.is_chain_to(chain, last) {
+        custody_on(set, chain, watch, owner).is_orphan == lacks_owner(parts_on(set, chain), part)
+      }
+    }
+  } by {
+    custody_is_right(set, chain, last, home, watch, part, owner)
+  }
+
   chains = table.map(outcomes => outcomes.first_where(outcome => outcome.state.is_orphan)?.chain)
   Orphan { part, chains }
 }
 
 // Each part is followed on its own. Together, every combination of their owners would be a state.
 fn find_orphans(set: ClaimSet) -> List<Orphan> {
+  claim are_orphans(result, set)
+
   var orphans = List<Orphan>()
-  for source in set.claims {
+  for home, source in set.claims {
     for part in source.mentions {
       owner = part.owner else continue
-      if not owner.role.introduces
-          and set.claims.any(next => next.mentions.any(later => is_namesake(part, later))) {
-        orphans.push(find_orphan(set, part, owner))
+      if set.claims.any(next => next.mentions.any(later => is_namesake(part, later))) {
+        orphans.push(find_orphan(set, home, part, owner))
       }
     }
   }
@@ -99,8 +121,10 @@ data Rivalry {
   is_owner_invention: Bool = false,
 }
 
-fn Rivalry.after(self, watch: Watch, next: Claim, part: Mention, owner: Mention) -> Rivalry {
-  has_namesake = @has_namesake or next.mentions.any(other => is_namesake(other, part))
+fn Rivalry.after(self, watch: Watch, next: Claim, part: Mention, owner: Mention) -> Rivalry? {
+  claim if result is some(rivalry) { rivalry.comes_after(self, watch, next, part, owner) }
+
+  has_namesake = @has_namesake or has_namesake_in(next, part)
   var scope = @scope else return Rivalry { scope: none, has_namesake }
   scope.read(watch, next)
   if scope.is_crowded(owner) { return Rivalry { scope: none, has_namesake } }
@@ -122,14 +146,24 @@ fn Rivalry.is_duplicate(self, owner: Mention) -> Bool {
 }
 
 fn watch_owners(set: ClaimSet, part: Mention, owner: Mention) -> Watch {
+  claim watches_owners(result, set, part, owner)
+
   var watch = Watch()
   watch.add(set, owner)
   target = Target(set, owner)
-  for source in reverse set.claims {
-    for other in source.mentions {
-      given = other.owner else continue
-      if is_namesake(other, part) and not given.role.introduces and target.could_be(given) {
-        watch.add(set, given)
+  for at, source in reverse set.claims {
+    invariant watch.is_complete(set) and is_watched(watch.mentions, owner)
+    invariant every done in set.claims[at..] {
+      watches_twins(watch, set, done.mentions, part, owner)
+    }
+
+    spec before = watch
+    for count, other in source.mentions {
+      invariant watch.is_complete(set) and watch.extends(before)
+      invariant watches_twins(watch, set, source.mentions[..count], part, owner)
+
+      if is_namesake(other, part) and other.owner is some(given) {
+        watch.add_if_shared(set, given, target)
       }
     }
   }
@@ -137,32 +171,77 @@ fn watch_owners(set: ClaimSet, part: Mention, owner: Mention) -> Watch {
   watch
 }
 
-// Returns a chain on which the part is a duplicate, unless that's only for being after an orphan.
-fn find_rival_chain(set: ClaimSet, last: Size, part: Mention) -> Chain? {
-  owner = part.owner else {
-    outcomes = set.follow(
-      last,
-      false,
-      (is_found, next) => is_found or next.mentions.any(other => is_namesake(other, part)),
-    )
-    return outcomes.first_where(outcome => outcome.state)?.chain
+fn find_namesake_chain(set: ClaimSet, last: Size, part: Mention) -> Chain? {
+  proved require last < set.claims.size
+    and set.claims[last].mentions.has(part)
+    and part.owner is none
+  claim is_rival_chain(result, set, last, part)
+
+  outcomes = set.follow(last, false, (is_found, next) => is_found or has_namesake_in(next, part))
+  prove every chain: Chain {
+    if set.is_chain_to(chain, last) {
+      set.state_after(chain, false, (is_found, next) => is_found or has_namesake_in(next, part))
+        == has_fault(set, chain, part)
+    }
+  } by {
+    namesake_is_found(set, chain, last, part)
+    fault_is_known(set, chain, last, part)
   }
+
+  outcomes.first_where(outcome => outcome.state)?.chain
+}
+
+fn find_rival_chain(set: ClaimSet, last: Size, part: Mention, owner: Mention) -> Chain? {
+  proved require is_given(set, last, part, owner)
+  claim is_rival_chain(result, set, last, part)
 
   watch = watch_owners(set, part, owner)
   outcomes = set.follow(last, Rivalry {}, (state, next) => state.after(watch, next, part, owner))
+  prove every chain: Chain {
+    if set.is_chain_to(chain, last) {
+      is_judged(set, chain, part, rivalry_on(set, chain, watch, part, owner).is_duplicate(owner))
+    }
+  } by {
+    rivalry_is_right(set, chain, last, watch, part, owner)
+  }
+
   outcomes.first_where(outcome => outcome.state.is_duplicate(owner))?.chain
 }
 
-fn find_chain(set: ClaimSet, orphans: [Orphan], last: Size, part: Mention) -> Chain? {
-  if not set.claims.any(next => next.mentions.any(other => is_namesake(other, part))) {
+// Returns a chain of the claim `last` on which the part is a duplicate.
+fn find_chain(set: ClaimSet, orphans: List<Orphan>, last: Size, part: Mention) -> Chain? {
+  proved require last < set.claims.size and set.claims[last].mentions.has(part)
+  proved require are_orphans(orphans, set)
+  claim if result is some(chain) { set.is_chain_to(chain, last) and has_fault(set, chain, part) }
+  claim every chain: Chain {
+    if result is none and set.is_chain_to(chain, last) { not has_fault(set, chain, part) }
+  }
+
+  if not set.claims.any(next => has_namesake_in(next, part)) {
+    prove every chain: Chain {
+      if set.is_chain_to(chain, last) { not has_fault(set, chain, part) }
+    } by {
+      if has_fault(set, chain, part) { namesake_is_in_text(set, chain, last, part) }
+    }
+
     return none
   }
 
-  var found = List<Chain>()
-  if find_rival_chain(set, last, part) is some(chain) { found.push(chain) }
-  for orphan in orphans {
-    if is_namesake(orphan.part, part) and orphan.chains[last] is some(chain) { found.push(chain) }
+  var found = orphans.filter_map(orphan => {
+    if is_namesake(orphan.part, part) { copy orphan.chains[last] } else { none }
+  })
+
+  proof orphans_are_duplicated(set, last, orphans, part)
+  prove every chain in found { set.is_chain_to(chain, last) and has_fault(set, chain, part) }
+  prove if has_orphan(orphans, last, part) { found.size > 0 }
+
+  rival = if part.owner is some(owner) {
+    find_rival_chain(set, last, part, owner)
+  } else {
+    find_namesake_chain(set, last, part)
   }
+
+  if rival is some(chain) { found.push(chain) }
 
   // Every check shows the chain with the earliest parents.
   found.min_by(chain => chain.reversed())
@@ -179,12 +258,31 @@ pub fn check(set: ClaimSet) -> List<Finding> {
 
   orphans = find_orphans(set)
   var found = List<Finding>()
-  for last, source in set.claims {
-    for part in source.mentions {
-      chain = find_chain(set, orphans, last, part) else continue
-      message = why_duplicate(set, chain, part)
-      found.push(Finding { kind: :duplicate, place: part.place, chain, message })
+  for last in 0..set.claims.size {
+    invariant every at in 0..last {
+      every mention in set.claims[at].mentions { is_covered(set, at, mention, found) }
     }
+
+    found.append(check_claim(set, orphans, last))
+  }
+
+  found
+}
+
+fn check_claim(set: ClaimSet, orphans: List<Orphan>, last: Size) -> List<Finding> {
+  proved require last < set.claims.size and are_orphans(orphans, set)
+  claim every mention in set.claims[last].mentions { is_covered(set, last, mention, result) }
+  claim every finding in result { is_real(set, last, finding) }
+
+  var found = List<Finding>()
+  for done, part in set.claims[last].mentions {
+    invariant every earlier in set.claims[last].mentions[..done] {
+      is_covered(set, last, earlier, found)
+    }
+
+    chain = find_chain(set, orphans, last, part) else continue
+    message = why_duplicate(set, chain, part)
+    found.push(Finding { kind: :duplicate, place: part.place, chain, message })
   }
 
   found

@@ -1,6 +1,9 @@
 // The parts on one chain, and which owns which.
+part proofs/parts
+
 import ./chains { ClaimSet }
-import ./claims { Fact, Mention }
+import ./claims { Claim, Fact, Mention }
+import ./tokens { Place }
 
 // `mention` is its introduction. It has no owner if none is given, or if that doesn't resolve.
 pub data Part { mention: Mention, owner: Frozen<Part>? }

@@ -1,6 +1,8 @@
 // Checks that each reference means exactly one part, on every chain of its claim.
+part proofs/references
+
 import ./chains { Chain, ClaimSet }
-import ./claims { Mention, introduces }
+import ./claims { Claim, Mention, introduces }
 import ./findings { Finding, Kind, has_finding }
 import ./parts { fitting, meaning, parts_on }
 import ./scopes { Scope }
@@ -65,21 +67,34 @@ fn find_faults(set: ClaimSet, last: Size, mention: Mention) -> Faults {
 
   var watch = Watch()
   watch.add(set, mention)
-  start: Scope? = Scope()
-  outcomes = set.follow(
-    last,
-    start,
-    (scope, next) => scopes.advance(scope, watch, next, mention, mention.owner),
-  )
+  outcomes = set.follow(last, Lookup {}, (lookup, next) => lookup.after(watch, next, mention))
+  prove every chain: Chain {
+    if set.is_chain_to(chain, last) {
+      every kind: Kind {
+        (lookup_on(set, chain, watch, mention).fault(mention) == kind)
+          == has_fault(set, chain, mention, kind)
+      }
+    }
+  } by {
+    fault_is_right(set, chain, last, watch, mention)
+  }
+
   Faults {
-    missing: outcomes.first_where(outcome => fault(outcome.state, mention) == :missing)?.chain,
-    ambiguous: outcomes.first_where(outcome => fault(outcome.state, mention) == :ambiguous)?.chain,
+    missing: outcomes.first_where(outcome => outcome.state.fault(mention) == :missing)?.chain,
+    ambiguous: outcomes.first_where(outcome => outcome.state.fault(mention) == :ambiguous)?.chain,
   }
 }
 
-fn fault(state: Scope?, mention: Mention) -> Kind? {
-  scope = try state
-  if not scope.does_owner_resolve(mention) { return none }
+// The scope is none once the reference's owner is sure not to resolve.
+data Lookup { scope: Scope? = Scope() }
+
+fn Lookup.after(self, watch: Watch, next: Claim, mention: Mention) -> Lookup? {
+  Lookup { scope: scopes.advance(@scope, watch, next, mention, mention.owner) }
+}
+
+fn Lookup.fault(self, mention: Mention) -> Kind? {
+  scope = try @scope
+  if mention.owner is some(owner) and not scope.resolves(owner) { return none }
   match scope.count(mention) {
     0 => :missing
     1 => none

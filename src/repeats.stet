@@ -102,7 +102,7 @@ fn implies(earlier: Statement, statement: Statement, end: End) -> Bool {
 fn retain_implying(edit parents: List<Size>, set: ClaimSet, last: Size, fact: Fact, end: End) {
   proved require last < set.claims.size
     and every parent in parents { set.parents[last].has(parent) }
-  proved require every part in fact.parts { not part.role.introduces }
+  proved require set.claims[last].facts.has(fact)
   claim every parent: Size {
     parents.has(parent) == ((old parents).has(parent) and is_inherited(set, parent, fact, end))
   }

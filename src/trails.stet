@@ -2,14 +2,14 @@
 //
 // "The wheel" in one claim and "the front wheel" in another may be one part on some chains and two
 // on others. A Trail keeps just enough to tell which, so that most chains merge.
-part proofs/searches
+part proofs/searches, proofs/trails
 
 import ./chains { Chain, ClaimSet, Outcome }
 import ./claims { Claim, Fact, Measurement, Name, shared_ending }
-import ./parts { Part, have_same_parts, parts_on }
+import ./parts { Part, have_same_parts, meaning, parts_on }
 import ./properties { Focus }
-import ./scopes { Scope }
-import ./watches { Target, Watch }
+import ./scopes { Scope, Sketch }
+import ./watches { Target, Watch, is_watched }
 
 // What the facts so far about the parts say. `is_found` is whether a wanted one had the property.
 data Search { focus: Focus = Focus(), is_found: Bool = false }
@@ -31,10 +31,14 @@ fn could_be_about(fact: Fact, other: Fact) -> Bool {
 }
 
 fn is_any_wanted(set: ClaimSet, fact: Fact, is_wanted: fn(Fact) -> Bool) -> Bool {
+  claim result or not could_match(set, fact, is_wanted)
+
   set.claims.any(next => next.facts.any(other => is_wanted(other) and could_be_about(fact, other)))
 }
 
 fn watch_parts(set: ClaimSet, fact: Fact) -> Watch {
+  claim watches_parts(result, set, fact)
+
   var watch = Watch()
   for part in fact.parts { watch.add(set, part) }
   watch
@@ -42,21 +46,41 @@ fn watch_parts(set: ClaimSet, fact: Fact) -> Watch {
 
 // Also watches each reference by which a fact that matters could be about those parts.
 fn watch_topic(set: ClaimSet, fact: Fact, is_wanted: fn(Fact) -> Bool) -> Watch {
+  claim watches_parts(result, set, fact) and watches_topic(result, set, fact, is_wanted)
+
   var watch = watch_parts(set, fact)
   targets = fact.parts.map(part => Target(set, part))
-  for next in reverse set.claims {
-    for other in next.facts {
-      if other.parts.size != targets.size or not matters(fact, other, is_wanted) { continue }
-      for at, part in other.parts {
-        if not part.role.introduces and targets[at].could_be(part) { watch.add(set, part) }
-      }
+  for at, next in reverse set.claims {
+    invariant watches_parts(watch, set, fact)
+    invariant every done in set.claims[at..] {
+      watches_facts(watch, set, fact, done.facts, is_wanted)
+    }
+
+    spec before = watch
+    for count, other in next.facts {
+      invariant watch.is_complete(set) and watch.extends(before)
+      invariant watches_facts(watch, set, fact, next.facts[..count], is_wanted)
+
+      if matters(fact, other, is_wanted) { watch_fact(edit watch, set, targets, other) }
     }
   }
 
   watch
 }
 
+fn watch_fact(edit watch: Watch, set: ClaimSet, targets: [Target], other: Fact) {
+  proved require watch.is_complete(set) and every target in targets { target.is_complete(set) }
+  claim watch.is_complete(set) and watch.extends(old watch)
+  claim other.parts.size != targets.size
+    or every at, part in other.parts { watch.has_if_shared(set, part, targets[at].mention) }
+
+  if other.parts.size != targets.size { return }
+  for at, part in other.parts { watch.add_if_shared(set, part, targets[at]) }
+}
+
 fn is_about(scope: Scope, fact: Fact, other: Fact) -> Bool {
+  claim result == concerns(scope.sketches, fact, other)
+
   other.parts.size == fact.parts.size
     and every at, part in other.parts { scope.means(part, fact.parts[at]) }
 }
@@ -98,7 +122,9 @@ fn Trail.after(
   fact: Fact,
   watch: Watch,
   is_wanted: fn(Fact) -> Bool,
-) -> Trail {
+) -> Trail? {
+  claim if result is some(trail) { trail.comes_after(self, set, next, fact, watch, is_wanted) }
+
   var scope = @scope else return self
   scope.read(watch, next)
   if fact.parts.any(part => scope.is_crowded(part)) { return Trail { scope: none } }
@@ -188,7 +214,17 @@ fn follow_fact(
   }
 
   watch = watch_topic(set, fact, is_wanted)
-  set.follow(last, Trail {}, (trail, next) => trail.after(set, next, fact, watch, is_wanted))
+  outcomes =
+    set.follow(last, Trail {}, (trail, next) => trail.after(set, next, fact, watch, is_wanted))
+  prove every chain: Chain {
+    if set.is_chain_to(chain, last) {
+      trail_on(set, chain, fact, watch, is_wanted).sums_up(set, chain, fact, is_wanted)
+    }
+  } by {
+    trail_is_right(set, chain, last, last, fact, watch, is_wanted)
+  }
+
+  outcomes
 }
 
 // Returns a chain of the claim `last` on which a wanted fact has the same topic as `fact`.
@@ -205,7 +241,16 @@ pub fn find_chain(set: ClaimSet, last: Size, fact: Fact, is_wanted: fn(Fact) -> 
     }
   }
 
-  if not is_any_wanted(set, fact, is_wanted) { return none }
+  if not is_any_wanted(set, fact, is_wanted) {
+    prove every chain: Chain {
+      if set.is_chain_to(chain, last) { not is_matched(set, chain, fact, is_wanted) }
+    } by {
+      history_could_match(set, chain, last, fact, is_wanted)
+    }
+
+    return none
+  }
+
   outcomes = follow_fact(set, last, fact, is_wanted)
   outcomes.first_where(outcome => outcome.state.has_match(fact))?.chain
 }
@@ -232,7 +277,19 @@ pub fn find_ambiguous_chain(set: ClaimSet, last: Size, fact: Fact) -> Chain? {
     }
   }
 
-  if not is_any_wanted(set, fact, other => has_longer_property(other, fact)) { return none }
+  if not is_any_wanted(set, fact, other => has_longer_property(other, fact)) {
+    prove every chain: Chain {
+      if set.is_chain_to(chain, last) {
+        not properties.is_ambiguous(history(set, chain, fact), fact)
+      }
+    } by {
+      history_could_match(set, chain, last, fact, other => has_longer_property(other, fact))
+      ambiguity_needs_longer_name(history(set, chain, fact), fact)
+    }
+
+    return none
+  }
+
   outcomes = follow_fact(set, last, fact, _ => false)
   outcomes.first_where(outcome => outcome.state.is_ambiguous(fact))?.chain
 }
@@ -247,7 +304,7 @@ pub fn always_matched(
 ) -> List<Size> {
   require last < set.claims.size
   proved require every parent in parents { set.parents[last].has(parent) }
-  proved require every part in fact.parts { not part.role.introduces }
+  proved require set.claims[last].facts.has(fact)
   claim every parent: Size {
     result.has(parent)
       == (parents.has(parent) and every chain: Chain {
@@ -270,6 +327,17 @@ pub fn always_matched(
     Trail {},
     (trail, next) => trail.after(set, next, fact, watch, is_wanted),
   )
+  prove every parent in ends {
+    every chain: Chain {
+      if set.is_chain_to(chain, parent) {
+        trail_on(set, chain, fact, watch, is_wanted).has_match(fact)
+          == is_matched(set, chain, fact, is_wanted)
+      }
+    }
+  } by {
+    trail_is_right(set, chain, parent, last, fact, watch, is_wanted)
+  }
+
   ends.filter(parent => table[parent].all(outcome => outcome.state.has_match(fact)))
 }
 
@@ -282,6 +350,7 @@ fn always_resolved(
   is_wanted: fn(Fact) -> Bool,
 ) -> List<Size> {
   proved require last < set.claims.size and every parent in parents { parent <= last }
+  proved require set.claims[last].facts.has(fact)
   claim every parent in result { parents.has(parent) }
   claim every parent in parents {
     result.has(parent) or any chain: Chain {
@@ -296,6 +365,14 @@ fn always_resolved(
     Trail {},
     (trail, next) => trail.after(set, next, fact, watch, is_wanted),
   )
+  prove every parent in parents {
+    every outcome in table[parent] {
+      outcome.state.is_resolved(fact) or not is_matched(set, outcome.chain, fact, is_wanted)
+    }
+  } by {
+    trail_resolves(set, outcome.chain, parent, last, fact, watch, is_wanted)
+  }
+
   parents.filter(parent => table[parent].all(outcome => outcome.state.is_resolved(fact)))
 }
 

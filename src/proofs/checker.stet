@@ -15,7 +15,48 @@ pub proof fn clean_references_resolve(
   require not mention.role.introduces
   claim if found.is_empty() { meaning(parts_on(set, chain), mention) is not none }
 
+  if not found.is_empty() { return }
   prove references.is_covered(set, last, mention, found)
+  prove not references.has_fault(set, chain, mention, :missing)
+  prove not references.has_fault(set, chain, mention, :ambiguous)
+  if mention.owner is some(owner) { clean_references_resolve(set, found, chain, last, owner) }
+}
+
+// If nothing is reported, then for "the tip of the shaft", the shaft owns just one earlier tip on
+// this chain.
+pub proof fn owned_part_is_its_owners(
+  set: ClaimSet,
+  found: [Finding],
+  chain: [Size],
+  last: Size,
+  mention: Mention,
+) {
+  require is_covered(set, last, found), found.is_empty()
+  require set.is_chain_to(chain, last), set.claims[last].mentions.has(mention)
+  require mention.role == :reference
+
+  spec all = parts_on(set, chain)
+  claim if mention.owner is some(written) {
+    meaning(all, written) is some(owner)
+      and all.count(part => {
+        part.is_owned_by(owner)
+          and part.mention.place < mention.start
+          and has_ending(part.mention.name, mention.name)
+      }) == 1
+  }
+
+  clean_references_resolve(set, found, chain, last, mention)
+  parts.chain_is_sound(set, chain, last)
+  prove every part in all { part.mention.role.introduces }
+}
+
+// Parts of two owners are never taken for one, so they share no limits, whatever their names.
+pub proof fn owners_keep_parts_apart(all: [Part], left: Fact, right: Fact) {
+  require left.parts.size > 0, have_same_parts(all, left, right)
+  require not left.parts[0].role.introduces, not right.parts[0].role.introduces
+  claim if left.parts[0].owner is some(first) and right.parts[0].owner is some(second) {
+    parts.are_same_part(all, first, second)
+  }
 }
 
 // Whether the words alone show that a range is meant for an earlier one's property. It's "the" with

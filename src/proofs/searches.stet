@@ -18,6 +18,26 @@ proof fn facts_are_in_order(set: ClaimSet, chain: [Size], last: Int) {
   }
 }
 
+// The search, after the first `count` facts of the next claim.
+spec fn Search.after_claim(
+  self,
+  view: [Sketch],
+  set: ClaimSet,
+  next: Claim,
+  count: Int,
+  fact: Fact,
+  is_wanted: fn(Fact) -> Bool,
+) -> Search {
+  if count <= 0 or count > next.facts.size { return self }
+  search = @after_claim(view, set, next, count - 1, fact, is_wanted)
+  other = next.facts[count - 1]
+  if matters(fact, other, is_wanted) and concerns(view, fact, other) {
+    search.after(set, fact, other, is_wanted)
+  } else {
+    search
+  }
+}
+
 // Whether a wanted range was for a property that the target names.
 spec fn has_wanted_range(
   earlier: [Fact],
@@ -117,6 +137,46 @@ proof fn search_reads_fact(
     if not focus.is_ambiguous() { properties.range_is_judged(focus, target, known, next) }
   } else {
     properties.focus_skips_range(focus, target, known, next)
+  }
+}
+
+// `seen` has the facts on the chain before the claim `next`.
+proof fn search_reads_facts(
+  search: Search,
+  view: [Sketch],
+  set: ClaimSet,
+  next: Claim,
+  count: Int,
+  all: [Part],
+  fact: Fact,
+  seen: [Fact],
+  is_wanted: fn(Fact) -> Bool,
+) {
+  require set.claims.has(next), 0 <= count <= next.facts.size, are_facts_in_order(seen + next.facts)
+  require search.describes(set, fact, leading_to(seen, all, fact), is_wanted)
+  require every other in next.facts {
+    if matters(fact, other, is_wanted) {
+      concerns(view, fact, other) == have_same_parts(all, fact, other)
+    }
+  }
+
+  claim search.after_claim(view, set, next, count, fact, is_wanted)
+    .describes(set, fact, leading_to(seen + next.facts[..count], all, fact), is_wanted)
+
+  if count == 0 { return }
+  search_reads_facts(search, view, set, next, count - 1, all, fact, seen, is_wanted)
+  other = next.facts[count - 1]
+  before = seen + next.facts[..count - 1]
+  earlier = leading_to(before, all, fact)
+  if other.place < fact.place and have_same_parts(all, fact, other) {
+    search_reads_fact(
+      search.after_claim(view, set, next, count - 1, fact, is_wanted),
+      set,
+      fact,
+      earlier,
+      other,
+      is_wanted,
+    )
   }
 }
 
