@@ -171,6 +171,7 @@ pub fn ClaimSet.follow_ancestry<State: Key + Copy + Owned>(
   is_needed = @ancestry(last, ends)
   var table = List<List<Outcome<State>>>(), widest = Merger<State> {}
   for child in 0..last + 1 {
+    // Each claim so far has only real outcomes, and all of them if it's needed.
     invariant every at, outcomes in table { @are_real(outcomes, at, start, step) }
     invariant every at, outcomes in table {
       if is_needed[at] { @are_complete(outcomes, at, start, step) }
@@ -249,6 +250,7 @@ fn Merger.merge(edit self, table: [List<Outcome<State>>], parents: [Size]) {
 
   if parents.first_items(@parents.size) != @parents { self = Merger {} }
   for done in @parents.size..parents.size {
+    // It's right for the parents that it has so far.
     invariant @parents == parents[..done] and @is_right(table)
 
     @add(table, parents[done])

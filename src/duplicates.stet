@@ -151,12 +151,7 @@ fn watch_owners(set: ClaimSet, part: Mention, owner: Mention) -> Watch {
   var watch = Watch()
   watch.add(set, owner)
   target = Target(set, owner)
-  for at, source in reverse set.claims {
-    invariant watch.is_complete(set) and is_watched(watch.mentions, owner)
-    invariant every done in set.claims[at..] {
-      watches_twins(watch, set, done.mentions, part, owner)
-    }
-
+  for source in reverse set.claims {
     spec before = watch
     for count, other in source.mentions {
       invariant watch.is_complete(set) and watch.extends(before)
@@ -232,8 +227,6 @@ fn find_chain(set: ClaimSet, orphans: List<Orphan>, last: Size, part: Mention) -
   })
 
   proof orphans_are_duplicated(set, last, orphans, part)
-  prove every chain in found { set.is_chain_to(chain, last) and has_fault(set, chain, part) }
-  prove if has_orphan(orphans, last, part) { found.size > 0 }
 
   rival = if part.owner is some(owner) {
     find_rival_chain(set, last, part, owner)
@@ -258,13 +251,7 @@ pub fn check(set: ClaimSet) -> List<Finding> {
 
   orphans = find_orphans(set)
   var found = List<Finding>()
-  for last in 0..set.claims.size {
-    invariant every at in 0..last {
-      every mention in set.claims[at].mentions { is_covered(set, at, mention, found) }
-    }
-
-    found.append(check_claim(set, orphans, last))
-  }
+  for last in 0..set.claims.size { found.append(check_claim(set, orphans, last)) }
 
   found
 }
@@ -275,11 +262,7 @@ fn check_claim(set: ClaimSet, orphans: List<Orphan>, last: Size) -> List<Finding
   claim every finding in result { is_real(set, last, finding) }
 
   var found = List<Finding>()
-  for done, part in set.claims[last].mentions {
-    invariant every earlier in set.claims[last].mentions[..done] {
-      is_covered(set, last, earlier, found)
-    }
-
+  for part in set.claims[last].mentions {
     chain = find_chain(set, orphans, last, part) else continue
     message = why_duplicate(set, chain, part)
     found.push(Finding { kind: :duplicate, place: part.place, chain, message })

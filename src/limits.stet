@@ -156,6 +156,8 @@ fn find_conflict(set: ClaimSet, last: Size, fact: Fact, kind: Kind) -> Finding? 
   }
 
   start = set.claims[last].place
+
+  // On any chain, a fact is inherited just when it comes before this claim.
   prove every chain: Chain {
     if set.is_chain_to(chain, last) {
       trails.is_matched(set, chain, fact, other => conflicts_as(kind, fact, other, start))

@@ -51,7 +51,6 @@ fn watch_topic(set: ClaimSet, fact: Fact, is_wanted: fn(Fact) -> Bool) -> Watch 
   var watch = watch_parts(set, fact)
   targets = fact.parts.map(part => Target(set, part))
   for at, next in reverse set.claims {
-    invariant watches_parts(watch, set, fact)
     invariant every done in set.claims[at..] {
       watches_facts(watch, set, fact, done.facts, is_wanted)
     }

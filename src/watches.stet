@@ -112,8 +112,6 @@ pub fn Watch.add(edit self, set: ClaimSet, mention: Mention) {
   var done = @mentions.size
   @note(mention)
   while done < @mentions.size {
-    invariant done <= @mentions.size and @extends(old self)
-    invariant is_watched(@mentions, mention)
     invariant every at in 0..done { has_owners_of(@mentions, set, @mentions[at]) }
 
     next = copy @mentions[done]
@@ -147,7 +145,6 @@ fn Watch.note_owners(edit self, set: ClaimSet, mention: Mention) {
   @note(written)
   introductions = Target(set, mention).introductions
   for at, part in reverse introductions {
-    invariant @extends(old self) and is_watched(@mentions, written)
     invariant every done in introductions[at..] {
       done.owner is not some(given) or given.role.introduces or is_watched(@mentions, given)
     }

@@ -17,8 +17,6 @@ pub proof fn clean_references_resolve(
 
   if not found.is_empty() { return }
   prove references.is_covered(set, last, mention, found)
-  prove not references.has_fault(set, chain, mention, :missing)
-  prove not references.has_fault(set, chain, mention, :ambiguous)
   if mention.owner is some(owner) { clean_references_resolve(set, found, chain, last, owner) }
 }
 

@@ -78,8 +78,6 @@ spec fn is_given(set: ClaimSet, home: Int, part: Mention, owner: Mention) -> Boo
 proof fn owner_is_at_home(set: ClaimSet, home: Int, part: Mention, owner: Mention) {
   require is_given(set, home, part, owner)
   claim set.claims[home].place <= owner.start <= part.place <= set.claims[home].end
-
-  prove set.claims[home].is_well_formed() and set.claims[home].mentions.has(owner)
 }
 
 proof fn custody_keeps_scope(
@@ -103,7 +101,6 @@ proof fn custody_keeps_scope(
     custody_keeps_scope(set, start, chain[chain.size - 2], watch, owner)
   }
 
-  prove custody.comes_after(before, watch, set.claims[last], owner)
   scopes.advance_is_right(
     custody.scope,
     before.scope,
@@ -142,7 +139,6 @@ proof fn custody_is_decided(
 
   prove custody_on(set, chain, watch, owner).comes_after(before, watch, next, owner)
   if before.scope is some(scope) {
-    prove scope.sketches == scopes.kept_on(set, start, watch)
     scopes.chain_is_read(set, chain, home, watch)
     scopes.mention_is_resolved(
       scopes.view_on(set, chain, watch),
@@ -300,18 +296,11 @@ proof fn twin_is_recognized(
   next = set.claims[last]
   given = other.mention.owner else return
   if not is_namesake(other.mention, part) { return }
-  prove watches_twins(watch, set, next.mentions, part, owner)
   prove watch.has_if_shared(set, given, owner) and next.mentions.has(given.value)
-  parts.chain_is_sound(set, chain, last)
   parts.owners_are_as_given(set, chain, last)
   prove parts.is_owned_as_given(all, other)
   scopes.chain_is_read(set, chain, last, watch)
   scopes.mention_is_judged(scopes.view_on(set, chain, watch), set, watch, all, next, given, owner)
-  if other.owner is some(meant) and suits(owner, meant) {
-    prove other.is_faithful() and other.is_from(set)
-    prove meant.is_faithful() and meant.is_from(set) and suits(given, meant)
-    prove watches.could_share(set, given, owner)
-  }
 }
 
 proof fn twins_are_recognized(
@@ -384,8 +373,6 @@ proof fn rivalry_reads_chain(
     rivalry_reads_chain(set, start, chain[chain.size - 2], watch, part, owner)
   }
 
-  prove before.describes(parts_on(set, start), part, owner)
-  prove rivalry.comes_after(before, watch, set.claims[last], part, owner)
   scopes.advance_is_right(
     rivalry.scope,
     before.scope,
@@ -460,21 +447,6 @@ proof fn owned_part_is_judged(
   parts.fitting_is_suiting(set, all, owner)
   prove meant.is_faithful() and meant.is_from(set) and suits(owner, meant)
   prove if meant.mention.role == :invention { meant.mention.owner is none and meant.owner is none }
-  prove if meant.mention.role == :invention { is_invention_named(meant.mention, owner) }
-  prove every other in all {
-    if is_invention_named(other.mention, owner) { other == meant }
-  }
-
-  prove is_invention == (meant.mention.role == :invention)
-  prove later.is_faithful()
-  prove every other in all {
-    duplicates(later, other)
-      == (is_namesake(other.mention, part)
-        and (is_invention or other.owner is none or is_twin(other, part, owner)))
-  } by {
-    prove other.is_faithful()
-    if other.owner is some(given) { prove suits(owner, given) == (given.value == meant) }
-  }
 }
 
 proof fn rivalry_is_right(
@@ -492,7 +464,6 @@ proof fn rivalry_is_right(
 
   all = parts_on(set, chain)
   rivalry = rivalry_on(set, chain, watch, part, owner)
-  owner_is_at_home(set, last, part, owner)
   rivalry_reads_chain(set, chain, last, watch, part, owner)
   parts.chain_is_sound(set, chain, last)
   if rivalry.scope is some(scope) {
@@ -505,12 +476,7 @@ proof fn rivalry_is_right(
   fault_is_known(set, chain, last, part)
   later = meaning(all, part) else return
   parts.owners_are_as_given(set, chain, last)
-  prove parts.is_owned_as_given(all, later)
-  if meaning(all, owner) is some(meant) {
-    owned_part_is_judged(set, all, later, owner, meant)
-  } else {
-    prove has_fault(set, chain, part) == has_namesake(all, part)
-  }
+  if meaning(all, owner) is some(meant) { owned_part_is_judged(set, all, later, owner, meant) }
 }
 
 proof fn namesake_is_found(set: ClaimSet, chain: [Size], last: Int, part: Mention) {
@@ -559,7 +525,6 @@ proof fn namesake_is_in_text(set: ClaimSet, chain: [Size], last: Int, part: Ment
   require has_fault(set, chain, part)
   claim any next in set.claims { has_namesake_in(next, part) }
 
-  fault_is_known(set, chain, last, part)
   parts.chain_is_sound(set, chain, last)
   other = parts_on(set, chain).first_where(seen => is_namesake(seen.mention, part)) else return
   prove other.is_from(set)
@@ -596,7 +561,6 @@ proof fn orphans_are_duplicated(set: ClaimSet, last: Size, orphans: List<Orphan>
     orphan_is_listed(set, chain, last, orphans, part)
   }
 
-  prove every orphan in orphans { orphan.is_right_at(set, last) }
   prove every orphan in orphans {
     if is_namesake(orphan.part, part) and orphan.chains[last] is some(chain) {
       has_fault(set, chain, part)

@@ -70,10 +70,6 @@ pub proof fn introduction_resolves(set: ClaimSet, parts: [Part], mention: Mentio
   claim if meaning(parts, mention) is some(part) { parts.has(part) }
 
   fitting_is_suiting(set, parts, mention)
-  if parts.find_where(part => part.mention == mention) is some(index) {
-    prove every at, part in parts { suits(mention, part) == (at == index) }
-    prove count_suiting(parts, mention) == 1
-  }
 }
 
 // Whether `all` adds to `seen` only parts that come after `end`.
@@ -103,8 +99,6 @@ pub spec fn is_crowded(parts: [Part], mention: Mention) -> Bool {
 pub proof fn crowd_stays(seen: [Part], all: [Part], mention: Mention) {
   require seen.is_prefix_of(all), is_crowded(seen, mention)
   claim is_crowded(all, mention)
-
-  prove all == seen + all[seen.size..]
 
   if not mention.role.introduces and mention.owner is some(owner) and is_crowded(seen, owner) {
     crowd_stays(seen, all, owner)
@@ -139,8 +133,6 @@ proof fn new_part_is_sound(set: ClaimSet, known: [Part], next: Claim, mention: M
   claim are_sound(set, known + [new_part(known, mention)])
 
   if mention.owner is some(given) { fitting_is_suiting(set, known, given) }
-  prove new_part(known, mention).is_faithful()
-  prove new_part(known, mention).is_from(set)
 }
 
 pub proof fn claim_is_sound(set: ClaimSet, known: [Part], next: Claim, count: Int) {
@@ -158,7 +150,6 @@ pub proof fn claim_is_sound(set: ClaimSet, known: [Part], next: Claim, count: In
   claim_is_sound(set, known, next, count - 1)
   before = parts_after(known, next.mentions[..count - 1])
   mention = next.mentions[count - 1]
-  prove all == if mention.role.introduces { before + [new_part(before, mention)] } else { before }
   if mention.role.introduces { new_part_is_sound(set, before, next, mention) }
 }
 
@@ -219,8 +210,6 @@ proof fn owner_is_as_given(set: ClaimSet, all: [Part], at: Int) {
   claim is_owned_as_given(all, all[at])
 
   given = all[at].mention.owner else return
-  prove all[at].is_from(set)
-  prove given.precedes(all[at].mention)
   later_parts_are_ignored(all[..at], all, given)
 }
 

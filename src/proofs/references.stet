@@ -30,7 +30,6 @@ proof fn scope_reads_chain(
     scope_reads_chain(set, start, chain[chain.size - 2], watch, mention)
   }
 
-  watches.owner_is_watched(watch, set, mention)
   before = lookup_on(set, start, watch, mention).scope
   scopes.advance_is_right(state, before, set, chain, last, watch, mention.start, mention.owner)
 }
@@ -46,7 +45,6 @@ proof fn fault_is_right(set: ClaimSet, chain: [Size], last: Int, watch: Watch, m
 
   all = parts_on(set, chain)
   from = set.claims[last].place
-  prove from <= mention.start <= set.claims[last].end
   scope_reads_chain(set, chain, last, watch, mention)
   parts.chain_is_sound(set, chain, last)
   scope = lookup_on(set, chain, watch, mention).scope else {
@@ -55,10 +53,8 @@ proof fn fault_is_right(set: ClaimSet, chain: [Size], last: Int, watch: Watch, m
   }
 
   scopes.chain_is_read(set, chain, last, watch)
-  prove scope.sketches == scopes.view_on(set, chain, watch)
   parts.fitting_is_suiting(set, all, mention)
   scopes.mention_is_resolved(scope.sketches, set, watch, all, from, mention)
-  watches.owner_is_watched(watch, set, mention)
   if mention.owner is some(owner) {
     scopes.mention_is_resolved(scope.sketches, set, watch, all, from, owner)
   }

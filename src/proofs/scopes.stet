@@ -145,8 +145,6 @@ pub proof fn mention_is_resolved(
   claim is_resolved(sketches, mention) == (meaning(all, mention) is not none)
   claim has_crowd(sketches, mention) == parts.is_crowded(all, mention)
 
-  prove are_counted(sketches, watch, all, from)
-
   parts.fitting_is_suiting(set, all, mention)
   if not mention.role.introduces and mention.owner is some(owner) {
     watches.owner_is_watched(watch, set, mention)
@@ -170,10 +168,7 @@ proof fn reference_is_judged(
 
   prove are_drawn_from(sketches, watch, all, from)
 
-  if not is_watched(watch.mentions, mention) {
-    prove every sketch in sketches { not sketch.answers(mention) }
-    return
-  }
+  if not is_watched(watch.mentions, mention) { return }
 
   mention_is_resolved(sketches, set, watch, all, from, mention)
   parts.fitting_is_suiting(set, all, mention)
@@ -184,7 +179,6 @@ proof fn reference_is_judged(
   } by {
     if all.first_where(part => sketch.is_of(watch, part, from)) is some(part) {
       sketch_is_right(sketch, watch, part, from, mention)
-      sketch_is_right(sketch, watch, part, from, target)
     }
   }
 }
@@ -206,25 +200,12 @@ proof fn introduction_is_judged(
 
   claim is_meant(sketches, mention, target) == means_suitor(all, mention, target)
 
-  prove are_drawn_from(sketches, watch, all, from) and has_latest(sketches, watch, all, from)
-
   parts.introduction_resolves(set, all, mention)
-  prove every sketch in sketches {
-    if sketch.place == mention.place and sketch.answers(target) {
-      means_suitor(all, mention, target)
-    }
-  } by {
-    if all.first_where(part => sketch.is_of(watch, part, from)) is some(part) {
-      sketch_is_right(sketch, watch, part, from, target)
-    }
-  }
 
   meant = meaning(all, mention) else return
   if not suits(target, meant) { return }
   watched = watch.mentions.first_where(other => covers(other, target)) else return
   watches.cover_suits_alike(watched, target, meant)
-  sketch = sketches.first_where(other => other.is_of(watch, meant, from)) else return
-  sketch_is_right(sketch, watch, meant, from, target)
 }
 
 // Whether the mention resolves, to a part that suits the target.
@@ -254,10 +235,7 @@ pub proof fn mention_is_judged(
     == ((mention.role.introduces or is_watched(watch.mentions, mention))
       and means_suitor(all, mention, target))
 
-  prove next.is_well_formed()
-
   if mention.role.introduces {
-    prove every other in next.mentions { other.place != mention.place or other == mention }
     introduction_is_judged(sketches, set, watch, all, next.place, mention, target)
   } else {
     reference_is_judged(sketches, set, watch, all, next.place, mention, target)
@@ -282,9 +260,7 @@ proof fn suitor_is_recognized(
   if watched.role.introduces or not watched.points_to(mention) { return }
   written = watched.owner else return
   given = mention.owner else return
-  prove next.is_well_formed()
   mention_is_judged(sketches, set, watch, known, next, given, written)
-  prove suits(watched, new_part(known, mention)) == means_suitor(known, given, written)
 }
 
 proof fn sketch_is_added(
@@ -303,15 +279,12 @@ proof fn sketch_is_added(
   spec added = if sketch.suits.size == 0 { sketches } else { sketches + [sketch] }
   claim describe(added, watch, known + [part], from)
 
-  prove are_drawn_from(added, watch, known + [part], from)
-  prove has_latest(added, watch, known + [part], from)
   prove every mention: Mention {
     if is_live(watch, mention, from) {
       min(tally(added, mention), 2) == min(count_suiting(known + [part], mention), 2)
     }
   } by {
     sketch_is_right(sketch, watch, part, from, mention)
-    prove min(tally(sketches, mention), 2) == min(count_suiting(known, mention), 2)
   }
 }
 
@@ -332,16 +305,12 @@ proof fn part_is_read(
   claim are_right(added, set, watch, known + [new_part(known, mention)], next.place)
 
   part = new_part(known, mention)
-  prove (known + [part])[known.size] == part
-  prove part.is_faithful() and part.is_from(set)
-  prove watch.is_complete(set) and next.is_well_formed()
   prove every watched in watch.mentions {
     seems_to_suit(sketches, mention, watched) == suits(watched, part)
   } by {
     suitor_is_recognized(sketches, set, watch, known, next, mention, watched)
   }
 
-  prove sketch.is_of(watch, part, next.place)
   sketch_is_added(sketches, watch, known, next.place, sketch, part)
 }
 
@@ -366,9 +335,7 @@ proof fn claim_is_read(
   parts.claim_is_sound(set, known, next, count)
   mention = next.mentions[count - 1]
   before = parts_after(known, next.mentions[..count - 1])
-  prove next.mentions[..count][..count - 1] == next.mentions[..count - 1]
   if mention.role.introduces {
-    prove all == before + [new_part(before, mention)]
     seen = reading(sketches, watch, next.mentions[..count - 1])
     part_is_read(seen, set, watch, before, next, mention)
   }
@@ -423,7 +390,6 @@ proof fn claim_is_passed(
 
   kept = kept_after(sketches, next.end)
   prove are_drawn_from(sketches, watch, all, next.place)
-  prove are_counted(sketches, watch, all, next.place)
   kept_are_trimmed(sketches, next.end)
   prove every sketch in sketches {
     any part in all { sketch.trimmed(next.end).is_of(watch, part, from) }
@@ -433,18 +399,13 @@ proof fn claim_is_passed(
     }
   }
 
-  prove are_drawn_from(kept, watch, all, from)
-  prove every sketch in sketches { sketch.place is not some(place) or place <= next.end }
   prove every mention: Mention {
     if is_live(watch, mention, from) {
       min(tally(kept, mention), 2) == min(count_suiting(all, mention), 2)
     }
   } by {
     tally_is_kept(sketches, next.end, mention)
-    prove is_live(watch, mention, next.place)
   }
-
-  prove describe(kept, watch, all, from)
 }
 
 // What a scope has kept after passing each claim of a chain.
@@ -474,9 +435,7 @@ pub proof fn chain_is_read(set: ClaimSet, chain: [Size], last: Int, watch: Watch
 
   next = set.claims[last]
   start = chain[..chain.size - 1]
-  parts.chain_is_sound(set, chain, last)
   if chain.size > 1 { chain_is_read(set, start, chain[chain.size - 2], watch) }
-  prove are_right(kept_on(set, start, watch), set, watch, parts_on(set, start), next.place)
   claim_is_read(
     kept_on(set, start, watch),
     set,
@@ -517,10 +476,6 @@ pub proof fn same_part_is_recognized(
   parts.later_parts_are_ignored(seen, all, mention)
   parts.fitting_is_suiting(set, all, mention)
   parts.fitting_is_suiting(set, all, target)
-  prove means_suitor(seen, mention, target) == parts.are_same_part(all, target, mention)
-  if parts.are_same_part(all, target, mention) {
-    watches.same_part_is_shared(set, all, mention, target)
-  }
 }
 
 // What a scope has at the end of a chain, on its way to a mention at `goal`.
@@ -583,7 +538,6 @@ pub proof fn advance_is_right(
   }
 
   start = chain[..chain.size - 1]
-  prove sketches_on(set, start, watch, goal) == kept_on(set, start, watch)
   mention = needed else return
   if before is none {
     parts.parts_are_added(parts_on(set, start), set.claims[last].mentions)

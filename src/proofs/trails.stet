@@ -96,9 +96,6 @@ proof fn parts_are_live(set: ClaimSet, last: Int, home: Int, fact: Fact, watch: 
   require watches_parts(watch, set, fact)
   claim set.claims[last].place <= set.claims[home].place <= fact.place <= set.claims[home].end
   claim every part in fact.parts { scopes.is_live(watch, part, set.claims[last].place) }
-
-  prove set.claims[home].is_well_formed() and set.claims[last].is_well_formed()
-  prove every part in fact.parts { set.claims[home].mentions.has(part) }
 }
 
 // A trail has its chain's scope, unless one of the fact's parts is crowded.
@@ -139,7 +136,6 @@ proof fn trail_reads_chain(
 
   prove scope.sketches == scopes.kept_on(set, start, watch)
   view = scopes.view_on(set, chain, watch)
-  prove scopes.reading(scope.sketches, watch, next.mentions) == view
   part = fact.parts.first_where(other => scopes.has_crowd(view, other)) else return
   scopes.chain_is_read(set, chain, last, watch)
   scopes.mention_is_resolved(view, set, watch, parts_on(set, chain), next.place, part)
@@ -171,7 +167,6 @@ proof fn trail_resolves(
 
   parts_are_live(set, home, home, fact, watch)
   scopes.chain_is_read(set, chain, last, watch)
-  prove scopes.are_right(scope.sketches, set, watch, all, set.claims[home].place)
   prove every part in fact.parts {
     scopes.is_resolved(scope.sketches, part) == (meaning(all, part) is not none)
   } by {
@@ -232,7 +227,6 @@ proof fn trail_finds_facts(
     trail_finds_facts(set, start, chain[chain.size - 2], home, all, fact, watch, is_wanted)
   }
 
-  prove before.search.describes(set, fact, leading_to(set.facts_on(start), all, fact), is_wanted)
   trail_goes_on(set, chain, last, home, all, fact, watch, is_wanted)
   parts_are_live(set, last, home, fact, watch)
   view = scopes.view_on(set, chain, watch)
@@ -241,7 +235,6 @@ proof fn trail_finds_facts(
       concerns(view, fact, other) == have_same_parts(all, fact, other)
     }
   } by {
-    prove watches_fact(watch, set, fact, other)
     fact_is_judged(set, chain, last, all, fact, watch, other)
   }
 
@@ -289,23 +282,14 @@ proof fn trail_goes_on(
   }
 
   start = chain[..chain.size - 1]
-  parts_are_live(set, last, home, fact, watch)
   if chain.size > 1 {
     trail_reads_chain(set, start, chain[chain.size - 2], home, fact, watch, is_wanted)
   }
-
-  prove trail_on(set, chain, fact, watch, is_wanted)
-    .comes_after(before, set, next, fact, watch, is_wanted)
-  prove before.scope is some(scope) and scope.sketches == scopes.kept_on(set, start, watch)
 }
 
 proof fn unresolved_has_no_history(set: ClaimSet, chain: [Size], fact: Fact) {
   require not do_parts_resolve(parts_on(set, chain), fact)
   claim history(set, chain, fact).size == 0
-
-  prove every other in set.facts_on(chain) {
-    not have_same_parts(parts_on(set, chain), fact, other)
-  }
 }
 
 proof fn trail_is_right(

@@ -83,7 +83,6 @@ pub proof fn owner_is_watched(watch: Watch, set: ClaimSet, mention: Mention) {
   owner = mention.owner else return
   watched = watch.mentions.first_where(other => covers(other, mention)) else return
   written = watched.owner else return
-  prove has_owners_of(watch.mentions, set, watched)
   cover = watch.mentions.first_where(other => covers(other, written)) else return
   covers_in_turn(cover, written, owner)
 }
@@ -94,6 +93,4 @@ pub proof fn same_part_is_shared(set: ClaimSet, all: [Part], mention: Mention, t
 
   parts.fitting_is_suiting(set, all, mention)
   parts.fitting_is_suiting(set, all, target)
-  part = parts.meaning(all, target) else return
-  prove part.is_faithful() and part.is_from(set) and suits(mention, part) and suits(target, part)
 }
