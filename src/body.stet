@@ -132,7 +132,7 @@ fn Body.read_phrase(edit self, edit input: Reader, joint: Joint) {
     @read_possession(edit input, @mentions[0])
   } else if joint == :direct {
     @read_description(edit input, @nearest)
-  } else if starts_clause(input) {
+  } else if starts_clause(input) or @starts_owned_subject(input, joint) {
     @read_clause(edit input)
   } else if words.starts_mention(input) {
     @read_further_item(edit input, joint == :conjunction)
@@ -166,6 +166,15 @@ fn starts_clause(input: Reader, ahead: Int = 0) -> Bool {
   starts_finite_verb(input, end)
     or input.sees("being", end)
     or (input.sees_any(words.definite_articles, ahead) and words.starts_having(input, verb))
+}
+
+// "A face of the shaft having" starts a clause, unless it can be the next in a list or a relation.
+fn Body.starts_owned_subject(self, input: Reader, joint: Joint) -> Bool {
+  is_item = @lists.is_open or (joint == :conjunction and @relation is not none)
+  not is_item
+    and words.owned_name(input) is not none
+    and words.owners_end(input, 0) is some(end)
+    and words.starts_having(input, end)
 }
 
 fn Body.read_clause(edit self, edit input: Reader) {

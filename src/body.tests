@@ -677,3 +677,13 @@ test "a material that's placed somewhere is a part" {
   expect facts("wherein the material of the layer is {feature} the fork")
     == "{feature}(material of the layer, fork)"
 }
+
+test "a new part of a known one may be a clause's subject" {
+  face = "a face of the fork having a slot"
+  expect facts(", {face}") == "has(face of the fork, slot)"
+  expect facts("wherein the rod is on the nut, {face}")
+    == "on(rod, nut) has(face of the fork, slot)"
+  expect facts("wherein the rod is on the nut and {face}")
+    == "on(rod, nut) on(rod, face of the fork) has(face of the fork, slot)"
+  expect listed("comprising a fork, {face}, and a nut") == "tool>fork tool>face face>slot tool>nut"
+}
