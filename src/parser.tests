@@ -64,15 +64,18 @@ const example: [u8] = embed "../examples/bicycle.txt"
 
 // The example's words, numbers and marks. The tests below put each on a line of its own, so that a
 // place's line says which one is meant.
-fn example_pieces() -> List<Text> {
-  all = tokens.split(example.utf8_lossy())
+fn example_pieces() -> List<Text> { pieces_of(example.utf8_lossy()) }
+
+fn pieces_of(text: Str) -> List<Text> {
+  all = tokens.split(text)
   all[..all.size - 1].map(token => copy token.spelling)
 }
 
 // The example's words that only join others. Any other has to show up in what's parsed.
 const joining = [
-  ".", ",", ":", ";", "a", "an", "and", "any", "are", "between", "comprising", "further", "has",
-  "having", "is", "made", "of", "one", "or", "said", "the", "to", "wherein",
+  ".", ",", ":", ";", "a", "an", "and", "any", "are", "between", "comprising", "defining",
+  "further", "has", "having", "is", "made", "material", "of", "one", "or", "said", "the", "to",
+  "wherein",
 ]
 
 // The words of a claim's names, limits and features.
@@ -157,10 +160,19 @@ test "with its words shuffled, dropped or cut off, the example is refused or rea
   expect_refused_or_read(pieces)
 }
 
+const with_owners = """
+  1. A valve comprising: a housing defining a bore; a shaft having a first end and a second end, a
+     rod having a first end, and a nut.
+  2. The valve of claim 1, wherein an outer surface of the shaft has a groove, and a depth of the
+     groove of the surface is 1 mm.
+  3. The valve of claim 2, wherein the first end of the rod is in the bore of the housing, and a
+     material of the nut is brass.
+  """
+
 // Random damage is nearly always refused, but one small slip often isn't.
 test "with any one word dropped or added, the example is refused or read in full" {
   set_time_limit(120s)
-  whole = example_pieces()
+  whole = each(example_pieces(), pieces_of(with_owners))
   var read_count = 0
   for at in 0..whole.size {
     if expect_refused_or_read(whole[..at] + whole[at + 1..]) { read_count += 1 }
