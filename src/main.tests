@@ -233,3 +233,116 @@ test "a property with no range is refused, and not taken for a part" with scenar
     expect run_command("", input: input) == CommandResult { exit_code: 2, stderr }
   })
 }
+
+test "parts that are named by their owners pass" with scenarios {
+  input = """
+    1. A valve comprising: a housing defining a bore; a shaft having a first end and a second end; and a rod having a first end.
+    2. The valve of claim 1, wherein the first end of the shaft is threaded.
+    3. The valve of claim 1, wherein an outer surface of the shaft includes a groove.
+    4. The valve of claim 3, wherein the first end of the rod is disposed in the bore of the housing, and the groove of the outer surface of the shaft is annular.
+    """
+  stdout = """
+    4 claims, 0 findings
+
+    """
+  with_tool(() => {
+    expect run_command("", input: input) == CommandResult { stdout }
+  })
+}
+
+test "a phrase with an owner is reported whole, unless it's the owner that fails" with scenarios {
+  input = """
+    1. A tool comprising: a shaft having a first end and a second end; and a rod having a first end.
+    2. The tool of claim 1, wherein the first end is flat.
+    3. The tool of claim 1, wherein the second end of the rod is flat.
+    4. The tool of claim 1, wherein the end of the shaft is flat.
+    5. The tool of claim 1, wherein the end of the rod is flat.
+    6. The tool of claim 1, wherein the first end of the lever is flat.
+    """
+  stdout = """
+    <stdin>:2:33: claim 2: ambiguous: "the first end" could be the first end of the shaft of claim 1 or the first end of the rod of claim 1 [chain 1 > 2]
+    <stdin>:3:33: claim 3: missing: "the second end of the rod" has no introduction [chain 1 > 3]
+    <stdin>:4:33: claim 4: ambiguous: "the end of the shaft" could be the first end of the shaft of claim 1 or the second end of the shaft of claim 1 [chain 1 > 4]
+    <stdin>:6:50: claim 6: missing: "the lever" has no introduction [chain 1 > 6]
+    6 claims, 4 findings
+
+    """
+  with_tool(() => {
+    expect run_command("", input: input) == CommandResult { exit_code: 1, stdout }
+  })
+}
+
+test "an owner's part can be missing on one chain, and reach outside on another" with scenarios {
+  input = """
+    1. A tool comprising a shaft and a rod.
+    2. The tool of claim 1, wherein the shaft has a tip having a length of 5 to 10 mm.
+    3. The tool of claim 1, wherein the rod has a tip having a length of 1 to 2 mm.
+    4. The tool of claim 2 or 3, wherein the length of the tip of the shaft is 8 to 12 mm.
+    """
+  stdout = """
+    <stdin>:4:52: claim 4: missing: "the tip of the shaft" has no introduction [chain 1 > 3 > 4]
+    <stdin>:4:76: claim 4: broader: the length of the tip of the shaft, 8 to 12 mm, reaches outside "5 to 10 mm" in claim 2 [chain 1 > 2 > 4]
+    4 claims, 2 findings
+
+    """
+  with_tool(() => {
+    expect run_command("", input: input) == CommandResult { exit_code: 1, stdout }
+  })
+}
+
+test "limits and repeats follow each of two parts with one name" with scenarios {
+  input = """
+    1. A tool comprising a shaft made of steel and having a tip having a diameter of 2 to 4 mm.
+    2. The tool of claim 1, wherein the tip of the shaft is made of rubber.
+    3. The tool of claim 2, wherein the tip is made of rubber.
+    4. The tool of claim 1, further comprising a rod having a tip having a diameter of 8 to 9 mm.
+    5. The tool of claim 4, wherein the tip of the shaft has a diameter of 8 mm.
+    6. The tool of claim 4, wherein the diameter of the tip of the rod is 8 mm.
+    """
+  stdout = """
+    <stdin>:3:1: claim 3: redundant: it adds nothing to claim 2
+    <stdin>:5:72: claim 5: contradictory: the diameter of the tip of the shaft, 8 mm, contradicts "2 to 4 mm" in claim 1 [chain 1 > 4 > 5]
+    6 claims, 2 findings
+
+    """
+  with_tool(() => {
+    expect run_command("", input: input) == CommandResult { exit_code: 1, stdout }
+  })
+}
+
+test "a name is a duplicate unless another owner has it" with scenarios {
+  input = """
+    1. A tool comprising: a latch having a spring; and a lever.
+    2. The tool of claim 1, wherein the lever has a spring.
+    3. The tool of claim 1, further comprising a spring.
+    4. The tool of claim 1, wherein a spring of the latch is flat.
+    5. The tool of claim 1, wherein the lever is coupled to a spring.
+    """
+  stdout = """
+    <stdin>:3:44: claim 3: duplicate: "spring" is introduced again, after the spring of the latch of claim 1 [chain 1 > 3]
+    <stdin>:4:33: claim 4: duplicate: "spring" is introduced again, after the spring of the latch of claim 1 [chain 1 > 4]
+    <stdin>:5:57: claim 5: duplicate: "spring" is introduced again, after the spring of the latch of claim 1 [chain 1 > 5]
+    5 claims, 3 findings
+
+    """
+  with_tool(() => {
+    expect run_command("", input: input) == CommandResult { exit_code: 1, stdout }
+  })
+}
+
+test "a part's material is judged however it's spelled" with scenarios {
+  input = """
+    1. A tool comprising a rod made of aluminum.
+    2. The tool of claim 1, wherein a material of the rod is wood.
+    3. The tool of claim 1, wherein the rod is made of aluminium.
+    """
+  stdout = """
+    <stdin>:2:58: claim 2: contradictory: the material of the rod, wood, contradicts "aluminum" in claim 1 [chain 1 > 2]
+    <stdin>:3:1: claim 3: redundant: it adds nothing to claim 1
+    3 claims, 2 findings
+
+    """
+  with_tool(() => {
+    expect run_command("", input: input) == CommandResult { exit_code: 1, stdout }
+  })
+}
