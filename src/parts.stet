@@ -77,11 +77,22 @@ pub fn gather(set: ClaimSet, chain: [Size]) -> List<Part> {
 // Returns those of the parts that the mention could mean. It means none if its owner doesn't
 // resolve.
 pub fn find(parts: [Part], mention: Mention) -> List<Part> {
-  named = parts.filter(part => mention.could_mean(part.mention))
+  named = within_reach(parts, mention).filter(part => mention.could_mean(part.mention))
   if mention.role.introduces { return named }
   written = mention.owner else return named
   owner = resolve(parts, written) else return []
   named.filter(part => part.owner?.mention.place == owner.mention.place)
+}
+
+// Most lists are the invention's or a new part's, so a long chain isn't searched for their owners.
+fn within_reach(parts: [Part], mention: Mention) -> [Part] {
+  match mention.role {
+    :invention | :preamble => parts.first_items(1)
+    :introduction => {
+      parts[parts.partition_point(part => part.mention.place < mention.place)..].first_items(1)
+    }
+    :reference => parts
+  }
 }
 
 pub fn resolve(parts: [Part], mention: Mention) -> Part? {

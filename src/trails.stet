@@ -394,18 +394,18 @@ pub fn match_on(
 // Returns the facts on a chain that are about the same parts as `fact` and could matter to it, each
 // with the number of its claim.
 pub fn facts_before(set: ClaimSet, chain: [Size], fact: Fact) -> List<(Fact, Int)> {
-  all = parts.gather(set, chain)
-  meant = fact.parts.map(part => parts.resolve(all, part)?.mention.place)
-  var found = List<(Fact, Int)>()
+  watch = watch_topic(set, fact, _ => true)
+  var scope = Scope(), found = List<(Fact, Int)>()
   for at in chain {
     next = set.claims[at]
+    scope.read(watch, next)
     for other in next.facts {
-      if matters(fact, other, _ => true)
-          and could_be_about(fact, other)
-          and other.parts.map(part => parts.resolve(all, part)?.mention.place) == meant {
+      if matters(fact, other, _ => true) and is_about(scope, fact, other) {
         found.push((other, next.number))
       }
     }
+
+    scope = scope.after(next.end)
   }
 
   found
