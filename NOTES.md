@@ -6,6 +6,9 @@
   it has a colon. "A rod having a tip and a length of 5 mm" gives the rod both.
 - **Does one ", and" end several lists?** We say yes, if each has only one item. So in "a tool
   comprising a rod having a tip having a hole, and a nut", the nut is the tool's.
+- **Should "coupled to one of the ports" be refused?** We say no. It passed before, as a feature of
+  "the ports", and the ticket only keeps counts refused. "One of the ports" as a subject or an item
+  in a list is still refused.
 - **Should "define" list parts, as "defines" does?** We say no, since the ticket doesn't name it. So
   "wherein the jaws define a gap" is still refused.
 
@@ -47,6 +50,10 @@
   A list's owner is resolved where it's written, and not again for each item.
 - A description after "the tip of the rod" is about the tip. "Of a rod" names no owner, and is
   refused.
+- "A face of the shaft having a slot" is the next item in a list or a relation if one is open, and
+  otherwise starts a clause.
+- A list with a colon that's inside another ends after its "and" too, so a later semicolon leads to
+  the outer list. A bare measurement is still the inner owner's until a part goes to the outer list.
 - "A tip of the rod" doesn't say "the rod has the tip", so a later claim that does isn't a repeat.
 - "The material of the rod is" takes any word for a material, as "made of" does, unless a verb or a
   preposition comes next.

@@ -33,9 +33,9 @@ chain 1 > 3
 
 | Finding | On at least one chain, of which one is shown |
 |-|-|
-| missing | A reference fits no earlier part. |
+| missing | A reference fits no earlier part, or none of its owner's. |
 | ambiguous | A reference fits more than one, or `the` and a property fit several of that part's. |
-| duplicate | A name is introduced a second time. |
+| duplicate | A name is introduced a second time, and owners don't tell the two parts apart. |
 | contradictory | A range or a material has nothing in common with an earlier one, or a range is empty. |
 | broader | A range or a material reaches outside the one that it inherits. |
 | incomparable | A range's unit can't be converted to an earlier range's. |
@@ -43,11 +43,15 @@ chain 1 > 3
 A claim is `redundant` if it adds nothing to one of its parents, whichever chain leads there.
 
 It exits with 0 if there are no findings, 1 if there are, 2 if the input can't be read or isn't in
-the language, and 3 if output was lost. Chains are merged and not listed, so 200 claims that each
-depend on any preceding one take from 0.05 seconds to about 1, and 1,000 simple ones a little over
-1. It's slower if dozens of like names are each used twice in full, and then shortened in dozens of
-claims. With 100 diameters, 200 claims took 2 seconds, and with 30 pins that could each have any of
-30 diameters, 5.
+the language, and 3 if output was lost. Chains are merged and not listed, so 200 ordinary claims
+that each depend on any preceding one take from 0.05 to 0.3 seconds, with or without owners. Some
+unusual sets are slower:
+- Dozens of like names are each used in full, and then shortened in dozens of claims. With 30 pins
+  that could each have any of 30 diameters, 200 claims took 2.5 seconds.
+- Many parts that are `missing` on some chains are each given a tip in a later claim, with a limit
+  on `the tip of` that part, and then a plain `the tip` has a limit that could clash with those.
+  Each such part doubles the time and the memory, and 12 took 1 second and 16 took 20.
+- One phrase names 100 owners, which took 0.3 seconds. With 300, it took 20.
 
 ## The language
 
@@ -60,9 +64,10 @@ sentence. Line breaks, reference signs such as `(12)`, and case outside units do
 | open a dependent one | `2. The bicycle of claim 1`, `of claim 1 or 2`, `of any one of claims 1 to 3`, `according to any preceding claim` |
 | introduce a part | `a front wheel`, `an axle`, `a plurality of spokes`, `at least one lamp`, `two pedals` |
 | refer to it | `the front wheel`, `said front wheel`, or the end of its name, `the wheel` |
+| name it by its owner | `the first end of the shaft`, `an outer surface of the tip of the rod` |
 | list parts | `comprising`, `further comprising`, `including`, `having`, `with`, `defining` |
 | start a clause | `wherein the frame is …`, `and the fork has …`, `, the seat being …` |
-| give a material | `made of steel`, `made of steel, brass or tin` |
+| give a material | `made of steel`, `made of steel, brass or tin`, `wherein the material of the rod is steel` |
 | give a range | `having a length of RANGE`, `wherein the length of the rod is RANGE` |
 | write a RANGE | `5 mm`, `5 to 10 mm`, `between 5 mm and 1 cm`, `at least`, `more than`, `at most` or `less than 5 mm`, `at least 5 mm but less than 9 mm` |
 | say anything else | `coupled to the frame`, `engaging the rim`, `between the seat and the fork`, `that is hollow` |
@@ -85,8 +90,25 @@ rule has limits, and `--show` says how a list was read:
 - A clause's list isn't inside another, so `, the rod having a tip, and a nut` gives the rod both.
 - A measurement counts as an item, but opens no inner list unless it follows a colon. So in `a tool
   comprising a rod having a length of 5 mm and a tip`, the tip is the tool's. Put the tip first.
-- `Further comprising` and `further having` go back to the invention's list, unless they're the verb
-  of a clause, as in `the rod further having`.
+- `Further comprising`, `further having` and `further defining` go back to the invention's list,
+  unless they're the verb of a clause, as in `the rod further having`.
+
+A part that's introduced in a list belongs to the part whose list it is, and `an outer surface of
+the shaft` belongs to the shaft wherever it stands. Any other part has no owner, nor has one whose
+owner doesn't resolve on that chain. An owner never changes.
+
+For `the first end of the shaft`, the shaft is resolved first, and if that fails, only it is
+reported. The phrase then fits the shaft's earlier parts whose names end with `first end`. Parts of
+those parts don't count, so the groove of a rod's tip is `the groove of the tip of the rod`, and
+`the groove of the rod` is `missing`. Plain `the first end` fits every such part, whoever owns it.
+
+A name may be introduced again if both parts have owners, the owners differ, and the later one's
+isn't the invention. Limits follow a part however it's named, and bind neither its owner nor its own
+parts. `--show` and the findings name an earlier part with its owners, as in `tip of the drive rod`.
+
+Before `is` and a range, the first name is a property, as in `the length of the tip of the shaft is
+5 mm`. With no range, as in `along the length of the rod`, such a phrase is refused if its name
+would fit a property that's given a range earlier anywhere in the text. Otherwise it's a part.
 
 On each chain, `the diameter of the rod` fits each earlier property of the rod whose name ends with
 `diameter`, and an exact match gets no preference. If one fits, the range is that property's, and
@@ -110,12 +132,12 @@ A material is also a kind of what its name ends with, as `stainless steel` is. A
 definition, or else `zinc` contradicts `a metal`. And `the rod is zinc`, with no `made of`, gives a
 material only if a definition or an earlier claim has named zinc.
 
-Only ranges and materials can conflict. Other wording is just compared for repeats, and the words
-of a name are only a label: `a steel frame` gives no material. Negation, `about`, a choice of parts,
-`the hub of the wheel`, and other ways to point to a part, such as `this frame`, `it`, `thereto` and
-`coupled to frame`, are refused. So are `a first and a second rod`, and a property that doesn't end
-with a singular noun, such as `the lengths` or `a length L`. The language has no steps, so it does
-not suit method claims.
+Only ranges and materials can conflict. Other wording is just compared for repeats, and the words of
+a name are only a label: `a steel frame` gives no material. Negation, `about`, a choice of parts,
+counts such as `a plurality of the ports`, and other ways to point to a part, such as `this frame`,
+`it`, `thereto` and `coupled to frame`, are refused. So are `a first and a second rod`, and a
+property that doesn't end with a singular noun, such as `the lengths` or `a length L`. The language
+has no steps, so it does not suit method claims.
 
 Some prepositions may take words with no article, as in `held by friction`. Those words are refused
 if they end their phrase, and with `the` would fit a part that's introduced earlier anywhere in the
@@ -131,16 +153,22 @@ Drafters should also know these limits:
 ## What's proved, and what's tested
 
 **Proved** of the list of findings, for any claims once they're parsed, and on every chain:
-- A reference is reported just when it fits no earlier part, or more than one, and a name just when
-  it's introduced again. Only the claims on the chain count, so a sibling's parts and limits never do.
+- A reference is reported just when it fits no earlier part, or more than one. If it names an owner,
+  only that owner's own parts count, and it's only reported on a chain where the owner resolves.
+  Only the claims on the chain count, so a sibling's parts and limits never do.
+- So if nothing is reported, then for `the tip of the shaft`, the shaft resolves and owns exactly
+  one earlier tip.
+- A name is reported just when it's introduced again, unless both parts have owners, the owners
+  differ, and the later one's isn't the invention.
 - `The` before a property is reported just when its part resolves, and it fits several of that
   part's earlier properties. A sibling's properties never count.
 - A range or a list of materials is reported just when it contradicts, reaches outside or can't be
   compared with an earlier one, for the same part and property. Two mentions are the same part if
-  they resolve to one introduction. An empty range is reported as contradictory, and as nothing else.
+  they resolve to one introduction, so two parts of one name never share limits. An empty range is
+  reported as contradictory, and as nothing else.
 - So a range that allows a value which an inherited one kept out is always reported, and so are two
-  ranges that share no value, whether they have the property's short name or its full one. Where the
-  later one's name is ambiguous, that's reported instead.
+  ranges that share no value, whether they have the property's short name or its full one, and name
+  the part's owner or not. Where the later one's name is ambiguous, that's reported instead.
 - A claim is called redundant just when it introduces no part, and each of that parent's chains
   already says all that it does.
 - The chain of a finding is a real chain of that claim, and has the fault. A redundant claim and an
@@ -150,14 +178,15 @@ Apart from `--help` and `--show`, the command is proved to exit with 0 only if t
 and that list is empty. If the parser refuses the text, it exits with 2.
 
 The proofs are about runs that finish without a panic. They take the parser's word for the names,
-the parents, which part each limit is for and how its property is written, the values of each range,
-and what each material is a kind of. So misread text can still hide a fault, and `--show` is the way
-to see it. The rules that they use are the spec functions `Mention.names`, `Measurement.names`,
-those at the top of src/properties.stet, `limits.clash` and `repeats.settles`.
+the parents, whose list each part is in, which part each limit is for and how its property is
+written, the values of each range, and what each material is a kind of. So misread text can still
+hide a fault, and `--show` is the way to see it. The rules that they use are the spec functions
+`Mention.names`, `Measurement.names`, those at the top of src/parts.stet and src/properties.stet,
+`duplicates.duplicates`, `limits.clash` and `repeats.settles`.
 
 **Checked on every run:** the parser gives each claim's mentions and facts in order, within that
-claim, and each chain at most one invention. The proofs rely on that, so the command panics if it's
-ever false.
+claim, each owner from that claim too, and each chain at most one invention. The proofs rely on
+that, so the command panics if it's ever false.
 
 **Only tested:**
 - Parsing, converting units, and working out the kinds of a material. Text that's damaged, by any
@@ -169,4 +198,5 @@ ever false.
   `--show`.
 
 The whole checker, from the text on, is compared with a separate model that lists every chain. The
-6,000 generated sets of claims mix properties, units, kinds of materials and ways to name parents.
+9,000 generated sets of claims mix owners, properties, units, kinds of materials and ways to name
+parents.
