@@ -346,3 +346,134 @@ test "a part's material is judged however it's spelled" with scenarios {
     expect run_command("", input: input) == CommandResult { exit_code: 1, stdout }
   })
 }
+
+test "an item keeps a part that follows `, and`" with scenarios {
+  input = """
+    1. A drive comprising: a motor; a shaft having a first end coupled to the motor, and a second end; and a rod having a first end, and a second end.
+    2. The drive of claim 1, wherein the second end of the shaft is threaded.
+    3. The drive of claim 2, wherein the second end of the rod is threaded.
+    """
+  stdout = "3 claims, 0 findings\n"
+  with_tool(() => {
+    expect run_command("", input: input) == CommandResult { stdout }
+  })
+}
+
+test "an item keeps a part that follows a measurement" with scenarios {
+  input = """
+    1. A catheter comprising: a shaft having a length of 90 to 150 cm and a distal end; a guidewire having a diameter of 0.3 to 0.9 mm and a distal end; and a hub.
+    2. The catheter of claim 1, wherein the distal end of the shaft is tapered.
+    3. The catheter of claim 1, wherein the distal end of the catheter is tapered.
+    """
+  stdout = """
+    <stdin>:3:37: claim 3: missing: "the distal end of the catheter" has no introduction [chain 1 > 3]
+    3 claims, 1 finding
+
+    """
+  with_tool(() => {
+    expect run_command("", input: input) == CommandResult { exit_code: 1, stdout }
+  })
+}
+
+test "an item keeps a part that follows `further defining`" with scenarios {
+  input = """
+    1. A valve comprising: a housing defining a bore and further defining a port having a diameter of 2 to 4 mm; and a stem.
+    2. The valve of claim 1, wherein the diameter of the port of the housing is 3 to 5 mm.
+    """
+  stdout = """
+    <stdin>:2:77: claim 2: broader: the diameter of the port of the housing, 3 to 5 mm, reaches outside "2 to 4 mm" in claim 1 [chain 1 > 2]
+    2 claims, 1 finding
+
+    """
+  with_tool(() => {
+    expect run_command("", input: input) == CommandResult { exit_code: 1, stdout }
+  })
+}
+
+test "each item's stretch is its own, up to `further comprising`" with scenarios {
+  input = """
+    1. A tool comprising: a housing having a top having a hole, and a bottom having a hole; a rod having a length of 5 mm, a tip, and a diameter of 2 mm; and a nut having a thread and a face and a slot, and further comprising a cap.
+    """
+  stdout = """
+    chain 1
+      tool (claim 1)
+      housing (claim 1)
+      top of the housing (claim 1)
+      hole of the top of the housing (claim 1)
+      bottom of the housing (claim 1)
+      hole of the bottom of the housing (claim 1)
+      rod (claim 1)
+        length: 5 mm (claim 1)
+        diameter: 2 mm (claim 1)
+      tip of the rod (claim 1)
+      nut (claim 1)
+      thread of the nut (claim 1)
+      face of the nut (claim 1)
+      slot of the nut (claim 1)
+      cap (claim 1)
+
+    """
+  with_tool(() => {
+    expect run_command("--show 1", input: input) == CommandResult { stdout }
+  })
+}
+
+test "a dependent claim's items keep their parts too" with scenarios {
+  input = """
+    1. A tool comprising a base.
+    2. The tool of claim 1, wherein the base comprises: a rod having a length of 5 mm and a tip; and a cap having a rim and further including a vent.
+    """
+  stdout = """
+    chain 1 > 2
+      tool (claim 1)
+      base (claim 1)
+      rod of the base (claim 2)
+        length: 5 mm (claim 2)
+      tip of the rod of the base (claim 2)
+      cap of the base (claim 2)
+      rim of the cap of the base (claim 2)
+      vent of the cap of the base (claim 2)
+
+    """
+  with_tool(() => {
+    expect run_command("--show 2", input: input) == CommandResult { stdout }
+  })
+}
+
+test "a semicolon leads to the outer list once an item's colon list has had its `and`"
+    with scenarios {
+  input = """
+    1. A tool comprising: a housing including: a top, and a bottom; a rod and a pin; and a nut.
+    """
+  stdout = """
+    chain 1
+      tool (claim 1)
+      housing (claim 1)
+      top of the housing (claim 1)
+      bottom of the housing (claim 1)
+      rod (claim 1)
+      pin (claim 1)
+      nut (claim 1)
+
+    """
+  with_tool(() => {
+    expect run_command("--show 1", input: input) == CommandResult { stdout }
+  })
+}
+
+test "a semicolon before `wherein` changes no owner" with scenarios {
+  input = """
+    1. A tool comprising a rod having a tip, and a nut; wherein the rod is hollow.
+    """
+  stdout = """
+    chain 1
+      tool (claim 1)
+      rod (claim 1)
+      tip of the rod (claim 1)
+      nut (claim 1)
+
+    """
+  with_tool(() => {
+    expect run_command("--show 1", input: input) == CommandResult { stdout }
+  })
+}
