@@ -3,8 +3,9 @@
 import random
 import ./parser
 
-// A known part's words, and a new one's owner, may have "of the" in them.
-type Subject = invention | new(Text) | owned(name: Text, owner: Text) | known(Text)
+// A known part's words, and a new one's owner, may have "of the" in them. A `listed` part is in the
+// list of the latest `new` one.
+type Subject = invention | new(Text) | listed(Text) | owned(name: Text, owner: Text) | known(Text)
 
 // With `measured`, most phrases give the invention a range, so that its properties pile up. With
 // `owned`, parts have parts, and are named by their owners.
@@ -181,6 +182,15 @@ fn any_drafts(edit rng: random.Rng, mode: Mode) -> (List<Draft>, Text) {
     )
     var draft = Draft { line: lines.size, number, name: opening, parents, phrases: [] }
     for _ in 0..rng.below(4) + (if mode == :owned and at == 0 { 2 } else { 0 }) {
+      if mode == :owned and rng.below(8) == 0 {
+        for (phrase, text) in any_stretch(edit rng, edit used, lines.size + 1) {
+          draft.phrases.push(phrase)
+          lines.push(text)
+        }
+
+        continue
+      }
+
       (phrase, text) = if mode == :owned and rng.below(8) > 0 {
         any_owned_phrase(edit rng, edit used, lines.size + 1)
       } else {
@@ -286,6 +296,26 @@ fn any_owned_phrase(edit rng: random.Rng, edit used: List<Text>, line: Int) -> (
   (phrase, "; the {known} {said.text}")
 }
 
+// An item after a semicolon, and the parts that it lists. They're its own however they're joined.
+fn any_stretch(edit rng: random.Rng, edit used: List<Text>, line: Int) -> List<(Phrase, Text)> {
+  item = any_name(edit rng)
+  used.push(item)
+  said = any_range(edit rng)
+  var stretch: List<(Phrase, Text)> = [
+    (Phrase { line, subject: :new(item), said }, "; a {item} {said.text}"),
+  ]
+  for _ in 0..1 + rng.below(3) {
+    name = owned_names[rng.below(owned_names.size)]
+    used.push("{name} of the {item}")
+    joint = [",", "and", ", and", "and further defining"][rng.below(4)]
+    range = any_range(edit rng)
+    phrase = Phrase { line: line + stretch.size, subject: :listed(name), said: range }
+    stretch.push((phrase, "{joint} a {name} {range.text}"))
+  }
+
+  stretch
+}
+
 fn all_chains(drafts: [Draft], last: Size) -> List<List<Size>> {
   if drafts[last].parents.is_empty() { return [[last]] }
   drafts[last].parents.flat_map(parent => all_chains(drafts, parent).map(chain => chain + [last]))
@@ -357,17 +387,20 @@ fn Reading.read_draft(edit self, draft: Draft) {
   number = draft.number
   if @adds { @parts.push(Piece { name: draft.name, owner: none, number }) }
   invention = @resolve(draft.name, min(@parts.size, 1), draft.line)
+  var item: Int? = none
   for phrase in draft.phrases {
     subject: Int? = match phrase.subject {
       :invention => invention
       :known(name) => @resolve(name, @parts.size, phrase.line)
       :new(name) => @introduce(Piece { name, owner: invention, number }, phrase.line)
+      :listed(name) => @introduce(Piece { name, owner: item, number }, phrase.line)
       :owned(name, words) => {
         owner = @resolve(words, @parts.size, phrase.line)
         @introduce(Piece { name, owner, number }, phrase.line)
       }
     }
 
+    if phrase.subject is :new(_) { item = subject }
     said = phrase.said else continue
     var parts: List<Int?> = [subject]
     for name in said.objects { parts.push(@resolve(name, @parts.size, phrase.line)) }
