@@ -1,14 +1,16 @@
 # Notes
 
 ## Open questions
-- **Whose is the tip in "a tool comprising a rod having a length of 5 mm and a tip"?** We say the
-  tool's, as before: a "having" that starts with a measurement opens no list inside another, unless
-  it has a colon. "A rod having a tip and a length of 5 mm" gives the rod both.
-- **Does one ", and" end several lists?** We say yes, if each has only one item. So in "a tool
-  comprising a rod having a tip having a hole, and a nut", the nut is the tool's.
-- **Should "coupled to one of the ports" be refused?** We say no. It passed before, as a feature of
-  "the ports", and the ticket only keeps counts refused. "One of the ports" as a subject or an item
-  in a list is still refused.
+- **Should an item's parts be able to end an inner list that has a colon?** We say yes, since the
+  ticket has a semicolon lead where it did before. So in "a tool comprising: a box including: a top;
+  a lid having a hole, and a slot; and a side; and a nut", the slot is the lid's, but its "and"
+  still ends the box's list, and the side is the tool's. Drafters would expect the box's. Likewise,
+  in "a rod having a head including: a slot; and a hole; and a nut", the nut is still the rod's, and
+  in "a box having a top and further having: a side; and a lid", the lid is still the invention's.
+- **Does "; and a mass of 9 kg" make a list one that uses semicolons?** We say yes, since a
+  measurement counts as an item elsewhere.
+- **Whose is the port in "; a housing made of steel and further defining a port"?** We say the
+  invention's, as before, since the housing has opened no list to go on with.
 - **Should "define" list parts, as "defines" does?** We say no, since the ticket doesn't name it. So
   "wherein the jaws define a gap" is still refused.
 
@@ -29,6 +31,9 @@
     earlier part that fits. Another owner's tip, or a sibling claim's, never counts.
 11. Two parts of one name never share limits, and a part's limits bind neither its owner nor its own
     parts.
+12. In a list that uses semicolons, a part that an item lists belongs to that item or to one of its
+    parts, wherever the commas and measurements fall.
+13. The rule for lists that use semicolons changes nothing in a claim that has no semicolon.
 
 ## Other rules
 - If any claim can't be read, the first error in each such claim is printed, and nothing is checked.
@@ -54,6 +59,12 @@
   otherwise starts a clause.
 - A list with a colon that's inside another ends after its "and" too, so a later semicolon leads to
   the outer list. A bare measurement is still the inner owner's until a part goes to the outer list.
+- Each colon starts a list, which uses semicolons or doesn't. With no colon, "further comprising"
+  and the like go on with their owner's latest list.
+- Before the next semicolon, "a housing, the housing having" opens the item's own list, as "a
+  housing having" does. The list of a part that the item is only "coupled to" isn't the item's own.
+- "Coupled to one of the ports" passes, as a feature of "the ports". "One of the ports" as a subject
+  or an item in a list is refused.
 - "A tip of the rod" doesn't say "the rod has the tip", so a later claim that does isn't a repeat.
 - "The material of the rod is" takes any word for a material, as "made of" does, unless a verb or a
   preposition comes next.
@@ -67,7 +78,8 @@
 - "Between the seat and the fork" isn't a repeat of "between the fork and the seat". After "between"
   and a plural, "and a bell" is the next part in the list.
 - A measurement is refused if it could be a part's or its owner's, as after "a rod having a length
-  of 5 mm, a nut, and" or "a rod having a tip and further having".
+  of 5 mm, a nut, and" or "a rod having a tip and further having". In the own list of an item
+  between semicolons, it's the item's. A material that's in doubt there is still refused.
 - In "a tool comprising a chain engaging the cog and a ring", the chain may engage the ring, so a
   limit for the tool is refused until a semicolon, a new clause, "further comprising" or the main
   clause's next verb. A comma after "the cog" removes the doubt, but one after "a cog" doesn't.

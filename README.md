@@ -80,16 +80,33 @@ the invention. A new part after `and` is the next in the list, unless it complet
 But in `a tool comprising a chain engaging a cog and a ring and having a length of 5 mm`, the length
 could be the chain's, so a range or a material there is refused as unclear.
 
-A list inside another also ends after the item that its `and` brings, or at `, and` after its only
-item. The next new part goes to the outer list. So the nut is the tool's in `a tool comprising a rod
-having a tip, and a nut`, and in `a tool comprising a rod having a tip and a groove and a nut`. The
-rule has limits, and `--show` says how a list was read:
+A list uses semicolons if one leads straight to an item of it, as in `; a nut`, `; and a nut` or
+`; and a mass of 2 kg`. One before `wherein` or `further comprising` doesn't count. In such a list,
+once an item has opened a list of its own, no part goes back to the outer list before the next
+semicolon. That holds for the first and last items too, and in dependent claims. So the rod has both
+ends and both ranges in `a tool comprising: a rod having a length of 5 mm, a first end, and a second
+end, and a diameter of 2 mm; and a nut`.
+- The item's own list may start with a measurement, and doesn't end at `and` or `, and`. A later
+  measurement in it is the item's.
+- `Further having`, `further including` and `further defining` go on with the item's list, if it has
+  opened one. `Further comprising` goes back to the invention's.
+- Deeper lists end as described below, but never hand a part further out than the item.
+- This rule doesn't change which list a semicolon leads to. That's found by the rules below alone.
+  So in `a tool comprising: a box including: a top having a hole, and a slot; and a side`, the
+  `, and` ends the box's list, and the side is the tool's. For two levels of semicolons, give the
+  inner list a clause, as in `wherein the box includes: a top …; and a side`.
+
+Otherwise, a list inside another ends after the item that its `and` brings, or at `, and` after its
+only item. The next new part goes to the outer list. So the nut is the tool's in `a tool comprising
+a rod having a tip, and a nut`, and in `a tool comprising a rod having a tip and a groove and a
+nut`. The rule has limits, and `--show` says how a list was read:
 - Without the comma, `a rod having a tip and a nut` gives the rod the nut. So does `a rod having a
   tip, a nut, and a cap`, and the cap too. Semicolons avoid that.
 - One `, and` ends every list that has only one item so far, short of the outermost.
 - A clause's list isn't inside another, so `, the rod having a tip, and a nut` gives the rod both.
 - A measurement counts as an item, but opens no inner list unless it follows a colon. So in `a tool
-  comprising a rod having a length of 5 mm and a tip`, the tip is the tool's. Put the tip first.
+  comprising a rod having a length of 5 mm and a tip`, the tip is the tool's. Put the tip first, or
+  use semicolons.
 - `Further comprising`, `further having` and `further defining` go back to the invention's list,
   unless they're the verb of a clause, as in `the rod further having`.
 
@@ -189,6 +206,8 @@ claim, each owner from that claim too, and each chain at most one invention. The
 that, so the command panics if it's ever false.
 
 **Only tested:**
+- Whose list each part is in. 2,000 generated claims that use semicolons have to be read back with
+  the owners that they were written from.
 - Parsing, converting units, and working out the kinds of a material. Text that's damaged, by any
   one of some small slips or at random, has to be refused at its place or have every word read. The
   words that are refused come from lists, so other unusual wording can still pass as a name or as a

@@ -1,9 +1,10 @@
 // Parses what a claim says after its opening words, as a flat series of phrases.
 import ./claims { Fact, Measurement, Mention, Name, Role, Statement, ends_with, introduces }
-import ./lists { Lists }
+import ./lists { Lists, Survey }
 import ./materials { Glossary }
 import ./quantities
 import ./reader { Reader, SyntaxError }
+import ./tokens { Place }
 import ./words
 
 // The mentions of all the claims so far, and the names of the properties that they give a range.
@@ -24,6 +25,7 @@ type Body {
   measured: Mention? = none,     // for "and a length of"
   relation: Relation? = none,    // for "and the hub"
   doubt: Doubt = Doubt {},
+  is_survey: Bool = false,
 }
 
 // In "a tool comprising a chain engaging a cog and a ring", the ring is taken as the next in the
@@ -65,26 +67,64 @@ pub fn read_body(
   glossary: Glossary,
   earlier: Earlier,
 ) -> (List<Mention>, List<Fact>) {
-  var body = Body {
+  var body = Body(subject, glossary, earlier, survey(edit input, subject, glossary, earlier))
+  while not input.sees(".") { body.read_joined_phrase(edit input) }
+  (body.mentions, body.facts)
+}
+
+fn Body.new(subject: Mention, glossary: Glossary, earlier: Earlier, known: Survey) -> Body {
+  Body {
     mentions: [subject],
     glossary,
     earlier,
     nearest: subject,
     described: subject,
-    lists: Lists(subject),
+    lists: Lists(subject, known),
+  }
+}
+
+// How a list's first item is read depends on whether a later semicolon leads to that list. So this
+// finds where each one leads, by reading the claim as if no list used them, and then goes back.
+fn survey(edit input: Reader, subject: Mention, glossary: Glossary, earlier: Earlier) -> Survey {
+  start = input.position
+  last = last_semicolon(input) else return Survey()
+  var body = Body { ..Body(subject, glossary, earlier, Survey()), is_survey: true }
+  while input.position <= last {
+    body.read_joined_phrase(edit input) catch _ {
+      // The second reading reports the error, and needs the later semicolons to get that far.
+      while input.position < last and not input.sees(";") { input.advance() }
+    }
   }
 
-  while not input.sees(".") {
-    joint = body.read_joint(edit input)
-    body.read_phrase(edit input, joint)
+  input.advance(start - input.position)
+  body.lists.found
+}
+
+// The position of the claim's last semicolon, if it has any.
+fn last_semicolon(input: Reader) -> Int? {
+  var last: Int? = none, ahead = 0
+  while input.peek(ahead).kind != :end and not input.sees(".", ahead) {
+    if input.sees(";", ahead) { last = input.position + ahead }
+    ahead += 1
   }
 
-  (body.mentions, body.facts)
+  last
+}
+
+// A survey reads on, since what it finds may make the words clear.
+fn Body.refuse_unclear(self, input: Reader, message: Str) {
+  if not @is_survey { fail input.error(message) }
+}
+
+fn Body.read_joined_phrase(edit self, edit input: Reader) {
+  joint = @read_joint(edit input)
+  @read_phrase(edit input, joint)
 }
 
 fn Body.read_joint(edit self, edit input: Reader) -> Joint {
+  place = input.peek().place
   if input.eat(";") {
-    outer = @lists.pass_semicolon()
+    outer = @lists.pass_semicolon(place, @mentions)
     @return_to(outer)
     @described = outer
     @measured = outer
@@ -121,15 +161,8 @@ fn Body.read_phrase(edit self, edit input: Reader, joint: Joint) {
     @read_clause(edit input)
   } else if input.eat_any(["that", "which"]) {
     @read_predicate(edit input, if joint is :direct | :comma { @nearest } else { @described })
-  } else if @resumes_invention(input, joint) {
-    latest = if joint == :direct { @nearest } else { @described }
-    is_unclear = latest.name != @mentions[0].name or @doubt.guessed_owner == latest
-    if input.sees("further") and starts_measurement(input, 2) and is_unclear {
-      fail input.error(unclear_measurement)
-    }
-
-    @doubt = Doubt {}
-    @read_possession(edit input, @mentions[0])
+  } else if @resumes_list(input, joint) {
+    @resume_list(edit input, joint)
   } else if joint == :direct {
     @read_description(edit input, @nearest)
   } else if starts_clause(input) or @starts_owned_subject(input, joint) {
@@ -147,9 +180,22 @@ fn Body.read_phrase(edit self, edit input: Reader, joint: Joint) {
 }
 
 // In "A clamp for holding a pipe, comprising a jaw", the jaw is the clamp's.
-fn Body.resumes_invention(self, input: Reader, joint: Joint) -> Bool {
+fn Body.resumes_list(self, input: Reader, joint: Joint) -> Bool {
   if input.sees("further") { return words.starts_having(input, 1) }
   joint == :comma and not @lists.is_open and @clause is none and words.starts_having(input)
+}
+
+// Goes on with the own list of an item between semicolons, or else with the invention's.
+fn Body.resume_list(edit self, edit input: Reader, joint: Joint) {
+  item: Mention? = if input.sees("further comprising") { none } else { @lists.item }
+  latest = if joint == :direct { @nearest } else { @described }
+  is_unclear = latest.name != @mentions[0].name or @doubt.guessed_owner == latest
+  if item is none and input.sees("further") and starts_measurement(input, 2) and is_unclear {
+    @refuse_unclear(input, unclear_measurement)
+  }
+
+  @doubt = Doubt {}
+  @read_possession(edit input, item else @mentions[0])
 }
 
 fn starts_finite_verb(input: Reader, ahead: Int = 0) -> Bool {
@@ -246,7 +292,10 @@ fn Body.read_material_clause(edit self, edit input: Reader) {
 
 // Reads "a length of 5 mm".
 fn Body.read_measurement(edit self, edit input: Reader, subject: Mention) {
-  if @doubt.guessed_owner == subject { fail input.error(unclear_measurement) }
+  if @doubt.guessed_owner == subject and @lists.item != subject {
+    @refuse_unclear(input, unclear_measurement)
+  }
+
   property = read_mention(edit input)
   input.eat("of")
   @read_range(edit input, subject, property)
@@ -293,6 +342,9 @@ fn Body.read_description(edit self, edit input: Reader, subject: Mention) {
       or words.find_verb(input) is not none
       or words.is_preposition(input) {
     @read_feature(edit input, subject)
+  } else if @is_survey and starts_finite_verb(input) {
+    // In the second reading, an item's clause with "that" may still be going on.
+    @read_predicate(edit input, subject)
   } else {
     fail input.expected(`a period, or a phrase such as "having", "made of" or "coupled to"`)
   }
@@ -306,26 +358,31 @@ fn Body.read_possession(edit self, edit input: Reader, owner: Mention) {
   }
 
   input.advance()
-  has_colon = input.eat(":")
+  colon: Place? = if input.eat(":") { input.peek(-1).place } else { none }
   @measured = owner
   if starts_measurement(input) {
-    // In "a rod having a length of 5 mm, and a nut", the nut belongs to the enclosing list.
-    if has_colon or not @lists.is_open {
-      @lists.open(owner, has_colon)
+    // In "a rod having a length of 5 mm, and a nut", the nut belongs to the enclosing list, unless
+    // that uses semicolons.
+    if colon is not none or not @lists.is_open or @lists.is_item(owner) {
+      @lists.open(owner, colon)
       @lists.add_measurement(owner, follows_and: false)
     }
 
     return @read_measurement(edit input, owner)
   }
 
-  @lists.open(owner, has_colon)
+  @lists.open(owner, colon)
   @doubt.relating.clear()
   @read_object(edit input, possession(@lists.add_part(follows_and: false)))
 }
 
 fn Body.read_further_item(edit self, edit input: Reader, follows_and: Bool) {
-  if starts_measurement(input) {
-    subject = @measured else fail input.error(unclear_measurement)
+  is_measurement = starts_measurement(input)
+  if input.sees(";", -1) or input.sees("; and", -2) { @lists.note_item(not is_measurement) }
+  if is_measurement {
+    measured = @measured else @lists.listing_item()
+    if measured is none { @refuse_unclear(input, unclear_measurement) }
+    subject = measured else @nearest  // Only a survey gets here with none.
     @lists.add_measurement(subject, follows_and)
     return @read_measurement(edit input, subject)
   }
@@ -348,6 +405,7 @@ fn Body.read_further_item(edit self, edit input: Reader, follows_and: Bool) {
     }
   }
 
+  if relation.is_list and @lists.item == relation.subject { @measured = relation.subject }
   @read_object(edit input, relation)
 }
 
@@ -389,7 +447,7 @@ fn Body.is_property(self, name: [Text]) -> Bool {
 }
 
 fn Body.read_materials(edit self, edit input: Reader, subject: Mention) {
-  if @doubt.guessed_owner == subject { fail input.error(unclear_material) }
+  if @doubt.guessed_owner == subject { @refuse_unclear(input, unclear_material) }
   start = input.position
   choices = @glossary.read_choices(edit input)
   @state(input, start, [subject], :made_of(choices))
@@ -399,6 +457,7 @@ fn Body.read_object(edit self, edit input: Reader, relation: Relation) {
   start = input.position
   list_owner: Mention? = if relation.is_list { relation.subject } else { none }
   var parts: List<Mention> = [relation.subject, @read_part(edit input, list_owner)]
+  if relation.is_list { @lists.name_part(parts[1]) }
   if relation.words.last() == "between" and starts_other_side(input, parts[1]) {
     input.advance()
     parts.push(@read_part(edit input))

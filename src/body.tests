@@ -57,7 +57,7 @@ test "a bare measurement belongs to whatever last had something" {
   expect facts("comprising a wheel having a hub made of steel or brass and a mass of 2 kg")
     == "has(bike, wheel) has(wheel, hub) steel/brass(hub) mass=2 kg(wheel)"
   expect facts("comprising a rod with a length between 5 and 9mm, and a nut; and a mass of 9 kg")
-    == "has(bike, rod) length=between 5 and 9mm(rod) has(bike, nut) mass=9 kg(bike)"
+    == "has(bike, rod) length=between 5 and 9mm(rod) has(rod, nut) mass=9 kg(bike)"
 }
 
 test "a verb after a bare number isn't its unit" {
@@ -686,4 +686,102 @@ test "a new part of a known one may be a clause's subject" {
   expect facts("wherein the rod is on the nut and {face}")
     == "on(rod, nut) on(rod, face of the fork) has(face of the fork, slot)"
   expect listed("comprising a fork, {face}, and a nut") == "tool>fork tool>face face>slot tool>nut"
+}
+
+test "a list uses semicolons just if one leads straight to an item of it" {
+  (rest, owner) = each(
+    ("; a cap", "rod"),
+    ("; and the base", "rod"),
+    ("; and a mass of 2 kg", "rod"),
+    ("; wherein the rod is hollow; and a cap", "rod"),
+    ("; wherein the rod is hollow", "tool"),
+    ("; and wherein the rod comprises: a core; and a sleeve", "tool"),
+    ("; further comprising a cap", "tool"),
+    ("; and further comprising: a cap; and a pin", "tool"),
+    ("; the rod having a core", "tool"),
+    ("; a face of the rod being flat", "tool"),
+    ("; and made of tin", "tool"),
+  )
+  expect listed("comprising{each("", ":")} a rod having a tip, and a nut{rest}")
+    .starts_with("tool>rod rod>tip {owner}>nut")
+}
+
+test "a semicolon says nothing of a list that it doesn't lead to, or of another claim" {
+  expect listed("wherein the base has a rod having a tip, and a nut; and a cap")
+    == "base>rod rod>tip base>nut tool>cap"
+  set = parser.parse(
+    "1. A tool having a rod having a tip, and a nut. 2. A kit having a box; a lid."
+  )
+  expect summary(set.claims[0].facts[2]) == "has(tool, nut)"
+}
+
+test "between semicolons, only an item that has opened a list keeps later parts" {
+  (stretch, expected) = each(
+    ("a rod, a pin having a head, and a tip", "tool>rod tool>pin pin>head pin>tip"),
+    ("a rod on a shaft having an end, and a nut", "tool>rod shaft>end tool>nut"),
+    ("a rod made of tin, and further including a nut", "tool>rod tool>nut"),
+    ("a rod having a tip; further including a nut", "tool>rod rod>tip tool>nut"),
+    ("a rod; wherein the rod has a tip, further including a nut", "tool>rod rod>tip tool>nut"),
+    ("a rod having a tip further comprising a nut and a cap", "tool>rod rod>tip tool>nut tool>cap"),
+    (
+      "a rod, further comprising a cap having a rim, and a lip",
+      "tool>rod tool>cap cap>rim cap>lip",
+    ),
+  )
+  expect listed("comprising: a base; and {stretch}") == "tool>base {expected}"
+}
+
+test "a semicolon leads where it would if no item kept its parts" {
+  (stretch, expected) = each(
+    ("including: a top having a hole, and a side", "box>top top>hole box>side"),
+    ("including: a top; and a side, and a lid", "box>top box>side box>lid"),
+    ("having a top and further having: a side, and a lid", "box>top box>side box>lid"),
+    ("that has a top, and a side and has: a lid", "box>top box>side box>lid"),
+    (
+      "having a mass of 2 g and a top including: a hole; and a slot, a lid",
+      "box>top top>hole top>slot box>lid",
+    ),
+  )
+  expect listed("wherein the tool has: a base; a box {stretch}; a rod; and a nut")
+    == "tool>base tool>box {expected} tool>rod tool>nut"
+}
+
+test "a measurement in an item's own list is never unclear" {
+  list = each(
+    "a tip having a width of 2 mm, a head, and",
+    "a tip having a hole, and the base, and",
+    "a tip having a hole having a width of 2 mm and a slot, and",
+    "a tip engaging a cog, a head, and",
+    "a tip engaging a cog and a head and having",
+    "a tip having a hole and further having",
+  )
+  expect facts("comprising: a rod having {list} a mass of 2 kg; and a nut")
+    .ends_with("mass=2 kg(rod) has(bike, nut)")
+}
+
+test "any other unclear limit is still refused between semicolons" {
+  stretch = each(
+    "a chain engaging a cog and a ring and having a mass of 2 kg",
+    "a rod having a tip engaging a cog and a ring and made of tin",
+    "a rod having a tip having a hole having a width of 2 mm, a slot, a mass of 2 kg",
+    "a rod having a tip, further comprising a mass of 2 kg",
+    "a rod further having a mass of 2 kg",
+  )
+  expect errors("1. A bike comprising: {stretch}; and a nut.").any(e => e.contains("unclear"))
+}
+
+test "an item's clause goes on past the parts that it keeps" {
+  expect facts("comprising: a rod that has a tip, and a head, and is hollow; and a nut")
+    == "has(bike, rod) has(rod, tip) has(rod, head) hollow(rod) has(bike, nut)"
+}
+
+test "an error is at the faulty word, though a later semicolon is needed to read that far" {
+  rod = "1. A tool comprising: a rod having a length of 5 mm, a tip, and a mass of 2 kg"
+  [error] = errors(
+    "{rod} {each("\n? ; and a nut.", "; and a nut\n?.", "; a nut\n? ; a cap")}"
+  ) else {
+    panic("it wasn't refused")
+  }
+
+  expect error.starts_with("2:1: expected")
 }
