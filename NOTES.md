@@ -11,8 +11,6 @@
   measurement counts as an item elsewhere.
 - **Whose is the port in "; a housing made of steel and further defining a port"?** We say the
   invention's, as before, since the housing has opened no list to go on with.
-- **Should "define" list parts, as "defines" does?** We say no, since the ticket doesn't name it. So
-  "wherein the jaws define a gap" is still refused.
 
 ## Rules that must always hold
 1. A reference passes only if it fits exactly one earlier part on every chain of parent claims.
@@ -49,8 +47,8 @@
 - The rule for dropped articles covers "to" and "of" too, so "coupled to pivot pin" and "on top of
   frame" are refused after such a part. "Configured to pivot" passes even after "a pivot".
 - "Aluminium" is "aluminum" in any material's name, as in "aluminium alloy".
-- "Defining" and "defines" list parts only just before an article or a colon, and with no word such
-  as "for" or "partially" before them. "A cavity defining wall" is still one name.
+- "Defining", "defines" and "define" list parts only just before an article or a colon, and with no
+  word such as "for", "to" or "partially" before them. "A cavity defining wall" is still one name.
 - An owner is resolved before the part that it introduces, so "an inner tube of the tube" is sound.
   A list's owner is resolved where it's written, and not again for each item.
 - A description after "the tip of the rod" is about the tip. "Of a rod" names no owner, and is
@@ -73,8 +71,8 @@
 - "A first one of the ports" is a count, and is refused. So is "a group of the ports", but "a gear
   set of the drive" is a part, since its owner is singular.
 - A `duplicate` names the first part on the chain that it's a duplicate of.
-- Singular and plural are different names. The only plural verbs are "are", "have", "comprise" and
-  "include", so "wherein the jaws grip the nut" is refused.
+- Singular and plural are different names. The only plural verbs are "are", "have", "comprise",
+  "include" and "define", so "wherein the jaws grip the nut" is refused.
 - "Between the seat and the fork" isn't a repeat of "between the fork and the seat". After "between"
   and a plural, "and a bell" is the next part in the list.
 - A measurement is refused if it could be a part's or its owner's, as after "a rod having a length

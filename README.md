@@ -65,7 +65,7 @@ sentence. Line breaks, reference signs such as `(12)`, and case outside units do
 | introduce a part | `a front wheel`, `an axle`, `a plurality of spokes`, `at least one lamp`, `two pedals` |
 | refer to it | `the front wheel`, `said front wheel`, or the end of its name, `the wheel` |
 | name it by its owner | `the first end of the shaft`, `an outer surface of the tip of the rod` |
-| list parts | `comprising`, `further comprising`, `including`, `having`, `with`, `defining` |
+| list parts | `comprising`, `further comprising`, `including`, `having`, `with`, `defining`, `wherein the jaws define` |
 | start a clause | `wherein the frame is …`, `and the fork has …`, `, the seat being …` |
 | give a material | `made of steel`, `made of steel, brass or tin`, `wherein the material of the rod is steel` |
 | give a range | `having a length of RANGE`, `wherein the length of the rod is RANGE` |

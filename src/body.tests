@@ -572,7 +572,7 @@ test "a limit after an inner list is its owner's, until a part goes to the outer
   expect errors("1. A bike {list} {rest} a mass of 2 kg.").any(error => error.contains("unclear"))
 }
 
-test "`defining` and `defines` list parts as `having` and `has` do" {
+test "`defining`, `defines` and `define` list parts as `having` and `has` do" {
   rest = each(
     "comprising a body HAVING a bore, and a nut",
     "comprising a body HAVING: a bore; and two ports; and a nut",
@@ -582,13 +582,18 @@ test "`defining` and `defines` list parts as `having` and `has` do" {
     "wherein the body HAS: a bore; and a port",
     "wherein the body is flat and further HAS the bore",
   )
-  expect facts(rest.replace("HAVING", "defining").replace("HAS", "defines"))
+  expect facts(rest.replace("HAVING", "defining").replace("HAS", each("defines", "define")))
     == facts(rest.replace("HAVING", "having").replace("HAS", "has"))
 }
 
 test "`defining` lists nothing in a name, or in a longer phrase" {
   expect listed("comprising a cavity defining wall") == "tool>cavity defining wall"
   expect listed("comprising a wall {each("for", "partially")} defining a cavity") == "tool>wall"
+}
+
+test "`define` lists nothing in a name, or after `to`" {
+  expect listed("comprising a high define screen") == "tool>high define screen"
+  expect facts("wherein the jaws are shaped to define a gap") == "shaped to define(jaws, gap)"
 }
 
 test "a part may be named by its owner wherever it's referred to" {

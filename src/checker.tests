@@ -276,7 +276,7 @@ fn any_owned_phrase(edit rng: random.Rng, edit used: List<Text>, line: Int) -> (
     name = owned_names[rng.below(owned_names.size)]
     used.push("{name} of the {whole}")
     text = match choice {
-      0 => "; wherein the {known} {["has", "defines"][rng.below(2)]} a {name} {said.text}"
+      0 => "; wherein the {known} {["has", "defines", "define"][rng.below(3)]} a {name} {said.text}"
       1 => "; wherein a {name} of the {known} {said.text}"
       else => "; further comprising a {name} of the {known} {said.text}"
     }

@@ -477,3 +477,14 @@ test "a semicolon before `wherein` changes no owner" with scenarios {
     expect run_command("--show 1", input: input) == CommandResult { stdout }
   })
 }
+
+test "parts in the plural define a part of their own" with scenarios {
+  input = """
+    1. A clamp comprising a plurality of jaws.
+    2. The clamp of claim 1, wherein the jaws define a gap.
+    3. The clamp of claim 2, wherein the gap of the jaws has a width of 2 mm.
+    """
+  with_tool(() => {
+    expect run_command("", input: input) == CommandResult { stdout: "3 claims, 0 findings\n" }
+  })
+}

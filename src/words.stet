@@ -159,17 +159,17 @@ pub fn starts_mention(input: Reader, ahead: Int = 0) -> Bool {
 
 // Whether a word such as "comprising" starts a list here.
 pub fn starts_having(input: Reader, ahead: Int = 0) -> Bool {
-  input.sees_any(having, ahead) or opens_list(input, "defining", ahead)
+  input.sees_any(having, ahead) or opens_list(input, ["defining"], ahead)
 }
 
 // Likewise, a word such as "comprises".
 pub fn starts_has(input: Reader, ahead: Int = 0) -> Bool {
-  input.sees_any(has, ahead) or opens_list(input, "defines", ahead)
+  input.sees_any(has, ahead) or opens_list(input, ["defines", "define"], ahead)
 }
 
 // These verbs aren't reserved, so that "a cavity defining wall" is a name.
-fn opens_list(input: Reader, verb: Str, ahead: Int) -> Bool {
-  input.sees(verb, ahead) and (starts_mention(input, ahead + 1) or input.sees(":", ahead + 1))
+fn opens_list(input: Reader, verbs: [Str], ahead: Int) -> Bool {
+  input.sees_any(verbs, ahead) and (starts_mention(input, ahead + 1) or input.sees(":", ahead + 1))
 }
 
 pub fn is_preposition(input: Reader, ahead: Int = 0) -> Bool {
