@@ -165,6 +165,8 @@ Drafters should also know these limits:
 - Counts aren't compared, so `comprising the three jaws` adds nothing to `a plurality of jaws`.
 - `A total length` isn't `a length`, so the two aren't compared.
 - `Press-fitted` needs its hyphen. Without it, `a rod press fitted into the frame` is a `rod press`.
+- `The material of the rod is` takes any word for a material, so `magnetic` there contradicts
+  `steel`. Write `wherein the rod is magnetic`, or `made of magnetic steel`.
 - `Made of a metal` doesn't introduce `the metal`, so `wherein the metal is steel` is `missing`.
 
 ## What's proved, and what's tested

@@ -194,3 +194,12 @@ test "the material of a part is judged as `made of` is" {
       "claim 3: redundant: it adds nothing to claim 1",
     ]
 }
+
+test "any word after `the material of the rod is` is a material, so a quality is worded otherwise" {
+  rod = "A tool comprising a rod made of steel."
+  expect report([rod, "The tool of claim 1, wherein the material of the rod is magnetic."]) == [
+    `claim 2: contradictory: the material of the rod, magnetic, contradicts "steel" in claim 1 [chain 1 > 2]`,
+  ]
+  quality = each("magnetic", "made of magnetic steel")
+  expect report([rod, "The tool of claim 1, wherein the rod is {quality}."]) == []
+}
