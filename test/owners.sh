@@ -32,6 +32,9 @@ claims 2 200 "comprising a pN arm, wherein the pN arm has an end, a face of the 
 claims 2 200 "comprising a pN arm having a pN head, wherein the pN head defines a slot, the depth of
   the slot of the pN head is N m and the depth of the slot of the head of the shaft is N to M mm" |
   check ''
+claims 2 200 "further comprising: a pN arm having a length of N m and an end, and a face; and a pN leg
+  defining a face and further defining an end; wherein the end of the pN leg is flat and $narrower" |
+  check ''
 
 # One fault among them is still found.
 {
