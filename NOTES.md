@@ -1,16 +1,10 @@
 # Notes
 
 ## Open questions
-- **Should an item's parts be able to end an inner list that has a colon?** We say yes, since the
-  ticket has a semicolon lead where it did before. So in "a tool comprising: a box including: a top;
-  a lid having a hole, and a slot; and a side; and a nut", the slot is the lid's, but its "and"
-  still ends the box's list, and the side is the tool's. Drafters would expect the box's. Likewise,
-  in "a rod having a head including: a slot; and a hole; and a nut", the nut is still the rod's, and
-  in "a box having a top and further having: a side; and a lid", the lid is still the invention's.
-- **Does "; and a mass of 9 kg" make a list one that uses semicolons?** We say yes, since a
-  measurement counts as an item elsewhere.
-- **Whose is the port in "; a housing made of steel and further defining a port"?** We say the
-  invention's, as before, since the housing has opened no list to go on with.
+- **What if a claim names a canceled claim as its parent, as in "of claim 2" or "of claim 1 or 2"?**
+  We refuse the file, as we do for a parent that isn't there, since only a span and "any preceding
+  claim" are said to pass over canceled claims. So we do if those leave a claim with no parent.
+- **Is "4-4. (Canceled)" a run?** We say no, and refuse it, since numbers rise through a run too.
 
 ## Rules that must always hold
 1. A reference passes only if it fits exactly one earlier part on every chain of parent claims.
@@ -32,12 +26,20 @@
 12. In a list that uses semicolons, a part that an item lists belongs to that item or to one of its
     parts, wherever the commas and measurements fall.
 13. The rule for lists that use semicolons changes nothing in a claim that has no semicolon.
+14. Adding or changing any of the six status labels changes no finding, apart from its column.
+15. A file with no labels gets the same answers as it did before labels were read.
+16. A canceled claim is never a parent, has no findings and isn't counted. A dependent claim always
+    has a parent.
 
 ## Other rules
 - If any claim can't be read, the first error in each such claim is printed, and nothing is checked.
   A parent that's absent, later or joined by "and" is such an error. The parts of an unreadable
   claim don't count when a later claim drops an article.
-- Claim numbers have to rise, and may have gaps.
+- Claim numbers have to rise, through a run of canceled claims too, and may have gaps. A span may
+  start or end at a canceled claim, but can't include a gap.
+- A file whose claims are all canceled passes, with "0 claims, 0 findings".
+- A canceled claim has no text and no other label, and only "(Canceled)" may follow a run.
+  Definitions come before the first claim, even if that's canceled.
 - A dependent claim's opening words have to name the invention, and not one of its parts.
 - "The wheel" is ambiguous after "a wheel" and "a spare wheel". An exact match gets no preference.
 - A name's end is found from word lists. So "a second rod press fitted into the frame" names a
@@ -59,6 +61,10 @@
   the outer list. A bare measurement is still the inner owner's until a part goes to the outer list.
 - Each colon starts a list, which uses semicolons or doesn't. With no colon, "further comprising"
   and the like go on with their owner's latest list.
+- In "a rod having a head including: a slot; and a hole; and a nut", the nut is the rod's. In "a box
+  having a top and further having: a side; and a lid", the lid is the invention's.
+- In "; a housing made of steel and further defining a port", the port is the invention's, since the
+  housing has opened no list to go on with.
 - Before the next semicolon, "a housing, the housing having" opens the item's own list, as "a
   housing having" does. The list of a part that the item is only "coupled to" isn't the item's own.
 - "Coupled to one of the ports" passes, as a feature of "the ports". "One of the ports" as a subject
