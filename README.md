@@ -62,6 +62,7 @@ sentence. Line breaks, reference signs such as `(12)`, and case outside units do
 |-|-|
 | open an independent claim | `1. A bicycle comprising …` |
 | open a dependent one | `2. The bicycle of claim 1`, `of claim 1 or 2`, `of any one of claims 1 to 3`, `according to any preceding claim` |
+| give its status | `3. (Currently amended) The bicycle of …` |
 | introduce a part | `a front wheel`, `an axle`, `a plurality of spokes`, `at least one lamp`, `two pedals` |
 | refer to it | `the front wheel`, `said front wheel`, or the end of its name, `the wheel` |
 | name it by its owner | `the first end of the shaft`, `an outer surface of the tip of the rod` |
@@ -72,6 +73,10 @@ sentence. Line breaks, reference signs such as `(12)`, and case outside units do
 | write a RANGE | `5 mm`, `5 to 10 mm`, `between 5 mm and 1 cm`, `at least`, `more than`, `at most` or `less than 5 mm`, `at least 5 mm but less than 9 mm` |
 | say anything else | `coupled to the frame`, `engaging the rim`, `between the seat and the fork`, `that is hollow` |
 | relate materials, before the first claim | `Acetal is a kind of plastic.`, `Tin and zinc are kinds of metal.` |
+
+One label may follow a claim's number: `(Original)`, `(Currently amended)`, `(Previously presented)`,
+`(New)`, `(Withdrawn)` or `(Not entered)`. The claim is checked like any other, and a file may label
+only some claims. Any other label is refused. Lines and columns are those of the file as written.
 
 A description is about the part just before it. After `and`, it's about the same part as the
 previous one. So `a wheel having a hub made of steel` has a steel hub, and `a wheel having a hub

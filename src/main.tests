@@ -488,3 +488,35 @@ test "parts in the plural define a part of their own" with scenarios {
     expect run_command("", input: input) == CommandResult { stdout: "3 claims, 0 findings\n" }
   })
 }
+
+test "labeled claims are checked, at the columns of the file as it's written" with scenarios {
+  input = """
+    1. (Previously Presented) A tool comprising a rod (12) having a length of 10 to 20 mm.
+    2. (Withdrawn) The tool of claim 1, wherein the length of the rod is 5 to 15 mm.
+    3. (NOT ENTERED) The tool of claim 1, wherein the nut is hollow.
+    """
+  stdout = """
+    <stdin>:2:70: claim 2: broader: the length of the rod, 5 to 15 mm, reaches outside "10 to 20 mm" in claim 1 [chain 1 > 2]
+    <stdin>:3:47: claim 3: missing: "the nut" has no introduction [chain 1 > 3]
+    3 claims, 2 findings
+
+    """
+  with_tool(() => {
+    expect run_command("", input: input) == CommandResult { exit_code: 1, stdout }
+  })
+}
+
+test "an unknown label is refused" with scenarios {
+  input = """
+    1. (Original) A tool comprising a rod.
+    2. (Draft) The tool of claim 1, wherein the rod is hollow.
+    """
+  stderr = """
+    <stdin>:2:4: expected "a" or "the", but found "("
+    claimcheck: the claims can't be read, so nothing was checked
+
+    """
+  with_tool(() => {
+    expect run_command("", input: input) == CommandResult { exit_code: 2, stderr }
+  })
+}

@@ -19,6 +19,16 @@ const preceding_phrases = [
   "previous claim",
 ]
 
+// A claim with one of these is read like any other. Each parenthesis is a token of its own.
+const status_labels = [
+  "( original )",
+  "( currently amended )",
+  "( previously presented )",
+  "( new )",
+  "( withdrawn )",
+  "( not entered )",
+]
+
 type Parser {
   input: Reader,
   glossary: Glossary = Glossary(),
@@ -78,6 +88,7 @@ fn Parser.read_claim(edit self) {
   @numbers.push(number)
   @input.advance()
   if not @input.eat(".") { fail @input.expected("a period after the claim's number") }
+  @input.eat_any(status_labels)
 
   opening = read_mention(edit @input)
   is_independent = opening.role.introduces and not @input.sees_any(dependency_phrases)

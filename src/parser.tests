@@ -60,7 +60,46 @@ test "a text with no claims is refused" {
   expect errors(" \n") == ["1:1: expected a claim number, but found the end of the text"]
 }
 
+test "a claim has at most one label, which is a known one and follows its number" {
+  (text, error) = each(
+    ("1. (Draft) A pin.", `1:4: expected "a" or "the", but found "("`),
+    ("1. (Amended) A pin.", `1:4: expected "a" or "the", but found "("`),
+    ("1. (Withdrawn, new) A pin.", `1:4: expected "a" or "the", but found "("`),
+    ("1. (New A pin.", `1:4: expected "a" or "the", but found "("`),
+    ("1. (New) (New) A pin.", `1:10: expected "a" or "the", but found "("`),
+    ("1. (New).", `1:9: expected "a" or "the", but found "."`),
+    ("1 (New) A pin.", `1:3: expected a period after the claim's number, but found "("`),
+    ("(New) 1. A pin.", `1:1: expected a claim number, but found "("`),
+  )
+  expect errors(text) == [error]
+}
+
 const example: [u8] = embed "../examples/bicycle.txt"
+
+test "a label on any one claim of the example only moves the findings on its line" {
+  label = each(
+    "(Original)",
+    "(Currently amended)",
+    "(Previously Presented)",
+    "(new)",
+    "(Withdrawn)",
+    "(NOT ENTERED)",
+  )
+  text = example.utf8_lossy()
+  plain = parse(text)
+  labeled = plain.claims[each(0..8)]
+  var expected = checker.check(plain)
+  for edit finding in expected {
+    if finding.place.line == labeled.place.line and finding.place != labeled.place {
+      finding.place.column += label.size + 1
+    }
+  }
+
+  set = parse(text.replace("\n{labeled.number}. ", "\n{labeled.number}. {label} "))
+  expect set != plain
+  expect checker.check(set).map(finding => finding.line(set))
+    == expected.map(finding => finding.line(plain))
+}
 
 // The example's words, numbers and marks. The tests below put each on a line of its own, so that a
 // place's line says which one is meant.
