@@ -520,3 +520,34 @@ test "an unknown label is refused" with scenarios {
     expect run_command("", input: input) == CommandResult { exit_code: 2, stderr }
   })
 }
+
+test "a canceled claim is neither inherited nor counted" with scenarios {
+  input = """
+    1. A tool comprising a rod.
+    2. (Canceled).
+    3. The tool of claim 1, further comprising a nut.
+    4. The tool of any preceding claim, wherein the nut is hollow.
+    """
+  stdout = """
+    <stdin>:4:45: claim 4: missing: "the nut" has no introduction; claim 3 has one, but isn't inherited [chain 1 > 4]
+    3 claims, 1 finding
+
+    """
+  with_tool(() => {
+    expect run_command("", input: input) == CommandResult { exit_code: 1, stdout }
+    expect run_command("", input: "1. (Canceled)")
+      == CommandResult { stdout: "0 claims, 0 findings\n" }
+  })
+}
+
+test "--show treats a canceled claim as one that isn't there" with scenarios {
+  input = """
+    1. A tool comprising a rod.
+    2. (Canceled)
+    3. The tool of claim 1, wherein the rod is hollow.
+    """
+  with_tool(() => {
+    expect run_command("--show 2", input: input)
+      == CommandResult { exit_code: 2, stderr: "claimcheck: there is no claim 2\n" }
+  })
+}

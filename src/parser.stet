@@ -29,14 +29,19 @@ const status_labels = [
   "( not entered )",
 ]
 
+const canceled_labels = ["( canceled )", "( cancelled )"]
+const no_parent = "every claim that this one depends on is canceled"
+
 type Parser {
   input: Reader,
   glossary: Glossary = Glossary(),
   earlier: Earlier = Earlier {},
   set: ClaimSet = ClaimSet(),
-  // The claim numbers so far, in rising order. Unreadable claims are here too, so that depending on
-  // one isn't a second error.
+  // The numbers so far of the claims that aren't canceled, in rising order. Unreadable claims are
+  // here too, so that depending on one isn't a second error.
   numbers: List<Int> = [],
+  canceled: List<Int> = [],  // these claims are left out of the set
+  previous: Int? = none,     // the latest claim's number, even if it's canceled
   errors: List<SyntaxError> = [],
 }
 
@@ -52,7 +57,7 @@ pub fn parse(text: Str) -> ClaimSet {
     if parser.input.is_at_end() { break }
   }
 
-  if parser.errors.is_empty() and parser.numbers.is_empty() {
+  if parser.errors.is_empty() and parser.previous is none {
     parser.errors.push(parser.input.expected("a claim number"))
   }
 
@@ -71,22 +76,32 @@ fn Parser.skip_claim(edit self, start: Size) {
 
 // Definitions come before the first claim.
 fn Parser.read_sentence(edit self) {
-  if @numbers.is_empty() and words.is_free(@input) {
+  if @previous is none and words.is_free(@input) {
     @glossary.read_definition(edit @input)
+  } else if @sees_canceled() {
+    @read_canceled()
   } else {
     @read_claim()
   }
 }
 
+fn Parser.sees_canceled(self) -> Bool {
+  @input.peek().kind == :number and @input.sees(".", 1) and @input.sees_any(canceled_labels, 2)
+}
+
+// Reads "2. (Canceled)", once `sees_canceled` has found it.
+fn Parser.read_canceled(edit self) {
+  number = @read_next_number()
+  @canceled.push(number)
+  @input.eat(".")
+  @input.eat_any(canceled_labels)
+  @input.eat(".")
+}
+
 fn Parser.read_claim(edit self) {
   place = @input.peek().place
-  number = @peek_number()
-  if @numbers.last() is some(previous) and number <= previous {
-    fail @input.error("claim {number} can't come after claim {previous}")
-  }
-
+  number = @read_next_number()
   @numbers.push(number)
-  @input.advance()
   if not @input.eat(".") { fail @input.expected("a period after the claim's number") }
   @input.eat_any(status_labels)
 
@@ -113,6 +128,17 @@ fn Parser.read_claim(edit self) {
   }
 }
 
+fn Parser.read_next_number(edit self) -> Int {
+  number = @peek_number()
+  if @previous is some(previous) and number <= previous {
+    fail @input.error("claim {number} can't come after claim {previous}")
+  }
+
+  @previous = number
+  @input.advance()
+  number
+}
+
 fn Parser.peek_number(self) -> Int {
   if @input.peek().key.to_int() is some(number) and number >= 1 { return number }
   fail @input.expected("a claim number")
@@ -120,15 +146,24 @@ fn Parser.peek_number(self) -> Int {
 
 // Reads "of claim 1", "of any one of claims 1 to 3 or 5" or "according to any preceding claim".
 fn Parser.read_parents(edit self) -> List<Size> {
+  // A claim with no parents would be taken for an independent one.
+  claim if succeeds { not result.is_empty() }
+
   if not @input.eat_any(dependency_phrases) { fail @input.expected(`"of claim" and a number`) }
   is_choice = @input.eat_any(choice_phrases)
   if is_choice and @input.sees_any(preceding_phrases) {
-    if @numbers.size == 1 { fail @input.error("there is no preceding claim") }
+    if @numbers.size <= 1 {
+      fail @input.error(
+        if @canceled.is_empty() { "there is no preceding claim" } else { no_parent }
+      )
+    }
+
     @input.eat_any(preceding_phrases)
     return List.filled_by(@numbers.size - 1, parent => Size(parent))
   }
 
   if not @input.sees_any(["claim", "claims"]) { fail @input.expected(`"claim"`) }
+  place = @input.peek().place
   var parents = List<Size>()
   loop {
     parents.append(@read_parent_span())
@@ -143,6 +178,7 @@ fn Parser.read_parents(edit self) -> List<Size> {
 
   parents.sort()
   parents.dedup()
+  if parents.is_empty() { fail SyntaxError { place, message: no_parent } }
   parents
 }
 
@@ -151,27 +187,43 @@ fn Parser.sees_more_parents(self, separators: [Str]) -> Bool {
   @input.peek(ahead).kind == :number or @input.sees_any(["claim", "claims"], ahead)
 }
 
-// Reads "claim 2" or "2 to 4".
+// Reads "claim 2" or "2 to 4". Only a span passes over canceled claims.
 fn Parser.read_parent_span(edit self) -> List<Size> {
-  first = @read_parent()
+  @input.eat_any(["claim", "claims"])
+  start = @input.peek().place
+  first = @read_earlier_number()
   place = @input.peek().place
-  last = if @input.eat_any(["to", "through", "-"]) { @read_parent() } else { first }
+  if not @input.eat_any(["to", "through", "-"]) {
+    parent = @numbers.find(first)
+      else fail SyntaxError { place: start, message: "claim {first} is canceled" }
+    return [parent]
+  }
+
+  @input.eat_any(["claim", "claims"])
+  last = @read_earlier_number()
   if last < first {
     fail SyntaxError { place, message: "this span of claims runs backward" }
   }
 
-  if @numbers[last] - @numbers[first] != last - first {
+  from = @numbers.partition_point(number => number < first)
+  count = @numbers.partition_point(number => number <= last) - from
+  if count + @count_canceled(first, last) != last - first + 1 {
     fail SyntaxError { place, message: "this span includes a claim that isn't there" }
   }
 
-  List.filled_by(last - first + 1, offset => Size(first + offset))
+  List.filled_by(count, offset => Size(from + offset))
 }
 
-fn Parser.read_parent(edit self) -> Size {
-  @input.eat_any(["claim", "claims"])
+fn Parser.read_earlier_number(edit self) -> Int {
   number = @peek_number()
-  earlier = @numbers[..@numbers.size - 1]
-  parent = earlier.find(number) else fail @input.error("there is no claim {number} before this one")
+  if not @numbers[..@numbers.size - 1].has(number) and @count_canceled(number, number) == 0 {
+    fail @input.error("there is no claim {number} before this one")
+  }
+
   @input.advance()
-  parent
+  number
+}
+
+fn Parser.count_canceled(self, first: Int, last: Int) -> Int {
+  @canceled.count(number => first <= number <= last)
 }

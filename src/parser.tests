@@ -74,6 +74,68 @@ test "a claim has at most one label, which is a known one and follows its number
   expect errors(text) == [error]
 }
 
+test "a canceled claim is left out, with or without its period" {
+  canceled = each("(Canceled)", "(Canceled).", "(Cancelled)", "(CANCELLED).", "(canceled)")
+  set = parse("1. {canceled} 2. A pin.\n3. {canceled}\n4. A nut.\n5. {canceled}")
+  expect set.claims.map(parsed => parsed.number) == [2, 4]
+}
+
+test "a canceled claim has a rising number, and nothing but its label" {
+  (text, error) = each(
+    ("1. A pin.\n1. (Canceled)", "2:1: claim 1 can't come after claim 1"),
+    ("2. (Canceled)\n2. A pin.", "2:1: claim 2 can't come after claim 2"),
+    ("2. (Canceled)\n1. (Canceled)", "2:1: claim 1 can't come after claim 2"),
+    ("0. (Canceled)", `1:1: expected a claim number, but found "0"`),
+    ("1 (Canceled)", `1:3: expected a period after the claim's number, but found "("`),
+    ("1. (Canceled) A pin.", `1:15: expected a claim number, but found "A"`),
+    ("1. (Canceled) (New) A pin.", `1:15: expected a claim number, but found "("`),
+    ("1. (New) (Canceled)", `1:10: expected "a" or "the", but found "("`),
+    ("1. (Canceled)..", `1:15: expected a claim number, but found "."`),
+    ("1. (Canceled)\nTin is a kind of metal.", `2:1: expected a claim number, but found "Tin"`),
+  )
+  expect errors(text) == [error]
+}
+
+// Claims 2 and 5 are left, and there never was a claim 7.
+const amended = """
+  1. (Canceled)
+  2. A pin.
+  3. (Canceled) 4. (Canceled)
+  5. A pin.
+  6. (Canceled) 8. (Canceled)
+  """
+
+test "a span and `any preceding claim` pass over canceled claims" {
+  (dependency, expected): (Text, List<Int>) = each(
+    ("any preceding claim", [2, 5]),
+    ("any one of claims 2 to 5", [2, 5]),
+    ("any one of claims 1 to 6", [2, 5]),
+    ("any one of claims 1 to 3", [2]),
+    ("claims 4-6", [5]),
+    ("any one of claims 3 to 4 or 5", [5]),
+    ("claim 5", [5]),
+  )
+  set = parse("{amended}\n9. The pin of {dependency}.")
+  expect set.parents[2].map(parent => set.claims[parent].number) == expected
+}
+
+test "a canceled claim is never a parent, and doesn't fill a gap" {
+  (parents, error) = each(
+    ("claim 3", "6:21: claim 3 is canceled"),
+    ("claim 2 or 4", "6:26: claim 4 is canceled"),
+    ("any one of claims 2, 4 and 5", "6:36: claim 4 is canceled"),
+    ("claims 3 to 4", "6:15: every claim that this one depends on is canceled"),
+    ("claims 5 to 8", "6:24: this span includes a claim that isn't there"),
+    ("claims 5 to 7", "6:27: there is no claim 7 before this one"),
+    ("claims 8 to 9", "6:27: there is no claim 9 before this one"),
+    ("claims 4 to 3", "6:24: this span of claims runs backward"),
+    ("claim 10", "6:21: there is no claim 10 before this one"),
+  )
+  expect errors("{amended}\n9. The pin of {parents}.\n10. (Canceled)") == [error]
+  expect errors("1. (Canceled)\n2. The pin of any preceding claim.")
+    == ["2:19: every claim that this one depends on is canceled"]
+}
+
 const example: [u8] = embed "../examples/bicycle.txt"
 
 test "a label on any one claim of the example only moves the findings on its line" {
