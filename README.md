@@ -63,7 +63,7 @@ sentence. Line breaks, reference signs such as `(12)`, and case outside units do
 | open an independent claim | `1. A bicycle comprising …` |
 | open a dependent one | `2. The bicycle of claim 1`, `of claim 1 or 2`, `of any one of claims 1 to 3`, `according to any preceding claim` |
 | give its status | `3. (Currently amended) The bicycle of …` |
-| cancel it | `2. (Canceled)` |
+| cancel it, or a run of claims | `2. (Canceled)`, `4-6. (Canceled)`, `4.-6. (Canceled)` |
 | introduce a part | `a front wheel`, `an axle`, `a plurality of spokes`, `at least one lamp`, `two pedals` |
 | refer to it | `the front wheel`, `said front wheel`, or the end of its name, `the wheel` |
 | name it by its owner | `the first end of the shaft`, `an outer surface of the tip of the rod` |
@@ -79,7 +79,8 @@ One label may follow a claim's number: `(Original)`, `(Currently amended)`, `(Pr
 `(New)`, `(Withdrawn)` or `(Not entered)`. The claim is checked like any other, and a file may label
 only some claims. Any other label is refused. Lines and columns are those of the file as written.
 
-`2. (Canceled)` is a whole claim, with or without a final period, and `(Cancelled)` is the same. It
+`2. (Canceled)` is a whole claim, with or without a final period, and `(Cancelled)` is the same. A
+run may have a hyphen or an en dash, and claim numbers have to rise through it too. A canceled claim
 has no findings and isn't counted, and for `--show` it isn't there. `Any preceding claim` and a span
 such as `claims 1 to 5` pass over canceled claims, and the others are the parents. A claim is
 refused if that leaves it no parent, or if it names a canceled claim outside a span, as in `of claim

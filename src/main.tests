@@ -551,3 +551,74 @@ test "--show treats a canceled claim as one that isn't there" with scenarios {
       == CommandResult { exit_code: 2, stderr: "claimcheck: there is no claim 2\n" }
   })
 }
+
+test "an amended set with canceled claims passes" with scenarios {
+  input = """
+    1. (Currently amended) A tool comprising a rod having a length of 10 to 20 mm.
+    2. (Canceled)
+    3. (Original) The tool of claim 1, wherein the length of the rod is 12 to 18 mm.
+    4-6. (Cancelled)
+    7. (New) The tool of claim 3, wherein the rod is hollow.
+    """
+  with_tool(() => {
+    expect run_command("", input: input) == CommandResult { stdout: "3 claims, 0 findings\n" }
+  })
+}
+
+test "--show has no chain through a run of canceled claims" with scenarios {
+  input = """
+    1. (Original) A tool comprising a rod.
+    2.-3. (Canceled)
+    4. (Original) The tool of claim 1, further comprising a nut.
+    5. (New) The tool of any one of claims 1 to 4, further comprising a cap.
+    """
+  stdout = """
+    chain 1 > 5
+      tool (claim 1)
+      rod (claim 1)
+      cap (claim 5)
+    chain 1 > 4 > 5
+      tool (claim 1)
+      rod (claim 1)
+      nut (claim 4)
+      cap (claim 5)
+
+    """
+  with_tool(() => {
+    expect run_command("--show 5", input: input) == CommandResult { stdout }
+  })
+}
+
+test "canceled claims may come first and last" with scenarios {
+  input = """
+    Acetal is a kind of plastic.
+    1–20. (canceled)
+    21. (New) A tool comprising a rod made of acetal.
+    22. (New) The tool of any preceding claim, wherein the rod is made of acetal.
+    23. (Canceled)
+    """
+  stdout = """
+    <stdin>:4:1: claim 22: redundant: it adds nothing to claim 21
+    2 claims, 1 finding
+
+    """
+  with_tool(() => {
+    expect run_command("", input: input) == CommandResult { exit_code: 1, stdout }
+  })
+}
+
+test "a number that a run has canceled can't be used again" with scenarios {
+  input = """
+    1. A tool comprising a rod.
+    2-4. (Canceled)
+    4. The tool of claim 1, wherein the rod is hollow.
+    """
+  stderr = """
+    <stdin>:3:1: claim 4 can't come after claim 4
+    claimcheck: the claims can't be read, so nothing was checked
+
+    """
+  with_tool(() => {
+    expect run_command("", input: input) == CommandResult { exit_code: 2, stderr }
+  })
+}

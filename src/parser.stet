@@ -30,7 +30,11 @@ const status_labels = [
 ]
 
 const canceled_labels = ["( canceled )", "( cancelled )"]
+const run_dashes = ["-", ". -"]
 const no_parent = "every claim that this one depends on is canceled"
+
+// The numbers of one canceled claim or several, with both ends.
+data Run { first: Int, last: Int }
 
 type Parser {
   input: Reader,
@@ -40,7 +44,7 @@ type Parser {
   // The numbers so far of the claims that aren't canceled, in rising order. Unreadable claims are
   // here too, so that depending on one isn't a second error.
   numbers: List<Int> = [],
-  canceled: List<Int> = [],  // these claims are left out of the set
+  canceled: List<Run> = [],  // these claims are left out of the set
   previous: Int? = none,     // the latest claim's number, even if it's canceled
   errors: List<SyntaxError> = [],
 }
@@ -69,7 +73,7 @@ pub fn parse(text: Str) -> ClaimSet {
 fn Parser.skip_claim(edit self, start: Size) {
   if @input.position == start { @input.advance() }
   while not @input.is_at_end() {
-    if @input.starts_line() and @input.peek().kind == :number and @input.sees(".", 1) { return }
+    if @input.starts_line() and (@sees_number_and_period() or @sees_canceled()) { return }
     @input.advance()
   }
 }
@@ -85,14 +89,23 @@ fn Parser.read_sentence(edit self) {
   }
 }
 
-fn Parser.sees_canceled(self) -> Bool {
-  @input.peek().kind == :number and @input.sees(".", 1) and @input.sees_any(canceled_labels, 2)
+fn Parser.sees_number_and_period(self, ahead: Int = 0) -> Bool {
+  @input.peek(ahead).kind == :number and @input.sees(".", ahead + 1)
 }
 
-// Reads "2. (Canceled)", once `sees_canceled` has found it.
+// It's only a run if the label follows.
+fn Parser.sees_canceled(self) -> Bool {
+  last = if @input.size_of(run_dashes, 1) is some(size) { 1 + size } else { 0 }
+  @input.peek().kind == :number
+    and @sees_number_and_period(last)
+    and @input.sees_any(canceled_labels, last + 2)
+}
+
+// Reads what `sees_canceled` has found: "2. (Canceled)", "4-6. (Canceled)" or "4.-6. (Canceled)".
 fn Parser.read_canceled(edit self) {
-  number = @read_next_number()
-  @canceled.push(number)
+  first = @read_next_number()
+  last = if @input.eat_any(run_dashes) { @read_next_number() } else { first }
+  @canceled.push(Run { first, last })
   @input.eat(".")
   @input.eat_any(canceled_labels)
   @input.eat(".")
@@ -225,5 +238,5 @@ fn Parser.read_earlier_number(edit self) -> Int {
 }
 
 fn Parser.count_canceled(self, first: Int, last: Int) -> Int {
-  @canceled.count(number => first <= number <= last)
+  @canceled.sum(run => max(min(run.last, last) - max(run.first, first) + 1, 0))
 }

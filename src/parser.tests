@@ -96,6 +96,50 @@ test "a canceled claim has a rising number, and nothing but its label" {
   expect errors(text) == [error]
 }
 
+test "a run cancels each claim from its first number to its last" {
+  run = "{each("2", "2.")}{each("-", "–", " - ")}4. {each("(Canceled)", "(cancelled).")}"
+  set = parse("1. A pin.\n{run}\n5. A pin.\n6. The pin of claims 1 to 5.")
+  expect set.claims.map(parsed => parsed.number) == [1, 5, 6]
+  expect set.parents[2] == [0, 1]
+
+  number = each(2..=4)
+  expect errors("1. A pin.\n{run}\n5. The pin of claim {number}.")
+    == ["3:21: claim {number} is canceled"]
+}
+
+test "numbers rise through a run, and only canceled claims make one" {
+  (text, error) = each(
+    ("2. A pin.\n2-4. (Canceled)", "2:1: claim 2 can't come after claim 2"),
+    ("2-4. (Canceled)\n3. A pin.", "2:1: claim 3 can't come after claim 4"),
+    ("2-4. (Canceled)\n4.-6. (Canceled)", "2:1: claim 4 can't come after claim 4"),
+    ("6-4. (Canceled)", "1:3: claim 4 can't come after claim 6"),
+    ("4.-4. (Canceled)", "1:4: claim 4 can't come after claim 4"),
+    ("2-4. A pin.", `1:2: expected a period after the claim's number, but found "-"`),
+    ("2-4. (New) A pin.", `1:2: expected a period after the claim's number, but found "-"`),
+    ("2-4 (Canceled)", `1:2: expected a period after the claim's number, but found "-"`),
+    ("2-4-6. (Canceled)", `1:2: expected a period after the claim's number, but found "-"`),
+    ("2.-4. A pin.", `1:3: expected "a" or "the", but found "-"`),
+  )
+  expect errors(text) == [error]
+}
+
+test "a run after an unreadable claim is still read" {
+  expect errors("1. A ?.\n2-4. (Canceled)\n5. The pin of claims 1 to 4.")
+    == [`1:6: expected the name of a part, but found "?"`]
+
+  // With no label, the second line is just more of the first claim.
+  expect errors("1. A ? of claims\n2-4.\n5. A pin.")
+    == [`1:6: expected the name of a part, but found "?"`]
+}
+
+test "a run may be as long as numbers allow" {
+  last = Int.max_value()
+  set = parse("1. A pin.\n2-{last - 1}. (Canceled)\n{last}. The pin of claims 1 to {last - 1}.")
+  expect set.parents[1] == [0]
+  expect parse("1-{last}. (Canceled)").claims.is_empty()
+  expect errors("1-{last}0. (Canceled)") == ["1:3: expected a claim number, but found \"{last}0\""]
+}
+
 // Claims 2 and 5 are left, and there never was a claim 7.
 const amended = """
   1. (Canceled)
