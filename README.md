@@ -223,6 +223,8 @@ that, so the command panics if it's ever false.
 **Only tested:**
 - Whose list each part is in. 2,000 generated claims that use semicolons have to be read back with
   the owners that they were written from.
+- That a label changes no finding, and that canceled claims are left out and passed over. 500
+  generated sets have to give the same findings with their labels removed or changed.
 - Parsing, converting units, and working out the kinds of a material. Text that's damaged, by any
   one of some small slips or at random, has to be refused at its place or have every word read. The
   words that are refused come from lists, so other unusual wording can still pass as a name or as a
@@ -232,5 +234,5 @@ that, so the command panics if it's ever false.
   `--show`.
 
 The whole checker, from the text on, is compared with a separate model that lists every chain. The
-9,000 generated sets of claims mix owners, properties, units, kinds of materials and ways to name
-parents.
+10,000 generated sets of claims mix owners, properties, units, kinds of materials and ways to name
+parents, and 1,000 of them have labels and canceled claims.

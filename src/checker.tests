@@ -142,7 +142,7 @@ fn any_said(edit rng: random.Rng) -> Said {
 }
 
 // Names the parents in one of the ways that fit them.
-fn dependency(edit rng: random.Rng, drafts: [Draft], parents: [Size]) -> Text {
+fn dependency(edit rng: random.Rng, drafts: [Draft], parents: [Size], canceled: Set<Int>) -> Text {
   if rng.below(3) == 0 {
     return "of claim {parents.map(parent => "{drafts[parent].number}").join(" or ")}"
   }
@@ -151,10 +151,15 @@ fn dependency(edit rng: random.Rng, drafts: [Draft], parents: [Size]) -> Text {
   var spans = List<(Int, Int)>()
   for parent in parents {
     number = drafts[parent].number
-    if spans.last()?.1 == number - 1 {
-      spans[spans.size - 1].1 = number
+
+    // A span may take in the canceled claims on either side.
+    var first = number, last = number
+    while canceled.has(first - 1) and rng.below(4) > 0 { first -= 1 }
+    while canceled.has(last + 1) and rng.below(2) > 0 { last += 1 }
+    if spans.last() is some(span) and span.1 >= first - 1 {
+      spans[spans.size - 1].1 = last
     } else {
-      spans.push((number, number))
+      spans.push((first, last))
     }
   }
 
@@ -163,11 +168,35 @@ fn dependency(edit rng: random.Rng, drafts: [Draft], parents: [Size]) -> Text {
   "of any one of claims {written.join(", ")}"
 }
 
-// Returns some claims and their text, which has a line for each phrase.
-fn any_drafts(edit rng: random.Rng, mode: Mode) -> (List<Draft>, Text) {
+const status_labels = [
+  "(Original)",
+  "(Currently amended)",
+  "(previously presented)",
+  "(NEW)",
+  "(Withdrawn)",
+  "(Not Entered)",
+]
+
+fn any_cancellation(edit rng: random.Rng, first: Int, last: Int) -> Text {
+  numbers = if first == last { "{first}" } else { "{first}{["-", ".-", "–"][rng.below(3)]}{last}" }
+  "{numbers}. {["(Canceled)", "(Canceled).", "(cancelled)"][rng.below(3)]}"
+}
+
+// Returns some claims and their text, which has a line for each phrase. An amended text also has
+// labels and canceled claims, of which the drafts know nothing.
+fn any_drafts(edit rng: random.Rng, mode: Mode, is_amended: Bool) -> (List<Draft>, Text) {
   var drafts = List<Draft>(), lines: List<Text> = [definitions], used = List<Text>(), number = 0
+  var canceled = Set<Int>()
   for at in 0..2 + rng.below(7) {
+    while is_amended and rng.below(3) == 0 {
+      first = number + if rng.below(8) == 0 { 2 } else { 1 }
+      number = first + rng.below(3)
+      for gone in first..=number { canceled.add(gone) }
+      lines.push(any_cancellation(edit rng, first, number))
+    }
+
     number += if rng.below(8) == 0 { 2 } else { 1 }
+    label = if is_amended and rng.below(4) > 0 { " {status_labels[rng.below(6)]}" } else { "" }
     var parents = List.filled_by(at, parent => Size(parent))
     parents.retain(parent => parent + 1 == at and rng.below(4) > 0 or rng.below(3) == 0)
     name = if parents.is_empty() { any_name(edit rng) } else { copy drafts[parents[0]].name }
@@ -175,9 +204,9 @@ fn any_drafts(edit rng: random.Rng, mode: Mode) -> (List<Draft>, Text) {
     opening = if parents.is_empty() or rng.below(4) > 0 { name } else { any_ending(edit rng, name) }
     lines.push(
       if parents.is_empty() {
-        "{number}. A {opening}"
+        "{number}.{label} A {opening}"
       } else {
-        "{number}. The {opening} {dependency(edit rng, drafts, parents)}"
+        "{number}.{label} The {opening} {dependency(edit rng, drafts, parents, canceled)}"
       }
     )
     var draft = Draft { line: lines.size, number, name: opening, parents, phrases: [] }
@@ -502,8 +531,12 @@ fn read_chain(drafts: [Draft], chain: [Size]) -> Reading {
 }
 
 // Compares one generated set of claims with the model, and returns the findings.
-fn expect_agreement(edit rng: random.Rng, mode: Mode = :plain) -> ignorable List<Finding> {
-  (drafts, text) = any_drafts(edit rng, mode)
+fn expect_agreement(
+  edit rng: random.Rng,
+  mode: Mode = :plain,
+  is_amended: Bool = false,
+) -> ignorable List<Finding> {
+  (drafts, text) = any_drafts(edit rng, mode, is_amended)
   var faults = Set<(Int, Text)>(), reported = Set<(Int, Text)>()
   for at, draft in drafts {
     for chain in all_chains(drafts, at) { faults.add_all(read_chain(drafts, chain).faults) }
@@ -515,6 +548,9 @@ fn expect_agreement(edit rng: random.Rng, mode: Mode = :plain) -> ignorable List
   }
 
   set = parser.parse(text)
+  expect (text, set.claims.map(parsed => parsed.number))
+    == (text, drafts.map(draft => draft.number))
+  expect (text, set.parents) == (text, drafts.map(draft => copy draft.parents))
   var listed = List<List<Size>>()
   set.each_chain(drafts.size - 1, chain => listed.push(copy chain))
   expect (text, listed.sorted()) == (text, all_chains(drafts, drafts.size - 1).sorted())
@@ -585,10 +621,46 @@ test "the model agrees where parts have owners" {
   expect seen.count((_, count) => count >= 50) == 6
 }
 
+test "the model agrees where claims are labeled or canceled" {
+  set_time_limit(120s)
+  var rng = random.new(4), seen = Map<Text, Int>()
+  for _ in 0..1000 {
+    for finding in expect_agreement(edit rng, is_amended: true) {
+      seen.increment(finding.kind.name)
+    }
+  }
+
+  expect seen.count((_, count) => count >= 30) == 7
+}
+
+// Each finding's line and words, with no column.
+fn findings_by_line(text: Str) -> List<(Int, Text)> {
+  set = parser.parse(text)
+  check(set).map(finding => (finding.place.line, copy (finding.line(set).cut(' ').1 else "")))
+}
+
+test "removing or changing the labels changes no finding, apart from its column" {
+  set_time_limit(120s)
+  var rng = random.new(5)
+  for round in 0..500 {
+    (_, text) = any_drafts(edit rng, Mode.all[round % 3], true)
+    var removed = copy text, changed = copy text
+    for label in status_labels {
+      removed = removed.replace(label, "")
+      changed = changed.replace(label, status_labels[rng.below(6)])
+    }
+
+    expected = findings_by_line(removed)
+    expect (text, findings_by_line(text)) == (text, expected)
+    expect (changed, findings_by_line(changed)) == (changed, expected)
+  }
+}
+
 // `stet test --for 5m` keeps giving this one new seeds.
 test "the model agrees from any seed" (seed: u64) {
   var rng = random.new(seed)
   for _ in 0..5 { expect_agreement(edit rng) }
   for _ in 0..5 { expect_agreement(edit rng, mode: :measured) }
   for _ in 0..5 { expect_agreement(edit rng, mode: :owned) }
+  for mode in Mode.all { expect_agreement(edit rng, mode, is_amended: true) }
 }
