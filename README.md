@@ -184,37 +184,42 @@ Drafters should also know these limits:
 
 ## What's proved, and what's tested
 
-**Proved** of the list of findings, for any claims once they're parsed, and on every chain:
-- A reference is reported just when it fits no earlier part, or more than one. If it names an owner,
-  only that owner's own parts count, and it's only reported on a chain where the owner resolves.
-  Only the claims on the chain count, so a sibling's parts and limits never do.
-- So if nothing is reported, then for `the tip of the shaft`, the shaft resolves and owns exactly
-  one earlier tip.
-- A name is reported just when it's introduced again, unless both parts have owners, the owners
-  differ, and the later one's isn't the invention.
-- `The` before a property is reported just when its part resolves, and it fits several of that
-  part's earlier properties. A sibling's properties never count.
-- A range or a list of materials is reported just when it contradicts, reaches outside or can't be
-  compared with an earlier one, for the same part and property. Two mentions are the same part if
-  they resolve to one introduction, so two parts of one name never share limits. An empty range is
-  reported as contradictory, and as nothing else.
-- So a range that allows a value which an inherited one kept out is always reported, and so are two
-  ranges that share no value, whether they have the property's short name or its full one, and name
-  the part's owner or not. Where the later one's name is ambiguous, that's reported instead.
-- A claim is called redundant just when it introduces no part, and each of that parent's chains
-  already says all that it does.
-- The chain of a finding is a real chain of that claim, and has the fault. A redundant claim and an
-  empty range name no chain.
+The checks are proved, but reading the text is only tested. The proofs take the parser's word for
+the names, the parents and the owners, which part each limit or description is about, the values of
+each range, and what each material is a kind of. So misread text can hide a fault or get a false
+finding, and [REVIEWS.md](REVIEWS.md) has ordinary wording that does. `--show` lists the parts and
+limits as they were read, but not other descriptions, such as `coupled to the frame`.
 
-Apart from `--help` and `--show`, the command is proved to exit with 0 only if the text was parsed
-and that list is empty. If the parser refuses the text, it exits with 2.
+**Proved** of the claims as they were read, on every chain, if the run ends without a panic:
+- A reference is reported just when it fits no earlier part, or more than one.
+- For `the tip of the shaft`, only the shaft's own parts count. If the shaft doesn't resolve, it's
+  reported instead. So if nothing is reported, the shaft owns exactly one earlier tip.
+- A sibling claim's parts, properties and limits never count. But a sibling can change how a word is
+  read: once any claim has `made of zinc`, a later claim's `the rod is zinc` gives a material.
+- A name that's introduced again is reported, unless both parts have owners, the owners differ, and
+  the later one's isn't the invention. No other name is called a duplicate.
+- `The diameter of the rod` is called ambiguous just when the rod resolves, and has several earlier
+  properties whose names end with `diameter`.
+- A limit is compared with each earlier one for the same part and property, however the part is
+  named. Two parts of one name never share limits.
+- `The diameter` is compared with an earlier `outer diameter`, unless it's reported as ambiguous.
+  But `a diameter` isn't, and nor is `the outer diameter` with an earlier `diameter`.
+- A range is reported just when it's empty, shares no value with an earlier one, can't be compared
+  with one, or allows a value that an inherited one kept out. So two ranges in one claim only have
+  to overlap.
+- A list of materials is reported just when one of them is neither in an earlier list nor a kind of
+  something in it.
+- A claim is called redundant just when it introduces no part, and every chain of one of its parents
+  already has each of its limits and descriptions. They're compared a phrase at a time, so a claim
+  that only combines old phrases in a new way can be called redundant though it narrows.
+- The chain that a finding names is a real chain of that claim, and has the fault. A redundant claim
+  and an empty range name no chain.
+- Apart from `--help` and `--show`, the command exits with 0 only if the text was parsed and there
+  are no findings. If the parser refuses the text, it exits with 2.
 
-The proofs are about runs that finish without a panic. They take the parser's word for the names,
-the parents, whose list each part is in, which part each limit is for and how its property is
-written, the values of each range, and what each material is a kind of. So misread text can still
-hide a fault, and `--show` is the way to see it. The rules that they use are the spec functions
-`Mention.names`, `Measurement.names`, those at the top of src/parts.stet and src/properties.stet,
-`duplicates.duplicates`, `limits.clash` and `repeats.settles`.
+The exact rules are the spec functions `Mention.names`, `Measurement.names`, those at the top of
+src/parts.stet and src/properties.stet, `duplicates.duplicates`, `limits.clash` and
+`repeats.settles`.
 
 **Checked on every run:** the parser gives each claim's mentions and facts in order, within that
 claim, each owner from that claim too, and each chain at most one invention. The proofs rely on
