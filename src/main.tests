@@ -622,3 +622,22 @@ test "a number that a run has canceled can't be used again" with scenarios {
     expect run_command("", input: input) == CommandResult { exit_code: 2, stderr }
   })
 }
+
+test "a limit after two prepositions is the described part's" with scenarios {
+  input = """
+    1. A tool comprising a frame made of aluminum, a cap, and a rod extending from the frame to the cap and having a length of 10 to 20 mm.
+    2. The tool of claim 1, wherein the length of the rod is 5 to 30 mm.
+    3. The tool of claim 1, further comprising a pin attached to the frame by a bolt and made of steel.
+    4. The tool of claim 1, further comprising a lever attached to the frame with a screw, and made of brass.
+    5. The tool of claim 1, wherein the rod extends from the frame to a stop having a length of 50 mm.
+    """
+  stdout = """
+    <stdin>:2:1: claim 2: redundant: it adds nothing to claim 1
+    <stdin>:2:58: claim 2: broader: the length of the rod, 5 to 30 mm, reaches outside "10 to 20 mm" in claim 1 [chain 1 > 2]
+    5 claims, 2 findings
+
+    """
+  with_tool(() => {
+    expect run_command("", input: input) == CommandResult { exit_code: 1, stdout }
+  })
+}
