@@ -1,10 +1,11 @@
 # Notes
 
 ## Open questions
-- **What if a claim names a canceled claim as its parent, as in "of claim 2" or "of claim 1 or 2"?**
-  We refuse the file, as we do for a parent that isn't there, since only a span and "any preceding
-  claim" are said to pass over canceled claims. So we do if those leave a claim with no parent.
-- **Is "4-4. (Canceled)" a run?** We say no, and refuse it, since numbers rise through a run too.
+- **Is a list of parts a description, for rule 17?** We say that one after "having", "defining" or
+  "with" is, so "a rod having a hole in the tip and made of steel" is a steel rod. We say that it
+  isn't after "comprising", "including", a clause's verb or a colon, or "a tool comprising a rod on
+  the frame and made of steel" would be a steel tool. And "having a tip with a hole and made of
+  steel" has a steel tip, since that "with" opens the tip's own list.
 
 ## Rules that must always hold
 1. A reference passes only if it fits exactly one earlier part on every chain of parent claims.
@@ -30,6 +31,8 @@
 15. A file with no labels gets the same answers as it did before labels were read.
 16. A canceled claim is never a parent, has no findings and isn't counted. A dependent claim always
     has a parent.
+17. Adding a preposition and its part to a description never moves the limit after "and" to another
+    part.
 
 ## Other rules
 - If any claim can't be read, the first error in each such claim is printed, and nothing is checked.
@@ -37,6 +40,7 @@
   claim don't count when a later claim drops an article.
 - Claim numbers have to rise, through a run of canceled claims too, and may have gaps. A span may
   start or end at a canceled claim, but can't include a gap.
+- "4-4. (Canceled)" isn't a run, and is refused.
 - A file whose claims are all canceled passes, with "0 claims, 0 findings".
 - A canceled claim has no text and no other label, and only "(Canceled)" may follow a run.
   Definitions come before the first claim, even if that's canceled.
@@ -87,6 +91,11 @@
 - In "a tool comprising a chain engaging the cog and a ring", the chain may engage the ring, so a
   limit for the tool is refused until a semicolon, a new clause, "further comprising" or the main
   clause's next verb. A comma after "the cog" removes the doubt, but one after "a cog" doesn't.
+- In "has a tip held on the frame with a screw and a length of 5 mm", the length goes on with the
+  list of "has". It's the frame's if that list has "comprising" or a colon, or there is none.
+- In "a tool comprising a rod held on the frame with a screw, a cap, and a pin", the cap may be the
+  tool's, so a limit for the rod after that is refused.
+- In "attached to the frame and the cover with a bolt", the cover is an object, and starts no clause.
 - "Has the diameter of" is resolved as "the diameter of the rod" is. An empty range still names its
   property. `--show` lists a range whose property is ambiguous with those that don't resolve.
 - Each range is judged as it's written, and an end that it leaves out is unbounded, even below zero.

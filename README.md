@@ -93,6 +93,19 @@ the invention. A new part after `and` is the next in the list, unless it complet
 But in `a tool comprising a chain engaging a cog and a ring and having a length of 5 mm`, the length
 could be the chain's, so a range or a material there is refused as unclear.
 
+A description may go on with more prepositions, `with` among them, and one after `and` is still about
+the part that it began with. So the rod has the length in `a rod extending from the frame to the cap
+and having a length of 5 mm`. With no `and`, as in `to a cap having a length of 5 mm`, it's the
+nearest part's.
+- `Adjacent`, `opposite`, `proximate`, and `close`, `next`, `parallel`, `perpendicular` or `relative
+  to` count as prepositions. Any other verb or adjective starts a description of the nearest part.
+- `Having`, `defining` and `with` start descriptions that go on too, so `a rod having a hole in the
+  tip and made of steel` is a steel rod. But `with` after a listed part opens that part's own list,
+  so `a rod having a tip with a hole and made of steel` has a steel tip.
+- A part in any other list, or after a colon or between semicolons, starts a description of its own.
+  So `a tool comprising a rod on the frame and made of steel` has a steel rod.
+- `With` still lists parts, so in `attached to the frame with a screw`, the screw is the frame's.
+
 A list uses semicolons if one leads straight to an item of it, as in `; a nut`, `; and a nut` or
 `; and a mass of 2 kg`. One before `wherein` or `further comprising` doesn't count. In such a list,
 once an item has opened a list of its own, no part goes back to the outer list before the next

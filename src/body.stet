@@ -24,6 +24,10 @@ type Body {
   lists: Lists,                  // for "and a hub", and whatever follows a semicolon
   measured: Mention? = none,     // for "and a length of"
   relation: Relation? = none,    // for "and the hub"
+  // In "a rod extending from the frame to the cap", the frame's place has the rod.
+  began_with: Map<Place, Mention> = Map(),
+  // The verb of each owner's list, if that has no colon and no semicolon has been passed since.
+  list_verbs: Map<Place, Text> = Map(),
   doubt: Doubt = Doubt {},
   is_survey: Bool = false,
 }
@@ -129,6 +133,7 @@ fn Body.read_joint(edit self, edit input: Reader) -> Joint {
     @described = outer
     @measured = outer
     @relation = possession(outer)
+    @list_verbs.clear()
     @doubt = Doubt {}
     return if input.eat("and") { :conjunction } else { :semicolon }
   }
@@ -163,8 +168,12 @@ fn Body.read_phrase(edit self, edit input: Reader, joint: Joint) {
     @read_predicate(edit input, if joint is :direct | :comma { @nearest } else { @described })
   } else if @resumes_list(input, joint) {
     @resume_list(edit input, joint)
+  } else if joint == :direct and words.starts_preposition(input) and @can_go_on(input) {
+    @go_on(edit input)
   } else if joint == :direct {
     @read_description(edit input, @nearest)
+  } else if joint == :conjunction and @is_relating() and is_before_with(input) {
+    @read_further_item(edit input, follows_and: true)
   } else if starts_clause(input) or @starts_owned_subject(input, joint) {
     @read_clause(edit input)
   } else if words.starts_mention(input) {
@@ -177,6 +186,43 @@ fn Body.read_phrase(edit self, edit input: Reader, joint: Joint) {
   } else {
     @read_description(edit input, @described)
   }
+}
+
+// Whether the latest object is a relation's, counting the "with" in "held on the frame with a
+// screw".
+fn Body.is_relating(self) -> Bool {
+  @relation is some(relation) and (not relation.is_list or @began_with.has(relation.subject.place))
+}
+
+// Whether a preposition after an object goes on with that object's description. One after a listed
+// part starts a description of that part, except in such a description as "having a hole in".
+fn Body.can_go_on(self, input: Reader) -> Bool {
+  if @described == @nearest { return false }
+  if @is_relating() { return true }
+  verb = @list_verbs.get(@described.place) else return false
+  verb is "having" | "defining" | "with" and not input.sees("with") and not @lists.is_item(@nearest)
+}
+
+// Reads "to the cap" after "extending from the frame". It's said of the nearest part, but leaves
+// alone what a later "and" goes back to.
+fn Body.go_on(edit self, edit input: Reader) {
+  measured: Mention? = if starts_measurement(input, 1) { none } else { @interrupted_list() }
+  @began_with[@nearest.place] = @described
+  @read_description(edit input, @nearest)
+  @measured = measured else @measured
+}
+
+// The owner of a list such as "has a tip", which may go on with a measurement after other words.
+// After "comprising a tip", a measurement is more likely to belong with those words.
+fn Body.interrupted_list(self) -> Mention? {
+  owner = try @measured
+  verb = try @list_verbs.get(owner.place)
+  if verb.starts_with("compris") { none } else { owner }
+}
+
+// In "attached to the frame and the cover with a bolt", the cover starts no clause.
+fn is_before_with(input: Reader, ahead: Int = 0) -> Bool {
+  words.owners_end(input, ahead) is some(end) and input.sees("with", end)
 }
 
 // In "A clamp for holding a pipe, comprising a jaw", the jaw is the clamp's.
@@ -357,8 +403,10 @@ fn Body.read_possession(edit self, edit input: Reader, owner: Mention) {
     fail input.expected(`"comprising" or "comprises"`)
   }
 
+  @list_verbs[owner.place] = input.peek().key
   input.advance()
   colon: Place? = if input.eat(":") { input.peek(-1).place } else { none }
+  if colon is not none { _ = @list_verbs.swap_remove(owner.place) }
   @measured = owner
   if starts_measurement(input) {
     // In "a rod having a length of 5 mm, and a nut", the nut belongs to the enclosing list, unless
@@ -402,6 +450,13 @@ fn Body.read_further_item(edit self, edit input: Reader, follows_and: Bool) {
     if @measured != relation.subject { @measured = none }
     if @doubt.relating.any(part => part != relation.subject) {
       @doubt.guessed_owner = relation.subject
+    }
+
+    // In "a rod held on the frame with a screw, a cap", the cap may be in the rod's outer list.
+    if not follows_and
+        and @lists.is_inner()
+        and @began_with.get(relation.subject.place) is some(part) {
+      @doubt.guessed_owner = part
     }
   }
 
@@ -472,7 +527,8 @@ fn Body.read_object(edit self, edit input: Reader, relation: Relation) {
 fn starts_other_side(input: Reader, first: Mention) -> Bool {
   input.sees("and")
     and words.starts_mention(input, 1)
-    and not (starts_clause(input, 1) or starts_measurement(input, 1))
+    and (not starts_clause(input, 1) or is_before_with(input, 1))
+    and not starts_measurement(input, 1)
     and (input.sees_any(words.definite_articles, 1) or not words.is_plural(first.name))
 }
 
@@ -517,7 +573,7 @@ fn Body.state(
   take parts: List<Mention>,
   take statement: Statement,
 ) {
-  @described = parts[0]
+  @described = @began_with.get(parts[0].place) else parts[0]
   @nearest = parts[parts.size - 1]
   place = input.peek(start - input.position).place
   @facts.push(Fact { parts, statement, place, wording: input.wording_since(start) })

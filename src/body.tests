@@ -832,7 +832,7 @@ const prepositional_phrases = [
 
 test "adding prepositions and their parts to a description never moves the limit after `and`" {
   set_time_limit(120s)
-  added = "{each(prepositional_phrases)} {each("", "through a hole", "with a pin", "by welding")}"
+  added = "{each(prepositional_phrases)} {each("", "through a hole", "with a pin", "for support")}"
   for (description, endings) in described_rods {
     for ending in endings {
       for joint in ["and", ", and"] {
@@ -847,7 +847,7 @@ test "adding prepositions and their parts to a description never moves the limit
 test "`having a hole` is a description too, and goes on with any preposition but `with`" {
   opening = each("comprising a rod", "comprising: a base; a rod", "comprising a nut, the rod")
   list = "{each("having", "defining", "with")} {each("a hole", "a tip and a hole")}"
-  added = each("", "in the tip", "at one end", "through the tip to the base with a drill")
+  added = each("", "in the tip", "at an end", "through the tip to the base with a drill")
   for limit in limits {
     expect limited("{opening} {list} {added} and {limit}") == "rod"
   }

@@ -30,6 +30,12 @@ const prepositions = [
   "toward", "towards", "under", "underneath", "upon", "via", "with", "within",
 ]
 
+// These lead to a part as prepositions do, but may also be in a name, as in "an opposite end".
+const near_prepositions = [
+  "adjacent", "close to", "next to", "opposite", "parallel to", "perpendicular to", "proximate",
+  "relative to",
+]
+
 // Besides those that join phrases, these are words whose meaning the checker doesn't model. They're
 // reserved so that they're refused, and not taken for part of a name.
 const reserved = [
@@ -174,6 +180,11 @@ fn opens_list(input: Reader, verbs: [Str], ahead: Int) -> Bool {
 
 pub fn is_preposition(input: Reader, ahead: Int = 0) -> Bool {
   input.sees_any(prepositions, ahead) and not starts_mention(input, ahead)
+}
+
+// Whether a phrase such as "to the cap" or "substantially parallel to the shaft" starts here.
+pub fn starts_preposition(input: Reader) -> Bool {
+  is_preposition(input) or (find_verb(input) is some(at) and input.sees_any(near_prepositions, at))
 }
 
 fn is_pointer(input: Reader, ahead: Int) -> Bool {
