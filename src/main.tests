@@ -641,3 +641,48 @@ test "a limit after two prepositions is the described part's" with scenarios {
     expect run_command("", input: input) == CommandResult { exit_code: 1, stdout }
   })
 }
+
+test "a range for two parts at once is refused" with scenarios {
+  input = """
+    1. A tool comprising a first arm and a second arm, the first arm and the second arm having a length of 10 to 20 mm.
+    2. The tool of claim 1, wherein the length of the first arm is 5 to 30 mm.
+    """
+  stderr = """
+    <stdin>:1:52: two parts can't share a verb: give each a clause of its own
+    claimcheck: the claims can't be read, so nothing was checked
+
+    """
+  with_tool(() => {
+    expect run_command("", input: input) == CommandResult { exit_code: 2, stderr }
+  })
+}
+
+test "a material for two parts at once is refused" with scenarios {
+  input = """
+    1. A tool comprising a frame, a rod made of steel, and a pin.
+    2. The tool of claim 1, wherein the frame has a slot, and the rod and the pin are made of wood.
+    """
+  stderr = """
+    <stdin>:2:59: two parts can't share a verb: give each a clause of its own
+    claimcheck: the claims can't be read, so nothing was checked
+
+    """
+  with_tool(() => {
+    expect run_command("", input: input) == CommandResult { exit_code: 2, stderr }
+  })
+}
+
+test "a range for two properties at once is refused" with scenarios {
+  input = """
+    1. A tool comprising a plate having a length of 10 to 20 mm.
+    2. The tool of claim 1, wherein the plate has a length and a width of 5 to 30 mm.
+    """
+  stderr = """
+    <stdin>:2:47: "length" has no range: give each property a range of its own
+    claimcheck: the claims can't be read, so nothing was checked
+
+    """
+  with_tool(() => {
+    expect run_command("", input: input) == CommandResult { exit_code: 2, stderr }
+  })
+}
