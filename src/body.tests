@@ -889,3 +889,77 @@ test "a limit is refused if a list of what comes `with` a part may have taken in
   expect limited("comprising {rest}") == unclear_material
   expect limited("wherein {rest}") == "rod"
 }
+
+test "two parts that share a verb are refused at the first" {
+  before = each("wherein the frame has a slot", "comprising a nut on the frame", "made of tin")
+  mark = each(",", ";", ", and", "; and")
+  parts = each("the rod and the pin", "said tip of the rod and the two ends of said pin")
+  for verb in [
+    "having a length of 5 mm",
+    "with a length of 5 mm",
+    "further including a tip",
+    "defining a hole",
+    "have a length of 5 mm",
+    "are made of wood",
+    "being wood",
+    "made of wood",
+    "engages the nut",
+    "extending from the frame and made of wood",
+    "rigidly coupled to the frame",
+  ] {
+    text = "1. A tool {before}{mark}\n{parts} {verb}."
+    expect (text, errors(text))
+      == (text, ["2:1: two parts can't share a verb: give each a clause of its own"])
+  }
+}
+
+test "two parts with `and` between them needn't share a verb" {
+  (rest, expected) = each(
+    ("and the nut is tin", "tin(nut)"),
+    ("and the nut and the cap is tin", "on(rod, nut) tin(cap)"),
+    (", the nut, and the cap is tin", "on(rod, nut) tin(cap)"),
+    (", the nut and the cap, and the pin is tin", "on(rod, nut) on(rod, cap) tin(pin)"),
+    (", the nut and the cap and is tin", "on(rod, nut) on(rod, cap) tin(rod)"),
+    (", the nut and a cap made of tin", "on(rod, nut) on(rod, cap) tin(cap)"),
+    (", the nut and the cap with a bolt", "on(rod, nut) on(rod, cap) has(cap, bolt)"),
+    (", the nut and the cap adjacent the hub", "on(rod, nut) on(rod, cap) adjacent(cap, hub)"),
+  )
+  expect facts("wherein the rod is on the frame {rest}") == "on(rod, frame) {expected}"
+}
+
+test "a name before `and` and a measurement is refused just if it could be a property's" {
+  before = each("wherein the plate has", "comprising a plate having a hole,", "having: a nut;")
+  after = each(
+    "and a span of 5 mm",
+    ", and the span between 5 and 6 mm",
+    "and a span of the plate are 5 mm",
+    "and a span of the plate being at least 5 mm",
+  )
+  for name in [
+    "length", "width", "total height", "depth", "wall thickness", "outer diameter", "mass",
+    "dry mass",
+  ] {
+    text = "1. A pin having a dry mass of 2 g. 2. A tool {before}\na {name} {after}."
+    expect (text, errors(text))
+      == (text, ["2:1: \"{name}\" has no range: give each property a range of its own"])
+  }
+
+  for name in ["slot", "depth gauge", "wet mass", "speed"] {
+    text = "1. A pin having a dry mass of 2 g. 2. A tool {before} a {name} {after}; a speed of 5."
+    expect (text, errors(text).filter(error => not error.contains("unclear"))) == (text, [])
+  }
+}
+
+test "a property's name needs no range unless it could share the next one" {
+  rest = each(
+    "a length and a width",
+    "a length; and a mass of 2 kg",
+    "a length of 5 mm and a width of 5 mm",
+    "a length and has a width of 5 mm",
+    "a length and the width of the plate is 5 mm",
+    "a length, and the width of the plate being 5 mm",
+    "a slot along the length of the plate and a width of 5 mm",
+  )
+  expect errors("1. A tool wherein the plate has {rest}.") == []
+  expect errors("1. A tool having a slot, and a length and a width of the slot is 5 mm.").size == 1
+}
