@@ -96,6 +96,10 @@
 - In "a tool comprising a rod held on the frame with a screw, a cap, and a pin", the cap may be the
   tool's, so a limit for the rod after that is refused.
 - In "attached to the frame and the cover with a bolt", the cover is an object, and starts no clause.
+- Two parts can't share "made of", a verb such as "extending" or "coupled", or "with" and a
+  measurement either. But "the frame, the nut and the cap with a bolt" is a list.
+- "A length and a width of the plate are 5 mm" is refused as a shared range, and so it is with
+  "being", or with "is" if it follows a comma or a semicolon.
 - "Has the diameter of" is resolved as "the diameter of the rod" is. An empty range still names its
   property. `--show` lists a range whose property is ambiguous with those that don't resolve.
 - Each range is judged as it's written, and an end that it leaves out is unbounded, even below zero.

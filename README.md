@@ -182,6 +182,16 @@ counts such as `a plurality of the ports`, and other ways to point to a part, su
 property that doesn't end with a singular noun, such as `the lengths` or `a length L`. The language
 has no steps, so it does not suit method claims.
 
+A limit can't be shared, so these are refused:
+- Two parts with `the`, joined by `and` alone, that follow a comma, a semicolon or `, and`, and come
+  before a verb or `having`. An example is `, the first arm and the second arm having a length of 5
+  mm`. Other groups are read as a list and then a clause, so only the pin is wood in `has a slot and
+  the rod and the pin are made of wood`, and in `, the nut, the rod, and the pin being wood`.
+- A name with no range just before `and` or `, and` and a measurement, as in `a length and a width
+  of 5 mm`. That's if it ends with length, width, height, depth, thickness or diameter, or fits a
+  property that has a range earlier anywhere in the text. Any other name is a part's, as the mass is
+  in `a mass and a width of 5 mm`.
+
 Some prepositions may take words with no article, as in `held by friction`. Those words are refused
 if they end their phrase, and with `the` would fit a part that's introduced earlier anywhere in the
 text, as `mounted in frame` is after `a main frame`. A phrase that goes on isn't checked, so `in

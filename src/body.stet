@@ -122,7 +122,30 @@ fn Body.refuse_unclear(self, input: Reader, message: Str) {
 
 fn Body.read_joined_phrase(edit self, edit input: Reader) {
   joint = @read_joint(edit input)
+  if follows_mark(input) and shares_verb(input) {
+    fail input.error("two parts can't share a verb: give each a clause of its own")
+  }
+
   @read_phrase(edit input, joint)
+}
+
+// Whether a comma or a semicolon comes just before, with or without "and".
+fn follows_mark(input: Reader, ahead: Int = 0) -> Bool {
+  input.sees_any([",", ";"], ahead - 1) or input.sees_any([", and", "; and"], ahead - 2)
+}
+
+// Whether words such as "the rod and the pin are" come next. The rod would pass as an item in a
+// list.
+fn shares_verb(input: Reader) -> Bool {
+  joint = words.owners_end(input, 0) else return false
+  are_two = input.sees("and", joint)
+    and input.sees_any(words.definite_articles)
+    and input.sees_any(words.definite_articles, joint + 1)
+  if not are_two { return false }
+
+  end = words.owners_end(input, joint + 1) else return false
+  if input.sees("with", end) { return starts_measurement(input, end + 1) }
+  starts_clause(input, joint + 1) or words.starts_verb(input, end)
 }
 
 fn Body.read_joint(edit self, edit input: Reader) -> Joint {
@@ -300,8 +323,13 @@ fn topic_end(input: Reader) -> Int? {
 fn Body.starts_measurement_clause(self, input: Reader) -> Bool {
   if starts_measurement(input) { return true }
   if words.owned_name(input) is some(name) and @is_property(name) { return true }
-  end = topic_end(input) else return false
-  input.peek(end).kind == :number or input.sees("-", end) or quantities.starts_range(input, end)
+  topic_end(input) is some(end) and starts_amount(input, end)
+}
+
+fn starts_amount(input: Reader, ahead: Int) -> Bool {
+  input.peek(ahead).kind == :number
+    or input.sees("-", ahead)
+    or quantities.starts_range(input, ahead)
 }
 
 // Reads "the length of the rod is 5 mm".
@@ -518,8 +546,29 @@ fn Body.read_object(edit self, edit input: Reader, relation: Relation) {
     parts.push(@read_part(edit input))
   }
 
+  last = @mentions[@mentions.size - 1]
+  if shares_range(input, start) and (words.is_dimension(last.name) or @is_property(last.name)) {
+    message = "\"{last.name.join(" ")}\" has no range: give each property a range of its own"
+    fail SyntaxError { place: last.place, message }
+  }
+
   @relation = relation
   @state(input, start, parts, :feature(relation.words))
+}
+
+// Whether the name that's been read since `start` could share a range that comes next.
+fn shares_range(input: Reader, start: Size) -> Bool {
+  if input.size_of([", and", "and"]) is some(size) and starts_measurement(input, size) {
+    return true
+  }
+
+  // "And a width of the plate are 5 mm" shares one, but "has a length and the width of the plate
+  // is 5 mm" doesn't.
+  if not input.sees("and") { return false }
+  verb = words.owners_end(input, 1) else return false
+  is_subject = input.sees_any(["are", "being"], verb)
+    or (input.sees("is", verb) and follows_mark(input, start - input.position))
+  is_subject and starts_amount(input, verb + 1)
 }
 
 // Whether "and" leads to the second part of a "between". Two plates need none, so a new part after

@@ -128,6 +128,9 @@ pub const proportions = [
   "entirely", "largely", "mainly", "mostly", "only", "partly", "solely", "wholly",
 ]
 
+// A name that ends with one of these may be a property's, even if no range has been given for it.
+const dimensions = ["depth", "diameter", "height", "length", "thickness", "width"]
+
 const extents = ["deep", "high", "long", "tall", "thick", "wide"]
 
 // These units can also be parts, as in "four feet".
@@ -245,6 +248,8 @@ pub fn is_plain_property(name: [Text]) -> Bool {
   not is_plural(name) and (name.size == 1 or not (is_symbol or is_qualifier))
 }
 
+pub fn is_dimension(name: [Text]) -> Bool { dimensions.has(name[name.size - 1]) }
+
 // Whether these names, with "of the" between them, are like "a second pair of the ports".
 pub fn is_count(name: [Text], owner: [Text]) -> Bool {
   last = name[name.size - 1]
@@ -298,6 +303,12 @@ pub fn find_verb(input: Reader, ahead: Int = 0) -> Int? {
   }
 
   if is_verb { at } else { none }
+}
+
+// Whether words such as "made of" or "rigidly coupled to" start here, but not "parallel to".
+pub fn starts_verb(input: Reader, ahead: Int) -> Bool {
+  input.sees_any(made_of, ahead)
+    or (find_verb(input, ahead) is some(at) and not input.sees_any(relating_adjectives, at))
 }
 
 // Skips such words as "apart" and "substantially parallel", which may follow a verb.
