@@ -686,3 +686,21 @@ test "a range for two properties at once is refused" with scenarios {
     expect run_command("", input: input) == CommandResult { exit_code: 2, stderr }
   })
 }
+
+test "a part that's downstream of another keeps its name" with scenarios {
+  input = """
+    1. A system comprising a pump, a hub, a first filter, a second filter disposed downstream of the pump, a valve upstream of the pump, and a balloon located distal of the hub.
+    2. The system of claim 1, wherein the filter is made of steel.
+    3. The system of claim 1, wherein the valve is made of brass, and the balloon is made of nylon.
+    4. The system of claim 1, wherein the valve of the pump is hollow.
+    """
+  stdout = """
+    <stdin>:2:35: claim 2: ambiguous: "the filter" could be the first filter of claim 1 or the second filter of claim 1 [chain 1 > 2]
+    <stdin>:4:35: claim 4: missing: "the valve of the pump" has no introduction [chain 1 > 4]
+    4 claims, 2 findings
+
+    """
+  with_tool(() => {
+    expect run_command("", input: input) == CommandResult { exit_code: 1, stdout }
+  })
+}
