@@ -33,6 +33,8 @@
     has a parent.
 17. Adding a preposition and its part to a description never moves the limit after "and" to another
     part.
+18. Saying where a part is, with a word of position and "of the", never changes which references fit
+    it.
 
 ## Other rules
 - If any claim can't be read, the first error in each such claim is printed, and nothing is checked.
@@ -100,6 +102,8 @@
   measurement either. But "the frame, the nut and the cap with a bolt" is a list.
 - "A length and a width of the plate are 5 mm" is refused as a shared range, and so it is with
   "being", or with "is" if it follows a comma or a semicolon.
+- "Downstream of the pump" isn't a repeat of "downstream from the pump". "A filter upstream and
+  downstream of the pump" is refused, unless "that is" comes after the name.
 - "Has the diameter of" is resolved as "the diameter of the rod" is. An empty range still names its
   property. `--show` lists a range whose property is ambiguous with those that don't resolve.
 - Each range is judged as it's written, and an end that it leaves out is unbounded, even below zero.

@@ -97,8 +97,9 @@ A description may go on with more prepositions, `with` among them, and one after
 the part that it began with. So the rod has the length in `a rod extending from the frame to the cap
 and having a length of 5 mm`. With no `and`, as in `to a cap having a length of 5 mm`, it's the
 nearest part's.
-- `Adjacent`, `opposite`, `proximate`, and `close`, `next`, `parallel`, `perpendicular` or `relative
-  to` count as prepositions. Any other verb or adjective starts a description of the nearest part.
+- `Adjacent`, `opposite`, `proximate`, `close to`, `next to`, `parallel to`, `perpendicular to`,
+  `relative to` and the words of position below count as prepositions. Any other verb or adjective
+  starts a description of the nearest part.
 - `Having`, `defining` and `with` start descriptions that go on too, so `a rod having a hole in the
   tip and made of steel` is a steel rod. But `with` after a listed part opens that part's own list,
   so `a rod having a tip with a hole and made of steel` has a steel tip.
@@ -144,6 +145,12 @@ For `the first end of the shaft`, the shaft is resolved first, and if that fails
 reported. The phrase then fits the shaft's earlier parts whose names end with `first end`. Parts of
 those parts don't count, so the groove of a rod's tip is `the groove of the tip of the rod`, and
 `the groove of the rod` is `missing`. Plain `the first end` fits every such part, whoever owns it.
+
+Before `of the`, the words `upstream`, `downstream`, `distal`, `proximal`, `inboard`, `outboard`,
+`ahead` and `aft` say where a part is, as `downstream from the` does. So `a filter disposed
+downstream of the pump` is a `filter`, and isn't the pump's. `A distal end of the shaft` is still a
+part. Any other word there ends the name of one of the owner's parts, as in `a filter north of the
+pump`. `Downstream of a pump` is refused, and so is `the pressure downstream of the pump is 2 bar`.
 
 A name may be introduced again if both parts have owners, the owners differ, and the later one's
 isn't the invention. Limits follow a part however it's named, and bind neither its owner nor its own

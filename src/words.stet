@@ -146,11 +146,17 @@ const irregular_participles = [
 
 // These are used as participles are, and may also follow one, as in "mounted parallel to".
 const relating_adjectives = [
-  "able", "adjacent", "close", "coaxial", "complementary", "concentric", "coplanar", "different",
-  "distal", "distant", "distinct", "downstream", "external", "flush", "free", "identical",
-  "integral", "internal", "next", "normal", "opposite", "orthogonal", "parallel", "perpendicular",
-  "proximal", "proximate", "relative", "remote", "resistant", "responsive", "sensitive", "separate",
-  "similar", "transparent", "transverse", "upstream",
+  "able", "adjacent", "aft", "ahead", "close", "coaxial", "complementary", "concentric", "coplanar",
+  "different", "distal", "distant", "distinct", "downstream", "external", "flush", "free",
+  "identical", "inboard", "integral", "internal", "next", "normal", "opposite", "orthogonal",
+  "outboard", "parallel", "perpendicular", "proximal", "proximate", "relative", "remote",
+  "resistant", "responsive", "sensitive", "separate", "similar", "transparent", "transverse",
+  "upstream",
+]
+
+// Before "of the", these of them say where a part is, and give it no owner.
+const positions = [
+  "aft", "ahead", "distal", "downstream", "inboard", "outboard", "proximal", "upstream",
 ]
 
 // Verbs that are followed by a preposition. Those that take an object needn't be listed.
@@ -187,7 +193,13 @@ pub fn is_preposition(input: Reader, ahead: Int = 0) -> Bool {
 
 // Whether a phrase such as "to the cap" or "substantially parallel to the shaft" starts here.
 pub fn starts_preposition(input: Reader) -> Bool {
-  is_preposition(input) or (find_verb(input) is some(at) and input.sees_any(near_prepositions, at))
+  if is_preposition(input) { return true }
+  at = find_verb(input) else return false
+  input.sees_any(near_prepositions, at) or input.sees_any(positions, at)
+}
+
+fn starts_position(input: Reader, ahead: Int) -> Bool {
+  input.sees_any(positions, ahead) and input.sees_any(of_the, ahead + 1)
 }
 
 fn is_pointer(input: Reader, ahead: Int) -> Bool {
@@ -299,7 +311,9 @@ pub fn find_verb(input: Reader, ahead: Int = 0) -> Int? {
     is_intransitive = is_active(word) and intransitive_verbs.any(verb => stem(verb) == stem(word))
     next = if verbs_or_nouns.has(word) { at + 1 } else { modifiers_end(input, at + 1) }
     (is_participle(word) or is_intransitive)
-      and (is_preposition(input, next) or starts_mention(input, next))
+      and (is_preposition(input, next)
+        or starts_mention(input, next)
+        or starts_position(input, next - 1))
   }
 
   if is_verb { at } else { none }
@@ -368,6 +382,11 @@ fn could_be_verb(input: Reader, at: Int) -> Bool {
   word = input.peek(at).key
   if has_ending(word, "ing") {
     return is_preposition(input, at + 1) or input.sees_any(relating_adjectives, at + 1)
+  }
+
+  // "A filter upstream and downstream of the pump" isn't a "filter upstream".
+  if input.sees_any(positions, at) and input.size_of([", and", "and"], at + 1) is some(joint) {
+    return starts_position(input, at + 1 + joint)
   }
 
   (word.ends_with("ed") and is_participle(word) and not word.has('-'))
