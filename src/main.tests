@@ -704,3 +704,21 @@ test "a part that's downstream of another keeps its name" with scenarios {
     expect run_command("", input: input) == CommandResult { exit_code: 1, stdout }
   })
 }
+
+test "a verb before `with` isn't in its subject's name" with scenarios {
+  input = """
+    1. A tool comprising a first rod and a nut.
+    2. The tool of claim 1, wherein the first rod cooperates with the nut.
+    3. The tool of claim 1, wherein the nut aligns with the rod.
+    4. The tool of claim 1, wherein a second rod mates with the nut.
+    5. The tool of claim 4, wherein the rod is hollow.
+    """
+  stdout = """
+    <stdin>:5:33: claim 5: ambiguous: "the rod" could be the first rod of claim 1 or the second rod of claim 4 [chain 1 > 4 > 5]
+    5 claims, 1 finding
+
+    """
+  with_tool(() => {
+    expect run_command("", input: input) == CommandResult { exit_code: 1, stdout }
+  })
+}
