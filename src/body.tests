@@ -1018,3 +1018,73 @@ test "a name that may have taken in a word of position is refused" {
   rest = each("{word} and aft", "disposed {word}, and aft", "lying {word}")
   expect errors("1. A tool comprising a filter {rest} of the pump.").size == 1
 }
+
+// Each place where a clause may start, after claims that have these parts.
+const known_parts = "1. A tool comprising a frame, a nut, a drive rod having a tip, and two jaws."
+
+const clause_openings = [
+  "wherein",
+  "wherein the frame is hollow and",
+  "wherein the frame has a slot, and",
+  "wherein the frame is coupled to the nut and",
+  "wherein the frame is between the nut and",
+  "further comprising: a cap; and",
+]
+
+test "`cooperates`, `mates` and `aligns` are read as `meshes` is" {
+  (verb, participle) =
+    each(("cooperates", "cooperating"), ("mates", "mating"), ("aligns", "aligning"))
+  rest = "{each(clause_openings)} {each("the rod", "a second rod", "the tip of the rod")}"
+  expect facts("{rest} {verb} with the nut and is hollow")
+    == facts("{rest} meshes with the nut and is hollow").replace("mesh", words.stem(verb))
+  expect facts("comprising a rod {participle} with the nut")
+    == facts("comprising a rod that {verb} with the nut")
+}
+
+test "any other verb before `with` is refused, and never joins its subject's name" {
+  set_time_limit(120s)
+  opening = each(clause_openings)
+  clause = if each(true, false) {
+    subject = each("the rod", "a second rod", "at least one pin", "a face of the rod", "the widget")
+    verb = each("interlocks", "interferes", "co-operates", "snap fits", "makes contact", "can mate")
+    "{subject} {verb}"
+  } else {
+    subject = each("the jaws", "two pins", "a plurality of teeth", "the tip and the nut")
+    "{subject} {each("mate", "mesh", "interlock")}"
+  }
+
+  text = "{known_parts}\n2. The tool of claim 1, {opening} {clause} with the frame."
+  expect (text, errors(text).map(error => copy error.cut(':').0)) == (text, ["2"])
+}
+
+test "a verb doesn't join a name before `aligned with` or a word of position" {
+  clause = "{each("the rod", "a second rod")} {each("remains", "lies")}"
+  rest = each("aligned with", "flush with", "downstream of", "just ahead of")
+  text = "{known_parts} 2. The tool of claim 1, {each(clause_openings)} {clause} {rest} the frame."
+  expect (text, errors(text).any(error => error.contains("could be a verb"))) == (text, true)
+}
+
+test "a noun before `with` stays in its name" {
+  (article, name) = each(
+    ("two", "side plates"),
+    ("a pair of", "side plates"),
+    ("one or more", "side plates"),
+    ("a", "side plate"),
+    ("a", "fastening means"),
+    ("a", "rubber bellows"),
+    ("a", "wiring harness"),
+    ("a", "first parts bin"),
+    ("a", "trash can lid"),
+    ("two", "sports shoes"),
+  )
+  part = "{article} {name}"
+  expect listed("comprising {part} with a hole") == "tool>{name} {name}>hole"
+  expect listed("comprising a base{each(",", " and", "; and")} {part} with a hole")
+    == "tool>base tool>{name} {name}>hole"
+  expect listed("comprising {part}, the {name} with a hole") == "tool>{name} {name}>hole"
+}
+
+test "a subject may have a `with` of its own before its verb" {
+  expect errors("1. A tool, wherein a second rod with a tip extends from the tool.") == []
+  expect errors("1. A tool comprising a hub and a first communications link with the hub.") == []
+}
