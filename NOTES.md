@@ -104,6 +104,11 @@
   "being", or with "is" if it follows a comma or a semicolon.
 - "Downstream of the pump" isn't a repeat of "downstream from the pump". "A filter upstream and
   downstream of the pump" is refused, unless "that is" comes after the name.
+- An unknown verb is also refused before "aligned with" and the like, or a word of position, as in
+  "the rod remains flush with" or "a second filter lies downstream of the pump".
+- Where a clause could start, "the side plates with" is refused, and not `missing`, if no part in
+  the text so far fits it. So is "the rod tip with", if one only fits "the rod".
+- "A fastening means with" and a few other singulars in "-s" are names. Any other needs a hyphen.
 - "Has the diameter of" is resolved as "the diameter of the rod" is. An empty range still names its
   property. `--show` lists a range whose property is ambiguous with those that don't resolve.
 - Each range is judged as it's written, and an end that it leaves out is unbounded, even below zero.

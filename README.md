@@ -189,6 +189,16 @@ counts such as `a plurality of the ports`, and other ways to point to a part, su
 property that doesn't end with a singular noun, such as `the lengths` or `a length L`. The language
 has no steps, so it does not suit method claims.
 
+A clause's verb may come before `with`, as `meshes`, `cooperates`, `mates` and `aligns` do. A verb
+that isn't known is refused there, so for `the rod interlocks with`, write `the rod is interlocking
+with`. `Comprising two side plates with a hole` has no verb, and lists the plates' parts.
+- After a comma, a semicolon or `and`, a new part could be an item or a subject. It's refused if its
+  name disagrees with its article, as in `a rod interlocks with` or `two rods interlock with`, or if
+  it's like `a rod makes contact` or `a rod can mate`, and `with the` follows.
+- Other verbs can still join a name there, as in `and a rod and a pin interlock with the nut`, or
+  before another preposition, as in `and a rod abuts against the nut`. After `wherein`, both are
+  refused.
+
 A limit can't be shared, so these are refused:
 - Two parts with `the`, joined by `and` alone, that follow a comma, a semicolon or `, and`, and come
   before a verb or `having`. An example is `, the first arm and the second arm having a length of 5

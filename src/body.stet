@@ -4,6 +4,7 @@ import ./lists { Lists, Survey }
 import ./materials { Glossary }
 import ./quantities
 import ./reader { Reader, SyntaxError }
+import ./subjects
 import ./tokens { Place }
 import ./words
 
@@ -126,7 +127,12 @@ fn Body.read_joined_phrase(edit self, edit input: Reader) {
     fail input.error("two parts can't share a verb: give each a clause of its own")
   }
 
+  if joint != :direct { @check_subject(input, is_certain: false) }
   @read_phrase(edit input, joint)
+}
+
+fn Body.check_subject(self, input: Reader, is_certain: Bool) {
+  subjects.check_name(input, is_certain, name => @is_introduced(name))
 }
 
 // Whether a comma or a semicolon comes just before, with or without "and".
@@ -186,6 +192,7 @@ fn possession(owner: Mention) -> Relation {
 fn Body.read_phrase(edit self, edit input: Reader, joint: Joint) {
   if input.eat_any(words.wherein) {
     input.eat(":")
+    @check_subject(input, is_certain: true)
     @read_clause(edit input)
   } else if input.eat_any(["that", "which"]) {
     @read_predicate(edit input, if joint is :direct | :comma { @nearest } else { @described })
@@ -543,6 +550,7 @@ fn Body.read_object(edit self, edit input: Reader, relation: Relation) {
   if relation.is_list { @lists.name_part(parts[1]) }
   if relation.words.last() == "between" and starts_other_side(input, parts[1]) {
     input.advance()
+    @check_subject(input, is_certain: false)
     parts.push(@read_part(edit input))
   }
 

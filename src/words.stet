@@ -161,8 +161,8 @@ const positions = [
 
 // Verbs that are followed by a preposition. Those that take an object needn't be listed.
 const intransitive_verbs = [
-  "communicate", "engage", "extend", "mesh", "move", "pass", "pivot", "project", "protrude", "rest",
-  "rotate", "run", "sit", "slide",
+  "align", "communicate", "cooperate", "engage", "extend", "mate", "mesh", "move", "pass", "pivot",
+  "project", "protrude", "rest", "rotate", "run", "sit", "slide",
 ]
 
 // These forms of them are nouns too, as in "two foot rests adjacent the seat".
@@ -325,6 +325,14 @@ pub fn starts_verb(input: Reader, ahead: Int) -> Bool {
     or (find_verb(input, ahead) is some(at) and not input.sees_any(relating_adjectives, at))
 }
 
+// Whether words such as "aligned with" or "downstream of the" start here, as after "remains".
+pub fn starts_complement(input: Reader, ahead: Int) -> Bool {
+  verb = find_verb(input, ahead) else return false
+  next = modifiers_end(input, verb + 1)
+  is_participle(input.peek(verb).key)
+    and (input.sees("with", next) or starts_position(input, next - 1))
+}
+
 // Skips such words as "apart" and "substantially parallel", which may follow a verb.
 fn modifiers_end(input: Reader, ahead: Int) -> Int {
   var at = ahead
@@ -422,7 +430,7 @@ pub fn owned_name(input: Reader) -> List<Text>? {
 }
 
 // Returns where a mention's name starts, after its article.
-fn name_start(input: Reader, ahead: Int) -> Int? {
+pub fn name_start(input: Reader, ahead: Int) -> Int? {
   article =
     try (input.size_of(indefinite_articles, ahead) else input.size_of(definite_articles, ahead))
   ahead + article + (input.size_of(quantifiers, ahead + article) else 0)

@@ -1,0 +1,63 @@
+// Finds a verb that isn't in the word lists, where it would pass as the end of its subject's name.
+import ./reader { Reader }
+import ./words
+
+const modals = ["can", "could", "do", "may", "might", "must", "shall", "should", "will", "would"]
+
+// These look like plurals, but may follow "a", as may any word in "-ics".
+const nouns_in_s = [
+  "bellows", "communications", "forceps", "glasses", "goggles", "means", "pliers", "scissors",
+  "shears", "tongs", "tweezers",
+]
+
+// Refuses words such as "the rod interlocks with". Unless `is_subject`, they could be an item in a
+// list, as "two side plates with" is. `fits_part` says whether a name fits an earlier part.
+pub fn check_name(input: Reader, is_subject: Bool, fits_part: fn([Text]) -> Bool) {
+  end = words.owners_end(input, 0) else return
+  is_with = input.sees("with", end)
+  if not is_with and not words.starts_complement(input, end) { return }
+
+  // After any owners, it's the last of those that the verb would join.
+  var article = 0
+  while words.mention_end(input, article) is some(next) and next < end { article = next + 1 }
+  start = words.name_start(input, article) else return
+  name = List.filled_by(end - start, offset => copy input.peek(start + offset).key)
+  if name.size < 2 { return }
+
+  is_suspect = name.any(word => words.is_plural([word])) or has_modal(name)
+  has_verb = if input.sees_any(words.definite_articles, article) {
+    fits_start = any size in 1..name.size { fits_part(name[..size]) }
+    not fits_part(name) and (fits_start or (is_suspect and (is_subject or is_with)))
+  } else if is_subject {
+    is_suspect
+  } else {
+    is_single = input.sees_any(["a", "an", "one"], start - 1)
+    is_unlike_item(name, is_single, is_with and input.sees_any(words.definite_articles, end + 1))
+  }
+
+  if has_verb {
+    fail input.error(
+      "a word in \"{name.join(" ")}\" could be a verb: write it as in \"is meshing\", or join the nouns with hyphens"
+    )
+  }
+}
+
+fn has_modal(name: [Text]) -> Bool { name[1..name.size - 1].any(word => modals.has(word)) }
+
+// "A rod interlocks" and "two rods interlock" don't agree with their articles. "A rod makes
+// contact" is as likely a name as "a first parts bin" is, unless "with the" follows.
+fn is_unlike_item(name: [Text], is_single: Bool, is_before_known_part: Bool) -> Bool {
+  inner = name[(if is_single { 1 } else { 0 })..name.size - 1]
+  has_inner_s = inner.any(word => is_plural_or_verb(word))
+  disagrees = if is_single {
+    is_plural_or_verb(name[name.size - 1])
+  } else {
+    has_inner_s and not words.is_plural(name)
+  }
+
+  disagrees or (is_before_known_part and (has_inner_s or has_modal(name)))
+}
+
+fn is_plural_or_verb(word: Str) -> Bool {
+  words.is_plural([word]) and not nouns_in_s.has(word) and not word.ends_with("ics")
+}
