@@ -722,3 +722,31 @@ test "a verb before `with` isn't in its subject's name" with scenarios {
     expect run_command("", input: input) == CommandResult { exit_code: 1, stdout }
   })
 }
+
+test "a verb after an aside with `which` is the main clause's" with scenarios {
+  input = """
+    1. A tool comprising a frame and a rod having a length of 10 to 20 mm.
+    2. The tool of claim 1, wherein the rod is coupled to the frame, which is made of steel, and has a length of 5 to 30 mm.
+    3. The tool of claim 1, wherein the rod is coupled to the frame, which is made of steel and has a length of 5 to 30 mm.
+    """
+  stdout = """
+    <stdin>:2:110: claim 2: broader: the length of the rod, 5 to 30 mm, reaches outside "10 to 20 mm" in claim 1 [chain 1 > 2]
+    3 claims, 1 finding
+
+    """
+  with_tool(() => {
+    expect run_command("", input: input) == CommandResult { exit_code: 1, stdout }
+  })
+}
+
+test "sound claims that look like shared limits or positions still pass" with scenarios {
+  input = """
+    1. A tool comprising: a frame; a nut; a shaft; a cover having a length and a width; a base having a hole and a height of 5 mm; and two side plates with a slot.
+    2. The tool of claim 1, wherein the shaft engages the frame and the nut is made of steel.
+    3. The tool of claim 1, wherein a distal end of the shaft is flat.
+    4. The tool of claim 3, wherein the distal end of the shaft is coupled to the frame, the nut and the cover, and the slot of the side plates is round.
+    """
+  with_tool(() => {
+    expect run_command("", input: input) == CommandResult { stdout: "4 claims, 0 findings\n" }
+  })
+}
