@@ -31,8 +31,8 @@
 15. A file with no labels gets the same answers as it did before labels were read.
 16. A canceled claim is never a parent, has no findings and isn't counted. A dependent claim always
     has a parent.
-17. Adding a preposition and its part to a description never moves the limit after "and" to another
-    part.
+17. Adding a preposition and its part to a description, or an aside between commas with "which",
+    never moves the limit after "and" to another part.
 18. Saying where a part is, with a word of position and "of the", never changes which references fit
     it.
 
@@ -94,7 +94,10 @@
   limit for the tool is refused until a semicolon, a new clause, "further comprising" or the main
   clause's next verb. A comma after "the cog" removes the doubt, but one after "a cog" doesn't.
 - In "has a tip held on the frame with a screw and a length of 5 mm", the length goes on with the
-  list of "has". It's the frame's if that list has "comprising" or a colon, or there is none.
+  list of "has", as it does after "has a tip, which has a hole, and". It stays with the nearer list
+  if the earlier one has "comprising" or a colon, or there is none.
+- An aside's list takes in later parts as any list does. An item between semicolons keeps a list
+  that its aside opened, so in "; a rod, which has a tip, and having a head", the head is the rod's.
 - In "a tool comprising a rod held on the frame with a screw, a cap, and a pin", the cap may be the
   tool's, so a limit for the rod after that is refused.
 - In "attached to the frame and the cover with a bolt", the cover is an object, and starts no clause.

@@ -107,6 +107,19 @@ nearest part's.
   So `a tool comprising a rod on the frame and made of steel` has a steel rod.
 - `With` still lists parts, so in `attached to the frame with a screw`, the screw is the frame's.
 
+`, which` starts an aside, and the next comma ends it. What follows goes on from before the aside,
+so the rod has the length in `wherein the rod is coupled to the frame, which is made of steel, and
+has a length of 5 mm`, and in `a rod coupled to the frame, which is hollow, and having a length of 5
+mm`. Without the second comma, it's the frame's.
+- A verb such as `has` goes back to the clause that the aside interrupted, even one with `that`. If
+  there is none, it's still the aside's, as in `comprising a frame, which is hollow, and has`.
+- `Comprising a rod, which is hollow, and made of steel` makes the tool steel, as it does without
+  the aside. For a steel rod, write `and is made of steel`.
+- The commas of the aside's own list or choice of materials don't end it, and nor does `, and
+  which`. After `, which is hollow, is made of tin, and has`, every verb is the aside's.
+- A subject can't have an aside before its verb, so `wherein the rod, which is hollow, has` is
+  refused.
+
 A list uses semicolons if one leads straight to an item of it, as in `; a nut`, `; and a nut` or
 `; and a mass of 2 kg`. One before `wherein` or `further comprising` doesn't count. In such a list,
 once an item has opened a list of its own, no part goes back to the outer list before the next

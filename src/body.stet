@@ -29,6 +29,7 @@ type Body {
   began_with: Map<Place, Mention> = Map(),
   // The verb of each owner's list, if that has no colon and no semicolon has been passed since.
   list_verbs: Map<Place, Text> = Map(),
+  asides: List<Aside> = [],  // those that haven't ended, with the innermost last
   doubt: Doubt = Doubt {},
   is_survey: Bool = false,
 }
@@ -38,6 +39,18 @@ type Body {
 data Doubt {
   relating: List<Mention> = [],  // the parts whose relations could take another object
   guessed_owner: Mention? = none,
+}
+
+// What ", which" says of `part` is an aside. The fields from `described` on are what it
+// interrupted.
+data Aside {
+  part: Mention,
+  is_listing: Bool = false,  // whether its own list has had a comma, and is waiting for its "and"
+  described: Mention,
+  clause: Mention?,
+  main_clause: Mention?,
+  measured: Mention?,
+  relation: Relation?,
 }
 
 // The start of a fact that relates parts, such as "the wheel is coupled to".
@@ -163,6 +176,7 @@ fn Body.read_joint(edit self, edit input: Reader) -> Joint {
     @measured = outer
     @relation = possession(outer)
     @list_verbs.clear()
+    @asides.clear()
     @doubt = Doubt {}
     return if input.eat("and") { :conjunction } else { :semicolon }
   }
@@ -171,13 +185,79 @@ fn Body.read_joint(edit self, edit input: Reader) -> Joint {
   if input.sees(",") and not @nearest.role.introduces { @doubt.relating.clear() }
   if input.sees(", and") { @lists.pass_comma_and() }
 
-  if input.eat_any([", and", "and"]) {
+  if input.eat(", and") {
+    if not input.sees("which") { @end_asides() }
+    :conjunction
+  } else if input.eat("and") {
     :conjunction
   } else if input.eat(",") {
-    :comma
+    @pass_comma(input)
   } else {
     :direct
   }
+}
+
+// A comma with no "and" may start or end an aside. If a part comes next, its list decides.
+fn Body.pass_comma(edit self, input: Reader) -> Joint {
+  if input.sees("which") {
+    @start_aside()
+  } else if starts_finite_verb(input) {
+    // "Which is hollow, is made of tin, and has" never goes back.
+    @asides.clear()
+  } else if not @asides.is_empty() and not words.starts_mention(input) {
+    // "From the frame, which is hollow, to the cap" goes on as if nothing had come between.
+    is_direct = words.starts_preposition(input) or @described == @nearest
+    @end_asides()
+    if is_direct { return :direct }
+  }
+
+  :comma
+}
+
+fn Body.start_aside(edit self) {
+  @asides.push(Aside {
+    part: @nearest,
+    described: @described,
+    clause: @open_clause(),
+    main_clause: @main_clause,
+    measured: @interrupted_list(),
+    relation: @relation,
+  })
+}
+
+// The clause's subject, unless the text has gone back to an earlier part's list since its last
+// verb.
+fn Body.open_clause(self) -> Mention? {
+  subject = try @clause
+  latest = try @facts.last_where(fact => fact.parts[0].place <= subject.place)
+  if latest.parts[0] == subject { subject } else { none }
+}
+
+fn Body.end_asides(edit self) {
+  while @asides.last()?.is_listing == false { @end_aside() }
+}
+
+fn Body.end_aside(edit self) {
+  aside = @asides.pop() else panic("the caller saw an aside")
+  @nearest = aside.part
+  @clause = aside.clause else @clause
+  @main_clause = aside.main_clause
+  @doubt.relating.retain(part => part.place < aside.part.place)
+
+  // An item between semicolons keeps a list that it has opened.
+  if @lists.item == aside.part { return }
+  @described = aside.described
+  @measured = aside.measured else @measured
+  @relation = aside.relation else @relation
+}
+
+// Notes that the next item is in this part's list or relation, which may be outside an aside.
+fn Body.pass_item(edit self, input: Reader, owner: Mention, follows_and: Bool) {
+  while follows_mark(input) and @asides.last() is some(aside) and owner.place < aside.part.place {
+    @end_aside()
+  }
+
+  if not @asides.is_empty() { @asides[@asides.size - 1].is_listing = not follows_and }
 }
 
 // Going back to this part's list ends any clause about an item in it.
@@ -304,6 +384,7 @@ fn Body.read_clause(edit self, edit input: Reader) {
   @relation = none
   @measured = none
   @main_clause = none
+  @asides.clear()
   @doubt = Doubt {}
   if @starts_measurement_clause(input) { return @read_measurement_clause(edit input) }
   if starts_material_clause(input) { return @read_material_clause(edit input) }
@@ -466,6 +547,7 @@ fn Body.read_further_item(edit self, edit input: Reader, follows_and: Bool) {
     measured = @measured else @lists.listing_item()
     if measured is none { @refuse_unclear(input, unclear_measurement) }
     subject = measured else @nearest  // Only a survey gets here with none.
+    @pass_item(input, subject, follows_and)
     @lists.add_measurement(subject, follows_and)
     return @read_measurement(edit input, subject)
   }
@@ -477,6 +559,7 @@ fn Body.read_further_item(edit self, edit input: Reader, follows_and: Bool) {
     @relation else fail input.error(`this part needs a verb, or "further comprising" before it`)
   }
 
+  @pass_item(input, relation.subject, follows_and)
   if is_new {
     // After "that engages a cog", "and a ring" may still be part of that clause.
     is_unclear = @clause != relation.subject and @clause != @nearest and @nearest.role.introduces

@@ -1119,7 +1119,7 @@ test "an aside about a listed part ends too" {
     "comprising a rod having a tip{aside} and made of steel",
     "wherein the rod has a tip{aside} and has a length of 5 mm",
     "wherein the rod has a tip{aside} and a length of 5 mm",
-    "wherein the box has a rod that has a tip{aside} and a head and is made of steel",
+    "wherein the box has a rod that has a neck, a tip{aside} and a head and is made of steel",
     "wherein the box has a rod that has a tip{aside} and further has a length of 5 mm",
   ] {
     expect (rest, limited(rest)) == (rest, "rod")
