@@ -6,6 +6,10 @@
   isn't after "comprising", "including", a clause's verb or a colon, or "a tool comprising a rod on
   the frame and made of steel" would be a steel tool. And "having a tip with a hole and made of
   steel" has a steel tip, since that "with" opens the tip's own list.
+- **Does rule 17 cover a measurement with no verb, after a list that has "comprising" or a colon?**
+  We say no, if the added words have a list that could take it. So the plate has the length in "a
+  tool comprising a rod coupled to a plate with a hole and a length of 5 mm", and in "comprising a
+  plate, which has a hole, and a length of 5 mm". Without those words, it would be the tool's.
 
 ## Rules that must always hold
 1. A reference passes only if it fits exactly one earlier part on every chain of parent claims.
@@ -93,9 +97,8 @@
 - In "a tool comprising a chain engaging the cog and a ring", the chain may engage the ring, so a
   limit for the tool is refused until a semicolon, a new clause, "further comprising" or the main
   clause's next verb. A comma after "the cog" removes the doubt, but one after "a cog" doesn't.
-- In "has a tip held on the frame with a screw and a length of 5 mm", the length goes on with the
-  list of "has", as it does after "has a tip, which has a hole, and". It stays with the nearer list
-  if the earlier one has "comprising" or a colon, or there is none.
+- In "has a tip held on a frame with a screw and a length of 5 mm", the length goes on with the list
+  of "has", as it does after "has a tip, which has a hole, and".
 - An aside's list takes in later parts as any list does. An item between semicolons keeps a list
   that its aside opened, so in "; a rod, which has a tip, and having a head", the head is the rod's.
 - In "a tool comprising a rod held on the frame with a screw, a cap, and a pin", the cap may be the

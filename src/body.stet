@@ -25,8 +25,8 @@ type Body {
   lists: Lists,                  // for "and a hub", and whatever follows a semicolon
   measured: Mention? = none,     // for "and a length of"
   relation: Relation? = none,    // for "and the hub"
-  // In "a rod extending from the frame to the cap", the frame's place has the rod.
-  began_with: Map<Place, Mention> = Map(),
+  // Each description that has gone on with a preposition, by the place of the part before that.
+  origins: Map<Place, Origin> = Map(),
   // The verb of each owner's list, if that has no colon and no semicolon has been passed since.
   list_verbs: Map<Place, Text> = Map(),
   asides: List<Aside> = [],  // those that haven't ended, with the innermost last
@@ -40,6 +40,9 @@ data Doubt {
   relating: List<Mention> = [],  // the parts whose relations could take another object
   guessed_owner: Mention? = none,
 }
+
+// In "a rod extending from the frame to the cap", these are the rod and "extending from".
+data Origin { part: Mention, relation: Relation? }
 
 // What ", which" says of `part` is an aside. The fields from `described` on are what it
 // interrupted.
@@ -301,7 +304,7 @@ fn Body.read_phrase(edit self, edit input: Reader, joint: Joint) {
 // Whether the latest object is a relation's, counting the "with" in "held on the frame with a
 // screw".
 fn Body.is_relating(self) -> Bool {
-  @relation is some(relation) and (not relation.is_list or @began_with.has(relation.subject.place))
+  @relation is some(relation) and (not relation.is_list or @origins.has(relation.subject.place))
 }
 
 // Whether a preposition after an object goes on with that object's description. One after a listed
@@ -316,8 +319,10 @@ fn Body.can_go_on(self, input: Reader) -> Bool {
 // Reads "to the cap" after "extending from the frame". It's said of the nearest part, but leaves
 // alone what a later "and" goes back to.
 fn Body.go_on(edit self, edit input: Reader) {
-  measured: Mention? = if starts_measurement(input, 1) { none } else { @interrupted_list() }
-  @began_with[@nearest.place] = @described
+  // A new part may come "with a hole and a length of 5 mm", but a known one doesn't.
+  var measured = if @nearest.role.introduces { @interrupted_list() } else { @measured }
+  if starts_measurement(input, 1) { measured = none }
+  @origins[@nearest.place] = Origin { part: @described, relation: @relation }
   @read_description(edit input, @nearest)
   @measured = measured else @measured
 }
@@ -552,7 +557,16 @@ fn Body.read_further_item(edit self, edit input: Reader, follows_and: Bool) {
     return @read_measurement(edit input, subject)
   }
 
+  // In "on the frame with a screw, and the base", the base is an object of "on".
   is_new = input.sees_any(words.indefinite_articles)
+  if not is_new
+      and @lists.has_ended()
+      and @relation is some(list)
+      and list.is_list
+      and @origins.get(list.subject.place) is some(origin) {
+    @relation = origin.relation
+  }
+
   relation = if @lists.is_open and (is_new or @relation?.is_list == true) {
     possession(@lists.add_part(follows_and))
   } else {
@@ -573,8 +587,8 @@ fn Body.read_further_item(edit self, edit input: Reader, follows_and: Bool) {
     // In "a rod held on the frame with a screw, a cap", the cap may be in the rod's outer list.
     if not follows_and
         and @lists.is_inner()
-        and @began_with.get(relation.subject.place) is some(part) {
-      @doubt.guessed_owner = part
+        and @origins.get(relation.subject.place) is some(origin) {
+      @doubt.guessed_owner = origin.part
     }
   }
 
@@ -713,7 +727,7 @@ fn Body.state(
   take parts: List<Mention>,
   take statement: Statement,
 ) {
-  @described = @began_with.get(parts[0].place) else parts[0]
+  @described = @origins.get(parts[0].place)?.part else parts[0]
   @nearest = parts[parts.size - 1]
   place = input.peek(start - input.position).place
   @facts.push(Fact { parts, statement, place, wording: input.wording_since(start) })

@@ -844,6 +844,18 @@ test "adding prepositions and their parts to a description never moves the limit
   }
 }
 
+test "once the list of a `with` has ended, the relation before it goes on" {
+  added = each("with a screw,", "with a screw and a nut,", "with a screw and the nut")
+  expect facts("comprising a rod on the frame {added} and the base and made of tin")
+    .ends_with("on(rod, base) tin(rod)")
+}
+
+test "what comes `with` a known part never gives that part a measurement after `and`" {
+  opening = each("comprising a rod", "having: a base; a rod", "wherein the box comprises a rod")
+  expect limited("{opening} on the frame with a screw and a length of 5 mm")
+    == limited("{opening} on the frame and a length of 5 mm")
+}
+
 test "`having a hole` is a description too, and goes on with any preposition but `with`" {
   opening = each("comprising a rod", "comprising: a base; a rod", "comprising a nut, the rod")
   list = "{each("having", "defining", "with")} {each("a hole", "a tip and a hole")}"

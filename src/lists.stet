@@ -51,6 +51,8 @@ fn Lists.innermost(self) -> edit Listing { @stack[@stack.size - 1] }
 // Whether the latest part went to a list that may end, and leave the next part to an outer one.
 pub fn Lists.is_inner(self) -> Bool { @is_open and @innermost().can_end }
 
+pub fn Lists.has_ended(self) -> Bool { @is_open and @innermost().has_ended }
+
 // Whether this is an item between semicolons, or names one as in "a rod, the rod having".
 pub fn Lists.is_item(self, part: Mention) -> Bool {
   is_plain_reference = not part.role.introduces and part.owner is none
