@@ -99,6 +99,7 @@
   clause's next verb. A comma after "the cog" removes the doubt, but one after "a cog" doesn't.
 - In "has a tip held on a frame with a screw and a length of 5 mm", the length goes on with the list
   of "has", as it does after "has a tip, which has a hole, and".
+- After "comprising a rod between a seat, which is flat, and a fork", a limit is refused as unclear.
 - An aside's list takes in later parts as any list does. An item between semicolons keeps a list
   that its aside opened, so in "; a rod, which has a tip, and having a head", the head is the rod's.
 - In "a tool comprising a rod held on the frame with a screw, a cap, and a pin", the cap may be the

@@ -11,6 +11,7 @@ data Aside {
   main_clause: Mention?,
   measured: Mention?,
   relation: Relation?,
+  splits_between: Bool,  // as in "between a seat, which is flat, and a fork"
 }
 
 // A comma with no "and" may start or end an aside. If a part comes next, its list decides.
@@ -38,6 +39,9 @@ fn Body.start_aside(edit self) {
     main_clause: @main_clause,
     measured: @interrupted_list(),
     relation: @relation,
+    splits_between: @relation?.words.last() == "between"
+      and @facts.last()?.parts.size == 2
+      and not words.is_plural(@nearest.name),
   })
 }
 
@@ -59,6 +63,7 @@ fn Body.end_aside(edit self) {
   @clause = aside.clause else @clause
   @main_clause = aside.main_clause
   @doubt.relating.retain(part => part.place < aside.part.place)
+  if aside.splits_between { @doubt.relating.push(aside.described) }
 
   // An item between semicolons keeps a list that it has opened.
   if @lists.item == aside.part { return }

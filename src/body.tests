@@ -1164,6 +1164,13 @@ test "an aside is forgotten once the text has moved on from it" {
     == "cap"
 }
 
+test "a limit is refused if a new part after an aside could complete a `between`" {
+  rest = ", which {each("is flat", "has a slot")}, and a fork and made of tin"
+  expect limited("comprising a rod between {each("a", "the")} seat{rest}") == unclear_material
+  expect limited("comprising a rod between {each("two plates", "a seat and a hub")}{rest}")
+    == "tool"
+}
+
 test "an item between semicolons keeps a list that its aside opened" {
   rest = each("and having a head and a mass of 2 g", "and a head and a mass of 2 g")
   expect facts("comprising: a rod, which has a tip, {rest}; and a nut")
