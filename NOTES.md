@@ -6,10 +6,11 @@
   isn't after "comprising", "including", a clause's verb or a colon, or "a tool comprising a rod on
   the frame and made of steel" would be a steel tool. And "having a tip with a hole and made of
   steel" has a steel tip, since that "with" opens the tip's own list.
-- **Does rule 17 cover a measurement with no verb, after a list that has "comprising" or a colon?**
-  We say no, if the added words have a list that could take it. So the plate has the length in "a
-  tool comprising a rod coupled to a plate with a hole and a length of 5 mm", and in "comprising a
-  plate, which has a hole, and a length of 5 mm". Without those words, it would be the tool's.
+- **Does rule 17 hold if the added words have a list that could go on?** We say that a new part may
+  join that list, and a description after the part goes with it. So may a measurement with no verb,
+  if the earlier list has "comprising" or a colon. So the plate has the length in "a tool comprising
+  a rod coupled to a plate with a hole and a length of 5 mm", and in "comprising a plate, which has
+  a hole, and a length of 5 mm". Without those words, it would be the tool's.
 
 ## Rules that must always hold
 1. A reference passes only if it fits exactly one earlier part on every chain of parent claims.
@@ -32,7 +33,7 @@
     parts, wherever the commas and measurements fall.
 13. The rule for lists that use semicolons changes nothing in a claim that has no semicolon.
 14. Adding or changing any of the six status labels changes no finding, apart from its column.
-15. A file with no labels gets the same answers as it did before labels were read.
+15. The rules for labels and canceled claims change nothing in a file that has none.
 16. A canceled claim is never a parent, has no findings and isn't counted. A dependent claim always
     has a parent.
 17. Adding a preposition and its part to a description, or an aside between commas with "which",
@@ -104,7 +105,7 @@
   that its aside opened, so in "; a rod, which has a tip, and having a head", the head is the rod's.
 - In "a tool comprising a rod held on the frame with a screw, a cap, and a pin", the cap may be the
   tool's, so a limit for the rod after that is refused.
-- In "attached to the frame and the cover with a bolt", the cover is an object, and starts no clause.
+- In "held on the frame and the cover with a bolt", the cover is an object, and starts no clause.
 - Two parts can't share "made of", a verb such as "extending" or "coupled", or "with" and a
   measurement either. But "the frame, the nut and the cap with a bolt" is a list.
 - "A length and a width of the plate are 5 mm" is refused as a shared range, and so it is with
@@ -134,7 +135,8 @@
   name ends with the other's, as "stainless steel" does.
 - "Comprises a plastic" introduces a part, and gives no material. "Constructed of a plastic", "is
   of a plastic" and "entirely steel" are refused.
-- A limit on a reference that doesn't resolve binds no part on that chain. The reference is reported.
+- A limit on a reference that doesn't resolve binds no part on that chain. The reference is
+  reported.
 - A claim that introduces a part is never redundant. One that only broadens a limit is both
   `broader` and `redundant`.
 - A claim that narrows only some of a parent's chains adds something. Each of a claim's own parents

@@ -93,10 +93,10 @@ the invention. A new part after `and` is the next in the list, unless it complet
 But in `a tool comprising a chain engaging a cog and a ring and having a length of 5 mm`, the length
 could be the chain's, so a range or a material there is refused as unclear.
 
-A description may go on with more prepositions, `with` among them, and one after `and` is still about
-the part that it began with. So the rod has the length in `a rod extending from the frame to the cap
-and having a length of 5 mm`. With no `and`, as in `to a cap having a length of 5 mm`, it's the
-nearest part's.
+A description may go on with more prepositions, `with` among them, and one after `and` is still
+about the part that it began with. So the rod has the length in `a rod extending from the frame to
+the cap and having a length of 5 mm`. With no `and`, as in `to a cap having a length of 5 mm`, it's
+the nearest part's.
 - `Adjacent`, `opposite`, `proximate`, `close to`, `next to`, `parallel to`, `perpendicular to`,
   `relative to` and the words of position below count as prepositions. Any other verb or adjective
   starts a description of the nearest part.
@@ -281,6 +281,8 @@ that, so the command panics if it's ever false.
 **Only tested:**
 - Whose list each part is in. 2,000 generated claims that use semicolons have to be read back with
   the owners that they were written from.
+- That adding prepositions or an aside leaves the limit after `and` with its part, and that a word
+  of position changes no name or owner. Each is tried in a few thousand combinations of wording.
 - That a label changes no finding, and that canceled claims are left out and passed over. 500
   generated sets have to give the same findings with their labels removed or changed.
 - Parsing, converting units, and working out the kinds of a material. Text that's damaged, by any

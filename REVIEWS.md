@@ -1,5 +1,7 @@
 # Reviews
 
+Bugs 1, 2, 4, 6 and 7 below have been mended. Bugs 3, 5 and 8 to 11 are open.
+
 ## 2027-01-07, at 02e8fc5
 
 I read the parser and the checks' claims, and ran the built program on:

@@ -35,6 +35,8 @@ claims 2 200 "comprising a pN arm having a pN head, wherein the pN head defines 
 claims 2 200 "further comprising: a pN arm having a length of N m and an end, and a face; and a pN leg
   defining a face and further defining an end; wherein the end of the pN leg is flat and $narrower" |
   check ''
+claims 2 200 "comprising a pN arm downstream of the shaft with a pN pin and made of tin, wherein the
+  rod mates with the pN arm, which is hollow, and has a mass of N to M g and $narrower" | check ''
 
 # One fault among them is still found.
 {
