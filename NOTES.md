@@ -1,45 +1,38 @@
 # Notes
 
-## Open questions
-- **Is a list of parts a description, for rule 17?** We say that one after "having", "defining" or
-  "with" is, so "a rod having a hole in the tip and made of steel" is a steel rod. We say that it
-  isn't after "comprising", "including", a clause's verb or a colon, or "a tool comprising a rod on
-  the frame and made of steel" would be a steel tool. And "having a tip with a hole and made of
-  steel" has a steel tip, since that "with" opens the tip's own list.
-- **Does rule 17 hold if the added words have a list that could go on?** We say that a new part may
-  join that list, and a description after the part goes with it. So may a measurement with no verb,
-  if the earlier list has "comprising" or a colon. So the plate has the length in "a tool comprising
-  a rod coupled to a plate with a hole and a length of 5 mm", and in "comprising a plate, which has
-  a hole, and a length of 5 mm". Without those words, it would be the tool's.
-
 ## Rules that must always hold
-1. A reference passes only if it fits exactly one earlier part on every chain of parent claims.
+1. A reference passes only if it fits exactly one earlier part on every chain of parent claims. For
+   "the tip of the shaft", the shaft has to resolve, and only its own parts count.
 2. A part, a property or a limit that's only in a sibling claim never counts.
-3. A range that reaches outside a range that it inherits, on any chain, is always reported, whether
-   either has the property's short name or its full one, and names the part with its owner or
-   without.
-4. Limits on one part that can't all be met are always reported.
-5. A claim that only repeats a parent is reported, and one that narrows it never is.
-6. A chain that a finding names is a real chain of that claim, and has the fault.
-7. Text outside the language is refused with its place. It's never skipped or passed as clean.
-8. "The" before a property is ambiguous just when it fits several of that part's on some chain.
-9. 200 ordinary claims that each depend on any preceding claim are checked in about a second or
-   less, whether or not they use owners.
-10. "The tip of the shaft" passes only if, on every chain, the shaft resolves and owns exactly one
-    earlier part that fits. Another owner's tip, or a sibling claim's, never counts.
-11. Two parts of one name never share limits, and a part's limits bind neither its owner nor its own
-    parts.
-12. In a list that uses semicolons, a part that an item lists belongs to that item or to one of its
-    parts, wherever the commas and measurements fall.
-13. The rule for lists that use semicolons changes nothing in a claim that has no semicolon.
-14. Adding or changing any of the six status labels changes no finding, apart from its column.
-15. The rules for labels and canceled claims change nothing in a file that has none.
-16. A canceled claim is never a parent, has no findings and isn't counted. A dependent claim always
-    has a parent.
-17. Adding a preposition and its part to a description, or an aside between commas with "which",
-    never moves the limit after "and" to another part.
-18. Saying where a part is, with a word of position and "of the", never changes which references fit
+3. "The" before a property is ambiguous just when it fits several of that part's on some chain.
+4. Limits on one part that can't all be met are always reported, and so is a range that reaches
+   outside one that it inherits. That's on any chain, whether either has the property's short name
+   or its full one, and whether it names the part with its owner or without.
+5. Two parts of one name never share limits, and a part's limits bind neither its owner nor its own
+   parts.
+6. A claim that only repeats a parent is reported, and one that narrows it never is.
+7. A chain that a finding names is a real chain of that claim, and has the fault.
+8. Text outside the language is refused with its place. It's never skipped or passed as clean.
+9. In a list that uses semicolons, a part that an item lists belongs to that item or to one of its
+   parts, wherever the commas and measurements fall.
+10. Adding a preposition and its part to a description, or an aside between commas with "which",
+    never moves the limit after "and" to another part. There are two exceptions:
+    - A part that's listed by "comprising", "including", a clause's verb or a colon starts a
+      description of its own, so "a tool comprising a rod on the frame and made of steel" has a
+      steel rod. After "having", "defining" or "with", a part only does so if its own "with"
+      follows. So "a rod having a hole in the tip and made of steel" is a steel rod, but "having a
+      tip with a hole and made of steel" has a steel tip.
+    - If the added words have a list, a new part may join it, and a description after that part goes
+      with it. So may a measurement with no verb, if the earlier list has "comprising" or a colon.
+      So the plate has the length in "a tool comprising a rod coupled to a plate with a hole and a
+      length of 5 mm", and in "comprising a plate, which has a hole, and a length of 5 mm".
+11. Saying where a part is, with a word of position and "of the", never changes which references fit
     it.
+12. Adding or changing any of the six status labels changes no finding, apart from its column.
+13. A canceled claim is never a parent, has no findings and isn't counted. A dependent claim always
+    has a parent.
+14. 200 ordinary claims that each depend on any preceding claim are checked in about a second or
+    less, whether or not they use owners.
 
 ## Other rules
 - If any claim can't be read, the first error in each such claim is printed, and nothing is checked.
