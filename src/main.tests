@@ -1,40 +1,42 @@
 // These tests run the real main on a simulated machine.
-import server/scenarios { CommandResult, run_command, write_file }
+import server/scenarios { CommandResult, run_command }
 
-const bike = """
-  1. A bike.
-  2. The bike of claim 1, further comprising a bell.
-  3. The bike of claim 1 or 2, further comprising a lamp and
-     the bell.
-  """
+with scenarios
 
-fn with_tool(scene: fn()) {
-  scenarios.run(main, autostart: false, files: [("bike", bike)], scene)
-}
+const example: [u8] = embed "../examples/bicycle.txt"
 
-test "sound claims exit with 0" with scenarios {
-  with_tool(() => {
-    for arguments in ["", "-"] {
-      expect run_command(arguments, input: "1. A pin.")
-        == CommandResult { stdout: "1 claim, 0 findings\n" }
-    }
+fn run(input: Str = "", arguments: Str = "", files: [(Str, [u8])] = []) -> CommandResult {
+  var result = CommandResult {}
+  scenarios.run(main, autostart: false, files: files, () => {
+    result = run_command(arguments, input: input)
   })
+
+  result
 }
 
-test "findings exit with 1" with scenarios {
+test "sound claims exit with 0" {
+  for arguments in ["", "-"] {
+    expect run("1. A pin.", arguments: arguments)
+      == CommandResult { stdout: "1 claim, 0 findings\n" }
+  }
+}
+
+test "findings exit with 1" {
+  bike = """
+    1. A bike.
+    2. The bike of claim 1, further comprising a bell.
+    3. The bike of claim 1 or 2, further comprising a lamp and
+       the bell.
+    """
   stdout = """
     bike:4:4: claim 3: missing: "the bell" has no introduction; claim 2 has one, but isn't inherited [chain 1 > 3]
     3 claims, 1 finding
 
     """
-  with_tool(() => {
-    expect run_command("bike") == CommandResult { exit_code: 1, stdout }
-  })
+  expect run(arguments: "bike", files: [("bike", bike)]) == CommandResult { exit_code: 1, stdout }
 }
 
-const example: [u8] = embed "../examples/bicycle.txt"
-
-test "the example prints each finding that the README shows, in order" with scenarios {
+test "the example prints each finding that the README shows, in order" {
   stdout = """
     <stdin>:12:41: claim 4: missing: "the brake" has no introduction; claim 2 has one, but isn't inherited [chain 1 > 3 > 4]
     <stdin>:14:36: claim 5: ambiguous: "the wheel" could be the front wheel of claim 1 or the rear wheel of claim 1 [chain 1 > 5]
@@ -45,12 +47,10 @@ test "the example prints each finding that the README shows, in order" with scen
     8 claims, 6 findings
 
     """
-  with_tool(() => {
-    expect run_command("", input: example.utf8_lossy()) == CommandResult { exit_code: 1, stdout }
-  })
+  expect run(example.utf8_lossy()) == CommandResult { exit_code: 1, stdout }
 }
 
-test "a claim that can't be read keeps the others from passing" with scenarios {
+test "a claim that can't be read keeps the others from passing" {
   input =
     "1. A tool comprising a rod. 2. The tool of claim 1, wherein the rod is coupled to this frame."
   stderr = """
@@ -58,30 +58,25 @@ test "a claim that can't be read keeps the others from passing" with scenarios {
     claimcheck: the claims can't be read, so nothing was checked
 
     """
-  with_tool(() => {
-    for arguments in ["", "--show 1"] {
-      expect run_command(arguments, input: input) == CommandResult { exit_code: 2, stderr }
-    }
-  })
+  for arguments in ["", "--show 1"] {
+    expect run(input, arguments: arguments) == CommandResult { exit_code: 2, stderr }
+  }
 }
 
-test "input that can't be read exits with 2" with scenarios {
+test "input that can't be read exits with 2" {
   stderr = """
     <stdin>:1:6: expected the name of a part, but found "?"
     claimcheck: the claims can't be read, so nothing was checked
 
     """
-  with_tool(() => {
-    expect run_command("", input: "1. A ?") == CommandResult { exit_code: 2, stderr }
-    expect run_command("x")
-      == CommandResult { exit_code: 2, stderr: "claimcheck: \"x\": no such file or folder\n" }
-    write_file("latin", [u8(0xe9)])
-    expect run_command("latin")
-      == CommandResult { exit_code: 2, stderr: "claimcheck: latin isn't UTF-8 text\n" }
-  })
+  expect run("1. A ?") == CommandResult { exit_code: 2, stderr }
+  expect run(arguments: "x")
+    == CommandResult { exit_code: 2, stderr: "claimcheck: \"x\": no such file or folder\n" }
+  expect run(arguments: "latin", files: [("latin", [u8(0xe9)])])
+    == CommandResult { exit_code: 2, stderr: "claimcheck: latin isn't UTF-8 text\n" }
 }
 
-test "--show lists what each chain gathers" with scenarios {
+test "--show lists what each chain gathers" {
   input = """
     1. A bike having a mass of less than 9 kg.
     2. The bike of claim 1, further comprising a bell made of tin or brass.
@@ -101,14 +96,12 @@ test "--show lists what each chain gathers" with scenarios {
         material: brass (claim 3)
 
     """
-  with_tool(() => {
-    expect run_command("--show 3", input: input) == CommandResult { stdout }
-    expect run_command("--show 4", input: input)
-      == CommandResult { exit_code: 2, stderr: "claimcheck: there is no claim 4\n" }
-  })
+  expect run(input, arguments: "--show 3") == CommandResult { stdout }
+  expect run(input, arguments: "--show 4")
+    == CommandResult { exit_code: 2, stderr: "claimcheck: there is no claim 4\n" }
 }
 
-test "--show lists a range under its property's full name, if it has just one" with scenarios {
+test "--show lists a range under its property's full name, if it has just one" {
   input = """
     1. A tool comprising a rod having an outer diameter of 5 to 10 mm, wherein the thickness of the
        rod is 1 to 2 mm.
@@ -128,15 +121,13 @@ test "--show lists a range under its property's full name, if it has just one" w
       "the diameter of the rod", which doesn't resolve
         diameter: 7 mm (claim 4)
     """
-  with_tool(() => {
-    expect run_command("--show 3", input: input)
-      == CommandResult { stdout: "chain 1 > 2 > 3\n{gathered}\n" }
-    expect run_command("--show 4", input: input)
-      == CommandResult { stdout: "chain 1 > 2 > 3 > 4\n{gathered}\n{unresolved}\n" }
-  })
+  expect run(input, arguments: "--show 3")
+    == CommandResult { stdout: "chain 1 > 2 > 3\n{gathered}\n" }
+  expect run(input, arguments: "--show 4")
+    == CommandResult { stdout: "chain 1 > 2 > 3 > 4\n{gathered}\n{unresolved}\n" }
 }
 
-test "a file's definitions add to the common materials" with scenarios {
+test "a file's definitions add to the common materials" {
   input = """
     Inconel is a kind of metal.
     1. A tool comprising a rod made of a metal and a seal made of a polymer.
@@ -150,23 +141,19 @@ test "a file's definitions add to the common materials" with scenarios {
     5 claims, 1 finding
 
     """
-  with_tool(() => {
-    expect run_command("", input: input) == CommandResult { exit_code: 1, stdout }
-  })
+  expect run(input) == CommandResult { exit_code: 1, stdout }
 }
 
-test "wording that only looks like a dropped article or an unclear owner passes" with scenarios {
+test "wording that only looks like a dropped article or an unclear owner passes" {
   input = """
     1. A tool comprising a contact, a frame and a rod held by friction.
     2. The tool of claim 1, wherein the rod is in contact with the frame.
     3. A tool comprising a chain and a ring and having a length of 5 mm.
     """
-  with_tool(() => {
-    expect run_command("", input: input) == CommandResult { stdout: "3 claims, 0 findings\n" }
-  })
+  expect run(input) == CommandResult { stdout: "3 claims, 0 findings\n" }
 }
 
-test "--show gives a part the owner that it has on each chain" with scenarios {
+test "--show gives a part the owner that it has on each chain" {
   input = """
     1. A bike.
     2. The bike of claim 1, further comprising a disc brake.
@@ -184,12 +171,10 @@ test "--show gives a part the owner that it has on each chain" with scenarios {
       pad of the disc brake (claim 3)
 
     """
-  with_tool(() => {
-    expect run_command("--show 3", input: input) == CommandResult { stdout }
-  })
+  expect run(input, arguments: "--show 3") == CommandResult { stdout }
 }
 
-test "--show follows a part through the names of its owners" with scenarios {
+test "--show follows a part through the names of its owners" {
   input = """
     1. A tool comprising a shaft having a first end and a second end, a drive rod having a tip, and a nut.
     2. The tool of claim 1, wherein the tip of the rod defines a groove, and the depth of the groove of the tip is 1 mm.
@@ -211,15 +196,12 @@ test "--show follows a part through the names of its owners" with scenarios {
       "the groove of the rod", which doesn't resolve
         material: steel (claim 3)
     """
-  with_tool(() => {
-    expect run_command("--show 2", input: input)
-      == CommandResult { stdout: "chain 1 > 2\n{gathered}\n" }
-    expect run_command("--show 3", input: input)
-      == CommandResult { stdout: "chain 1 > 2 > 3\n{gathered}\n{added}\n" }
-  })
+  expect run(input, arguments: "--show 2") == CommandResult { stdout: "chain 1 > 2\n{gathered}\n" }
+  expect run(input, arguments: "--show 3")
+    == CommandResult { stdout: "chain 1 > 2 > 3\n{gathered}\n{added}\n" }
 }
 
-test "a property with no range is refused, and not taken for a part" with scenarios {
+test "a property with no range is refused, and not taken for a part" {
   input = """
     1. A tool comprising a slot and a rod having a length of 5 mm.
     2. The tool of claim 1, wherein the slot extends along the length of the rod.
@@ -229,12 +211,10 @@ test "a property with no range is refused, and not taken for a part" with scenar
     claimcheck: the claims can't be read, so nothing was checked
 
     """
-  with_tool(() => {
-    expect run_command("", input: input) == CommandResult { exit_code: 2, stderr }
-  })
+  expect run(input) == CommandResult { exit_code: 2, stderr }
 }
 
-test "parts that are named by their owners pass" with scenarios {
+test "parts that are named by their owners pass" {
   input = """
     1. A valve comprising: a housing defining a bore; a shaft having a first end and a second end; and a rod having a first end.
     2. The valve of claim 1, wherein the first end of the shaft is threaded.
@@ -245,12 +225,10 @@ test "parts that are named by their owners pass" with scenarios {
     4 claims, 0 findings
 
     """
-  with_tool(() => {
-    expect run_command("", input: input) == CommandResult { stdout }
-  })
+  expect run(input) == CommandResult { stdout }
 }
 
-test "a phrase with an owner is reported whole, unless it's the owner that fails" with scenarios {
+test "a phrase with an owner is reported whole, unless it's the owner that fails" {
   input = """
     1. A tool comprising: a shaft having a first end and a second end; and a rod having a first end.
     2. The tool of claim 1, wherein the first end is flat.
@@ -267,12 +245,10 @@ test "a phrase with an owner is reported whole, unless it's the owner that fails
     6 claims, 4 findings
 
     """
-  with_tool(() => {
-    expect run_command("", input: input) == CommandResult { exit_code: 1, stdout }
-  })
+  expect run(input) == CommandResult { exit_code: 1, stdout }
 }
 
-test "an owner's part can be missing on one chain, and reach outside on another" with scenarios {
+test "an owner's part can be missing on one chain, and reach outside on another" {
   input = """
     1. A tool comprising a shaft and a rod.
     2. The tool of claim 1, wherein the shaft has a tip having a length of 5 to 10 mm.
@@ -285,12 +261,10 @@ test "an owner's part can be missing on one chain, and reach outside on another"
     4 claims, 2 findings
 
     """
-  with_tool(() => {
-    expect run_command("", input: input) == CommandResult { exit_code: 1, stdout }
-  })
+  expect run(input) == CommandResult { exit_code: 1, stdout }
 }
 
-test "limits and repeats follow each of two parts with one name" with scenarios {
+test "limits and repeats follow each of two parts with one name" {
   input = """
     1. A tool comprising a shaft made of steel and having a tip having a diameter of 2 to 4 mm.
     2. The tool of claim 1, wherein the tip of the shaft is made of rubber.
@@ -305,12 +279,10 @@ test "limits and repeats follow each of two parts with one name" with scenarios 
     6 claims, 2 findings
 
     """
-  with_tool(() => {
-    expect run_command("", input: input) == CommandResult { exit_code: 1, stdout }
-  })
+  expect run(input) == CommandResult { exit_code: 1, stdout }
 }
 
-test "a name is a duplicate unless another owner has it" with scenarios {
+test "a name is a duplicate unless another owner has it" {
   input = """
     1. A tool comprising: a latch having a spring; and a lever.
     2. The tool of claim 1, wherein the lever has a spring.
@@ -325,12 +297,10 @@ test "a name is a duplicate unless another owner has it" with scenarios {
     5 claims, 3 findings
 
     """
-  with_tool(() => {
-    expect run_command("", input: input) == CommandResult { exit_code: 1, stdout }
-  })
+  expect run(input) == CommandResult { exit_code: 1, stdout }
 }
 
-test "a part's material is judged however it's spelled" with scenarios {
+test "a part's material is judged however it's spelled" {
   input = """
     1. A tool comprising a rod made of aluminum.
     2. The tool of claim 1, wherein a material of the rod is wood.
@@ -342,24 +312,20 @@ test "a part's material is judged however it's spelled" with scenarios {
     3 claims, 2 findings
 
     """
-  with_tool(() => {
-    expect run_command("", input: input) == CommandResult { exit_code: 1, stdout }
-  })
+  expect run(input) == CommandResult { exit_code: 1, stdout }
 }
 
-test "an item keeps a part that follows `, and`" with scenarios {
+test "an item keeps a part that follows `, and`" {
   input = """
     1. A drive comprising: a motor; a shaft having a first end coupled to the motor, and a second end; and a rod having a first end, and a second end.
     2. The drive of claim 1, wherein the second end of the shaft is threaded.
     3. The drive of claim 2, wherein the second end of the rod is threaded.
     """
   stdout = "3 claims, 0 findings\n"
-  with_tool(() => {
-    expect run_command("", input: input) == CommandResult { stdout }
-  })
+  expect run(input) == CommandResult { stdout }
 }
 
-test "an item keeps a part that follows a measurement" with scenarios {
+test "an item keeps a part that follows a measurement" {
   input = """
     1. A catheter comprising: a shaft having a length of 90 to 150 cm and a distal end; a guidewire having a diameter of 0.3 to 0.9 mm and a distal end; and a hub.
     2. The catheter of claim 1, wherein the distal end of the shaft is tapered.
@@ -370,12 +336,10 @@ test "an item keeps a part that follows a measurement" with scenarios {
     3 claims, 1 finding
 
     """
-  with_tool(() => {
-    expect run_command("", input: input) == CommandResult { exit_code: 1, stdout }
-  })
+  expect run(input) == CommandResult { exit_code: 1, stdout }
 }
 
-test "an item keeps a part that follows `further defining`" with scenarios {
+test "an item keeps a part that follows `further defining`" {
   input = """
     1. A valve comprising: a housing defining a bore and further defining a port having a diameter of 2 to 4 mm; and a stem.
     2. The valve of claim 1, wherein the diameter of the port of the housing is 3 to 5 mm.
@@ -385,12 +349,10 @@ test "an item keeps a part that follows `further defining`" with scenarios {
     2 claims, 1 finding
 
     """
-  with_tool(() => {
-    expect run_command("", input: input) == CommandResult { exit_code: 1, stdout }
-  })
+  expect run(input) == CommandResult { exit_code: 1, stdout }
 }
 
-test "each item's stretch is its own, up to `further comprising`" with scenarios {
+test "each item's stretch is its own, up to `further comprising`" {
   input = """
     1. A tool comprising: a housing having a top having a hole, and a bottom having a hole; a rod having a length of 5 mm, a tip, and a diameter of 2 mm; and a nut having a thread and a face and a slot, and further comprising a cap.
     """
@@ -413,12 +375,10 @@ test "each item's stretch is its own, up to `further comprising`" with scenarios
       cap (claim 1)
 
     """
-  with_tool(() => {
-    expect run_command("--show 1", input: input) == CommandResult { stdout }
-  })
+  expect run(input, arguments: "--show 1") == CommandResult { stdout }
 }
 
-test "a dependent claim's items keep their parts too" with scenarios {
+test "a dependent claim's items keep their parts too" {
   input = """
     1. A tool comprising a base.
     2. The tool of claim 1, wherein the base comprises: a rod having a length of 5 mm and a tip; and a cap having a rim and further including a vent.
@@ -435,13 +395,10 @@ test "a dependent claim's items keep their parts too" with scenarios {
       vent of the cap of the base (claim 2)
 
     """
-  with_tool(() => {
-    expect run_command("--show 2", input: input) == CommandResult { stdout }
-  })
+  expect run(input, arguments: "--show 2") == CommandResult { stdout }
 }
 
-test "a semicolon leads to the outer list once an item's colon list has had its `and`"
-    with scenarios {
+test "a semicolon leads to the outer list once an item's colon list has had its `and`" {
   input = """
     1. A tool comprising: a housing including: a top, and a bottom; a rod and a pin; and a nut.
     """
@@ -456,12 +413,10 @@ test "a semicolon leads to the outer list once an item's colon list has had its 
       nut (claim 1)
 
     """
-  with_tool(() => {
-    expect run_command("--show 1", input: input) == CommandResult { stdout }
-  })
+  expect run(input, arguments: "--show 1") == CommandResult { stdout }
 }
 
-test "a semicolon before `wherein` changes no owner" with scenarios {
+test "a semicolon before `wherein` changes no owner" {
   input = """
     1. A tool comprising a rod having a tip, and a nut; wherein the rod is hollow.
     """
@@ -473,23 +428,19 @@ test "a semicolon before `wherein` changes no owner" with scenarios {
       nut (claim 1)
 
     """
-  with_tool(() => {
-    expect run_command("--show 1", input: input) == CommandResult { stdout }
-  })
+  expect run(input, arguments: "--show 1") == CommandResult { stdout }
 }
 
-test "parts in the plural define a part of their own" with scenarios {
+test "parts in the plural define a part of their own" {
   input = """
     1. A clamp comprising a plurality of jaws.
     2. The clamp of claim 1, wherein the jaws define a gap.
     3. The clamp of claim 2, wherein the gap of the jaws has a width of 2 mm.
     """
-  with_tool(() => {
-    expect run_command("", input: input) == CommandResult { stdout: "3 claims, 0 findings\n" }
-  })
+  expect run(input) == CommandResult { stdout: "3 claims, 0 findings\n" }
 }
 
-test "labeled claims are checked, at the columns of the file as it's written" with scenarios {
+test "labeled claims are checked, at the columns of the file as it's written" {
   input = """
     1. (Previously Presented) A tool comprising a rod (12) having a length of 10 to 20 mm.
     2. (Withdrawn) The tool of claim 1, wherein the length of the rod is 5 to 15 mm.
@@ -501,12 +452,10 @@ test "labeled claims are checked, at the columns of the file as it's written" wi
     3 claims, 2 findings
 
     """
-  with_tool(() => {
-    expect run_command("", input: input) == CommandResult { exit_code: 1, stdout }
-  })
+  expect run(input) == CommandResult { exit_code: 1, stdout }
 }
 
-test "an unknown label is refused" with scenarios {
+test "an unknown label is refused" {
   input = """
     1. (Original) A tool comprising a rod.
     2. (Draft) The tool of claim 1, wherein the rod is hollow.
@@ -516,12 +465,10 @@ test "an unknown label is refused" with scenarios {
     claimcheck: the claims can't be read, so nothing was checked
 
     """
-  with_tool(() => {
-    expect run_command("", input: input) == CommandResult { exit_code: 2, stderr }
-  })
+  expect run(input) == CommandResult { exit_code: 2, stderr }
 }
 
-test "a canceled claim is neither inherited nor counted" with scenarios {
+test "a canceled claim is neither inherited nor counted" {
   input = """
     1. A tool comprising a rod.
     2. (Canceled).
@@ -533,26 +480,21 @@ test "a canceled claim is neither inherited nor counted" with scenarios {
     3 claims, 1 finding
 
     """
-  with_tool(() => {
-    expect run_command("", input: input) == CommandResult { exit_code: 1, stdout }
-    expect run_command("", input: "1. (Canceled)")
-      == CommandResult { stdout: "0 claims, 0 findings\n" }
-  })
+  expect run(input) == CommandResult { exit_code: 1, stdout }
+  expect run("1. (Canceled)") == CommandResult { stdout: "0 claims, 0 findings\n" }
 }
 
-test "--show treats a canceled claim as one that isn't there" with scenarios {
+test "--show treats a canceled claim as one that isn't there" {
   input = """
     1. A tool comprising a rod.
     2. (Canceled)
     3. The tool of claim 1, wherein the rod is hollow.
     """
-  with_tool(() => {
-    expect run_command("--show 2", input: input)
-      == CommandResult { exit_code: 2, stderr: "claimcheck: there is no claim 2\n" }
-  })
+  expect run(input, arguments: "--show 2")
+    == CommandResult { exit_code: 2, stderr: "claimcheck: there is no claim 2\n" }
 }
 
-test "an amended set with canceled claims passes" with scenarios {
+test "an amended set with canceled claims passes" {
   input = """
     1. (Currently amended) A tool comprising a rod having a length of 10 to 20 mm.
     2. (Canceled)
@@ -560,12 +502,10 @@ test "an amended set with canceled claims passes" with scenarios {
     4-6. (Cancelled)
     7. (New) The tool of claim 3, wherein the rod is hollow.
     """
-  with_tool(() => {
-    expect run_command("", input: input) == CommandResult { stdout: "3 claims, 0 findings\n" }
-  })
+  expect run(input) == CommandResult { stdout: "3 claims, 0 findings\n" }
 }
 
-test "--show has no chain through a run of canceled claims" with scenarios {
+test "--show has no chain through a run of canceled claims" {
   input = """
     1. (Original) A tool comprising a rod.
     2.-3. (Canceled)
@@ -584,12 +524,10 @@ test "--show has no chain through a run of canceled claims" with scenarios {
       cap (claim 5)
 
     """
-  with_tool(() => {
-    expect run_command("--show 5", input: input) == CommandResult { stdout }
-  })
+  expect run(input, arguments: "--show 5") == CommandResult { stdout }
 }
 
-test "canceled claims may come first and last" with scenarios {
+test "canceled claims may come first and last" {
   input = """
     Acetal is a kind of plastic.
     1–20. (canceled)
@@ -602,12 +540,10 @@ test "canceled claims may come first and last" with scenarios {
     2 claims, 1 finding
 
     """
-  with_tool(() => {
-    expect run_command("", input: input) == CommandResult { exit_code: 1, stdout }
-  })
+  expect run(input) == CommandResult { exit_code: 1, stdout }
 }
 
-test "a number that a run has canceled can't be used again" with scenarios {
+test "a number that a run has canceled can't be used again" {
   input = """
     1. A tool comprising a rod.
     2-4. (Canceled)
@@ -618,12 +554,10 @@ test "a number that a run has canceled can't be used again" with scenarios {
     claimcheck: the claims can't be read, so nothing was checked
 
     """
-  with_tool(() => {
-    expect run_command("", input: input) == CommandResult { exit_code: 2, stderr }
-  })
+  expect run(input) == CommandResult { exit_code: 2, stderr }
 }
 
-test "a limit after two prepositions is the described part's" with scenarios {
+test "a limit after two prepositions is the described part's" {
   input = """
     1. A tool comprising a frame made of aluminum, a cap, and a rod extending from the frame to the cap and having a length of 10 to 20 mm.
     2. The tool of claim 1, wherein the length of the rod is 5 to 30 mm.
@@ -637,12 +571,10 @@ test "a limit after two prepositions is the described part's" with scenarios {
     5 claims, 2 findings
 
     """
-  with_tool(() => {
-    expect run_command("", input: input) == CommandResult { exit_code: 1, stdout }
-  })
+  expect run(input) == CommandResult { exit_code: 1, stdout }
 }
 
-test "a range for two parts at once is refused" with scenarios {
+test "a range for two parts at once is refused" {
   input = """
     1. A tool comprising a first arm and a second arm, the first arm and the second arm having a length of 10 to 20 mm.
     2. The tool of claim 1, wherein the length of the first arm is 5 to 30 mm.
@@ -652,12 +584,10 @@ test "a range for two parts at once is refused" with scenarios {
     claimcheck: the claims can't be read, so nothing was checked
 
     """
-  with_tool(() => {
-    expect run_command("", input: input) == CommandResult { exit_code: 2, stderr }
-  })
+  expect run(input) == CommandResult { exit_code: 2, stderr }
 }
 
-test "a material for two parts at once is refused" with scenarios {
+test "a material for two parts at once is refused" {
   input = """
     1. A tool comprising a frame, a rod made of steel, and a pin.
     2. The tool of claim 1, wherein the frame has a slot, and the rod and the pin are made of wood.
@@ -667,12 +597,10 @@ test "a material for two parts at once is refused" with scenarios {
     claimcheck: the claims can't be read, so nothing was checked
 
     """
-  with_tool(() => {
-    expect run_command("", input: input) == CommandResult { exit_code: 2, stderr }
-  })
+  expect run(input) == CommandResult { exit_code: 2, stderr }
 }
 
-test "a range for two properties at once is refused" with scenarios {
+test "a range for two properties at once is refused" {
   input = """
     1. A tool comprising a plate having a length of 10 to 20 mm.
     2. The tool of claim 1, wherein the plate has a length and a width of 5 to 30 mm.
@@ -682,12 +610,10 @@ test "a range for two properties at once is refused" with scenarios {
     claimcheck: the claims can't be read, so nothing was checked
 
     """
-  with_tool(() => {
-    expect run_command("", input: input) == CommandResult { exit_code: 2, stderr }
-  })
+  expect run(input) == CommandResult { exit_code: 2, stderr }
 }
 
-test "a part that's downstream of another keeps its name" with scenarios {
+test "a part that's downstream of another keeps its name" {
   input = """
     1. A system comprising a pump, a hub, a first filter, a second filter disposed downstream of the pump, a valve upstream of the pump, and a balloon located distal of the hub.
     2. The system of claim 1, wherein the filter is made of steel.
@@ -700,12 +626,10 @@ test "a part that's downstream of another keeps its name" with scenarios {
     4 claims, 2 findings
 
     """
-  with_tool(() => {
-    expect run_command("", input: input) == CommandResult { exit_code: 1, stdout }
-  })
+  expect run(input) == CommandResult { exit_code: 1, stdout }
 }
 
-test "a verb before `with` isn't in its subject's name" with scenarios {
+test "a verb before `with` isn't in its subject's name" {
   input = """
     1. A tool comprising a first rod and a nut.
     2. The tool of claim 1, wherein the first rod cooperates with the nut.
@@ -718,12 +642,10 @@ test "a verb before `with` isn't in its subject's name" with scenarios {
     5 claims, 1 finding
 
     """
-  with_tool(() => {
-    expect run_command("", input: input) == CommandResult { exit_code: 1, stdout }
-  })
+  expect run(input) == CommandResult { exit_code: 1, stdout }
 }
 
-test "a verb after an aside with `which` is the main clause's" with scenarios {
+test "a verb after an aside with `which` is the main clause's" {
   input = """
     1. A tool comprising a frame and a rod having a length of 10 to 20 mm.
     2. The tool of claim 1, wherein the rod is coupled to the frame, which is made of steel, and has a length of 5 to 30 mm.
@@ -734,19 +656,15 @@ test "a verb after an aside with `which` is the main clause's" with scenarios {
     3 claims, 1 finding
 
     """
-  with_tool(() => {
-    expect run_command("", input: input) == CommandResult { exit_code: 1, stdout }
-  })
+  expect run(input) == CommandResult { exit_code: 1, stdout }
 }
 
-test "sound claims that look like shared limits or positions still pass" with scenarios {
+test "sound claims that look like shared limits or positions still pass" {
   input = """
     1. A tool comprising: a frame; a nut; a shaft; a cover having a length and a width; a base having a hole and a height of 5 mm; and two side plates with a slot.
     2. The tool of claim 1, wherein the shaft engages the frame and the nut is made of steel.
     3. The tool of claim 1, wherein a distal end of the shaft is flat.
     4. The tool of claim 3, wherein the distal end of the shaft is coupled to the frame, the nut and the cover, and the slot of the side plates is round.
     """
-  with_tool(() => {
-    expect run_command("", input: input) == CommandResult { stdout: "4 claims, 0 findings\n" }
-  })
+  expect run(input) == CommandResult { stdout: "4 claims, 0 findings\n" }
 }
