@@ -14,6 +14,8 @@ fn run(input: Str = "", arguments: Str = "", files: [(Str, [u8])] = []) -> Comma
   result
 }
 
+// ---- Input, output and exit codes
+
 test "sound claims exit with 0" {
   for arguments in ["", "-"] {
     expect run("1. A pin.", arguments: arguments)
@@ -50,6 +52,19 @@ test "the example prints each finding that the README shows, in order" {
   expect run(example.utf8_lossy()) == CommandResult { exit_code: 1, stdout }
 }
 
+test "input that can't be read exits with 2" {
+  stderr = """
+    <stdin>:1:6: expected the name of a part, but found "?"
+    claimcheck: the claims can't be read, so nothing was checked
+
+    """
+  expect run("1. A ?") == CommandResult { exit_code: 2, stderr }
+  expect run(arguments: "x")
+    == CommandResult { exit_code: 2, stderr: "claimcheck: \"x\": no such file or folder\n" }
+  expect run(arguments: "latin", files: [("latin", [u8(0xe9)])])
+    == CommandResult { exit_code: 2, stderr: "claimcheck: latin isn't UTF-8 text\n" }
+}
+
 test "a claim that can't be read keeps the others from passing" {
   input =
     "1. A tool comprising a rod. 2. The tool of claim 1, wherein the rod is coupled to this frame."
@@ -63,18 +78,7 @@ test "a claim that can't be read keeps the others from passing" {
   }
 }
 
-test "input that can't be read exits with 2" {
-  stderr = """
-    <stdin>:1:6: expected the name of a part, but found "?"
-    claimcheck: the claims can't be read, so nothing was checked
-
-    """
-  expect run("1. A ?") == CommandResult { exit_code: 2, stderr }
-  expect run(arguments: "x")
-    == CommandResult { exit_code: 2, stderr: "claimcheck: \"x\": no such file or folder\n" }
-  expect run(arguments: "latin", files: [("latin", [u8(0xe9)])])
-    == CommandResult { exit_code: 2, stderr: "claimcheck: latin isn't UTF-8 text\n" }
-}
+// ---- --show
 
 test "--show lists what each chain gathers" {
   input = """
@@ -127,32 +131,6 @@ test "--show lists a range under its property's full name, if it has just one" {
     == CommandResult { stdout: "chain 1 > 2 > 3 > 4\n{gathered}\n{unresolved}\n" }
 }
 
-test "a file's definitions add to the common materials" {
-  input = """
-    Inconel is a kind of metal.
-    1. A tool comprising a rod made of a metal and a seal made of a polymer.
-    2. The tool of claim 1, wherein the rod is made of stainless steel.
-    3. The tool of claim 1, wherein the rod is wood.
-    4. The tool of claim 1, wherein the seal is made of silicone or nylon.
-    5. The tool of claim 1, wherein the rod is made of inconel or brass.
-    """
-  stdout = """
-    <stdin>:4:44: claim 3: contradictory: the material of the rod, wood, contradicts "a metal" in claim 1 [chain 1 > 3]
-    5 claims, 1 finding
-
-    """
-  expect run(input) == CommandResult { exit_code: 1, stdout }
-}
-
-test "wording that only looks like a dropped article or an unclear owner passes" {
-  input = """
-    1. A tool comprising a contact, a frame and a rod held by friction.
-    2. The tool of claim 1, wherein the rod is in contact with the frame.
-    3. A tool comprising a chain and a ring and having a length of 5 mm.
-    """
-  expect run(input) == CommandResult { stdout: "3 claims, 0 findings\n" }
-}
-
 test "--show gives a part the owner that it has on each chain" {
   input = """
     1. A bike.
@@ -201,18 +179,7 @@ test "--show follows a part through the names of its owners" {
     == CommandResult { stdout: "chain 1 > 2 > 3\n{gathered}\n{added}\n" }
 }
 
-test "a property with no range is refused, and not taken for a part" {
-  input = """
-    1. A tool comprising a slot and a rod having a length of 5 mm.
-    2. The tool of claim 1, wherein the slot extends along the length of the rod.
-    """
-  stderr = """
-    <stdin>:2:56: "length" names a property, so it needs "is" and a range
-    claimcheck: the claims can't be read, so nothing was checked
-
-    """
-  expect run(input) == CommandResult { exit_code: 2, stderr }
-}
+// ---- References and owners
 
 test "parts that are named by their owners pass" {
   input = """
@@ -300,6 +267,47 @@ test "a name is a duplicate unless another owner has it" {
   expect run(input) == CommandResult { exit_code: 1, stdout }
 }
 
+test "a property with no range is refused, and not taken for a part" {
+  input = """
+    1. A tool comprising a slot and a rod having a length of 5 mm.
+    2. The tool of claim 1, wherein the slot extends along the length of the rod.
+    """
+  stderr = """
+    <stdin>:2:56: "length" names a property, so it needs "is" and a range
+    claimcheck: the claims can't be read, so nothing was checked
+
+    """
+  expect run(input) == CommandResult { exit_code: 2, stderr }
+}
+
+test "parts in the plural define a part of their own" {
+  input = """
+    1. A clamp comprising a plurality of jaws.
+    2. The clamp of claim 1, wherein the jaws define a gap.
+    3. The clamp of claim 2, wherein the gap of the jaws has a width of 2 mm.
+    """
+  expect run(input) == CommandResult { stdout: "3 claims, 0 findings\n" }
+}
+
+// ---- Materials
+
+test "a file's definitions add to the common materials" {
+  input = """
+    Inconel is a kind of metal.
+    1. A tool comprising a rod made of a metal and a seal made of a polymer.
+    2. The tool of claim 1, wherein the rod is made of stainless steel.
+    3. The tool of claim 1, wherein the rod is wood.
+    4. The tool of claim 1, wherein the seal is made of silicone or nylon.
+    5. The tool of claim 1, wherein the rod is made of inconel or brass.
+    """
+  stdout = """
+    <stdin>:4:44: claim 3: contradictory: the material of the rod, wood, contradicts "a metal" in claim 1 [chain 1 > 3]
+    5 claims, 1 finding
+
+    """
+  expect run(input) == CommandResult { exit_code: 1, stdout }
+}
+
 test "a part's material is judged however it's spelled" {
   input = """
     1. A tool comprising a rod made of aluminum.
@@ -314,6 +322,8 @@ test "a part's material is judged however it's spelled" {
     """
   expect run(input) == CommandResult { exit_code: 1, stdout }
 }
+
+// ---- Lists that use semicolons
 
 test "an item keeps a part that follows `, and`" {
   input = """
@@ -431,14 +441,134 @@ test "a semicolon before `wherein` changes no owner" {
   expect run(input, arguments: "--show 1") == CommandResult { stdout }
 }
 
-test "parts in the plural define a part of their own" {
+// ---- Which part a limit is about
+
+test "a limit after two prepositions is the described part's" {
   input = """
-    1. A clamp comprising a plurality of jaws.
-    2. The clamp of claim 1, wherein the jaws define a gap.
-    3. The clamp of claim 2, wherein the gap of the jaws has a width of 2 mm.
+    1. A tool comprising a frame made of aluminum, a cap, and a rod extending from the frame to the cap and having a length of 10 to 20 mm.
+    2. The tool of claim 1, wherein the length of the rod is 5 to 30 mm.
+    3. The tool of claim 1, further comprising a pin attached to the frame by a bolt and made of steel.
+    4. The tool of claim 1, further comprising a lever attached to the frame with a screw, and made of brass.
+    5. The tool of claim 1, wherein the rod extends from the frame to a stop having a length of 50 mm.
+    """
+  stdout = """
+    <stdin>:2:1: claim 2: redundant: it adds nothing to claim 1
+    <stdin>:2:58: claim 2: broader: the length of the rod, 5 to 30 mm, reaches outside "10 to 20 mm" in claim 1 [chain 1 > 2]
+    5 claims, 2 findings
+
+    """
+  expect run(input) == CommandResult { exit_code: 1, stdout }
+}
+
+test "a verb after an aside with `which` is the main clause's" {
+  input = """
+    1. A tool comprising a frame and a rod having a length of 10 to 20 mm.
+    2. The tool of claim 1, wherein the rod is coupled to the frame, which is made of steel, and has a length of 5 to 30 mm.
+    3. The tool of claim 1, wherein the rod is coupled to the frame, which is made of steel and has a length of 5 to 30 mm.
+    """
+  stdout = """
+    <stdin>:2:110: claim 2: broader: the length of the rod, 5 to 30 mm, reaches outside "10 to 20 mm" in claim 1 [chain 1 > 2]
+    3 claims, 1 finding
+
+    """
+  expect run(input) == CommandResult { exit_code: 1, stdout }
+}
+
+test "wording that only looks like a dropped article or an unclear owner passes" {
+  input = """
+    1. A tool comprising a contact, a frame and a rod held by friction.
+    2. The tool of claim 1, wherein the rod is in contact with the frame.
+    3. A tool comprising a chain and a ring and having a length of 5 mm.
     """
   expect run(input) == CommandResult { stdout: "3 claims, 0 findings\n" }
 }
+
+// ---- Limits that can't be shared
+
+test "a range for two parts at once is refused" {
+  input = """
+    1. A tool comprising a first arm and a second arm, the first arm and the second arm having a length of 10 to 20 mm.
+    2. The tool of claim 1, wherein the length of the first arm is 5 to 30 mm.
+    """
+  stderr = """
+    <stdin>:1:52: two parts can't share a verb: give each a clause of its own
+    claimcheck: the claims can't be read, so nothing was checked
+
+    """
+  expect run(input) == CommandResult { exit_code: 2, stderr }
+}
+
+test "a material for two parts at once is refused" {
+  input = """
+    1. A tool comprising a frame, a rod made of steel, and a pin.
+    2. The tool of claim 1, wherein the frame has a slot, and the rod and the pin are made of wood.
+    """
+  stderr = """
+    <stdin>:2:59: two parts can't share a verb: give each a clause of its own
+    claimcheck: the claims can't be read, so nothing was checked
+
+    """
+  expect run(input) == CommandResult { exit_code: 2, stderr }
+}
+
+test "a range for two properties at once is refused" {
+  input = """
+    1. A tool comprising a plate having a length of 10 to 20 mm.
+    2. The tool of claim 1, wherein the plate has a length and a width of 5 to 30 mm.
+    """
+  stderr = """
+    <stdin>:2:47: "length" has no range: give each property a range of its own
+    claimcheck: the claims can't be read, so nothing was checked
+
+    """
+  expect run(input) == CommandResult { exit_code: 2, stderr }
+}
+
+test "sound claims that look like shared limits or positions still pass" {
+  input = """
+    1. A tool comprising: a frame; a nut; a shaft; a cover having a length and a width; a base having a hole and a height of 5 mm; and two side plates with a slot.
+    2. The tool of claim 1, wherein the shaft engages the frame and the nut is made of steel.
+    3. The tool of claim 1, wherein a distal end of the shaft is flat.
+    4. The tool of claim 3, wherein the distal end of the shaft is coupled to the frame, the nut and the cover, and the slot of the side plates is round.
+    """
+  expect run(input) == CommandResult { stdout: "4 claims, 0 findings\n" }
+}
+
+// ---- Where a name ends
+
+test "a part that's downstream of another keeps its name" {
+  input = """
+    1. A system comprising a pump, a hub, a first filter, a second filter disposed downstream of the pump, a valve upstream of the pump, and a balloon located distal of the hub.
+    2. The system of claim 1, wherein the filter is made of steel.
+    3. The system of claim 1, wherein the valve is made of brass, and the balloon is made of nylon.
+    4. The system of claim 1, wherein the valve of the pump is hollow.
+    """
+  stdout = """
+    <stdin>:2:35: claim 2: ambiguous: "the filter" could be the first filter of claim 1 or the second filter of claim 1 [chain 1 > 2]
+    <stdin>:4:35: claim 4: missing: "the valve of the pump" has no introduction [chain 1 > 4]
+    4 claims, 2 findings
+
+    """
+  expect run(input) == CommandResult { exit_code: 1, stdout }
+}
+
+test "a verb before `with` isn't in its subject's name" {
+  input = """
+    1. A tool comprising a first rod and a nut.
+    2. The tool of claim 1, wherein the first rod cooperates with the nut.
+    3. The tool of claim 1, wherein the nut aligns with the rod.
+    4. The tool of claim 1, wherein a second rod mates with the nut.
+    5. The tool of claim 4, wherein the rod is hollow.
+    """
+  stdout = """
+    <stdin>:5:33: claim 5: ambiguous: "the rod" could be the first rod of claim 1 or the second rod of claim 4 [chain 1 > 4 > 5]
+    5 claims, 1 finding
+
+    """
+  expect run(input) == CommandResult { exit_code: 1, stdout }
+}
+
+// ---- Labels and canceled claims
 
 test "labeled claims are checked, at the columns of the file as it's written" {
   input = """
@@ -484,16 +614,6 @@ test "a canceled claim is neither inherited nor counted" {
   expect run("1. (Canceled)") == CommandResult { stdout: "0 claims, 0 findings\n" }
 }
 
-test "--show treats a canceled claim as one that isn't there" {
-  input = """
-    1. A tool comprising a rod.
-    2. (Canceled)
-    3. The tool of claim 1, wherein the rod is hollow.
-    """
-  expect run(input, arguments: "--show 2")
-    == CommandResult { exit_code: 2, stderr: "claimcheck: there is no claim 2\n" }
-}
-
 test "an amended set with canceled claims passes" {
   input = """
     1. (Currently amended) A tool comprising a rod having a length of 10 to 20 mm.
@@ -503,28 +623,6 @@ test "an amended set with canceled claims passes" {
     7. (New) The tool of claim 3, wherein the rod is hollow.
     """
   expect run(input) == CommandResult { stdout: "3 claims, 0 findings\n" }
-}
-
-test "--show has no chain through a run of canceled claims" {
-  input = """
-    1. (Original) A tool comprising a rod.
-    2.-3. (Canceled)
-    4. (Original) The tool of claim 1, further comprising a nut.
-    5. (New) The tool of any one of claims 1 to 4, further comprising a cap.
-    """
-  stdout = """
-    chain 1 > 5
-      tool (claim 1)
-      rod (claim 1)
-      cap (claim 5)
-    chain 1 > 4 > 5
-      tool (claim 1)
-      rod (claim 1)
-      nut (claim 4)
-      cap (claim 5)
-
-    """
-  expect run(input, arguments: "--show 5") == CommandResult { stdout }
 }
 
 test "canceled claims may come first and last" {
@@ -557,114 +655,34 @@ test "a number that a run has canceled can't be used again" {
   expect run(input) == CommandResult { exit_code: 2, stderr }
 }
 
-test "a limit after two prepositions is the described part's" {
+test "--show treats a canceled claim as one that isn't there" {
   input = """
-    1. A tool comprising a frame made of aluminum, a cap, and a rod extending from the frame to the cap and having a length of 10 to 20 mm.
-    2. The tool of claim 1, wherein the length of the rod is 5 to 30 mm.
-    3. The tool of claim 1, further comprising a pin attached to the frame by a bolt and made of steel.
-    4. The tool of claim 1, further comprising a lever attached to the frame with a screw, and made of brass.
-    5. The tool of claim 1, wherein the rod extends from the frame to a stop having a length of 50 mm.
+    1. A tool comprising a rod.
+    2. (Canceled)
+    3. The tool of claim 1, wherein the rod is hollow.
+    """
+  expect run(input, arguments: "--show 2")
+    == CommandResult { exit_code: 2, stderr: "claimcheck: there is no claim 2\n" }
+}
+
+test "--show has no chain through a run of canceled claims" {
+  input = """
+    1. (Original) A tool comprising a rod.
+    2.-3. (Canceled)
+    4. (Original) The tool of claim 1, further comprising a nut.
+    5. (New) The tool of any one of claims 1 to 4, further comprising a cap.
     """
   stdout = """
-    <stdin>:2:1: claim 2: redundant: it adds nothing to claim 1
-    <stdin>:2:58: claim 2: broader: the length of the rod, 5 to 30 mm, reaches outside "10 to 20 mm" in claim 1 [chain 1 > 2]
-    5 claims, 2 findings
+    chain 1 > 5
+      tool (claim 1)
+      rod (claim 1)
+      cap (claim 5)
+    chain 1 > 4 > 5
+      tool (claim 1)
+      rod (claim 1)
+      nut (claim 4)
+      cap (claim 5)
 
     """
-  expect run(input) == CommandResult { exit_code: 1, stdout }
-}
-
-test "a range for two parts at once is refused" {
-  input = """
-    1. A tool comprising a first arm and a second arm, the first arm and the second arm having a length of 10 to 20 mm.
-    2. The tool of claim 1, wherein the length of the first arm is 5 to 30 mm.
-    """
-  stderr = """
-    <stdin>:1:52: two parts can't share a verb: give each a clause of its own
-    claimcheck: the claims can't be read, so nothing was checked
-
-    """
-  expect run(input) == CommandResult { exit_code: 2, stderr }
-}
-
-test "a material for two parts at once is refused" {
-  input = """
-    1. A tool comprising a frame, a rod made of steel, and a pin.
-    2. The tool of claim 1, wherein the frame has a slot, and the rod and the pin are made of wood.
-    """
-  stderr = """
-    <stdin>:2:59: two parts can't share a verb: give each a clause of its own
-    claimcheck: the claims can't be read, so nothing was checked
-
-    """
-  expect run(input) == CommandResult { exit_code: 2, stderr }
-}
-
-test "a range for two properties at once is refused" {
-  input = """
-    1. A tool comprising a plate having a length of 10 to 20 mm.
-    2. The tool of claim 1, wherein the plate has a length and a width of 5 to 30 mm.
-    """
-  stderr = """
-    <stdin>:2:47: "length" has no range: give each property a range of its own
-    claimcheck: the claims can't be read, so nothing was checked
-
-    """
-  expect run(input) == CommandResult { exit_code: 2, stderr }
-}
-
-test "a part that's downstream of another keeps its name" {
-  input = """
-    1. A system comprising a pump, a hub, a first filter, a second filter disposed downstream of the pump, a valve upstream of the pump, and a balloon located distal of the hub.
-    2. The system of claim 1, wherein the filter is made of steel.
-    3. The system of claim 1, wherein the valve is made of brass, and the balloon is made of nylon.
-    4. The system of claim 1, wherein the valve of the pump is hollow.
-    """
-  stdout = """
-    <stdin>:2:35: claim 2: ambiguous: "the filter" could be the first filter of claim 1 or the second filter of claim 1 [chain 1 > 2]
-    <stdin>:4:35: claim 4: missing: "the valve of the pump" has no introduction [chain 1 > 4]
-    4 claims, 2 findings
-
-    """
-  expect run(input) == CommandResult { exit_code: 1, stdout }
-}
-
-test "a verb before `with` isn't in its subject's name" {
-  input = """
-    1. A tool comprising a first rod and a nut.
-    2. The tool of claim 1, wherein the first rod cooperates with the nut.
-    3. The tool of claim 1, wherein the nut aligns with the rod.
-    4. The tool of claim 1, wherein a second rod mates with the nut.
-    5. The tool of claim 4, wherein the rod is hollow.
-    """
-  stdout = """
-    <stdin>:5:33: claim 5: ambiguous: "the rod" could be the first rod of claim 1 or the second rod of claim 4 [chain 1 > 4 > 5]
-    5 claims, 1 finding
-
-    """
-  expect run(input) == CommandResult { exit_code: 1, stdout }
-}
-
-test "a verb after an aside with `which` is the main clause's" {
-  input = """
-    1. A tool comprising a frame and a rod having a length of 10 to 20 mm.
-    2. The tool of claim 1, wherein the rod is coupled to the frame, which is made of steel, and has a length of 5 to 30 mm.
-    3. The tool of claim 1, wherein the rod is coupled to the frame, which is made of steel and has a length of 5 to 30 mm.
-    """
-  stdout = """
-    <stdin>:2:110: claim 2: broader: the length of the rod, 5 to 30 mm, reaches outside "10 to 20 mm" in claim 1 [chain 1 > 2]
-    3 claims, 1 finding
-
-    """
-  expect run(input) == CommandResult { exit_code: 1, stdout }
-}
-
-test "sound claims that look like shared limits or positions still pass" {
-  input = """
-    1. A tool comprising: a frame; a nut; a shaft; a cover having a length and a width; a base having a hole and a height of 5 mm; and two side plates with a slot.
-    2. The tool of claim 1, wherein the shaft engages the frame and the nut is made of steel.
-    3. The tool of claim 1, wherein a distal end of the shaft is flat.
-    4. The tool of claim 3, wherein the distal end of the shaft is coupled to the frame, the nut and the cover, and the slot of the side plates is round.
-    """
-  expect run(input) == CommandResult { stdout: "4 claims, 0 findings\n" }
+  expect run(input, arguments: "--show 5") == CommandResult { stdout }
 }
