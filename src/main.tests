@@ -78,6 +78,24 @@ test "a claim that can't be read keeps the others from passing" {
   }
 }
 
+test "a file's findings have its path, and say why each reference is missing" {
+  clamp = """
+    1. A clamp comprising a jaw coupled to the screw, and a screw.
+    2. The clamp of claim 1, further comprising a pad.
+    3. The clamp of claim 1, characterized in that the pad is made of rubber.
+    4. The vise of claim 1, wherein the jaw is flat.
+    """
+  stdout = """
+    drafts/clamp.txt:1:40: claim 1: missing: "the screw" has no introduction until later in this claim
+    drafts/clamp.txt:3:48: claim 3: missing: "the pad" has no introduction; claim 2 has one, but isn't inherited [chain 1 > 3]
+    drafts/clamp.txt:4:4: claim 4: missing: claim 1 is for the clamp, not "the vise" [chain 1 > 4]
+    4 claims, 3 findings
+
+    """
+  expect run(arguments: "drafts/clamp.txt", files: [("drafts/clamp.txt", clamp)])
+    == CommandResult { exit_code: 1, stdout }
+}
+
 // ---- --show
 
 test "--show lists what each chain gathers" {
@@ -177,6 +195,36 @@ test "--show follows a part through the names of its owners" {
   expect run(input, arguments: "--show 2") == CommandResult { stdout: "chain 1 > 2\n{gathered}\n" }
   expect run(input, arguments: "--show 3")
     == CommandResult { stdout: "chain 1 > 2 > 3\n{gathered}\n{added}\n" }
+}
+
+test "--show lists a limit whose part or property doesn't resolve apart from the others" {
+  input = """
+    1. A tool comprising a tube having an inner diameter of 4 mm and an outer diameter of 6 mm.
+    2. The tool of claim 1, further comprising a cap.
+    3. The tool of claim 1 or 2, wherein the cap is made of brass and the diameter of the tube is 5 mm.
+    """
+  stdout = """
+    chain 1 > 3
+      tool (claim 1)
+      tube (claim 1)
+        inner diameter: 4 mm (claim 1)
+        outer diameter: 6 mm (claim 1)
+      "the cap", which doesn't resolve
+        material: brass (claim 3)
+      "the diameter of the tube", which doesn't resolve
+        diameter: 5 mm (claim 3)
+    chain 1 > 2 > 3
+      tool (claim 1)
+      tube (claim 1)
+        inner diameter: 4 mm (claim 1)
+        outer diameter: 6 mm (claim 1)
+      cap (claim 2)
+        material: brass (claim 3)
+      "the diameter of the tube", which doesn't resolve
+        diameter: 5 mm (claim 3)
+
+    """
+  expect run(input, arguments: "--show 3") == CommandResult { stdout }
 }
 
 // ---- References and owners
@@ -289,7 +337,7 @@ test "parts in the plural define a part of their own" {
   expect run(input) == CommandResult { stdout: "3 claims, 0 findings\n" }
 }
 
-// ---- Materials
+// ---- Ranges, materials and repeats
 
 test "a file's definitions add to the common materials" {
   input = """
@@ -321,6 +369,44 @@ test "a part's material is judged however it's spelled" {
 
     """
   expect run(input) == CommandResult { exit_code: 1, stdout }
+}
+
+test "ranges are compared across units, and reported if they can't be or are empty" {
+  input = """
+    1. A heater comprising a rod having a length of 25.4 to 50.8 mm and a temperature of at least 0 °C but less than 100 °C.
+    2. The heater of claim 1, wherein the length of the rod is 1 to 2 inches.
+    3. The heater of claim 1, wherein the temperature of the rod is 32 to 212 °F.
+    4. The heater of claim 1, wherein the length of the rod is 30 g.
+    5. The heater of claim 1, wherein the length of the rod is 4 to 3 cm.
+    """
+  stdout = """
+    <stdin>:2:1: claim 2: redundant: it adds nothing to claim 1
+    <stdin>:3:1: claim 3: redundant: it adds nothing to claim 1
+    <stdin>:3:65: claim 3: broader: the temperature of the rod, 32 to 212 °F, reaches outside "at least 0 °C but less than 100 °C" in claim 1 [chain 1 > 3]
+    <stdin>:4:60: claim 4: incomparable: the length of the rod, 30 g, can't be compared with "25.4 to 50.8 mm" in claim 1 [chain 1 > 4]
+    <stdin>:5:60: claim 5: contradictory: the length of the rod, 4 to 3 cm, allows no value
+    5 claims, 5 findings
+
+    """
+  expect run(input) == CommandResult { exit_code: 1, stdout }
+}
+
+test "a claim that repeats any one of its parents is redundant" {
+  input = """
+    1. A brake comprising a rim and a pad engaging the rim and having a width of at least 5 mm.
+    2. The brake of claim 1, wherein the width of the pad is 5 to 9 mm.
+    3. The brake of claim 1, wherein the pad engages the rim.
+    4. The brake of claim 1 or 2, wherein the width of the pad is 0.5 to 0.9 cm.
+    5. The brake of claim 4, wherein the width of the pad is 5 to 9 mm.
+    """
+  stdout = """
+    <stdin>:3:1: claim 3: redundant: it adds nothing to claim 1
+    <stdin>:4:1: claim 4: redundant: it adds nothing to claim 2
+    <stdin>:5:1: claim 5: redundant: it adds nothing to claim 4
+    5 claims, 3 findings
+
+    """
+  expect run(input, arguments: "-") == CommandResult { exit_code: 1, stdout }
 }
 
 // ---- Lists that use semicolons
@@ -483,6 +569,67 @@ test "wording that only looks like a dropped article or an unclear owner passes"
   expect run(input) == CommandResult { stdout: "3 claims, 0 findings\n" }
 }
 
+test "a limit after `and` goes back past prepositions and asides" {
+  input = """
+    1. A pump comprising: a frame; a cap; a rod extending from the frame, which is made of iron, to the cap and having a length of 10 to 20 mm; a plate having a hole in the cap and made of steel; a lever having a tip with a slot and made of brass; and a filter mounted on the frame downstream of the cap and having a mass of 5 g.
+    """
+  stdout = """
+    chain 1
+      pump (claim 1)
+      frame (claim 1)
+        material: iron (claim 1)
+      cap (claim 1)
+      rod (claim 1)
+        length: 10 to 20 mm (claim 1)
+      plate (claim 1)
+        material: steel (claim 1)
+      hole of the plate (claim 1)
+      lever (claim 1)
+      tip of the lever (claim 1)
+        material: brass (claim 1)
+      slot of the tip of the lever (claim 1)
+      filter (claim 1)
+        mass: 5 g (claim 1)
+
+    """
+  expect run(input, arguments: "--show 1") == CommandResult { stdout }
+}
+
+test "a listed part starts a description of its own, and its list may take a measurement" {
+  input = """
+    1. A tool comprising a rod coupled to a plate with a hole and a length of 5 mm.
+    2. The tool of claim 1, further comprising a pin on the plate and made of steel.
+    3. The tool of claim 2, wherein the pin has a head, which has a slot, and a width of 2 mm.
+    """
+  stdout = """
+    chain 1 > 2 > 3
+      tool (claim 1)
+      rod (claim 1)
+      plate (claim 1)
+        length: 5 mm (claim 1)
+      hole of the plate (claim 1)
+      pin (claim 2)
+        material: steel (claim 2)
+        width: 2 mm (claim 3)
+      head of the pin (claim 3)
+      slot of the head of the pin (claim 3)
+
+    """
+  expect run(input, arguments: "--show 3") == CommandResult { stdout }
+}
+
+test "a limit is refused if an aside inside `between` leaves its part unclear" {
+  input = """
+    1. A tool comprising a rod between a seat, which is flat, and a fork and made of steel.
+    """
+  stderr = """
+    <stdin>:1:82: it's unclear which part is made of this: name it, as in "the rod being made of"
+    claimcheck: the claims can't be read, so nothing was checked
+
+    """
+  expect run(input) == CommandResult { exit_code: 2, stderr }
+}
+
 // ---- Limits that can't be shared
 
 test "a range for two parts at once is refused" {
@@ -566,6 +713,19 @@ test "a verb before `with` isn't in its subject's name" {
 
     """
   expect run(input) == CommandResult { exit_code: 1, stdout }
+}
+
+test "an unknown verb before `with` is refused" {
+  input = """
+    1. A tool comprising a rod and a nut.
+    2. The tool of claim 1, wherein the rod interlocks with the nut.
+    """
+  stderr = """
+    <stdin>:2:33: a word in "rod interlocks" could be a verb: write it as in "is meshing", or join the nouns with hyphens
+    claimcheck: the claims can't be read, so nothing was checked
+
+    """
+  expect run(input) == CommandResult { exit_code: 2, stderr }
 }
 
 // ---- Labels and canceled claims
