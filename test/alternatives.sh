@@ -2,6 +2,7 @@
 # Checks sets of about 200 claims in which "the pin", "the nut" and "the cap" each mean a different
 # part on different chains. The time mustn't grow with the number of ways to combine those parts.
 set -eu
+. "$(dirname "$0")/helpers.sh"
 
 # Prints 66 claims for each kind of part, and then two that say $2. With "sound" for $1, each chain
 # has one part of each kind, and with "tangled", any number.
@@ -23,19 +24,15 @@ claims() {
 
 expect_findings() {
   claims "$1" "$2" > in
-  code=0
-  timeout 20 "$PROGRAM" in > out || code=$?
-  if [ "$code" != 1 ] || [ "$(tail -n 1 out)" != "201 claims, $3" ]; then
-    echo "$1, $2: expected $3, but got exit code $code and '$(tail -n 1 out)'"
-    exit 1
-  fi
+  check_claims 1 20
+  expect_summary "201 claims, $3"
 }
 
 # On sound chains, the last claim is a repeat. On tangled ones, each reference in the last two is
 # both missing and ambiguous.
 try() {
   expect_findings sound "$1" '1 finding'
-  grep -q 'claim 201: redundant' out
+  expect_text out 'claim 201: redundant'
   expect_findings tangled "$1" "$2 findings"
 }
 
@@ -56,8 +53,6 @@ try 'the pin is between the nut and the cap' 12
   echo '200. A tool comprising a pin between a nut and a cap.'
   echo '201. The tool of any preceding claim, wherein the pin is between the nut and the cap.'
 } > in
-code=0
-timeout 20 "$PROGRAM" in > out || code=$?
-[ "$code" = 1 ] || { echo "named in full: got exit code $code"; exit 1; }
-[ "$(grep redundant out | cut -d ' ' -f 2-)" = 'claim 201: redundant: it adds nothing to claim 200' ]
-[ "$(tail -n 1 out)" = '201 claims, 139 findings' ]
+check_claims 1 20
+[ "$(findings | grep redundant)" = 'claim 201: redundant: it adds nothing to claim 200' ]
+expect_summary '201 claims, 139 findings'

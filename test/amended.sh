@@ -2,6 +2,7 @@
 # Checks 200 labeled claims with a billion numbers between each and the next, all canceled. Each
 # depends on a span of all the earlier numbers, so the time mustn't grow with the length of a run.
 set -eu
+. "$(dirname "$0")/helpers.sh"
 
 step=1000000000
 {
@@ -14,12 +15,9 @@ step=1000000000
   done
 } > in
 
-code=0
-timeout 10 "$PROGRAM" in > out || code=$?
-[ "$code" = 1 ] || { echo "expected exit code 1, but got $code"; exit 1; }
-cut -d ' ' -f 2- out > found
+check_claims 1 10
+findings > found
 diff - found <<'END'
 claim 199000000001: broader: the length of the rod, 199 to 803 mm, reaches outside "198 to 802 mm" in claim 198000000001 [chain 1 > 198000000001 > 199000000001]
-claims, 1 finding
 END
-[ "$(tail -n 1 out)" = '200 claims, 1 finding' ]
+expect_summary '200 claims, 1 finding'
