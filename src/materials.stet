@@ -35,7 +35,7 @@ pub fn Glossary.note(edit self, name: Str) {
 // Whether a material that's been named before, or a kind of one, comes next.
 pub fn Glossary.recognizes(self, input: Reader) -> Bool {
   if words.is_preposition(input) { return false }  // A drill "for steel" isn't made of it.
-  name = List.filled_by(words.name_size(input), ahead => copy input.peek(ahead).key).join(" ")
+  name = input.peek_keys(words.name_size(input)).join(" ")
   @material(respelled(name)).kinds.any(kind => @broader.has(kind))
 }
 

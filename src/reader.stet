@@ -51,9 +51,14 @@ pub fn Reader.eat_any(edit self, phrases: [Str]) -> ignorable Bool {
   true
 }
 
+// Returns `count` of the coming tokens, in lower case.
+pub fn Reader.peek_keys(self, count: Size, ahead: Int = 0) -> List<Text> {
+  List.filled_by(count, offset => copy @peek(ahead + offset).key)
+}
+
 // Consumes `count` tokens, and returns them in lower case.
 pub fn Reader.eat_keys(edit self, count: Size) -> List<Text> {
-  keys = List.filled_by(count, ahead => copy @peek(ahead).key)
+  keys = @peek_keys(count)
   @advance(count)
   keys
 }

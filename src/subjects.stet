@@ -21,7 +21,7 @@ pub fn check_name(input: Reader, is_subject: Bool, fits_part: fn([Text]) -> Bool
   var article = 0
   while words.mention_end(input, article) is some(next) and next < end { article = next + 1 }
   start = words.name_start(input, article) else return
-  name = List.filled_by(end - start, offset => copy input.peek(start + offset).key)
+  name = input.peek_keys(end - start, start)
   if name.size < 2 { return }
 
   is_suspect = name.any(word => words.is_plural([word])) or has_modal(name)

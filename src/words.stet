@@ -426,7 +426,7 @@ pub fn owned_name(input: Reader) -> List<Text>? {
   start = try name_start(input, 0)
   size = name_size(input, start)
   if size == 0 or not input.sees_any(of_the, start + size) { return none }
-  List.filled_by(size, offset => copy input.peek(start + offset).key)
+  input.peek_keys(size, start)
 }
 
 // Returns where a mention's name starts, after its article.
@@ -493,7 +493,7 @@ fn closing_name(input: Reader, at: Int, end: Int) -> List<Text>? {
   if input.sees("to", at) and input.sees_any(before_infinitive, at - 1) { return none }
   start = at + 1 + (input.size_of(quantifiers, at + 1) else 0)
   if start >= end or starts_mention(input, end) { return none }
-  List.filled_by(end - start, offset => copy input.peek(start + offset).key)
+  input.peek_keys(end - start, start)
 }
 
 // Whether words such as "twenty-five mm" start here.
