@@ -1,6 +1,8 @@
 // Keeps what an aside with ", which" interrupts, and goes back to that when the aside ends.
 part of body
 
+import ./forms
+
 // What ", which" says of `part` is an aside. The fields from `described` on are what it
 // interrupted.
 data Aside {
@@ -41,7 +43,7 @@ fn Body.start_aside(edit self) {
     relation: @relation,
     splits_between: @relation?.words.last() == "between"
       and @facts.last()?.parts.size == 2
-      and not words.is_plural(@nearest.name),
+      and not forms.is_plural(@nearest.name),
   })
 }
 

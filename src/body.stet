@@ -9,6 +9,7 @@ import ./reader { Reader, SyntaxError }
 import ./subjects
 import ./tokens { Place }
 import ./words
+import ./forms
 
 // The mentions of all the claims so far, and the names of the properties that they give a range.
 pub data Earlier { mentions: List<Mention> = [], properties: List<Name> = [] }
@@ -610,7 +611,7 @@ fn starts_other_side(input: Reader, first: Mention) -> Bool {
     and words.starts_mention(input, 1)
     and (not starts_clause(input, 1) or is_before_with(input, 1))
     and not starts_measurement(input, 1)
-    and (input.sees_any(words.definite_articles, 1) or not words.is_plural(first.name))
+    and (input.sees_any(words.definite_articles, 1) or not forms.is_plural(first.name))
 }
 
 // Reads "a groove", or "a groove of the tip of the rod".

@@ -1,5 +1,6 @@
 import ./helpers { errors }
 import ./parser
+import ./forms
 
 fn summary(fact: Fact) -> Text {
   said = match fact.statement {
@@ -1048,7 +1049,7 @@ test "`cooperates`, `mates` and `aligns` are read as `meshes` is" {
     each(("cooperates", "cooperating"), ("mates", "mating"), ("aligns", "aligning"))
   rest = "{each(clause_openings)} {each("the rod", "a second rod", "the tip of the rod")}"
   expect facts("{rest} {verb} with the nut and is hollow")
-    == facts("{rest} meshes with the nut and is hollow").replace("mesh", words.stem(verb))
+    == facts("{rest} meshes with the nut and is hollow").replace("mesh", forms.stem(verb))
   expect facts("comprising a rod {participle} with the nut")
     == facts("comprising a rod that {verb} with the nut")
 }

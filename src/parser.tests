@@ -1,6 +1,7 @@
 import ./checker
 import ./helpers { errors }
 import ./tokens
+import ./forms
 
 const four_pins = "1. A pin.\n2. A pin.\n3. A pin.\n5. A pin.\n"
 
@@ -247,7 +248,7 @@ fn first_skipped(pieces: [Text], set: ClaimSet) -> Text? {
         or parents.has(piece)
         or (not parents.is_empty() and piece is "claim" | "claims")
         or kept.has(piece)
-        or kept.has(words.stem(piece))
+        or kept.has(forms.stem(piece))
       if not is_kept { return "\"{piece}\" in claim {parsed.number}" }
     }
 

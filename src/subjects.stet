@@ -1,6 +1,7 @@
 // Finds a verb that isn't in the word lists, where it would pass as the end of its subject's name.
 import ./reader { Reader }
 import ./words
+import ./forms
 
 const modals = ["can", "could", "do", "may", "might", "must", "shall", "should", "will", "would"]
 
@@ -24,7 +25,7 @@ pub fn check_name(input: Reader, is_subject: Bool, fits_part: fn([Text]) -> Bool
   name = input.peek_keys(end - start, start)
   if name.size < 2 { return }
 
-  is_suspect = name.any(word => words.is_plural([word])) or has_modal(name)
+  is_suspect = name.any(word => forms.is_plural([word])) or has_modal(name)
   has_verb = if input.sees_any(words.definite_articles, article) {
     fits_start = any size in 1..name.size { fits_part(name[..size]) }
     not fits_part(name) and (fits_start or (is_suspect and (is_subject or is_with)))
@@ -52,12 +53,12 @@ fn is_unlike_item(name: [Text], is_single: Bool, is_before_known_part: Bool) -> 
   disagrees = if is_single {
     is_plural_or_verb(name[name.size - 1])
   } else {
-    has_inner_s and not words.is_plural(name)
+    has_inner_s and not forms.is_plural(name)
   }
 
   disagrees or (is_before_known_part and (has_inner_s or has_modal(name)))
 }
 
 fn is_plural_or_verb(word: Str) -> Bool {
-  words.is_plural([word]) and not nouns_in_s.has(word) and not word.ends_with("ics")
+  forms.is_plural([word]) and not nouns_in_s.has(word) and not word.ends_with("ics")
 }

@@ -1,6 +1,7 @@
 // The vocabulary of the controlled language, and the rule for where a name ends.
 import ./reader { Reader }
 import ./units
+import ./forms
 
 // In each list, a phrase comes before any shorter one that it starts with.
 pub const indefinite_articles = [
@@ -72,18 +73,6 @@ const before_later_part = ["most of", "one of", "part of", "range of", "reach of
 // These start a range with what would otherwise be a free word.
 const range_openings = ["equal to", "exactly", "up to"]
 
-// These look like verbs or adverbs.
-const nouns = [
-  "anomaly", "assembly", "award", "bearing", "belly", "building", "bushing", "butterfly", "casing",
-  "ceiling", "coating", "coupling", "crucible", "dolly", "family", "fitting", "flatbed", "fly",
-  "gully", "housing", "jelly", "lining", "opening", "ply", "reply", "reward", "ring", "spacing",
-  "spring", "string", "subassembly", "supply", "tubing", "turntable", "ward", "winding", "wing",
-  "wiring",
-]
-
-const irregular_plurals = ["feet", "radii", "teeth"]
-const singulars_in_s = ["bias", "canvas", "gas", "lens", "series"]
-
 // The first word of each is often a noun, but not as often before this preposition.
 const unclear_phrases = ["bearing against", "bound to", "fit into", "offset from", "set into"]
 
@@ -93,13 +82,6 @@ const ordinals = ["first", "second", "third", "fourth"]
 const contrasts = [
   "front", "middle", "rear", "back", "top", "bottom", "upper",
   "lower", "left", "right", "inner", "outer", "proximal", "distal",
-]
-
-const adverb_endings = ["ly", "ward", "wards", "wise"]
-
-const irregular_adverbs = [
-  "almost", "also", "always", "anywhere", "apart", "away", "down", "far", "just", "less", "more",
-  "much", "off", "out", "so", "somewhat", "somewhere", "throughout", "together", "up", "very",
 ]
 
 const number_words = [
@@ -138,27 +120,6 @@ const units_or_parts = ["bar", "feet", "foot", "meter", "meters"]
 
 const amount_in_words = `write a measurement in digits, as in "having a length of 5 mm"`
 
-const irregular_participles = [
-  "bent", "borne", "built", "chosen", "cut", "drawn", "driven", "fed", "held", "hidden", "hung",
-  "kept", "laid", "sewn", "shown", "slid", "spun", "stuck", "sunk", "taken", "tied", "used", "worn",
-  "wound", "woven",
-]
-
-// These are used as participles are, and may also follow one, as in "mounted parallel to".
-const relating_adjectives = [
-  "able", "adjacent", "aft", "ahead", "close", "coaxial", "complementary", "concentric", "coplanar",
-  "different", "distal", "distant", "distinct", "downstream", "external", "flush", "free",
-  "identical", "inboard", "integral", "internal", "next", "normal", "opposite", "orthogonal",
-  "outboard", "parallel", "perpendicular", "proximal", "proximate", "relative", "remote",
-  "resistant", "responsive", "sensitive", "separate", "similar", "transparent", "transverse",
-  "upstream",
-]
-
-// Before "of the", these of them say where a part is, and give it no owner.
-const positions = [
-  "aft", "ahead", "distal", "downstream", "inboard", "outboard", "proximal", "upstream",
-]
-
 // Verbs that are followed by a preposition. Those that take an object needn't be listed.
 const intransitive_verbs = [
   "align", "communicate", "cooperate", "engage", "extend", "mate", "mesh", "move", "pass", "pivot",
@@ -195,11 +156,11 @@ pub fn is_preposition(input: Reader, ahead: Int = 0) -> Bool {
 pub fn starts_preposition(input: Reader) -> Bool {
   if is_preposition(input) { return true }
   at = find_verb(input) else return false
-  input.sees_any(near_prepositions, at) or input.sees_any(positions, at)
+  input.sees_any(near_prepositions, at) or input.sees_any(forms.positions, at)
 }
 
 fn starts_position(input: Reader, ahead: Int) -> Bool {
-  input.sees_any(positions, ahead) and input.sees_any(of_the, ahead + 1)
+  input.sees_any(forms.positions, ahead) and input.sees_any(of_the, ahead + 1)
 }
 
 fn is_pointer(input: Reader, ahead: Int) -> Bool {
@@ -222,42 +183,12 @@ pub fn is_free(input: Reader, ahead: Int = 0) -> Bool {
     ].any(phrases => input.sees_any(phrases, ahead))
 }
 
-// Gives "engage", "engages" and "engaging" the same spelling, which needn't be a word.
-pub fn stem(verb: Str) -> Text {
-  if verb.strip_suffix("ies") is some(start) { return "{start}y" }
-  root = (verb.strip_suffix("ing") else verb.trim_suffix("s")).trim_suffix("e")
-
-  // "Taping" and "tapes" keep their "e", which tells them from "tapping" and "taps".
-  if is_short_syllable(root) and verb.trim_suffix("s") != root { return "{root}e" }
-  is_doubled =
-    root.size > 1 and root[root.size - 1].is_letter() and root[root.size - 1] == root[root.size - 2]
-  if is_doubled { root[..root.size - 1] } else { root }
-}
-
-const vowels = ascii_set("aeiou")
-
-// Whether "-ing" would double the last letter, as it does in "tap" and not in "seal" or "fix".
-fn is_short_syllable(root: Str) -> Bool {
-  root.find_in(vowels) == root.size - 2 and not "aeiouwxy".has(root[root.size - 1])
-}
-
-// Whether a word has this ending, and isn't a known noun. In "O-ring", the last piece decides.
-fn has_ending(word: Str, ending: Str) -> Bool {
-  word.ends_with(ending) and not nouns.has(word.cut_last('-').1 else word)
-}
-
-pub fn is_plural(name: [Text]) -> Bool {
-  noun = name[name.size - 1]
-  is_singular = singulars_in_s.has(noun) or ["ss", "us", "is"].any(ending => noun.ends_with(ending))
-  irregular_plurals.has(noun) or (noun.ends_with("s") and not is_singular)
-}
-
 // "Lengths", "length L" and "length well" would never be compared with "length".
 pub fn is_plain_property(name: [Text]) -> Bool {
   last = name[name.size - 1]
   is_symbol = last.char_list().count(c => not c.is_digit()) == 1
-  is_qualifier = irregular_participles.has(last) or last is "set" | "well"
-  not is_plural(name) and (name.size == 1 or not (is_symbol or is_qualifier))
+  is_qualifier = forms.irregular_participles.has(last) or last is "set" | "well"
+  not forms.is_plural(name) and (name.size == 1 or not (is_symbol or is_qualifier))
 }
 
 pub fn is_dimension(name: [Text]) -> Bool { dimensions.has(name[name.size - 1]) }
@@ -265,34 +196,15 @@ pub fn is_dimension(name: [Text]) -> Bool { dimensions.has(name[name.size - 1]) 
 // Whether these names, with "of the" between them, are like "a second pair of the ports".
 pub fn is_count(name: [Text], owner: [Text]) -> Bool {
   last = name[name.size - 1]
-  counts.has(last) or number_words.has(last) or (collectives.has(last) and is_plural(owner))
+  counts.has(last) or number_words.has(last) or (collectives.has(last) and forms.is_plural(owner))
 }
-
-// Whether a word could be a verb such as "engages" or "engaging".
-pub fn is_active(word: Str) -> Bool { has_ending(word, "ing") or word.ends_with("s") }
-
-// The sizes rule out "sled" and "cable".
-fn is_participle(word: Str) -> Bool {
-  irregular_participles.has(word)
-    or relating_adjectives.has(word)
-    or (word.size > 4 and has_ending(word, "ed") and not word.ends_with("eed"))
-    or (word.size > 5 and (has_ending(word, "able") or has_ending(word, "ible")))
-}
-
-fn is_adverb(word: Str) -> Bool {
-  irregular_adverbs.has(word)
-    or (adverb_endings.any(ending => has_ending(word, ending)) and not word.has('-'))
-}
-
-// Before a verb, an adverb may have a hyphen, as in "non-rotatably mounted on".
-fn can_precede_verb(word: Str) -> Bool { is_adverb(word) or has_ending(word, "ly") }
 
 // Whether the next word could be a unit that isn't a known one, such as "rpm" and not "coupled".
 pub fn could_be_unit(input: Reader) -> Bool {
   word = input.peek().key
   is_free(input)
     and find_verb(input) is none
-    and not (is_participle(word) or is_adverb(word) or has_ending(word, "ing"))
+    and not (forms.is_participle(word) or forms.is_adverb(word) or forms.has_suffix(word, "ing"))
 }
 
 // If a phrase such as "rotatably mounted on" or "engaging the" starts here, returns where its verb
@@ -300,17 +212,18 @@ pub fn could_be_unit(input: Reader) -> Bool {
 pub fn find_verb(input: Reader, ahead: Int = 0) -> Int? {
   if not is_free(input, ahead) { return none }
   var at = ahead
-  while can_precede_verb(input.peek(at).key) and is_free(input, at + 1) { at += 1 }
+  while forms.can_precede_verb(input.peek(at).key) and is_free(input, at + 1) { at += 1 }
 
   word = input.peek(at).key
   is_verb = if starts_mention(input, at + 1) or is_pointer(input, at + 1) {
-    is_participle(word) or is_active(word)
+    forms.is_participle(word) or forms.is_active(word)
   } else if input.sees("than", at + 1) {
     true
   } else {
-    is_intransitive = is_active(word) and intransitive_verbs.any(verb => stem(verb) == stem(word))
+    is_intransitive =
+      forms.is_active(word) and intransitive_verbs.any(verb => forms.stem(verb) == forms.stem(word))
     next = if verbs_or_nouns.has(word) { at + 1 } else { modifiers_end(input, at + 1) }
-    (is_participle(word) or is_intransitive)
+    (forms.is_participle(word) or is_intransitive)
       and (is_preposition(input, next)
         or starts_mention(input, next)
         or starts_position(input, next - 1))
@@ -322,21 +235,24 @@ pub fn find_verb(input: Reader, ahead: Int = 0) -> Int? {
 // Whether words such as "made of" or "rigidly coupled to" start here, but not "parallel to".
 pub fn starts_verb(input: Reader, ahead: Int) -> Bool {
   input.sees_any(made_of, ahead)
-    or (find_verb(input, ahead) is some(at) and not input.sees_any(relating_adjectives, at))
+    or (find_verb(input, ahead) is some(at) and not input.sees_any(forms.relating_adjectives, at))
 }
 
 // Whether words such as "aligned with" or "downstream of the" start here, as after "remains".
 pub fn starts_complement(input: Reader, ahead: Int) -> Bool {
   verb = find_verb(input, ahead) else return false
   next = modifiers_end(input, verb + 1)
-  is_participle(input.peek(verb).key)
+  forms.is_participle(input.peek(verb).key)
     and (input.sees("with", next) or starts_position(input, next - 1))
 }
 
 // Skips such words as "apart" and "substantially parallel", which may follow a verb.
 fn modifiers_end(input: Reader, ahead: Int) -> Int {
   var at = ahead
-  while is_adverb(input.peek(at).key) or relating_adjectives.has(input.peek(at).key) { at += 1 }
+  while forms.is_adverb(input.peek(at).key) or forms.relating_adjectives.has(input.peek(at).key) {
+    at += 1
+  }
+
   at
 }
 
@@ -369,7 +285,7 @@ pub fn read_name(edit input: Reader, what: Str) -> List<Text> {
   }
 
   // "A length approximately" would be a property of its own, and never be compared with "a length".
-  if size > 1 and is_adverb(last) {
+  if size > 1 and forms.is_adverb(last) {
     input.advance(size - 1)
     fail input.error(
       "a name can't end with \"{last}\": drop it, or if it's a noun, join it on with a hyphen"
@@ -388,16 +304,17 @@ pub fn read_name(edit input: Reader, what: Str) -> List<Text> {
 // Whether what seems to be a name's last word could be the first of a description.
 fn could_be_verb(input: Reader, at: Int) -> Bool {
   word = input.peek(at).key
-  if has_ending(word, "ing") {
-    return is_preposition(input, at + 1) or input.sees_any(relating_adjectives, at + 1)
+  if forms.has_suffix(word, "ing") {
+    return is_preposition(input, at + 1) or input.sees_any(forms.relating_adjectives, at + 1)
   }
 
   // "A filter upstream and downstream of the pump" isn't a "filter upstream".
-  if input.sees_any(positions, at) and input.size_of([", and", "and"], at + 1) is some(joint) {
+  if input.sees_any(forms.positions, at)
+      and input.size_of([", and", "and"], at + 1) is some(joint) {
     return starts_position(input, at + 1 + joint)
   }
 
-  (word.ends_with("ed") and is_participle(word) and not word.has('-'))
+  (word.ends_with("ed") and forms.is_participle(word) and not word.has('-'))
     or input.sees_any(unclear_phrases, at)
 }
 
@@ -459,7 +376,7 @@ pub fn read_feature_words(edit input: Reader, fits_part: fn([Text]) -> Bool) -> 
 
   verb = find_verb(input)
   var phrase = input.eat_keys(size)
-  if verb is some(at) and is_active(phrase[at]) { phrase[at] = stem(phrase[at]) }
+  if verb is some(at) and forms.is_active(phrase[at]) { phrase[at] = forms.stem(phrase[at]) }
   phrase
 }
 
@@ -467,7 +384,7 @@ pub fn read_feature_words(edit input: Reader, fits_part: fn([Text]) -> Bool) -> 
 fn lacks_article(input: Reader, at: Int) -> Bool {
   // These are prepositions in "held opposite frame", but not in "at opposite ends".
   if input.sees_any(["adjacent", "opposite"], at) {
-    return is_free(input, at + 1) and (at == 0 or is_participle(input.peek(at - 1).key))
+    return is_free(input, at + 1) and (at == 0 or forms.is_participle(input.peek(at - 1).key))
   }
 
   if not is_preposition(input, at) or starts_mention(input, at + 1) { return false }
@@ -514,7 +431,7 @@ fn ends_with_amount(input: Reader, size: Int) -> Bool {
 // Whether a feature is like "of steel" or "machined from brass". If it has an object, it takes a
 // verb of making to tell it from "suspended from a frame".
 pub fn could_give_material(feature: [Text], has_object: Bool) -> Bool {
-  phrase = feature.filter(word => not is_adverb(word))
+  phrase = feature.filter(word => not forms.is_adverb(word))
   at = phrase.find_where(word => word == "of" or word == "from") else return false
 
   // Only adverbs come first. "Entirely of" gives a material, and "outwardly of" a direction.
@@ -523,5 +440,6 @@ pub fn could_give_material(feature: [Text], has_object: Bool) -> Bool {
   }
 
   if has_object { return at > 0 and making_verbs.has(phrase[at - 1]) }
-  phrase[at] == "from" or (is_participle(phrase[at - 1]) and not phrase[at - 1].ends_with("ble"))
+  phrase[at] == "from"
+    or (forms.is_participle(phrase[at - 1]) and not phrase[at - 1].ends_with("ble"))
 }
