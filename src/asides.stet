@@ -2,6 +2,7 @@
 part of body
 
 import ./forms
+import ./verbs
 
 // What ", which" says of `part` is an aside. The fields from `described` on are what it
 // interrupted.
@@ -25,7 +26,7 @@ fn Body.pass_comma(edit self, input: Reader) -> Joint {
     @asides.clear()
   } else if not @asides.is_empty() and not words.starts_mention(input) {
     // "From the frame, which is hollow, to the cap" goes on as if nothing had come between.
-    is_direct = words.starts_preposition(input) or @described == @nearest
+    is_direct = verbs.starts_preposition(input) or @described == @nearest
     @end_asides()
     if is_direct { return :direct }
   }

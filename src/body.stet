@@ -10,6 +10,7 @@ import ./subjects
 import ./tokens { Place }
 import ./words
 import ./forms
+import ./verbs
 
 // The mentions of all the claims so far, and the names of the properties that they give a range.
 pub data Earlier { mentions: List<Mention> = [], properties: List<Name> = [] }
@@ -158,7 +159,7 @@ fn shares_verb(input: Reader) -> Bool {
 
   end = words.owners_end(input, joint + 1) else return false
   if input.sees("with", end) { return starts_measurement(input, end + 1) }
-  starts_clause(input, joint + 1) or words.starts_verb(input, end)
+  starts_clause(input, joint + 1) or verbs.starts_verb(input, end)
 }
 
 fn Body.read_joint(edit self, edit input: Reader) -> Joint {
@@ -209,7 +210,7 @@ fn Body.read_phrase(edit self, edit input: Reader, joint: Joint) {
     @read_predicate(edit input, if joint is :direct | :comma { @nearest } else { @described })
   } else if @resumes_list(input, joint) {
     @resume_list(edit input, joint)
-  } else if joint == :direct and words.starts_preposition(input) and @can_go_on(input) {
+  } else if joint == :direct and verbs.starts_preposition(input) and @can_go_on(input) {
     @go_on(edit input)
   } else if joint == :direct {
     @read_description(edit input, @nearest)
@@ -291,7 +292,7 @@ fn starts_finite_verb(input: Reader, ahead: Int = 0) -> Bool {
   at = if input.sees("further", ahead) { ahead + 1 } else { ahead }
   words.starts_has(input, at)
     or input.sees_any(words.to_be, at)
-    or (words.find_verb(input, at) is some(verb) and input.peek(verb).key.ends_with("s"))
+    or (verbs.find_verb(input, at) is some(verb) and input.peek(verb).key.ends_with("s"))
 }
 
 // Whether the next mention is a new subject, and not one more item in a list.
@@ -370,7 +371,7 @@ fn Body.read_measurement_clause(edit self, edit input: Reader) {
 // In "the material of the layer is bonded to the frame", the material is a part.
 fn starts_material_clause(input: Reader) -> Bool {
   end = topic_end(input) else return false
-  is_description = words.find_verb(input, end) is not none or words.is_preposition(input, end)
+  is_description = verbs.find_verb(input, end) is not none or words.is_preposition(input, end)
   words.owned_name(input) == ["material"] and not is_description
 }
 
@@ -422,7 +423,7 @@ fn Body.read_predicate(edit self, edit input: Reader, subject: Mention) {
     @read_feature(edit input, subject)
   } else if input.sees("further") or words.starts_has(input) or words.starts_having(input) {
     @read_possession(edit input, subject)
-  } else if words.find_verb(input) is not none {
+  } else if verbs.find_verb(input) is not none {
     @read_feature(edit input, subject)
   } else {
     fail input.expected(`a verb, such as "is" or "has"`)
@@ -434,7 +435,7 @@ fn Body.read_description(edit self, edit input: Reader, subject: Mention) {
     @read_possession(edit input, subject)
   } else if input.eat("being")
       or input.sees_any(words.made_of)
-      or words.find_verb(input) is not none
+      or verbs.find_verb(input) is not none
       or words.is_preposition(input) {
     @read_feature(edit input, subject)
   } else if @is_survey and starts_finite_verb(input) {

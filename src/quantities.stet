@@ -3,6 +3,8 @@ import ./intervals { Comparison, Interval }
 import ./reader { Reader }
 import ./units { Number, Unit }
 import ./words
+import ./forms
+import ./verbs
 
 pub data Range { dimension: Text, interval: Interval }
 
@@ -117,7 +119,15 @@ fn read_unit(edit input: Reader) -> Unit? {
   }
 
   // "A" and "in" are units, though they aren't free words.
-  if not words.could_be_unit(input) and units.known(spelling) is none { return none }
+  if not could_be_unit(input) and units.known(spelling) is none { return none }
   input.advance()
   units.named(spelling)
+}
+
+// Whether the next word could be a unit that isn't a known one, such as "rpm" and not "coupled".
+fn could_be_unit(input: Reader) -> Bool {
+  word = input.peek().key
+  words.is_free(input)
+    and verbs.find_verb(input) is none
+    and not (forms.is_participle(word) or forms.is_adverb(word) or forms.has_suffix(word, "ing"))
 }

@@ -2,6 +2,7 @@
 import ./reader { Reader }
 import ./words
 import ./forms
+import ./verbs
 
 const modals = ["can", "could", "do", "may", "might", "must", "shall", "should", "will", "would"]
 
@@ -16,7 +17,7 @@ const nouns_in_s = [
 pub fn check_name(input: Reader, is_subject: Bool, fits_part: fn([Text]) -> Bool) {
   end = words.owners_end(input, 0) else return
   is_with = input.sees("with", end)
-  if not is_with and not words.starts_complement(input, end) { return }
+  if not is_with and not verbs.starts_complement(input, end) { return }
 
   // After any owners, it's the last of those that the verb would join.
   var article = 0

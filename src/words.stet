@@ -2,6 +2,7 @@
 import ./reader { Reader }
 import ./units
 import ./forms
+import ./verbs
 
 // In each list, a phrase comes before any shorter one that it starts with.
 pub const indefinite_articles = [
@@ -29,12 +30,6 @@ const prepositions = [
   "at", "atop", "behind", "below", "beneath", "beside", "between", "beyond", "by", "for", "from",
   "in", "inside", "into", "near", "on", "onto", "outside", "over", "than", "through", "to",
   "toward", "towards", "under", "underneath", "upon", "via", "with", "within",
-]
-
-// These lead to a part as prepositions do, but may also be in a name, as in "an opposite end".
-const near_prepositions = [
-  "adjacent", "close to", "next to", "opposite", "parallel to", "perpendicular to", "proximate",
-  "relative to",
 ]
 
 // Besides those that join phrases, these are words whose meaning the checker doesn't model. They're
@@ -120,15 +115,6 @@ const units_or_parts = ["bar", "feet", "foot", "meter", "meters"]
 
 const amount_in_words = `write a measurement in digits, as in "having a length of 5 mm"`
 
-// Verbs that are followed by a preposition. Those that take an object needn't be listed.
-const intransitive_verbs = [
-  "align", "communicate", "cooperate", "engage", "extend", "mate", "mesh", "move", "pass", "pivot",
-  "project", "protrude", "rest", "rotate", "run", "sit", "slide",
-]
-
-// These forms of them are nouns too, as in "two foot rests adjacent the seat".
-const verbs_or_nouns = ["meshes", "pivots", "rests", "slides"]
-
 pub fn starts_mention(input: Reader, ahead: Int = 0) -> Bool {
   input.sees_any(indefinite_articles, ahead) or input.sees_any(definite_articles, ahead)
 }
@@ -152,18 +138,7 @@ pub fn is_preposition(input: Reader, ahead: Int = 0) -> Bool {
   input.sees_any(prepositions, ahead) and not starts_mention(input, ahead)
 }
 
-// Whether a phrase such as "to the cap" or "substantially parallel to the shaft" starts here.
-pub fn starts_preposition(input: Reader) -> Bool {
-  if is_preposition(input) { return true }
-  at = find_verb(input) else return false
-  input.sees_any(near_prepositions, at) or input.sees_any(forms.positions, at)
-}
-
-fn starts_position(input: Reader, ahead: Int) -> Bool {
-  input.sees_any(forms.positions, ahead) and input.sees_any(of_the, ahead + 1)
-}
-
-fn is_pointer(input: Reader, ahead: Int) -> Bool {
+pub fn is_pointer(input: Reader, ahead: Int) -> Bool {
   input.sees_any(pointers, ahead) or input.peek(ahead).key.starts_with("there")
 }
 
@@ -199,63 +174,6 @@ pub fn is_count(name: [Text], owner: [Text]) -> Bool {
   counts.has(last) or number_words.has(last) or (collectives.has(last) and forms.is_plural(owner))
 }
 
-// Whether the next word could be a unit that isn't a known one, such as "rpm" and not "coupled".
-pub fn could_be_unit(input: Reader) -> Bool {
-  word = input.peek().key
-  is_free(input)
-    and find_verb(input) is none
-    and not (forms.is_participle(word) or forms.is_adverb(word) or forms.has_suffix(word, "ing"))
-}
-
-// If a phrase such as "rotatably mounted on" or "engaging the" starts here, returns where its verb
-// is.
-pub fn find_verb(input: Reader, ahead: Int = 0) -> Int? {
-  if not is_free(input, ahead) { return none }
-  var at = ahead
-  while forms.can_precede_verb(input.peek(at).key) and is_free(input, at + 1) { at += 1 }
-
-  word = input.peek(at).key
-  is_verb = if starts_mention(input, at + 1) or is_pointer(input, at + 1) {
-    forms.is_participle(word) or forms.is_active(word)
-  } else if input.sees("than", at + 1) {
-    true
-  } else {
-    is_intransitive =
-      forms.is_active(word) and intransitive_verbs.any(verb => forms.stem(verb) == forms.stem(word))
-    next = if verbs_or_nouns.has(word) { at + 1 } else { modifiers_end(input, at + 1) }
-    (forms.is_participle(word) or is_intransitive)
-      and (is_preposition(input, next)
-        or starts_mention(input, next)
-        or starts_position(input, next - 1))
-  }
-
-  if is_verb { at } else { none }
-}
-
-// Whether words such as "made of" or "rigidly coupled to" start here, but not "parallel to".
-pub fn starts_verb(input: Reader, ahead: Int) -> Bool {
-  input.sees_any(made_of, ahead)
-    or (find_verb(input, ahead) is some(at) and not input.sees_any(forms.relating_adjectives, at))
-}
-
-// Whether words such as "aligned with" or "downstream of the" start here, as after "remains".
-pub fn starts_complement(input: Reader, ahead: Int) -> Bool {
-  verb = find_verb(input, ahead) else return false
-  next = modifiers_end(input, verb + 1)
-  forms.is_participle(input.peek(verb).key)
-    and (input.sees("with", next) or starts_position(input, next - 1))
-}
-
-// Skips such words as "apart" and "substantially parallel", which may follow a verb.
-fn modifiers_end(input: Reader, ahead: Int) -> Int {
-  var at = ahead
-  while forms.is_adverb(input.peek(at).key) or forms.relating_adjectives.has(input.peek(at).key) {
-    at += 1
-  }
-
-  at
-}
-
 // A name runs up to a verb or to anything but a free word. It may start with a preposition, as
 // "through hole" does.
 pub fn name_size(input: Reader, ahead: Int = 0) -> Size {
@@ -263,7 +181,7 @@ pub fn name_size(input: Reader, ahead: Int = 0) -> Size {
   if not can_start { return 0 }
   var size = 1
   while is_free(input, ahead + size)
-      and find_verb(input, ahead + size) is none
+      and verbs.find_verb(input, ahead + size) is none
       and not (starts_having(input, ahead + size) or starts_has(input, ahead + size))
       and not input.sees_any(range_openings, ahead + size) {
     size += 1
@@ -311,7 +229,7 @@ fn could_be_verb(input: Reader, at: Int) -> Bool {
   // "A filter upstream and downstream of the pump" isn't a "filter upstream".
   if input.sees_any(forms.positions, at)
       and input.size_of([", and", "and"], at + 1) is some(joint) {
-    return starts_position(input, at + 1 + joint)
+    return verbs.starts_position(input, at + 1 + joint)
   }
 
   (word.ends_with("ed") and forms.is_participle(word) and not word.has('-'))
@@ -374,7 +292,7 @@ pub fn read_feature_words(edit input: Reader, fits_part: fn([Text]) -> Bool) -> 
     }
   }
 
-  verb = find_verb(input)
+  verb = verbs.find_verb(input)
   var phrase = input.eat_keys(size)
   if verb is some(at) and forms.is_active(phrase[at]) { phrase[at] = forms.stem(phrase[at]) }
   phrase
@@ -395,7 +313,7 @@ fn lacks_article(input: Reader, at: Int) -> Bool {
   is_loose_to = input.sees("to", at)
     and (input.sees_any(before_loose_to, at - 1)
       or input.sees_any(before_infinitive, at - 1)
-      or input.sees_any(intransitive_verbs, at + 1)
+      or input.sees_any(verbs.intransitive_verbs, at + 1)
       or starts_mention(input, at + 2))
 
   not (is_loose_to
