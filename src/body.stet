@@ -11,6 +11,7 @@ import ./tokens { Place }
 import ./words
 import ./forms
 import ./verbs
+import ./features
 
 // The mentions of all the claims so far, and the names of the properties that they give a range.
 pub data Earlier { mentions: List<Mention> = [], properties: List<Name> = [] }
@@ -533,12 +534,12 @@ fn Body.read_feature(edit self, edit input: Reader, subject: Mention) {
 
   start = input.position
   needs_object = words.is_preposition(input) and not input.sees("for")
-  phrase = words.read_feature_words(edit input, name => @is_introduced(name))
+  phrase = features.read_words(edit input, name => @is_introduced(name))
   has_object = needs_object or words.starts_mention(input)
 
   // "Formed from the sheet" refers to a part, and is checked as any other reference is.
   is_of_known_part = input.sees_any(words.definite_articles) and input.sees_any(["of", "from"], -1)
-  if words.could_give_material(phrase, has_object) and not is_of_known_part {
+  if features.could_give_material(phrase, has_object) and not is_of_known_part {
     fail input.error(`if the words before this give a material, write "made of"`)
   }
 

@@ -50,21 +50,6 @@ const pointers = [
   "those", "whose",
 ]
 
-// A word after one of these needn't be a part, as in "filled with water" or "softer than steel".
-const loose_prepositions = ["as", "at", "by", "for", "from", "in", "than", "with"]
-
-// Nor is it after one of these and "to", as in "resistant to corrosion".
-const before_loose_to = ["impermeable", "permeable", "resistant", "sensitive", "transparent"]
-
-// After one of these, "to" leads to a verb, as in "configured to flex".
-const before_infinitive = [
-  "able", "adapted", "arranged", "biased", "configured", "designed", "dimensioned", "free",
-  "operable", "programmed", "shaped", "sized", "used",
-]
-
-// In "on top of the frame", the part comes later.
-const before_later_part = ["most of", "one of", "part of", "range of", "reach of", "top of"]
-
 // These start a range with what would otherwise be a free word.
 const range_openings = ["equal to", "exactly", "up to"]
 
@@ -94,12 +79,6 @@ const collectives = [
   "pair", "remainder", "rest", "series", "set", "subset",
 ]
 
-// With "of" or "from", these give a material as "made of" does.
-const making_verbs = [
-  "built", "cast", "composed", "comprised", "constructed", "extruded", "fabricated", "forged",
-  "formed", "machined", "manufactured", "molded", "moulded", "stamped",
-]
-
 // These say how much of a part is of some material.
 pub const proportions = [
   "entirely", "largely", "mainly", "mostly", "only", "partly", "solely", "wholly",
@@ -113,7 +92,7 @@ const extents = ["deep", "high", "long", "tall", "thick", "wide"]
 // These units can also be parts, as in "four feet".
 const units_or_parts = ["bar", "feet", "foot", "meter", "meters"]
 
-const amount_in_words = `write a measurement in digits, as in "having a length of 5 mm"`
+pub const amount_in_words = `write a measurement in digits, as in "having a length of 5 mm"`
 
 pub fn starts_mention(input: Reader, ahead: Int = 0) -> Bool {
   input.sees_any(indefinite_articles, ahead) or input.sees_any(definite_articles, ahead)
@@ -271,68 +250,8 @@ pub fn name_start(input: Reader, ahead: Int) -> Int? {
   ahead + article + (input.size_of(quantifiers, ahead + article) else 0)
 }
 
-// Reads a feature up to its object, if it has one. An active verb is replaced by its stem.
-// `fits_part` says whether "the" and some words would fit a part that the text has introduced.
-pub fn read_feature_words(edit input: Reader, fits_part: fn([Text]) -> Bool) -> List<Text> {
-  var size = 0
-  while is_free(input, size) or is_preposition(input, size) or input.sees("of", size) { size += 1 }
-  if size == 0 {
-    fail input.expected(`a description, such as "hollow" or "coupled to"`)
-  }
-
-  for at in 0..size {
-    if lacks_article(input, at)
-        or (closing_name(input, at, size) is some(name) and fits_part(name)) {
-      input.advance(at + 1)
-      fail input.expected(`"a" or "the"`)
-    }
-
-    if spells_amount(input, at) or (input.sees("than", at) and spells_amount(input, at + 1)) {
-      fail input.error(amount_in_words)
-    }
-  }
-
-  verb = verbs.find_verb(input)
-  var phrase = input.eat_keys(size)
-  if verb is some(at) and forms.is_active(phrase[at]) { phrase[at] = forms.stem(phrase[at]) }
-  phrase
-}
-
-// Whether this is a preposition that calls for a part and has none, as in "coupled to frame".
-fn lacks_article(input: Reader, at: Int) -> Bool {
-  // These are prepositions in "held opposite frame", but not in "at opposite ends".
-  if input.sees_any(["adjacent", "opposite"], at) {
-    return is_free(input, at + 1) and (at == 0 or forms.is_participle(input.peek(at - 1).key))
-  }
-
-  if not is_preposition(input, at) or starts_mention(input, at + 1) { return false }
-  if not is_free(input, at + 1) {
-    return not is_preposition(input, at + 1) and not input.sees("of", at + 1)
-  }
-
-  is_loose_to = input.sees("to", at)
-    and (input.sees_any(before_loose_to, at - 1)
-      or input.sees_any(before_infinitive, at - 1)
-      or input.sees_any(verbs.intransitive_verbs, at + 1)
-      or starts_mention(input, at + 2))
-
-  not (is_loose_to
-    or input.sees_any(loose_prepositions, at)
-    or input.sees_any(before_later_part, at + 1))
-}
-
-// If this is a preposition in a phrase that stops at `end`, returns the name that the words after
-// it would give after "the". "In contact with the frame" has none, since it goes on to a part.
-fn closing_name(input: Reader, at: Int, end: Int) -> List<Text>? {
-  if not is_preposition(input, at) and not input.sees("of", at) { return none }
-  if input.sees("to", at) and input.sees_any(before_infinitive, at - 1) { return none }
-  start = at + 1 + (input.size_of(quantifiers, at + 1) else 0)
-  if start >= end or starts_mention(input, end) { return none }
-  input.peek_keys(end - start, start)
-}
-
 // Whether words such as "twenty-five mm" start here.
-fn spells_amount(input: Reader, at: Int) -> Bool {
+pub fn spells_amount(input: Reader, at: Int) -> Bool {
   input.peek(at).key.split('-').all(piece => number_words.has(piece))
     and units.known(input.peek(at + 1).spelling) is not none
 }
@@ -344,20 +263,4 @@ fn ends_with_amount(input: Reader, size: Int) -> Bool {
   input.position + unit > 0
     and spells_amount(input, unit - 1)
     and not (size == 1 and input.sees_any(units_or_parts))
-}
-
-// Whether a feature is like "of steel" or "machined from brass". If it has an object, it takes a
-// verb of making to tell it from "suspended from a frame".
-pub fn could_give_material(feature: [Text], has_object: Bool) -> Bool {
-  phrase = feature.filter(word => not forms.is_adverb(word))
-  at = phrase.find_where(word => word == "of" or word == "from") else return false
-
-  // Only adverbs come first. "Entirely of" gives a material, and "outwardly of" a direction.
-  if phrase[0] == "of" {
-    return not feature.any(word => word == "out" or word.contains("ward"))
-  }
-
-  if has_object { return at > 0 and making_verbs.has(phrase[at - 1]) }
-  phrase[at] == "from"
-    or (forms.is_participle(phrase[at - 1]) and not phrase[at - 1].ends_with("ble"))
 }
