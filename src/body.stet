@@ -12,6 +12,7 @@ import ./words
 import ./forms
 import ./verbs
 import ./features
+import ./names
 
 // The mentions of all the claims so far, and the names of the properties that they give a range.
 pub data Earlier { mentions: List<Mention> = [], properties: List<Name> = [] }
@@ -71,7 +72,7 @@ pub fn read_mention(edit input: Reader) -> Mention {
     fail input.expected(`"a" or "the"`)
   }
 
-  Mention { role, name: words.read_name(edit input, "the name of a part"), place, start: place }
+  Mention { role, name: names.read_name(edit input, "the name of a part"), place, start: place }
 }
 
 // Reads up to the claim's period. `subject` is the mention that opened the claim.
@@ -152,13 +153,13 @@ fn follows_mark(input: Reader, ahead: Int = 0) -> Bool {
 // Whether words such as "the rod and the pin are" come next. The rod would pass as an item in a
 // list.
 fn shares_verb(input: Reader) -> Bool {
-  joint = words.owners_end(input, 0) else return false
+  joint = names.owners_end(input, 0) else return false
   are_two = input.sees("and", joint)
     and input.sees_any(words.definite_articles)
     and input.sees_any(words.definite_articles, joint + 1)
   if not are_two { return false }
 
-  end = words.owners_end(input, joint + 1) else return false
+  end = names.owners_end(input, joint + 1) else return false
   if input.sees("with", end) { return starts_measurement(input, end + 1) }
   starts_clause(input, joint + 1) or verbs.starts_verb(input, end)
 }
@@ -267,7 +268,7 @@ fn Body.interrupted_list(self) -> Mention? {
 
 // In "attached to the frame and the cover with a bolt", the cover starts no clause.
 fn is_before_with(input: Reader, ahead: Int = 0) -> Bool {
-  words.owners_end(input, ahead) is some(end) and input.sees("with", end)
+  names.owners_end(input, ahead) is some(end) and input.sees("with", end)
 }
 
 // In "A clamp for holding a pipe, comprising a jaw", the jaw is the clamp's.
@@ -298,7 +299,7 @@ fn starts_finite_verb(input: Reader, ahead: Int = 0) -> Bool {
 
 // Whether the next mention is a new subject, and not one more item in a list.
 fn starts_clause(input: Reader, ahead: Int = 0) -> Bool {
-  end = words.owners_end(input, ahead) else return false
+  end = names.owners_end(input, ahead) else return false
   verb = if input.sees("further", end) { end + 1 } else { end }
   starts_finite_verb(input, end)
     or input.sees("being", end)
@@ -309,8 +310,8 @@ fn starts_clause(input: Reader, ahead: Int = 0) -> Bool {
 fn Body.starts_owned_subject(self, input: Reader, joint: Joint) -> Bool {
   is_item = @lists.is_open or (joint == :conjunction and @relation is not none)
   not is_item
-    and words.owned_name(input) is not none
-    and words.owners_end(input, 0) is some(end)
+    and names.owned_name(input) is not none
+    and names.owners_end(input, 0) is some(end)
     and words.starts_having(input, end)
 }
 
@@ -329,15 +330,15 @@ fn Body.read_clause(edit self, edit input: Reader) {
 }
 
 fn starts_measurement(input: Reader, ahead: Int = 0) -> Bool {
-  end = words.mention_end(input, ahead) else return false
+  end = names.mention_end(input, ahead) else return false
   (input.sees("of", end) and not input.sees_any(words.of_the, end))
     or quantities.starts_range(input, end)
 }
 
 // If words such as "the length of the rod is" come next, returns where they end.
 fn topic_end(input: Reader) -> Int? {
-  if words.owned_name(input) is none { return none }
-  end = try words.owners_end(input, 0)
+  if names.owned_name(input) is none { return none }
+  end = try names.owners_end(input, 0)
   if input.sees_any(words.to_be, end) or input.sees("being", end) { end + 1 } else { none }
 }
 
@@ -345,7 +346,7 @@ fn topic_end(input: Reader) -> Int? {
 // has to go on to one, so that an error is where the range should be.
 fn Body.starts_measurement_clause(self, input: Reader) -> Bool {
   if starts_measurement(input) { return true }
-  if words.owned_name(input) is some(name) and @is_property(name) { return true }
+  if names.owned_name(input) is some(name) and @is_property(name) { return true }
   topic_end(input) is some(end) and starts_amount(input, end)
 }
 
@@ -373,7 +374,7 @@ fn Body.read_measurement_clause(edit self, edit input: Reader) {
 fn starts_material_clause(input: Reader) -> Bool {
   end = topic_end(input) else return false
   is_description = verbs.find_verb(input, end) is not none or words.is_preposition(input, end)
-  words.owned_name(input) == ["material"] and not is_description
+  names.owned_name(input) == ["material"] and not is_description
 }
 
 // Reads "the material of the rod is steel".
@@ -399,7 +400,7 @@ fn Body.read_measurement(edit self, edit input: Reader, subject: Mention) {
 }
 
 fn Body.read_range(edit self, edit input: Reader, subject: Mention, property: Mention) {
-  if not words.is_plain_property(property.name) {
+  if not names.is_plain_property(property.name) {
     fail SyntaxError {
       place: property.place,
       message: `end a property's name with a singular noun, as in "a length", so that it can be compared`,
@@ -582,7 +583,7 @@ fn Body.read_object(edit self, edit input: Reader, relation: Relation) {
   }
 
   last = @mentions[@mentions.size - 1]
-  if shares_range(input, start) and (words.is_dimension(last.name) or @is_property(last.name)) {
+  if shares_range(input, start) and (names.is_dimension(last.name) or @is_property(last.name)) {
     message = "\"{last.name.join(" ")}\" has no range: give each property a range of its own"
     fail SyntaxError { place: last.place, message }
   }
@@ -600,7 +601,7 @@ fn shares_range(input: Reader, start: Size) -> Bool {
   // "And a width of the plate are 5 mm" shares one, but "has a length and the width of the plate
   // is 5 mm" doesn't.
   if not input.sees("and") { return false }
-  verb = words.owners_end(input, 1) else return false
+  verb = names.owners_end(input, 1) else return false
   is_subject = input.sees_any(["are", "being"], verb)
     or (input.sees("is", verb) and follows_mark(input, start - input.position))
   is_subject and starts_amount(input, verb + 1)
@@ -638,7 +639,7 @@ fn Body.read_part(edit self, edit input: Reader, list_owner: Mention? = none) ->
 // Refuses a name before "of the" that isn't a part's.
 fn Body.check_owned_name(self, owned: Mention, owner: Mention) {
   name = owned.name.join(" ")
-  if words.is_count(owned.name, owner.name) {
+  if names.is_count(owned.name, owner.name) {
     message = "\"{name} of the\" counts parts: give those that it means a name of their own"
     fail SyntaxError { place: owned.place, message }
   }

@@ -1,7 +1,7 @@
 // Reads the words of a feature, such as "hollow" or "coupled to". It refuses those that could hide
 // a part or a limit, since a feature is only ever compared for repeats.
 import ./forms
-import ./reader
+import ./reader { Reader }
 import ./verbs
 import ./words
 
@@ -28,7 +28,7 @@ const making_verbs = [
 
 // Reads a feature up to its object, if it has one. An active verb is replaced by its stem.
 // `fits_part` says whether "the" and some words would fit a part that the text has introduced.
-pub fn read_words(edit input: reader.Reader, fits_part: fn([Text]) -> Bool) -> List<Text> {
+pub fn read_words(edit input: Reader, fits_part: fn([Text]) -> Bool) -> List<Text> {
   var size = 0
   while words.is_free(input, size) or words.is_preposition(input, size) or input.sees("of", size) {
     size += 1
@@ -58,7 +58,7 @@ pub fn read_words(edit input: reader.Reader, fits_part: fn([Text]) -> Bool) -> L
 }
 
 // Whether this is a preposition that calls for a part and has none, as in "coupled to frame".
-fn lacks_article(input: reader.Reader, at: Int) -> Bool {
+fn lacks_article(input: Reader, at: Int) -> Bool {
   // These are prepositions in "held opposite frame", but not in "at opposite ends".
   if input.sees_any(["adjacent", "opposite"], at) {
     return words.is_free(input, at + 1) and (at == 0 or forms.is_participle(input.peek(at - 1).key))
@@ -82,7 +82,7 @@ fn lacks_article(input: reader.Reader, at: Int) -> Bool {
 
 // If this is a preposition in a phrase that stops at `end`, returns the name that the words after
 // it would give after "the". "In contact with the frame" has none, since it goes on to a part.
-fn closing_name(input: reader.Reader, at: Int, end: Int) -> List<Text>? {
+fn closing_name(input: Reader, at: Int, end: Int) -> List<Text>? {
   if not words.is_preposition(input, at) and not input.sees("of", at) { return none }
   if input.sees("to", at) and input.sees_any(before_infinitive, at - 1) { return none }
   start = at + 1 + (input.size_of(words.quantifiers, at + 1) else 0)

@@ -1,6 +1,7 @@
 // Materials, and which are kinds of which.
 import ./reader { Reader }
 import ./words
+import ./names
 
 // `kinds` has the name of everything that this material is, including its own.
 pub data Material { name: Text, kinds: List<Text> }
@@ -35,7 +36,7 @@ pub fn Glossary.note(edit self, name: Str) {
 // Whether a material that's been named before, or a kind of one, comes next.
 pub fn Glossary.recognizes(self, input: Reader) -> Bool {
   if words.is_preposition(input) { return false }  // A drill "for steel" isn't made of it.
-  name = input.peek_keys(words.name_size(input)).join(" ")
+  name = input.peek_keys(names.name_size(input)).join(" ")
   @material(respelled(name)).kinds.any(kind => @broader.has(kind))
 }
 
@@ -116,7 +117,7 @@ fn leads_to_or(input: Reader, has_articles: Bool) -> Bool {
   var ahead = 0
   while input.sees(",", ahead) {
     ahead += if has_articles and input.sees_any(articles, ahead + 1) { 2 } else { 1 }
-    ahead += words.name_size(input, ahead)
+    ahead += names.name_size(input, ahead)
   }
 
   input.sees("or", ahead)
@@ -125,5 +126,5 @@ fn leads_to_or(input: Reader, has_articles: Bool) -> Bool {
 fn read_name(edit input: Reader) -> Text {
   // "Entirely steel" would be taken for a kind of steel.
   if input.sees_any(words.proportions) { fail input.expected("a material") }
-  respelled(words.read_name(edit input, "a material").join(" "))
+  respelled(names.read_name(edit input, "a material").join(" "))
 }

@@ -3,6 +3,7 @@ import ./reader { Reader }
 import ./words
 import ./forms
 import ./verbs
+import ./names
 
 const modals = ["can", "could", "do", "may", "might", "must", "shall", "should", "will", "would"]
 
@@ -15,14 +16,14 @@ const nouns_in_s = [
 // Refuses words such as "the rod interlocks with". Unless `is_subject`, they could be an item in a
 // list, as "two side plates with" is. `fits_part` says whether a name fits an earlier part.
 pub fn check_name(input: Reader, is_subject: Bool, fits_part: fn([Text]) -> Bool) {
-  end = words.owners_end(input, 0) else return
+  end = names.owners_end(input, 0) else return
   is_with = input.sees("with", end)
   if not is_with and not verbs.starts_complement(input, end) { return }
 
   // After any owners, it's the last of those that the verb would join.
   var article = 0
-  while words.mention_end(input, article) is some(next) and next < end { article = next + 1 }
-  start = words.name_start(input, article) else return
+  while names.mention_end(input, article) is some(next) and next < end { article = next + 1 }
+  start = names.name_start(input, article) else return
   name = input.peek_keys(end - start, start)
   if name.size < 2 { return }
 
