@@ -10,7 +10,16 @@ const nouns = [
 ]
 
 const irregular_plurals = ["feet", "radii", "teeth"]
+
+// These are never plurals.
 const singulars_in_s = ["bias", "canvas", "gas", "lens", "series"]
+
+// These may follow "a", as may any word in "-ics". They aren't with the singulars, because they
+// count as plurals everywhere else: "between the scissors" needs no second part.
+const plurals_after_a = [
+  "bellows", "communications", "forceps", "glasses", "goggles", "means", "pliers", "scissors",
+  "shears", "tongs", "tweezers",
+]
 
 const adverb_endings = ["ly", "ward", "wards", "wise"]
 
@@ -25,19 +34,18 @@ pub const irregular_participles = [
   "wound", "woven",
 ]
 
-// These are used as participles are, and may also follow one, as in "mounted parallel to".
-pub const relating_adjectives = [
-  "able", "adjacent", "aft", "ahead", "close", "coaxial", "complementary", "concentric", "coplanar",
-  "different", "distal", "distant", "distinct", "downstream", "external", "flush", "free",
-  "identical", "inboard", "integral", "internal", "next", "normal", "opposite", "orthogonal",
-  "outboard", "parallel", "perpendicular", "proximal", "proximate", "relative", "remote",
-  "resistant", "responsive", "sensitive", "separate", "similar", "transparent", "transverse",
-  "upstream",
+// Before "of the", these say where a part is, and give it no owner.
+pub const positions: List<Str> = [
+  "aft", "ahead", "distal", "downstream", "inboard", "outboard", "proximal", "upstream",
 ]
 
-// Before "of the", these of them say where a part is, and give it no owner.
-pub const positions = [
-  "aft", "ahead", "distal", "downstream", "inboard", "outboard", "proximal", "upstream",
+// These are used as participles are, and may also follow one, as in "mounted parallel to".
+pub const relating_adjectives: List<Str> = positions + [
+  "able", "adjacent", "close", "coaxial", "complementary", "concentric", "coplanar", "different",
+  "distant", "distinct", "external", "flush", "free", "identical", "integral", "internal", "next",
+  "normal", "opposite", "orthogonal", "parallel", "perpendicular", "proximate", "relative",
+  "remote", "resistant", "responsive", "sensitive", "separate", "similar", "transparent",
+  "transverse",
 ]
 
 // Gives "engage", "engages" and "engaging" the same spelling, which needn't be a word.
@@ -68,6 +76,11 @@ pub fn is_plural(name: [Text]) -> Bool {
   noun = name[name.size - 1]
   is_singular = singulars_in_s.has(noun) or ["ss", "us", "is"].any(ending => noun.ends_with(ending))
   irregular_plurals.has(noun) or (noun.ends_with("s") and not is_singular)
+}
+
+// Whether a word can't be a noun after "a". It's then a plural, or a verb such as "interlocks".
+pub fn is_plural_or_verb(word: Str) -> Bool {
+  is_plural([word]) and not plurals_after_a.has(word) and not word.ends_with("ics")
 }
 
 // Whether a word could be a verb such as "engages" or "engaging".

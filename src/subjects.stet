@@ -7,12 +7,6 @@ import ./names
 
 const modals = ["can", "could", "do", "may", "might", "must", "shall", "should", "will", "would"]
 
-// These look like plurals, but may follow "a", as may any word in "-ics".
-const nouns_in_s = [
-  "bellows", "communications", "forceps", "glasses", "goggles", "means", "pliers", "scissors",
-  "shears", "tongs", "tweezers",
-]
-
 // Refuses words such as "the rod interlocks with". Unless `is_subject`, they could be an item in a
 // list, as "two side plates with" is. `fits_part` says whether a name fits an earlier part.
 pub fn check_name(input: Reader, is_subject: Bool, fits_part: fn([Text]) -> Bool) {
@@ -51,16 +45,12 @@ fn has_modal(name: [Text]) -> Bool { name[1..name.size - 1].any(word => modals.h
 // contact" is as likely a name as "a first parts bin" is, unless "with the" follows.
 fn is_unlike_item(name: [Text], is_single: Bool, is_before_known_part: Bool) -> Bool {
   inner = name[(if is_single { 1 } else { 0 })..name.size - 1]
-  has_inner_s = inner.any(word => is_plural_or_verb(word))
+  has_inner_s = inner.any(word => forms.is_plural_or_verb(word))
   disagrees = if is_single {
-    is_plural_or_verb(name[name.size - 1])
+    forms.is_plural_or_verb(name[name.size - 1])
   } else {
     has_inner_s and not forms.is_plural(name)
   }
 
   disagrees or (is_before_known_part and (has_inner_s or has_modal(name)))
-}
-
-fn is_plural_or_verb(word: Str) -> Bool {
-  forms.is_plural([word]) and not nouns_in_s.has(word) and not word.ends_with("ics")
 }

@@ -2,19 +2,17 @@
 import ./reader { Reader }
 import ./units
 
-// In each list, a phrase comes before any shorter one that it starts with.
-pub const indefinite_articles = [
-  "a plurality of", "a pair of", "a set of", "a", "an", "at least one", "one or more",
-  "at least two", "two or more", "two", "three", "four",
+const counting_articles: List<Str> = [
+  "a plurality of", "a pair of", "a set of", "at least one", "one or more", "at least two",
+  "two or more", "two", "three", "four",
 ]
 
+// In each list, a phrase comes before any shorter one that it starts with.
+pub const indefinite_articles: List<Str> = counting_articles + ["a", "an"]
 pub const definite_articles = ["the", "said"]
 
-// These may follow a definite article, and aren't part of the name.
-pub const quantifiers = [
-  "plurality of", "pair of", "set of", "at least one", "one or more", "at least two", "two or more",
-  "two", "three", "four",
-]
+// These may follow a definite article, as in "the pair of jaws", and aren't part of the name.
+pub const quantifiers: List<Str> = counting_articles.map(article => article.trim_prefix("a "))
 
 const having = ["comprising", "including", "having", "with"]
 const has = ["comprises", "comprise", "includes", "include", "has", "have"]
