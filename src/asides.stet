@@ -1,9 +1,6 @@
 // Keeps what an aside with ", which" interrupts, and goes back to that when the aside ends.
 part of body
 
-import ./forms
-import ./verbs
-
 // What ", which" says of `part` is an aside. The fields from `described` on are what it
 // interrupted.
 data Aside {
@@ -21,7 +18,7 @@ data Aside {
 fn Body.pass_comma(edit self, input: Reader) -> Joint {
   if input.sees("which") {
     @start_aside()
-  } else if starts_finite_verb(input) {
+  } else if lookahead.starts_finite_verb(input) {
     // "Which is hollow, is made of tin, and has" never goes back.
     @asides.clear()
   } else if not @asides.is_empty() and not words.starts_mention(input) {
@@ -77,7 +74,9 @@ fn Body.end_aside(edit self) {
 
 // Notes that the next item is in this part's list or relation, which may be outside an aside.
 fn Body.pass_item(edit self, input: Reader, owner: Mention, follows_and: Bool) {
-  while follows_mark(input) and @asides.last() is some(aside) and owner.place < aside.part.place {
+  while lookahead.follows_mark(input)
+      and @asides.last() is some(aside)
+      and owner.place < aside.part.place {
     @end_aside()
   }
 

@@ -2,17 +2,18 @@
 part asides
 
 import ./claims { Fact, Measurement, Mention, Name, Role, Statement, ends_with, introduces }
+import ./features
+import ./forms
 import ./lists { Lists, Survey }
+import ./lookahead
 import ./materials { Glossary }
+import ./names
 import ./quantities
 import ./reader { Reader, SyntaxError }
 import ./subjects
 import ./tokens { Place }
-import ./words
-import ./forms
 import ./verbs
-import ./features
-import ./names
+import ./words
 
 // The mentions of all the claims so far, and the names of the properties that they give a range.
 pub data Earlier { mentions: List<Mention> = [], properties: List<Name> = [] }
@@ -133,35 +134,13 @@ fn Body.refuse_unclear(self, input: Reader, message: Str) {
 
 fn Body.read_joined_phrase(edit self, edit input: Reader) {
   joint = @read_joint(edit input)
-  if follows_mark(input) and shares_verb(input) {
-    fail input.error("two parts can't share a verb: give each a clause of its own")
-  }
-
-  if joint != :direct { @check_subject(input, is_certain: false) }
+  subjects.check_single(input)
+  if joint != :direct { @check_subject(input, is_subject: false) }
   @read_phrase(edit input, joint)
 }
 
-fn Body.check_subject(self, input: Reader, is_certain: Bool) {
-  subjects.check_name(input, is_certain, name => @is_introduced(name))
-}
-
-// Whether a comma or a semicolon comes just before, with or without "and".
-fn follows_mark(input: Reader, ahead: Int = 0) -> Bool {
-  input.sees_any([",", ";"], ahead - 1) or input.sees_any([", and", "; and"], ahead - 2)
-}
-
-// Whether words such as "the rod and the pin are" come next. The rod would pass as an item in a
-// list.
-fn shares_verb(input: Reader) -> Bool {
-  joint = names.owners_end(input, 0) else return false
-  are_two = input.sees("and", joint)
-    and input.sees_any(words.definite_articles)
-    and input.sees_any(words.definite_articles, joint + 1)
-  if not are_two { return false }
-
-  end = names.owners_end(input, joint + 1) else return false
-  if input.sees("with", end) { return starts_measurement(input, end + 1) }
-  starts_clause(input, joint + 1) or verbs.starts_verb(input, end)
+fn Body.check_subject(self, input: Reader, is_subject: Bool) {
+  subjects.check_name(input, is_subject, name => @is_introduced(name))
 }
 
 fn Body.read_joint(edit self, edit input: Reader) -> Joint {
@@ -206,7 +185,7 @@ fn possession(owner: Mention) -> Relation {
 fn Body.read_phrase(edit self, edit input: Reader, joint: Joint) {
   if input.eat_any(words.wherein) {
     input.eat(":")
-    @check_subject(input, is_certain: true)
+    @check_subject(input, is_subject: true)
     @read_clause(edit input)
   } else if input.eat_any(["that", "which"]) {
     @read_predicate(edit input, if joint is :direct | :comma { @nearest } else { @described })
@@ -216,13 +195,13 @@ fn Body.read_phrase(edit self, edit input: Reader, joint: Joint) {
     @go_on(edit input)
   } else if joint == :direct {
     @read_description(edit input, @nearest)
-  } else if joint == :conjunction and @is_relating() and is_before_with(input) {
+  } else if joint == :conjunction and @is_relating() and lookahead.is_before_with(input) {
     @read_further_item(edit input, follows_and: true)
-  } else if starts_clause(input) or @starts_owned_subject(input, joint) {
+  } else if lookahead.starts_clause(input) or @starts_owned_subject(input, joint) {
     @read_clause(edit input)
   } else if words.starts_mention(input) {
     @read_further_item(edit input, joint == :conjunction)
-  } else if starts_finite_verb(input) and @clause is some(subject) {
+  } else if lookahead.starts_finite_verb(input) and @clause is some(subject) {
     if @clause == @main_clause { @doubt = Doubt {} }
     @read_predicate(edit input, subject)
   } else if joint == :comma and @described != @nearest {
@@ -252,7 +231,7 @@ fn Body.can_go_on(self, input: Reader) -> Bool {
 fn Body.go_on(edit self, edit input: Reader) {
   // A new part may come "with a hole and a length of 5 mm", but a known one doesn't.
   var measured = if @nearest.role.introduces { @interrupted_list() } else { @measured }
-  if starts_measurement(input, 1) { measured = none }
+  if lookahead.starts_measurement(input, 1) { measured = none }
   @origins[@nearest.place] = Origin { part: @described, relation: @relation }
   @read_description(edit input, @nearest)
   @measured = measured else @measured
@@ -266,11 +245,6 @@ fn Body.interrupted_list(self) -> Mention? {
   if verb.starts_with("compris") { none } else { owner }
 }
 
-// In "attached to the frame and the cover with a bolt", the cover starts no clause.
-fn is_before_with(input: Reader, ahead: Int = 0) -> Bool {
-  names.owners_end(input, ahead) is some(end) and input.sees("with", end)
-}
-
 // In "A clamp for holding a pipe, comprising a jaw", the jaw is the clamp's.
 fn Body.resumes_list(self, input: Reader, joint: Joint) -> Bool {
   if input.sees("further") { return words.starts_having(input, 1) }
@@ -282,28 +256,15 @@ fn Body.resume_list(edit self, edit input: Reader, joint: Joint) {
   item: Mention? = if input.sees("further comprising") { none } else { @lists.item }
   latest = if joint == :direct { @nearest } else { @described }
   is_unclear = latest.name != @mentions[0].name or @doubt.guessed_owner == latest
-  if item is none and input.sees("further") and starts_measurement(input, 2) and is_unclear {
+  if item is none
+      and input.sees("further")
+      and lookahead.starts_measurement(input, 2)
+      and is_unclear {
     @refuse_unclear(input, unclear_measurement)
   }
 
   @doubt = Doubt {}
   @read_possession(edit input, item else @mentions[0])
-}
-
-fn starts_finite_verb(input: Reader, ahead: Int = 0) -> Bool {
-  at = if input.sees("further", ahead) { ahead + 1 } else { ahead }
-  words.starts_has(input, at)
-    or input.sees_any(words.to_be, at)
-    or (verbs.find_verb(input, at) is some(verb) and input.peek(verb).key.ends_with("s"))
-}
-
-// Whether the next mention is a new subject, and not one more item in a list.
-fn starts_clause(input: Reader, ahead: Int = 0) -> Bool {
-  end = names.owners_end(input, ahead) else return false
-  verb = if input.sees("further", end) { end + 1 } else { end }
-  starts_finite_verb(input, end)
-    or input.sees("being", end)
-    or (input.sees_any(words.definite_articles, ahead) and words.starts_having(input, verb))
 }
 
 // "A face of the shaft having" starts a clause, unless it can be the next in a list or a relation.
@@ -323,37 +284,18 @@ fn Body.read_clause(edit self, edit input: Reader) {
   @asides.clear()
   @doubt = Doubt {}
   if @starts_measurement_clause(input) { return @read_measurement_clause(edit input) }
-  if starts_material_clause(input) { return @read_material_clause(edit input) }
+  if lookahead.starts_material_clause(input) { return @read_material_clause(edit input) }
   subject = @read_part(edit input)
   @main_clause = subject
   @read_predicate(edit input, subject)
 }
 
-fn starts_measurement(input: Reader, ahead: Int = 0) -> Bool {
-  end = names.mention_end(input, ahead) else return false
-  (input.sees("of", end) and not input.sees_any(words.of_the, end))
-    or quantities.starts_range(input, end)
-}
-
-// If words such as "the length of the rod is" come next, returns where they end.
-fn topic_end(input: Reader) -> Int? {
-  if names.owned_name(input) is none { return none }
-  end = try names.owners_end(input, 0)
-  if input.sees_any(words.to_be, end) or input.sees("being", end) { end + 1 } else { none }
-}
-
 // A range tells "the length of the rod is 5 mm" from "the tip of the rod is flat". A known property
 // has to go on to one, so that an error is where the range should be.
 fn Body.starts_measurement_clause(self, input: Reader) -> Bool {
-  if starts_measurement(input) { return true }
+  if lookahead.starts_measurement(input) { return true }
   if names.owned_name(input) is some(name) and @is_property(name) { return true }
-  topic_end(input) is some(end) and starts_amount(input, end)
-}
-
-fn starts_amount(input: Reader, ahead: Int) -> Bool {
-  input.peek(ahead).kind == :number
-    or input.sees("-", ahead)
-    or quantities.starts_range(input, ahead)
+  lookahead.topic_end(input) is some(end) and lookahead.starts_amount(input, end)
 }
 
 // Reads "the length of the rod is 5 mm".
@@ -368,13 +310,6 @@ fn Body.read_measurement_clause(edit self, edit input: Reader) {
 
   @clause = none
   @read_range(edit input, subject, property)
-}
-
-// In "the material of the layer is bonded to the frame", the material is a part.
-fn starts_material_clause(input: Reader) -> Bool {
-  end = topic_end(input) else return false
-  is_description = verbs.find_verb(input, end) is not none or words.is_preposition(input, end)
-  names.owned_name(input) == ["material"] and not is_description
 }
 
 // Reads "the material of the rod is steel".
@@ -440,7 +375,7 @@ fn Body.read_description(edit self, edit input: Reader, subject: Mention) {
       or verbs.find_verb(input) is not none
       or words.is_preposition(input) {
     @read_feature(edit input, subject)
-  } else if @is_survey and starts_finite_verb(input) {
+  } else if @is_survey and lookahead.starts_finite_verb(input) {
     // In the second reading, an item's clause with "that" may still be going on.
     @read_predicate(edit input, subject)
   } else {
@@ -460,7 +395,7 @@ fn Body.read_possession(edit self, edit input: Reader, owner: Mention) {
   colon: Place? = if input.eat(":") { input.peek(-1).place } else { none }
   if colon is not none { _ = @list_verbs.swap_remove(owner.place) }
   @measured = owner
-  if starts_measurement(input) {
+  if lookahead.starts_measurement(input) {
     // In "a rod having a length of 5 mm, and a nut", the nut belongs to the enclosing list, unless
     // that uses semicolons.
     if colon is not none or not @lists.is_open or @lists.is_item(owner) {
@@ -477,7 +412,7 @@ fn Body.read_possession(edit self, edit input: Reader, owner: Mention) {
 }
 
 fn Body.read_further_item(edit self, edit input: Reader, follows_and: Bool) {
-  is_measurement = starts_measurement(input)
+  is_measurement = lookahead.starts_measurement(input)
   if input.sees(";", -1) or input.sees("; and", -2) { @lists.note_item(not is_measurement) }
   if is_measurement {
     measured = @measured else @lists.listing_item()
@@ -576,45 +511,21 @@ fn Body.read_object(edit self, edit input: Reader, relation: Relation) {
   list_owner: Mention? = if relation.is_list { relation.subject } else { none }
   var parts: List<Mention> = [relation.subject, @read_part(edit input, list_owner)]
   if relation.is_list { @lists.name_part(parts[1]) }
-  if relation.words.last() == "between" and starts_other_side(input, parts[1]) {
+  if relation.words.last() == "between" and lookahead.starts_other_side(input, parts[1]) {
     input.advance()
-    @check_subject(input, is_certain: false)
+    @check_subject(input, is_subject: false)
     parts.push(@read_part(edit input))
   }
 
   last = @mentions[@mentions.size - 1]
-  if shares_range(input, start) and (names.is_dimension(last.name) or @is_property(last.name)) {
+  if lookahead.shares_range(input, start)
+      and (names.is_dimension(last.name) or @is_property(last.name)) {
     message = "\"{last.name.join(" ")}\" has no range: give each property a range of its own"
     fail SyntaxError { place: last.place, message }
   }
 
   @relation = relation
   @state(input, start, parts, :feature(relation.words))
-}
-
-// Whether the name that's been read since `start` could share a range that comes next.
-fn shares_range(input: Reader, start: Size) -> Bool {
-  if input.size_of([", and", "and"]) is some(size) and starts_measurement(input, size) {
-    return true
-  }
-
-  // "And a width of the plate are 5 mm" shares one, but "has a length and the width of the plate
-  // is 5 mm" doesn't.
-  if not input.sees("and") { return false }
-  verb = names.owners_end(input, 1) else return false
-  is_subject = input.sees_any(["are", "being"], verb)
-    or (input.sees("is", verb) and follows_mark(input, start - input.position))
-  is_subject and starts_amount(input, verb + 1)
-}
-
-// Whether "and" leads to the second part of a "between". Two plates need none, so a new part after
-// them is the next in the list.
-fn starts_other_side(input: Reader, first: Mention) -> Bool {
-  input.sees("and")
-    and words.starts_mention(input, 1)
-    and (not starts_clause(input, 1) or is_before_with(input, 1))
-    and not starts_measurement(input, 1)
-    and (input.sees_any(words.definite_articles, 1) or not forms.is_plural(first.name))
 }
 
 // Reads "a groove", or "a groove of the tip of the rod".

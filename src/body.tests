@@ -1,6 +1,6 @@
+import ./forms
 import ./helpers { errors }
 import ./parser
-import ./forms
 
 fn summary(fact: Fact) -> Text {
   said = match fact.statement {

@@ -1,7 +1,7 @@
 // Materials, and which are kinds of which.
+import ./names
 import ./reader { Reader }
 import ./words
-import ./names
 
 // `kinds` has the name of everything that this material is, including its own.
 pub data Material { name: Text, kinds: List<Text> }

@@ -1,7 +1,7 @@
 import ./checker
+import ./forms
 import ./helpers { errors }
 import ./tokens
-import ./forms
 
 const four_pins = "1. A pin.\n2. A pin.\n3. A pin.\n5. A pin.\n"
 

@@ -1,10 +1,10 @@
 // Parses a numeric range, such as "between 5 and 10 mm" or "at least 2 kg but less than 3 kg".
+import ./forms
 import ./intervals { Comparison, Interval }
 import ./reader { Reader }
 import ./units { Number, Unit }
-import ./words
-import ./forms
 import ./verbs
+import ./words
 
 pub data Range { dimension: Text, interval: Interval }
 

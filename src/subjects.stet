@@ -1,11 +1,32 @@
-// Finds a verb that isn't in the word lists, where it would pass as the end of its subject's name.
-import ./reader { Reader }
-import ./words
+// Refuses a clause's subject that would be misread: two parts that share a verb, or a name that has
+// taken in a verb that isn't in the word lists.
 import ./forms
-import ./verbs
+import ./lookahead
 import ./names
+import ./reader { Reader }
+import ./verbs
+import ./words
 
 const modals = ["can", "could", "do", "may", "might", "must", "shall", "should", "will", "would"]
+
+// Refuses words such as ", the rod and the pin are". The rod would pass as an item in a list.
+pub fn check_single(input: Reader) {
+  if lookahead.follows_mark(input) and shares_verb(input) {
+    fail input.error("two parts can't share a verb: give each a clause of its own")
+  }
+}
+
+fn shares_verb(input: Reader) -> Bool {
+  joint = names.owners_end(input, 0) else return false
+  are_two = input.sees("and", joint)
+    and input.sees_any(words.definite_articles)
+    and input.sees_any(words.definite_articles, joint + 1)
+  if not are_two { return false }
+
+  end = names.owners_end(input, joint + 1) else return false
+  if input.sees("with", end) { return lookahead.starts_measurement(input, end + 1) }
+  lookahead.starts_clause(input, joint + 1) or verbs.starts_verb(input, end)
+}
 
 // Refuses words such as "the rod interlocks with". Unless `is_subject`, they could be an item in a
 // list, as "two side plates with" is. `fits_part` says whether a name fits an earlier part.
