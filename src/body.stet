@@ -4,7 +4,7 @@ part asides
 import ./claims { Fact, Measurement, Mention, Name, Role, Statement, ends_with, introduces }
 import ./features
 import ./forms
-import ./lists { Lists, Survey }
+import ./lists { Lists, Opening, Survey }
 import ./lookahead
 import ./materials { Glossary }
 import ./names
@@ -34,8 +34,6 @@ type Body {
   relation: Relation? = none,    // for "and the hub"
   // Each description that has gone on with a preposition, by the place of the part before that.
   origins: Map<Place, Origin> = Map(),
-  // The verb of each owner's list, if that has no colon and no semicolon has been passed since.
-  list_verbs: Map<Place, Text> = Map(),
   asides: List<Aside> = [],  // those that haven't ended, with the innermost last
   doubt: Doubt = Doubt {},
   is_survey: Bool = false,
@@ -151,7 +149,6 @@ fn Body.read_joint(edit self, edit input: Reader) -> Joint {
     @described = outer
     @measured = outer
     @relation = possession(outer)
-    @list_verbs.clear()
     @asides.clear()
     @doubt = Doubt {}
     return if input.eat("and") { :conjunction } else { :semicolon }
@@ -222,8 +219,9 @@ fn Body.is_relating(self) -> Bool {
 fn Body.can_go_on(self, input: Reader) -> Bool {
   if @described == @nearest { return false }
   if @is_relating() { return true }
-  verb = @list_verbs.get(@described.place) else return false
-  verb is "having" | "defining" | "with" and not input.sees("with") and not @lists.is_item(@nearest)
+  @lists.kind_of(@described).outlasts_prepositions
+    and not input.sees("with")
+    and not @lists.is_item(@nearest)
 }
 
 // Reads "to the cap" after "extending from the frame". It's said of the nearest part, but leaves
@@ -241,8 +239,7 @@ fn Body.go_on(edit self, edit input: Reader) {
 // After "comprising a tip", a measurement is more likely to belong with those words.
 fn Body.interrupted_list(self) -> Mention? {
   owner = try @measured
-  verb = try @list_verbs.get(owner.place)
-  if verb.starts_with("compris") { none } else { owner }
+  if @lists.kind_of(owner).keeps_measurements { owner } else { none }
 }
 
 // In "A clamp for holding a pipe, comprising a jaw", the jaw is the clamp's.
@@ -390,25 +387,18 @@ fn Body.read_possession(edit self, edit input: Reader, owner: Mention) {
     fail input.expected(`"comprising" or "comprises"`)
   }
 
-  @list_verbs[owner.place] = input.peek().key
+  colon: Place? = if input.sees(":", 1) { input.peek(1).place } else { none }
+  opening = Opening(owner, input.peek().key, colon)
   input.advance()
-  colon: Place? = if input.eat(":") { input.peek(-1).place } else { none }
-  if colon is not none { _ = @list_verbs.swap_remove(owner.place) }
+  input.eat(":")
   @measured = owner
   if lookahead.starts_measurement(input) {
-    // In "a rod having a length of 5 mm, and a nut", the nut belongs to the enclosing list, unless
-    // that uses semicolons.
-    if colon is not none or not @lists.is_open or @lists.is_item(owner) {
-      @lists.open(owner, colon)
-      @lists.add_measurement(owner, follows_and: false)
-    }
-
+    @lists.open_with_measurement(opening)
     return @read_measurement(edit input, owner)
   }
 
-  @lists.open(owner, colon)
   @doubt.relating.clear()
-  @read_object(edit input, possession(@lists.add_part(follows_and: false)))
+  @read_object(edit input, possession(@lists.open_with_part(opening)))
 }
 
 fn Body.read_further_item(edit self, edit input: Reader, follows_and: Bool) {

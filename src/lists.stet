@@ -2,6 +2,26 @@
 import ./claims { Mention }
 import ./tokens { Place }
 
+// How a list was opened decides whether it outlasts the words that describe one of its parts.
+pub table Kind | outlasts_prepositions: Bool | keeps_measurements: Bool {
+  description  | true                        | true   // "having", "defining" or "with"
+  statement    | false                       | true   // "has", "including" and the like
+  enumeration  | false                       | false  // "comprising", or any verb and a colon
+}
+
+table kind_after(verb: Str) -> Kind {
+  "having" or "defining" or "with"          => :description
+  "comprising" or "comprises" or "comprise" => :enumeration
+  else                                      => :statement
+}
+
+// The words that open a list.
+pub data Opening { owner: Mention, kind: Kind, colon: Place? }
+
+pub fn Opening.new(owner: Mention, verb: Str, colon: Place?) -> Opening {
+  Opening { owner, kind: if colon is none { kind_after(verb) } else { :enumeration }, colon }
+}
+
 // A list is known by its `start`, which is its colon, or else its owner. It can only end before its
 // clause does if it's inside another, and isn't the own list of an item between semicolons.
 data Listing {
@@ -28,6 +48,7 @@ pub fn Survey.new() -> Survey { Survey {} }
 // is what an earlier reading of the claim `found`.
 pub type Lists {
   stack: List<Listing>,
+  kinds: Map<Place, Kind> = Map(),  // of each owner's latest list, since the last semicolon
   pub readonly is_open: Bool = false,
   // The latest item of a list that uses semicolons, and the latest to have opened a list of its
   // own. Both are forgotten at a semicolon.
@@ -53,6 +74,9 @@ pub fn Lists.is_inner(self) -> Bool { @is_open and @innermost().can_end }
 
 pub fn Lists.has_ended(self) -> Bool { @is_open and @innermost().has_ended }
 
+// After a semicolon, any list that goes on is an enumeration.
+pub fn Lists.kind_of(self, owner: Mention) -> Kind { @kinds.get(owner.place) else :enumeration }
+
 // Whether this is an item between semicolons, or names one as in "a rod, the rod having".
 pub fn Lists.is_item(self, part: Mention) -> Bool {
   is_plain_reference = not part.role.introduces and part.owner is none
@@ -60,9 +84,26 @@ pub fn Lists.is_item(self, part: Mention) -> Bool {
     or (@latest is some(latest) and (latest == part or (is_plain_reference and part.fits(latest))))
 }
 
+// Starts a list and counts its first part. Returns the owner of the list that the part is in.
+pub fn Lists.open_with_part(edit self, opening: Opening) -> Mention {
+  @kinds[opening.owner.place] = opening.kind
+  @open(opening.owner, opening.colon)
+  @add_part(follows_and: false)
+}
+
+// In "a rod having a length of 5 mm, and a nut", the nut belongs to the enclosing list, unless that
+// uses semicolons. So a measurement doesn't always start a list.
+pub fn Lists.open_with_measurement(edit self, opening: Opening) {
+  @kinds[opening.owner.place] = opening.kind
+  if opening.colon is not none or not @is_open or @is_item(opening.owner) {
+    @open(opening.owner, opening.colon)
+    @add_measurement(opening.owner, follows_and: false)
+  }
+}
+
 // Starts a list, in place of any that the owner or a later part has. One with a colon is kept,
 // since a semicolon may go back to it.
-pub fn Lists.open(edit self, owner: Mention, colon: Place?) {
+fn Lists.open(edit self, owner: Mention, colon: Place?) {
   is_item = @is_item(owner)
   var start = owner.place
   if @stack.last_where(list => list.owner.place == owner.place) is some(earlier) {
@@ -91,6 +132,7 @@ pub fn Lists.start_clause(edit self) { @is_open = false }
 pub fn Lists.pass_semicolon(edit self, place: Place, mentions: [Mention]) -> Mention {
   while not @innermost().has_colon { _ = @stack.pop() }
   @is_open = true
+  @kinds.clear()
   @latest = none
   @item = none
   @semicolon = place
