@@ -1,18 +1,14 @@
 // Keeps what an aside with ", which" interrupts, and goes back to that when the aside ends.
 part of body
 
-// What ", which" says of `part` is an aside. The fields from `described` on are what it
-// interrupted.
+// What ", which" says of the nearest part is an aside.
 data Aside {
-  part: Mention,
+  interrupted: Antecedents,
   is_listing: Bool = false,  // whether its own list has had a comma, and is waiting for its "and"
-  described: Mention,
-  clause: Mention?,
-  main_clause: Mention?,
-  measured: Mention?,
-  relation: Relation?,
-  splits_between: Bool,  // as in "between a seat, which is flat, and a fork"
+  splits_between: Bool,      // as in "between a seat, which is flat, and a fork"
 }
+
+fn Aside.part(self) -> read Mention { @interrupted.nearest }
 
 // A comma with no "and" may start or end an aside. If a part comes next, its list decides.
 fn Body.pass_comma(edit self, input: Reader) -> Joint {
@@ -23,7 +19,7 @@ fn Body.pass_comma(edit self, input: Reader) -> Joint {
     @asides.clear()
   } else if not @asides.is_empty() and not words.starts_mention(input) {
     // "From the frame, which is hollow, to the cap" goes on as if nothing had come between.
-    is_direct = verbs.starts_preposition(input) or @described == @nearest
+    is_direct = verbs.starts_preposition(input) or @about.described == @about.nearest
     @end_asides()
     if is_direct { return :direct }
   }
@@ -33,22 +29,17 @@ fn Body.pass_comma(edit self, input: Reader) -> Joint {
 
 fn Body.start_aside(edit self) {
   @asides.push(Aside {
-    part: @nearest,
-    described: @described,
-    clause: @open_clause(),
-    main_clause: @main_clause,
-    measured: @interrupted_list(),
-    relation: @relation,
-    splits_between: @relation?.words.last() == "between"
+    interrupted: Antecedents { ..@about, clause: @open_clause(), measured: @interrupted_list() },
+    splits_between: @about.relation?.words.last() == "between"
       and @facts.last()?.parts.size == 2
-      and not forms.is_plural(@nearest.name),
+      and not forms.is_plural(@about.nearest.name),
   })
 }
 
 // The clause's subject, unless the text has gone back to an earlier part's list since its last
 // verb.
 fn Body.open_clause(self) -> Mention? {
-  subject = try @clause
+  subject = try @about.clause
   latest = try @facts.last_where(fact => fact.parts[0].place <= subject.place)
   if latest.parts[0] == subject { subject } else { none }
 }
@@ -59,24 +50,20 @@ fn Body.end_asides(edit self) {
 
 fn Body.end_aside(edit self) {
   aside = @asides.pop() else panic("the caller saw an aside")
-  @nearest = aside.part
-  @clause = aside.clause else @clause
-  @main_clause = aside.main_clause
-  @doubt.relating.retain(part => part.place < aside.part.place)
-  if aside.splits_between { @doubt.relating.push(aside.described) }
+  part = aside.part()
+  @doubt.relating.retain(other => other.place < part.place)
+  if aside.splits_between { @doubt.relating.push(aside.interrupted.described) }
 
   // An item between semicolons keeps a list that it has opened.
-  if @lists.item == aside.part { return }
-  @described = aside.described
-  @measured = aside.measured else @measured
-  @relation = aside.relation else @relation
+  does_list_go_on = @lists.item == part
+  @about.end_aside(aside.interrupted, does_list_go_on)
 }
 
 // Notes that the next item is in this part's list or relation, which may be outside an aside.
 fn Body.pass_item(edit self, input: Reader, owner: Mention, follows_and: Bool) {
   while lookahead.follows_mark(input)
       and @asides.last() is some(aside)
-      and owner.place < aside.part.place {
+      and owner.place < aside.part().place {
     @end_aside()
   }
 

@@ -1,6 +1,7 @@
 // Parses what a claim says after its opening words, as a flat series of phrases.
 part asides
 
+import ./antecedents { Antecedents, Relation, possession }
 import ./claims { Fact, Measurement, Mention, Name, Role, Statement, ends_with, introduces }
 import ./features
 import ./forms
@@ -18,20 +19,15 @@ import ./words
 // The mentions of all the claims so far, and the names of the properties that they give a range.
 pub data Earlier { mentions: List<Mention> = [], properties: List<Name> = [] }
 
-// The mentions are in the order of the text. The fields from `nearest` on say which part a phrase
+// The mentions are in the order of the text. The fields from `about` on say which part a phrase
 // is about, which depends on how it's joined on.
 type Body {
   mentions: List<Mention>,
   facts: List<Fact> = [],
   glossary: read Glossary,
   earlier: read Earlier,
-  nearest: Mention,              // for "made of"
-  described: Mention,            // for "and made of"
-  clause: Mention? = none,       // for "and is made of"
-  main_clause: Mention? = none,  // for the same, once a clause with "that" or "which" has ended
-  lists: Lists,                  // for "and a hub", and whatever follows a semicolon
-  measured: Mention? = none,     // for "and a length of"
-  relation: Relation? = none,    // for "and the hub"
+  about: Antecedents,
+  lists: Lists,
   // Each description that has gone on with a preposition, by the place of the part before that.
   origins: Map<Place, Origin> = Map(),
   asides: List<Aside> = [],  // those that haven't ended, with the innermost last
@@ -48,9 +44,6 @@ data Doubt {
 
 // In "a rod extending from the frame to the cap", these are the rod and "extending from".
 data Origin { part: Mention, relation: Relation? }
-
-// The start of a fact that relates parts, such as "the wheel is coupled to".
-data Relation { subject: Mention, words: Name, is_list: Bool = false }
 
 const unclear_measurement = `it's unclear which part this measures: name it, as in "the rod having"`
 
@@ -91,8 +84,7 @@ fn Body.new(subject: Mention, glossary: Glossary, earlier: Earlier, known: Surve
     mentions: [subject],
     glossary,
     earlier,
-    nearest: subject,
-    described: subject,
+    about: Antecedents(subject),
     lists: Lists(subject, known),
   }
 }
@@ -144,18 +136,14 @@ fn Body.check_subject(self, input: Reader, is_subject: Bool) {
 fn Body.read_joint(edit self, edit input: Reader) -> Joint {
   place = input.peek().place
   if input.eat(";") {
-    outer = @lists.pass_semicolon(place, @mentions)
-    @return_to(outer)
-    @described = outer
-    @measured = outer
-    @relation = possession(outer)
+    @about.pass_semicolon(@lists.pass_semicolon(place, @mentions))
     @asides.clear()
     @doubt = Doubt {}
     return if input.eat("and") { :conjunction } else { :semicolon }
   }
 
   // The comma in "engaging the cog, and a ring" ends the relation. After "a cog", it may not.
-  if input.sees(",") and not @nearest.role.introduces { @doubt.relating.clear() }
+  if input.sees(",") and not @about.nearest.role.introduces { @doubt.relating.clear() }
   if input.sees(", and") { @lists.pass_comma_and() }
 
   if input.eat(", and") {
@@ -170,88 +158,83 @@ fn Body.read_joint(edit self, edit input: Reader) -> Joint {
   }
 }
 
-// Going back to this part's list ends any clause about an item in it.
-fn Body.return_to(edit self, owner: Mention) {
-  if @clause != owner { @clause = @main_clause }
-}
-
-fn possession(owner: Mention) -> Relation {
-  Relation { subject: owner, words: ["has"], is_list: true }
-}
-
 fn Body.read_phrase(edit self, edit input: Reader, joint: Joint) {
   if input.eat_any(words.wherein) {
     input.eat(":")
     @check_subject(input, is_subject: true)
     @read_clause(edit input)
   } else if input.eat_any(["that", "which"]) {
-    @read_predicate(edit input, if joint is :direct | :comma { @nearest } else { @described })
+    @read_predicate(
+      edit input,
+      if joint is :direct | :comma { @about.nearest } else { @about.described },
+    )
   } else if @resumes_list(input, joint) {
     @resume_list(edit input, joint)
   } else if joint == :direct and verbs.starts_preposition(input) and @can_go_on(input) {
     @go_on(edit input)
   } else if joint == :direct {
-    @read_description(edit input, @nearest)
+    @read_description(edit input, @about.nearest)
   } else if joint == :conjunction and @is_relating() and lookahead.is_before_with(input) {
     @read_further_item(edit input, follows_and: true)
   } else if lookahead.starts_clause(input) or @starts_owned_subject(input, joint) {
     @read_clause(edit input)
   } else if words.starts_mention(input) {
     @read_further_item(edit input, joint == :conjunction)
-  } else if lookahead.starts_finite_verb(input) and @clause is some(subject) {
-    if @clause == @main_clause { @doubt = Doubt {} }
+  } else if lookahead.starts_finite_verb(input) and @about.clause is some(subject) {
+    if @about.clause == @about.main_clause { @doubt = Doubt {} }
     @read_predicate(edit input, subject)
-  } else if joint == :comma and @described != @nearest {
+  } else if joint == :comma and @about.described != @about.nearest {
     fail input.error(`it's unclear which part this describes: drop the comma, or write "and"`)
   } else {
-    @read_description(edit input, @described)
+    @read_description(edit input, @about.described)
   }
 }
 
 // Whether the latest object is a relation's, counting the "with" in "held on the frame with a
 // screw".
 fn Body.is_relating(self) -> Bool {
-  @relation is some(relation) and (not relation.is_list or @origins.has(relation.subject.place))
+  @about.relation is some(relation)
+    and (not relation.is_list or @origins.has(relation.subject.place))
 }
 
 // Whether a preposition after an object goes on with that object's description. One after a listed
 // part starts a description of that part, except in such a description as "having a hole in".
 fn Body.can_go_on(self, input: Reader) -> Bool {
-  if @described == @nearest { return false }
+  if @about.described == @about.nearest { return false }
   if @is_relating() { return true }
-  @lists.kind_of(@described).outlasts_prepositions
+  @lists.kind_of(@about.described).outlasts_prepositions
     and not input.sees("with")
-    and not @lists.is_item(@nearest)
+    and not @lists.is_item(@about.nearest)
 }
 
 // Reads "to the cap" after "extending from the frame". It's said of the nearest part, but leaves
 // alone what a later "and" goes back to.
 fn Body.go_on(edit self, edit input: Reader) {
   // A new part may come "with a hole and a length of 5 mm", but a known one doesn't.
-  var measured = if @nearest.role.introduces { @interrupted_list() } else { @measured }
+  var measured = if @about.nearest.role.introduces { @interrupted_list() } else { @about.measured }
   if lookahead.starts_measurement(input, 1) { measured = none }
-  @origins[@nearest.place] = Origin { part: @described, relation: @relation }
-  @read_description(edit input, @nearest)
-  @measured = measured else @measured
+  @origins[@about.nearest.place] = Origin { part: @about.described, relation: @about.relation }
+  @read_description(edit input, @about.nearest)
+  @about.measured = measured else @about.measured
 }
 
 // The owner of a list such as "has a tip", which may go on with a measurement after other words.
 // After "comprising a tip", a measurement is more likely to belong with those words.
 fn Body.interrupted_list(self) -> Mention? {
-  owner = try @measured
+  owner = try @about.measured
   if @lists.kind_of(owner).keeps_measurements { owner } else { none }
 }
 
 // In "A clamp for holding a pipe, comprising a jaw", the jaw is the clamp's.
 fn Body.resumes_list(self, input: Reader, joint: Joint) -> Bool {
   if input.sees("further") { return words.starts_having(input, 1) }
-  joint == :comma and not @lists.is_open and @clause is none and words.starts_having(input)
+  joint == :comma and not @lists.is_open and @about.clause is none and words.starts_having(input)
 }
 
 // Goes on with the own list of an item between semicolons, or else with the invention's.
 fn Body.resume_list(edit self, edit input: Reader, joint: Joint) {
   item: Mention? = if input.sees("further comprising") { none } else { @lists.item }
-  latest = if joint == :direct { @nearest } else { @described }
+  latest = if joint == :direct { @about.nearest } else { @about.described }
   is_unclear = latest.name != @mentions[0].name or @doubt.guessed_owner == latest
   if item is none
       and input.sees("further")
@@ -266,7 +249,7 @@ fn Body.resume_list(edit self, edit input: Reader, joint: Joint) {
 
 // "A face of the shaft having" starts a clause, unless it can be the next in a list or a relation.
 fn Body.starts_owned_subject(self, input: Reader, joint: Joint) -> Bool {
-  is_item = @lists.is_open or (joint == :conjunction and @relation is not none)
+  is_item = @lists.is_open or (joint == :conjunction and @about.relation is not none)
   not is_item
     and names.owned_name(input) is not none
     and names.owners_end(input, 0) is some(end)
@@ -275,15 +258,13 @@ fn Body.starts_owned_subject(self, input: Reader, joint: Joint) -> Bool {
 
 fn Body.read_clause(edit self, edit input: Reader) {
   @lists.start_clause()
-  @relation = none
-  @measured = none
-  @main_clause = none
+  @about.start_clause()
   @asides.clear()
   @doubt = Doubt {}
   if @starts_measurement_clause(input) { return @read_measurement_clause(edit input) }
   if lookahead.starts_material_clause(input) { return @read_material_clause(edit input) }
   subject = @read_part(edit input)
-  @main_clause = subject
+  @about.main_clause = subject
   @read_predicate(edit input, subject)
 }
 
@@ -305,7 +286,7 @@ fn Body.read_measurement_clause(edit self, edit input: Reader) {
     fail input.expected(`"is" and a range`)
   }
 
-  @clause = none
+  @about.clause = none
   @read_range(edit input, subject, property)
 }
 
@@ -316,7 +297,7 @@ fn Body.read_material_clause(edit self, edit input: Reader) {
   subject = @read_part(edit input)
   input.advance()
   input.eat_any(words.made_of)
-  @clause = none
+  @about.clause = none
   @read_materials(edit input, subject)
 }
 
@@ -352,7 +333,7 @@ fn Body.read_range(edit self, edit input: Reader, subject: Mention, property: Me
 }
 
 fn Body.read_predicate(edit self, edit input: Reader, subject: Mention) {
-  @clause = subject
+  @about.clause = subject
   if input.eat_any(words.to_be) or input.eat("being") {
     @read_feature(edit input, subject)
   } else if input.sees("further") or words.starts_has(input) or words.starts_having(input) {
@@ -391,7 +372,7 @@ fn Body.read_possession(edit self, edit input: Reader, owner: Mention) {
   opening = Opening(owner, input.peek().key, colon)
   input.advance()
   input.eat(":")
-  @measured = owner
+  @about.measured = owner
   if lookahead.starts_measurement(input) {
     @lists.open_with_measurement(opening)
     return @read_measurement(edit input, owner)
@@ -405,9 +386,9 @@ fn Body.read_further_item(edit self, edit input: Reader, follows_and: Bool) {
   is_measurement = lookahead.starts_measurement(input)
   if input.sees(";", -1) or input.sees("; and", -2) { @lists.note_item(not is_measurement) }
   if is_measurement {
-    measured = @measured else @lists.listing_item()
+    measured = @about.measured else @lists.listing_item()
     if measured is none { @refuse_unclear(input, unclear_measurement) }
-    subject = measured else @nearest  // Only a survey gets here with none.
+    subject = measured else @about.nearest  // Only a survey gets here with none.
     @pass_item(input, subject, follows_and)
     @lists.add_measurement(subject, follows_and)
     return @read_measurement(edit input, subject)
@@ -417,25 +398,22 @@ fn Body.read_further_item(edit self, edit input: Reader, follows_and: Bool) {
   is_new = input.sees_any(words.indefinite_articles)
   if not is_new
       and @lists.has_ended()
-      and @relation is some(list)
+      and @about.relation is some(list)
       and list.is_list
       and @origins.get(list.subject.place) is some(origin) {
-    @relation = origin.relation
+    @about.relation = origin.relation
   }
 
-  relation = if @lists.is_open and (is_new or @relation?.is_list == true) {
+  relation = if @lists.is_open and (is_new or @about.relation?.is_list == true) {
     possession(@lists.add_part(follows_and))
   } else {
-    @relation else fail input.error(`this part needs a verb, or "further comprising" before it`)
+    @about.relation
+      else fail input.error(`this part needs a verb, or "further comprising" before it`)
   }
 
   @pass_item(input, relation.subject, follows_and)
   if is_new {
-    // After "that engages a cog", "and a ring" may still be part of that clause.
-    is_unclear = @clause != relation.subject and @clause != @nearest and @nearest.role.introduces
-    if is_unclear and @clause != @main_clause { @main_clause = none }
-    @return_to(relation.subject)
-    if @measured != relation.subject { @measured = none }
+    @about.start_new_part(relation.subject)
     if @doubt.relating.any(part => part != relation.subject) {
       @doubt.guessed_owner = relation.subject
     }
@@ -448,7 +426,7 @@ fn Body.read_further_item(edit self, edit input: Reader, follows_and: Bool) {
     }
   }
 
-  if relation.is_list and @lists.item == relation.subject { @measured = relation.subject }
+  if relation.is_list and @lists.item == relation.subject { @about.measured = relation.subject }
   @read_object(edit input, relation)
 }
 
@@ -514,7 +492,7 @@ fn Body.read_object(edit self, edit input: Reader, relation: Relation) {
     fail SyntaxError { place: last.place, message }
   }
 
-  @relation = relation
+  @about.relation = relation
   @state(input, start, parts, :feature(relation.words))
 }
 
@@ -559,8 +537,7 @@ fn Body.state(
   take parts: List<Mention>,
   take statement: Statement,
 ) {
-  @described = @origins.get(parts[0].place)?.part else parts[0]
-  @nearest = parts[parts.size - 1]
+  @about.pass_fact(@origins.get(parts[0].place)?.part else parts[0], parts[parts.size - 1])
   place = input.peek(start - input.position).place
   @facts.push(Fact { parts, statement, place, wording: input.wording_since(start) })
 }
