@@ -59,13 +59,16 @@ fn Body.end_aside(edit self) {
   @about.end_aside(aside.interrupted, does_list_go_on)
 }
 
-// Notes that the next item is in this part's list or relation, which may be outside an aside.
-fn Body.pass_item(edit self, input: Reader, owner: Mention, follows_and: Bool) {
+// The next item is in this part's list or relation, so a comma before it ends each aside about a
+// later part.
+fn Body.end_asides_inside(edit self, input: Reader, owner: Mention) {
   while lookahead.follows_mark(input)
       and @asides.last() is some(aside)
       and owner.place < aside.part().place {
     @end_aside()
   }
 
-  if not @asides.is_empty() { @asides[@asides.size - 1].is_listing = not follows_and }
+  if not @asides.is_empty() {
+    @asides[@asides.size - 1].is_listing = not lookahead.follows_and(input)
+  }
 }

@@ -1,5 +1,5 @@
 // Parses what a claim says after its opening words, as a flat series of phrases.
-part asides
+part asides, items
 
 import ./antecedents { Antecedents, Relation, possession }
 import ./claims { Fact, Measurement, Mention, Name, Role, Statement, ends_with, introduces }
@@ -175,11 +175,11 @@ fn Body.read_phrase(edit self, edit input: Reader, joint: Joint) {
   } else if joint == :direct {
     @read_description(edit input, @about.nearest)
   } else if joint == :conjunction and @is_relating() and lookahead.is_before_with(input) {
-    @read_further_item(edit input, follows_and: true)
+    @read_further_item(edit input)
   } else if lookahead.starts_clause(input) or @starts_owned_subject(input, joint) {
     @read_clause(edit input)
   } else if words.starts_mention(input) {
-    @read_further_item(edit input, joint == :conjunction)
+    @read_further_item(edit input)
   } else if lookahead.starts_finite_verb(input) and @about.clause is some(subject) {
     if @about.clause == @about.main_clause { @doubt = Doubt {} }
     @read_predicate(edit input, subject)
@@ -382,52 +382,20 @@ fn Body.read_possession(edit self, edit input: Reader, owner: Mention) {
   @read_object(edit input, possession(@lists.open_with_part(opening)))
 }
 
-fn Body.read_further_item(edit self, edit input: Reader, follows_and: Bool) {
-  is_measurement = lookahead.starts_measurement(input)
-  if input.sees(";", -1) or input.sees("; and", -2) { @lists.note_item(not is_measurement) }
-  if is_measurement {
-    measured = @about.measured else @lists.listing_item()
-    if measured is none { @refuse_unclear(input, unclear_measurement) }
-    subject = measured else @about.nearest  // Only a survey gets here with none.
-    @pass_item(input, subject, follows_and)
-    @lists.add_measurement(subject, follows_and)
-    return @read_measurement(edit input, subject)
-  }
-
-  // In "on the frame with a screw, and the base", the base is an object of "on".
-  is_new = input.sees_any(words.indefinite_articles)
-  if not is_new
-      and @lists.has_ended()
-      and @about.relation is some(list)
-      and list.is_list
-      and @origins.get(list.subject.place) is some(origin) {
-    @about.relation = origin.relation
-  }
-
-  relation = if @lists.is_open and (is_new or @about.relation?.is_list == true) {
-    possession(@lists.add_part(follows_and))
-  } else {
-    @about.relation
-      else fail input.error(`this part needs a verb, or "further comprising" before it`)
-  }
-
-  @pass_item(input, relation.subject, follows_and)
-  if is_new {
-    @about.start_new_part(relation.subject)
-    if @doubt.relating.any(part => part != relation.subject) {
-      @doubt.guessed_owner = relation.subject
-    }
-
-    // In "a rod held on the frame with a screw, a cap", the cap may be in the rod's outer list.
-    if not follows_and
-        and @lists.is_inner()
-        and @origins.get(relation.subject.place) is some(origin) {
-      @doubt.guessed_owner = origin.part
-    }
-  }
-
-  if relation.is_list and @lists.item == relation.subject { @about.measured = relation.subject }
+// Reads "a length of 5 mm" or "a nut", after a joint.
+fn Body.read_further_item(edit self, edit input: Reader) {
+  if lookahead.starts_measurement(input) { return @read_further_measurement(edit input) }
+  relation = @add_part(input)
+    else fail input.error(`this part needs a verb, or "further comprising" before it`)
   @read_object(edit input, relation)
+}
+
+fn Body.read_further_measurement(edit self, edit input: Reader) {
+  measured = @measured_part()
+  if measured is none { @refuse_unclear(input, unclear_measurement) }
+  subject = measured else @about.nearest
+  @add_measurement(input, subject)
+  @read_measurement(edit input, subject)
 }
 
 // Reads "made of steel", "coupled to the frame", "between the seat and the fork" or "hollow".

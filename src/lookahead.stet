@@ -12,6 +12,10 @@ pub fn follows_mark(input: Reader, ahead: Int = 0) -> Bool {
   input.sees_any([",", ";"], ahead - 1) or input.sees_any([", and", "; and"], ahead - 2)
 }
 
+pub fn follows_semicolon(input: Reader) -> Bool { input.sees(";", -1) or input.sees("; and", -2) }
+
+pub fn follows_and(input: Reader) -> Bool { input.sees("and", -1) }
+
 // In "attached to the frame and the cover with a bolt", the cover starts no clause.
 pub fn is_before_with(input: Reader, ahead: Int = 0) -> Bool {
   names.owners_end(input, ahead) is some(end) and input.sees("with", end)
