@@ -1,5 +1,5 @@
 // Parses what a claim says after its opening words, as a flat series of phrases.
-part asides, items
+part asides, items, phrases, survey
 
 import ./antecedents { Antecedents, Relation, possession }
 import ./claims { Fact, Measurement, Mention, Name, Role, Statement, ends_with, introduces }
@@ -50,8 +50,6 @@ const unclear_measurement = `it's unclear which part this measures: name it, as 
 const unclear_material =
   `it's unclear which part is made of this: name it, as in "the rod being made of"`
 
-type Joint = direct | comma | semicolon | conjunction
-
 // Reads "a wheel" or "the wheel".
 pub fn read_mention(edit input: Reader) -> Mention {
   place = input.peek().place
@@ -75,7 +73,11 @@ pub fn read_body(
   earlier: Earlier,
 ) -> (List<Mention>, List<Fact>) {
   var body = Body(subject, glossary, earlier, survey(edit input, subject, glossary, earlier))
-  while not input.sees(".") { body.read_joined_phrase(edit input) }
+  while not input.sees(".") {
+    phrase = body.start_phrase(edit input)
+    body.read_phrase(edit input, phrase)
+  }
+
   (body.mentions, body.facts)
 }
 
@@ -89,44 +91,12 @@ fn Body.new(subject: Mention, glossary: Glossary, earlier: Earlier, known: Surve
   }
 }
 
-// How a list's first item is read depends on whether a later semicolon leads to that list. So this
-// finds where each one leads, by reading the claim as if no list used them, and then goes back.
-fn survey(edit input: Reader, subject: Mention, glossary: Glossary, earlier: Earlier) -> Survey {
-  start = input.position
-  last = last_semicolon(input) else return Survey()
-  var body = Body { ..Body(subject, glossary, earlier, Survey()), is_survey: true }
-  while input.position <= last {
-    body.read_joined_phrase(edit input) catch _ {
-      // The second reading reports the error, and needs the later semicolons to get that far.
-      while input.position < last and not input.sees(";") { input.advance() }
-    }
-  }
-
-  input.advance(start - input.position)
-  body.lists.found
-}
-
-// The position of the claim's last semicolon, if it has any.
-fn last_semicolon(input: Reader) -> Int? {
-  var last: Int? = none, ahead = 0
-  while input.peek(ahead).kind != :end and not input.sees(".", ahead) {
-    if input.sees(";", ahead) { last = input.position + ahead }
-    ahead += 1
-  }
-
-  last
-}
-
-// A survey reads on, since what it finds may make the words clear.
-fn Body.refuse_unclear(self, input: Reader, message: Str) {
-  if not @is_survey { fail input.error(message) }
-}
-
-fn Body.read_joined_phrase(edit self, edit input: Reader) {
+// Reads the joint before a phrase, and returns the kind of phrase that follows.
+fn Body.start_phrase(edit self, edit input: Reader) -> Phrase {
   joint = @read_joint(edit input)
   subjects.check_single(input)
   if joint != :direct { @check_subject(input, is_subject: false) }
-  @read_phrase(edit input, joint)
+  @next_phrase(input, joint)
 }
 
 fn Body.check_subject(self, input: Reader, is_subject: Bool) {
@@ -158,63 +128,42 @@ fn Body.read_joint(edit self, edit input: Reader) -> Joint {
   }
 }
 
-fn Body.read_phrase(edit self, edit input: Reader, joint: Joint) {
-  if input.eat_any(words.wherein) {
-    input.eat(":")
-    @check_subject(input, is_subject: true)
-    @read_clause(edit input)
-  } else if input.eat_any(["that", "which"]) {
-    @read_predicate(
-      edit input,
-      if joint is :direct | :comma { @about.nearest } else { @about.described },
-    )
-  } else if @resumes_list(input, joint) {
-    @resume_list(edit input, joint)
-  } else if joint == :direct and verbs.starts_preposition(input) and @can_go_on(input) {
-    @go_on(edit input)
-  } else if joint == :direct {
-    @read_description(edit input, @about.nearest)
-  } else if joint == :conjunction and @is_relating() and lookahead.is_before_with(input) {
-    @read_further_item(edit input)
-  } else if lookahead.starts_clause(input) or @starts_owned_subject(input, joint) {
-    @read_clause(edit input)
-  } else if words.starts_mention(input) {
-    @read_further_item(edit input)
-  } else if lookahead.starts_finite_verb(input) and @about.clause is some(subject) {
-    if @about.clause == @about.main_clause { @doubt = Doubt {} }
-    @read_predicate(edit input, subject)
-  } else if joint == :comma and @about.described != @about.nearest {
-    fail input.error(`it's unclear which part this describes: drop the comma, or write "and"`)
-  } else {
-    @read_description(edit input, @about.described)
+fn Body.read_phrase(edit self, edit input: Reader, phrase: Phrase) {
+  match phrase {
+    :wherein => {
+      input.eat_any(words.wherein)
+      input.eat(":")
+      @check_subject(input, is_subject: true)
+      @read_clause(edit input)
+    }
+    :clause => @read_clause(edit input)
+    :relative_clause(subject) => {
+      input.advance()
+      @read_predicate(edit input, subject)
+    }
+    :predicate(subject) => {
+      if @about.clause == @about.main_clause { @doubt = Doubt {} }
+      @read_predicate(edit input, subject)
+    }
+    :description(subject) => @read_description(edit input, subject)
+    :preposition(part) => @go_on(edit input, part)
+    :resumed_list(owner, is_clear) => {
+      if not is_clear { @refuse_unclear(input, unclear_measurement) }
+      @doubt = Doubt {}
+      @read_possession(edit input, owner)
+    }
+    :item => @read_further_item(edit input)
   }
-}
-
-// Whether the latest object is a relation's, counting the "with" in "held on the frame with a
-// screw".
-fn Body.is_relating(self) -> Bool {
-  @about.relation is some(relation)
-    and (not relation.is_list or @origins.has(relation.subject.place))
-}
-
-// Whether a preposition after an object goes on with that object's description. One after a listed
-// part starts a description of that part, except in such a description as "having a hole in".
-fn Body.can_go_on(self, input: Reader) -> Bool {
-  if @about.described == @about.nearest { return false }
-  if @is_relating() { return true }
-  @lists.kind_of(@about.described).outlasts_prepositions
-    and not input.sees("with")
-    and not @lists.is_item(@about.nearest)
 }
 
 // Reads "to the cap" after "extending from the frame". It's said of the nearest part, but leaves
 // alone what a later "and" goes back to.
-fn Body.go_on(edit self, edit input: Reader) {
+fn Body.go_on(edit self, edit input: Reader, part: Mention) {
   // A new part may come "with a hole and a length of 5 mm", but a known one doesn't.
   var measured = if @about.nearest.role.introduces { @interrupted_list() } else { @about.measured }
   if lookahead.starts_measurement(input, 1) { measured = none }
-  @origins[@about.nearest.place] = Origin { part: @about.described, relation: @about.relation }
-  @read_description(edit input, @about.nearest)
+  @origins[part.place] = Origin { part: @about.described, relation: @about.relation }
+  @read_description(edit input, part)
   @about.measured = measured else @about.measured
 }
 
@@ -223,37 +172,6 @@ fn Body.go_on(edit self, edit input: Reader) {
 fn Body.interrupted_list(self) -> Mention? {
   owner = try @about.measured
   if @lists.kind_of(owner).keeps_measurements { owner } else { none }
-}
-
-// In "A clamp for holding a pipe, comprising a jaw", the jaw is the clamp's.
-fn Body.resumes_list(self, input: Reader, joint: Joint) -> Bool {
-  if input.sees("further") { return words.starts_having(input, 1) }
-  joint == :comma and not @lists.is_open and @about.clause is none and words.starts_having(input)
-}
-
-// Goes on with the own list of an item between semicolons, or else with the invention's.
-fn Body.resume_list(edit self, edit input: Reader, joint: Joint) {
-  item: Mention? = if input.sees("further comprising") { none } else { @lists.item }
-  latest = if joint == :direct { @about.nearest } else { @about.described }
-  is_unclear = latest.name != @mentions[0].name or @doubt.guessed_owner == latest
-  if item is none
-      and input.sees("further")
-      and lookahead.starts_measurement(input, 2)
-      and is_unclear {
-    @refuse_unclear(input, unclear_measurement)
-  }
-
-  @doubt = Doubt {}
-  @read_possession(edit input, item else @mentions[0])
-}
-
-// "A face of the shaft having" starts a clause, unless it can be the next in a list or a relation.
-fn Body.starts_owned_subject(self, input: Reader, joint: Joint) -> Bool {
-  is_item = @lists.is_open or (joint == :conjunction and @about.relation is not none)
-  not is_item
-    and names.owned_name(input) is not none
-    and names.owners_end(input, 0) is some(end)
-    and words.starts_having(input, end)
 }
 
 fn Body.read_clause(edit self, edit input: Reader) {
@@ -353,9 +271,6 @@ fn Body.read_description(edit self, edit input: Reader, subject: Mention) {
       or verbs.find_verb(input) is not none
       or words.is_preposition(input) {
     @read_feature(edit input, subject)
-  } else if @is_survey and lookahead.starts_finite_verb(input) {
-    // In the second reading, an item's clause with "that" may still be going on.
-    @read_predicate(edit input, subject)
   } else {
     fail input.expected(`a period, or a phrase such as "having", "made of" or "coupled to"`)
   }
