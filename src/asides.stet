@@ -1,5 +1,5 @@
 // Keeps what an aside with ", which" interrupts, and goes back to that when the aside ends.
-part of body
+part of context
 
 // What ", which" says of the nearest part is an aside.
 data Aside {
@@ -11,9 +11,9 @@ data Aside {
 fn Aside.part(self) -> read Mention { @interrupted.nearest }
 
 // A comma with no "and" may start or end an aside. If a part comes next, its list decides.
-fn Body.pass_comma(edit self, input: Reader) -> Joint {
+fn Context.start_or_end_aside(edit self, input: Reader, facts: [Fact]) -> Joint {
   if input.sees("which") {
-    @start_aside()
+    @start_aside(facts)
   } else if lookahead.starts_finite_verb(input) {
     // "Which is hollow, is made of tin, and has" never goes back.
     @asides.clear()
@@ -27,28 +27,32 @@ fn Body.pass_comma(edit self, input: Reader) -> Joint {
   :comma
 }
 
-fn Body.start_aside(edit self) {
+fn Context.start_aside(edit self, facts: [Fact]) {
   @asides.push(Aside {
-    interrupted: Antecedents { ..@about, clause: @open_clause(), measured: @interrupted_list() },
+    interrupted: Antecedents {
+      ..@about,
+      clause: @open_clause(facts),
+      measured: @interrupted_list(),
+    },
     splits_between: @about.relation?.words.last() == "between"
-      and @facts.last()?.parts.size == 2
+      and facts.last()?.parts.size == 2
       and not forms.is_plural(@about.nearest.name),
   })
 }
 
 // The clause's subject, unless the text has gone back to an earlier part's list since its last
 // verb.
-fn Body.open_clause(self) -> Mention? {
+fn Context.open_clause(self, facts: [Fact]) -> Mention? {
   subject = try @about.clause
-  latest = try @facts.last_where(fact => fact.parts[0].place <= subject.place)
+  latest = try facts.last_where(fact => fact.parts[0].place <= subject.place)
   if latest.parts[0] == subject { subject } else { none }
 }
 
-fn Body.end_asides(edit self) {
+fn Context.end_asides(edit self) {
   while @asides.last()?.is_listing == false { @end_aside() }
 }
 
-fn Body.end_aside(edit self) {
+fn Context.end_aside(edit self) {
   aside = @asides.pop() else panic("the caller saw an aside")
   part = aside.part()
   @doubt.relating.retain(other => other.place < part.place)
@@ -61,7 +65,7 @@ fn Body.end_aside(edit self) {
 
 // The next item is in this part's list or relation, so a comma before it ends each aside about a
 // later part.
-fn Body.end_asides_inside(edit self, input: Reader, owner: Mention) {
+fn Context.end_asides_inside(edit self, input: Reader, owner: Mention) {
   while lookahead.follows_mark(input)
       and @asides.last() is some(aside)
       and owner.place < aside.part().place {

@@ -1,11 +1,11 @@
 // Parses what a claim says after its opening words, as a flat series of phrases.
-part asides, items, phrases, survey
+part survey
 
-import ./antecedents { Antecedents, Relation, possession }
+import ./antecedents { Relation }
 import ./claims { Fact, Measurement, Mention, Name, Role, Statement, ends_with, introduces }
+import ./context { Context, Joint, Phrase }
 import ./features
-import ./forms
-import ./lists { Lists, Opening, Survey }
+import ./lists { Opening, Survey }
 import ./lookahead
 import ./materials { Glossary }
 import ./names
@@ -19,31 +19,15 @@ import ./words
 // The mentions of all the claims so far, and the names of the properties that they give a range.
 pub data Earlier { mentions: List<Mention> = [], properties: List<Name> = [] }
 
-// The mentions are in the order of the text. The fields from `about` on say which part a phrase
-// is about, which depends on how it's joined on.
+// The mentions and facts are in the order of the text.
 type Body {
   mentions: List<Mention>,
   facts: List<Fact> = [],
   glossary: read Glossary,
   earlier: read Earlier,
-  about: Antecedents,
-  lists: Lists,
-  // Each description that has gone on with a preposition, by the place of the part before that.
-  origins: Map<Place, Origin> = Map(),
-  asides: List<Aside> = [],  // those that haven't ended, with the innermost last
-  doubt: Doubt = Doubt {},
-  is_survey: Bool = false,
+  context: Context,
+  is_survey: Bool = false,  // see survey.stet
 }
-
-// In "a tool comprising a chain engaging a cog and a ring", the ring is taken as the next in the
-// tool's list, but the chain may engage it. A description after that may be the chain's too.
-data Doubt {
-  relating: List<Mention> = [],  // the parts whose relations could take another object
-  guessed_owner: Mention? = none,
-}
-
-// In "a rod extending from the frame to the cap", these are the rod and "extending from".
-data Origin { part: Mention, relation: Relation? }
 
 const unclear_measurement = `it's unclear which part this measures: name it, as in "the rod having"`
 
@@ -82,13 +66,7 @@ pub fn read_body(
 }
 
 fn Body.new(subject: Mention, glossary: Glossary, earlier: Earlier, known: Survey) -> Body {
-  Body {
-    mentions: [subject],
-    glossary,
-    earlier,
-    about: Antecedents(subject),
-    lists: Lists(subject, known),
-  }
+  Body { mentions: [subject], glossary, earlier, context: Context(subject, known) }
 }
 
 // Reads the joint before a phrase, and returns the kind of phrase that follows.
@@ -96,7 +74,7 @@ fn Body.start_phrase(edit self, edit input: Reader) -> Phrase {
   joint = @read_joint(edit input)
   subjects.check_single(input)
   if joint != :direct { @check_subject(input, is_subject: false) }
-  @next_phrase(input, joint)
+  @context.next_phrase(input, joint)
 }
 
 fn Body.check_subject(self, input: Reader, is_subject: Bool) {
@@ -106,23 +84,15 @@ fn Body.check_subject(self, input: Reader, is_subject: Bool) {
 fn Body.read_joint(edit self, edit input: Reader) -> Joint {
   place = input.peek().place
   if input.eat(";") {
-    @about.pass_semicolon(@lists.pass_semicolon(place, @mentions))
-    @asides.clear()
-    @doubt = Doubt {}
-    return if input.eat("and") { :conjunction } else { :semicolon }
-  }
-
-  // The comma in "engaging the cog, and a ring" ends the relation. After "a cog", it may not.
-  if input.sees(",") and not @about.nearest.role.introduces { @doubt.relating.clear() }
-  if input.sees(", and") { @lists.pass_comma_and() }
-
-  if input.eat(", and") {
-    if not input.sees("which") { @end_asides() }
-    :conjunction
-  } else if input.eat("and") {
+    @context.pass_semicolon(place, @mentions)
+    if input.eat("and") { :conjunction } else { :semicolon }
+  } else if input.eat(", and") {
+    @context.pass_comma_and(input)
     :conjunction
   } else if input.eat(",") {
-    @pass_comma(input)
+    @context.pass_comma(input, @facts)
+  } else if input.eat("and") {
+    :conjunction
   } else {
     :direct
   }
@@ -142,47 +112,30 @@ fn Body.read_phrase(edit self, edit input: Reader, phrase: Phrase) {
       @read_predicate(edit input, subject)
     }
     :predicate(subject) => {
-      if @about.clause == @about.main_clause { @doubt = Doubt {} }
+      @context.resume_clause()
       @read_predicate(edit input, subject)
     }
     :description(subject) => @read_description(edit input, subject)
-    :preposition(part) => @go_on(edit input, part)
+    :preposition(part) => {
+      @context.start_preposition(input, part)
+      @read_description(edit input, part)
+      @context.end_preposition(part)
+    }
     :resumed_list(owner, is_clear) => {
       if not is_clear { @refuse_unclear(input, unclear_measurement) }
-      @doubt = Doubt {}
+      @context.resume_list()
       @read_possession(edit input, owner)
     }
     :item => @read_further_item(edit input)
   }
 }
 
-// Reads "to the cap" after "extending from the frame". It's said of the nearest part, but leaves
-// alone what a later "and" goes back to.
-fn Body.go_on(edit self, edit input: Reader, part: Mention) {
-  // A new part may come "with a hole and a length of 5 mm", but a known one doesn't.
-  var measured = if @about.nearest.role.introduces { @interrupted_list() } else { @about.measured }
-  if lookahead.starts_measurement(input, 1) { measured = none }
-  @origins[part.place] = Origin { part: @about.described, relation: @about.relation }
-  @read_description(edit input, part)
-  @about.measured = measured else @about.measured
-}
-
-// The owner of a list such as "has a tip", which may go on with a measurement after other words.
-// After "comprising a tip", a measurement is more likely to belong with those words.
-fn Body.interrupted_list(self) -> Mention? {
-  owner = try @about.measured
-  if @lists.kind_of(owner).keeps_measurements { owner } else { none }
-}
-
 fn Body.read_clause(edit self, edit input: Reader) {
-  @lists.start_clause()
-  @about.start_clause()
-  @asides.clear()
-  @doubt = Doubt {}
+  @context.start_clause()
   if @starts_measurement_clause(input) { return @read_measurement_clause(edit input) }
   if lookahead.starts_material_clause(input) { return @read_material_clause(edit input) }
   subject = @read_part(edit input)
-  @about.main_clause = subject
+  @context.pass_subject(subject)
   @read_predicate(edit input, subject)
 }
 
@@ -204,7 +157,7 @@ fn Body.read_measurement_clause(edit self, edit input: Reader) {
     fail input.expected(`"is" and a range`)
   }
 
-  @about.clause = none
+  @context.end_clause()
   @read_range(edit input, subject, property)
 }
 
@@ -215,16 +168,13 @@ fn Body.read_material_clause(edit self, edit input: Reader) {
   subject = @read_part(edit input)
   input.advance()
   input.eat_any(words.made_of)
-  @about.clause = none
+  @context.end_clause()
   @read_materials(edit input, subject)
 }
 
 // Reads "a length of 5 mm".
 fn Body.read_measurement(edit self, edit input: Reader, subject: Mention) {
-  if @doubt.guessed_owner == subject and @lists.item != subject {
-    @refuse_unclear(input, unclear_measurement)
-  }
-
+  if @context.is_measurement_unclear(subject) { @refuse_unclear(input, unclear_measurement) }
   property = read_mention(edit input)
   input.eat("of")
   @read_range(edit input, subject, property)
@@ -251,7 +201,7 @@ fn Body.read_range(edit self, edit input: Reader, subject: Mention, property: Me
 }
 
 fn Body.read_predicate(edit self, edit input: Reader, subject: Mention) {
-  @about.clause = subject
+  @context.start_predicate(subject)
   if input.eat_any(words.to_be) or input.eat("being") {
     @read_feature(edit input, subject)
   } else if input.sees("further") or words.starts_has(input) or words.starts_having(input) {
@@ -287,29 +237,28 @@ fn Body.read_possession(edit self, edit input: Reader, owner: Mention) {
   opening = Opening(owner, input.peek().key, colon)
   input.advance()
   input.eat(":")
-  @about.measured = owner
   if lookahead.starts_measurement(input) {
-    @lists.open_with_measurement(opening)
-    return @read_measurement(edit input, owner)
+    @context.open_with_measurement(opening)
+    @read_measurement(edit input, owner)
+  } else {
+    relation = @context.open_with_part(opening)
+    @read_object(edit input, relation)
   }
-
-  @doubt.relating.clear()
-  @read_object(edit input, possession(@lists.open_with_part(opening)))
 }
 
 // Reads "a length of 5 mm" or "a nut", after a joint.
 fn Body.read_further_item(edit self, edit input: Reader) {
   if lookahead.starts_measurement(input) { return @read_further_measurement(edit input) }
-  relation = @add_part(input)
+  relation = @context.add_part(input)
     else fail input.error(`this part needs a verb, or "further comprising" before it`)
   @read_object(edit input, relation)
 }
 
 fn Body.read_further_measurement(edit self, edit input: Reader) {
-  measured = @measured_part()
+  measured = @context.measured_part()
   if measured is none { @refuse_unclear(input, unclear_measurement) }
-  subject = measured else @about.nearest
-  @add_measurement(input, subject)
+  subject = measured else @context.nearest()
+  @context.add_measurement(input, subject)
   @read_measurement(edit input, subject)
 }
 
@@ -331,9 +280,9 @@ fn Body.read_feature(edit self, edit input: Reader, subject: Mention) {
   }
 
   if has_object {
-    // "Between" has all its parts once its object is read.
-    if @lists.is_open and phrase.last() != "between" { @doubt.relating.push(subject) }
-    @read_object(edit input, Relation { subject, words: phrase })
+    relation = Relation { subject, words: phrase }
+    @context.start_relation(relation)
+    @read_object(edit input, relation)
   } else {
     @state(input, start, [subject], :feature(phrase))
   }
@@ -351,7 +300,7 @@ fn Body.is_property(self, name: [Text]) -> Bool {
 }
 
 fn Body.read_materials(edit self, edit input: Reader, subject: Mention) {
-  if @doubt.guessed_owner == subject { @refuse_unclear(input, unclear_material) }
+  if @context.is_material_unclear(subject) { @refuse_unclear(input, unclear_material) }
   start = input.position
   choices = @glossary.read_choices(edit input)
   @state(input, start, [subject], :made_of(choices))
@@ -361,7 +310,6 @@ fn Body.read_object(edit self, edit input: Reader, relation: Relation) {
   start = input.position
   list_owner: Mention? = if relation.is_list { relation.subject } else { none }
   var parts: List<Mention> = [relation.subject, @read_part(edit input, list_owner)]
-  if relation.is_list { @lists.name_part(parts[1]) }
   if relation.words.last() == "between" and lookahead.starts_other_side(input, parts[1]) {
     input.advance()
     @check_subject(input, is_subject: false)
@@ -375,7 +323,7 @@ fn Body.read_object(edit self, edit input: Reader, relation: Relation) {
     fail SyntaxError { place: last.place, message }
   }
 
-  @about.relation = relation
+  @context.pass_object(relation, parts[1])
   @state(input, start, parts, :feature(relation.words))
 }
 
@@ -420,7 +368,7 @@ fn Body.state(
   take parts: List<Mention>,
   take statement: Statement,
 ) {
-  @about.pass_fact(@origins.get(parts[0].place)?.part else parts[0], parts[parts.size - 1])
+  @context.pass_fact(parts)
   place = input.peek(start - input.position).place
   @facts.push(Fact { parts, statement, place, wording: input.wording_since(start) })
 }

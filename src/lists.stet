@@ -69,6 +69,8 @@ fn outer_list(owner: Mention) -> Listing {
 
 fn Lists.innermost(self) -> edit Listing { @stack[@stack.size - 1] }
 
+pub fn Lists.invention(self) -> read Mention { @stack[0].owner }
+
 // Whether the latest part went to a list that may end, and leave the next part to an outer one.
 pub fn Lists.is_inner(self) -> Bool { @is_open and @innermost().can_end }
 

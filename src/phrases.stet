@@ -1,10 +1,10 @@
 // Decides what kind of phrase comes next and which part it's about, without reading it.
-part of body
+part of context
 
 // What comes between a phrase and the one before. A conjunction is "and", with or without a mark.
-type Joint = direct | comma | semicolon | conjunction
+pub type Joint = direct | comma | semicolon | conjunction
 
-type Phrase =
+pub type Phrase =
   | wherein                                       // "wherein the rod is hollow"
   | clause                                        // ", the rod being hollow"
   | relative_clause(Mention)                      // "that is hollow"
@@ -15,7 +15,7 @@ type Phrase =
   | item                                          // "and a nut", or "and a length of 5 mm"
 
 // The first case that fits is the one that counts.
-fn Body.next_phrase(self, input: Reader, joint: Joint) -> Phrase {
+pub fn Context.next_phrase(self, input: Reader, joint: Joint) -> Phrase {
   about = @about
   if input.sees_any(words.wherein) {
     :wherein
@@ -43,19 +43,19 @@ fn Body.next_phrase(self, input: Reader, joint: Joint) -> Phrase {
 }
 
 // In "A clamp for holding a pipe, comprising a jaw", the jaw is the clamp's.
-fn Body.resumes_list(self, input: Reader, joint: Joint) -> Bool {
+fn Context.resumes_list(self, input: Reader, joint: Joint) -> Bool {
   if input.sees("further") { return words.starts_having(input, 1) }
   joint == :comma and not @lists.is_open and @about.clause is none and words.starts_having(input)
 }
 
 // It's the own list of an item between semicolons that goes on, or else the invention's. But in "a
 // rod further having a mass of 2 kg", the mass could be the `latest` part's.
-fn Body.resumed_list(self, input: Reader, latest: Mention) -> Phrase {
+fn Context.resumed_list(self, input: Reader, latest: Mention) -> Phrase {
   if not input.sees("further comprising") and @lists.item is some(item) {
     return :resumed_list(item, is_clear: true)
   }
 
-  invention = @mentions[0]
+  invention = @lists.invention()
   is_measured = input.sees("further") and lookahead.starts_measurement(input, 2)
   follows_invention = latest.name == invention.name and @doubt.guessed_owner != latest
   :resumed_list(invention, is_clear: follows_invention or not is_measured)
@@ -63,7 +63,7 @@ fn Body.resumed_list(self, input: Reader, latest: Mention) -> Phrase {
 
 // Whether a preposition after an object goes on with that object's description. One after a listed
 // part starts a description of that part, except in such a description as "having a hole in".
-fn Body.can_go_on(self, input: Reader) -> Bool {
+fn Context.can_go_on(self, input: Reader) -> Bool {
   if @about.described == @about.nearest { return false }
   if @is_relating() { return true }
   @lists.kind_of(@about.described).outlasts_prepositions
@@ -73,13 +73,13 @@ fn Body.can_go_on(self, input: Reader) -> Bool {
 
 // Whether the latest object is a relation's, counting the "with" in "held on the frame with a
 // screw".
-fn Body.is_relating(self) -> Bool {
+fn Context.is_relating(self) -> Bool {
   @about.relation is some(relation)
     and (not relation.is_list or @origins.has(relation.subject.place))
 }
 
 // "A face of the shaft having" starts a clause, unless it can be the next in a list or a relation.
-fn Body.starts_owned_subject(self, input: Reader, joint: Joint) -> Bool {
+fn Context.starts_owned_subject(self, input: Reader, joint: Joint) -> Bool {
   is_item = @lists.is_open or (joint == :conjunction and @about.relation is not none)
   not is_item
     and names.owned_name(input) is not none

@@ -15,7 +15,7 @@ fn survey(edit input: Reader, subject: Mention, glossary: Glossary, earlier: Ear
   }
 
   input.advance(start - input.position)
-  body.lists.found
+  body.context.survey()
 }
 
 // The position of the claim's last semicolon, if it has any.
