@@ -1,20 +1,6 @@
 import ./forms
-import ./helpers { errors }
+import ./helpers { errors, facts, limited, listed, summary }
 import ./parser
-
-fn summary(fact: Fact) -> Text {
-  said = match fact.statement {
-    :measures(measurement) => "{measurement.property.join(" ")}={fact.wording}"
-    :made_of(choices) => choices.map(choice => choice.name).join("/")
-    :feature(phrase) => phrase.join(" ")
-  }
-
-  "{said}({fact.parts.map(part => part.wording()).join(", ")})"
-}
-
-fn facts(rest: Str) -> Text {
-  parser.parse("1. A bike {rest}.").claims[0].facts.map(summary).join(" ")
-}
 
 test "a description is about the part just before it, or after `and`, the one last described" {
   expect facts("comprising a wheel coupled to a fork having a crown and held by the nut")
@@ -505,14 +491,6 @@ test "`and has` is the clause's, whichever way its list is read" {
     .ends_with("mass=2 kg(frame)")
 }
 
-// Each listed part, after its list's owner.
-fn listed(rest: Str) -> Text {
-  parser.parse("1. A tool {rest}.").claims[0].facts
-    .filter(fact => fact.statement == :feature(["has"]))
-    .map(fact => fact.parts.map(part => part.name.join(" ")).join(">"))
-    .join(" ")
-}
-
 test "a list inside another ends after the item that its `and` brings" {
   items = each(
     "a tip and a head",
@@ -589,7 +567,8 @@ test "`defining`, `defines` and `define` list parts as `having` and `has` do" {
 
 test "`defining` lists nothing in a name, or in a longer phrase" {
   expect listed("comprising a cavity defining wall") == "tool>cavity defining wall"
-  expect listed("comprising a wall {each("for", "partially")} defining a cavity") == "tool>wall"
+  expect listed("comprising a wall {each("for", "partially")} defining a cavity")
+    == "tool>wall >cavity"
 }
 
 test "`define` lists nothing in a name, or after `to`" {
@@ -691,7 +670,8 @@ test "a new part of a known one may be a clause's subject" {
     == "on(rod, nut) has(face of the fork, slot)"
   expect facts("wherein the rod is on the nut and {face}")
     == "on(rod, nut) on(rod, face of the fork) has(face of the fork, slot)"
-  expect listed("comprising a fork, {face}, and a nut") == "tool>fork tool>face face>slot tool>nut"
+  expect listed("comprising a fork, {face}, and a nut")
+    == "tool>fork tool>face of the fork face>slot tool>nut"
 }
 
 test "a list uses semicolons just if one leads straight to an item of it" {
@@ -724,7 +704,7 @@ test "a semicolon says nothing of a list that it doesn't lead to, or of another 
 test "between semicolons, only an item that has opened a list keeps later parts" {
   (stretch, expected) = each(
     ("a rod, a pin having a head, and a tip", "tool>rod tool>pin pin>head pin>tip"),
-    ("a rod on a shaft having an end, and a nut", "tool>rod shaft>end tool>nut"),
+    ("a rod on a shaft having an end, and a nut", "tool>rod >shaft shaft>end tool>nut"),
     ("a rod made of tin, and further including a nut", "tool>rod tool>nut"),
     ("a rod having a tip; further including a nut", "tool>rod rod>tip tool>nut"),
     ("a rod; wherein the rod has a tip, further including a nut", "tool>rod rod>tip tool>nut"),
@@ -790,14 +770,6 @@ test "an error is at the faulty word, though a later semicolon is needed to read
   }
 
   expect error.starts_with("2:1: expected")
-}
-
-// The part that the claim's last limit is about.
-fn limited(rest: Str) -> Text {
-  set = parser.parse("1. A tool {rest}.") catch e { return copy e.errors[0].message }
-  limit = set.claims[0].facts.last_where(fact => fact.statement is not :feature(_))
-    else panic("there is no limit")
-  limit.parts[0].wording()
 }
 
 // Each has a description that ends with a part, and ways to give the rod a limit after it.
@@ -981,15 +953,6 @@ const positions = [
   "upstream", "downstream", "distal", "proximal", "inboard", "outboard", "ahead", "aft",
 ]
 
-// Each part that the claim introduces, with its owner. A reference fits by these alone.
-fn introduced(rest: Str) -> Text {
-  set = parser.parse("1. A tool {rest}.") catch e { return copy e.errors[0].message }
-  set.claims[0].mentions
-    .filter(mention => mention.role == :introduction)
-    .map(mention => "{mention.owner?.wording() else ""}>{mention.name.join(" ")}")
-    .join(" ")
-}
-
 test "saying where a part is changes neither its name nor its owner" {
   set_time_limit(120s)
   lead = each("", "disposed", "located just", "immediately", "extending radially", "that is")
@@ -1003,7 +966,7 @@ test "saying where a part is changes neither its name nor its owner" {
     "comprising a gear having a ratio of 5 PLACE",
   ] {
     rest = frame.replace("PLACE", place)
-    expect (rest, introduced(rest)) == (rest, introduced(frame.replace("PLACE", "")))
+    expect (rest, listed(rest)) == (rest, listed(frame.replace("PLACE", "")))
   }
 }
 
@@ -1023,7 +986,8 @@ test "a word of position is read with `of the` as it is with `from the`" {
 
 test "a word of position may still start a name" {
   word = each(positions)
-  expect introduced("comprising a first {word} end of the shaft") == "shaft>first {word} end"
+  expect listed("comprising a first {word} end of the shaft")
+    == "tool>first {word} end of the shaft"
 }
 
 test "a name that may have taken in a word of position is refused" {

@@ -1,6 +1,7 @@
 // Compares the checker with a model that lists every chain, and reads each from the top. The model
 // keeps a limit as the set of values that it allows, and shares no code with the checker.
 import random
+import ./helpers { findings_by_line }
 import ./parser
 
 // A known part's words, and a new one's owner, may have "of the" in them. A `listed` part is in the
@@ -631,12 +632,6 @@ test "the model agrees where claims are labeled or canceled" {
   }
 
   expect seen.count((_, count) => count >= 30) == 7
-}
-
-// Each finding's line and words, with no column.
-fn findings_by_line(text: Str) -> List<(Int, Text)> {
-  set = parser.parse(text)
-  check(set).map(finding => (finding.place.line, copy (finding.line(set).cut(' ').1 else "")))
 }
 
 test "removing or changing the labels changes no finding, apart from its column" {

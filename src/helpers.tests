@@ -1,4 +1,6 @@
+// What the tests share: ways to parse or check some text, and to put the result in a few words.
 import ./checker
+import ./claims { Claim, Fact }
 import ./parser
 
 // Each syntax error, as "line:column: message".
@@ -18,6 +20,61 @@ pub fn report(sentences: [Str]) -> List<Text> {
 }
 
 pub fn report_text(text: Str) -> List<Text> {
+  findings_by_line(text).map(((_, words)) => copy words)
+}
+
+// Each finding's line number and words, with no column.
+pub fn findings_by_line(text: Str) -> List<(Int, Text)> {
   set = parser.parse(text)
-  checker.check(set).map(finding => copy (finding.line(set).cut(' ').1 else ""))
+  checker.check(set).map(finding => {
+    (finding.place.line, copy (finding.line(set).cut(' ').1 else ""))
+  })
+}
+
+// What "A bike" and these words say, as in "has(bike, rod) tin(rod) mass=2 kg(rod)".
+pub fn facts(rest: Str) -> Text {
+  parser.parse("1. A bike {rest}.").claims[0].facts.map(summary).join(" ")
+}
+
+pub fn summary(fact: Fact) -> Text {
+  said = match fact.statement {
+    :measures(measurement) => "{measurement.property.join(" ")}={fact.wording}"
+    :made_of(choices) => choices.map(choice => choice.name).join("/")
+    :feature(phrase) => phrase.join(" ")
+  }
+
+  "{said}({fact.parts.map(part => part.wording()).join(", ")})"
+}
+
+// The part that the last limit is about, in "A tool" and these words, or else why they're refused.
+pub fn limited(rest: Str) -> Text {
+  set = parser.parse("1. A tool {rest}.") catch e { return copy e.errors[0].message }
+  limit = set.claims[0].facts.last_where(fact => fact.statement is not :feature(_))
+    else panic("there is no limit")
+  limit.parts[0].wording()
+}
+
+// The `listing` of "A tool" and these words.
+pub fn listed(rest: Str) -> Text { listing(parser.parse("1. A tool {rest}.").claims[0]) }
+
+// Each part that the claim lists or introduces, after the owner of its list, as in "tool>rod" or
+// ">cog". A new part's own owner is added if that's another, as in "tool>face of the fork".
+pub fn listing(parsed: Claim) -> Text {
+  var entries = List<Text>()
+  for part in parsed.mentions {
+    list_owner = parsed.facts
+      .first_where(fact => fact.statement == :feature(["has"]) and fact.parts[1] == part)
+      .map(fact => copy fact.parts[0])
+    is_new = part.role == :introduction
+    if list_owner is none and not is_new { continue }
+
+    var entry = "{list_owner?.name.join(" ") else ""}>{part.name.join(" ")}"
+    if is_new and part.owner?.place != list_owner?.place {
+      entry.add(" of the {part.owner?.wording() else "(nothing)"}")
+    }
+
+    entries.push(entry)
+  }
+
+  entries.join(" ")
 }

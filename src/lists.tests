@@ -1,9 +1,16 @@
 // Writes claims whose lists use semicolons, from parts whose owners are known, and reads them back.
 import random
+import ./helpers { errors, listing }
 import ./parser
 
-// `owned` has "rod>p2" for each listed part, and "rod=p2" for each measurement.
-data Writer { rng: random.Rng, text: Text = "", owned: List<Text> = [], names: Int = 0 }
+// `parts` has "rod>p2" for each part, as `listing` does, and `measurements` has "rod=p3" for each.
+data Writer {
+  rng: random.Rng,
+  text: Text = "",
+  parts: List<Text> = [],
+  measurements: List<Text> = [],
+  names: Int = 0,
+}
 
 const verbs = ["having", "including", "defining", "with", "comprising", "that has", "which defines"]
 const joints = [",", "and", ", and"]
@@ -27,19 +34,20 @@ fn Writer.new_name(edit self) -> Text {
 fn Writer.part(edit self, owner: Str) -> ignorable Text {
   name = @new_name()
   @say("a {name}")
-  @owned.push("{owner}>{name}")
+  @parts.push("{owner}>{name}")
   name
 }
 
 fn Writer.measurement(edit self, owner: Str) {
   name = @new_name()
   @say("a {name} of 2 to 4 mm")
-  @owned.push("{owner}={name}")
+  @measurements.push("{owner}={name}")
 }
 
 fn Writer.description(edit self) {
   if @rng.below(2) == 0 { return }
   @say_any(["made of tin", "coupled to the tool", "engaging a cog", "that is hollow"])
+  if @text.ends_with("a cog") { @parts.push(">cog") }
 }
 
 // What an item's list has said last, which decides how it can go on.
@@ -134,22 +142,21 @@ fn Writer.last_claim(edit self) {
   }
 }
 
-// The last claim's listed parts and measurements, in the form that `Writer.owned` has.
-fn owned(text: Str) -> List<Text> {
-  set = parser.parse(text) catch unreadable { return [copy unreadable.errors[0].message] }
-  set.claims[set.claims.size - 1].facts.filter_map(fact => match fact.statement {
-    :measures(measurement) => "{fact.parts[0].wording()}={measurement.property.join(" ")}"
-    :feature(["has"]) => "{fact.parts[1].owner?.wording() else ""}>{fact.parts[1].wording()}"
-    else => none
-  })
-}
-
 test "between semicolons, each part and measurement is read as its writer meant it" {
   set_time_limit(120s)
   for seed in 0..2000 {
     var writer = Writer { rng: random.new(u64(seed)) }
     writer.last_claim()
     text = "1. A tool comprising a base.\n{writer.text}."
-    expect (text, owned(text)) == (text, writer.owned)
+    expect (text, errors(text)) == (text, [])
+
+    parsed = parser.parse(text).claims[1]
+    measurements = parsed.facts.filter_map(fact => match fact.statement {
+      :measures(measurement) => "{fact.parts[0].wording()}={measurement.property.join(" ")}"
+      else => none
+    })
+
+    expect (text, listing(parsed)) == (text, writer.parts.join(" "))
+    expect (text, measurements) == (text, writer.measurements)
   }
 }
