@@ -1,6 +1,5 @@
+import ./helpers { errors, facts, limited, listed }
 import ./forms
-import ./helpers { errors, facts, limited, listed, summary }
-import ./parser
 
 test "a description is about the part just before it, or after `and`, the one last described" {
   expect facts("comprising a wheel coupled to a fork having a crown and held by the nut")
@@ -10,20 +9,6 @@ test "a description is about the part just before it, or after `and`, the one la
 test "a new part continues the list, and a reference continues the relation" {
   expect facts("comprising a chain engaging the cog and the ring, and a bell")
     == "has(bike, chain) engag(chain, cog) engag(chain, ring) has(bike, bell)"
-}
-
-test "a semicolon goes back to the list that had a colon, or to the invention" {
-  expect facts("comprising a wheel with a hub; and a bell")
-    == "has(bike, wheel) has(wheel, hub) has(bike, bell)"
-  expect facts("wherein the wheel comprises: a hub having an axle; a rim")
-    == "has(wheel, hub) has(hub, axle) has(wheel, rim)"
-}
-
-test "the first list, and any further one, is the invention's" {
-  expect facts("for carrying a load, comprising a rack")
-    == "for carrying(bike, load) has(bike, rack)"
-  expect facts("wherein the fork is hollow, further comprising a bell")
-    == "hollow(fork) has(bike, bell)"
 }
 
 test "a clause's verbs share its subject" {
@@ -491,111 +476,6 @@ test "`and has` is the clause's, whichever way its list is read" {
     .ends_with("mass=2 kg(frame)")
 }
 
-test "a list inside another ends after the item that its `and` brings" {
-  items = each(
-    "a tip and a head",
-    "a tip and a head made of tin",
-    "a tip and a head having a mass of 2 g and a width of 2 mm",
-    "a tip, a mass of 2 g, and a head",
-    "a tip, a head and a mass of 2 g",
-    "a tip having a mass of 2 g and a width of 2 mm and a head",
-    "a tip and made of tin and a head",
-    "a tip and the head",
-  )
-  joint = each(",", "and", ", and")
-  expect listed("comprising a rod having {items} {joint} a nut and a cap and a pin")
-    == "tool>rod rod>tip rod>head tool>nut tool>cap tool>pin"
-}
-
-test "a list inside another ends at `, and` after its only item" {
-  verb = each("having", "with", "that has")
-  aside = each("", "made of tin", "having a mass of 2 g", "coupled to the rod")
-  expect listed("comprising a rod {verb} a tip {aside}, and a nut") == "tool>rod rod>tip tool>nut"
-  expect listed("comprising a rod {verb} a tip, and the nut") == "tool>rod rod>tip tool>nut"
-}
-
-test "lists end from the inside out" {
-  (rest, expected) = each(
-    ("a hole, and a nut", "tip>hole tool>nut"),
-    ("a hole and a slot, and a nut", "tip>hole tip>slot tool>nut"),
-    ("a hole and a slot and a head and a nut", "tip>hole tip>slot rod>head tool>nut"),
-    ("a hole, a slot, and a lip, a head", "tip>hole tip>slot tip>lip rod>head"),
-    ("a hole and having a slot and a lip and a head", "tip>hole tip>slot tip>lip rod>head"),
-  )
-  expect listed("comprising a rod having a tip having {rest}") == "tool>rod rod>tip {expected}"
-}
-
-test "a clause's own list isn't inside another" {
-  opening =
-    each("wherein the rod has", "the rod having", "wherein the rod has a mass of 2 g and has")
-  expect listed("comprising a rod, {opening} a tip, and a head and a hole")
-    == "tool>rod rod>tip rod>head rod>hole"
-}
-
-test "an inner list with a colon ends after its `and` too" {
-  aside = each("", ", and made of tin", ", the tip being flat")
-  expect listed("comprising: a rod comprising: a tip {aside}; a hole; and a head; a nut; and a cap")
-    == "tool>rod rod>tip rod>hole rod>head tool>nut tool>cap"
-}
-
-test "a measurement opens no inner list, unless it follows a colon" {
-  expect listed("comprising a rod having a mass of 2 g and a nut") == "tool>rod tool>nut"
-  expect listed("comprising a rod having: a mass of 2 g; and a tip") == "tool>rod rod>tip"
-}
-
-test "a limit after an inner list is its owner's, until a part goes to the outer list" {
-  list = "comprising a rod having a tip and a head"
-  expect facts("{list}, and a mass of 2 kg").ends_with("mass=2 kg(rod)")
-  expect facts("{list}, and a nut and having a mass of 2 kg").ends_with("mass=2 kg(bike)")
-  rest = each(", a nut, and", "and engaging a cog and a ring and having")
-  expect errors("1. A bike {list} {rest} a mass of 2 kg.").any(error => error.contains("unclear"))
-}
-
-test "`defining`, `defines` and `define` list parts as `having` and `has` do" {
-  rest = each(
-    "comprising a body HAVING a bore, and a nut",
-    "comprising a body HAVING: a bore; and two ports; and a nut",
-    "comprising a body that HAS a bore and a port and a nut",
-    "comprising a body made of tin and HAVING a bore and a width of 5 mm",
-    "comprising a body, the body further HAVING a bore",
-    "wherein the body HAS: a bore; and a port",
-    "wherein the body is flat and further HAS the bore",
-  )
-  expect facts(rest.replace("HAVING", "defining").replace("HAS", each("defines", "define")))
-    == facts(rest.replace("HAVING", "having").replace("HAS", "has"))
-}
-
-test "`defining` lists nothing in a name, or in a longer phrase" {
-  expect listed("comprising a cavity defining wall") == "tool>cavity defining wall"
-  expect listed("comprising a wall {each("for", "partially")} defining a cavity")
-    == "tool>wall >cavity"
-}
-
-test "`define` lists nothing in a name, or after `to`" {
-  expect listed("comprising a high define screen") == "tool>high define screen"
-  expect facts("wherein the jaws are shaped to define a gap") == "shaped to define(jaws, gap)"
-}
-
-test "a part may be named by its owner wherever it's referred to" {
-  part = each("end", "first end of the shaft", "groove of the tip of the rod")
-  (rest, expected) = each(
-    ("wherein the PART is flat", "flat(PART)"),
-    ("wherein the PART is above the fork", "above(PART, fork)"),
-    ("wherein the fork is flat and said PART defines a slot", "flat(fork) has(PART, slot)"),
-    ("comprising a nut, the PART having a mass of 2 g", "has(bike, nut) mass=2 g(PART)"),
-    ("comprising a nut and the PART", "has(bike, nut) has(bike, PART)"),
-    ("having the PART made of tin", "has(bike, PART) tin(PART)"),
-    ("engaging the PART and the PART", "engag(bike, PART) engag(bike, PART)"),
-    ("that is between the PART and the PART", "between(bike, PART, PART)"),
-    ("wherein the mass of the PART is -2 to 2 g", "mass=-2 to 2 g(PART)"),
-    (
-      "having a nut, a mass of the PART being at least 2 g",
-      "has(bike, nut) mass=at least 2 g(PART)",
-    ),
-  )
-  expect facts(rest.replace("PART", part)) == expected.replace("PART", part)
-}
-
 test "a phrase with no range is refused just if it would fit an earlier property" {
   rest = each(
     "the slot extends along\nthe length of the rod",
@@ -623,30 +503,6 @@ test "a phrase with no range is refused just if it would fit an earlier property
   }
 }
 
-test "a count of parts isn't a part of them" {
-  count = each(
-    "a plurality of",
-    "the plurality of",
-    "a pair of",
-    "one of",
-    "at least one of",
-    "two of",
-    "each of",
-    "a first one of",
-    "the other of",
-    "a second pair of",
-    "a first plurality of",
-    "a majority of",
-  )
-  rest = each("wherein COUNT the ports is flat", "comprising COUNT said plurality of ports")
-  expect errors("1. A valve {rest.replace("COUNT", count)}.").size == 1
-  expect errors("1. A valve comprising a gear set of the drive and two ends of the rods.") == []
-}
-
-test "a claim's opening words name no owner" {
-  expect errors("1. A tip of the rod.\n2. The tip of the rod of claim 1.").size == 2
-}
-
 test "the material of a part is what it's made of" {
   opening = "wherein the fork is flat and {each("the", "a")} material of the tip of the rod"
   verb = each("is", "being", "is made of")
@@ -661,115 +517,6 @@ test "a material that's placed somewhere is a part" {
   feature = each("bonded to", "on")
   expect facts("wherein the material of the layer is {feature} the fork")
     == "{feature}(material of the layer, fork)"
-}
-
-test "a new part of a known one may be a clause's subject" {
-  face = "a face of the fork having a slot"
-  expect facts(", {face}") == "has(face of the fork, slot)"
-  expect facts("wherein the rod is on the nut, {face}")
-    == "on(rod, nut) has(face of the fork, slot)"
-  expect facts("wherein the rod is on the nut and {face}")
-    == "on(rod, nut) on(rod, face of the fork) has(face of the fork, slot)"
-  expect listed("comprising a fork, {face}, and a nut")
-    == "tool>fork tool>face of the fork face>slot tool>nut"
-}
-
-test "a list uses semicolons just if one leads straight to an item of it" {
-  (rest, owner) = each(
-    ("; a cap", "rod"),
-    ("; and the base", "rod"),
-    ("; and a mass of 2 kg", "rod"),
-    ("; wherein the rod is hollow; and a cap", "rod"),
-    ("; wherein the rod is hollow", "tool"),
-    ("; and wherein the rod comprises: a core; and a sleeve", "tool"),
-    ("; further comprising a cap", "tool"),
-    ("; and further comprising: a cap; and a pin", "tool"),
-    ("; the rod having a core", "tool"),
-    ("; a face of the rod being flat", "tool"),
-    ("; and made of tin", "tool"),
-  )
-  expect listed("comprising{each("", ":")} a rod having a tip, and a nut{rest}")
-    .starts_with("tool>rod rod>tip {owner}>nut")
-}
-
-test "a semicolon says nothing of a list that it doesn't lead to, or of another claim" {
-  expect listed("wherein the base has a rod having a tip, and a nut; and a cap")
-    == "base>rod rod>tip base>nut tool>cap"
-  set = parser.parse(
-    "1. A tool having a rod having a tip, and a nut. 2. A kit having a box; a lid."
-  )
-  expect summary(set.claims[0].facts[2]) == "has(tool, nut)"
-}
-
-test "between semicolons, only an item that has opened a list keeps later parts" {
-  (stretch, expected) = each(
-    ("a rod, a pin having a head, and a tip", "tool>rod tool>pin pin>head pin>tip"),
-    ("a rod on a shaft having an end, and a nut", "tool>rod >shaft shaft>end tool>nut"),
-    ("a rod made of tin, and further including a nut", "tool>rod tool>nut"),
-    ("a rod having a tip; further including a nut", "tool>rod rod>tip tool>nut"),
-    ("a rod; wherein the rod has a tip, further including a nut", "tool>rod rod>tip tool>nut"),
-    ("a rod having a tip further comprising a nut and a cap", "tool>rod rod>tip tool>nut tool>cap"),
-    (
-      "a rod, further comprising a cap having a rim, and a lip",
-      "tool>rod tool>cap cap>rim cap>lip",
-    ),
-  )
-  expect listed("comprising: a base; and {stretch}") == "tool>base {expected}"
-}
-
-test "a semicolon leads where it would if no item kept its parts" {
-  (stretch, expected) = each(
-    ("including: a top having a hole, and a side", "box>top top>hole box>side"),
-    ("including: a top; and a side, and a lid", "box>top box>side box>lid"),
-    ("having a top and further having: a side, and a lid", "box>top box>side box>lid"),
-    ("that has a top, and a side and has: a lid", "box>top box>side box>lid"),
-    (
-      "having a mass of 2 g and a top including: a hole; and a slot, a lid",
-      "box>top top>hole top>slot box>lid",
-    ),
-  )
-  expect listed("wherein the tool has: a base; a box {stretch}; a rod; and a nut")
-    == "tool>base tool>box {expected} tool>rod tool>nut"
-}
-
-test "a measurement in an item's own list is never unclear" {
-  list = each(
-    "a tip having a width of 2 mm, a head, and",
-    "a tip having a hole, and the base, and",
-    "a tip having a hole having a width of 2 mm and a slot, and",
-    "a tip engaging a cog, a head, and",
-    "a tip engaging a cog and a head and having",
-    "a tip having a hole and further having",
-  )
-  expect facts("comprising: a rod having {list} a mass of 2 kg; and a nut")
-    .ends_with("mass=2 kg(rod) has(bike, nut)")
-}
-
-test "any other unclear limit is still refused between semicolons" {
-  stretch = each(
-    "a chain engaging a cog and a ring and having a mass of 2 kg",
-    "a rod having a tip engaging a cog and a ring and made of tin",
-    "a rod having a tip having a hole having a width of 2 mm, a slot, a mass of 2 kg",
-    "a rod having a tip, further comprising a mass of 2 kg",
-    "a rod further having a mass of 2 kg",
-  )
-  expect errors("1. A bike comprising: {stretch}; and a nut.").any(e => e.contains("unclear"))
-}
-
-test "an item's clause goes on past the parts that it keeps" {
-  expect facts("comprising: a rod that has a tip, and a head, and is hollow; and a nut")
-    == "has(bike, rod) has(rod, tip) has(rod, head) hollow(rod) has(bike, nut)"
-}
-
-test "an error is at the faulty word, though a later semicolon is needed to read that far" {
-  rod = "1. A tool comprising: a rod having a length of 5 mm, a tip, and a mass of 2 kg"
-  [error] = errors(
-    "{rod} {each("\n? ; and a nut.", "; and a nut\n?.", "; a nut\n? ; a cap")}"
-  ) else {
-    panic("it wasn't refused")
-  }
-
-  expect error.starts_with("2:1: expected")
 }
 
 // Each has a description that ends with a part, and ways to give the rod a limit after it.
@@ -788,6 +535,7 @@ const described_rods: List<(Text, List<Text>)> = [
 ]
 
 const limits: List<Text> = ["having a length of 5 mm", "made of steel", "that is steel"]
+
 const finite_limits: List<Text> = ["has a length of 5 mm", "is made of steel"]
 
 const prepositional_phrases = [

@@ -1,162 +1,94 @@
-// Writes claims whose lists use semicolons, from parts whose owners are known, and reads them back.
-import random
-import ./helpers { errors, listing }
-import ./parser
+// Whose list a part is in, and where a list ends. semicolons.tests has the lists that use those.
+import ./helpers { errors, facts, listed }
 
-// `parts` has "rod>p2" for each part, as `listing` does, and `measurements` has "rod=p3" for each.
-data Writer {
-  rng: random.Rng,
-  text: Text = "",
-  parts: List<Text> = [],
-  measurements: List<Text> = [],
-  names: Int = 0,
+test "the first list, and any further one, is the invention's" {
+  expect facts("for carrying a load, comprising a rack")
+    == "for carrying(bike, load) has(bike, rack)"
+  expect facts("wherein the fork is hollow, further comprising a bell")
+    == "hollow(fork) has(bike, bell)"
 }
 
-const verbs = ["having", "including", "defining", "with", "comprising", "that has", "which defines"]
-const joints = [",", "and", ", and"]
-
-const further = [
-  "further having",
-  "and further having",
-  ", further including",
-  ", and further defining",
-]
-
-fn Writer.say(edit self, words: Str) { @text.add(" {words}") }
-
-fn Writer.say_any(edit self, choices: [Str]) { @say(choices[@rng.below(choices.size)]) }
-
-fn Writer.new_name(edit self) -> Text {
-  @names += 1
-  "p{@names}"
+test "a list inside another ends after the item that its `and` brings" {
+  items = each(
+    "a tip and a head",
+    "a tip and a head made of tin",
+    "a tip and a head having a mass of 2 g and a width of 2 mm",
+    "a tip, a mass of 2 g, and a head",
+    "a tip, a head and a mass of 2 g",
+    "a tip having a mass of 2 g and a width of 2 mm and a head",
+    "a tip and made of tin and a head",
+    "a tip and the head",
+  )
+  joint = each(",", "and", ", and")
+  expect listed("comprising a rod having {items} {joint} a nut and a cap and a pin")
+    == "tool>rod rod>tip rod>head tool>nut tool>cap tool>pin"
 }
 
-fn Writer.part(edit self, owner: Str) -> ignorable Text {
-  name = @new_name()
-  @say("a {name}")
-  @parts.push("{owner}>{name}")
-  name
+test "a list inside another ends at `, and` after its only item" {
+  verb = each("having", "with", "that has")
+  aside = each("", "made of tin", "having a mass of 2 g", "coupled to the rod")
+  expect listed("comprising a rod {verb} a tip {aside}, and a nut") == "tool>rod rod>tip tool>nut"
+  expect listed("comprising a rod {verb} a tip, and the nut") == "tool>rod rod>tip tool>nut"
 }
 
-fn Writer.measurement(edit self, owner: Str) {
-  name = @new_name()
-  @say("a {name} of 2 to 4 mm")
-  @measurements.push("{owner}={name}")
+test "lists end from the inside out" {
+  (rest, expected) = each(
+    ("a hole, and a nut", "tip>hole tool>nut"),
+    ("a hole and a slot, and a nut", "tip>hole tip>slot tool>nut"),
+    ("a hole and a slot and a head and a nut", "tip>hole tip>slot rod>head tool>nut"),
+    ("a hole, a slot, and a lip, a head", "tip>hole tip>slot tip>lip rod>head"),
+    ("a hole and having a slot and a lip and a head", "tip>hole tip>slot tip>lip rod>head"),
+  )
+  expect listed("comprising a rod having a tip having {rest}") == "tool>rod rod>tip {expected}"
 }
 
-fn Writer.description(edit self) {
-  if @rng.below(2) == 0 { return }
-  @say_any(["made of tin", "coupled to the tool", "engaging a cog", "that is hollow"])
-  if @text.ends_with("a cog") { @parts.push(">cog") }
+test "a clause's own list isn't inside another" {
+  opening =
+    each("wherein the rod has", "the rod having", "wherein the rod has a mass of 2 g and has")
+  expect listed("comprising a rod, {opening} a tip, and a head and a hole")
+    == "tool>rod rod>tip rod>head rod>hole"
 }
 
-// What an item's list has said last, which decides how it can go on.
-type Member = plain | closed_list | short_list
-
-fn Writer.member(edit self, item: Str, may_measure: Bool) -> Member {
-  if may_measure and @rng.below(3) == 0 {
-    @measurement(item)
-    return :plain
-  }
-
-  part = @part(item)
-  match @rng.below(6) {
-    0 => {
-      @say("having")
-      @measurement(part)
-      :closed_list
-    }
-    1 => {
-      @say("having")
-      @part(part)
-      :short_list
-    }
-    2 => {
-      @say("having")
-      @part(part)
-      @say("and")
-      @part(part)
-      :closed_list
-    }
-    else => {
-      @description()
-      :plain
-    }
-  }
+test "an inner list with a colon ends after its `and` too" {
+  aside = each("", ", and made of tin", ", the tip being flat")
+  expect listed("comprising: a rod comprising: a tip {aside}; a hole; and a head; a nut; and a cap")
+    == "tool>rod rod>tip rod>hole rod>head tool>nut tool>cap"
 }
 
-fn Writer.own_list(edit self, item: Str) {
-  @say_any(verbs)
-  var last = @member(item, may_measure: true)
-  for _ in 0..@rng.below(5) {
-    is_further = @rng.below(4) == 0
-    @say_any(
-      if is_further { further[..] } else if last == :short_list { joints[2..] } else { joints[..] }
-    )
-
-    // Straight after a deeper list, a measurement would be that list's.
-    last = @member(item, may_measure: is_further or last == :plain)
-  }
+test "a measurement opens no inner list, unless it follows a colon" {
+  expect listed("comprising a rod having a mass of 2 g and a nut") == "tool>rod tool>nut"
+  expect listed("comprising a rod having: a mass of 2 g; and a tip") == "tool>rod rod>tip"
 }
 
-fn Writer.item(edit self, owner: Str) {
-  item = @part(owner)
-  match @rng.below(8) {
-    0 => @description()
-    1 => {
-      @say("including:")
-      @part(item)
-      @say("; and")
-      @item(item)
-    }
-    2 => {
-      @say_any(["made of tin and", "coupled to the tool and", ", the {item}"])
-      @say("having")
-      @part(item)
-      @say_any(further)
-      @part(item)
-    }
-    else => @own_list(item)
-  }
+test "a limit after an inner list is its owner's, until a part goes to the outer list" {
+  list = "comprising a rod having a tip and a head"
+  expect facts("{list}, and a mass of 2 kg").ends_with("mass=2 kg(rod)")
+  expect facts("{list}, and a nut and having a mass of 2 kg").ends_with("mass=2 kg(bike)")
+  rest = each(", a nut, and", "and engaging a cog and a ring and having")
+  expect errors("1. A bike {list} {rest} a mass of 2 kg.").any(error => error.contains("unclear"))
 }
 
-fn Writer.last_claim(edit self) {
-  (opening, owner) = [
-    ("2. A tool comprising:", "tool"),
-    ("2. A tool comprising", "tool"),
-    ("2. The tool of claim 1, further comprising:", "tool"),
-    ("2. The tool of claim 1, further comprising", "tool"),
-    ("2. The tool of claim 1, wherein the base comprises:", "base"),
-  ][@rng.below(5)]
-
-  @say(opening)
-  @item(owner)
-  for _ in 0..1 + @rng.below(3) {
-    @say_any([";", "; and"])
-    @item(owner)
-  }
-
-  if @rng.below(4) == 0 {
-    @say_any([", and further comprising", "; further comprising"])
-    @part("tool")
-  }
+test "`defining`, `defines` and `define` list parts as `having` and `has` do" {
+  rest = each(
+    "comprising a body HAVING a bore, and a nut",
+    "comprising a body HAVING: a bore; and two ports; and a nut",
+    "comprising a body that HAS a bore and a port and a nut",
+    "comprising a body made of tin and HAVING a bore and a width of 5 mm",
+    "comprising a body, the body further HAVING a bore",
+    "wherein the body HAS: a bore; and a port",
+    "wherein the body is flat and further HAS the bore",
+  )
+  expect facts(rest.replace("HAVING", "defining").replace("HAS", each("defines", "define")))
+    == facts(rest.replace("HAVING", "having").replace("HAS", "has"))
 }
 
-test "between semicolons, each part and measurement is read as its writer meant it" {
-  set_time_limit(120s)
-  for seed in 0..2000 {
-    var writer = Writer { rng: random.new(u64(seed)) }
-    writer.last_claim()
-    text = "1. A tool comprising a base.\n{writer.text}."
-    expect (text, errors(text)) == (text, [])
+test "`defining` lists nothing in a name, or in a longer phrase" {
+  expect listed("comprising a cavity defining wall") == "tool>cavity defining wall"
+  expect listed("comprising a wall {each("for", "partially")} defining a cavity")
+    == "tool>wall >cavity"
+}
 
-    parsed = parser.parse(text).claims[1]
-    measurements = parsed.facts.filter_map(fact => match fact.statement {
-      :measures(measurement) => "{fact.parts[0].wording()}={measurement.property.join(" ")}"
-      else => none
-    })
-
-    expect (text, listing(parsed)) == (text, writer.parts.join(" "))
-    expect (text, measurements) == (text, writer.measurements)
-  }
+test "`define` lists nothing in a name, or after `to`" {
+  expect listed("comprising a high define screen") == "tool>high define screen"
+  expect facts("wherein the jaws are shaped to define a gap") == "shaped to define(jaws, gap)"
 }
