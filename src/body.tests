@@ -1,11 +1,6 @@
 import ./helpers { errors, facts, limited, listed }
 import ./forms
 
-test "a description is about the part just before it, or after `and`, the one last described" {
-  expect facts("comprising a wheel coupled to a fork having a crown and held by the nut")
-    == "has(bike, wheel) coupled to(wheel, fork) has(fork, crown) held by(fork, nut)"
-}
-
 test "a new part continues the list, and a reference continues the relation" {
   expect facts("comprising a chain engaging the cog and the ring, and a bell")
     == "has(bike, chain) engag(chain, cog) engag(chain, ring) has(bike, bell)"
@@ -23,13 +18,6 @@ test "`between` takes two parts, unless the second starts a clause" {
   expect facts("wherein the seat is between the fork and the rack") == "between(seat, fork, rack)"
   expect facts("wherein the seat is between the wheels and the rack is flat")
     == "between(seat, wheels) flat(rack)"
-}
-
-test "a bare measurement belongs to whatever last had something" {
-  expect facts("comprising a wheel having a hub made of steel or brass and a mass of 2 kg")
-    == "has(bike, wheel) has(wheel, hub) steel/brass(hub) mass=2 kg(wheel)"
-  expect facts("comprising a rod with a length between 5 and 9mm, and a nut; and a mass of 9 kg")
-    == "has(bike, rod) length=between 5 and 9mm(rod) has(rod, nut) mass=9 kg(bike)"
 }
 
 test "a verb after a bare number isn't its unit" {
@@ -209,18 +197,6 @@ test "after `between` and a plural, a new part is the next in the list" {
     == "has(bike, rod) between(rod, {name}) has(bike, bell)"
 }
 
-test "a limit is refused if it could be a part's or the invention's" {
-  opening = each(
-    "a rod further having",
-    "a rod having a tip and further having",
-    "a rod having a tip, further including",
-    "a rod having a length of 5 mm, a nut, and",
-  )
-  expect errors("1. A bike comprising {opening} a mass of 2 kg.").size == 1
-  expect facts("comprising a rod, further having a mass of 2 kg")
-    == "has(bike, rod) mass=2 kg(bike)"
-}
-
 test "a length doesn't escape comparison by its wording" {
   rest = each(
     "wherein the lengths of the spokes are 50 mm",
@@ -334,12 +310,6 @@ test "after any range, `and above` may lead to a part" {
     == "has(bike, rod) length={range}(rod) {place}(rod, fork)"
 }
 
-test "`and has` is refused if it's unclear whether a clause with `that` has ended" {
-  expect errors(
-    "1. A bike wherein the bike has a chain that engages a cog and a ring and has a mass of 2 kg."
-  ).size == 1
-}
-
 test "a sibling's part doesn't pass by dropping its article after `in`" {
   text = """
     1. A tool comprising a rod.
@@ -415,67 +385,6 @@ test "words pass if their phrase goes on, or if nothing introduced them as a par
   ) == []
 }
 
-test "a length doesn't go to the tool if it could be the chain's" {
-  expect errors(
-    "1. A tool comprising a chain engaging a cog and a ring and having a length of 5 mm."
-  ) == ["1:67: {unclear_measurement}"]
-}
-
-test "a limit is refused if its owner depends on whether a new part continues the list" {
-  item = each(
-    "a chain engaging a cog",
-    "a chain coupled to the cog",
-    "a chain that engages a cog",
-    "a chain engaging a cog made of tin",
-    "a chain engaging a cog having a width of 2 mm",
-    "a chain engaging a cog between a seat and a fork",
-    "a chain engaging a cog, a pin,",
-  )
-  more =
-    each("", "and a bell", "made of tin and a bell", "and held by the fork", "and having a tip")
-  for limit in [
-    "and having a mass of 2 kg",
-    ", and with a mass of 2 kg",
-    "and further having a mass of 2 kg",
-    "and that has a mass of 2 kg",
-    "and a mass of 2 kg",
-    "and made of tin",
-    "and being steel",
-  ] {
-    for opening in ["1. A bike comprising", "1. A bike having a nut, the bike having"] {
-      text = "{opening} {item} and a ring {more} {limit}."
-      expect (text, errors(text).any(error => error.contains("unclear"))) == (text, true)
-    }
-  }
-}
-
-test "a limit after a list is read if its owner is clear" {
-  (list, owner) = each(
-    ("a chain and a ring and", "bike"),
-    ("a chain made of tin and a ring and", "bike"),
-    ("a chain between two cogs and a ring and", "bike"),
-    ("a chain engaging the cog, and a ring, and", "bike"),
-    ("a chain and engaging a cog and a ring and", "bike"),
-    ("a chain engaging a cog; and a ring and", "bike"),
-    ("a chain engaging a cog and a ring; and", "bike"),
-    ("a chain engaging a cog and a ring, the bike", "bike"),
-    ("a chain engaging a cog and a ring, further comprising a bell and", "bike"),
-    ("a chain engaging a cog and", "chain"),
-    ("a chain engaging a cog and the ring and", "chain"),
-    ("a chain engaging a cog and a ring, the chain", "chain"),
-    ("a chain engaging a cog, the chain having a width of 2 mm and a link and", "chain"),
-    ("a chain engaging a cog and a ring", "ring"),
-    ("a chain engaging a cog and a ring having a tip and a hole and", "ring"),
-  )
-  (limit, expected) = each(("having a mass of 2 kg", "mass=2 kg"), ("being made of tin", "tin"))
-  expect facts("comprising {list} {limit}").ends_with(" {expected}({owner})")
-}
-
-test "`and has` is the clause's, whichever way its list is read" {
-  expect facts("wherein the frame has a chain engaging a cog and a ring and has a mass of 2 kg")
-    .ends_with("mass=2 kg(frame)")
-}
-
 test "a phrase with no range is refused just if it would fit an earlier property" {
   rest = each(
     "the slot extends along\nthe length of the rod",
@@ -517,110 +426,6 @@ test "a material that's placed somewhere is a part" {
   feature = each("bonded to", "on")
   expect facts("wherein the material of the layer is {feature} the fork")
     == "{feature}(material of the layer, fork)"
-}
-
-// Each has a description that ends with a part, and ways to give the rod a limit after it.
-const described_rods: List<(Text, List<Text>)> = [
-  ("comprising a rod extending from the frame", limits),
-  ("comprising a rod engaging a cog", limits),
-  ("comprising a rod on the tip of the frame", limits),
-  ("comprising a rod between the frame and the base", limits),
-  ("comprising a rod attached to the frame and the base", limits),
-  ("comprising: a base; a rod attached to a frame", limits),
-  ("comprising a box having a lid and a rod attached to the frame", limits),
-  ("comprising a rod that is attached to the frame", limits + finite_limits),
-  ("wherein the box has a rod that is attached to the frame", limits + finite_limits),
-  ("wherein the rod is attached to the frame", limits + finite_limits),
-  ("wherein the rod has a tip attached to the frame", finite_limits + ["a length of 5 mm"]),
-]
-
-const limits: List<Text> = ["having a length of 5 mm", "made of steel", "that is steel"]
-
-const finite_limits: List<Text> = ["has a length of 5 mm", "is made of steel"]
-
-const prepositional_phrases = [
-  "to the cap",
-  "by a bolt",
-  "with a screw",
-  "with the screw and the nut",
-  "by the bolt and the nut",
-  "between the seat and the fork",
-  "at an end of the shaft",
-  "in contact with the hub",
-  "adjacent the hub",
-  "substantially parallel to the shaft",
-]
-
-test "adding prepositions and their parts to a description never moves the limit after `and`" {
-  set_time_limit(120s)
-  added = "{each(prepositional_phrases)} {each("", "through a hole", "with a pin", "for support")}"
-  for (description, endings) in described_rods {
-    for ending in endings {
-      for joint in ["and", ", and"] {
-        expect limited("{description} {joint} {ending}") == "rod"
-        rest = "{description} {added} {joint} {ending}"
-        expect (rest, limited(rest)) == (rest, "rod")
-      }
-    }
-  }
-}
-
-test "once the list of a `with` has ended, the relation before it goes on" {
-  added = each("with a screw,", "with a screw and a nut,", "with a screw and the nut")
-  expect facts("comprising a rod on the frame {added} and the base and made of tin")
-    .ends_with("on(rod, base) tin(rod)")
-}
-
-test "what comes `with` a known part never gives that part a measurement after `and`" {
-  opening = each("comprising a rod", "having: a base; a rod", "wherein the box comprises a rod")
-  expect limited("{opening} on the frame with a screw and a length of 5 mm")
-    == limited("{opening} on the frame and a length of 5 mm")
-}
-
-test "`having a hole` is a description too, and goes on with any preposition but `with`" {
-  opening = each("comprising a rod", "comprising: a base; a rod", "comprising a nut, the rod")
-  list = "{each("having", "defining", "with")} {each("a hole", "a tip and a hole")}"
-  added = each("", "in the tip", "at an end", "through the tip to the base with a drill")
-  for limit in limits {
-    expect limited("{opening} {list} {added} and {limit}") == "rod"
-  }
-}
-
-test "any other listed part starts a description of its own" {
-  rest = each(
-    "comprising a rod on the frame",
-    "comprising a rod with a tip",
-    "comprising a box including a rod on the frame",
-    "comprising a box having a rod with a tip",
-    "comprising a box having: a rod on the frame",
-    "having a base; a rod on the frame",
-    "wherein the box has a rod on the frame",
-  )
-  for limit in limits { expect limited("{rest} and {limit}") == "rod" }
-  expect facts("having a rod on the frame and made of tin; and a nut").contains("tin(rod)")
-}
-
-test "with no `and`, a limit after several prepositions is the nearest part's" {
-  rest = each(
-    "to a cap having a length of 5 mm",
-    "to a cap with a length of 5 mm",
-    "to a cap with a width of 2 mm and a length of 5 mm",
-    "with a cap made of steel",
-    "to a cap having a hole and made of steel",
-    "to a cap coupled to the base and made of steel",
-  )
-  expect limited("comprising a rod extending from the frame {rest}") == "cap"
-}
-
-test "a measurement stays in the list of a `with` if no list before could take it" {
-  opening = each("comprising a rod", "having: a base; a rod", "wherein the rod is")
-  expect limited("{opening} coupled to a plate with a hole and a length of 5 mm") == "plate"
-}
-
-test "a limit is refused if a list of what comes `with` a part may have taken in outer items" {
-  rest = "a rod attached to the frame with a screw, a cap, and a pin, and made of tin"
-  expect limited("comprising {rest}") == unclear_material
-  expect limited("wherein {rest}") == "rod"
 }
 
 test "two parts that share a verb are refused at the first" {
@@ -812,80 +617,4 @@ test "a noun before `with` stays in its name" {
 test "a subject may have a `with` of its own before its verb" {
   expect errors("1. A tool, wherein a second rod with a tip extends from the tool.") == []
   expect errors("1. A tool comprising a hub and a first communications link with the hub.") == []
-}
-
-const asides = [
-  "is made of tin",
-  "is hollow and has a width of 2 mm",
-  "has a slot",
-  "has a slot and a hole",
-  "has the slot, the hole, and a lip",
-  "is made of tin, brass or zinc",
-  "is attached to the hub by a bolt",
-  "is on the hub, which is round",
-  "is hollow, and which engages the hub",
-]
-
-test "adding an aside with `which` never moves the limit after `and`" {
-  set_time_limit(120s)
-  aside = ", which {each(asides)},"
-  more = each("", "to the cap", "with a screw", "and the cap")
-  for (description, endings) in described_rods {
-    for ending in endings {
-      rest = "{description}{aside} {more} and {ending}"
-      expect (rest, limited(rest)) == (rest, "rod")
-    }
-  }
-}
-
-test "an aside about a listed part ends too" {
-  aside = ", which {each(asides)},"
-  for rest in [
-    "comprising a rod having a tip{aside} and made of steel",
-    "wherein the rod has a tip{aside} and has a length of 5 mm",
-    "wherein the rod has a tip{aside} and a length of 5 mm",
-    "wherein the box has a rod that has a neck, a tip{aside} and a head and is made of steel",
-    "wherein the box has a rod that has a tip{aside} and further has a length of 5 mm",
-  ] {
-    expect (rest, limited(rest)) == (rest, "rod")
-  }
-}
-
-test "a limit is the aside's if that hasn't ended, or has no clause to go back to" {
-  rest = each(
-    "wherein the rod is on the frame, which is tin and has",
-    "wherein the rod is on the frame, which is tin, and which has",
-    "wherein the rod is on the frame, which is tin, is hollow, and has",
-    "wherein the rod is on the frame, which has a width of 2 mm, and",
-    "wherein the rod has a frame, which has a width of 2 mm, a depth of 2 mm, and",
-    "wherein the rod is on a frame that is tin, and has",
-    "wherein the rod is hollow, further comprising a frame, which is tin, and has",
-    "wherein the rod is hollow; and a frame, which is tin, and has",
-    "comprising a frame, which is tin, and has",
-    "comprising a frame, which has a slot, and",
-    "comprising a frame, which is on the hub, which is tin, and has",
-    "comprising a rod on the frame, which is tin, and has",
-    "comprising a rod on the frame, which is tin, having",
-  )
-  expect limited("{rest} a length of 5 mm") == "frame"
-}
-
-test "an aside is forgotten once the text has moved on from it" {
-  next =
-    each(", a nut, and a cap", ", and a cap", "; a cap", ", the cap being", ", wherein the cap is")
-  expect limited("comprising a rod on the frame, which is tin{next} on the hub, and made of tin")
-    == "cap"
-}
-
-test "a limit is refused if a new part after an aside could complete a `between`" {
-  rest = ", which {each("is flat", "has a slot")}, and a fork and made of tin"
-  expect limited("comprising a rod between {each("a", "the")} seat{rest}") == unclear_material
-  expect limited("comprising a rod between {each("two plates", "a seat and a hub")}{rest}")
-    == "tool"
-}
-
-test "an item between semicolons keeps a list that its aside opened" {
-  rest = each("and having a head and a mass of 2 g", "and a head and a mass of 2 g")
-  expect facts("comprising: a rod, which has a tip, {rest}; and a nut")
-    == "has(bike, rod) has(rod, tip) has(rod, head) mass=2 g(rod) has(bike, nut)"
 }

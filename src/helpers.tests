@@ -3,6 +3,12 @@ import ./checker
 import ./claims { Claim, Fact }
 import ./parser
 
+pub const unclear_measurement =
+  `it's unclear which part this measures: name it, as in "the rod having"`
+
+pub const unclear_material =
+  `it's unclear which part is made of this: name it, as in "the rod being made of"`
+
 // Each syntax error, as "line:column: message".
 pub fn errors(text: Str) -> List<Text> {
   _ = parser.parse(text) catch unreadable {
