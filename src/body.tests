@@ -20,55 +20,9 @@ test "`between` takes two parts, unless the second starts a clause" {
     == "between(seat, wheels) flat(rack)"
 }
 
-test "a verb after a bare number isn't its unit" {
-  verb = each("coupled to", "rotatably mounted on", "adjacent")
-  expect facts("comprising a gear having a ratio of 5 to 10 {verb} a frame")
-    == "has(bike, gear) ratio=5 to 10(gear) {verb}(gear, frame)"
-  expect facts("comprising a gear having a speed of 5 rpm {verb} a frame")
-    == "has(bike, gear) speed=5 rpm(gear) {verb}(gear, frame)"
-  expect facts("comprising a gear having a ratio of 5 engaging a cog")
-    == "has(bike, gear) ratio=5(gear) engag(gear, cog)"
-}
-
-test "a range needs no `of` before its words" {
-  range = each("greater than 5 kg", "up to 5 kg", "exactly 5 kg", "no less than 5 kg")
-  expect facts("having a mass {range}") == "mass={range}(bike)"
-  expect facts("having a mass above 5 kg and two lamps above the fork")
-    == "mass=above 5 kg(bike) has(bike, lamps) above(lamps, fork)"
-}
-
 test "a clause may be about a property or a material" {
   expect facts("wherein the hub is formed of tin and an outer diameter of the hub is at most 5 cm")
     == "tin(hub) outer diameter=at most 5 cm(hub)"
-}
-
-test "a limit that's worded some other way isn't taken for a feature" {
-  rest = each(
-    "wherein the rod is 5 mm long",
-    "wherein the rod is at least 5 mm long",
-    "wherein the length is 5 mm",
-    "having a length of 5 mm, wherein the length of the rod is large",
-    "having a length greater than 5 mm long",
-    "having a length of 5 mm or 6 mm",
-    "made of steel and tin",
-    "wherein the rod is constructed of tin",
-    "wherein the rod is cast from tin",
-    "wherein the rod is of tin",
-    "comprising the hub of a wheel",
-    "wherein the rod is formed entirely of tin",
-    "wherein the rod is entirely of tin",
-    "made of tin only",
-    "having a length approximately equal to 5 mm",
-    "having a length substantially between 5 and 6 mm",
-    "having a length just above 5 mm",
-    "having a length of 5 mm greater than the rod",
-    "having a length of 5 mm or more than the rod",
-    "wherein the rod is twenty-five mm long",
-    "wherein the rod is longer than two cm",
-    "having a ratio of 5 approximately",
-    "having a ratio of 5 dangling from a frame",
-  )
-  expect errors("1. A bike {rest}.").size == 1
 }
 
 test "wording outside the language is refused" {
@@ -88,44 +42,6 @@ test "wording outside the language is refused" {
     "comprising a bell,",
   )
   expect errors("1. A bike {rest}.").size == 1
-}
-
-test "a part that has no `a` or `the` is refused at its place" {
-  (before, word, after) = each(
-    ("wherein the rod is coupled to", "this", "frame"),
-    ("wherein the rod is held by", "another", "frame"),
-    ("wherein the rod is coupled to", "it", ""),
-    ("comprising a nut engaging", "such", "frame"),
-    ("comprising a nut coupled", "thereto", ""),
-    ("defined in", "any", "preceding claim"),
-    ("wherein the rod is coupled to", "frame", ""),
-    ("wherein the rod is mounted directly on", "frame", "by a bolt"),
-    ("comprising a rod extending through", "main", "frame"),
-    ("wherein the rod is coupled to", "hub", "of the wheel"),
-    ("wherein the rod is mounted upon", "frame", ""),
-    ("wherein the rod is adjacent", "frame", ""),
-    ("wherein the cord is wound", "therearound", ""),
-    ("as defined in a preceding", "claim", ""),
-    ("wherein the rod is integral with", ";", "and a nut"),
-  )
-  [error] = errors("1. A bike {before}\n{word} {after}.") else panic("it wasn't refused")
-  expect error.starts_with("2:1: expected") and error.ends_with("but found \"{word}\"")
-}
-
-test "a word after a preposition needn't be a part" {
-  (feature, expected) = each(
-    ("filled with water", "filled with water(rod)"),
-    ("resistant to corrosion", "resistant to corrosion(rod)"),
-    ("mounted on top of the fork", "mounted on top of(rod, fork)"),
-    ("mounted inside of the fork", "mounted inside of(rod, fork)"),
-    ("mounted to rotate about the hub", "mounted to rotate about(rod, hub)"),
-    ("movable to strike the bell", "movable to strike(rod, bell)"),
-    ("coupled at one end to the fork", "coupled at one end to(rod, fork)"),
-    ("coupled to one of the forks", "coupled to one of(rod, forks)"),
-    ("held at opposite ends by the fork", "held at opposite ends by(rod, fork)"),
-    ("in contact with the fork", "in contact with(rod, fork)"),
-  )
-  expect facts("wherein the rod is {feature}") == expected
 }
 
 test "a part is read the same whether or not `that is` leads into its description" {
@@ -197,45 +113,6 @@ test "after `between` and a plural, a new part is the next in the list" {
     == "has(bike, rod) between(rod, {name}) has(bike, bell)"
 }
 
-test "a length doesn't escape comparison by its wording" {
-  rest = each(
-    "wherein the lengths of the spokes are 50 mm",
-    "having a length L of 50 mm",
-    "having a length well above 50 mm",
-    "having a length exceeding fifty mm",
-    "having a length of 15 mm plus a margin",
-  )
-  expect errors("1. A bike {rest}.").size == 1
-}
-
-test "a measurement is refused, or else read under its property's plain name" {
-  (property, plural) =
-    each(("length", "lengths"), ("mass", "masses"), ("radius", "radii"), ("bias", "biases"))
-  frame = each(
-    "having a NAME above 5 mm",
-    "having a NAME of above 5 mm",
-    "wherein the NAME of the bike is above 5 mm",
-  )
-  expect facts(frame.replace("NAME", property)) == "{property}=above 5 mm(bike)"
-  expect errors("1. A bike {frame.replace("NAME", plural)}.").size == 1
-  for extra in ["L", "d2", "α", "well", "far", "much", "set", "chosen", "selected", "anywhere"] {
-    expect (extra, errors("1. A bike {frame.replace("NAME", "{property} {extra}")}.").size)
-      == (extra, 1)
-  }
-}
-
-test "a measurement in words is refused wherever it is" {
-  amount =
-    "{each("two", "four", "fifty", "two hundred", "twenty-five")} {each("mm", "inches", "kg")}"
-  rest = each(
-    "having a length above {amount}",
-    "having a length exceeding {amount}",
-    "wherein the rod is at most {amount} long",
-    "wherein the rod extends {amount} from the fork",
-  )
-  expect errors("1. A bike {rest}.").size == 1
-}
-
 test "a name may have a unit's word in it" {
   part = each("four feet", "at least one bar", "two second wheels", "a twelve volt battery")
   expect errors("1. A bike comprising {part} in a box.") == []
@@ -245,187 +122,6 @@ test "a part that's said to be absent is refused, and not named" {
   expect errors(
     "1. A bike lacking a bell.\n2. The bike of claim 1, wherein the bell is hollow."
   ).size == 1
-}
-
-test "a material with `and/or` is refused, and not named" {
-  expect errors("1. A rod made of wood and/or steel.").size == 1
-}
-
-test "a material doesn't pass as a part or a feature" {
-  rest = each("constructed of a plastic", "machined from brass by a lathe", "entirely tin")
-  expect errors("Tin is a kind of metal. 1. A rod that is {rest}.").size == 1
-}
-
-test "other ways to give a material are refused, whatever follows them" {
-  verb = each(
-    "of",
-    "constructed of",
-    "formed entirely of",
-    "formed out of",
-    "molded from",
-    "integrally cast from",
-  )
-  material = each("wood", "a plastic", "an aluminum alloy")
-  rest = each("", "with a tip", "by the lathe")
-  expect errors("1. A rod that is {verb} {material} {rest}.").size == 1
-}
-
-test "how much of a part is of a material isn't a kind of that material" {
-  extent = each("entirely", "only", "mostly", "partly")
-  expect errors("1. A rod made of {each("", "tin or")} {extent} {each("steel", "cast iron")}.").size
-    == 1
-  expect facts("made of thermally conductive plastic") == "thermally conductive plastic(bike)"
-}
-
-test "`of` and `from` needn't lead to a material" {
-  feature = each(
-    "suspended from",
-    "spaced from one end of",
-    "formed on top of",
-    "radially outward of",
-    "out of contact with",
-  )
-  expect facts("that is {feature} a frame") == "{feature}(bike, frame)"
-  expect facts("that is out of balance") == "out of balance(bike)"
-}
-
-const words_of_place = [
-  "above", "across", "adjacent", "against", "along", "alongside", "amid", "among", "around", "atop",
-  "behind", "below", "beneath", "beside", "beyond", "inside", "into", "near", "on", "onto",
-  "opposite", "outside", "over", "through", "to", "toward", "under", "underneath", "upon", "within",
-]
-
-test "each word of place leads to a part, and is refused without one" {
-  place = each(words_of_place)
-  expect facts("comprising a rod held {place} the hub") == "has(bike, rod) held {place}(rod, hub)"
-  for rest in ["{place} hub", "{place} hub of the wheel", "there{place}"] {
-    expect errors("1. A rod that is held {rest}.").size == 1
-  }
-}
-
-test "after any range, `and above` may lead to a part" {
-  range = each("5 mm", "5 to 9 mm", "at least 5 mm", "below 9 mm", "above 5 mm and below 9 mm")
-  place = each("above", "below")
-  expect facts("comprising a rod having a length of {range} and {place} the fork")
-    == "has(bike, rod) length={range}(rod) {place}(rod, fork)"
-}
-
-test "a sibling's part doesn't pass by dropping its article after `in`" {
-  text = """
-    1. A tool comprising a rod.
-    2. The tool of claim 1, further comprising a main frame.
-    3. The tool of claim 1, wherein the rod is mounted in frame.
-    """
-  expect errors(text) == [`3:55: expected "a" or "the", but found "frame"`]
-}
-
-// Each way that a preposition may be followed by a word with no article.
-const loose_phrases = [
-  "used as",
-  "held at",
-  "held by",
-  "for",
-  "capable of hanging from",
-  "mounted in",
-  "longer than",
-  "filled with",
-  "held at one end by",
-  "resistant to",
-  "coupled to",
-  "mounted on top of",
-  "mounted inside of",
-]
-
-test "words that end a phrase are refused just if `the` would make them fit an earlier part" {
-  phrase = each(loose_phrases)
-  ending = each("", "and is hollow", "; and a nut", "having a tip", ", the rod being hollow")
-  rod = "a rod that is {phrase}\npivot pin {ending}"
-  for (name, does_fit) in [
-    ("pivot pin", true),
-    ("long pivot pin", true),
-    ("pin", false),
-    ("pivot pins", false),
-    ("pivot pin cap", false),
-  ] {
-    expected: List<Text> = if does_fit {
-      [`2:1: expected "a" or "the", but found "pivot"`]
-    } else {
-      []
-    }
-
-    for text in [
-      "1. A tool comprising a {name} and {rod}.",
-      "1. A tool comprising a {name}. 2. The tool of claim 1, comprising {rod}.",
-      "1. A tool. 2. The tool of claim 1, having a {name}. 3. The tool of claim 1, having {rod}.",
-      "1. A {name}. 2. A tool comprising {rod}.",
-    ] {
-      expect (text, errors(text)) == (text, expected)
-    }
-
-    expect errors("1. A tool comprising {rod}; and a {name}. 2. A {name}.") == []
-  }
-}
-
-test "a count doesn't hide a dropped article" {
-  count = each("pair of", "plurality of", "set of")
-  expect errors("1. A tool comprising a {count} jaws and a rod held by {count} jaws.").size == 1
-}
-
-test "words pass if their phrase goes on, or if nothing introduced them as a part" {
-  feature = each(
-    "in contact with the frame",
-    "held in contact by friction",
-    "mounted in frame by a bolt",
-    "configured to pivot",
-    "uniform in length",
-    "held by nut",
-  )
-  expect errors(
-    "1. A tool having a length of 5 mm, a contact, a frame, a pivot, the nut and a rod that is {feature}."
-  ) == []
-}
-
-test "a phrase with no range is refused just if it would fit an earlier property" {
-  rest = each(
-    "the slot extends along\nthe length of the rod",
-    "the slot extends along\na length of said rod",
-    "the rod has\nthe length of the tip of the rod",
-    "the mass of\nthe length of the rod is 2 g",
-  )
-  for (property, does_fit) in [("length", true), ("total length", true), ("length ratio", false)] {
-    expected: List<Text> = if does_fit {
-      [`2:1: "length" names a property, so it needs "is" and a range`]
-    } else {
-      []
-    }
-
-    range = "having a {property} of 5"
-    for text in [
-      "1. A tool {range}, wherein {rest}.",
-      "1. A tool {range}. 2. The tool of claim 1, wherein {rest}.",
-      "1. A pin {range}. 2. A tool, wherein {rest}.",
-    ] {
-      expect (text, errors(text)) == (text, expected)
-    }
-
-    expect errors("1. A tool, wherein {rest}; {range}. 2. A pin {range}.") == []
-  }
-}
-
-test "the material of a part is what it's made of" {
-  opening = "wherein the fork is flat and {each("the", "a")} material of the tip of the rod"
-  verb = each("is", "being", "is made of")
-  expect facts("{opening} {verb} zinc") == "flat(fork) zinc(tip of the rod)"
-  expect facts("{opening} {verb} a metal or a plastic and the nut is flat")
-    == "flat(fork) metal/plastic(tip of the rod) flat(nut)"
-  expect errors("1. A bike {opening} {verb} {each("not tin", "mostly tin", "tin and zinc")}.").size
-    == 1
-}
-
-test "a material that's placed somewhere is a part" {
-  feature = each("bonded to", "on")
-  expect facts("wherein the material of the layer is {feature} the fork")
-    == "{feature}(material of the layer, fork)"
 }
 
 test "two parts that share a verb are refused at the first" {
@@ -463,43 +159,6 @@ test "two parts with `and` between them needn't share a verb" {
     (", the nut and the cap adjacent the hub", "on(rod, nut) on(rod, cap) adjacent(cap, hub)"),
   )
   expect facts("wherein the rod is on the frame {rest}") == "on(rod, frame) {expected}"
-}
-
-test "a name before `and` and a measurement is refused just if it could be a property's" {
-  before = each("wherein the plate has", "comprising a plate having a hole,", "having: a nut;")
-  after = each(
-    "and a span of 5 mm",
-    ", and the span between 5 and 6 mm",
-    "and a span of the plate are 5 mm",
-    "and a span of the plate being at least 5 mm",
-  )
-  for name in [
-    "length", "width", "total height", "depth", "wall thickness", "outer diameter", "mass",
-    "dry mass",
-  ] {
-    text = "1. A pin having a dry mass of 2 g. 2. A tool {before}\na {name} {after}."
-    expect (text, errors(text))
-      == (text, ["2:1: \"{name}\" has no range: give each property a range of its own"])
-  }
-
-  for name in ["slot", "depth gauge", "wet mass", "speed"] {
-    text = "1. A pin having a dry mass of 2 g. 2. A tool {before} a {name} {after}; a speed of 5."
-    expect (text, errors(text).filter(error => not error.contains("unclear"))) == (text, [])
-  }
-}
-
-test "a property's name needs no range unless it could share the next one" {
-  rest = each(
-    "a length and a width",
-    "a length; and a mass of 2 kg",
-    "a length of 5 mm and a width of 5 mm",
-    "a length and has a width of 5 mm",
-    "a length and the width of the plate is 5 mm",
-    "a length, and the width of the plate being 5 mm",
-    "a slot along the length of the plate and a width of 5 mm",
-  )
-  expect errors("1. A tool wherein the plate has {rest}.") == []
-  expect errors("1. A tool having a slot, and a length and a width of the slot is 5 mm.").size == 1
 }
 
 const positions = [

@@ -1,4 +1,4 @@
-import ./helpers { report, report_text }
+import ./helpers { errors, facts, report, report_text }
 
 fn choices(text: Str) -> List<Material> {
   var glossary = Glossary()
@@ -89,4 +89,62 @@ test "aluminium is aluminum in a longer name, and in a definition" {
   expect report_text(
     "Dural is a kind of aluminium. 1. A rod made of aluminum. 2. The rod of claim 1, made of dural."
   ) == []
+}
+
+test "the material of a part is what it's made of" {
+  opening = "wherein the fork is flat and {each("the", "a")} material of the tip of the rod"
+  verb = each("is", "being", "is made of")
+  expect facts("{opening} {verb} zinc") == "flat(fork) zinc(tip of the rod)"
+  expect facts("{opening} {verb} a metal or a plastic and the nut is flat")
+    == "flat(fork) metal/plastic(tip of the rod) flat(nut)"
+  expect errors("1. A bike {opening} {verb} {each("not tin", "mostly tin", "tin and zinc")}.").size
+    == 1
+}
+
+test "a material that's placed somewhere is a part" {
+  feature = each("bonded to", "on")
+  expect facts("wherein the material of the layer is {feature} the fork")
+    == "{feature}(material of the layer, fork)"
+}
+
+test "a material with `and/or` is refused, and not named" {
+  expect errors("1. A rod made of wood and/or steel.").size == 1
+}
+
+test "a material doesn't pass as a part or a feature" {
+  rest = each("constructed of a plastic", "machined from brass by a lathe", "entirely tin")
+  expect errors("Tin is a kind of metal. 1. A rod that is {rest}.").size == 1
+}
+
+test "other ways to give a material are refused, whatever follows them" {
+  verb = each(
+    "of",
+    "constructed of",
+    "formed entirely of",
+    "formed out of",
+    "molded from",
+    "integrally cast from",
+  )
+  material = each("wood", "a plastic", "an aluminum alloy")
+  rest = each("", "with a tip", "by the lathe")
+  expect errors("1. A rod that is {verb} {material} {rest}.").size == 1
+}
+
+test "how much of a part is of a material isn't a kind of that material" {
+  extent = each("entirely", "only", "mostly", "partly")
+  expect errors("1. A rod made of {each("", "tin or")} {extent} {each("steel", "cast iron")}.").size
+    == 1
+  expect facts("made of thermally conductive plastic") == "thermally conductive plastic(bike)"
+}
+
+test "`of` and `from` needn't lead to a material" {
+  feature = each(
+    "suspended from",
+    "spaced from one end of",
+    "formed on top of",
+    "radially outward of",
+    "out of contact with",
+  )
+  expect facts("that is {feature} a frame") == "{feature}(bike, frame)"
+  expect facts("that is out of balance") == "out of balance(bike)"
 }
