@@ -1,3 +1,4 @@
+import ./helpers { errors, facts }
 import ./reader { SyntaxError }
 
 fn first_name(text: Str) -> Text {
@@ -47,4 +48,45 @@ test "a noun that looks like a verb stays in the name" {
 
 test "a name isn't guessed" {
   expect first_name(each("cord dangling from the frame", "and", "5", "")) fails SyntaxError { .. }
+}
+
+test "a part is read the same whether or not `that is` leads into its description" {
+  before = each("", "firmly", "also very firmly")
+  description = if each(true, false) {
+    verb = each("spaced", "extending", "hidden", "movable")
+    after = each("on", "apart from", "radially outward from", "parallel to", "adjacent", "next to")
+    "{verb} {after}"
+  } else {
+    each("close to", "remote from", "transverse to", "much longer than", "more flexible than")
+  }
+
+  expect facts("comprising a second rod {before} {description} the fork")
+    == facts("comprising a second rod that is {before} {description} the fork")
+}
+
+test "a part is refused if its name could end in either of two places" {
+  rest = each(
+    "a rod sized and shaped to engage the fork",
+    "a rod lying parallel to the fork",
+    "a rod bearing against the fork",
+    "a rod offset from the fork",
+    "a rod away from the fork",
+    "a first and a second rod",
+    "a first cut out in the fork",
+    "a front, a middle, and a rear wheel",
+    "the upper and the lower jaw",
+  )
+  expect errors("1. A bike comprising {rest}.").size == 1
+}
+
+test "a part may be named with words that could also describe one" {
+  name = each("upper", "top", "truck flatbed", "first upward facing surface", "foot rests")
+  expect facts("comprising a {name} and a bottom") == "has(bike, {name}) has(bike, bottom)"
+  expect facts("comprising a {name} adjacent the fork")
+    == "has(bike, {name}) adjacent({name}, fork)"
+}
+
+test "a name may have a unit's word in it" {
+  part = each("four feet", "at least one bar", "two second wheels", "a twelve volt battery")
+  expect errors("1. A bike comprising {part} in a box.") == []
 }
