@@ -1,7 +1,7 @@
 // Runs every check on every claim.
 part proofs/checker
 
-import ./ambiguities
+import ./ambiguous_properties
 import ./chains { ClaimSet }
 import ./claims { Fact, Measurement, Mention, has_ending }
 import ./duplicates
@@ -23,7 +23,9 @@ spec fn is_covered(set: ClaimSet, at: Int, found: [Finding]) -> Bool {
       duplicates.is_covered(set, at, mention, found)
     })
     and (every fact in set.claims[at].facts { limits.is_covered(set, at, fact, found) })
-    and (every fact in set.claims[at].facts { ambiguities.is_covered(set, at, fact, found) })
+    and (every fact in set.claims[at].facts {
+      ambiguous_properties.is_covered(set, at, fact, found)
+    })
     and every parent in set.parents[at] { repeats.is_covered(set, at, parent, found) }
 }
 
@@ -31,7 +33,7 @@ spec fn is_real(set: ClaimSet, finding: Finding) -> Bool {
   any at in 0..set.claims.size {
     references.is_real(set, at, finding)
       or duplicates.is_real(set, at, finding)
-      or ambiguities.is_real(set, at, finding)
+      or ambiguous_properties.is_real(set, at, finding)
       or limits.is_real(set, at, finding)
       or repeats.is_real(set, at, finding)
   }
@@ -52,7 +54,7 @@ pub fn check(set: ClaimSet) -> List<Finding> {
     invariant every done in 0..at { is_covered(set, done, found) }
 
     found.append(references.check(set, at))
-    found.append(ambiguities.check(set, at))
+    found.append(ambiguous_properties.check(set, at))
     found.append(limits.check(set, at))
     found.append(repeats.check(set, at))
   }

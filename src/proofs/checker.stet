@@ -67,14 +67,14 @@ spec fn restates(now: Measurement, before: Measurement) -> Bool {
 // Whether there's a finding at the range, or if its property is ambiguous on this chain, at that.
 spec fn is_reported(set: ClaimSet, chain: [Size], fact: Fact, found: [Finding]) -> Bool {
   :measures(now) = fact.statement else return false
-  place = if ambiguities.has_fault(set, chain, fact) { now.place } else { fact.place }
+  place = if ambiguous_properties.has_fault(set, chain, fact) { now.place } else { fact.place }
   any finding in found { finding.place == place }
 }
 
 proof fn restated_range_is_compared(set: ClaimSet, chain: [Size], fact: Fact, other: Fact) {
   require set.facts_on(chain).has(other), other.place < fact.place
   require have_same_parts(parts_on(set, chain), fact, other)
-  require not ambiguities.has_fault(set, chain, fact)
+  require not ambiguous_properties.has_fault(set, chain, fact)
   claim if fact.statement is :measures(now)
       and other.statement is :measures(before)
       and restates(now, before) {
@@ -117,8 +117,8 @@ pub proof fn wider_range_is_reported(
     and not before.range.interval.has(value)
   claim is_reported(set, chain, fact, found)
 
-  if ambiguities.has_fault(set, chain, fact) {
-    prove ambiguities.is_covered(set, last, fact, found)
+  if ambiguous_properties.has_fault(set, chain, fact) {
+    prove ambiguous_properties.is_covered(set, last, fact, found)
     return
   }
 
@@ -148,7 +148,7 @@ pub proof fn disjoint_ranges_are_reported(
     and not now.range.interval.meets(before.range.interval)
   claim is_reported(set, chain, fact, found)
 
-  if ambiguities.has_fault(set, chain, fact) { return }
+  if ambiguous_properties.has_fault(set, chain, fact) { return }
 
   restated_range_is_compared(set, chain, fact, earlier)
   prove limits.is_covered(set, last, fact, found)

@@ -1,4 +1,5 @@
 // Finds each "the" before a property that could mean several of its part's, on any chain.
+// references.stet finds the ambiguous parts.
 import ./chains { Chain, ClaimSet }
 import ./claims { Fact, Measurement }
 import ./findings { Finding, has_finding }
