@@ -1,4 +1,18 @@
 // Runs every check on every claim.
+//
+// There can be too many chains to list, so a check asks one question at a time, such as what one
+// reference means. `ClaimSet.follow` carries a small state for that question along the chains, and
+// merges those that reach a claim in the same state. Three types keep the state small:
+// - A Watch (watches.stet) is the mentions that the question depends on. It's chosen first, from
+//   the whole text, and is the same on every chain.
+// - A Scope (scopes.stet) is what one chain has introduced so far, as far as the watched mentions
+//   can tell. It says whether they resolve. The checks of references and duplicates use it
+//   directly.
+// - A Trail (trails.stet) is a Scope, and what the chain has said so far about one fact's parts and
+//   property. The checks of limits, repeats and ambiguous properties use that.
+//
+// parts.stet lists all the parts of a single chain. The rules are stated in those terms, and
+// proofs/ shows that the small states give the same answers.
 part proofs/checker
 
 import ./ambiguous_properties

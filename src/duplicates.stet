@@ -1,4 +1,15 @@
 // Finds each name that's introduced again, on any chain, unless owners tell the two parts apart.
+//
+// Whether a part has an owner depends on the chain, since the owner that it's given may not resolve
+// there. Three searches cover the ways in which owners can fail to tell a part from an earlier one
+// of the same name, its namesake:
+// - The part is given no owner, so any namesake will do (`find_namesake_chain`).
+// - It's given one, but that doesn't resolve or is the invention, or a namesake has the same owner
+//   or is given none (`find_rival_chain`, whose state on each chain is a Rivalry).
+// - A namesake is an Orphan, whose own owner doesn't resolve (`find_orphans`, whose state is a
+//   Custody). That doesn't depend on the later part, so it's worked out once for the whole set.
+//
+// `find_chain` runs one of the first two, adds what the third found, and picks one chain to show.
 part proofs/duplicates
 
 import ./chains { Chain, ClaimSet }
@@ -57,7 +68,8 @@ fn has_namesake_in(next: Claim, part: Mention) -> Bool {
 // For each claim, `chains` has one on which the part's owner doesn't resolve, if there is one.
 data Orphan { part: Mention, chains: List<Chain?> }
 
-// The scope is none once the owner is known to resolve or not.
+// Whether a part's owner resolves on a chain. The scope is none once the owner is known to resolve
+// or not.
 data Custody { scope: Scope? = Scope(), is_orphan: Bool = false }
 
 fn Custody.after(self, watch: Watch, next: Claim, owner: Mention) -> Custody? {

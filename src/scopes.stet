@@ -1,4 +1,4 @@
-// Resolves the watched mentions along one chain.
+// Resolves a Watch's mentions along one chain (see the top of checker.stet).
 //
 // A scope keeps of each part only which of those mentions it suits, and forgets a mention once it
 // has passed it. So chains merge unless a mention that's still to come can tell them apart.

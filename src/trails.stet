@@ -1,7 +1,8 @@
 // Looks along a chain for an earlier fact about the same parts and property as a given one.
 //
 // "The wheel" in one claim and "the front wheel" in another may be one part on some chains and two
-// on others. A Trail keeps just enough to tell which, so that most chains merge.
+// on others. A Trail keeps a Scope to tell which, and little else, so that most chains merge (see
+// the top of checker.stet).
 part proofs/searches, proofs/trails
 
 import ./chains { Chain, ClaimSet, Outcome }

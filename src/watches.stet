@@ -1,4 +1,5 @@
-// Chooses the mentions that a check has to follow, so that it can ignore every other part.
+// Chooses the mentions that a check has to follow, so that it can ignore every other part. A
+// Scope resolves them on each chain. The top of checker.stet says how the pieces fit together.
 part proofs/watches
 
 import ./chains { ClaimSet }
