@@ -1,6 +1,9 @@
 # Notes
 
 ## Rules that must always hold
+The rules about findings hold of the claims as they're read. README.md's limits list the wording
+that's known to be misread.
+
 1. A reference passes only if it fits exactly one earlier part on every chain of parent claims. For
    "the tip of the shaft", the shaft has to resolve, and only its own parts count.
 2. A part, a property or a limit that's only in a sibling claim never counts.
@@ -10,9 +13,11 @@
    or its full one, and whether it names the part with its owner or without.
 5. Two parts of one name never share limits, and a part's limits bind neither its owner nor its own
    parts.
-6. A claim that only repeats a parent is reported, and one that narrows it never is.
+6. A claim that only repeats a parent is reported. One that adds a part, a narrower limit or a new
+   phrase never is. One that only combines old phrases in a new way may be, which is a known bug.
 7. A chain that a finding names is a real chain of that claim, and has the fault.
-8. Text outside the language is refused with its place. It's never skipped or passed as clean.
+8. Text that can't be read is refused with its place. It's never skipped or passed as clean. But
+   some wording outside the language is misread, and not refused.
 9. In a list that uses semicolons, a part that an item lists belongs to that item or to one of its
    parts, wherever the commas and measurements fall.
 10. Adding a preposition and its part to a description, or an aside between commas with "which",
@@ -87,7 +92,7 @@
   and a plural, "and a bell" is the next part in the list.
 - A measurement is refused if it could be a part's or its owner's, as after "a rod having a length
   of 5 mm, a nut, and" or "a rod having a tip and further having". In the own list of an item
-  between semicolons, it's the item's. A material that's in doubt there is still refused.
+  between semicolons, such a measurement isn't refused, though a material that's in doubt still is.
 - In "a tool comprising a chain engaging the cog and a ring", the chain may engage the ring, so a
   limit for the tool is refused until a semicolon, a new clause, "further comprising" or the main
   clause's next verb. A comma after "the cog" removes the doubt, but one after "a cog" doesn't.
@@ -120,8 +125,9 @@
   one part, as "a first locking pin" is.
 - A name of several words can't end with an adverb or a verb in "-ed", so "a power take-off" needs
   its hyphen. No name can have the word "claim", or one that starts with "there".
-- An amount in words ("ten mm") and a relative range ("5 mm greater than the rod") are refused. But
-  "two feet" and "two meters" are parts.
+- An amount in words ("ten mm") is refused, but "two feet" and "two meters" are parts. A range is
+  refused before "than", "plus", "minus" or "times", or a word and "than", as in "5 mm greater
+  than the rod". Other relative ranges aren't noticed.
 - Two ranges for one property in one claim both apply, and only have to overlap. A second list of
   materials has to be within the first, even in one claim.
 - Two materials are different unless one is a kind of the other, by a definition or because its

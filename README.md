@@ -59,7 +59,7 @@ in each such claim and checks nothing.
 The checks are proved, but reading the text is only tested. The proofs take the parser's word for
 the names, the parents and the owners, which part each limit or description is about, the values of
 each range, and what each material is a kind of. So misread text can hide a fault or get a false
-finding, and [REVIEWS.md](REVIEWS.md) has ordinary wording that does.
+finding, and [Limits](#limits) lists ordinary wording that does.
 
 **Proved** of the claims as they were read, on every chain, if the run ends without a panic:
 - A reference is reported just when it fits no earlier part, or more than one.
@@ -106,7 +106,7 @@ that, so the command panics if it's ever false.
 - Parsing, converting units, and working out the kinds of a material. Text that's damaged, by any
   one of some small slips or at random, has to be refused at its place or have every word read. The
   words that are refused come from lists, so other unusual wording can still pass as a name or as a
-  feature. NOTES.md has the known cases.
+  feature. The known cases are under [Limits](#limits).
 - That limits which agree two at a time can all be met at once.
 - The wording and order of the findings, printing them, that sound claims do exit with 0, and
   `--show`.
@@ -203,7 +203,8 @@ holds for the first and last items too, and in dependent claims.
 - A list uses semicolons if one leads straight to an item of it, as in `; a nut`, `; and a nut` or
   `; and a mass of 2 kg`. One before `wherein` or `further comprising` doesn't count.
 - The item's own list may start with a measurement, and doesn't end at `and` or `, and`. A later
-  measurement in it is the item's.
+  measurement in it is the item's, unless it comes straight after a deeper list (see
+  [Known bugs](#known-bugs)).
 - `Further having`, `further including` and `further defining` go on with the item's list, if it has
   opened one. `Further comprising` goes back to the invention's.
 - Deeper lists end as they do without semicolons, but never hand a part further out than the item.
@@ -264,6 +265,28 @@ refused if that leaves it no parent, or if it names a canceled claim outside a s
 
 ## Limits
 
+### Known bugs
+
+Each of these can hide a fault or get a false finding, with no warning.
+- **A claim that narrows can be called `redundant`,** since phrases are compared one at a time.
+  After `a rod attached to the frame by the bolt, and a cap attached to the frame`, so is `wherein
+  the cap is attached to the frame by the bolt`. `Wherein the bolt attaches the cap to the frame`
+  passes.
+- **Some relative ranges are read as absolute ones.** `A temperature of 10 °C above the frame` is
+  read as 10 °C, and `15 mm in excess of the frame` as 15 mm. Name another property, as in `a
+  temperature difference of 10 °C relative to the frame`.
+- **A preamble can take the invention's parts and limits.** After `a holder for a cup that is
+  hollow` or `for a cup having a diameter of 5 cm`, the words `, comprising a base` give the cup the
+  base. Write `, the holder comprising`.
+- **A clause with no finite verb can add a fact that nobody wrote.** `A rod coupled to the frame,
+  the cap covering the frame` also couples the rod to the cap, so a later claim can be wrongly
+  called `redundant`, or a repeat be missed. Write `wherein the cap covers the frame`.
+- **A measurement can go to a list that has ended.** The tip gets the length in `a tool comprising:
+  a rod having a tip with a hole, and a length of 10 mm; and a nut`, and in `the rod has a tip with
+  a hole and a slot, and a length of 10 mm`. Put the length before the tip.
+- **Materials can't share a noun.** `Stainless or carbon steel` is read as `stainless` or `carbon
+  steel`, so `stainless steel` contradicts it. Write `stainless steel or carbon steel`.
+
 ### Wording that's refused
 
 The language has no steps, so it doesn't suit method claims. It also refuses the following:
@@ -312,23 +335,53 @@ These pass the parser, and can hide a fault or get a false finding. `--show` rev
 - A shared limit that isn't refused binds only the last part. So only the pin is wood in `has a slot
   and the rod and the pin are made of wood`, and in `, the nut, the rod, and the pin being wood`.
   Likewise, the mass is a part in `a mass and a width of 5 mm`. Give each its own limit.
+- Only the second arm is steel in `a first arm and a second arm that are made of steel`.
+- `Is provided with a tip` gives the tip no owner, so `the tip of the rod` is `missing`. Write `has
+  a tip`.
+- `The rod is coated with rubber having a thickness of 1 mm` gives the rod that thickness. Write `a
+  coating made of rubber and having a thickness of 1 mm`.
 
 **Names**
 - `Press-fitted` needs its hyphen. Without it, `a rod press fitted into the frame` is a `rod press`.
 - An unknown verb can join a new part's name in a list, as in `and a rod abuts against the nut` or
   `and a rod and a pin interlock with the nut`. After `wherein`, both are refused.
 - A dropped article isn't noticed in a phrase that goes on. So `in contact with the frame` always
-  passes, and so does `mounted in frame by a bolt`.
+  passes, and so do `mounted in frame by a bolt` and `configured to engage nut`. `A brake engaging
+  rear wheel` and `a second rod adjacent frame` are each one name, as `a first locking pin` is.
 - Counts aren't compared, so `comprising the three jaws` adds nothing to `a plurality of jaws`.
 
 **Ranges**
-- `A total length` isn't `a length`, so the two aren't compared.
+- `A total length` isn't `a length`, so the two aren't compared. Use one name throughout.
+- Each range is judged as it's written, and an end that it leaves out is unbounded, even below zero.
+  So `at least 15 mm` is `broader` than an inherited `10 to 20 mm`. Write `15 to 20 mm`.
+- Other units have to be spelled alike, so `rpm` can't be compared with `RPM`, `day` with `days`,
+  `bar` with `bars` or `µm` with `microns`. Use one spelling, and the sign `°` and not `º`.
+- A range runs from its lower end, and its numbers are plain. So `between -20 and -80 °C`, `a ratio
+  of 4 to 1` and `500,000 to 2 million` allow no value. Write `between -80 and -20 °C`, `a ratio of
+  4` and `500,000 to 2,000,000`.
+- Temperatures convert as points on a scale, so a `temperature rise` of `15 K` contradicts one of
+  `10 to 20 °C`. Use one unit for a difference.
+- Words after a range don't qualify it, so `a length of 5 mm in a retracted position` contradicts
+  `10 mm in an extended position`. Write `a retracted length` and `an extended length`.
+- `A gap of 2 to 5 mm` is a property, so `the gap` is `missing` as a part. Write `a gap having a
+  width of 2 to 5 mm`.
 
 **Materials**
 - Only ranges and materials can conflict. Other wording is just compared for repeats, and the words
   of a name are only a label, so `a steel frame` gives no material. Write `a frame made of steel`.
+- A name's last words decide its kinds, so `an aluminum alloy` contradicts `a metal`, and `a plastic
+  material` contradicts `a polymer`. Add `Alloy is a kind of metal.`, and write `a plastic`. After
+  `stainless steel`, write `hardened stainless steel`, and not `hardened steel`.
+- `A rigid material`, `a first material` and `a material` are materials like any other, so `steel`
+  contradicts them. Add a definition, such as `Steel is a kind of rigid material.`
+- `Molded in plastic`, `formed in steel` and `produced from a metal` give no material, so they
+  conflict with nothing. Write `made of`.
+- `Composed of a core` and `formed from a sheet` give materials, so `the core` and `the sheet` are
+  `missing`. Write `having a core`.
+- `The rod is copper plated on an outer side` makes the rod copper. Write `is plated with copper`.
 - `The material of the rod is` takes any word for a material, so `magnetic` there contradicts
-  `steel`. Write `wherein the rod is magnetic`, or `made of magnetic steel`.
+  `steel`. So does any later claim's `the rod is magnetic`, even a sibling's. Write `wherein the rod
+  is magnetic` in the first place, or `made of magnetic steel`.
 - `Made of a metal` doesn't introduce `the metal`, so `wherein the metal is steel` is `missing`.
   Write `wherein the rod is made of steel`.
 
@@ -342,6 +395,9 @@ from 0.05 to 0.3 seconds, with or without owners. Some unusual sets are slower:
   on `the tip of` that part, and then a plain `the tip` has a limit that could clash with those.
   Each such part doubles the time and the memory, and 12 took 1 second and 16 took 20.
 - One phrase names 100 owners, which took 0.3 seconds. With 300, it took 20.
+
+`--show` prints every chain, with no limit or warning. In a set where each claim depends on any
+preceding one, claim 20 gave 72 MB, and each further claim doubles that. Pipe it to `head`.
 
 ## Finding your way in the code
 
