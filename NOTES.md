@@ -40,105 +40,107 @@ that's known to be misread.
     less, whether or not they use owners.
 
 ## Other rules
-- If any claim can't be read, the first error in each such claim is printed, and nothing is checked.
-  A parent that's absent, later or joined by "and" is such an error. The parts of an unreadable
-  claim don't count when a later claim drops an article.
-- Claim numbers have to rise, through a run of canceled claims too, and may have gaps. A span may
-  start or end at a canceled claim, but can't include a gap.
-- "4-4. (Canceled)" isn't a run, and is refused.
-- A file whose claims are all canceled passes, with "0 claims, 0 findings".
-- A canceled claim has no text and no other label, and only "(Canceled)" may follow a run.
-  Definitions come before the first claim, even if that's canceled.
+These are the rules that neither SPEC.md nor README.md gives.
+
+### Numbers, parents and canceled claims
+- Claim numbers may have gaps. A span may start or end at a canceled claim, but can't include a gap.
+  A parent that's absent, later or joined by "and" is refused.
 - A dependent claim's opening words have to name the invention, and not one of its parts.
+- The parts and ranges of an unreadable claim don't count when a later claim is read.
+- A canceled claim has no text and no other label, and only "(Canceled)" may follow a run. "4-4.
+  (Canceled)" isn't a run, and is refused. Definitions come before the first claim, even if that's
+  canceled.
+- A file whose claims are all canceled passes, with "0 claims, 0 findings".
+
+### Names and articles
 - "The wheel" is ambiguous after "a wheel" and "a spare wheel". An exact match gets no preference.
-- A name's end is found from word lists. So "a second rod press fitted into the frame" names a
-  "second rod press", and "a second rod adjacent frame" is all one name.
+  Singular and plural are different names.
+- A name of several words can't end with an adverb or a verb in "-ed", so "a power take-off" needs
+  its hyphen. No name can have the word "claim", or one that starts with "there".
 - A word with no article may follow only "as", "at", "by", "for", "from", "in", "of", "than" and
-  "with", or be in such a phrase as "configured to flex" or "on top of the frame".
-- The rule for dropped articles covers "to" and "of" too, so "coupled to pivot pin" and "on top of
-  frame" are refused after such a part. "Configured to pivot" passes even after "a pivot".
-- "Aluminium" is "aluminum" in any material's name, as in "aluminium alloy".
+  "with", or be in such a phrase as "configured to flex" or "on top of the frame". "Coupled to pivot
+  pin" and "on top of frame" are refused after such a part, but "configured to pivot" passes even
+  after "a pivot".
+- "One of the ports" is a count, and is refused as a subject or an item, but "coupled to one of the
+  ports" passes, as a feature of "the ports". "A first one of the ports" and "a group of the ports"
+  are counts too, but "a gear set of the drive" is a part, since its owner is singular.
+- "A filter upstream and downstream of the pump" is refused, unless "that is" comes after the name.
+
+### Verbs and subjects
+- The only plural verbs are "are", "have", "comprise", "include" and "define", so "wherein the jaws
+  grip the nut" is refused.
 - "Defining", "defines" and "define" list parts only just before an article or a colon, and with no
   word such as "for", "to" or "partially" before them. "A cavity defining wall" is still one name.
+- An unknown verb is refused before "aligned with" and the like, or a word of position, as in "the
+  rod remains flush with" or "a second filter lies downstream of the pump".
+- Where a clause could start, "the side plates with" is refused, and not `missing`, if no part in
+  the text so far fits it. So is "the rod tip with", if one only fits "the rod". "A fastening means
+  with" and a few other singulars in "-s" are names, and any other needs a hyphen.
+- In "held on the frame and the cover with a bolt", the cover is an object, and starts no clause.
+- Two parts can't share "made of", a verb such as "extending" or "coupled", or "with" and a
+  measurement. But "the frame, the nut and the cap with a bolt" is a list.
+- "A length and a width of the plate are 5 mm" is refused as a shared range, and so it is with
+  "being", or with "is" if it follows a comma or a semicolon.
+
+### Owners
 - An owner is resolved before the part that it introduces, so "an inner tube of the tube" is sound.
   A list's owner is resolved where it's written, and not again for each item.
 - A description after "the tip of the rod" is about the tip. "Of a rod" names no owner, and is
   refused.
 - "A face of the shaft having a slot" is the next item in a list or a relation if one is open, and
   otherwise starts a clause.
-- A list with a colon that's inside another ends after its "and" too, so a later semicolon leads to
-  the outer list. A bare measurement is still the inner owner's until a part goes to the outer list.
+- A phrase with an owner and no range is refused if it would fit an earlier property, whether it has
+  "a" or "the".
+- A `duplicate` names the first part on the chain that it's a duplicate of.
+
+### Lists
 - Each colon starts a list, which uses semicolons or doesn't. With no colon, "further comprising"
   and the like go on with their owner's latest list.
-- In "a rod having a head including: a slot; and a hole; and a nut", the nut is the rod's. In "a box
+- A list with a colon that's inside another ends after its "and" too, so a later semicolon leads to
+  the outer list. A bare measurement is still the inner owner's until a part goes to the outer list.
+  In "a rod having a head including: a slot; and a hole; and a nut", the nut is the rod's. In "a box
   having a top and further having: a side; and a lid", the lid is the invention's.
-- In "; a housing made of steel and further defining a port", the port is the invention's, since the
-  housing has opened no list to go on with.
 - Before the next semicolon, "a housing, the housing having" opens the item's own list, as "a
   housing having" does. The list of a part that the item is only "coupled to" isn't the item's own.
-- "Coupled to one of the ports" passes, as a feature of "the ports". "One of the ports" as a subject
-  or an item in a list is refused.
-- "A tip of the rod" doesn't say "the rod has the tip", so a later claim that does isn't a repeat.
-- "The material of the rod is" takes any word for a material, as "made of" does, unless a verb or a
-  preposition comes next.
-- A phrase with an owner and no range is refused if its name is the end of an earlier property's,
-  whether it has "a" or "the". The ranges of an unreadable claim don't count.
-- "A first one of the ports" is a count, and is refused. So is "a group of the ports", but "a gear
-  set of the drive" is a part, since its owner is singular.
-- A `duplicate` names the first part on the chain that it's a duplicate of.
-- Singular and plural are different names. The only plural verbs are "are", "have", "comprise",
-  "include" and "define", so "wherein the jaws grip the nut" is refused.
-- "Between the seat and the fork" isn't a repeat of "between the fork and the seat". After "between"
-  and a plural, "and a bell" is the next part in the list.
+  In "; a housing made of steel and further defining a port", the port is the invention's, since the
+  housing has opened no list to go on with.
+- An aside's list takes in later parts as any list does. An item between semicolons keeps a list
+  that its aside opened, so in "; a rod, which has a tip, and having a head", the head is the rod's.
+- After "between" and a plural, "and a bell" is the next part in the list.
+- In "has a tip held on a frame with a screw and a length of 5 mm", the length goes on with the list
+  of "has", as it does after "has a tip, which has a hole, and".
+
+### Limits whose part is unclear
 - A measurement is refused if it could be a part's or its owner's, as after "a rod having a length
   of 5 mm, a nut, and" or "a rod having a tip and further having". In the own list of an item
   between semicolons, such a measurement isn't refused, though a material that's in doubt still is.
 - In "a tool comprising a chain engaging the cog and a ring", the chain may engage the ring, so a
   limit for the tool is refused until a semicolon, a new clause, "further comprising" or the main
   clause's next verb. A comma after "the cog" removes the doubt, but one after "a cog" doesn't.
-- In "has a tip held on a frame with a screw and a length of 5 mm", the length goes on with the list
-  of "has", as it does after "has a tip, which has a hole, and".
-- After "comprising a rod between a seat, which is flat, and a fork", a limit is refused as unclear.
-- An aside's list takes in later parts as any list does. An item between semicolons keeps a list
-  that its aside opened, so in "; a rod, which has a tip, and having a head", the head is the rod's.
-- In "a tool comprising a rod held on the frame with a screw, a cap, and a pin", the cap may be the
-  tool's, so a limit for the rod after that is refused.
-- In "held on the frame and the cover with a bolt", the cover is an object, and starts no clause.
-- Two parts can't share "made of", a verb such as "extending" or "coupled", or "with" and a
-  measurement either. But "the frame, the nut and the cap with a bolt" is a list.
-- "A length and a width of the plate are 5 mm" is refused as a shared range, and so it is with
-  "being", or with "is" if it follows a comma or a semicolon.
-- "Downstream of the pump" isn't a repeat of "downstream from the pump". "A filter upstream and
-  downstream of the pump" is refused, unless "that is" comes after the name.
-- An unknown verb is also refused before "aligned with" and the like, or a word of position, as in
-  "the rod remains flush with" or "a second filter lies downstream of the pump".
-- Where a clause could start, "the side plates with" is refused, and not `missing`, if no part in
-  the text so far fits it. So is "the rod tip with", if one only fits "the rod".
-- "A fastening means with" and a few other singulars in "-s" are names. Any other needs a hyphen.
-- "Has the diameter of" is resolved as "the diameter of the rod" is. An empty range still names its
-  property. `--show` lists a range whose property is ambiguous with those that don't resolve.
-- Each range is judged as it's written, and an end that it leaves out is unbounded, even below zero.
-  So "at least 15 mm" reaches outside an inherited "between 10 and 20 mm".
+- A limit is refused after "comprising a rod between a seat, which is flat, and a fork". So is one
+  for the rod after "a tool comprising a rod held on the frame with a screw, a cap, and a pin",
+  since the cap may be the tool's.
+
+### Ranges and materials
 - "Between" and "to" include both ends. A number has at most 9 decimal places, and is refused above
   about 9.2 billion.
-- A verb in "-ing" with no article after it is part of a name, so "a brake engaging rear wheel" is
-  one part, as "a first locking pin" is.
-- A name of several words can't end with an adverb or a verb in "-ed", so "a power take-off" needs
-  its hyphen. No name can have the word "claim", or one that starts with "there".
-- An amount in words ("ten mm") is refused, but "two feet" and "two meters" are parts. A range is
-  refused before "than", "plus", "minus" or "times", or a word and "than", as in "5 mm greater
-  than the rod". Other relative ranges aren't noticed.
-- Two ranges for one property in one claim both apply, and only have to overlap. A second list of
-  materials has to be within the first, even in one claim.
-- Two materials are different unless one is a kind of the other, by a definition or because its
-  name ends with the other's, as "stainless steel" does.
+- An amount in words ("ten mm") is refused, but "two feet" and "two meters" are parts.
+- A range is refused as relative only before "than", "plus", "minus" or "times", or before a word
+  and "than", as in "5 mm greater than the rod".
+- "Has the diameter of" is resolved as "the diameter of the rod" is. An empty range still names its
+  property. `--show` lists a range whose property is ambiguous with those that don't resolve.
+- Two ranges for one property in one claim both apply. A second list of materials has to be within
+  the first, even in one claim.
+- A limit on a reference that doesn't resolve binds no part on that chain.
+- "Aluminium" is "aluminum" in any material's name, as in "aluminium alloy".
+- "The material of the rod is" gives no material if a verb or a preposition comes next.
 - "Comprises a plastic" introduces a part, and gives no material. "Constructed of a plastic", "is
   of a plastic" and "entirely steel" are refused.
-- A limit on a reference that doesn't resolve binds no part on that chain. The reference is
-  reported.
-- A claim that introduces a part is never redundant. One that only broadens a limit is both
-  `broader` and `redundant`.
-- A claim that narrows only some of a parent's chains adds something. Each of a claim's own parents
-  is judged separately.
+
+### Repeats
 - A limit is a repeat if one inherited list of materials is within it, or if each end of its range
-  follows from an inherited range. Inheriting a contradiction doesn't make everything a repeat.
+  follows from an inherited range. So a claim that only broadens a limit is both `broader` and
+  `redundant`. Inheriting a contradiction doesn't make everything a repeat.
+- "Between the seat and the fork" isn't a repeat of "between the fork and the seat", nor is
+  "downstream of the pump" of "downstream from the pump". "A tip of the rod" doesn't say "the rod
+  has the tip", so a later claim that does isn't a repeat.

@@ -186,9 +186,10 @@ knows these materials, and its own definitions add to them:
 - Plastic and elastomer are kinds of polymer.
 - Wood, glass and ceramic are materials, and kinds of nothing.
 
-A material is also a kind of what its name ends with, as `stainless steel` is. Any other needs a
-definition, or else `zinc` contradicts `a metal`. And `the rod is zinc`, with no `made of`, gives a
-material only if a definition or an earlier claim has named zinc.
+A material is also a kind of what its name ends with, as `stainless steel` is. Two materials are
+different unless one is a kind of the other, so without a definition, `zinc` contradicts `a metal`.
+And `the rod is zinc`, with no `made of`, gives a material only if a definition or an earlier claim
+has named zinc.
 
 ### Lists
 
@@ -252,9 +253,10 @@ mm`. Without the second comma, it's the frame's.
 
 ### Amended sets
 
-One label may follow a claim's number: `(Original)`, `(Currently amended)`, `(Previously presented)`,
-`(New)`, `(Withdrawn)` or `(Not entered)`. The claim is checked like any other, and a file may label
-only some claims. Any other label is refused. Lines and columns are those of the file as written.
+One label may follow a claim's number: `(Original)`, `(Currently amended)`, `(New)`, `(Withdrawn)`,
+`(Previously presented)` or `(Not entered)`. The claim is checked like any other, and a file may
+label only some claims. Any other label is refused. Lines and columns are those of the file as
+written.
 
 `2. (Canceled)` is a whole claim, with or without a final period, and `(Cancelled)` is the same. A
 run may have a hyphen or an en dash, and claim numbers have to rise through it too. A canceled claim
