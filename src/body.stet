@@ -273,7 +273,7 @@ fn Body.read_feature(edit self, edit input: Reader, subject: Mention) {
   phrase = features.read_words(edit input, name => @is_introduced(name))
   has_object = needs_object or words.starts_mention(input)
 
-  // "Formed from the sheet" refers to a part, and is checked as any other reference is.
+  // "Machined from the sheet" refers to a part, and is checked as any other reference is.
   is_of_known_part = input.sees_any(words.definite_articles) and input.sees_any(["of", "from"], -1)
   if features.could_give_material(phrase, has_object) and not is_of_known_part {
     fail input.error(`if the words before this give a material, write "made of"`)
