@@ -114,6 +114,7 @@ that, so the command panics if it's ever false.
 The whole checker, from the text on, is compared with a separate model that lists every chain. The
 10,000 generated sets of claims mix owners, properties, units, kinds of materials and ways to name
 parents, and 1,000 of them have labels and canceled claims.
+
 ## Writing claims
 
 A claim is a number, a period and one sentence. Line breaks, reference signs such as `(12)`, and
@@ -231,7 +232,7 @@ about the part that it began with. So the rod has the length in `a rod extending
 the cap and having a length of 5 mm`. With no `and`, as in `to a cap having a length of 5 mm`, it's
 the nearest part's.
 - `Adjacent`, `opposite`, `proximate`, `close to`, `next to`, `parallel to`, `perpendicular to`,
-  `relative to` and the words of position below count as prepositions. Any other verb or adjective
+  `relative to` and the words of position above count as prepositions. Any other verb or adjective
   starts a description of the nearest part.
 - `Having`, `defining` and `with` start descriptions that go on too, so `a rod having a hole in the
   tip and made of steel` is a steel rod. But `with` after a listed part opens that part's own list,
@@ -271,9 +272,9 @@ refused if that leaves it no parent, or if it names a canceled claim outside a s
 
 Each of these can hide a fault or get a false finding, with no warning.
 - **A claim that narrows can be called `redundant`,** since phrases are compared one at a time.
-  After `a rod attached to the frame by the bolt, and a cap attached to the frame`, so is `wherein
-  the cap is attached to the frame by the bolt`. `Wherein the bolt attaches the cap to the frame`
-  passes.
+  That happens to `wherein the cap is attached to the frame by the bolt`, after `a rod attached to
+  the frame by the bolt, and a cap attached to the frame`. Write `wherein the bolt attaches the cap
+  to the frame`.
 - **Some relative ranges are read as absolute ones.** `A temperature of 10 °C above the frame` is
   read as 10 °C, and `15 mm in excess of the frame` as 15 mm. Name another property, as in `a
   temperature difference of 10 °C relative to the frame`.
@@ -291,9 +292,9 @@ Each of these can hide a fault or get a false finding, with no warning.
 
 ### Wording that's refused
 
-The language has no steps, so it doesn't suit method claims. It also refuses the following:
-- It has no negation, no `about`, no choice of parts and no counts such as `a plurality of the
-  ports`.
+The language has no steps, so it doesn't suit method claims. The parser refuses some other
+wording too, and says where it is.
+- Negation, `about`, a choice of parts and counts such as `a plurality of the ports` are refused.
 - A part needs `a` or `the`, so `this frame`, `it`, `thereto` and `coupled to frame` are refused.
   Some prepositions may take words with no article, as in `held by friction`. Those words are
   refused if they end their phrase, and with `the` would fit a part that's introduced earlier
