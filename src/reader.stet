@@ -30,6 +30,9 @@ pub fn Reader.size_of(self, phrases: [Str], ahead: Int = 0) -> Int? {
 }
 
 pub fn Reader.sees(self, phrase: Str, ahead: Int = 0) -> Bool {
+  // Most calls are for a phrase that isn't there, and this saves splitting it.
+  if not phrase.starts_with(@peek(ahead).key) { return false }
+
   var at = ahead
   for word in phrase.words() {
     if @peek(at).key != word { return false }
